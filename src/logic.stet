@@ -1,0 +1,156 @@
+// Statements about kinds of things, what they mean, and the rules for drawing conclusions from
+// them.
+
+// A kind of thing, such as ducks. The logic never needs its name.
+pub type Kind = distinct Int
+
+pub type Form = all_are | none_are | some_are | some_are_not
+
+// "Ducks exist" is "some ducks are ducks", and "there are no ducks" is "no ducks are ducks".
+pub data Statement { form: Form, subject: Kind, predicate: Kind }
+
+pub fn Statement.new(form: Form, subject: Kind, predicate: Kind) -> Statement {
+  Statement { form, subject, predicate }
+}
+
+// A way that things might be. Each thing is given by the kinds that it belongs to.
+pub spec data World { things: List<Set<Kind>> }
+
+pub spec fn is_true(statement: Statement, world: World) -> Bool {
+  Statement { form, subject, predicate } = statement
+  match form {
+    :all_are => every thing in world.things { not thing.has(subject) or thing.has(predicate) }
+    :none_are => every thing in world.things { not (thing.has(subject) and thing.has(predicate)) }
+    :some_are => any thing in world.things { thing.has(subject) and thing.has(predicate) }
+    :some_are_not => any thing in world.things { thing.has(subject) and not thing.has(predicate) }
+  }
+}
+
+pub fn Statement.asserts_existence(self) -> Bool { @form is :some_are | :some_are_not }
+
+// Whether this is like "all ducks are ducks", which needs no proof.
+pub fn Statement.is_truism(self) -> Bool {
+  claim every world: World {
+    if result { is_true(self, world) }
+  }
+
+  @form == :all_are and @subject == @predicate
+}
+
+// Swaps the two kinds if that says the same thing, as in "no ducks are bishops".
+pub fn Statement.reworded(self) -> Statement {
+  claim every world: World { is_true(result, world) == is_true(self, world) }
+
+  if @form is :none_are | :some_are { Statement(@form, @predicate, @subject) } else { self }
+}
+
+// The one wording that stands for both wordings of a statement in a Map or a Set.
+pub fn Statement.key(self) -> Statement {
+  claim result == self or result == @reworded()
+
+  if Int(@subject) <= Int(@predicate) { self } else { @reworded() }
+}
+
+pub proof fn wordings_share_a_key(a: Statement, b: Statement) {
+  claim (a.key() == b.key()) == (a == b or a == b.reworded())
+}
+
+pub fn Statement.denial(self) -> Statement {
+  claim every world: World { is_true(result, world) != is_true(self, world) }
+
+  form: Form = match @form {
+    :all_are => :some_are_not
+    :none_are => :some_are
+    :some_are => :none_are
+    :some_are_not => :all_are
+  }
+
+  Statement { ..self, form }
+}
+
+// The syllogisms go by their medieval names.
+pub table Rule | title: Str {
+  barbara      | "Barbara"
+  celarent     | "Celarent"
+  darii        | "Darii"
+  ferio        | "Ferio"
+  baroco       | "Baroco"
+  bocardo      | "Bocardo"
+  existence    | "the meaning of \"some\""
+}
+
+// What the rule concludes from two statements, just as they're worded. The rule of existence needs
+// only one, which is given as both.
+pub fn Rule.apply(self, minor: Statement, major: Statement) -> Statement? {
+  is_chain = minor.predicate == major.subject
+  match (self, minor.form, major.form) {
+    (:barbara, :all_are, :all_are) if is_chain and minor.subject != major.predicate =>
+      Statement(:all_are, minor.subject, major.predicate)
+    (:celarent, :all_are, :none_are) if is_chain =>
+      Statement(:none_are, minor.subject, major.predicate)
+    (:darii, :some_are, :all_are) if is_chain =>
+      Statement(:some_are, minor.subject, major.predicate)
+    (:ferio, :some_are, :none_are) if is_chain =>
+      Statement(:some_are_not, minor.subject, major.predicate)
+    (:baroco, :some_are_not, :all_are) if minor.predicate == major.predicate =>
+      Statement(:some_are_not, minor.subject, major.subject)
+    (:bocardo, :all_are, :some_are_not) if minor.subject == major.subject =>
+      Statement(:some_are_not, minor.predicate, major.predicate)
+    (:existence, _, _) if minor == major and minor.asserts_existence() =>
+      Statement(:some_are, minor.subject, minor.subject)
+    else => none
+  }
+}
+
+pub data Inference { rule: Rule, conclusion: Statement }
+
+// Whether the inference can be drawn from some wording of the two statements.
+pub spec fn follows(inference: Inference, minor: Statement, major: Statement) -> Bool {
+  Inference { rule, conclusion } = inference
+  rule.apply(minor, major) == conclusion
+    or rule.apply(minor, major.reworded()) == conclusion
+    or rule.apply(minor.reworded(), major) == conclusion
+    or rule.apply(minor.reworded(), major.reworded()) == conclusion
+}
+
+// No rule ever leads from truths to a falsehood.
+pub proof fn rules_are_valid(
+  inference: Inference,
+  minor: Statement,
+  major: Statement,
+  world: World,
+) {
+  require follows(inference, minor, major), is_true(minor, world), is_true(major, world)
+  claim is_true(inference.conclusion, world)
+}
+
+fn Statement.mentions(self, kind: Kind) -> Bool { @subject == kind or @predicate == kind }
+
+// All that follows from the two statements in one step.
+pub fn inferences(minor: Statement, major: Statement) -> List<Inference> {
+  claim every inference: Inference { result.has(inference) == follows(inference, minor, major) }
+
+  var found = List<Inference>()
+
+  // Most pairs have no kind in common, so this saves most of the work.
+  if not (major.mentions(minor.subject) or major.mentions(minor.predicate)) { return found }
+
+  apply_rules(minor, major, edit found)
+  apply_rules(minor, major.reworded(), edit found)
+  apply_rules(minor.reworded(), major, edit found)
+  apply_rules(minor.reworded(), major.reworded(), edit found)
+  found
+}
+
+fn apply_rules(minor: Statement, major: Statement, edit found: List<Inference>) {
+  claim every inference: Inference {
+    found.has(inference)
+      == ((old found).has(inference) or inference.rule.apply(minor, major) == inference.conclusion)
+  }
+
+  for rule in Rule.all {
+    if rule.apply(minor, major) is some(conclusion) {
+      found.push_unique(Inference { rule, conclusion })
+    }
+  }
+}
