@@ -1,0 +1,87 @@
+// An argument is a proof of a statement, all the way down to its premises. There's no way to make
+// one that has a bad step.
+import ./logic { Inference, Rule, Statement, World, follows, is_true }
+
+pub data Step { rule: Rule, minor: Frozen<Argument>, major: Frozen<Argument> }
+
+// A premise is its own argument, and has no step.
+pub type Argument { pub readonly conclusion: Statement, pub readonly last_step: Step? }
+  claim if @last_step is some(step) {
+    follows(
+      Inference { rule: step.rule, conclusion: @conclusion },
+      step.minor.conclusion,
+      step.major.conclusion,
+    )
+  }
+
+// Whether the argument assumes nothing but these premises, which are given by their keys.
+pub spec fn rests_on(argument: Argument, premises: Set<Statement>) -> Bool {
+  step = argument.last_step else return premises.has(argument.conclusion.key())
+  rests_on(step.minor.value, premises) and rests_on(step.major.value, premises)
+}
+
+pub spec fn are_true(statements: Set<Statement>, world: World) -> Bool {
+  every statement in statements { is_true(statement, world) }
+}
+
+pub proof fn arguments_are_valid(argument: Argument, premises: Set<Statement>, world: World) {
+  require rests_on(argument, premises), are_true(premises, world)
+  claim is_true(argument.conclusion, world)
+
+  if argument.last_step is some(step) {
+    arguments_are_valid(step.minor.value, premises, world)
+    arguments_are_valid(step.major.value, premises, world)
+    inference = Inference { rule: step.rule, conclusion: argument.conclusion }
+    logic.rules_are_valid(inference, step.minor.conclusion, step.major.conclusion, world)
+  }
+}
+
+pub fn assume(premise: Statement) -> Argument { Argument { conclusion: premise, last_step: none } }
+
+// Every argument that's one step on from these two.
+pub fn combine(minor: Argument, major: Argument) -> List<Argument> {
+  claim every premises: Set<Statement> {
+    if rests_on(minor, premises) and rests_on(major, premises) {
+      every argument in result { rests_on(argument, premises) }
+    }
+  }
+
+  claim every inference: Inference {
+    if follows(inference, minor.conclusion, major.conclusion) {
+      any argument in result { argument.conclusion == inference.conclusion }
+    }
+  }
+
+  logic.inferences(minor.conclusion, major.conclusion).map(inference => Argument {
+    conclusion: inference.conclusion,
+    last_step: Step { rule: inference.rule, minor: Frozen.of(minor), major: Frozen.of(major) },
+  })
+}
+
+// The keys of the premises that the argument assumes.
+pub fn Argument.premises(self) -> Set<Statement> {
+  claim every heard: Set<Statement> { rests_on(self, heard) == heard.has_all(result) }
+
+  step = @last_step else return Set.of([@conclusion.key()])
+  step.minor.premises().union(step.major.premises())
+}
+
+// The argument as the lines of a written proof. Each statement comes once, after those it needs.
+pub fn Argument.lines(self) -> List<Argument> {
+  var lines = Map<Statement, Argument>()
+  @add_lines(edit lines)
+  lines.values()
+}
+
+fn Argument.add_lines(self, edit lines: Map<Statement, Argument>) {
+  key = @conclusion.key()
+  if lines.has(key) { return }
+  if @last_step is some(step) {
+    step.minor.add_lines(edit lines)
+    step.major.add_lines(edit lines)
+  }
+
+  // A step may have proved this statement on the way. That line has to stay, or the proof would go
+  // in a circle.
+  if not lines.has(key) { lines[key] = self }
+}
