@@ -20,6 +20,15 @@ pub spec fn rests_on(argument: Argument, premises: Set<Statement>) -> Bool {
   rests_on(step.minor.value, premises) and rests_on(step.major.value, premises)
 }
 
+pub proof fn more_premises_do_no_harm(
+  argument: Argument,
+  few: Set<Statement>,
+  many: Set<Statement>,
+) {
+  about rests_on(argument, few), rests_on(argument, many)
+  claim if rests_on(argument, few) and many.has_all(few) { rests_on(argument, many) }
+}
+
 pub spec fn are_true(statements: Set<Statement>, world: World) -> Bool {
   every statement in statements { is_true(statement, world) }
 }

@@ -1,0 +1,151 @@
+// What one philosopher has heard, and has come to believe.
+import ./arguments { Argument, are_true, rests_on }
+import ./logic { Inference, Statement, World, follows, is_true }
+
+// Each belief is kept under its statement's key, in the order that they were learned.
+type Beliefs = Map<Statement, Argument>
+
+pub type Mind {
+  // the keys of those that were heard and still stand
+  pub readonly premises: Set<Statement> = Set(),
+  pub readonly beliefs: Beliefs = Map(),
+  weighed: Size = 0,  // how many of the first beliefs have been tried against each other
+}
+  // Every belief has a proof from premises that this philosopher has heard.
+  claim are_founded(@beliefs, @premises)
+  claim every premise in @premises { @beliefs.has(premise) }
+  claim @weighed <= @beliefs.size
+  claim are_weighed(@beliefs, @weighed)
+
+spec fn are_founded(beliefs: Beliefs, premises: Set<Statement>) -> Bool {
+  every key, argument in beliefs {
+    key == argument.conclusion.key() and rests_on(argument, premises)
+  }
+}
+
+// Whether all that follows from the two statements in one step is believed.
+spec fn is_exhausted(beliefs: Beliefs, minor: Statement, major: Statement) -> Bool {
+  every inference: Inference {
+    if follows(inference, minor, major) { beliefs.has(inference.conclusion.key()) }
+  }
+}
+
+spec fn are_weighed(beliefs: Beliefs, count: Int) -> Bool {
+  count <= beliefs.size and every i in 0..count {
+    every j in 0..count { is_exhausted(beliefs, beliefs.key_at(i), beliefs.key_at(j)) }
+  }
+}
+
+pub fn Mind.new() -> Mind { Mind {} }
+
+pub fn Mind.believes(self, statement: Statement) -> Bool { @beliefs.has(statement.key()) }
+
+pub fn Mind.argument_for(self, statement: Statement) -> Argument? { @beliefs.get(statement.key()) }
+
+// Whether there's nothing left to think about.
+pub fn Mind.is_settled(self) -> Bool { @weighed == @beliefs.size }
+
+pub fn Mind.hear(edit self, premise: Statement) {
+  claim every key: Statement {
+    @premises.has(key) == ((old @premises).has(key) or key == premise.key())
+  }
+
+  @premises.add(premise.key())
+  adopt(edit @beliefs, arguments.assume(premise))
+}
+
+// A belief keeps the first argument that was found for it.
+fn adopt(edit beliefs: Beliefs, argument: Argument) {
+  key = argument.conclusion.key()
+  if not beliefs.has(key) { beliefs[key] = argument }
+}
+
+// Draws every new conclusion that's one step from what's believed, and returns them.
+pub fn Mind.think(edit self) -> List<Argument> {
+  claim identical(@premises, old @premises)
+  claim every argument in result { rests_on(argument, @premises) }
+
+  known = @beliefs.size
+  for newer in @weighed..known {
+    invariant known <= @beliefs.size and are_founded(@beliefs, @premises)
+    invariant are_weighed(@beliefs, newer)
+
+    for older in 0..newer + 1 {
+      invariant known <= @beliefs.size and are_founded(@beliefs, @premises)
+      invariant are_weighed(@beliefs, newer)
+      invariant every i in 0..older {
+        is_exhausted(@beliefs, @beliefs.key_at(i), @beliefs.key_at(newer))
+          and is_exhausted(@beliefs, @beliefs.key_at(newer), @beliefs.key_at(i))
+      }
+
+      weigh(edit @beliefs, older, newer)
+      weigh(edit @beliefs, newer, older)
+    }
+  }
+
+  @weighed = known
+  List.filled_by(@beliefs.size - known, i => @beliefs.value_at(known + i))
+}
+
+// Adds what follows from the beliefs at two positions.
+fn weigh(edit beliefs: Beliefs, minor: Size, major: Size) {
+  require minor < beliefs.size, major < beliefs.size
+  claim extends(beliefs, old beliefs)
+  claim every premises: Set<Statement> {
+    if are_founded(old beliefs, premises) {
+      are_founded(beliefs, premises)
+        and is_exhausted(beliefs, beliefs.key_at(minor), beliefs.key_at(major))
+    }
+  }
+
+  found = arguments.combine(beliefs.value_at(minor), beliefs.value_at(major))
+  for argument in found { adopt(edit beliefs, argument) }
+}
+
+spec fn extends(later: Beliefs, earlier: Beliefs) -> Bool {
+  earlier.size <= later.size
+    and (every i in 0..earlier.size { later.key_at(i) == earlier.key_at(i) })
+    and (every key, _ in earlier { later.has(key) })
+}
+
+// Learns all that the speaker believes, with the proofs and their premises. Returns what was news.
+pub fn Mind.listen_to(edit self, speaker: Mind) -> List<Statement> {
+  claim every key: Statement {
+    @premises.has(key) == ((old @premises).has(key) or speaker.premises.has(key))
+  }
+
+  claim every key: Statement {
+    @beliefs.has(key) == ((old @beliefs).has(key) or speaker.beliefs.has(key))
+  }
+
+  news = speaker.news_for(self)
+  @premises.add_all(speaker.premises)
+  for _, argument in speaker.beliefs { adopt(edit @beliefs, argument) }
+  news
+}
+
+// A premise is news even to one who had proved it, since it gives them another reason to believe
+// it.
+pub fn Mind.news_for(self, listener: Mind) -> List<Statement> {
+  @beliefs.keys().filter(
+    key => not listener.beliefs.has(key) or (@premises.has(key) and not listener.premises.has(key))
+  )
+}
+
+// In any world where all that a philosopher has heard is true, so is all that they believe.
+pub proof fn beliefs_are_valid(mind: Mind, statement: Statement, world: World) {
+  require mind.believes(statement), are_true(mind.premises, world)
+  claim is_true(statement, world)
+
+  arguments.arguments_are_valid(mind.beliefs[statement.key()], mind.premises, world)
+}
+
+// One who has heard only "all" and "no" never believes that anything exists.
+pub proof fn all_never_implies_some(mind: Mind, statement: Statement) {
+  require mind.believes(statement)
+  require every premise in mind.premises { premise.form is :all_are | :none_are }
+  claim statement.form is :all_are | :none_are
+
+  // Such premises are all true of a world with nothing in it.
+  beliefs_are_valid(mind, statement, World { things: [] })
+}
