@@ -132,6 +132,101 @@ pub fn Mind.news_for(self, listener: Mind) -> List<Statement> {
   )
 }
 
+// Forgets the premise, and each belief that has no proof from the premises that are left. Returns
+// the beliefs that were lost.
+pub fn Mind.retract(edit self, premise: Statement) -> List<Statement> {
+  claim every key: Statement {
+    @premises.has(key) == ((old @premises).has(key) and key != premise.key())
+  }
+
+  claim every key, _ in @beliefs { (old @beliefs).has(key) }
+  claim every key: Statement {
+    result.has(key) == ((old @beliefs).has(key) and not @beliefs.has(key))
+  }
+
+  // Whatever has another proof stays. Mind's own claim says that nothing else does.
+  claim every other: Argument {
+    if (old self).believes(other.conclusion) and rests_on(other, @premises) {
+      @believes(other.conclusion)
+    }
+  }
+
+  if not @premises.has(premise.key()) { return [] }
+  premises = @premises.filter(key => key != premise.key())
+  provable = thought_through(premises)
+  beliefs = salvage(@beliefs, provable)
+  lost = @beliefs.keys().filter(key => not beliefs.has(key))
+
+  // A new proof may go through statements that aren't believed yet. They're left to be discovered
+  // over a fork, so everything has to be weighed again.
+  self = Mind { premises, beliefs, weighed: 0 }
+  lost
+}
+
+// A mind that has drawn every conclusion from the premises.
+fn thought_through(premises: Set<Statement>) -> Mind {
+  proved require every premise in premises { premise == premise.key() }
+  claim result.premises == premises
+  claim every argument: Argument {
+    if rests_on(argument, premises) { result.believes(argument.conclusion) }
+  }
+
+  var mind = Mind()
+  for premise in premises {
+    invariant every key: Statement {
+      mind.premises.has(key) == (premises.has(key) and not _rest.has(key))
+    }
+
+    mind.hear(premise)
+  }
+
+  while not mind.is_settled() {
+    invariant mind.premises == premises
+
+    _ = mind.think()
+  }
+
+  prove every argument: Argument {
+    if rests_on(argument, mind.premises) { mind.believes(argument.conclusion) }
+  } by {
+    nothing_is_overlooked(mind, argument)
+  }
+
+  mind
+}
+
+// The beliefs that are still provable. Each keeps its own proof, unless that has lost a premise.
+fn salvage(beliefs: Beliefs, provable: Mind) -> Beliefs {
+  proved require every key, argument in beliefs { key == argument.conclusion.key() }
+  claim are_founded(result, provable.premises)
+  claim every key: Statement {
+    result.has(key) == (beliefs.has(key) and provable.beliefs.has(key))
+  }
+
+  var kept: Beliefs = Map()
+  for key, argument in beliefs {
+    other = provable.beliefs.get(key) else continue
+    kept[key] = if provable.premises.has_all(argument.premises()) { argument } else { other }
+  }
+
+  kept
+}
+
+// A settled mind believes whatever can be proved from its premises.
+pub proof fn nothing_is_overlooked(mind: Mind, argument: Argument) {
+  require mind.is_settled(), rests_on(argument, mind.premises)
+  claim mind.believes(argument.conclusion)
+
+  if argument.last_step is some(step) {
+    nothing_is_overlooked(mind, step.minor.value)
+    nothing_is_overlooked(mind, step.major.value)
+    minor = step.minor.conclusion.key()
+    major = step.major.conclusion.key()
+    prove is_exhausted(mind.beliefs, minor, major)
+    prove follows(Inference { rule: step.rule, conclusion: argument.conclusion }, minor, major)
+  }
+}
+
 // In any world where all that a philosopher has heard is true, so is all that they believe.
 pub proof fn beliefs_are_valid(mind: Mind, statement: Statement, world: World) {
   require mind.believes(statement), are_true(mind.premises, world)
