@@ -132,23 +132,25 @@ pub fn Mind.news_for(self, listener: Mind) -> List<Statement> {
   )
 }
 
-// Forgets the premise, and each belief that has no proof from the premises that are left. Returns
-// the beliefs that were lost.
-pub fn Mind.retract(edit self, premise: Statement) -> List<Statement> {
-  claim every key: Statement {
-    @premises.has(key) == ((old @premises).has(key) and key != premise.key())
-  }
+// Whether just that premise has gone, nothing has been gained, and every belief that has another
+// proof has stayed. Mind's own claim says that no other belief has.
+pub spec fn has_retracted(before: Mind, after: Mind, premise: Statement) -> Bool {
+  (every key: Statement {
+    after.premises.has(key) == (before.premises.has(key) and key != premise.key())
+  })
+    and (every key, _ in after.beliefs { before.beliefs.has(key) })
+    and every other: Argument {
+      if before.believes(other.conclusion) and rests_on(other, after.premises) {
+        after.believes(other.conclusion)
+      }
+    }
+}
 
-  claim every key, _ in @beliefs { (old @beliefs).has(key) }
+// Returns the beliefs that were lost.
+pub fn Mind.retract(edit self, premise: Statement) -> List<Statement> {
+  claim has_retracted(old self, self, premise)
   claim every key: Statement {
     result.has(key) == ((old @beliefs).has(key) and not @beliefs.has(key))
-  }
-
-  // Whatever has another proof stays. Mind's own claim says that nothing else does.
-  claim every other: Argument {
-    if (old self).believes(other.conclusion) and rests_on(other, @premises) {
-      @believes(other.conclusion)
-    }
   }
 
   if not @premises.has(premise.key()) { return [] }

@@ -1,0 +1,157 @@
+// The five philosophers together: how premises reach them, and how they talk over the forks.
+import ./arguments { Argument, rests_on }
+import ./logic { Statement }
+import ./minds { Mind }
+import ./minutes { Minutes }
+import ./seating { Diner, Fork, Round, are_partners, shares }
+
+pub type Dinner {
+  minds: [Mind; 5],
+  // each one's key, and whom it was whispered to
+  pub readonly premises: Map<Statement, Diner> = Map(),
+  pub readonly round: Round = Round {},  // the one that comes next
+  pub readonly minutes: Minutes = Minutes(),
+}
+  // Nobody relies on a premise that was never whispered, or has been retracted.
+  claim every mind in @minds {
+    every premise in mind.premises { @premises.has(premise) }
+  }
+
+pub data AlreadyWhispered { hearer: Diner }
+pub data NotAPremise {}
+
+pub fn Dinner.new() -> Dinner { Dinner { minds: [Mind(), Mind(), Mind(), Mind(), Mind()] } }
+
+pub fn Dinner.mind(self, diner: Diner) -> read Mind { @minds[Int(diner)] }
+
+pub fn Dinner.believers(self, statement: Statement) -> List<Diner> {
+  Diner.all.filter(diner => @mind(diner).believes(statement))
+}
+
+pub fn Dinner.whisper(edit self, hearer: Diner, premise: Statement) {
+  claim fails == (old @premises).has(premise.key())
+  claim if succeeds { @mind(hearer).premises.has(premise.key()) }
+  claim every other: Diner {
+    other == hearer or identical(@mind(other), (old self).mind(other))
+  }
+
+  if @premises.get(premise.key()) is some(earlier) { fail AlreadyWhispered { hearer: earlier } }
+  @premises[premise.key()] = hearer
+  @minds[Int(hearer)].hear(premise)
+}
+
+fn Dinner.has_business(self, fork: Fork) -> Bool {
+  opener = @mind(fork.opener)
+  replier = @mind(fork.replier())
+  not (opener.is_settled()
+    and replier.is_settled()
+    and opener.news_for(replier).is_empty()
+    and replier.news_for(opener).is_empty())
+}
+
+// Whether everything has been said.
+pub fn Dinner.is_quiet(self) -> Bool { not Diner.all.any(opener => @has_business(Fork { opener })) }
+
+// Plays one round.
+pub fn Dinner.pass_forks(edit self) {
+  // A diner learns a premise only from the neighbor who shares their fork.
+  claim every diner: Diner {
+    every premise in @mind(diner).premises {
+      any source: Diner {
+        (source == diner or are_partners(old @round, diner, source))
+          and (old self).mind(source).premises.has(premise)
+      }
+    }
+  }
+
+  // The diner who has no fork draws no conclusions.
+  claim every diner: Diner {
+    (any fork in (old @round).forks() { shares(fork, diner) })
+      or identical(@mind(diner), (old self).mind(diner))
+  }
+
+  [first, second] = @round.forks()
+  @converse(first)
+  @converse(second)
+  @round = @round.next()
+}
+
+// The two take turns until neither has anything to add.
+fn Dinner.converse(edit self, fork: Fork) {
+  claim is_private(fork.opener, fork.replier(), old @minds, @minds)
+
+  if not @has_business(fork) { return }
+  @minutes.record(:shared_fork(fork))
+  while @has_business(fork) {
+    invariant is_private(fork.opener, fork.replier(), old @minds, @minds)
+
+    @speak(fork.opener, fork.replier())
+    @speak(fork.replier(), fork.opener)
+  }
+}
+
+// Whether nothing came to or from anyone but these two diners.
+spec fn is_private(a: Diner, b: Diner, before: [Mind; 5], after: [Mind; 5]) -> Bool {
+  every seat in 0..after.size {
+    if seat == Int(a) or seat == Int(b) {
+      every premise in after[seat].premises {
+        before[Int(a)].premises.has(premise) or before[Int(b)].premises.has(premise)
+      }
+    } else {
+      identical(after[seat], before[seat])
+    }
+  }
+}
+
+// The speaker passes on any news, and then takes the reasoning one step further.
+fn Dinner.speak(edit self, speaker: Diner, listener: Diner) {
+  claim is_private(speaker, listener, old @minds, @minds)
+
+  news = @tell(speaker, listener)
+  if not news.is_empty() { @minutes.record(:told(speaker, news)) }
+
+  discoveries = @minds[Int(speaker)].think()
+  for argument in discoveries { @announce(speaker, argument) }
+  _ = @tell(speaker, listener)
+}
+
+fn Dinner.tell(edit self, speaker: Diner, listener: Diner) -> List<Statement> {
+  require speaker != listener
+  claim is_private(speaker, listener, old @minds, @minds)
+
+  @minds.edit_two(
+    Int(speaker),
+    Int(listener),
+    (speaking, listening) => listening.listen_to(speaking),
+  )
+}
+
+fn Dinner.announce(edit self, speaker: Diner, argument: Argument) {
+  // Every announcement is proved from premises that its speaker has heard.
+  proved require rests_on(argument, @mind(speaker).premises)
+
+  @minutes.record(:announced(speaker, argument))
+}
+
+// The whole table hears a retraction at once. Returns each belief that was lost, and who lost it.
+pub fn Dinner.retract(edit self, premise: Statement) -> Map<Statement, List<Diner>> {
+  claim fails == not (old @premises).has(premise.key())
+  claim not @premises.has(premise.key())
+  claim if succeeds {
+    every diner: Diner {
+      minds.has_retracted((old self).mind(diner), @mind(diner), premise)
+    }
+  }
+
+  if not @premises.has(premise.key()) { fail NotAPremise {} }
+  var losses = Map<Statement, List<Diner>>()
+  for seat, diner in Diner.all {
+    invariant every i in 0..seat { minds.has_retracted((old @minds)[i], @minds[i], premise) }
+    invariant every i in seat..@minds.size { identical(@minds[i], (old @minds)[i]) }
+
+    for lost in @minds[seat].retract(premise) { losses.get_or_insert(lost, []).push(diner) }
+  }
+
+  @premises.retain((key, _) => key != premise.key())
+  losses
+}
