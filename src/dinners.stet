@@ -3,6 +3,7 @@ import ./arguments { Argument, rests_on }
 import ./logic { Statement }
 import ./minds { Mind }
 import ./minutes { Minutes }
+import ./quarrels { Quarrel, Quarrels }
 import ./seating { Diner, Fork, Round, are_partners, shares }
 
 pub type Dinner {
@@ -11,6 +12,7 @@ pub type Dinner {
   pub readonly premises: Map<Statement, Diner> = Map(),
   pub readonly round: Round = Round {},  // the one that comes next
   pub readonly minutes: Minutes = Minutes(),
+  pub readonly quarrels: Quarrels = Quarrels(),
 }
   // Nobody relies on a premise that was never whispered, or has been retracted.
   claim every mind in @minds {
@@ -109,10 +111,16 @@ fn Dinner.speak(edit self, speaker: Diner, listener: Diner) {
 
   news = @tell(speaker, listener)
   if not news.is_empty() { @minutes.record(:told(speaker, news)) }
+  @take_offense(speaker, listener)
 
   discoveries = @minds[Int(speaker)].think()
   for argument in discoveries { @announce(speaker, argument) }
   _ = @tell(speaker, listener)
+  @take_offense(speaker, listener)
+}
+
+fn Dinner.take_offense(edit self, speaker: Diner, listener: Diner) {
+  for event in @quarrels.provoke(@minds, speaker, listener) { @minutes.record(event) }
 }
 
 fn Dinner.tell(edit self, speaker: Diner, listener: Diner) -> List<Statement> {
@@ -133,8 +141,13 @@ fn Dinner.announce(edit self, speaker: Diner, argument: Argument) {
   @minutes.record(:announced(speaker, argument))
 }
 
-// The whole table hears a retraction at once. Returns each belief that was lost, and who lost it.
-pub fn Dinner.retract(edit self, premise: Statement) -> Map<Statement, List<Diner>> {
+pub data Retraction {
+  losses: Map<Statement, List<Diner>>,  // each belief that was lost, and who lost it
+  ended_quarrels: List<Quarrel>,
+}
+
+// The whole table hears a retraction at once.
+pub fn Dinner.retract(edit self, premise: Statement) -> Retraction {
   claim fails == not (old @premises).has(premise.key())
   claim not @premises.has(premise.key())
   claim if succeeds {
@@ -153,5 +166,5 @@ pub fn Dinner.retract(edit self, premise: Statement) -> Map<Statement, List<Dine
   }
 
   @premises.retain((key, _) => key != premise.key())
-  losses
+  Retraction { losses, ended_quarrels: @quarrels.reconcile(@minds) }
 }

@@ -8,6 +8,11 @@ pub type Event =
   | told(Diner, List<Statement>)  // passed news to a neighbor
   | announced(Diner, Argument)
   | recalled(Diner, Statement)  // proved again what they had announced before a retraction
+  | objected(Objection)
+  | joined_quarrel(Diner, Statement)
+
+// The start of a quarrel. The premises in `blame` can't all be true.
+pub data Objection { objector: Diner, offender: Diner, offense: Statement, blame: List<Statement> }
 
 pub type Minutes {
   pub readonly events: List<Event> = [],

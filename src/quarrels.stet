@@ -1,0 +1,85 @@
+// Quarrels start where contradictions meet, and last until a retraction resolves them.
+import ./logic { Statement }
+import ./minds { Mind }
+import ./minutes { Event, Objection }
+import ./seating { Diner }
+
+// A "some" statement that's believed along with its denial, and the premises behind the two.
+pub data Contradiction { statement: Statement, blame: Set<Statement> }
+
+pub data Quarrel { cause: Contradiction, diners: Set<Diner> }
+
+pub type Quarrels { pub readonly open: List<Quarrel> = [] }
+
+pub fn Quarrels.new() -> Quarrels { Quarrels {} }
+
+fn contradiction_over(mind: Mind, statement: Statement) -> Contradiction? {
+  if not statement.asserts_existence() { return none }
+  defense = try mind.argument_for(statement)
+
+  // "Some ducks are not ducks" needs nobody to deny it.
+  if statement.denial().is_truism() {
+    return Contradiction { statement, blame: defense.premises() }
+  }
+
+  attack = try mind.argument_for(statement.denial())
+  Contradiction { statement, blame: defense.premises().union(attack.premises()) }
+}
+
+// Starts or joins a quarrel over each of the speaker's contradictions, which the listener has just
+// heard. Returns what happened.
+pub fn Quarrels.provoke(
+  edit self,
+  minds: [Mind; 5],
+  speaker: Diner,
+  listener: Diner,
+) -> List<Event> {
+  speaking = minds[Int(speaker)]
+  found = speaking.beliefs.filter_map((key, _) => contradiction_over(speaking, key))
+  var events = List<Event>()
+
+  // One bad set of premises leads to many contradictions, and only the plainest is worth a quarrel.
+  for cause in found.sorted_by(each => (each.blame.size, each.statement.denial().is_truism())) {
+    if edit @open.first_where(each => each.cause.statement == cause.statement) is some(quarrel) {
+      for diner in [speaker, listener] {
+        if quarrel.diners.add(diner) { events.push(:joined_quarrel(diner, cause.statement)) }
+      }
+    } else if not @open.any(quarrel => cause.blame.has_all(quarrel.cause.blame)) {
+      @open.push(Quarrel { cause, diners: Set.of([speaker, listener]) })
+      offense = later_side(minds[Int(listener)], cause.statement)
+      events.push(:objected(Objection {
+        objector: listener,
+        offender: speaker,
+        offense,
+        blame: cause.blame.keys(),
+      }))
+    }
+  }
+
+  events
+}
+
+// Philosophers stand by what they believed first, and object to the other side.
+fn later_side(mind: Mind, statement: Statement) -> Statement {
+  denied_at = mind.beliefs.position(statement.denial().key()) else return statement
+  asserted_at = mind.beliefs.position(statement.key()) else panic("the listener has heard it")
+  if asserted_at > denied_at { statement } else { statement.denial() }
+}
+
+// After a retraction, ends each quarrel that no longer troubles two diners, and returns those.
+pub fn Quarrels.reconcile(edit self, minds: [Mind; 5]) -> List<Quarrel> {
+  var ended = List<Quarrel>()
+  for quarrel in replace(edit @open, []) {
+    statement = quarrel.cause.statement
+    troubled = quarrel.diners.filter_map(
+      diner => contradiction_over(minds[Int(diner)], statement).map(cause => (diner, cause))
+    )
+    if troubled is [(_, cause), _, ..] {
+      @open.push(Quarrel { cause, diners: Set.of(troubled.map(((diner, _)) => diner)) })
+    } else {
+      ended.push(quarrel)
+    }
+  }
+
+  ended
+}
