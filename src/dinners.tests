@@ -1,3 +1,6 @@
+import random
+import ./logic { Form, Kind }
+import ./meaning
 import ./samples { all_are, bishops, ducks, none_are, some_are, some_are_not, spies, teapots }
 
 fn Dinner.finish(edit self) {
@@ -95,4 +98,126 @@ test "a quarrel outlasts a retraction if both sides still have proofs" {
   cause = dinner.quarrels.open[0].cause
   expect cause.statement == some_are_not(ducks, teapots)
   expect cause.blame == Set.of([cause.statement, all_are(ducks, spies), all_are(spies, teapots)])
+}
+
+type SmallKind = Int where 0 <= it < meaning.kind_count
+type Move = whisper(Diner, Form, SmallKind, SmallKind) | pass | retract(u8)
+
+// A dinner, beside a plain account of which premises each seat should have heard.
+type Audit {
+  dinner: Dinner = Dinner(),
+  standing: List<Statement> = [],
+  heard: List<List<Statement>> = [[], [], [], [], []],
+  rounds: Int = 0,
+}
+
+fn Audit.whisper(edit self, hearer: Diner, premise: Statement) {
+  if @standing.any(other => meaning.say_the_same(other, premise)) {
+    expect @dinner.whisper(hearer, premise) fails AlreadyWhispered { .. }
+    return
+  }
+
+  @dinner.whisper(hearer, premise)
+  @standing.push(premise)
+  @heard[Int(hearer)].push(premise)
+}
+
+fn Audit.pass(edit self) {
+  said = @dinner.minutes.events.size
+  @dinner.pass_forks()
+  for seat in [@rounds % 5, (@rounds + 2) % 5] {
+    pooled = Set.of(@heard[seat] + @heard[(seat + 1) % 5]).keys()
+    expected = meaning.every_statement().filter(each => meaning.is_worth_proving(pooled, each))
+    for sharer in [seat, (seat + 1) % 5] {
+      @heard[sharer] = pooled
+      for statement in expected { expect @dinner.minds[sharer].believes(statement) }
+    }
+  }
+
+  @rounds += 1
+  for event in @dinner.minutes.events[said..] {
+    :announced(speaker, argument) = event else continue
+    expect meaning.entail(@heard[Int(speaker)], argument.conclusion)
+  }
+}
+
+fn Audit.retract(edit self, choice: u8) {
+  if @standing.is_empty() { return }
+  premise = @standing.remove(Int(choice) % @standing.size)
+  before = copy @dinner.minds
+  _ = @dinner.retract(premise)
+  for seat, mind in before {
+    @heard[seat].retain(other => other != premise)
+    for belief, _ in mind.beliefs {
+      is_kept = @dinner.minds[seat].believes(belief)
+      if meaning.is_worth_proving(@heard[seat], belief) { expect is_kept }
+      if is_kept { expect meaning.entail(@heard[seat], belief) }
+    }
+  }
+}
+
+// Reads a written proof as a student would, checking each line against those above it.
+fn check_proof(argument: Argument, heard: [Statement]) {
+  var shown = List<Statement>()
+  for line in argument.lines() {
+    if line.last_step is some(step) {
+      grounds = [step.minor.conclusion, step.major.conclusion]
+      expect grounds.all(ground => shown.any(above => meaning.say_the_same(above, ground)))
+      expect meaning.entail(grounds, line.conclusion)
+    } else {
+      expect heard.any(premise => meaning.say_the_same(premise, line.conclusion))
+    }
+
+    shown.push(line.conclusion)
+  }
+
+  expect meaning.say_the_same(shown[shown.size - 1], argument.conclusion)
+}
+
+fn audit(moves: [Move]) {
+  var run = Audit {}
+  for move in moves {
+    match move {
+      :whisper(hearer, form, subject, predicate) =>
+        run.whisper(hearer, Statement(form, Kind(subject), Kind(predicate)))
+      :pass => run.pass()
+      :retract(choice) => run.retract(choice)
+    }
+
+    for quarrel in run.dinner.quarrels.open {
+      expect not meaning.are_consistent(quarrel.cause.blame.keys())
+      expect quarrel.cause.blame.all(premise => run.dinner.premises.has(premise))
+    }
+  }
+
+  for seat, mind in run.dinner.minds {
+    for _, argument in mind.beliefs { check_proof(argument, run.heard[seat]) }
+  }
+
+  for _ in 0..5 { run.pass() }
+  expect run.dinner.is_quiet()
+  expect run.dinner.quarrels.open.is_empty() == meaning.are_consistent(run.standing)
+}
+
+test "beliefs, proofs and quarrels agree with what the premises mean" (moves: List<Move>) {
+  audit(moves)
+}
+
+// Generated lists retract as often as they whisper, so few premises ever stand together.
+test "they also agree at long dinners with many premises" {
+  var rng = random.new(each(0..300)), moves = List<Move>()
+  for _ in 0..40 {
+    moves.push(match rng.below(9) {
+      0..=3 => :whisper(
+        Diner.all[rng.below(5)],
+        Form.all[rng.below(4)],
+        rng.below(meaning.kind_count),
+        rng.below(meaning.kind_count),
+      )
+      4..=6 => :pass
+      else => :retract(u8(rng.below(256)))
+    })
+  }
+
+  audit(moves)
 }
