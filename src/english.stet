@@ -1,0 +1,117 @@
+// Just enough English to tell that "a duck" is one of the "ducks", and to write a sentence.
+import unicode
+
+const irregular_plurals: Map<Text, Text> = Map.of_pairs([
+  ("cactus", "cacti"),
+  ("child", "children"),
+  ("foot", "feet"),
+  ("fungus", "fungi"),
+  ("goose", "geese"),
+  ("hero", "heroes"),
+  ("human", "humans"),
+  ("leaf", "leaves"),
+  ("loaf", "loaves"),
+  ("louse", "lice"),
+  ("mouse", "mice"),
+  ("ox", "oxen"),
+  ("person", "people"),
+  ("potato", "potatoes"),
+  ("roman", "romans"),
+  ("german", "germans"),
+  ("monarch", "monarchs"),
+  ("thief", "thieves"),
+  ("tomato", "tomatoes"),
+  ("tooth", "teeth"),
+  ("volcano", "volcanoes"),
+])
+
+const unchanging_endings = ["deer", "fish", "moose", "salmon", "sheep", "species", "squid"]
+
+// Each is the end of a singular and the end of its plural. The first that fits is used.
+const plural_endings = [
+  ("man", "men"),
+  ("lf", "lves"),
+  ("ife", "ives"),
+  ("ay", "ays"),
+  ("ey", "eys"),
+  ("oy", "oys"),
+  ("uy", "uys"),
+  ("y", "ies"),
+  ("s", "ses"),
+  ("x", "xes"),
+  ("z", "zes"),
+  ("ch", "ches"),
+  ("sh", "shes"),
+]
+
+pub fn plural(noun: Str) -> Text {
+  lower = noun.lower_ascii()
+  if irregular_plurals.get(lower) is some(irregular) { return "{noun[..1]}{irregular[1..]}" }
+  if unchanging_endings.any(ending => lower.ends_with(ending)) { return noun }
+  for (singular, replacement) in plural_endings {
+    if lower.ends_with(singular) { return "{noun[..noun.size - singular.size]}{replacement}" }
+  }
+
+  "{noun}s"
+}
+
+pub fn looks_plural(word: Str) -> Bool {
+  lower = word.lower_ascii()
+  (lower.ends_with("s") and not lower.ends_with("ss") and not lower.ends_with("us"))
+    or lower.ends_with("men")
+    or unchanging_endings.any(ending => lower.ends_with(ending))
+    or irregular_plurals.any((_, irregular) => irregular == lower)
+}
+
+pub fn is_relative(word: Str) -> Bool { word.lower_ascii() is "that" | "who" | "which" }
+
+// Whether the word carries a phrase on past its noun, as in "cups of tea".
+pub fn is_link(word: Str) -> Bool {
+  is_relative(word)
+    or word.lower_ascii() is "of" | "in" | "on" | "at" | "to" | "by" | "for" | "from" | "with"
+    or word.lower_ascii() is "without" | "under" | "than" | "and" | "or"
+}
+
+// The position of a phrase's main word, unless it has none, like "in Paris".
+pub fn head(phrase: [Text]) -> Size? {
+  Size.of((phrase.find_where(word => is_link(word)) else phrase.size) - 1)
+}
+
+pub fn plural_phrase(take phrase: List<Text>) -> List<Text> {
+  if head(phrase) is some(at) { phrase[at] = plural(phrase[at]) }
+  phrase
+}
+
+pub fn words(text: Str) -> List<Text> { unicode.words(text).map(word => copy word) }
+
+pub fn capitalized(text: Str) -> Text {
+  (first, size) = text.bytes.decode_char(0) else return text
+  "{unicode.upper_char(first)}{text[size..]}"
+}
+
+// Joins the items as in "a, b and c".
+pub fn listed(items: [Text]) -> Text {
+  if items.size < 2 { return items.join("") }
+  "{items[..items.size - 1].join(", ")} and {items[items.size - 1]}"
+}
+
+test "nouns have plurals, which look plural" {
+  (one, many) = each(
+    ("duck", "ducks"),
+    ("Goose", "Geese"),
+    ("spy", "spies"),
+    ("Monday", "Mondays"),
+    ("walrus", "walruses"),
+    ("goldfish", "goldfish"),
+    ("werewolf", "werewolves"),
+    ("woman", "women"),
+    ("human", "humans"),
+    ("café", "cafés"),
+  )
+  expect plural(one) == many and looks_plural(many)
+}
+
+expect not looks_plural("pompous") and not looks_plural("hopeless")
+expect plural_phrase(words("large cup of tea")) == words("large cups of tea")
+expect listed(words("a b c")) == "a, b and c" and listed(words("a")) == "a"
+expect capitalized("éclairs exist") == "Éclairs exist"

@@ -1,0 +1,62 @@
+fn read(text: Str) -> Text {
+  Sentence { form, subject, predicate } = parse(text)
+  "{subject} / {form.name} / {predicate}"
+}
+
+test "each form can be typed in several ways" {
+  expect read(
+    each("all ducks are bishops", "Every duck is a bishop.", " ALL of the  ducks ARE bishops!")
+  ) == "ducks / all_are / bishops"
+  expect read(each("no ducks are bishops", "no duck is a bishop", "none of the ducks are bishops"))
+    == "ducks / none_are / bishops"
+  expect read(each("some ducks are bishops", "some duck is a bishop"))
+    == "ducks / some_are / bishops"
+  expect read(
+    each("some ducks are not bishops", "some ducks aren’t bishops", "not every duck is a bishop")
+  ) == "ducks / some_are_not / bishops"
+}
+
+test "a kind can be said to exist, or not to" {
+  expect read(each("there are ducks", "there is a duck", "ducks exist", "some ducks exist"))
+    == "ducks / some_are / ducks"
+  expect read(
+    each("there are no ducks", "there aren't any ducks", "no ducks exist", "ducks don't exist")
+  ) == "ducks / none_are / ducks"
+}
+
+test "a kind can be a phrase or a description" {
+  expect read("every cup of tea is very rude") == "cups of tea / all_are / very rude"
+  expect read("no ducks that are late are sports cars")
+    == "ducks that are late / none_are / sports cars"
+}
+
+test "a verb names the things that do it" {
+  expect read(each("all ducks wear hats", "every duck wears hats"))
+    == "ducks / all_are / things that wear hats"
+  expect read("some ducks don't wear hats") == "ducks / some_are_not / things that wear hats"
+  expect read("some ducks can't fly") == "ducks / some_are_not / things that can fly"
+  expect read("all fruit flies like bananas") == "fruit flies / all_are / things that like bananas"
+  expect read("no ducks in hats yodel") == "ducks in hats / none_are / things that yodel"
+  expect read("all things that can fly have opinions")
+    == "things that can fly / all_are / things that have opinions"
+}
+
+test "an unclear statement is refused" {
+  expect parse(
+    each("", "ducks are bishops", "Socrates is a man", "there are no")
+  ) fails :no_quantity
+  expect parse(
+    each(
+      "all",
+      "all ducks",
+      "all ducks are",
+      "all are bishops",
+      "every duck is a",
+      "some ducks are not",
+    )
+  ) fails :incomplete
+  expect parse("all ducks are not bishops") fails :all_not
+  expect parse(
+    each("no ducks aren't bishops", "some ducks are not not bishops")
+  ) fails :double_negative
+}
