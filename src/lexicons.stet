@@ -1,0 +1,102 @@
+// Gives each kind that the player names a number for the logic, and puts statements back in words.
+import unicode
+import ./english
+import ./grammar { Sentence }
+import ./logic { Kind, Statement }
+
+type Name =
+  | noun(Text)         // "ducks"
+  | description(Text)  // "purple", which is the same kind as "purple things"
+  | deed(Text)         // "wear hats", for "things that wear hats"
+
+// A Kind is a position in the Map. It keeps the spelling that was typed first.
+pub type Lexicon { names: Map<Text, Name> = Map() }
+
+pub fn Lexicon.new() -> Lexicon { Lexicon {} }
+
+pub fn Lexicon.read(edit self, sentence: Sentence) -> Statement {
+  subject = @kind(name_of(sentence.subject, is_subject: true))
+  predicate = @kind(name_of(sentence.predicate, is_subject: false))
+  Statement(sentence.form, subject, predicate)
+}
+
+fn Lexicon.kind(edit self, take name: Name) -> Kind {
+  key = match name {
+    :noun(text) | :description(text) => unicode.name_key(text)
+    :deed(_) => unicode.name_key(name.as_subject())
+  }
+
+  Kind(@names.position_or_insert(key, name))
+}
+
+fn name_of(text: Str, is_subject: Bool) -> Name {
+  words = english.words(text)
+  lower = words.map(word => word.lower_ascii())
+
+  // Shortening "are things that are not ducks" would make it read like another form of statement.
+  if lower.has("not") { return :noun(text) }
+
+  match lower {
+    ["things", "that" | "who" | "which", "are", _, ..] => noun_or_description(words[3..])
+    ["things", "that" | "who" | "which", _, ..] => :deed(words[2..].join(" "))
+    [_, .., "things"] if noun_or_description(words[..words.size - 1]) is :description(quality) =>
+      :description(quality)
+    else => if is_subject { :noun(text) } else { noun_or_description(words) }
+  }
+}
+
+fn noun_or_description(phrase: [Text]) -> Name {
+  is_plural = english.head(phrase) is some(at) and english.looks_plural(phrase[at])
+  if is_plural { :noun(phrase.join(" ")) } else { :description(phrase.join(" ")) }
+}
+
+fn Name.as_subject(self) -> Text {
+  match self {
+    :noun(text) => text
+    :description(text) => if text.has(' ') { "things that are {text}" } else { "{text} things" }
+    :deed(text) => "things that {text}"
+  }
+}
+
+fn Name.affirmed(self) -> Text {
+  match self {
+    :noun(text) | :description(text) => "are {text}"
+    :deed(text) => text
+  }
+}
+
+fn Name.denied(self) -> Text {
+  match self {
+    :noun(text) | :description(text) => "are not {text}"
+    :deed(text) => match text.cut(' ') {
+      ("can", some(rest)) => "cannot {rest}"
+      (verb, some(rest)) if grammar.is_modal(verb) => "{verb} not {rest}"
+      else => "do not {text}"
+    }
+  }
+}
+
+pub fn Lexicon.name(self, kind: Kind) -> Text { @names.value_at(Int(kind)).as_subject() }
+
+pub fn Lexicon.say(self, statement: Statement) -> Text {
+  subject = @name(statement.subject)
+  predicate = @names.value_at(Int(statement.predicate))
+  match (statement.form, statement.subject == statement.predicate) {
+    (:all_are, _) => "all {subject} {predicate.affirmed()}"
+    (:none_are, true) => "there are no {subject}"
+    (:none_are, false) => "no {subject} {predicate.affirmed()}"
+    (:some_are, true) => "there are {subject}"
+    (:some_are, false) => "some {subject} {predicate.affirmed()}"
+    (:some_are_not, _) => "some {subject} {predicate.denied()}"
+  }
+}
+
+// Another kind that the player may have taken for this one, as "mortal" is for "mortals". They
+// can't be merged, or all orange cats would be oranges.
+pub fn Lexicon.lookalike(self, kind: Kind) -> Kind? {
+  key = @names.key_at(Int(kind))
+  at = try @names.keys().find_where(
+    other => other != key and (english.plural(other) == key or english.plural(key) == other)
+  )
+  Kind(at)
+}

@@ -1,0 +1,45 @@
+fn Lexicon.parse(edit self, text: Str) -> Statement { @read(grammar.parse(text)) }
+
+test "a statement is said as it was typed" {
+  text = each(
+    "all ducks are bishops",
+    "no Mondays are purple",
+    "some ducks wear hats",
+    "some ducks do not yodel",
+    "some ducks cannot fly",
+    "some ducks must not sing",
+    "there are no ducks",
+    "there are purple things",
+    "some ducks are things that are not bishops",
+  )
+  var lexicon = Lexicon()
+  statement = lexicon.parse(text)
+  expect lexicon.say(statement) == text
+}
+
+test "a kind is the same however it's written" {
+  (first, second) = each(
+    ("all ducks are Éclairs", "every éclair is a spy"),
+    ("all ducks are very purple", "all very purple things are spies"),
+    ("all ducks are fond of jam", "all things that are fond of jam are spies"),
+    ("all ducks can fly", "all things which can fly are spies"),
+  )
+  var lexicon = Lexicon()
+  middle = lexicon.parse(first).predicate
+  expect lexicon.parse(second).subject == middle
+}
+
+test "a description or a deed can become a subject" {
+  var lexicon = Lexicon()
+  purple = lexicon.parse("no ducks are purple")
+  yodel = lexicon.parse("some purple things yodel")
+  expect lexicon.say(purple.reworded()) == "no purple things are ducks"
+  expect lexicon.say(yodel.reworded()) == "some things that yodel are purple"
+}
+
+test "orange things only look like oranges" {
+  var lexicon = Lexicon()
+  statement = lexicon.parse("all oranges are orange")
+  expect statement.subject != statement.predicate
+  expect lexicon.lookalike(statement.subject) == statement.predicate
+}
