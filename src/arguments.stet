@@ -4,6 +4,11 @@ import ./logic { Inference, Rule, Statement, World, follows, is_true }
 
 pub data Step { rule: Rule, minor: Frozen<Argument>, major: Frozen<Argument> }
 
+// The one or two statements that the step reasons from.
+pub fn Step.grounds(self) -> List<Statement> {
+  if @rule == :existence { [@minor.conclusion] } else { [@minor.conclusion, @major.conclusion] }
+}
+
 // A premise is its own argument, and has no step.
 pub type Argument { pub readonly conclusion: Statement, pub readonly last_step: Step? }
   claim if @last_step is some(step) {

@@ -1,0 +1,146 @@
+// Turns the minutes into dialogue, and numbers the statements so that the player can refer to them.
+import ./arguments { Argument }
+import ./english { capitalized, listed }
+import ./grammar { Sentence }
+import ./lexicons { Lexicon }
+import ./logic { Statement }
+import ./minutes { Event, Objection }
+import ./seating { Diner, Fork }
+import ./voices { Cue }
+
+// A long speech gets plainer, and a long list is summed up, so that a busy table stays readable.
+const flourishes_per_speech = 2
+const statements_per_list = 3
+
+pub type Narrator {
+  pub readonly lexicon: Lexicon = Lexicon(),
+  wordings: Map<Statement, Statement> = Map(),  // by key, in the order of their numbers
+  times_cued: Map<(Diner, Cue), Int> = Map(),
+}
+
+pub fn Narrator.new() -> Narrator { Narrator {} }
+
+pub fn Narrator.read(edit self, sentence: Sentence) -> Statement { @lexicon.read(sentence) }
+
+pub fn Narrator.numbered(self, number: Int) -> Statement? {
+  if 1 <= number <= @wordings.size { @wordings.value_at(number - 1) } else { none }
+}
+
+// A statement gets its number when it's first mentioned, and keeps it all evening.
+pub fn Narrator.number(edit self, statement: Statement) -> Int {
+  @wordings.position_or_insert(statement.key(), statement) + 1
+}
+
+// The statement and its number, in the wording that the table last gave it.
+pub fn Narrator.cite(edit self, statement: Statement) -> Text {
+  number = @number(statement)
+  "{@lexicon.say(@wordings[statement.key()])} [{number}]"
+}
+
+// Cites the statement in just this wording, now and from now on.
+pub fn Narrator.introduce(edit self, statement: Statement) -> Text {
+  @wordings[statement.key()] = statement
+  @cite(statement)
+}
+
+pub fn Narrator.numbers(edit self, statements: [Statement]) -> Text {
+  listed(statements.map(statement => @number(statement)).sorted().map(number => "[{number}]"))
+}
+
+pub fn names(diners: [Diner]) -> Text { listed(diners.map(diner => copy diner.title)) }
+
+pub fn sharers(fork: Fork) -> Text { names([fork.opener, fork.replier()]) }
+
+pub fn Narrator.narrate(edit self, events: [Event]) -> List<Text> {
+  var lines = List<Text>(), speech_length = 0
+  for event in events {
+    speech_length = if event is :announced(_, _) { speech_length + 1 } else { 0 }
+    match event {
+      :shared_fork(fork) => {
+        if not lines.is_empty() { lines.push("") }
+        lines.push("--E {sharers(fork)} share a fork.")
+      }
+      :told(speaker, news) => lines.push(@speech(speaker, :tell, @summary(news)))
+      :announced(speaker, argument) => lines.push(@announcement(speaker, argument, speech_length))
+      :recalled(speaker, statement) => lines.push(
+        "  {speaker.title} silently taps an old napkin, which shows that {@cite(statement)}."
+      )
+      :objected(objection) => lines.append(@quarrel(objection))
+      :joined_quarrel(diner, statement) => {
+        sides = "{@cite(statement)} and yet {@cite(statement.denial())}"
+        lines.push("  ** {diner.title} joins the quarrel. **")
+        lines.push(@speech(diner, :join_quarrel, sides))
+      }
+    }
+  }
+
+  lines
+}
+
+// The latest news is the furthest from the premises, so that's the part to spell out.
+fn Narrator.summary(edit self, news: [Statement]) -> Text {
+  shown = listed(news.last_items(statements_per_list).map(statement => @cite(statement)))
+  rest = news.size - statements_per_list
+  if rest > 0 {
+    "{shown}, besides {rest.with_noun("lesser truth", "lesser truths")}"
+  } else {
+    shown
+  }
+}
+
+fn Narrator.announcement(
+  edit self,
+  speaker: Diner,
+  argument: Argument,
+  place_in_speech: Int,
+) -> Text {
+  step = argument.last_step else panic("a discovery is never a premise")
+  if place_in_speech > flourishes_per_speech {
+    links = ["Likewise", "Moreover", "Furthermore", "What is more"]
+    return quoted(
+      speaker,
+      "{links[place_in_speech % links.size]}, {@introduce(argument.conclusion)}.",
+    )
+  }
+
+  if step.rule == :existence {
+    return @speech(speaker, :find_existence, @introduce(argument.conclusion))
+  }
+
+  recital = @phrase(speaker, :recite, listed(step.grounds().map(ground => @cite(ground))))
+  quoted(speaker, "{recital} {@phrase(speaker, :conclude, @introduce(argument.conclusion))}")
+}
+
+fn Narrator.quarrel(edit self, objection: Objection) -> List<Text> {
+  Objection { objector, offender, offense, blame } = objection
+  outcry = @phrase(objector, :object, @cite(offense))
+  [
+    "  ** A quarrel breaks out! **",
+    quoted(objector, "{outcry} {capitalized(@cite(offense.denial()))}!"),
+    @speech(offender, :retort, @cite(offense)),
+    "  ** Bread is thrown. {@verdict(blame)} **",
+  ]
+}
+
+pub fn Narrator.verdict(edit self, blame: [Statement]) -> Text {
+  match blame.size {
+    1 => "Premise {@numbers(blame)} can't be true. Retract it."
+    2 => "Premises {@numbers(blame)} can't both be true. Retract one."
+    else => "Premises {@numbers(blame)} can't all be true. Retract one."
+  }
+}
+
+fn Narrator.speech(edit self, speaker: Diner, cue: Cue, topic: Str) -> Text {
+  quoted(speaker, @phrase(speaker, cue, topic))
+}
+
+// Each diner goes through their phrasings in turn.
+fn Narrator.phrase(edit self, speaker: Diner, cue: Cue, topic: Str) -> Text {
+  phrasings = voices.phrasings(speaker, cue)
+  edit times = @times_cued.get_or_insert((speaker, cue), 0)
+  phrasing = phrasings[times % phrasings.size]
+  times += 1
+  phrasing.replace("_", topic)
+}
+
+fn quoted(speaker: Diner, words: Str) -> Text { "  {speaker.title}: \"{words}\"" }
