@@ -7,10 +7,10 @@ import ./logic { Form }
 pub data Sentence { form: Form, subject: Text, predicate: Text }
 
 pub table Puzzlement | advice: Str {
-  no_quantity        | "Begin a statement with all, some or no, as in: all ducks are bishops"
-  incomplete         | "A statement joins two kinds, as in: all ducks are bishops, or: no ducks are things that moo"
-  all_not            | "That could mean two things. Say either \"no ... are ...\" or \"some ... are not ...\"."
-  double_negative    | "That has one negative too many. Say it with a single \"no\" or \"not\", or none."
+  no_quantity        | "Begin with all, some or no, as in \"all ducks are bishops\", or type help."
+  incomplete         | "Join two kinds with \"are\", as in \"no ducks are things that moo\"."
+  all_not            | "That could mean two things. Say \"no ... are ...\" or \"some ... are not ...\"."
+  double_negative    | "That has one negative too many. Say it with at most one \"no\" or \"not\"."
 }
 
 type Quantity = universal | particular | negative | not_universal

@@ -124,7 +124,7 @@ pub proof fn rules_are_valid(
   claim is_true(inference.conclusion, world)
 }
 
-fn Statement.mentions(self, kind: Kind) -> Bool { @subject == kind or @predicate == kind }
+pub fn Statement.mentions(self, kind: Kind) -> Bool { @subject == kind or @predicate == kind }
 
 // All that follows from the two statements in one step.
 pub fn inferences(minor: Statement, major: Statement) -> List<Inference> {

@@ -53,12 +53,14 @@ pub fn sharers(fork: Fork) -> Text { names([fork.opener, fork.replier()]) }
 
 pub fn Narrator.narrate(edit self, events: [Event]) -> List<Text> {
   var lines = List<Text>(), speech_length = 0
-  for event in events {
+  for at, event in events {
     speech_length = if event is :announced(_, _) { speech_length + 1 } else { 0 }
     match event {
       :shared_fork(fork) => {
         if not lines.is_empty() { lines.push("") }
-        lines.push("--E {sharers(fork)} share a fork.")
+        is_silent = events.get(at + 1) is none | some(:shared_fork(_))
+        ending = if is_silent { ", check their reasoning, and find it flawless" } else { "" }
+        lines.push("--E {sharers(fork)} share a fork{ending}.")
       }
       :told(speaker, news) => lines.push(@speech(speaker, :tell, @summary(news)))
       :announced(speaker, argument) => lines.push(@announcement(speaker, argument, speech_length))

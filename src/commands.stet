@@ -1,0 +1,55 @@
+// Reads a line that the player typed.
+import ./english
+import ./grammar { Sentence }
+import ./seating { Diner }
+
+pub type Command = whisper(Diner?, Sentence) | pass | dine | help | quit
+
+pub data Stranger { name: Text }
+pub data Unreadable {}
+
+pub const help = """
+  Statements
+    all ducks are bishops       no bishops can fly       there are ducks
+    some ducks wear hats        some ducks are not spies
+  Commands (a NAME can be just its first letter)
+    NAME: STATEMENT     whisper a premise to that diner
+    STATEMENT           whisper it to the next diner in turn
+    pass, or Enter      pass the forks once, so that two pairs can talk
+    dine                keep passing until everything has been said
+    help, quit
+  """
+
+pub fn parse(line: [u8]) -> Command {
+  text = line.utf8() else fail Unreadable {}
+  words = english.words(text.replace(":", ": "))
+  if words.any(word => word.char_list().any(c => c.is_unsafe_to_print())) { fail Unreadable {} }
+
+  match words.map(word => word.lower_ascii()) {
+    [] | ["pass"] | ["pass", "the", "fork" | "forks"] => :pass
+    ["dine"] => :dine
+    ["help" | "?"] => :help
+    ["quit" | "exit"] => :quit
+    ["whisper", "to", ..] => parse_whisper(words[2..])
+    ["whisper" | "tell", ..] => parse_whisper(words[1..])
+    else => parse_whisper(words)
+  }
+}
+
+fn parse_whisper(words: [Text]) -> Command {
+  (hearer, rest) = split_diner(words)
+  :whisper(hearer, grammar.parse(rest))
+}
+
+// Takes a diner's name off the front, if there is one, and a "that" before the rest.
+fn split_diner(words: [Text]) -> (Diner?, Text) {
+  first = words.first() else return (none, "")
+  name = first.trim_chars(ascii_set(":,"))
+  diner = Diner.all.first_where(
+    each => name.equals_no_case_ascii(each.title) or name.equals_no_case_ascii(each.title[..1])
+  )
+  if diner is none and first.ends_with(":") and not name.is_empty() { fail Stranger { name } }
+
+  rest = words[(if diner is none { 0 } else { 1 })..].join(" ")
+  (diner, rest.trim_prefix("that "))
+}

@@ -1,0 +1,121 @@
+// An evening's play. It takes each line that the player types, and returns the lines to print.
+import ./commands { Command, Stranger, Unreadable }
+import ./dinners { Dinner }
+import ./grammar { Puzzlement, Sentence }
+import ./logic { Statement }
+import ./narrators { Narrator, names, sharers }
+import ./seating { Diner }
+
+pub const welcome = """
+  THEREFORE, PASS THE FORK
+
+  Aristotle, Beauvoir, Confucius, Descartes and Epicurus sit at a round table.
+  They believe whatever you whisper, and they reason without mercy, but only
+  with a neighbor, and only while the two of them share a fork.
+
+  Try these three lines, or type help:
+    Aristotle: all ducks are bishops
+    Confucius: no bishops can swim
+    dine
+  """
+
+pub type Game {
+  dinner: Dinner = Dinner(),
+  narrator: Narrator = Narrator(),
+  next_hearer: Diner = :aristotle,
+  pub readonly is_over: Bool = false,
+}
+
+// A command that can't be carried out, and what to tell the player.
+type Refusal { reason: Text }
+
+pub fn Game.new() -> Game { Game {} }
+
+pub fn Game.respond(edit self, line: [u8]) -> List<Text> {
+  @obey(commands.parse(line)) catch e {
+    reason: Text = match e {
+      Refusal(refusal) => refusal.reason
+      Puzzlement(puzzlement) => puzzlement.advice
+      Stranger(stranger) => "{stranger.name} wasn't invited. The diners are {names(Diner.all)}."
+      Unreadable(_) => "Nobody at the table can pronounce that. Please use plain text."
+    }
+
+    [reason]
+  }
+}
+
+fn Game.obey(edit self, command: Command) -> List<Text> {
+  match command {
+    :whisper(hearer, sentence) => @whisper(hearer else @next_hearer, sentence)
+    :pass => @pass()
+    :dine => @dine()
+    :help => commands.help.lines().map(line => copy line)
+    :quit => {
+      @is_over = true
+      ["All dinners end. This was a dinner. Therefore, good night."]
+    }
+  }
+}
+
+fn Game.whisper(edit self, hearer: Diner, sentence: Sentence) -> List<Text> {
+  premise = @narrator.read(sentence)
+  @dinner.whisper(hearer, premise) catch earlier {
+    fail Refusal {
+      reason: "You have already told {earlier.hearer.title} that {@narrator.cite(premise)}.",
+    }
+  }
+
+  @next_hearer = hearer.next()
+  ["You whisper to {hearer.title} that {@narrator.introduce(premise)}."]
+    + @lookalike_warnings(premise)
+}
+
+fn Game.lookalike_warnings(self, premise: Statement) -> List<Text> {
+  lexicon = @narrator.lexicon
+  for kind in [premise.subject, premise.predicate] {
+    other = lexicon.lookalike(kind) else continue
+    if @dinner.premises.any((standing, _) => standing.mentions(other)) {
+      return [
+        "(To these pedants, \"{lexicon.name(kind)}\" and \"{lexicon.name(other)}\" are different kinds.)",
+      ]
+    }
+  }
+
+  []
+}
+
+fn Game.pass(edit self) -> List<Text> {
+  since = @dinner.minutes.events.size
+  @dinner.pass_forks()
+  var lines = @narrator.narrate(@dinner.minutes.events[since..])
+  lines.push(
+    if lines.is_empty() { "The forks move on. There is only the sound of chewing." } else { "" }
+  )
+  lines.push(if @dinner.is_quiet() { "Everything has been said." } else { @next_pairs() })
+  lines
+}
+
+fn Game.next_pairs(self) -> Text {
+  [first, second] = @dinner.round.forks()
+  "Next to share forks: {sharers(first)}; {sharers(second)}."
+}
+
+fn Game.dine(edit self) -> List<Text> {
+  if @dinner.is_quiet() {
+    return ["Nobody has anything new to say. Whisper a premise."]
+  }
+
+  since = @dinner.minutes.events.size
+  while not @dinner.is_quiet() { @dinner.pass_forks() }
+  events = @dinner.minutes.events[since..]
+  var lines = @narrator.narrate(events)
+  lines.append(["", "Everything has been said."])
+
+  discoveries =
+    events.filter_map(event => if event is :announced(_, argument) { argument } else { none })
+  if discoveries.max_by(argument => argument.premises().size) is some(finest) {
+    lines.push("A toast! It is strictly proved that {@narrator.cite(finest.conclusion)}.")
+  }
+
+  lines
+}

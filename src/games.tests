@@ -1,0 +1,40 @@
+// Types the lines, which are separated by semicolons, and returns the answer to the last.
+fn Game.play(edit self, script: Str) -> Text {
+  var answer = ""
+  for line in script.split(';') { answer = @respond(line).join("\n") }
+  answer
+}
+
+fn answer(script: Str) -> Text {
+  var game = Game()
+  game.play(script)
+}
+
+test "a pass lets two pairs talk, and says who is next" {
+  expect answer("all ducks are bishops; all bishops are spies; pass") == """
+    --E Aristotle and Beauvoir share a fork.
+      Aristotle: "It is agreed by the wise, and by me, that all ducks are bishops [1]."
+      Beauvoir: "All Paris knows that all bishops are spies [2]."
+      Beauvoir: "Our situation is this: all ducks are bishops [1] and all bishops are spies [2]. We are condemned to conclude that all ducks are spies [3]."
+
+    Next to share forks: Beauvoir and Confucius; Descartes and Epicurus.
+    """
+}
+
+test "dining ends with a toast to the conclusion that took the most premises" {
+  expect answer("all ducks are bishops; all bishops are spies; no spies can swim; dine")
+    .ends_with("A toast! It is strictly proved that no ducks can swim [6].")
+}
+
+test "a contradiction starts a quarrel that names its premises" {
+  expect answer("all ducks are bishops; some ducks are not bishops; pass")
+    .contains("Premises [1] and [2] can't both be true.")
+  expect answer("some ducks are not ducks; pass").contains("Premise [1] can't be true.")
+}
+
+test "a whisper that's repeated or may be mistaken gets a remark" {
+  expect answer("E: no ducks are spies; no spies are ducks")
+    == "You have already told Epicurus that no ducks are spies [1]."
+  expect answer("all men are mortal; all mortals are ducks")
+    .ends_with(`"mortals" and "mortal things" are different kinds.)`)
+}
