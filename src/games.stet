@@ -3,6 +3,7 @@ import ./commands { Command, Stranger, Unreadable }
 import ./dinners { Dinner }
 import ./grammar { Puzzlement, Sentence }
 import ./logic { Statement }
+import ./minutes
 import ./narrators { Narrator, names, sharers }
 import ./seating { Diner }
 
@@ -111,11 +112,15 @@ fn Game.dine(edit self) -> List<Text> {
   var lines = @narrator.narrate(events)
   lines.append(["", "Everything has been said."])
 
-  discoveries =
-    events.filter_map(event => if event is :announced(_, argument) { argument } else { none })
-  if discoveries.max_by(argument => argument.premises().size) is some(finest) {
+  if minutes.discoveries(events).max_by(argument => argument.premises().size) is some(finest) {
     lines.push("A toast! It is strictly proved that {@narrator.cite(finest.conclusion)}.")
   }
 
-  lines
+  lines + @quarrel_reminders()
+}
+
+fn Game.quarrel_reminders(edit self) -> List<Text> {
+  @dinner.quarrels.open.map(
+    quarrel => "A quarrel rages on. {@narrator.verdict(quarrel.cause.blame.keys())}"
+  )
 }

@@ -38,3 +38,17 @@ test "a whisper that's repeated or may be mistaken gets a remark" {
   expect answer("all men are mortal; all mortals are ducks")
     .ends_with(`"mortals" and "mortal things" are different kinds.)`)
 }
+
+test "a long speech gathers its later discoveries into one line" {
+  expect answer(
+    "B: all ants are bees; B: all bees are cows; B: all cows are dogs; B: all dogs are eels; B: all eels are figs; pass"
+  )
+    .contains(
+      `Beauvoir: "Nor can we escape the fact that all cows are eels [8] and all dogs are figs [9]."`
+    )
+}
+
+test "dining ends with a reminder of each quarrel" {
+  expect answer("there are ducks; there are no ducks; dine")
+    .ends_with("A quarrel rages on. Premises [1] and [2] can't both be true. Retract one.")
+}

@@ -14,6 +14,10 @@ pub type Event =
 // The start of a quarrel. The premises in `blame` can't all be true.
 pub data Objection { objector: Diner, offender: Diner, offense: Statement, blame: List<Statement> }
 
+pub fn discoveries(events: [Event]) -> List<Argument> {
+  events.filter_map(event => if event is :announced(_, argument) { argument } else { none })
+}
+
 pub type Minutes {
   pub readonly events: List<Event> = [],
   discoveries: Set<(Diner, Statement)> = Set(),

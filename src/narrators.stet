@@ -10,6 +10,7 @@ import ./voices { Cue }
 
 // A long speech gets plainer, and a long list is summed up, so that a busy table stays readable.
 const flourishes_per_speech = 2
+const corollaries_per_line = 8
 const statements_per_list = 3
 
 pub type Narrator {
@@ -52,21 +53,23 @@ pub fn names(diners: [Diner]) -> Text { listed(diners.map(diner => copy diner.ti
 pub fn sharers(fork: Fork) -> Text { names([fork.opener, fork.replier()]) }
 
 pub fn Narrator.narrate(edit self, events: [Event]) -> List<Text> {
-  var lines = List<Text>(), speech_length = 0
-  for at, event in events {
-    speech_length = if event is :announced(_, _) { speech_length + 1 } else { 0 }
-    match event {
+  var lines = List<Text>(), at = 0
+  while at < events.size {
+    run = first_run(events[at..])
+    at += run.size
+    match run[0] {
       :shared_fork(fork) => {
         if not lines.is_empty() { lines.push("") }
-        is_silent = events.get(at + 1) is none | some(:shared_fork(_))
-        ending = if is_silent { ", check their reasoning, and find it flawless" } else { "" }
+        is_silent = events.get(at) is none | some(:shared_fork(_))
+        ending = if is_silent { ", and find nothing to add" } else { "" }
         lines.push("--E {sharers(fork)} share a fork{ending}.")
       }
       :told(speaker, news) => lines.push(@speech(speaker, :tell, @summary(news)))
-      :announced(speaker, argument) => lines.push(@announcement(speaker, argument, speech_length))
-      :recalled(speaker, statement) => lines.push(
-        "  {speaker.title} silently taps an old napkin, which shows that {@cite(statement)}."
-      )
+      :announced(speaker, _) => lines.append(@oration(speaker, minutes.discoveries(run)))
+      :recalled(speaker, _) => {
+        old_news = run.filter_map(event => if event is :recalled(_, each) { each } else { none })
+        lines.push("  {speaker.title} silently taps an old napkin: {@summary(old_news)}.")
+      }
       :objected(objection) => lines.append(@quarrel(objection))
       :joined_quarrel(diner, statement) => {
         sides = "{@cite(statement)} and yet {@cite(statement.denial())}"
@@ -77,6 +80,17 @@ pub fn Narrator.narrate(edit self, events: [Event]) -> List<Text> {
   }
 
   lines
+}
+
+// The events to narrate together: one diner's announcements or recollections, or any other alone.
+fn first_run(events: [Event]) -> [Event] {
+  end = events[1..].find_where(event => match (events[0], event) {
+    (:announced(first, _), :announced(next, _)) | (:recalled(first, _), :recalled(next, _)) =>
+      first != next
+    else => true
+  })
+
+  events[..1 + (end else events.size - 1)]
 }
 
 // The latest news is the furthest from the premises, so that's the part to spell out.
@@ -90,21 +104,20 @@ fn Narrator.summary(edit self, news: [Statement]) -> Text {
   }
 }
 
-fn Narrator.announcement(
-  edit self,
-  speaker: Diner,
-  argument: Argument,
-  place_in_speech: Int,
-) -> Text {
-  step = argument.last_step else panic("a discovery is never a premise")
-  if place_in_speech > flourishes_per_speech {
-    links = ["Likewise", "Moreover", "Furthermore", "What is more"]
-    return quoted(
-      speaker,
-      "{links[place_in_speech % links.size]}, {@introduce(argument.conclusion)}.",
+fn Narrator.oration(edit self, speaker: Diner, discoveries: [Argument]) -> List<Text> {
+  grand = discoveries.first_items(flourishes_per_speech)
+  var lines = grand.map(argument => @flourish(speaker, argument))
+  for breath in discoveries[grand.size..].chunks(corollaries_per_line) {
+    lines.push(
+      @speech(speaker, :add, listed(breath.map(argument => @introduce(argument.conclusion))))
     )
   }
 
+  lines
+}
+
+fn Narrator.flourish(edit self, speaker: Diner, argument: Argument) -> Text {
+  step = argument.last_step else panic("a discovery is never a premise")
   if step.rule == :existence {
     return @speech(speaker, :find_existence, @introduce(argument.conclusion))
   }
