@@ -3,7 +3,10 @@ import ./english
 import ./grammar { Sentence }
 import ./seating { Diner }
 
-pub type Command = whisper(Diner?, Sentence) | pass | dine | help | quit
+// How the player refers to a statement.
+pub type Reference = number(Int) | sentence(Sentence)
+
+pub type Command = whisper(Diner?, Sentence) | pass | dine | why(Diner?, Reference?) | help | quit
 
 pub data Stranger { name: Text }
 pub data Unreadable {}
@@ -17,6 +20,8 @@ pub const help = """
     STATEMENT           whisper it to the next diner in turn
     pass, or Enter      pass the forks once, so that two pairs can talk
     dine                keep passing until everything has been said
+    why NUMBER          show a proof (or: why STATEMENT, or just: why)
+    why NAME NUMBER     show that diner's own proof
     help, quit
   """
 
@@ -30,15 +35,29 @@ pub fn parse(line: [u8]) -> Command {
     ["dine"] => :dine
     ["help" | "?"] => :help
     ["quit" | "exit"] => :quit
+    ["why" | "why?" | "proof" | "prove", ..] => {
+      (diner, rest) = split_diner(words[1..])
+      :why(diner, if rest.is_empty() { none } else { parse_reference(rest) })
+    }
     ["whisper", "to", ..] => parse_whisper(words[2..])
     ["whisper" | "tell", ..] => parse_whisper(words[1..])
     else => parse_whisper(words)
   }
 }
 
+// A statement with a question mark asks for its proof.
 fn parse_whisper(words: [Text]) -> Command {
   (hearer, rest) = split_diner(words)
-  :whisper(hearer, grammar.parse(rest))
+  if rest.ends_with("?") {
+    :why(hearer, parse_reference(rest))
+  } else {
+    :whisper(hearer, grammar.parse(rest))
+  }
+}
+
+fn parse_reference(text: Str) -> Reference {
+  bare = text.trim_chars(ascii_set("[]?"))
+  if bare.to_int() is some(number) { :number(number) } else { :sentence(grammar.parse(bare)) }
 }
 
 // Takes a diner's name off the front, if there is one, and a "that" before the rest.

@@ -1,5 +1,5 @@
 // An evening's play. It takes each line that the player types, and returns the lines to print.
-import ./commands { Command, Stranger, Unreadable }
+import ./commands { Command, Reference, Stranger, Unreadable }
 import ./dinners { Dinner }
 import ./grammar { Puzzlement, Sentence }
 import ./logic { Statement }
@@ -50,6 +50,7 @@ fn Game.obey(edit self, command: Command) -> List<Text> {
     :whisper(hearer, sentence) => @whisper(hearer else @next_hearer, sentence)
     :pass => @pass()
     :dine => @dine()
+    :why(diner, reference) => @why(diner, reference)
     :help => commands.help.lines().map(line => copy line)
     :quit => {
       @is_over = true
@@ -123,4 +124,59 @@ fn Game.quarrel_reminders(edit self) -> List<Text> {
   @dinner.quarrels.open.map(
     quarrel => "A quarrel rages on. {@narrator.verdict(quarrel.cause.blame.keys())}"
   )
+}
+
+fn Game.look_up(edit self, reference: Reference) -> Statement {
+  match reference {
+    :number(number) => @narrator.numbered(number)
+      else fail Refusal { reason: "No statement has the number {number}." }
+    :sentence(sentence) => @narrator.read(sentence)
+  }
+}
+
+// With no diner named, whoever has the shortest proof gives it, and a real proof beats a whisper.
+fn Game.why(edit self, asked: Diner?, reference: Reference?) -> List<Text> {
+  statement = if reference is some(given) { @look_up(given) } else { @latest_discovery(asked) }
+  candidates = Diner.all.filter(diner => asked is none or asked == diner)
+  proofs = candidates.filter_map(
+    diner => @dinner.mind(diner).argument_for(statement).map(argument => (diner, argument))
+  )
+  (prover, best) = proofs.min_by(
+    ((_, argument)) => (argument.last_step is none, argument.lines().size)
+  ) else return @why_not(candidates, statement)
+
+  @narrator.demonstrate(prover, best, @dinner.premises)
+}
+
+fn Game.latest_discovery(self, asked: Diner?) -> Statement {
+  for event in reverse @dinner.minutes.events {
+    :announced(speaker, argument) = event else continue
+    if (asked is none or asked == speaker) and @dinner.mind(speaker).believes(argument.conclusion) {
+      return argument.conclusion
+    }
+  }
+
+  fail Refusal { reason: "There's no discovery to explain. Whisper some premises, and dine." }
+}
+
+fn Game.why_not(self, asked: [Diner], statement: Statement) -> List<Text> {
+  lexicon = @narrator.lexicon
+  if statement.is_truism() { return ["That is too obvious even for a philosopher."] }
+
+  who = if asked is [diner] { "{diner.title} has no" } else { "Nobody has a" }
+  var lines: List<Text> = ["{who} proof that {lexicon.say(statement)}."]
+  believers = @dinner.believers(statement)
+  if not believers.is_empty() {
+    lines.push("Ask {believers[0].title}, or pass the forks.")
+  } else if not @dinner.believers(statement.denial()).is_empty() {
+    lines.push("On the contrary, it is held that {lexicon.say(statement.denial())}.")
+  } else if not @dinner.is_quiet() {
+    lines.push("The talk isn't over, though. Try: dine")
+  } else if statement.generalized() is some(general) and not @dinner.believers(general).is_empty() {
+    lines.push(
+      "It is held that {lexicon.say(general)}, but there may be no {lexicon.name(statement.subject)} at all."
+    )
+  }
+
+  lines
 }

@@ -52,3 +52,37 @@ test "dining ends with a reminder of each quarrel" {
   expect answer("there are ducks; there are no ducks; dine")
     .ends_with("A quarrel rages on. Premises [1] and [2] can't both be true. Retract one.")
 }
+
+const dry_ducks = "A: all ducks are bishops; C: no bishops can swim; dine"
+
+test "a proof can be asked for by number, in words or as the latest" {
+  question = each(
+    "why",
+    "why 3",
+    "proof [3]",
+    "why no things that can swim are ducks?",
+    "no ducks can swim?",
+  )
+  expect answer("{dry_ducks}; {question}") == """
+    Aristotle writes on the tablecloth:
+      [1] All ducks are bishops. (Whispered to Aristotle.)
+      [2] No bishops can swim. (Whispered to Confucius.)
+      [3] No ducks can swim. (From [1] and [2], by Celarent.)
+      Q.E.D.
+    """
+}
+
+test "all doesn't prove some, and the player is told why" {
+  expect answer("{dry_ducks}; why some ducks are bishops") == """
+    Nobody has a proof that some ducks are bishops.
+    It is held that all ducks are bishops, but there may be no ducks at all.
+    """
+  expect answer("{dry_ducks}; there are ducks; dine; why some ducks are bishops")
+    .ends_with("Q.E.D.")
+}
+
+test "a diner can't prove what they haven't heard" {
+  expect answer("A: there are ducks; why Epicurus 1")
+    == "Epicurus has no proof that there are ducks.\nAsk Aristotle, or pass the forks."
+  expect answer("why 1") == "No statement has the number 1."
+}

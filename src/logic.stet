@@ -68,6 +68,15 @@ pub fn Statement.denial(self) -> Statement {
   Statement { ..self, form }
 }
 
+// The "all" or "no" statement that a "some" statement is often wrongly thought to follow from.
+pub fn Statement.generalized(self) -> Statement? {
+  match @form {
+    :some_are => Statement { ..self, form: :all_are }
+    :some_are_not => Statement { ..self, form: :none_are }
+    :all_are | :none_are => none
+  }
+}
+
 // The syllogisms go by their medieval names.
 pub table Rule | title: Str {
   barbara      | "Barbara"

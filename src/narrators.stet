@@ -145,6 +145,28 @@ pub fn Narrator.verdict(edit self, blame: [Statement]) -> Text {
   }
 }
 
+// Writes out a proof. `hearers` says whom each premise was whispered to.
+pub fn Narrator.demonstrate(
+  edit self,
+  diner: Diner,
+  argument: Argument,
+  hearers: Map<Statement, Diner>,
+) -> List<Text> {
+  var lines: List<Text> = ["{diner.title} writes on the tablecloth:"]
+  for line in argument.lines() {
+    key = line.conclusion.key()
+    number = @number(line.conclusion)
+    reason = match line.last_step {
+      some(step) => "From {@numbers(step.grounds())}, by {step.rule.title}"
+      none => "Whispered to {hearers[key].title}"
+    }
+
+    lines.push("  [{number}] {capitalized(@lexicon.say(@wordings[key]))}. ({reason}.)")
+  }
+
+  lines + ["  Q.E.D."]
+}
+
 fn Narrator.speech(edit self, speaker: Diner, cue: Cue, topic: Str) -> Text {
   quoted(speaker, @phrase(speaker, cue, topic))
 }
