@@ -6,10 +6,18 @@ import ./seating { Diner }
 // How the player refers to a statement.
 pub type Reference = number(Int) | sentence(Sentence)
 
-pub type Command = whisper(Diner?, Sentence) | pass | dine | why(Diner?, Reference?) | help | quit
+pub type Command =
+  | whisper(Diner?, Sentence)
+  | pass
+  | dine
+  | why(Diner?, Reference?)
+  | retract(Reference)
+  | help
+  | quit
 
 pub data Stranger { name: Text }
 pub data Unreadable {}
+pub data NothingNamed {}
 
 pub const help = """
   Statements
@@ -22,6 +30,7 @@ pub const help = """
     dine                keep passing until everything has been said
     why NUMBER          show a proof (or: why STATEMENT, or just: why)
     why NAME NUMBER     show that diner's own proof
+    retract NUMBER      take back a premise (or: retract STATEMENT)
     help, quit
   """
 
@@ -39,6 +48,8 @@ pub fn parse(line: [u8]) -> Command {
       (diner, rest) = split_diner(words[1..])
       :why(diner, if rest.is_empty() { none } else { parse_reference(rest) })
     }
+    ["retract"] => fail NothingNamed {}
+    ["retract", ..] => :retract(parse_reference(split_diner(words[1..]).1))
     ["whisper", "to", ..] => parse_whisper(words[2..])
     ["whisper" | "tell", ..] => parse_whisper(words[1..])
     else => parse_whisper(words)

@@ -141,6 +141,18 @@ fn Dinner.announce(edit self, speaker: Diner, argument: Argument) {
   @minutes.record(:announced(speaker, argument))
 }
 
+// The keys of the beliefs for which somebody's present proof uses the premise.
+pub fn Dinner.beliefs_resting_on(self, premise: Statement) -> List<Statement> {
+  var found = Set<Statement>()
+  for mind in @minds {
+    for key, argument in mind.beliefs {
+      if not found.has(key) and argument.premises().has(premise.key()) { found.add(key) }
+    }
+  }
+
+  found.into_list()
+}
+
 pub data Retraction {
   losses: Map<Statement, List<Diner>>,  // each belief that was lost, and who lost it
   ended_quarrels: List<Quarrel>,

@@ -1,5 +1,5 @@
 // An evening's play. It takes each line that the player types, and returns the lines to print.
-import ./commands { Command, Reference, Stranger, Unreadable }
+import ./commands { Command, NothingNamed, Reference, Stranger, Unreadable }
 import ./dinners { Dinner }
 import ./grammar { Puzzlement, Sentence }
 import ./logic { Statement }
@@ -38,6 +38,7 @@ pub fn Game.respond(edit self, line: [u8]) -> List<Text> {
       Refusal(refusal) => refusal.reason
       Puzzlement(puzzlement) => puzzlement.advice
       Stranger(stranger) => "{stranger.name} wasn't invited. The diners are {names(Diner.all)}."
+      NothingNamed(_) => "Say which premise, by its number or in words."
       Unreadable(_) => "Nobody at the table can pronounce that. Please use plain text."
     }
 
@@ -51,6 +52,7 @@ fn Game.obey(edit self, command: Command) -> List<Text> {
     :pass => @pass()
     :dine => @dine()
     :why(diner, reference) => @why(diner, reference)
+    :retract(reference) => @retract(reference)
     :help => commands.help.lines().map(line => copy line)
     :quit => {
       @is_over = true
@@ -179,4 +181,38 @@ fn Game.why_not(self, asked: [Diner], statement: Statement) -> List<Text> {
   }
 
   lines
+}
+
+fn Game.retract(edit self, reference: Reference) -> List<Text> {
+  premise = @look_up(reference)
+  shaken = @dinner.beliefs_resting_on(premise)
+  retraction = @dinner.retract(premise) catch _ { fail Refusal { reason: @not_a_premise(premise) } }
+
+  var lines: List<Text> = [
+    "You tap your glass, and take back the premise that {@narrator.cite(premise)}.",
+  ]
+  for belief in @narrator.in_order(shaken) {
+    believers = @dinner.believers(belief)
+    if believers.is_empty() {
+      if belief != premise.key() { lines.push("  Cleared away: {@narrator.cite(belief)}.") }
+    } else {
+      extent = if retraction.losses.has(belief) { ", but only for {names(believers)}" } else { "" }
+      lines.push("  Saved by another proof{extent}: {@narrator.cite(belief)}.")
+    }
+  }
+
+  for quarrel in retraction.ended_quarrels {
+    lines.push(
+      "  The quarrel over whether {@narrator.cite(quarrel.cause.statement)} ends. Everyone claims to have won."
+    )
+  }
+
+  lines + @quarrel_reminders()
+}
+
+fn Game.not_a_premise(edit self, statement: Statement) -> Text {
+  proofs = Diner.all.filter_map(diner => @dinner.mind(diner).argument_for(statement))
+  argument =
+    proofs.first() else return "There's no premise that {@narrator.lexicon.say(statement)}."
+  "That's a conclusion, and only a premise can be retracted. It rests on {@narrator.numbers(argument.premises().keys())}."
 }

@@ -86,3 +86,39 @@ test "a diner can't prove what they haven't heard" {
     == "Epicurus has no proof that there are ducks.\nAsk Aristotle, or pass the forks."
   expect answer("why 1") == "No statement has the number 1."
 }
+
+test "a retraction clears away what rested on it" {
+  var game = Game()
+  expect game.play("{dry_ducks}; retract {each("1", "every duck is a bishop")}") == """
+    You tap your glass, and take back the premise that all ducks are bishops [1].
+      Cleared away: no ducks can swim [3].
+    """
+  expect game.play("why 3").starts_with("Nobody has a proof")
+  expect game.play("retract 1") == "There's no premise that all ducks are bishops."
+}
+
+test "another proof saves a conclusion for those who have heard its premises" {
+  opening = "{dry_ducks}; E: all ducks are anvils; E: no anvils can swim"
+  expect answer("{opening}; retract 1")
+    .ends_with("Saved by another proof, but only for Epicurus: no ducks can swim [3].")
+  expect answer("{opening}; dine; retract 1")
+    .ends_with("Saved by another proof: no ducks can swim [3].")
+  expect answer("{opening}; dine; retract 1; why 3").contains("(From [4] and [5], by Celarent.)")
+}
+
+test "a conclusion can't be retracted" {
+  expect answer("{dry_ducks}; retract 3").ends_with("It rests on [1] and [2].")
+}
+
+test "a retraction ends a quarrel" {
+  expect answer("there are ducks; there are no ducks; dine; retract 2")
+    .ends_with("Everyone claims to have won.")
+}
+
+test "a diner who proves something again doesn't say so" {
+  again = answer(
+    "all ducks are bishops; no bishops can swim; pass; retract 2; B: no bishops can swim; dine"
+  )
+  expect again.contains("Beauvoir silently taps an old napkin: no ducks can swim [3].")
+  expect not again.contains("A toast")
+}

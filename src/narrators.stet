@@ -48,6 +48,14 @@ pub fn Narrator.numbers(edit self, statements: [Statement]) -> Text {
   listed(statements.map(statement => @number(statement)).sorted().map(number => "[{number}]"))
 }
 
+// The statements' keys, in the order of their numbers.
+pub fn Narrator.in_order(edit self, statements: [Statement]) -> List<Statement> {
+  statements
+    .map(statement => @number(statement))
+    .sorted()
+    .map(number => @wordings.key_at(number - 1))
+}
+
 pub fn names(diners: [Diner]) -> Text { listed(diners.map(diner => copy diner.title)) }
 
 pub fn sharers(fork: Fork) -> Text { names([fork.opener, fork.replier()]) }
