@@ -12,12 +12,14 @@ pub type Command =
   | dine
   | why(Diner?, Reference?)
   | retract(Reference)
+  | survey
+  | ask(Diner)
   | help
   | quit
 
 pub data Stranger { name: Text }
 pub data Unreadable {}
-pub data NothingNamed {}
+pub type Missing = premise | diner
 
 pub const help = """
   Statements
@@ -31,6 +33,8 @@ pub const help = """
     why NUMBER          show a proof (or: why STATEMENT, or just: why)
     why NAME NUMBER     show that diner's own proof
     retract NUMBER      take back a premise (or: retract STATEMENT)
+    table               show the seats, the premises and any quarrels
+    ask NAME            list what a diner believes
     help, quit
   """
 
@@ -48,8 +52,17 @@ pub fn parse(line: [u8]) -> Command {
       (diner, rest) = split_diner(words[1..])
       :why(diner, if rest.is_empty() { none } else { parse_reference(rest) })
     }
-    ["retract"] => fail NothingNamed {}
+    ["retract"] => fail Missing.premise
     ["retract", ..] => :retract(parse_reference(split_diner(words[1..]).1))
+    ["table" | "premises" | "look"] => :survey
+    ["ask", ..] => {
+      (some(diner), rest) = split_diner(words[1..]) else fail Missing.diner
+      if rest.is_empty() {
+        :ask(diner)
+      } else {
+        :why(diner, parse_reference(rest.trim_prefix("why ")))
+      }
+    }
     ["whisper", "to", ..] => parse_whisper(words[2..])
     ["whisper" | "tell", ..] => parse_whisper(words[1..])
     else => parse_whisper(words)

@@ -1,5 +1,5 @@
 // An evening's play. It takes each line that the player types, and returns the lines to print.
-import ./commands { Command, NothingNamed, Reference, Stranger, Unreadable }
+import ./commands { Command, Missing, Reference, Stranger, Unreadable }
 import ./dinners { Dinner }
 import ./grammar { Puzzlement, Sentence }
 import ./logic { Statement }
@@ -38,7 +38,8 @@ pub fn Game.respond(edit self, line: [u8]) -> List<Text> {
       Refusal(refusal) => refusal.reason
       Puzzlement(puzzlement) => puzzlement.advice
       Stranger(stranger) => "{stranger.name} wasn't invited. The diners are {names(Diner.all)}."
-      NothingNamed(_) => "Say which premise, by its number or in words."
+      Missing(:diner) => "Say which diner. They are {names(Diner.all)}."
+      Missing(:premise) => "Say which premise, by its number or in words."
       Unreadable(_) => "Nobody at the table can pronounce that. Please use plain text."
     }
 
@@ -53,6 +54,8 @@ fn Game.obey(edit self, command: Command) -> List<Text> {
     :dine => @dine()
     :why(diner, reference) => @why(diner, reference)
     :retract(reference) => @retract(reference)
+    :survey => @survey()
+    :ask(diner) => @ask(diner)
     :help => commands.help.lines().map(line => copy line)
     :quit => {
       @is_over = true
@@ -215,4 +218,45 @@ fn Game.not_a_premise(edit self, statement: Statement) -> Text {
   argument =
     proofs.first() else return "There's no premise that {@narrator.lexicon.say(statement)}."
   "That's a conclusion, and only a premise can be retracted. It rests on {@narrator.numbers(argument.premises().keys())}."
+}
+
+fn Game.survey(edit self) -> List<Text> {
+  var lines: List<Text> = [
+    "Around the table, with a fork between each two and the last beside the first:",
+  ]
+  for diner in Diner.all {
+    lines.push(
+      "  {diner.title} believes {@dinner.mind(diner).beliefs.size.with_noun("thing", "things")}."
+    )
+    for premise, hearer in @dinner.premises {
+      if hearer == diner {
+        lines.push("    You whispered that {@narrator.cite(premise)}.")
+      }
+    }
+  }
+
+  lines.append(@quarrel_reminders())
+  lines + [@next_pairs()]
+}
+
+fn Game.ask(edit self, diner: Diner) -> List<Text> {
+  beliefs = @dinner.mind(diner).beliefs.keys()
+  if beliefs.is_empty() {
+    return ["{diner.title} believes nothing, and is rather proud of it."]
+  }
+
+  var lines: List<Text> = ["{diner.title} believes that:"]
+  for belief in @narrator.in_order(beliefs) {
+    source = if @dinner.premises.get(belief) == diner {
+      "your whisper"
+    } else if @dinner.minutes.has_announced(diner, belief) {
+      "own discovery"
+    } else {
+      "hearsay"
+    }
+
+    lines.push("  {@narrator.cite(belief)} ({source})")
+  }
+
+  lines
 }

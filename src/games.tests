@@ -122,3 +122,26 @@ test "a diner who proves something again doesn't say so" {
   expect again.contains("Beauvoir silently taps an old napkin: no ducks can swim [3].")
   expect not again.contains("A toast")
 }
+
+test "the table shows who was told what" {
+  expect answer("B: all ducks are spies; pass; table") == """
+    Around the table, with a fork between each two and the last beside the first:
+      Aristotle believes 1 thing.
+      Beauvoir believes 1 thing.
+        You whispered that all ducks are spies [1].
+      Confucius believes 0 things.
+      Descartes believes 0 things.
+      Epicurus believes 0 things.
+    Next to share forks: Beauvoir and Confucius; Descartes and Epicurus.
+    """
+}
+
+test "a diner lists their beliefs, and where each came from" {
+  expect answer("{dry_ducks}; ask Confucius") == """
+    Confucius believes that:
+      all ducks are bishops [1] (hearsay)
+      no bishops can swim [2] (your whisper)
+      no ducks can swim [3] (own discovery)
+    """
+  expect answer("ask Kant").starts_with("Say which diner.")
+}
