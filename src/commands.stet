@@ -14,6 +14,7 @@ pub type Command =
   | retract(Reference)
   | survey
   | ask(Diner)
+  | dare(Diner?, Sentence?)
   | help
   | quit
 
@@ -26,15 +27,17 @@ pub const help = """
     all ducks are bishops       no bishops can fly       there are ducks
     some ducks wear hats        some ducks are not spies
   Commands (a NAME can be just its first letter)
-    NAME: STATEMENT     whisper a premise to that diner
-    STATEMENT           whisper it to the next diner in turn
-    pass, or Enter      pass the forks once, so that two pairs can talk
-    dine                keep passing until everything has been said
-    why NUMBER          show a proof (or: why STATEMENT, or just: why)
-    why NAME NUMBER     show that diner's own proof
-    retract NUMBER      take back a premise (or: retract STATEMENT)
-    table               show the seats, the premises and any quarrels
-    ask NAME            list what a diner believes
+    NAME: STATEMENT       whisper a premise to that diner
+    STATEMENT             whisper it to the next diner in turn
+    pass, or Enter        pass the forks once, so that two pairs can talk
+    dine                  keep passing until everything has been said
+    why NUMBER            show a proof (or: why STATEMENT, or just: why)
+    why NAME NUMBER       show that diner's own proof
+    retract NUMBER        take back a premise (or: retract STATEMENT)
+    table                 show the seats, the premises and any quarrels
+    ask NAME              list what a diner believes
+    dare                  try to make a certain diner announce an absurdity
+    dare NAME: STATEMENT  choose the diner, the absurdity or both
     help, quit
   """
 
@@ -62,6 +65,10 @@ pub fn parse(line: [u8]) -> Command {
       } else {
         :why(diner, parse_reference(rest.trim_prefix("why ")))
       }
+    }
+    ["dare" | "challenge", ..] => {
+      (diner, rest) = split_diner(words[1..])
+      :dare(diner, if rest.is_empty() { none } else { grammar.parse(rest) })
     }
     ["whisper", "to", ..] => parse_whisper(words[2..])
     ["whisper" | "tell", ..] => parse_whisper(words[1..])

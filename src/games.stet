@@ -1,5 +1,7 @@
 // An evening's play. It takes each line that the player types, and returns the lines to print.
+import random
 import ./commands { Command, Missing, Reference, Stranger, Unreadable }
+import ./dares { Dare }
 import ./dinners { Dinner }
 import ./grammar { Puzzlement, Sentence }
 import ./logic { Statement }
@@ -20,20 +22,26 @@ pub const welcome = """
     dine
   """
 
+const too_obvious = "That is too obvious even for a philosopher."
+
 pub type Game {
   dinner: Dinner = Dinner(),
   narrator: Narrator = Narrator(),
   next_hearer: Diner = :aristotle,
+  dare: Dare? = none,
+  rng: random.Rng,
   pub readonly is_over: Bool = false,
 }
 
 // A command that can't be carried out, and what to tell the player.
 type Refusal { reason: Text }
 
-pub fn Game.new() -> Game { Game {} }
+pub fn Game.new(seed: Int) -> Game { Game { rng: random.new(seed) } }
 
 pub fn Game.respond(edit self, line: [u8]) -> List<Text> {
-  @obey(commands.parse(line)) catch e {
+  since = @dinner.minutes.events.size
+  was_spoiled = @is_dare_spoiled()
+  answer = @obey(commands.parse(line)) catch e {
     reason: Text = match e {
       Refusal(refusal) => refusal.reason
       Puzzlement(puzzlement) => puzzlement.advice
@@ -43,8 +51,10 @@ pub fn Game.respond(edit self, line: [u8]) -> List<Text> {
       Unreadable(_) => "Nobody at the table can pronounce that. Please use plain text."
     }
 
-    [reason]
+    return [reason]
   }
+
+  answer + @judge_dare(since, was_spoiled)
 }
 
 fn Game.obey(edit self, command: Command) -> List<Text> {
@@ -56,6 +66,7 @@ fn Game.obey(edit self, command: Command) -> List<Text> {
     :retract(reference) => @retract(reference)
     :survey => @survey()
     :ask(diner) => @ask(diner)
+    :dare(diner, sentence) => @set_dare(diner, sentence)
     :help => commands.help.lines().map(line => copy line)
     :quit => {
       @is_over = true
@@ -166,7 +177,7 @@ fn Game.latest_discovery(self, asked: Diner?) -> Statement {
 
 fn Game.why_not(self, asked: [Diner], statement: Statement) -> List<Text> {
   lexicon = @narrator.lexicon
-  if statement.is_truism() { return ["That is too obvious even for a philosopher."] }
+  if statement.is_truism() { return [too_obvious] }
 
   who = if asked is [diner] { "{diner.title} has no" } else { "Nobody has a" }
   var lines: List<Text> = ["{who} proof that {lexicon.say(statement)}."]
@@ -236,6 +247,7 @@ fn Game.survey(edit self) -> List<Text> {
   }
 
   lines.append(@quarrel_reminders())
+  if @dare is some(dare) { lines.push(@describe(dare)) }
   lines + [@next_pairs()]
 }
 
@@ -259,4 +271,57 @@ fn Game.ask(edit self, diner: Diner) -> List<Text> {
   }
 
   lines
+}
+
+fn Game.set_dare(edit self, chosen: Diner?, sentence: Sentence?) -> List<Text> {
+  diner = chosen else dares.pick_diner(edit @rng)
+  absurdity = @narrator.read(sentence else dares.pick_absurdity(edit @rng))
+  if absurdity.is_truism() { fail Refusal { reason: too_obvious } }
+  if @dinner.minutes.has_announced(diner, absurdity) {
+    fail Refusal {
+      reason: "{diner.title} has announced that {@narrator.cite(absurdity)}, and never repeats a discovery.",
+    }
+  }
+
+  if @dinner.mind(diner).believes(absurdity) {
+    fail Refusal {
+      reason: "{diner.title} already believes that {@narrator.cite(absurdity)}, so it would be no discovery.",
+    }
+  }
+
+  dare = Dare { diner, absurdity }
+  @dare = dare
+  [
+    @describe(dare),
+    "Whisper the pieces to the others, so that they first meet at {diner.title}. Of two who share a fork, the one named second is the first to put things together.",
+    @next_pairs(),
+  ]
+}
+
+fn Game.describe(self, dare: Dare) -> Text {
+  "Your dare: make {dare.diner.title} announce that {@narrator.lexicon.say(dare.absurdity)}."
+}
+
+fn Game.is_dare_spoiled(self) -> Bool {
+  @dare is some(dare) and @dinner.mind(dare.diner).believes(dare.absurdity)
+}
+
+// Reports whether the dare has been won or spoiled since that many events were in the minutes.
+fn Game.judge_dare(edit self, since: Size, was_spoiled: Bool) -> List<Text> {
+  dare = @dare else return []
+  name = dare.diner.title
+  if dare.winning_argument(@dinner.minutes.events[since..]) is some(argument) {
+    @dare = none
+    return [
+      "",
+      "DARE WON! {name} has announced that {@narrator.cite(dare.absurdity)}.",
+      "You receive {dare.prize(argument, @dinner.premises)}.",
+    ]
+  }
+
+  if was_spoiled or not @is_dare_spoiled() { return [] }
+  [
+    "",
+    "Alas! {name} was simply told that {@narrator.cite(dare.absurdity)}, and won't announce hearsay. Retract a premise behind it, and try again.",
+  ]
 }

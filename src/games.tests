@@ -6,7 +6,7 @@ fn Game.play(edit self, script: Str) -> Text {
 }
 
 fn answer(script: Str) -> Text {
-  var game = Game()
+  var game = Game(seed: 0)
   game.play(script)
 }
 
@@ -88,7 +88,7 @@ test "a diner can't prove what they haven't heard" {
 }
 
 test "a retraction clears away what rested on it" {
-  var game = Game()
+  var game = Game(seed: 0)
   expect game.play("{dry_ducks}; retract {each("1", "every duck is a bishop")}") == """
     You tap your glass, and take back the premise that all ducks are bishops [1].
       Cleared away: no ducks can swim [3].
@@ -144,4 +144,45 @@ test "a diner lists their beliefs, and where each came from" {
       no ducks can swim [3] (own discovery)
     """
   expect answer("ask Kant").starts_with("Say which diner.")
+}
+
+const dare_descartes = "dare Descartes: all ducks are teapots"
+
+test "a dare is won when the pieces first meet at the chosen diner" {
+  won = answer("{dare_descartes}; E: all ducks are spies; B: all spies are teapots; dine")
+  expect won.contains("DARE WON! Descartes has announced that all ducks are teapots [3].")
+  expect won.contains("a bronze fork")
+}
+
+test "prompting the chosen diner wins only a spoon" {
+  expect answer("{dare_descartes}; D: all ducks are spies; C: all spies are teapots; pass")
+    .contains("a wooden spoon")
+}
+
+test "the golden fork can be won" {
+  whispers =
+    "A: all ducks are ants; B: all ants are bees; C: all bees are cows; E: all cows are teapots"
+  expect answer("{dare_descartes}; {whispers}; dine").contains("THE GOLDEN FORK")
+}
+
+test "hearsay spoils a dare until it's retracted" {
+  var game = Game(seed: 0)
+  spoiled = game.play("{dare_descartes}; A: all ducks are spies; B: all spies are teapots; dine")
+  expect spoiled.contains("Alas!") and not spoiled.contains("DARE WON")
+  expect not game.play("table").contains("Alas!")
+  expect game.play("retract 2; D: all spies are teapots; dine").contains("DARE WON")
+}
+
+test "a dare that can't be won is refused" {
+  expect answer("{dry_ducks}; dare C: no ducks can swim").ends_with("never repeats a discovery.")
+  expect answer("{dry_ducks}; dare B: no ducks can swim").ends_with("no discovery.")
+  expect answer("dare all ducks are ducks") == too_obvious
+}
+
+test "the game's own dares can be typed back as they're printed" (seed: Int) {
+  var game = Game(seed)
+  _ = game.play("dare")
+  dare = game.dare else panic("no dare was set")
+  printed = game.narrator.lexicon.say(dare.absurdity)
+  expect game.narrator.read(grammar.parse(printed)) == dare.absurdity
 }

@@ -4,13 +4,16 @@ import io
 import ./games { Game }
 
 // Whisper silly premises to five dining philosophers. Once it's running, type help.
-data Options {}
+data Options {
+  seed: Int?,  // get the same dares each time
+}
 
 Options is cli.Cli
 
 fn main() -> u8 {
-  _ = cli.read<Options>("therefore") catch e { return cli.report(e) }
-  play(Game()) catch e { return io.report(1, "therefore: {e}") }
+  options = cli.read<Options>("therefore") catch e { return cli.report(e) }
+  seed = options.seed else Random.below(Int.max_value())
+  play(Game(seed)) catch e { return io.report(1, "therefore: {e}") }
   0
 }
 
