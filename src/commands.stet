@@ -15,6 +15,7 @@ pub type Command =
   | survey
   | ask(Diner)
   | dare(Diner?, Sentence?)
+  | menu
   | help
   | quit
 
@@ -38,6 +39,7 @@ pub const help = """
     ask NAME              list what a diner believes
     dare                  try to make a certain diner announce an absurdity
     dare NAME: STATEMENT  choose the diner, the absurdity or both
+    menu                  whisper five ready-made premises
     help, quit
   """
 
@@ -49,6 +51,7 @@ pub fn parse(line: [u8]) -> Command {
   match words.map(word => word.lower_ascii()) {
     [] | ["pass"] | ["pass", "the", "fork" | "forks"] => :pass
     ["dine"] => :dine
+    ["menu"] => :menu
     ["help" | "?"] => :help
     ["quit" | "exit"] => :quit
     ["why" | "why?" | "proof" | "prove", ..] => {

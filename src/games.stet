@@ -5,6 +5,7 @@ import ./dares { Dare }
 import ./dinners { Dinner }
 import ./grammar { Puzzlement, Sentence }
 import ./logic { Statement }
+import ./menus { menus }
 import ./minutes
 import ./narrators { Narrator, names, sharers }
 import ./seating { Diner }
@@ -16,7 +17,7 @@ pub const welcome = """
   They believe whatever you whisper, and they reason without mercy, but only
   with a neighbor, and only while the two of them share a fork.
 
-  Try these three lines, or type help:
+  Type help for the commands, menu for some ready-made premises, or try this:
     Aristotle: all ducks are bishops
     Confucius: no bishops can swim
     dine
@@ -28,6 +29,7 @@ pub type Game {
   dinner: Dinner = Dinner(),
   narrator: Narrator = Narrator(),
   next_hearer: Diner = :aristotle,
+  next_menu: Size = 0,
   dare: Dare? = none,
   rng: random.Rng,
   pub readonly is_over: Bool = false,
@@ -67,6 +69,7 @@ fn Game.obey(edit self, command: Command) -> List<Text> {
     :survey => @survey()
     :ask(diner) => @ask(diner)
     :dare(diner, sentence) => @set_dare(diner, sentence)
+    :menu => @serve_menu()
     :help => commands.help.lines().map(line => copy line)
     :quit => {
       @is_over = true
@@ -100,6 +103,17 @@ fn Game.lookalike_warnings(self, premise: Statement) -> List<Text> {
   }
 
   []
+}
+
+fn Game.serve_menu(edit self) -> List<Text> {
+  var lines = List<Text>()
+  for seat, text in menus[@next_menu] {
+    sentence = grammar.parse(text) catch _ { panic("the menus are in plain English") }
+    lines.append(@whisper(Diner.all[seat], sentence) catch refusal { [refusal.reason] })
+  }
+
+  @next_menu = (@next_menu + 1) % menus.size
+  lines + ["Press Enter to pass the forks once, or type dine to hear it all."]
 }
 
 fn Game.pass(edit self) -> List<Text> {

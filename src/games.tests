@@ -186,3 +186,16 @@ test "the game's own dares can be typed back as they're printed" (seed: Int) {
   printed = game.narrator.lexicon.say(dare.absurdity)
   expect game.narrator.read(grammar.parse(printed)) == dare.absurdity
 }
+
+test "each menu ends in its outrage" {
+  var game = Game(seed: 0)
+  for outrage in [
+    "some admirals cannot swim",
+    "all grandmothers are wanted in Portugal",
+    "no philosophers can think",
+  ] {
+    expect game.play("menu; dine").contains("A toast! It is strictly proved that {outrage} [")
+  }
+
+  expect game.play("menu").starts_with("You have already told Aristotle")
+}
