@@ -20,3 +20,9 @@ test "on a terminal it prompts, and answers at once" with scenarios {
     expect process.wait_for_exit(1s) == 0
   })
 }
+
+test "a long speech is wrapped under its speaker" {
+  expect wrapped("  Epicurus: pass the cheese at once", 26)
+    == "  Epicurus: pass the\n      cheese at once"
+  expect wrapped("  a   b", 26) == "  a   b"
+}
