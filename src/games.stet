@@ -6,7 +6,7 @@ import ./dinners { Dinner }
 import ./grammar { Puzzlement, Sentence }
 import ./logic { Statement }
 import ./menus { menus }
-import ./minutes
+import ./minutes { Event }
 import ./narrators { Narrator, names, sharers }
 import ./seating { Diner }
 
@@ -30,6 +30,7 @@ pub type Game {
   narrator: Narrator = Narrator(),
   next_hearer: Diner = :aristotle,
   next_menu: Size = 0,
+  highlight: Statement? = none,  // what "why" by itself asks about
   dare: Dare? = none,
   rng: random.Rng,
   pub readonly is_over: Bool = false,
@@ -119,7 +120,9 @@ fn Game.serve_menu(edit self) -> List<Text> {
 fn Game.pass(edit self) -> List<Text> {
   since = @dinner.minutes.events.size
   @dinner.pass_forks()
-  var lines = @narrator.narrate(@dinner.minutes.events[since..])
+  events = @dinner.minutes.events[since..]
+  @highlight = finest_discovery(events) else @highlight
+  var lines = @narrator.narrate(events)
   lines.push(
     if lines.is_empty() { "The forks move on. There is only the sound of chewing." } else { "" }
   )
@@ -143,11 +146,17 @@ fn Game.dine(edit self) -> List<Text> {
   var lines = @narrator.narrate(events)
   lines.append(["", "Everything has been said."])
 
-  if minutes.discoveries(events).max_by(argument => argument.premises().size) is some(finest) {
-    lines.push("A toast! It is strictly proved that {@narrator.cite(finest.conclusion)}.")
+  if finest_discovery(events) is some(finest) {
+    @highlight = finest
+    lines.push("A toast! It is strictly proved that {@narrator.cite(finest)}.")
   }
 
   lines + @quarrel_reminders()
+}
+
+// The conclusion that took the most premises is likely to be the most outrageous.
+fn finest_discovery(events: [Event]) -> Statement? {
+  minutes.discoveries(events).max_by(argument => argument.premises().size)?.conclusion
 }
 
 fn Game.quarrel_reminders(edit self) -> List<Text> {
@@ -166,7 +175,7 @@ fn Game.look_up(edit self, reference: Reference) -> Statement {
 
 // With no diner named, whoever has the shortest proof gives it, and a real proof beats a whisper.
 fn Game.why(edit self, asked: Diner?, reference: Reference?) -> List<Text> {
-  statement = if reference is some(given) { @look_up(given) } else { @latest_discovery(asked) }
+  statement = if reference is some(given) { @look_up(given) } else { @recent_discovery(asked) }
   candidates = Diner.all.filter(diner => asked is none or asked == diner)
   proofs = candidates.filter_map(
     diner => @dinner.mind(diner).argument_for(statement).map(argument => (diner, argument))
@@ -178,7 +187,13 @@ fn Game.why(edit self, asked: Diner?, reference: Reference?) -> List<Text> {
   @narrator.demonstrate(prover, best, @dinner.premises)
 }
 
-fn Game.latest_discovery(self, asked: Diner?) -> Statement {
+fn Game.recent_discovery(self, asked: Diner?) -> Statement {
+  if asked is none
+      and @highlight is some(statement)
+      and not @dinner.believers(statement).is_empty() {
+    return statement
+  }
+
   for event in reverse @dinner.minutes.events {
     :announced(speaker, argument) = event else continue
     if (asked is none or asked == speaker) and @dinner.mind(speaker).believes(argument.conclusion) {
@@ -326,6 +341,7 @@ fn Game.judge_dare(edit self, since: Size, was_spoiled: Bool) -> List<Text> {
   name = dare.diner.title
   if dare.winning_argument(@dinner.minutes.events[since..]) is some(argument) {
     @dare = none
+    @highlight = dare.absurdity
     return [
       "",
       "DARE WON! {name} has announced that {@narrator.cite(dare.absurdity)}.",

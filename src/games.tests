@@ -199,3 +199,7 @@ test "each menu ends in its outrage" {
 
   expect game.play("menu").starts_with("You have already told Aristotle")
 }
+
+test "why by itself explains the toast" {
+  expect answer("menu; dine; why").lines().last_items(2)[0].contains("Some admirals cannot swim.")
+}
