@@ -135,15 +135,19 @@ pub proof fn rules_are_valid(
 
 pub fn Statement.mentions(self, kind: Kind) -> Bool { @subject == kind or @predicate == kind }
 
+pub fn Statement.shares_a_kind(self, other: Statement) -> Bool {
+  claim every inference: Inference {
+    result or not (follows(inference, self, other) or follows(inference, other, self))
+  }
+
+  @mentions(other.subject) or @mentions(other.predicate)
+}
+
 // All that follows from the two statements in one step.
 pub fn inferences(minor: Statement, major: Statement) -> List<Inference> {
   claim every inference: Inference { result.has(inference) == follows(inference, minor, major) }
 
   var found = List<Inference>()
-
-  // Most pairs have no kind in common, so this saves most of the work.
-  if not (major.mentions(minor.subject) or major.mentions(minor.predicate)) { return found }
-
   apply_rules(minor, major, edit found)
   apply_rules(minor, major.reworded(), edit found)
   apply_rules(minor.reworded(), major, edit found)

@@ -78,6 +78,9 @@ pub fn Mind.think(edit self) -> List<Argument> {
           and is_exhausted(@beliefs, @beliefs.key_at(newer), @beliefs.key_at(i))
       }
 
+      // Most pairs have no kind in common, so this saves most of the work.
+      if not @beliefs.key_at(older).shares_a_kind(@beliefs.key_at(newer)) { continue }
+
       weigh(edit @beliefs, older, newer)
       weigh(edit @beliefs, newer, older)
     }
