@@ -1,3 +1,5 @@
+import random
+
 // Types the lines, which are separated by semicolons, and returns the answer to the last.
 fn Game.play(edit self, script: Str) -> Text {
   var answer = ""
@@ -202,4 +204,32 @@ test "each menu ends in its outrage" {
 
 test "why by itself explains the toast" {
   expect answer("menu; dine; why").lines().last_items(2)[0].contains("Some admirals cannot swim.")
+}
+
+const openings =
+  "all|all|some|some|no|every|there are|why|retract|dare|dare b: all|ask|c: some|dine|table|"
+
+const jumble = "ducks|spies|cats|ducks|spies|are|are|are|is|a|not|things|that|can|fly|flies|do|n't|exist|of|é|ß|:|?|.|1|2|0|-1|9223372036854775807|d|_|\u{200b}"
+
+test "any jumble of words gets an answer" {
+  var rng = random.new(each(0..40)), game = Game(seed: 0)
+  starts = openings.split('|').list()
+  words = jumble.split('|').list()
+  for _ in 0..300 {
+    var line: Text = starts[rng.below(starts.size)]
+    for _ in 0..rng.below(6) { line.add(" {words[rng.below(words.size)]}") }
+    expect not game.respond(line).is_empty()
+  }
+}
+
+test "every announcement is printed as its speaker's words" {
+  var game = Game(seed: 0)
+  lines = game.play("menu; all admirals can swim; dine").lines().map(line => copy line)
+  for event in game.dinner.minutes.events {
+    :announced(speaker, argument) = event else continue
+    citation = game.narrator.number(argument.conclusion)
+    expect lines.any(
+      line => line.starts_with("  {speaker.title}:") and line.contains("[{citation}]")
+    )
+  }
 }
