@@ -17,3 +17,22 @@
 5. A whisper reaches one philosopher, and goes further only between neighbors who share a fork.
 6. Premises that contradict each other start a quarrel once they meet, and no others do.
 7. Whatever a philosopher believes, the player can see it proved from premises that still stand.
+
+## Other rules
+- A proof uses six syllogisms (Barbara, Celarent, Darii, Ferio, Baroco and Bocardo), and that "some
+  ducks ..." means there are ducks. Nobody concludes that all ducks are ducks, that anything at all
+  follows from a contradiction, or that all ducks are bishops merely because there are no ducks. Nor
+  does such an argument save a conclusion from a retraction.
+- "No ducks are bishops" and "no bishops are ducks" are one statement, and likewise with "some".
+- "All ducks are bishops" and "no ducks are bishops" start no quarrel. They prove there are no ducks.
+- A diner who passes on a conclusion passes on its proof and premises too.
+- A premise that stands can't be whispered again, even to another diner.
+- The whole table hears a retraction at once. A retracted premise stays as a conclusion if it can
+  be proved.
+- A contradiction starts no new quarrel if it rests on all the premises of one that's already open.
+- A statement keeps its number all evening. Nothing is saved between runs.
+- Kinds match whatever their case. "A duck" is one of the "ducks", and "purple" means "purple
+  things", but "mortal" isn't "mortals". "And", "or" and "non-" are just parts of a kind's name.
+- "All ducks are not bishops" is refused as ambiguous.
+- There's one dare at a time, and a new one replaces it. A dare is refused if its diner already
+  believes the absurdity or has ever announced it.
