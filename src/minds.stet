@@ -67,9 +67,6 @@ pub fn Mind.think(edit self) -> List<Argument> {
 
   known = @beliefs.size
   for newer in @weighed..known {
-    invariant known <= @beliefs.size and are_founded(@beliefs, @premises)
-    invariant are_weighed(@beliefs, newer)
-
     for older in 0..newer + 1 {
       invariant known <= @beliefs.size and are_founded(@beliefs, @premises)
       invariant are_weighed(@beliefs, newer)
@@ -185,11 +182,7 @@ fn thought_through(premises: Set<Statement>) -> Mind {
     mind.hear(premise)
   }
 
-  while not mind.is_settled() {
-    invariant mind.premises == premises
-
-    _ = mind.think()
-  }
+  while not mind.is_settled() { _ = mind.think() }
 
   prove every argument: Argument {
     if rests_on(argument, mind.premises) { mind.believes(argument.conclusion) }
@@ -227,7 +220,6 @@ pub proof fn nothing_is_overlooked(mind: Mind, argument: Argument) {
     nothing_is_overlooked(mind, step.major.value)
     minor = step.minor.conclusion.key()
     major = step.major.conclusion.key()
-    prove is_exhausted(mind.beliefs, minor, major)
     prove follows(Inference { rule: step.rule, conclusion: argument.conclusion }, minor, major)
   }
 }
