@@ -68,6 +68,7 @@ fn parse_existence(words: [Text], lower: [Text]) -> Sentence? {
     ["there", "is", "a" | "an", ..] => (Form.some_are, plural_name(words[3..]))
     ["all" | "not", ..] | ["no" | "some", .., "not", "exist"] | ["no" | "some", "exist"] =>
       return none
+    [.., previous, "exist"] if leads_into_a_verb(previous) => return none
     ["no", .., "exist"] => (Form.none_are, words[1..words.size - 1].join(" "))
     ["some", .., "exist"] => (Form.some_are, words[1..words.size - 1].join(" "))
     [_, .., "do", "not", "exist"] => (Form.none_are, words[..words.size - 3].join(" "))
@@ -95,13 +96,18 @@ fn read_quantity(lower: [Text]) -> (Quantity, Int)? {
   }
 }
 
+// A verb after such a word isn't the main one.
+fn leads_into_a_verb(word: Str) -> Bool {
+  english.is_relative(word) or is_modal(word) or word == "to"
+}
+
 // The position of the main verb, in words that begin with the subject.
 fn find_verb(lower: [Text]) -> Int? {
   var first_verb: Int? = none
   for at in 1..lower.size {
     word = lower[at]
     previous = lower[at - 1]
-    if english.is_relative(previous) or is_modal(previous) or previous is "to" | "not" { continue }
+    if leads_into_a_verb(previous) or previous == "not" { continue }
     if word is "are" | "is" { return at }
 
     is_verb = is_modal(word)

@@ -60,3 +60,8 @@ test "an unclear statement is refused" {
     each("no ducks aren't bishops", "some ducks are not not bishops")
   ) fails :double_negative
 }
+
+test "a statement that merely ends in exist isn't about existence" {
+  expect read("some cats are things that exist") == "cats / some_are / things that exist"
+  expect read("no ghosts want to exist") == "ghosts / none_are / things that want to exist"
+}
