@@ -45,8 +45,8 @@ diner. A proof with a premise from each of the other four, and none whispered to
 wins the golden fork. Run with `--seed 7` to get the same dares each time.
 
 ## What's proved
-- Every belief and every announcement has a proof from premises that its holder has heard and that
-  still stand. It's true in any world where those premises are.
+- Whatever a diner believes, or concludes aloud, has a proof from premises that this diner has heard
+  and that stand at the time. It's true in any world where those premises are.
 - One who has heard only "all" and "no" never believes a "some".
 - After a retraction, each diner keeps exactly those beliefs that the table's rules can prove from
   the remaining premises that this diner has heard.
