@@ -1,22 +1,18 @@
 # Notes
 
-## Open questions about the spec
-- **Whose "other proof" saves a conclusion from a retraction?** We judge each diner separately. A
-  diner keeps a conclusion if it can be proved from the remaining premises that this diner has
-  heard, even by a proof that nobody has spoken. A premise that hasn't reached them doesn't count.
-- **Does "twice" reach across a retraction?** We say yes. A diner who proves something again takes
-  it up without announcing it. Two diners may each announce the same discovery once, and passing
-  news to a neighbor isn't announcing it.
-- **Who chooses the diner and the absurdity?** The player may choose both, or leave it to the game.
-
 ## Rules that must always hold
 1. Whatever a philosopher concludes follows from statements that philosopher has heard.
 2. Saying "all" (or "no") never implies that any exist.
-3. Retracting a premise removes exactly the conclusions that have no other proof.
-4. Nobody announces the same discovery twice.
+3. Retracting a premise removes exactly the conclusions that have no other proof. That's judged for
+   each diner, by the table's rules, from the remaining premises that this diner has heard. The
+   proof may be one that nobody has spoken.
+4. Nobody announces the same discovery twice. That's per diner, and lasts across retractions: one
+   who proves something again takes it up silently. Passing news to a neighbor isn't announcing it.
 5. A whisper reaches one philosopher, and goes further only between neighbors who share a fork.
 6. Premises that contradict each other start a quarrel once they meet, and no others do.
 7. Whatever a philosopher believes, the player can see it proved from premises that still stand.
+8. A sentence about "every duck" or "no duck" says the same as the one about "all ducks" or "no
+   ducks", or else it's refused. A refusal whispers nothing.
 
 ## Other rules
 - A proof uses six syllogisms (Barbara, Celarent, Darii, Ferio, Baroco and Bocardo), and that "some
@@ -34,5 +30,6 @@
 - Kinds match whatever their case. "A duck" is one of the "ducks", and "purple" means "purple
   things", but "mortal" isn't "mortals". "And", "or" and "non-" are just parts of a kind's name.
 - "All ducks are not bishops" is refused as ambiguous.
+- Either the player or the game may choose a dare's diner and its absurdity.
 - There's one dare at a time, and a new one replaces it. A dare is refused if its diner already
   believes the absurdity or has ever announced it.
