@@ -1,6 +1,8 @@
 // Reads a statement as a player would type it.
+import ./clauses
 import ./english
 import ./logic { Form }
+import ./verbs
 
 // Each kind is a plural, such as "ducks" or "things that quack", or a description, such as
 // "purple".
@@ -15,25 +17,15 @@ pub table Puzzlement | advice: Str {
 
 type Quantity = universal | particular | negative | not_universal
 
-const modal_verbs = ["can", "could", "must", "should", "will", "would"]
-
-// Any verb is understood after a plural. These are also understood elsewhere.
-const common_verbs = [
-  "dance", "do", "drink", "eat", "fear", "fly", "hate", "have", "know", "like", "live", "love",
-  "need", "own", "play", "quack", "sing", "swim", "want", "wear",
-]
-
-pub fn is_modal(word: Str) -> Bool { modal_verbs.has(word.lower_ascii()) }
-
 pub fn parse(text: Str) -> Sentence {
   words = english.words(text.trim_chars(ascii_set(" .!\""))).flat_map(word => expanded(word))
   lower = words.map(word => word.lower_ascii())
   if parse_existence(words, lower) is some(sentence) { return sentence }
 
   (quantity, start) = read_quantity(lower) else fail Puzzlement.no_quantity
-  verb_at = start + (find_verb(lower[start..]) else fail Puzzlement.incomplete)
+  verb_at = start + (clauses.find_verb(lower[start..]) else fail Puzzlement.incomplete)
   subject = words[start..verb_at]
-  verb = plural_verb(lower[verb_at])
+  verb = verbs.plural_form(lower[verb_at])
   is_negated = lower.get(verb_at + 1) == "not"
   rest = words[verb_at + (if is_negated { 2 } else { 1 })..]
   if rest.first()?.lower_ascii() == "not" { fail Puzzlement.double_negative }
@@ -97,40 +89,8 @@ fn read_quantity(lower: [Text]) -> (Quantity, Int)? {
 }
 
 // A verb after such a word isn't the main one.
-fn leads_into_a_verb(word: Str) -> Bool {
-  english.is_relative(word) or is_modal(word) or word == "to"
-}
-
-// The position of the main verb, in words that begin with the subject.
-fn find_verb(lower: [Text]) -> Int? {
-  var first_verb: Int? = none
-  for at in 1..lower.size {
-    word = lower[at]
-    previous = lower[at - 1]
-    if leads_into_a_verb(previous) or previous == "not" { continue }
-    if word is "are" | "is" { return at }
-
-    is_verb = is_modal(word)
-      or common_verbs.has(word)
-      or (english.looks_plural(previous)
-        and not english.is_link(word)
-        and not english.looks_plural(word))
-    if is_verb and first_verb is none { first_verb = at }
-  }
-
-  // A singular verb is the last resort, since "flies" may well be a noun.
-  at = try (first_verb else lower.find_last_where(word => plural_verb(word) is not none))
-  if at > 0 { at } else { none }
-}
-
-// Returns none unless the verb is known to be singular.
-fn plural_verb(verb: Str) -> Text? {
-  match verb {
-    "is" => "are"
-    "has" => "have"
-    "does" => "do"
-    else => common_verbs.first_where(common => english.plural(common) == verb)
-  }
+pub fn leads_into_a_verb(word: Str) -> Bool {
+  english.is_relative(word) or verbs.is_modal(word) or word == "to"
 }
 
 fn form_of(quantity: Quantity, is_negated: Bool) -> Form {

@@ -3,6 +3,7 @@ import unicode
 import ./english
 import ./grammar { Sentence }
 import ./logic { Kind, Statement }
+import ./verbs
 
 type Name =
   | noun(Text)         // "ducks"
@@ -70,7 +71,7 @@ fn Name.denied(self) -> Text {
     :noun(text) | :description(text) => "are not {text}"
     :deed(text) => match text.cut(' ') {
       ("can", some(rest)) => "cannot {rest}"
-      (verb, some(rest)) if grammar.is_modal(verb) => "{verb} not {rest}"
+      (verb, some(rest)) if verbs.is_modal(verb) => "{verb} not {rest}"
       else => "do not {text}"
     }
   }
