@@ -233,3 +233,13 @@ test "every announcement is printed as its speaker's words" {
     )
   }
 }
+
+test "no duck and no ducks are one kind before can" {
+  var game = Game(seed: 0)
+  expect game.play("A: no duck can swim") == "You whisper to Aristotle that no ducks can swim [1]."
+  expect game.play("B: some ducks can swim")
+    == "You whisper to Beauvoir that some ducks can swim [2]."
+  expect game.play("pass").contains("Premises [1] and [2] can't both be true.")
+  expect answer("A: not every duck can fly")
+    == "You whisper to Aristotle that some ducks cannot fly [1]."
+}
