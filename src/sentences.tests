@@ -1,0 +1,63 @@
+// Builds sentences from parts whose meaning is known, and checks that each is read as those parts.
+import ./grammar { Sentence }
+import ./logic { Form }
+
+// The words that begin a singular sentence, those that begin its plural, and their form.
+const openings = [
+  ("every", "all", Form.all_are),
+  ("each", "all the", Form.all_are),
+  ("no", "no", Form.none_are),
+  ("some", "some", Form.some_are),
+  ("not every", "not all", Form.some_are_not),
+]
+
+// Each is a singular and its plural.
+const subjects = [
+  ("duck", "ducks"),
+  ("spy", "spies"),
+  ("child", "children"),
+  ("grandchild", "grandchildren"),
+  ("woman", "women"),
+  ("sheep", "sheep"),
+  ("bison", "bison"),
+  ("emu", "emus"),
+  ("walrus", "walruses"),
+  ("rhinoceros", "rhinoceroses"),
+  ("crisis", "crises"),
+  ("butterfly", "butterflies"),
+  ("mother-in-law", "mothers-in-law"),
+  ("purple duck", "purple ducks"),
+  ("guide dog", "guide dogs"),
+  ("big family", "big families"),
+  ("duck in hats", "ducks in hats"),
+  ("duck near a pond", "ducks near a pond"),
+  ("king of Italy", "kings of Italy"),
+]
+
+fn meaning(form: Form, subject: Str, deed: Str) -> Sentence {
+  Sentence { form, subject, predicate: "things that {deed}" }
+}
+
+test "a subject is the same kind in either number before can, will and the like" {
+  modal = each("can", "could", "may", "might", "must", "shall", "should", "will", "would")
+  for (opening, plural_opening, form) in openings {
+    for (one, many) in subjects {
+      expected = meaning(form, many, "{modal} swim")
+      expect grammar.parse("{opening} {one} {modal} swim") == expected
+      expect grammar.parse("{plural_opening} {many} {modal} swim") == expected
+    }
+  }
+}
+
+test "one of a group is a member of that group" {
+  (opening, form) = each(
+    ("each of the", Form.all_are),
+    ("every one of the", Form.all_are),
+    ("none of the", Form.none_are),
+  )
+  for (_, many) in subjects {
+    expect grammar.parse("{opening} {many} can swim") == meaning(form, many, "can swim")
+    expect grammar.parse("{opening} {many} is late")
+      == Sentence { form, subject: many, predicate: "late" }
+  }
+}
