@@ -27,8 +27,34 @@ const irregular_plurals: Map<Text, Text> = Map.of_pairs([
 
 const unchanging_endings = ["deer", "fish", "moose", "salmon", "sheep", "species", "squid"]
 
+// Plurals that don't look it, and words that are the same in the singular.
+const hidden_plurals = words("""
+  aircraft alumni arts bacteria bison bureaus cattle chinese clergy criteria data dice dutch emus
+  english french gnus gurus haikus hippopotami irish japanese livestock maths media menus news
+  octopi offspring phenomena physics platypi police poultry sales samurai series spacecraft sports
+  swine swiss trout tutus vermin
+  """)
+
+const hidden_plural_endings = ["ae", "children", "folk", "mice", "people"]
+
+// Singulars that look plural.
+const hidden_singulars = words("""
+  abdomen alias atlas axis bias canvas christmas cosmos gas ibis iris lens mantis metropolis omen
+  pancreas pelvis rhinoceros specimen tennis thermos trellis
+  """)
+
+// "No water can burn" isn't about "waters".
+const uncounted_nouns = words("""
+  advice air bread butter equipment furniture gold homework honey ice information knowledge luggage
+  milk money mud music rain rice sand snow staff water
+  """)
+
 // Each is the end of a singular and the end of its plural. The first that fits is used.
 const plural_endings = [
+  ("child", "children"),
+  ("mouse", "mice"),
+  ("hero", "heroes"),
+  ("sis", "ses"),
   ("man", "men"),
   ("lf", "lves"),
   ("ife", "ives"),
@@ -48,6 +74,8 @@ pub fn plural(noun: Str) -> Text {
   lower = noun.lower_ascii()
   if irregular_plurals.get(lower) is some(irregular) { return "{noun[..1]}{irregular[1..]}" }
   if unchanging_endings.any(ending => lower.ends_with(ending)) { return noun }
+  if hidden_plurals.has(lower) { return noun }
+  if noun.cut_text("-in-") is (first, some(rest)) { return "{plural(first)}-in-{rest}" }
   for (singular, replacement) in plural_endings {
     if lower.ends_with(singular) { return "{noun[..noun.size - singular.size]}{replacement}" }
   }
@@ -63,6 +91,26 @@ pub fn looks_plural(word: Str) -> Bool {
     or irregular_plurals.any((_, irregular) => irregular == lower)
 }
 
+// More exact than looks_plural, for a word that's known to be a noun.
+pub fn is_plural(noun: Str) -> Bool {
+  lower = noun.cut_text("-in-").0.lower_ascii()
+  hidden_plurals.has(lower)
+    or hidden_plural_endings.any(ending => lower.ends_with(ending))
+    or (looks_plural(lower) and not hidden_singulars.has(lower) and not lower.ends_with("sis"))
+}
+
+pub fn is_uncounted(noun: Str) -> Bool { uncounted_nouns.has(noun.lower_ascii()) }
+
+const prepositions = words("""
+  about above across after against among around as at before behind below beneath beside between
+  beyond by for from in inside into near of on outside over than through to towards under with
+  within without
+  """)
+
+pub fn is_preposition(word: Str) -> Bool { prepositions.has(word.lower_ascii()) }
+
+pub fn is_conjunction(word: Str) -> Bool { word.lower_ascii() is "and" | "or" | "but" }
+
 pub fn is_relative(word: Str) -> Bool { word.lower_ascii() is "that" | "who" | "which" }
 
 // Whether the word carries a phrase on past its noun, as in "cups of tea".
@@ -75,11 +123,6 @@ pub fn is_link(word: Str) -> Bool {
 // The position of a phrase's main word, unless it has none, like "in Paris".
 pub fn head(phrase: [Text]) -> Size? {
   Size.of((phrase.find_where(word => is_link(word)) else phrase.size) - 1)
-}
-
-pub fn plural_phrase(take phrase: List<Text>) -> List<Text> {
-  if head(phrase) is some(at) { phrase[at] = plural(phrase[at]) }
-  phrase
 }
 
 pub fn words(text: Str) -> List<Text> { unicode.words(text).map(word => copy word) }
@@ -107,11 +150,11 @@ test "nouns have plurals, which look plural" {
     ("woman", "women"),
     ("human", "humans"),
     ("café", "cafés"),
+    ("superhero", "superheroes"),
   )
   expect plural(one) == many and looks_plural(many)
 }
 
 expect not looks_plural("pompous") and not looks_plural("hopeless")
-expect plural_phrase(words("large cup of tea")) == words("large cups of tea")
 expect listed(words("a b c")) == "a, b and c" and listed(words("a")) == "a"
 expect capitalized("éclairs exist") == "Éclairs exist"

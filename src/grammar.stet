@@ -1,7 +1,9 @@
 // Reads a statement as a player would type it.
-import ./clauses
+import ./clauses { Number }
 import ./english
 import ./logic { Form }
+import ./phrases
+import ./plurals
 import ./verbs
 
 // Each kind is a plural, such as "ducks" or "things that quack", or a description, such as
@@ -22,25 +24,39 @@ pub fn parse(text: Str) -> Sentence {
   lower = words.map(word => word.lower_ascii())
   if parse_existence(words, lower) is some(sentence) { return sentence }
 
-  (quantity, start) = read_quantity(lower) else fail Puzzlement.no_quantity
-  verb_at = start + (clauses.find_verb(lower[start..]) else fail Puzzlement.incomplete)
-  subject = words[start..verb_at]
-  verb = verbs.plural_form(lower[verb_at])
-  is_negated = lower.get(verb_at + 1) == "not"
-  rest = words[verb_at + (if is_negated { 2 } else { 1 })..]
+  (quantity, number, start) = read_quantity(lower) else fail Puzzlement.no_quantity
+  (subject, said) = in_plural(words[start..], number)
+  verb = said[0].lower_ascii()
+  is_negated = said.get(1)?.lower_ascii() == "not"
+  rest = said[(if is_negated { 2 } else { 1 })..]
   if rest.first()?.lower_ascii() == "not" { fail Puzzlement.double_negative }
 
   Sentence {
     form: form_of(quantity, is_negated),
-    subject: if verb is none { subject.join(" ") } else { plural_name(subject) },
-    predicate: predicate_name(verb else lower[verb_at], is_negated, rest),
+    subject: subject.join(" "),
+    predicate: predicate_name(verb, is_negated, rest),
   }
+}
+
+// The subject and what's said of it, both in the plural.
+fn in_plural(words: [Text], number: Number) -> (List<Text>, List<Text>) {
+  split = clauses.split(words, number)
+  var subject = copy words[..split.subject_size], said = copy words[split.subject_size..]
+  if not split.is_singular { return (subject, said) }
+
+  if number is not :members | :plural or not phrases.is_plural(subject) {
+    subject = plurals.noun_phrase(subject)
+  }
+
+  if verbs.plural_form(said[0]) is some(verb) { said[0] = verb }
+  (subject, said)
 }
 
 fn expanded(word: Str) -> List<Text> {
   lower = word.lower_ascii().replace("’", "'")
   if lower is "can't" | "cannot" { return ["can", "not"] }
   if lower == "won't" { return ["will", "not"] }
+  if lower == "shan't" { return ["shall", "not"] }
   if lower.strip_suffix("n't") is some(verb) and not verb.is_empty() {
     [verb, "not"]
   } else {
@@ -71,20 +87,24 @@ fn parse_existence(words: [Text], lower: [Text]) -> Sentence? {
   Sentence { form, subject: name, predicate: name }
 }
 
-// Also returns where the subject starts.
-fn read_quantity(lower: [Text]) -> (Quantity, Int)? {
-  (quantity, size) = match lower {
-    ["all" | "every" | "each", ..] => (Quantity.universal, 1)
-    ["some", ..] => (Quantity.particular, 1)
-    ["no" | "none", ..] => (Quantity.negative, 1)
-    ["not", "all" | "every", ..] => (Quantity.not_universal, 2)
+// Also returns what it says of the subject's number, and where the subject starts.
+fn read_quantity(lower: [Text]) -> (Quantity, Number, Int)? {
+  (quantity, number, size) = match lower {
+    ["all", ..] => (Quantity.universal, Number.plural, 1)
+    ["every" | "each", "one", "of", ..] => (Quantity.universal, Number.singular, 2)
+    ["every" | "each", ..] => (Quantity.universal, Number.singular, 1)
+    ["some", ..] => (Quantity.particular, Number.likely_plural, 1)
+    ["no" | "none", ..] => (Quantity.negative, Number.either, 1)
+    ["not", "all", ..] => (Quantity.not_universal, Number.plural, 2)
+    ["not", "every", ..] => (Quantity.not_universal, Number.singular, 2)
     else => return none
   }
 
+  group = if number is :singular | :either { Number.members } else { Number.plural }
   match lower[size..] {
-    ["of", "the", ..] => (quantity, size + 2)
-    ["of" | "the", ..] => (quantity, size + 1)
-    else => (quantity, size)
+    ["of", "the", ..] => (quantity, group, size + 2)
+    ["of" | "the", ..] => (quantity, group, size + 1)
+    else => (quantity, number, size)
   }
 }
 
@@ -104,7 +124,7 @@ fn form_of(quantity: Quantity, is_negated: Bool) -> Form {
   }
 }
 
-fn plural_name(singular: [Text]) -> Text { english.plural_phrase(singular).join(" ") }
+fn plural_name(singular: [Text]) -> Text { plurals.noun_phrase(singular).join(" ") }
 
 fn predicate_name(verb: Str, is_negated: Bool, rest: [Text]) -> Text {
   is_helper = verb == "are" or (verb == "do" and is_negated)

@@ -65,3 +65,13 @@ test "a statement that merely ends in exist isn't about existence" {
   expect read("some cats are things that exist") == "cats / some_are / things that exist"
   expect read("no ghosts want to exist") == "ghosts / none_are / things that want to exist"
 }
+
+test "a subject that isn't singular is left as it is before can" {
+  subject = each("sheep", "ducks", "cattle", "larvae", "water", "black and white cats")
+  expect read("no {subject} can fly") == "{subject} / none_are / things that can fly"
+}
+
+test "can and may can be nouns" {
+  expect read("every tin can is round") == "tin cans / all_are / round"
+  expect read("all days in May are warm") == "days in May / all_are / warm"
+}

@@ -8,6 +8,7 @@ test "a statement is said as it was typed" {
     "some ducks do not yodel",
     "some ducks cannot fly",
     "some ducks must not sing",
+    "some ducks may not sing",
     "there are no ducks",
     "there are purple things",
     "some ducks are things that are not bishops",

@@ -1,7 +1,9 @@
 // The verbs that the game knows.
 import ./english
 
-const modals = ["can", "could", "must", "should", "will", "would"]
+const modals = [
+  "can", "could", "did", "may", "might", "must", "ought", "shall", "should", "will", "would",
+]
 
 // Any verb is understood after a plural. These are also understood elsewhere.
 const commonest = [

@@ -1,0 +1,13 @@
+// Rewrites singular phrases in the plural, so that a kind has one name however it was typed.
+import ./english
+import ./phrases
+
+// Gives "cups of tea" for "cup of tea".
+pub fn noun_phrase(phrase: [Text]) -> List<Text> {
+  core = phrases.core(phrase)
+  var words = copy phrase
+  words[core.size - 1] = english.plural(core[core.size - 1])
+  words
+}
+
+expect noun_phrase(english.words("large cup of tea")) == english.words("large cups of tea")
