@@ -34,7 +34,7 @@ fn is_one(subject: [Text], number: Number) -> Bool {
 
 // The position of the main verb, in words that begin with the subject.
 fn find_verb(lower: [Text]) -> Int? {
-  var first_verb: Int? = none
+  var first_verb: Int? = none, known = List<Int>()
   for at in 1..lower.size {
     word = lower[at]
     previous = lower[at - 1]
@@ -48,7 +48,13 @@ fn find_verb(lower: [Text]) -> Int? {
         and not english.is_preposition(word)
         and not english.looks_plural(word))
     if is_verb and first_verb is none { first_verb = at }
+    if verbs.is_known(word) and not verbs.is_singular(word) and phrases.is_plural(lower[..at]) {
+      known.push(at)
+    }
   }
+
+  // As in "kings of France snore".
+  if first_verb is none and known is [only] { return only }
 
   // A singular verb is the last resort, since "flies" may well be a noun.
   at = try (first_verb else lower.find_last_where(word => verbs.is_singular(word)))

@@ -75,3 +75,8 @@ test "can and may can be nouns" {
   expect read("every tin can is round") == "tin cans / all_are / round"
   expect read("all days in May are warm") == "days in May / all_are / warm"
 }
+
+test "a known verb needn't follow a plural" {
+  expect read("all kings of France snore") == "kings of France / all_are / things that snore"
+  expect read("no dog barks") == "dogs / none_are / things that bark"
+}

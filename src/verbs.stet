@@ -1,28 +1,84 @@
-// The verbs that the game knows.
+// The verbs that the game knows. Any verb will do after a plural, but in "no cat likes water" only
+// a list can say that "likes" is the verb and "water" isn't.
 import ./english
 
 const modals = [
   "can", "could", "did", "may", "might", "must", "ought", "shall", "should", "will", "would",
 ]
 
-// Any verb is understood after a plural. These are also understood elsewhere.
+// These are taken for the verb whatever comes before them.
 const commonest = [
   "dance", "do", "drink", "eat", "fear", "fly", "hate", "have", "know", "like", "live", "love",
   "need", "own", "play", "quack", "sing", "swim", "want", "wear",
 ]
 
-// Gives "like" for "likes". Returns none unless the word is known as a singular verb.
-pub fn plural_form(word: Str) -> Text? {
-  match word.lower_ascii() {
-    "is" => "are"
-    "has" => "have"
-    "does" => "do"
-    else => commonest.first_where(common => english.plural(common) == word.lower_ascii())
+// With an "s", these are hardly ever nouns. Any that could be belongs in the next list, or else
+// "all magic tricks fail" would be about magic.
+const only_verbs = english.words("""
+  admire adore agree allow amuse annoy appear argue arrive ask avoid bake bathe become beg begin
+  behave believe belong bleat bleed borrow breathe bring build bury buy carry chew choose collect
+  come complain contain crave croak deserve despise destroy detest devour disappear dislike eat
+  enjoy explode fail feel follow forget frighten get give glow go graze grow hate hear help
+  hibernate hum hurt ignore involve juggle keep kill know learn lend lick like listen lose love
+  make marry meet melt meow migrate moo need nibble obey oink own pay pray prefer purr read recite
+  remember require resemble respect say scare see seek seem sell send shine sing sit sleep snore
+  speak spend steal stink suppose swim take teach tell think trust try understand waddle wag want
+  wear weep weigh write yodel
+  """)
+
+const also_nouns = english.words("""
+  attack bark bite blow boo bounce break burn burp buzz catch chase cheat cheer clap climb cluck
+  cost count crawl cry cut dance dig dive draw dream drink drive end exercise fall fear feed fight
+  find fit fizz flap float fly freeze frown gallop giggle grin growl grumble grunt hide hiss hit
+  hold honk hoot hop howl hug hunt jump kick kiss knit last laugh lay leap leave lie live look
+  matter move paint play pull push quack rest ride ring roar roll rot run rust scratch scream
+  shake shave shout sink skip smell smile smoke sneeze sound sparkle spin squeak stand stay sting
+  stop study swear talk taste throw tick travel use visit vote wait walk wash watch whisper
+  whistle win wobble work worry yawn yell
+  """)
+
+pub type Familiarity = unknown | also_noun | only_verb
+
+// By each verb's plural form, such as "like".
+const familiarities = Map.of_pairs(
+  (only_verbs + ["are", "do", "have", "were"]).map(verb => (copy verb, Familiarity.only_verb))
+    + also_nouns.map(verb => (copy verb, Familiarity.also_noun))
+)
+
+const plural_forms = Map.of(familiarities.keys(), verb => (singular_form(verb), copy verb))
+
+fn singular_form(verb: Str) -> Text {
+  match verb {
+    "are" => "is"
+    "do" | "go" => "{verb}es"
+    "have" => "has"
+    "were" => "was"
+    else => english.plural(verb)
   }
 }
 
-pub fn is_singular(word: Str) -> Bool { plural_form(word) is not none }
+// Gives "like" for "likes". Returns none unless the word is known as a singular verb.
+pub fn plural_form(word: Str) -> Text? { plural_forms.get(word.lower_ascii()) }
+
+pub fn is_singular(word: Str) -> Bool { plural_forms.has(word.lower_ascii()) }
 
 pub fn is_modal(word: Str) -> Bool { modals.has(word.lower_ascii()) }
 
 pub fn is_common(word: Str) -> Bool { commonest.has(word.lower_ascii()) }
+
+// The word may be singular or plural.
+pub fn familiarity(word: Str) -> Familiarity {
+  if is_modal(word) { return :only_verb }
+  familiarities.get(plural_form(word) else word.lower_ascii()) else :unknown
+}
+
+pub fn is_known(word: Str) -> Bool { familiarity(word) is not :unknown }
+
+test "no verb is in both lists, and the commonest are in one" {
+  expect not only_verbs.any(verb => also_nouns.has(verb))
+  expect commonest.all(verb => is_known(verb))
+}
+
+expect plural_form("Watches") == "watch"
+  and plural_form("goes") == "go"
+  and plural_form("hats") is none
