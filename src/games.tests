@@ -243,3 +243,11 @@ test "no duck and no ducks are one kind before can" {
   expect answer("A: not every duck can fly")
     == "You whisper to Aristotle that some ducks cannot fly [1]."
 }
+
+test "always is part of what cats do, and not of what they are" {
+  var game = Game(seed: 0)
+  _ = game.play("A: all cats always sleep; B: all tigers are cats; C: no robots sleep; dine")
+  discoveries = minutes.discoveries(game.dinner.minutes.events)
+    .map(argument => game.narrator.lexicon.say(argument.conclusion))
+  expect Set.of(discoveries).keys() == ["all tigers always sleep"]
+}
