@@ -61,3 +61,22 @@ test "one of a group is a member of that group" {
       == Sentence { form, subject: many, predicate: "late" }
   }
 }
+
+const adverbs = [
+  "always", "sometimes", "never", "often", "perhaps", "still", "quietly", "almost always",
+]
+
+test "the words between a subject and its verb belong to the verb" {
+  adverb = each(adverbs)
+  for (_, opening, form) in openings {
+    for (_, many) in subjects {
+      for deed in ["sleep", "eat fish", "like dogs", "can swim"] {
+        expect grammar.parse("{opening} {many} {adverb} {deed}")
+          == meaning(form, many, "{adverb} {deed}")
+      }
+
+      expect grammar.parse("{opening} {many} {adverb} are late")
+        == Sentence { form, subject: many, predicate: "{adverb} late" }
+    }
+  }
+}
