@@ -101,6 +101,44 @@ pub fn is_plural(noun: Str) -> Bool {
 
 pub fn is_uncounted(noun: Str) -> Bool { uncounted_nouns.has(noun.lower_ascii()) }
 
+// Whether the word ends as both a plural noun and a singular verb do.
+pub fn has_added_s(word: Str) -> Bool {
+  word.lower_ascii().ends_with("s")
+    and looks_plural(word)
+    and is_plural(word)
+    and not is_common_adverb(word)
+}
+
+const leading_adverbs =
+  words("almost also always ever hardly never perhaps rarely seldom sometimes usually")
+
+const other_adverbs = words("""
+  afterwards already anyway even indeed just maybe nevertheless now nowadays often oftentimes once
+  quite rather really somehow soon still then thus today too very
+  """)
+
+pub fn is_common_adverb(word: Str) -> Bool {
+  precedes_its_verb(word) or other_adverbs.has(word.lower_ascii())
+}
+
+// Between two verbs, such an adverb goes with the second.
+pub fn precedes_its_verb(adverb: Str) -> Bool { leading_adverbs.has(adverb.lower_ascii()) }
+
+const not_adverbs = words("""
+  ally anomaly assembly bully doily elderly family filly grizzly gully homily italy july lily
+  monopoly orderly rally rely sully tally
+  """)
+
+const not_adverb_endings = ["dally", "elly", "fly", "olly", "pply", "reply", "mply", "iply"]
+
+// A word with a capital letter is a name, like "Emily".
+pub fn looks_like_adverb(word: Str) -> Bool {
+  word.ends_with("ly")
+    and word == word.lower_ascii()
+    and not not_adverbs.has(word)
+    and not not_adverb_endings.any(ending => word.ends_with(ending))
+}
+
 const prepositions = words("""
   about above across after against among around as at before behind below beneath beside between
   beyond by for from in inside into near of on outside over than through to towards under with
@@ -110,6 +148,11 @@ const prepositions = words("""
 pub fn is_preposition(word: Str) -> Bool { prepositions.has(word.lower_ascii()) }
 
 pub fn is_conjunction(word: Str) -> Bool { word.lower_ascii() is "and" | "or" | "but" }
+
+// A capital "A" is a name, as in "grade A eggs".
+pub fn is_determiner(word: Str) -> Bool {
+  word == "a" or word.lower_ascii() is "an" | "the" | "my" | "your" | "our" | "their" | "its"
+}
 
 pub fn is_relative(word: Str) -> Bool { word.lower_ascii() is "that" | "who" | "which" }
 

@@ -42,13 +42,20 @@ pub fn parse(text: Str) -> Sentence {
 fn in_plural(words: [Text], number: Number) -> (List<Text>, List<Text>) {
   split = clauses.split(words, number)
   var subject = copy words[..split.subject_size], said = copy words[split.subject_size..]
+
+  // "Always are late" is the same as "are always late".
+  if verbs.is_copula(words[split.verb_at]) {
+    verb = said.remove(split.verb_at - split.subject_size)
+    said.insert(0, verb)
+  }
+
   if not split.is_singular { return (subject, said) }
 
   if number is not :members | :plural or not phrases.is_plural(subject) {
     subject = plurals.noun_phrase(subject)
   }
 
-  if verbs.plural_form(said[0]) is some(verb) { said[0] = verb }
+  said = plurals.verb_phrase(said)
   (subject, said)
 }
 
@@ -77,6 +84,7 @@ fn parse_existence(words: [Text], lower: [Text]) -> Sentence? {
     ["all" | "not", ..] | ["no" | "some", .., "not", "exist"] | ["no" | "some", "exist"] =>
       return none
     [.., previous, "exist"] if leads_into_a_verb(previous) => return none
+    [_, .., "exist"] if clauses.subject_size(words, words.size - 1) < words.size - 1 => return none
     ["no", .., "exist"] => (Form.none_are, words[1..words.size - 1].join(" "))
     ["some", .., "exist"] => (Form.some_are, words[1..words.size - 1].join(" "))
     [_, .., "do", "not", "exist"] => (Form.none_are, words[..words.size - 3].join(" "))
@@ -109,7 +117,7 @@ fn read_quantity(lower: [Text]) -> (Quantity, Number, Int)? {
 }
 
 // A verb after such a word isn't the main one.
-pub fn leads_into_a_verb(word: Str) -> Bool {
+fn leads_into_a_verb(word: Str) -> Bool {
   english.is_relative(word) or verbs.is_modal(word) or word == "to"
 }
 

@@ -64,6 +64,7 @@ test "an unclear statement is refused" {
 test "a statement that merely ends in exist isn't about existence" {
   expect read("some cats are things that exist") == "cats / some_are / things that exist"
   expect read("no ghosts want to exist") == "ghosts / none_are / things that want to exist"
+  expect read("no ghosts really exist") == "ghosts / none_are / things that really exist"
 }
 
 test "a subject that isn't singular is left as it is before can" {
@@ -79,4 +80,29 @@ test "can and may can be nouns" {
 test "a known verb needn't follow a plural" {
   expect read("all kings of France snore") == "kings of France / all_are / things that snore"
   expect read("no dog barks") == "dogs / none_are / things that bark"
+}
+
+test "an adverb may belong to a verb inside the subject" {
+  (subject, deed) = each(
+    ("ducks that sing loudly", "eat bread"),
+    ("cats that always eat fish", "sleep"),
+    ("ducks that are always late", "eat bread"),
+    ("ducks that are ugly", "eat bread"),
+    ("cats that live outside", "eat mice"),
+    ("ducks wearing hats", "can swim"),
+    ("cats that purr", "always sleep"),
+    ("cats that eat fish", "often sleep"),
+  )
+  expect read("all {subject} {deed}") == "{subject} / all_are / things that {deed}"
+}
+
+test "an adverb that ends the subject stays in it" {
+  subject = each("ducks that sing loudly", "cakes baked daily", "ducks fed regularly")
+  expect read("all {subject} are good") == "{subject} / all_are / good"
+}
+
+test "an adverb keeps its side of a negative" {
+  expect read("some cats do not always sleep") == "cats / some_are_not / things that always sleep"
+  expect read("some cats sometimes do not sleep")
+    == "cats / some_are / things that sometimes do not sleep"
 }

@@ -1,5 +1,11 @@
 // Finds the parts of a noun phrase, such as "large ducks in hats".
 import ./english
+import ./verbs
+
+// Whether the word carries a phrase on past its noun, as "near" and "wearing" do.
+pub fn continues(word: Str) -> Bool {
+  english.is_link(word) or english.is_preposition(word) or verbs.has_ending(word, "ing")
+}
 
 // The phrase as far as its main noun. "And" doesn't end that, as in "black and white cats".
 pub fn core(phrase: [Text]) -> [Text] {
@@ -9,6 +15,8 @@ pub fn core(phrase: [Text]) -> [Text] {
     if english.is_link(word) or english.is_preposition(word) or word.lower_ascii() == "like" {
       return phrase[..at]
     }
+
+    if english.is_plural(phrase[at - 1]) and verbs.has_ending(word, "ing") { return phrase[..at] }
   }
 
   phrase
@@ -22,4 +30,28 @@ pub fn is_plural(phrase: [Text]) -> Bool {
 pub fn can_be_singular(phrase: [Text]) -> Bool {
   core(phrase).last() is some(noun)
     and (not english.is_plural(noun) or english.plural(noun) == noun)
+}
+
+pub fn has_relative(phrase: [Text]) -> Bool { phrase.any(word => english.is_relative(word)) }
+
+// A word in "-ly" that follows "in" or "the" is a name or an adjective.
+pub fn is_adverb(words: [Text], at: Size) -> Bool {
+  if english.is_common_adverb(words[at]) { return true }
+  if not english.looks_like_adverb(words[at]) { return false }
+  previous = words.get(at - 1) else return true
+  not english.is_preposition(previous) and not english.is_determiner(previous)
+}
+
+// Where the adverbs just before that position begin. The first word never counts as one.
+pub fn adverbs_start(words: [Text], end: Size) -> Size {
+  var at = end
+  while at > 1 and is_adverb(words, at - 1) { at -= 1 }
+  at
+}
+
+// The position of the first word from there on that isn't an adverb.
+pub fn after_adverbs(words: [Text], start: Size) -> Size {
+  var at = start
+  while at < words.size and is_adverb(words, at) { at += 1 }
+  at
 }

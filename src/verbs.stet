@@ -66,6 +66,12 @@ pub fn is_modal(word: Str) -> Bool { modals.has(word.lower_ascii()) }
 
 pub fn is_common(word: Str) -> Bool { commonest.has(word.lower_ascii()) }
 
+pub fn is_copula(word: Str) -> Bool { word.lower_ascii() is "are" | "is" }
+
+pub fn is_auxiliary(word: Str) -> Bool {
+  (plural_form(word) else word.lower_ascii()) is "are" | "do" | "have" | "were"
+}
+
 // The word may be singular or plural.
 pub fn familiarity(word: Str) -> Familiarity {
   if is_modal(word) { return :only_verb }
@@ -73,6 +79,14 @@ pub fn familiarity(word: Str) -> Familiarity {
 }
 
 pub fn is_known(word: Str) -> Bool { familiarity(word) is not :unknown }
+
+// Whether the word is a known verb with that ending, as "swimming" is with "ing".
+pub fn has_ending(word: Str, ending: Str) -> Bool {
+  lower = word.lower_ascii()
+  stem = lower.strip_suffix(ending) else return false
+  stem.size > 2
+    and [copy stem, "{stem}e", stem.first_bytes(stem.size - 1)].any(verb => familiarities.has(verb))
+}
 
 test "no verb is in both lists, and the commonest are in one" {
   expect not only_verbs.any(verb => also_nouns.has(verb))
