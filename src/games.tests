@@ -251,3 +251,41 @@ test "always is part of what cats do, and not of what they are" {
     .map(argument => game.narrator.lexicon.say(argument.conclusion))
   expect Set.of(discoveries).keys() == ["all tigers always sleep"]
 }
+
+test "no cat likes water is about cats" {
+  expect answer("A: no cat likes water") == "You whisper to Aristotle that no cats like water [1]."
+  expect answer("A: no cat likes water; B: some cats like water; pass")
+    .contains("Premises [1] and [2] can't both be true.")
+
+  var game = Game(seed: 0)
+  expect not game.play("A: no cat likes water; B: all gardeners water; dine").contains("A toast")
+  expect minutes.discoveries(game.dinner.minutes.events).is_empty()
+}
+
+test "what every dog has, all poodles have" {
+  var game = Game(seed: 0)
+  expect game.play("A: every dog has a tail")
+    == "You whisper to Aristotle that all dogs have a tail [1]."
+  expect game.play("B: all poodles are dogs; pass")
+    .lines()
+    .any(line => line.starts_with("  Beauvoir:") and line.contains("all poodles have a tail [3]"))
+  expect game.play("why every poodle has a tail")
+    .contains("[3] All poodles have a tail. (From [1] and [2], by Barbara.)")
+}
+
+test "a singular is its plural in a whisper, a question, a dare and a retraction" {
+  var game = Game(seed: 0)
+  expect game.play("A: all children like cheese; B: every child likes cheese")
+    == "You have already told Aristotle that all children like cheese [1]."
+  expect game.play("every child likes cheese?").contains("[1] All children like cheese.")
+  expect game.play("dare C: no child likes cheese")
+    .starts_with("Your dare: make Confucius announce that no children like cheese.")
+  expect game.play("retract every child likes cheese")
+    == "You tap your glass, and take back the premise that all children like cheese [1]."
+}
+
+test "a singular is whispered as its plural" {
+  expect answer("B: no sheep eats meat") == "You whisper to Beauvoir that no sheep eat meat [1]."
+  expect answer("C: every duck wears a hat")
+    == "You whisper to Confucius that all ducks wear a hat [1]."
+}
