@@ -17,10 +17,14 @@ pub type Number =
 pub data Split { subject_size: Size, verb_at: Size, is_singular: Bool }
 
 pub fn split(words: [Text], number: Number) -> Split {
-  verb_at = find_copula(words) else choose_verb(words)
+  verb_at = find_copula(words) else choose_verb(words, number)
   subject = words[..subject_size(words, verb_at)]
   verb = words[verb_at]
   is_singular = verbs.is_singular(verb) or (verbs.is_modal(verb) and is_one(subject, number))
+
+  // "Every ducks swim" is clear enough, but "every cat reckons dogs swim" isn't about dogs.
+  is_bare_plural = phrases.core(subject).size == 1 and phrases.is_plural(subject)
+  if number is :singular and not is_singular and not is_bare_plural { fail Puzzlement.unclear_verb }
   Split { subject_size: subject.size, verb_at, is_singular }
 }
 
@@ -91,12 +95,21 @@ fn find_copula(words: [Text]) -> Size? {
   none
 }
 
-fn choose_verb(words: [Text]) -> Size {
-  // A singular verb is the last resort, since "flies" may well be a noun.
-  at = find_plural_verb(words)
-    else words.find_last_where(word => verbs.is_singular(word))
-    else fail Puzzlement.incomplete
-  if at > 0 { at } else { fail Puzzlement.incomplete }
+// Reads the words both as singular and as plural, and takes the reading that makes more sense. If
+// neither does, the plural stands after "all" and "some", where a singular is rare.
+fn choose_verb(words: [Text], number: Number) -> Size {
+  one = find_singular_verb(words, number)
+  many = find_plural_verb(words)
+  if number is :singular and one is some(at) { return at }
+
+  plural_at = many else return one else fail Puzzlement.incomplete
+  if one is some(singular_at) {
+    if likelier_verb(words, singular_at, plural_at, number) is some(at) { return at }
+  } else if not is_doubtful(words, plural_at, number) {
+    return plural_at
+  }
+
+  if number is :plural | :likely_plural { plural_at } else { fail Puzzlement.unclear_verb }
 }
 
 // The first modal or common verb, or the first word that follows a plural and isn't one.
@@ -114,11 +127,131 @@ fn find_plural_verb(words: [Text]) -> Size? {
     previous = words[at - 1]
     follows_plural = english.looks_plural(previous) and not verbs.is_auxiliary(previous)
     if follows_plural and (verb_at > at or not english.looks_plural(verb)) { return verb_at }
-    if verbs.is_known(word) and phrases.is_plural(before_adverbs(words, at)) { known.push(at) }
+    if not verbs.is_known(word) or not phrases.is_plural(before_adverbs(words, at)) { continue }
+
+    // As in "kings of France make cats sing".
+    is_sure = verbs.familiarity(word) is :only_verb and not verbs.can_follow_a_verb(word)
+    if is_sure and not phrases.has_relative(words[..at]) { return at }
+    known.push(at)
   }
 
-  // As in "kings of France snore".
+  // As in "kings of France shout".
   if known is [at] { at } else { none }
 }
 
+// "Flies" is a noun in "purple flies" and "fruit flies".
+fn could_be_singular_verb(words: [Text], at: Size) -> Bool {
+  word = words[at]
+  previous = words[at - 1]
+  (verbs.is_singular(word) or english.has_added_s(word))
+    and could_be_verb(words, at)
+    and (phrases.has_relative(words[..at]) or not english.is_adjective(previous))
+    and not (english.is_known_noun(previous, word)
+      and (at + 1 < words.size or not verbs.is_known(word)))
+}
+
+// The first known verb that could follow a singular subject.
+fn find_singular_verb(words: [Text], number: Number) -> Size? {
+  places = singular_places(words)
+  known = places.filter(at => verbs.is_known(words[at]))
+  first = try known.first()
+
+  // An unknown word may be the verb, as "stalks" is in "every cat stalks flies".
+  core_size = phrases.core(words).size
+  if places[0] < min(first, core_size) { return none }
+  if verbs.familiarity(words[first]) is :only_verb { return first }
+  if places[0] < first { return none }
+
+  // "All pocket watches" doesn't say what pockets do.
+  if number is :plural and not verbs.is_common(verbs.plural_form(words[first]) else "") {
+    return none
+  }
+
+  // The subject may run on, as in "every cat that eats flies sleeps".
+  second = known.get(1) else return first
+  if first < core_size { return first }
+  if are_neighbors(words, first, second) and verbs.familiarity(words[second]) is :only_verb {
+    second
+  } else {
+    none
+  }
+}
+
+// Every position where a singular subject's verb could be, whether or not it's a known one.
+fn singular_places(words: [Text]) -> List<Size> {
+  var places = List<Size>()
+  for at in 1..words.size {
+    is_modal_verb = is_modal(words, at)
+      and could_be_verb(words, at)
+      and phrases.can_be_singular(before_adverbs(words, at))
+    if is_modal_verb or could_be_singular_verb(words, at) { places.push(at) }
+  }
+
+  places
+}
+
 fn before_adverbs(words: [Text], at: Size) -> [Text] { words[..phrases.adverbs_start(words, at)] }
+
+// Whether only adverbs come between the two.
+fn are_neighbors(words: [Text], left: Size, right: Size) -> Bool {
+  phrases.adverbs_start(words, right) == left + 1
+}
+
+// Chooses between the verbs of the two readings, unless the words can't settle it.
+fn likelier_verb(words: [Text], one: Size, many: Size, number: Number) -> Size? {
+  if one == many { return one }
+  singular = verbs.familiarity(words[one])
+  plural = verbs.familiarity(words[many])
+  is_adjacent = are_neighbors(words, min(one, many), max(one, many))
+
+  if many < one {
+    subject = words[..subject_size(words, many)]
+    return match (singular, plural) {
+      _ if number is :plural => many
+      // "no cats have needs"
+      (_, :also_noun | :only_verb) if phrases.is_plural(subject) => many
+      // "no frogs gobble flies"
+      (:also_noun, _) if not phrases.can_be_singular(subject) => many
+      // "no sports fan likes water", "no fruit fly drinks milk"
+      (:only_verb, _) | (_, :also_noun) if is_adjacent => one
+      else => none
+    }
+  }
+
+  match (singular, plural) {
+    // "no human needs can wait"
+    _ if is_adjacent and (verbs.is_modal(words[many]) or verbs.is_auxiliary(words[many])) => many
+    // "all human needs matter"
+    (:only_verb, :also_noun) if is_adjacent and number is :plural => many
+    // "no dog needs sleep"
+    (:only_verb, _) => one
+    // "no cat drinks milk", but "all stage plays flop"
+    (_, :unknown) => if number is :plural { many } else { one }
+    // "no stage plays in Paris can fail"
+    _ if verbs.is_modal(words[many]) => many
+    // "no stage plays amuse cats", but not "no duck flies like a bird"
+    (_, :only_verb) if is_adjacent and not verbs.can_follow_a_verb(words[many]) => many
+    else => none
+  }
+}
+
+// Whether a plural reading could be hiding a singular verb that the game doesn't know, as in "no
+// dog gnaws wood" and "no fruit fly gnaws".
+fn is_doubtful(words: [Text], verb_at: Size, number: Number) -> Bool {
+  verb = words[verb_at]
+  if verbs.is_modal(verb) { return false }
+
+  subject = words[..subject_size(words, verb_at)]
+  may_be_in_subject = match verbs.familiarity(verb) {
+    :unknown => phrases.can_be_singular(subject)
+    :also_noun => not phrases.is_plural(subject)
+    :only_verb => false
+  }
+
+  singular_places(words).any(at => if at > verb_at {
+    may_be_in_subject
+  } else {
+    (verbs.is_known(words[at]) or not verbs.is_known(verb))
+      and (number is :members or phrases.can_be_singular(before_adverbs(words, at)))
+  })
+}

@@ -109,6 +109,32 @@ pub fn has_added_s(word: Str) -> Bool {
     and not is_common_adverb(word)
 }
 
+const common_nouns = words("""
+  animals ants bees birds boys cakes cars cats cows dogs ducks fans frogs girls hats horses kings
+  lions owls pieces pigs players rats songs students teachers things trees
+  """)
+
+const compound_nouns = [
+  "energy drinks", "folk dances", "fruit flies", "house flies", "school plays", "sports drinks",
+  "stage plays", "tea leaves", "teddy bears",
+]
+
+// Whether a word that ends in "s" is surely a noun, after that other word.
+pub fn is_known_noun(previous: Str, word: Str) -> Bool {
+  common_nouns.has(word.lower_ascii()) or compound_nouns.has("{previous} {word}".lower_ascii())
+}
+
+// None of these is likely to be a noun too, as "orange" and "human" are.
+const adjectives = words("""
+  able afraid alive ancient angry bad bald basic beautiful big black blue brave brown clever cold
+  dead evil famous fat fierce fizzy fond friendly full funny good gray great green grey grumpy happy
+  here honest hot huge hungry large lazy little long mad new nice odd old pink polar polite poor
+  purple red rich rude sad sensible short silly sleepy slow small soft special strong stupid tall
+  tame there thin tiny true ugly wet white wild wise yellow young
+  """)
+
+pub fn is_adjective(word: Str) -> Bool { adjectives.has(word.lower_ascii()) }
+
 const leading_adverbs =
   words("almost also always ever hardly never perhaps rarely seldom sometimes usually")
 

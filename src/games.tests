@@ -289,3 +289,9 @@ test "a singular is whispered as its plural" {
   expect answer("C: every duck wears a hat")
     == "You whisper to Confucius that all ducks wear a hat [1]."
 }
+
+test "a refused sentence whispers nothing" {
+  var game = Game(seed: 0)
+  expect game.play("no dog gnaws wood") == Puzzlement.unclear_verb.advice
+  expect game.play("no dogs gnaw wood") == "You whisper to Aristotle that no dogs gnaw wood [1]."
+}

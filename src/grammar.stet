@@ -13,6 +13,7 @@ pub data Sentence { form: Form, subject: Text, predicate: Text }
 pub table Puzzlement | advice: Str {
   no_quantity        | "Begin with all, some or no, as in \"all ducks are bishops\", or type help."
   incomplete         | "Join two kinds with \"are\", as in \"no ducks are things that moo\"."
+  unclear_verb       | "It isn't clear which word is the verb. Use a plural and \"are\", as in \"no ducks are things that moo\"."
   all_not            | "That could mean two things. Say \"no ... are ...\" or \"some ... are not ...\"."
   double_negative    | "That has one negative too many. Say it with at most one \"no\" or \"not\"."
 }
@@ -56,6 +57,10 @@ fn in_plural(words: [Text], number: Number) -> (List<Text>, List<Text>) {
   }
 
   said = plurals.verb_phrase(said)
+
+  // The game will print the plural, so that has to be read the same way if it's typed.
+  again = clauses.split(subject + said, if number is :singular { :plural } else { number })
+  if again.subject_size != subject.size { fail Puzzlement.unclear_verb }
   (subject, said)
 }
 

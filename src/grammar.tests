@@ -106,3 +106,22 @@ test "an adverb keeps its side of a negative" {
   expect read("some cats sometimes do not sleep")
     == "cats / some_are / things that sometimes do not sleep"
 }
+
+test "a plural is read whatever its verb" {
+  (subject, deed) = each(
+    ("sports fans", "shout"),
+    ("kings of France", "eat snails"),
+    ("purple ducks", "galumph"),
+    ("guide dogs", "gnaw wood"),
+    ("frogs", "gobble flies"),
+    ("special needs teachers", "shout"),
+  )
+  (opening, form) = each(("all", "all_are"), ("some", "some_are"), ("no", "none_are"))
+  expect read("{opening} {subject} {deed}") == "{subject} / {form} / things that {deed}"
+}
+
+test "a sentence whose verb can't be told is refused" {
+  expect parse(
+    each("no dog gnaws wood", "no duck flies like a bird", "every duck are bishops")
+  ) fails :unclear_verb
+}

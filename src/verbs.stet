@@ -80,6 +80,11 @@ pub fn familiarity(word: Str) -> Familiarity {
 
 pub fn is_known(word: Str) -> Bool { familiarity(word) is not :unknown }
 
+// Such a word needn't be a verb in "flies like a bird" or "finds love".
+pub fn can_follow_a_verb(word: Str) -> Bool {
+  word.lower_ascii() is "help" | "like" | "love" | "sleep"
+}
+
 // Whether the word is a known verb with that ending, as "swimming" is with "ing".
 pub fn has_ending(word: Str, ending: Str) -> Bool {
   lower = word.lower_ascii()
