@@ -295,3 +295,11 @@ test "a refused sentence whispers nothing" {
   expect game.play("no dog gnaws wood") == Puzzlement.unclear_verb.advice
   expect game.play("no dogs gnaw wood") == "You whisper to Aristotle that no dogs gnaw wood [1]."
 }
+
+test "a duck that wears a hat is one of the ducks that wear a hat" {
+  expect answer(
+    "every duck that wears a hat is a spy; some ducks that wear a hat are not spies; pass"
+  ).contains("Premises [1] and [2] can't both be true.")
+  expect answer("every duck sings and dances; all ducks sing and dance")
+    == "You have already told Aristotle that all ducks sing and dance [1]."
+}
