@@ -135,12 +135,39 @@ const hard_deeds = [
   ("can swim", "can swim"),
 ]
 
+// The words alone don't show which of them to make plural.
+const unclear_subjects = [
+  ("cat or dog", "cats or dogs"),
+  ("black and white cat", "black and white cats"),
+  ("duck wearing lipstick", "ducks wearing lipstick"),
+  ("duck living in Paris", "ducks living in Paris"),
+  ("duck named Bob", "ducks named Bob"),
+  ("duck fond of jam", "ducks fond of jam"),
+  ("duck taller than Bob", "ducks taller than Bob"),
+  ("duck I know", "ducks I know"),
+  ("duck whose hat is red", "ducks whose hats are red"),
+  ("duck that gnaws wood", "ducks that gnaw wood"),
+]
+
+const unclear_deeds = [
+  ("wags its tail", "wag their tails"),
+  ("sings and galumphs", "sing and galumph"),
+  ("eats spiders and flies", "eat spiders and flies"),
+  ("eats fish and gnaws wood", "eat fish and gnaw wood"),
+]
+
 test "a singular sentence says what its plural does, or is refused" {
-  (opening, _, form) = each(openings.filter(((word, _, _)) => word != "some"))
-  for (one, many) in subjects[..] + hard_subjects {
-    for (does, do) in deeds[..] + hard_deeds {
+  (opening, plural_opening, form) = each(openings.filter(((word, _, _)) => word != "some"))
+  for (one, many) in subjects[..] + hard_subjects + long_nouns + unclear_subjects {
+    for (does, do) in deeds[..] + hard_deeds + long_deeds + unclear_deeds {
       sentence = grammar.parse("{opening} {one} {does}") catch _ { continue }
-      expect sentence == meaning(form, many, do)
+
+      // In "ducks that sing quietly drink tea", it may be the singing that's quiet.
+      if do.starts_with("quietly") and long_nouns.has((one, many)) {
+        expect sentence == grammar.parse("{plural_opening} {many} {do}")
+      } else {
+        expect sentence == meaning(form, many, do)
+      }
     }
   }
 }
@@ -151,5 +178,40 @@ test "a plural that could hide a singular verb is still a plural" {
     for deed in ["like bananas", "shout", "yodel", "eat flies", "can swim"] {
       expect grammar.parse("{opening} {many} {deed}") == meaning(form, many, deed)
     }
+  }
+}
+
+// These have a second verb or noun to make plural.
+const long_nouns = [
+  ("duck that sings", "ducks that sing"),
+  ("duck that wears a hat", "ducks that wear a hat"),
+  ("duck that is a bishop", "ducks that are bishops"),
+  ("duck that can fly", "ducks that can fly"),
+  ("cat who never drinks milk", "cats who never drink milk"),
+  ("sheep that eats meat", "sheep that eat meat"),
+  ("king of France who is bald", "kings of France who are bald"),
+  ("king of a country that is hot", "kings of a country that is hot"),
+]
+
+const long_deeds = [
+  ("sings and dances", "sing and dance"),
+  ("likes fish and chips", "like fish and chips"),
+  ("eats bread, drinks tea and never swims", "eat bread, drink tea and never swim"),
+  ("has a hat but is a spy", "have a hat but are spies"),
+]
+
+test "the whole of a singular sentence is made plural" {
+  (opening, _, form) = each(openings)
+  for (one, many) in long_nouns {
+    expect grammar.parse("{opening} {one} can swim") == meaning(form, many, "can swim")
+    expect grammar.parse("{opening} {one} is always a spy")
+      == Sentence { form, subject: many, predicate: "always spies" }
+    expect grammar.parse("{opening} spy is a {one}")
+      == Sentence { form, subject: "spies", predicate: many }
+    expect grammar.parse("there is a {one}") == grammar.parse("there are {many}")
+  }
+
+  for (does, do) in long_deeds {
+    expect grammar.parse("{opening} duck {does}") == meaning(form, "ducks", do)
   }
 }
