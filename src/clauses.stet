@@ -34,7 +34,11 @@ fn is_one(subject: [Text], number: Number) -> Bool {
   if number is :singular { return phrases.can_be_singular(subject) }
   core = phrases.core(subject)
   if core.last() is some(noun) and english.is_uncounted(noun) { return false }
-  not phrases.is_plural(subject)
+  if not phrases.is_plural(subject) { return true }
+
+  // "Sheep that eats meat" shows its number only in its own verb.
+  [relative, verb, ..] = subject[core.size..] else return false
+  phrases.can_be_singular(subject) and english.is_relative(relative) and verbs.is_singular(verb)
 }
 
 // Adverbs before the verb go with it, unless the subject has a verb of its own that they suit, as
@@ -71,7 +75,8 @@ fn could_be_verb(words: [Text], at: Size) -> Bool {
   if english.is_relative(previous) or english.is_conjunction(previous) { return false }
   if english.is_common_adverb(words[at - 1]) and verbs.is_auxiliary(previous) { return false }
   if verbs.is_copula(word) { return true }
-  if previous is "to" | "not" or english.is_determiner(words[previous_at]) { return false }
+  if previous is "to" | "not" | "i" | "we" | "they" { return false }
+  if english.is_determiner(words[previous_at]) { return false }
   if is_modal(words, previous_at) { return false }
 
   // A preposition can end a clause, as in "cats that live outside".

@@ -180,6 +180,14 @@ pub fn is_determiner(word: Str) -> Bool {
   word == "a" or word.lower_ascii() is "an" | "the" | "my" | "your" | "our" | "their" | "its"
 }
 
+pub fn is_pronoun(word: Str) -> Bool {
+  word == "I" or word.lower_ascii() is "you" | "he" | "she" | "it" | "we" | "they" | "itself"
+}
+
+pub fn begins_clause(word: Str) -> Bool {
+  word.lower_ascii() is "because" | "if" | "unless" | "until" | "when" | "where" | "while" | "whose"
+}
+
 pub fn is_relative(word: Str) -> Bool { word.lower_ascii() is "that" | "who" | "which" }
 
 // Whether the word carries a phrase on past its noun, as in "cups of tea".

@@ -14,6 +14,7 @@ pub table Puzzlement | advice: Str {
   no_quantity        | "Begin with all, some or no, as in \"all ducks are bishops\", or type help."
   incomplete         | "Join two kinds with \"are\", as in \"no ducks are things that moo\"."
   unclear_verb       | "It isn't clear which word is the verb. Use a plural and \"are\", as in \"no ducks are things that moo\"."
+  needs_plural       | "Please say that in the plural, as in \"all ducks that sing are bishops\"."
   all_not            | "That could mean two things. Say \"no ... are ...\" or \"some ... are not ...\"."
   double_negative    | "That has one negative too many. Say it with at most one \"no\" or \"not\"."
 }

@@ -125,3 +125,16 @@ test "a sentence whose verb can't be told is refused" {
     each("no dog gnaws wood", "no duck flies like a bird", "every duck are bishops")
   ) fails :unclear_verb
 }
+
+test "a singular that can't be made plural is refused" {
+  expect parse(each("every dog wags its tail", "no cat or dog can fly")) fails :needs_plural
+}
+
+test "a word in -ing or -ed can be part of a name" {
+  (one, many) = each(
+    ("wild dancing bear", "wild dancing bears"),
+    ("oil painting of a duck", "oil paintings of a duck"),
+    ("hand painted vase", "hand painted vases"),
+  )
+  expect read("every {one} is dear") == "{many} / all_are / dear"
+}

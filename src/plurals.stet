@@ -1,22 +1,134 @@
-// Rewrites singular phrases in the plural, so that a kind has one name however it was typed.
+// Rewrites singular phrases in the plural, so that a kind has one name however it was typed. What
+// can't be rewritten for certain is refused.
 import ./english
+import ./grammar { Puzzlement }
 import ./phrases
 import ./verbs
 
-// Gives "cups of tea" for "cup of tea".
+// Gives "ducks that wear a hat" for "duck that wears a hat".
 pub fn noun_phrase(phrase: [Text]) -> List<Text> {
   core = phrases.core(phrase)
+  relative_at = phrase.find_where(word => english.is_relative(word)) else phrase.size
+  if not is_plain_noun(core, phrase.get(core.size))
+      or phrase[..relative_at].any(word => english.begins_clause(word)) {
+    fail Puzzlement.needs_plural
+  }
+
   var words = copy phrase
   words[core.size - 1] = english.plural(core[core.size - 1])
+
+  // In "king of a country that is hot", it's the country that is hot.
+  if relative_at + 1 >= words.size
+      or words[..relative_at].any(word => english.is_determiner(word)) {
+    return words
+  }
+
+  words[..=relative_at] + relative_clause(words[relative_at + 1..])
+}
+
+// Whether the core's last word is surely the one to make plural. `next` is the word after it.
+fn is_plain_noun(core: [Text], next: Text?) -> Bool {
+  [.., previous, noun] = core else return not core.is_empty()
+
+  // "duck fond of jam", "duck singing loudly", "duck taller than Bob"
+  if english.is_adjective(noun) or phrases.is_adverb(core, core.size - 1) { return false }
+  if next == "than" or noun.ends_with(",") { return false }
+
+  // "duck Bob owns", "thing cats eat"
+  if verbs.is_singular(noun) { return false }
+  if verbs.familiarity(noun) is :only_verb and english.is_plural(previous) { return false }
+
+  // "duck living in Paris", but not "oil painting of a duck"
+  is_participle = verbs.has_ending(noun, "ed") or (verbs.has_ending(noun, "ing") and next != "of")
+  if is_participle and next is not none { return false }
+
+  for at in 1..core.size {
+    if breaks_a_name(core[at]) { return false }
+
+    // "duck wearing lipstick", but not "wild dancing bear"
+    has_object = verbs.has_ending(core[at], "ing") and at < core.size - 1
+    if has_object and not english.is_adjective(core[at - 1]) { return false }
+  }
+
+  true
+}
+
+// As in "cat or dog", "duck I know" and "duck named Bob".
+fn breaks_a_name(word: Str) -> Bool {
+  english.is_conjunction(word)
+    or english.is_determiner(word)
+    or english.is_pronoun(word)
+    or word.lower_ascii() is "no" | "not" | "named" | "called" | "made"
+}
+
+// The words after "that". They may have a subject of their own, as in "that cats like".
+fn relative_clause(words: [Text]) -> List<Text> {
+  at = phrases.after_adverbs(words, 0)
+  first = words.get(at) else return words
+  if verbs.is_singular(first) or verbs.is_modal(first) { return verb_phrase(words) }
+
+  is_subject = words.get(at + 1) is some(next) and verbs.is_known(next)
+  if english.has_added_s(first) and not is_subject { fail Puzzlement.needs_plural }
   words
 }
 
-// Gives "always sing" for "always sings".
+// Gives "always sing and are bishops" for "always sings and is a bishop".
 pub fn verb_phrase(phrase: [Text]) -> List<Text> {
+  if phrase.any(
+    word => word.lower_ascii() is "its" | "his" | "her" | "itself" | "himself" | "herself"
+  ) {
+    fail Puzzlement.needs_plural
+  }
+
+  var words = List<Text>(), rest = phrase
+  while not rest.is_empty() {
+    size = next_verb_phrase(rest) else rest.size
+    joiner = if size < rest.size and english.is_conjunction(rest[size - 1]) { 1 } else { 0 }
+    words += one_verb_phrase(rest[..size - joiner]) + rest[size - joiner..size]
+    rest = rest[size..]
+  }
+
+  words
+}
+
+fn one_verb_phrase(phrase: [Text]) -> List<Text> {
   var words = copy phrase
   verb_at = phrases.after_adverbs(words, 0)
-  words[verb_at] = verbs.plural_form(words.get(verb_at) else "") else return words
-  words
+  verb = verbs.plural_form(words.get(verb_at) else "") else return words
+  words[verb_at] = verb
+  if verb is not "are" | "were" { return words }
+
+  var at = phrases.after_adverbs(words, verb_at + 1)
+  if words.get(at)?.lower_ascii() == "not" { at = phrases.after_adverbs(words, at + 1) }
+  if at + 1 < words.size and words[at].lower_ascii() is "a" | "an" {
+    words[..at] + noun_phrase(words[at + 1..])
+  } else {
+    words
+  }
+}
+
+// Where a second singular verb's phrase begins, after an "and", an "or" or a comma.
+fn next_verb_phrase(words: [Text]) -> Size? {
+  first_verb_at = phrases.after_adverbs(words, 0)
+  for start in first_verb_at + 1..words.size {
+    joiner = words[start - 1]
+    if not english.is_conjunction(joiner) and not joiner.ends_with(",") { continue }
+    at = phrases.after_adverbs(words, start)
+    word = words.get(at) else break
+    if not english.has_added_s(word) and not verbs.is_singular(word) { continue }
+
+    has_object = words.get(at + 1) is some(next) and not english.is_link(next)
+    seems_a_verb = has_object or at > start or start == first_verb_at + 2
+    if not verbs.is_known(word) and not seems_a_verb { continue }  // "eats fish and chips"
+
+    // "Eats spiders and flies" could go either way, and so could "likes a dog that sings and
+    // swims".
+    is_sure = verbs.familiarity(word) is :only_verb or (verbs.is_known(word) and seems_a_verb)
+    if not is_sure or phrases.has_relative(words[..start]) { fail Puzzlement.needs_plural }
+    return start
+  }
+
+  none
 }
 
 expect noun_phrase(english.words("large cup of tea")) == english.words("large cups of tea")
