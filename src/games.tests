@@ -303,3 +303,10 @@ test "a duck that wears a hat is one of the ducks that wear a hat" {
   expect answer("every duck sings and dances; all ducks sing and dance")
     == "You have already told Aristotle that all ducks sing and dance [1]."
 }
+
+test "what cats think isn't a kind of cat" {
+  expect answer(each("all cats think dogs are silly", "no cat thinks dogs are silly"))
+    == Puzzlement.unclear_verb.advice
+  expect answer("all cats are things that think dogs are silly")
+    == "You whisper to Aristotle that all cats think dogs are silly [1]."
+}
