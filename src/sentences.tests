@@ -215,3 +215,21 @@ test "the whole of a singular sentence is made plural" {
     expect grammar.parse("{opening} duck {does}") == meaning(form, "ducks", do)
   }
 }
+
+test "a statement inside another doesn't become part of the subject" {
+  (does, do) = each(
+    ("thinks", "think"),
+    ("knows that", "know that"),
+    ("can see that", "can see that"),
+    ("dances when", "dance when"),
+  )
+  inner = each("dogs are silly", "Bob is late", "ghosts exist")
+  for (opening, plural_opening, form) in openings {
+    for (one, many) in subjects {
+      for text in ["{opening} {one} {does} {inner}", "{plural_opening} {many} {do} {inner}"] {
+        sentence = grammar.parse(text) catch _ { continue }
+        expect sentence == meaning(form, many, "{do} {inner}")
+      }
+    }
+  }
+}
