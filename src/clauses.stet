@@ -20,6 +20,8 @@ pub fn split(words: [Text], number: Number) -> Split {
   verb_at = find_copula(words) else choose_verb(words, number)
   subject = words[..subject_size(words, verb_at)]
   verb = words[verb_at]
+  if verbs.is_copula(verb) and has_own_verb(subject) { fail Puzzlement.unclear_verb }
+
   is_singular = verbs.is_singular(verb) or (verbs.is_modal(verb) and is_one(subject, number))
 
   // "Every ducks swim" is clear enough, but "every cat reckons dogs swim" isn't about dogs.
@@ -63,6 +65,29 @@ fn has_clause(subject: [Text], verb: Str) -> Bool {
   phrases.has_relative(subject)
     or from_noun.any(word => verbs.has_ending(word, "ing") or verbs.has_ending(word, "ed"))
     or (verb.lower_ascii() == "are" and not phrases.is_plural(subject))
+}
+
+// Whether the words already have a main verb, as "cats think dogs" and "cats dance when it" do.
+pub fn has_own_verb(words: [Text]) -> Bool {
+  for at in 1..words.size - 1 {
+    word = words[at]
+    next = words[at + 1]
+    if english.is_relative(word) or english.begins_clause(word) { break }
+    if not verbs.is_known(word) or not could_be_verb(words, at) { continue }
+    if english.begins_clause(next) or (is_modal(words, at) and verbs.is_known(next)) { return true }
+
+    // "things cats eat with spoons", "animals like cats", "fans of true love stories"
+    if verbs.familiarity(word) is not :only_verb or verbs.can_follow_a_verb(word) { continue }
+    if english.is_preposition(next) or phrases.is_adverb(words, at + 1) { continue }
+    if could_be_singular_verb(words, at) { return true }
+
+    // It's the subject's own verb unless it has another, as in "names parents give children".
+    core = phrases.core(before_adverbs(words, at))
+    has_two_plurals = core.count(noun => english.is_plural(noun)) > 1
+    if phrases.is_plural(core) and not has_two_plurals and not verbs.is_modal(word) { return true }
+  }
+
+  false
 }
 
 // Whether the words before that position could be a whole subject, and any adverbs.

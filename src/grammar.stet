@@ -87,18 +87,26 @@ fn parse_existence(words: [Text], lower: [Text]) -> Sentence? {
     ["there", "are", _, ..] => (Form.some_are, words[2..].join(" "))
     ["there", "is", "no", ..] => (Form.none_are, plural_name(words[3..]))
     ["there", "is", "a" | "an", ..] => (Form.some_are, plural_name(words[3..]))
-    ["all" | "not", ..] | ["no" | "some", .., "not", "exist"] | ["no" | "some", "exist"] =>
-      return none
+    ["all" | "every" | "each" | "none" | "not", ..]
+      | ["no" | "some", .., "not", "exist"]
+      | ["no" | "some", "exist"] => return none
     [.., previous, "exist"] if leads_into_a_verb(previous) => return none
-    [_, .., "exist"] if clauses.subject_size(words, words.size - 1) < words.size - 1 => return none
+    [_, .., "do", "not", "exist"] => (Form.none_are, words[..words.size - 3].join(" "))
+    [_, .., "exist"] if not is_only_subject(words) => return none
     ["no", .., "exist"] => (Form.none_are, words[1..words.size - 1].join(" "))
     ["some", .., "exist"] => (Form.some_are, words[1..words.size - 1].join(" "))
-    [_, .., "do", "not", "exist"] => (Form.none_are, words[..words.size - 3].join(" "))
     [_, .., "exist"] => (Form.some_are, words[..words.size - 1].join(" "))
     else => return none
   }
 
   Sentence { form, subject: name, predicate: name }
+}
+
+// Whether all that comes before the last word is its subject. It isn't in "no ghosts really exist"
+// or "no cats think ghosts exist".
+fn is_only_subject(words: [Text]) -> Bool {
+  last = words.size - 1
+  clauses.subject_size(words, last) == last and not clauses.has_own_verb(words[..last])
 }
 
 // Also returns what it says of the subject's number, and where the subject starts.
@@ -124,7 +132,7 @@ fn read_quantity(lower: [Text]) -> (Quantity, Number, Int)? {
 
 // A verb after such a word isn't the main one.
 fn leads_into_a_verb(word: Str) -> Bool {
-  english.is_relative(word) or verbs.is_modal(word) or word == "to"
+  english.is_relative(word) or verbs.is_modal(word) or word is "to" | "do" | "does"
 }
 
 fn form_of(quantity: Quantity, is_negated: Bool) -> Form {

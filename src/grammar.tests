@@ -65,6 +65,8 @@ test "a statement that merely ends in exist isn't about existence" {
   expect read("some cats are things that exist") == "cats / some_are / things that exist"
   expect read("no ghosts want to exist") == "ghosts / none_are / things that want to exist"
   expect read("no ghosts really exist") == "ghosts / none_are / things that really exist"
+  expect read("none of the ghosts exist") == "ghosts / none_are / things that exist"
+  expect parse("every ghost does not exist") fails :all_not
 }
 
 test "a subject that isn't singular is left as it is before can" {
@@ -137,4 +139,10 @@ test "a word in -ing or -ed can be part of a name" {
     ("hand painted vase", "hand painted vases"),
   )
   expect read("every {one} is dear") == "{many} / all_are / dear"
+}
+
+test "a word that could be a verb can still be in the subject before are" {
+  subject =
+    each("things cats eat", "animals like cats", "tin can openers", "special needs teachers")
+  expect read("no {subject} are dull") == "{subject} / none_are / dull"
 }
