@@ -1,5 +1,12 @@
 # Notes
 
+## Open questions about the spec
+- **Should an unknown verb be guessed or refused?** "No tin cans galumph" has the same shape as "no
+  dog gnaws wood". After "no" we refuse both, for the sake of rule 8. After "all" and "some" we take
+  the plural. Rule 8 holds only as far as the word lists go, and README.md gives the limit.
+- **Is "water" the same kind as "waters"?** "No water is dry" is about "waters", but "no water can
+  burn" keeps its wording and is about "water". The player is told that they differ.
+
 ## Rules that must always hold
 1. Whatever a philosopher concludes follows from statements that philosopher has heard.
 2. Saying "all" (or "no") never implies that any exist.
@@ -29,6 +36,11 @@
 - A statement keeps its number all evening. Nothing is saved between runs.
 - Kinds match whatever their case. "A duck" is one of the "ducks", and "purple" means "purple
   things", but "mortal" isn't "mortals". "And", "or" and "non-" are just parts of a kind's name.
+- "Things that always sleep" and "things that sleep" are different kinds. "Cats always are late"
+  means "cats are always late".
+- Between two verbs, an adverb such as "always" or "never" goes with the second. One such as "often"
+  or "loudly" stays with the first, unless it follows a plural and the second isn't "are".
+- In a singular, "that is ..." describes the main noun, unless "a" or "the" has come between them.
 - "All ducks are not bishops" is refused as ambiguous.
 - Either the player or the game may choose a dare's diner and its absurdity.
 - There's one dare at a time, and a new one replaces it. A dare is refused if its diner already

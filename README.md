@@ -25,7 +25,17 @@ Aristotle, Beauvoir, Confucius, Descartes and Epicurus sit in a circle, in that 
 two pairs of neighbors share a fork, tell each other all they know and work out what follows.
 
 A statement is like `all ducks are bishops`, `no bishop is purple`, `some ducks wear hats`,
-`some ducks can't fly`, `there are ducks` or `there are no ducks`. If a sentence is misread, put it
+`some ducks can't fly`, `there are ducks` or `there are no ducks`.
+
+The verb is "are" or "is" if there is one, and otherwise the first word after a plural, or one of
+some 270 verbs that the game knows. Words such as "always" go with the verb. A singular is put into
+the plural, so `every dog has a tail` says that all dogs have a tail. It's refused with advice if
+its verb is unknown (`no dog gnaws wood`), if two words could be the verb (`no duck flies like a
+bird`), or if it can't be put into the plural (`every dog wags its tail`). So is a statement inside
+another, such as `all cats think dogs are silly`.
+
+The game goes by word lists and endings, so a rare word can still fool it: `no cat reckons dogs can
+swim` and `some dog gnaws wood` are taken for plurals. If a sentence is refused or misread, put it
 as `all X are Y`, with plurals or `things that ...` on both sides.
 
 | Type | To |
@@ -56,7 +66,9 @@ wins the golden fork. Run with `--seed 7` to get the same dares each time.
   neighbor who shares their fork, and the diner with no fork learns and concludes nothing.
 
 ## What's only tested
-- Reading English, and printing the dialogue, proofs and retractions from the record.
+- Reading English. Some thousands of sentences are built from known parts, to check that a singular
+  says what its plural does or is refused, and that an adverb doesn't change the subject.
+- Printing the dialogue, proofs and retractions from the record.
 - That two who share a fork find all that follows, apart from the exceptions in NOTES.md, and that
   the talk comes to an end.
 - That there's a quarrel just when the premises contradict each other. This and the last are compared
