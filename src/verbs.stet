@@ -6,7 +6,7 @@ const modals = [
   "can", "could", "did", "may", "might", "must", "ought", "shall", "should", "will", "would",
 ]
 
-// These are taken for the verb whatever comes before them.
+// These are taken for the verb even where no plural comes before them.
 const commonest = [
   "dance", "do", "drink", "eat", "fear", "fly", "hate", "have", "know", "like", "live", "love",
   "need", "own", "play", "quack", "sing", "swim", "want", "wear",
