@@ -1,4 +1,5 @@
 import random
+import ./english
 
 // Types the lines, which are separated by semicolons, and returns the answer to the last.
 fn Game.play(edit self, script: Str) -> Text {
@@ -309,4 +310,39 @@ test "what cats think isn't a kind of cat" {
     == Puzzlement.unclear_verb.advice
   expect answer("all cats are things that think dogs are silly")
     == "You whisper to Aristotle that all cats think dogs are silly [1]."
+}
+
+// Plays the script, and checks that nothing in it is refused or remarked on. Returns all that's
+// said.
+fn Game.play_smoothly(edit self, script: Str) -> Text {
+  said = script.split(';').map(line => @play(line)).join("\n")
+  expect not Puzzlement.all.any(puzzlement => said.contains(puzzlement.advice))
+  expect not said.contains("different kinds")
+  said
+}
+
+fn transcript(script: Str) -> Text {
+  var game = Game(seed: 0)
+  game.play_smoothly(script)
+}
+
+test "a syllogism can be copied from the textbook" {
+  var game = Game(seed: 0)
+  expect game.play_smoothly("Aristotle: all M is P; Beauvoir: all S is M; pass")
+    .lines()
+    .any(line => line.starts_with("  Beauvoir:") and line.contains("all S are P [3]"))
+  expect game.play(each("why all S is P", "why all S are P"))
+    .contains("[3] All S are P. (From [1] and [2], by Barbara.)")
+}
+
+test "A is a letter like any other" {
+  expect transcript("Aristotle: no A is B; Beauvoir: some C is A; pass; why some C is not B")
+    .contains("Some C are not B. (From [1] and [2], by Ferio.)")
+}
+
+test "letters start a quarrel, and are never made plural" {
+  said =
+    transcript("Aristotle: all P is M; Beauvoir: some S is not M; Confucius: every S is P; dine")
+  expect said.contains("Premises [1], [2] and [3] can't all be true.")
+  expect not english.words(said).any(word => word is "ses" | "Ses" | "Ms" | "Ps")
 }
