@@ -1,0 +1,95 @@
+// Checks that a word names one kind wherever it stands, by playing every syllogism with it and
+// comparing the evening with the one about ducks, bishops and spoons.
+import ./games { Game }
+import ./grammar
+import ./lexicons { Lexicon }
+import ./logic { Form, Statement }
+
+// The two kinds are given by their positions in a list of three names.
+type Premise { form: Form, subject: Size, predicate: Size }
+
+// Each says a premise in the forms' order: all, no, some, and some not.
+const with_are = ["all _ are #", "no _ are #", "some _ are #", "some _ are not #"]
+const with_is = ["all _ is #", "no _ is #", "some _ is #", "some _ is not #"]
+const with_every = ["every _ is #", "no _ is a #", "some _ is a #", "not every _ is #"]
+
+fn Premise.typed(self, names: [Str], wordings: [Str]) -> Text {
+  wordings[Int(@form)].replace("_", names[@subject]).replace("#", names[@predicate])
+}
+
+// All 256 moods and figures. The third premise agrees with the others or starts a quarrel.
+fn syllogisms() -> List<List<Premise>> {
+  var found = List<List<Premise>>()
+  for major in Form.all.flat_map(form => both_ways(form, 1, 2)) {
+    for minor in Form.all.flat_map(form => both_ways(form, 0, 1)) {
+      for form in Form.all {
+        found.push([major, minor, Premise { form, subject: 0, predicate: 2 }])
+      }
+    }
+  }
+
+  found
+}
+
+fn both_ways(form: Form, a: Size, b: Size) -> List<Premise> {
+  [Premise { form, subject: a, predicate: b }, Premise { form, subject: b, predicate: a }]
+}
+
+// All that the game says as the three are dared, whispered, asked about and retracted.
+fn evening(typed: [Text]) -> Text {
+  var game = Game(seed: 0)
+  script: List<Text> = [
+    "dare B: {typed[2]}",
+    typed[0],
+    typed[1],
+    "dine",
+    "why {typed[2]}",
+    typed[2],
+    "dine",
+    "retract {typed[0]}",
+  ]
+  script.flat_map(line => game.respond(line)).join("\n")
+}
+
+fn about_ducks(premises: [Premise]) -> Text {
+  evening(premises.map(premise => premise.typed(["ducks", "bishops", "spoons"], with_are)))
+}
+
+fn renamed(said: Str, names: [Str]) -> Text {
+  said.replace("ducks", names[0]).replace("bishops", names[1]).replace("spoons", names[2])
+}
+
+test "a syllogism about letters goes just as the one about ducks does" {
+  letters = each(["S", "M", "P"], ["A", "I", "Y"], ["x", "a", "é"])
+  wordings = each(with_are, with_is, with_every)
+  for premises in syllogisms() {
+    expect evening(premises.map(premise => premise.typed(letters, wordings)))
+      == renamed(about_ducks(premises), letters)
+  }
+}
+
+// Whether the statement is the same in each of its forms, if it's printed and then typed back.
+fn Lexicon.reads_back(edit self, statement: Statement) -> Bool {
+  Form.all.all(form => {
+    said = Statement { ..statement, form }
+    @read(grammar.parse(@say(said))) == said
+  })
+}
+
+const predicates = [
+  "ducks",
+  "purple",
+  "things that can swim",
+  "things that yodel",
+  "things that gnaw bones daily",
+]
+
+test "whatever is printed about a letter can be typed back" {
+  letter = each("ABCDEFGHIJKLMNOPQRSTUVWXYZais".char_list())
+  for predicate in predicates[..] + ["{letter}"] {
+    var lexicon = Lexicon()
+    statement = lexicon.read(grammar.parse("every {letter} is {predicate}"))
+    expect lexicon.name(statement.subject) == "{letter}"
+    expect lexicon.reads_back(statement)
+  }
+}
