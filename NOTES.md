@@ -20,6 +20,8 @@
 7. Whatever a philosopher believes, the player can see it proved from premises that still stand.
 8. A sentence about "every duck" or "no duck" says the same as the one about "all ducks" or "no
    ducks", or else it's refused. A refusal whispers nothing.
+9. A syllogism about letters gets the same conclusions and quarrels as the same syllogism about
+   ducks, bishops and spoons.
 
 ## Other rules
 - A proof uses six syllogisms (Barbara, Celarent, Darii, Ferio, Baroco and Bocardo), and that "some
@@ -36,6 +38,10 @@
 - A statement keeps its number all evening. Nothing is saved between runs.
 - Kinds match whatever their case. "A duck" is one of the "ducks", and "purple" means "purple
   things", but "mortal" isn't "mortals". "And", "or" and "non-" are just parts of a kind's name.
+- The letter M is also "M things", but not "Ms". A small "a" that ends "every duck is a" is taken
+  for an unfinished sentence, unless the subject is a letter too.
+- After a letter, or another name that isn't plural, a verb that couldn't be typed back is printed
+  in full: "all M are things that galumph".
 - "Things that always sleep" and "things that sleep" are different kinds. "Cats always are late"
   means "cats are always late".
 - Between two verbs, an adverb such as "always" or "never" goes with the second. One such as "often"

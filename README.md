@@ -34,6 +34,8 @@ its verb is unknown (`no dog gnaws wood`), if two words could be the verb (`no d
 bird`), or if it can't be put into the plural (`every dog wags its tail`). So is a statement inside
 another, such as `all cats think dogs are silly`.
 
+A single letter is a kind too, as in `all M is P` or `some C is not A`. It's never made plural.
+
 The game goes by word lists and endings, so a rare word can still fool it: `no cat reckons dogs can
 swim` and `some dog gnaws wood` are taken for plurals. If a sentence is refused or misread, put it
 as `all X are Y`, with plurals or `things that ...` on both sides.

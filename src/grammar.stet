@@ -1,13 +1,13 @@
 // Reads a statement as a player would type it.
-import ./clauses { Number }
+import ./clauses { Number, Split }
 import ./english
 import ./logic { Form }
 import ./phrases
 import ./plurals
 import ./verbs
 
-// Each kind is a plural, such as "ducks" or "things that quack", or a description, such as
-// "purple".
+// Each kind is a plural, such as "ducks" or "things that quack", a description, such as "purple",
+// or a letter.
 pub data Sentence { form: Form, subject: Text, predicate: Text }
 
 pub table Puzzlement | advice: Str {
@@ -27,11 +27,17 @@ pub fn parse(text: Str) -> Sentence {
   if parse_existence(words, lower) is some(sentence) { return sentence }
 
   (quantity, number, start) = read_quantity(lower) else fail Puzzlement.no_quantity
-  (subject, said) = in_plural(words[start..], number)
+  split = clauses.split(words[start..], number)
+  (subject, said) = in_plural(words[start..], split, number)
   verb = said[0].lower_ascii()
   is_negated = said.get(1)?.lower_ascii() == "not"
   rest = said[(if is_negated { 2 } else { 1 })..]
   if rest.first()?.lower_ascii() == "not" { fail Puzzlement.double_negative }
+
+  // "Every duck is a" is unfinished, but "every b is a" is about letters.
+  if verb == "are" and rest is ["a"] and split.is_singular and not phrases.is_letter(subject) {
+    fail Puzzlement.incomplete
+  }
 
   Sentence {
     form: form_of(quantity, is_negated),
@@ -41,8 +47,7 @@ pub fn parse(text: Str) -> Sentence {
 }
 
 // The subject and what's said of it, both in the plural.
-fn in_plural(words: [Text], number: Number) -> (List<Text>, List<Text>) {
-  split = clauses.split(words, number)
+fn in_plural(words: [Text], split: Split, number: Number) -> (List<Text>, List<Text>) {
   var subject = copy words[..split.subject_size], said = copy words[split.subject_size..]
 
   // "Always are late" is the same as "are always late".
@@ -79,7 +84,7 @@ fn expanded(word: Str) -> List<Text> {
 
 fn parse_existence(words: [Text], lower: [Text]) -> Sentence? {
   (form, name) = match lower {
-    ["there", "are" | "is", "no" | "not" | "some" | "a" | "an"] => return none
+    ["there", "are" | "is", "no" | "not" | "some" | "an"] | ["there", "is", "a"] => return none
     ["there", "are", "not", "any", _, ..] => (Form.none_are, words[4..].join(" "))
     ["there", "are", "not", ..] => return none
     ["there", "are", "no", ..] => (Form.none_are, words[3..].join(" "))
@@ -154,7 +159,7 @@ fn predicate_name(verb: Str, is_negated: Bool, rest: [Text]) -> Text {
 
   first = rest.first() else fail Puzzlement.incomplete
   if verb == "do" { return "things that {rest.join(" ")}" }
-  if first.lower_ascii() is not "a" | "an" { return rest.join(" ") }
+  if phrases.is_letter(rest) or first.lower_ascii() is not "a" | "an" { return rest.join(" ") }
   if rest.size == 1 { fail Puzzlement.incomplete }
   plural_name(rest[1..])
 }

@@ -146,3 +146,12 @@ test "a word that could be a verb can still be in the subject before are" {
     each("things cats eat", "animals like cats", "tin can openers", "special needs teachers")
   expect read("no {subject} are dull") == "{subject} / none_are / dull"
 }
+
+test "a letter is never made plural, unless it's only part of a name" {
+  expect read(each("every S is an M", "every S are M", "all S are an M")) == "S / all_are / M"
+  expect read("no M can swim") == "M / none_are / things that can swim"
+  expect read("every S yodels") == "S / all_are / things that yodel"
+  expect read(each("there is an A", "there are A")) == "A / some_are / A"
+  expect read("every duck is A") == "ducks / all_are / A"
+  expect read("every B movie is a plan B") == "B movies / all_are / plan Bs"
+}

@@ -3,10 +3,11 @@ import unicode
 import ./english
 import ./grammar { Sentence }
 import ./logic { Kind, Statement }
+import ./phrases
 import ./verbs
 
 type Name =
-  | noun(Text)         // "ducks"
+  | noun(Text)         // "ducks", or "S"
   | description(Text)  // "purple", which is the same kind as "purple things"
   | deed(Text)         // "wear hats", for "things that wear hats"
 
@@ -38,6 +39,8 @@ fn name_of(text: Str, is_subject: Bool) -> Name {
   if lower.has("not") { return :noun(text) }
 
   match lower {
+    [_] if phrases.is_letter(words) => :noun(text)
+    [_, "things"] if phrases.is_letter(words[..1]) => :description(words[0])
     ["things", "that" | "who" | "which", "are", _, ..] => noun_or_description(words[3..])
     ["things", "that" | "who" | "which", _, ..] => :deed(words[2..].join(" "))
     [_, .., "things"] if noun_or_description(words[..words.size - 1]) is :description(quality) =>
@@ -82,6 +85,22 @@ pub fn Lexicon.name(self, kind: Kind) -> Text { @names.value_at(Int(kind)).as_su
 pub fn Lexicon.say(self, statement: Statement) -> Text {
   subject = @name(statement.subject)
   predicate = @names.value_at(Int(statement.predicate))
+  said = worded(statement, subject, predicate)
+  if predicate is not :deed(_) or shows_its_end(subject) { return said }
+
+  // "All M galumph" couldn't be typed back, but "all M are things that galumph" can.
+  in_full = predicate.as_subject()
+  is_clear = (grammar.parse(said).predicate == in_full) catch _ { false }
+  if is_clear { said } else { worded(statement, subject, :noun(in_full)) }
+}
+
+// Any verb can be told after an ordinary plural.
+fn shows_its_end(subject: Str) -> Bool {
+  words = english.words(subject)
+  phrases.is_plural(words) and not phrases.is_letter(words)
+}
+
+fn worded(statement: Statement, subject: Str, predicate: Name) -> Text {
   match (statement.form, statement.subject == statement.predicate) {
     (:all_are, _) => "all {subject} {predicate.affirmed()}"
     (:none_are, true) => "there are no {subject}"

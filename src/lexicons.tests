@@ -24,6 +24,8 @@ test "a kind is the same however it's written" {
     ("all ducks are very purple", "all very purple things are spies"),
     ("all ducks are fond of jam", "all things that are fond of jam are spies"),
     ("all ducks can fly", "all things which can fly are spies"),
+    ("all ducks are S", "every s is a spy"),
+    ("all ducks are S", "all S things are spies"),
   )
   var lexicon = Lexicon()
   middle = lexicon.parse(first).predicate

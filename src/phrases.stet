@@ -1,4 +1,5 @@
 // Finds the parts of a noun phrase, such as "large ducks in hats".
+import unicode
 import ./english
 import ./verbs
 
@@ -22,14 +23,19 @@ pub fn core(phrase: [Text]) -> [Text] {
   phrase
 }
 
+// A letter that's a kind's whole name, as in "all S is P", is the same in both numbers.
+pub fn is_letter(phrase: [Text]) -> Bool {
+  phrase is [word] and word.char_list() is [letter] and unicode.is_letter(letter)
+}
+
 pub fn is_plural(phrase: [Text]) -> Bool {
-  core(phrase).last() is some(noun) and english.is_plural(noun)
+  is_letter(phrase) or (core(phrase).last() is some(noun) and english.is_plural(noun))
 }
 
 // "Sheep" is plural, but it can be singular too.
 pub fn can_be_singular(phrase: [Text]) -> Bool {
-  core(phrase).last() is some(noun)
-    and (not english.is_plural(noun) or english.plural(noun) == noun)
+  noun = core(phrase).last() else return false
+  is_letter(phrase) or not english.is_plural(noun) or english.plural(noun) == noun
 }
 
 pub fn has_relative(phrase: [Text]) -> Bool { phrase.any(word => english.is_relative(word)) }

@@ -7,6 +7,7 @@ import ./verbs
 
 // Gives "ducks that wear a hat" for "duck that wears a hat".
 pub fn noun_phrase(phrase: [Text]) -> List<Text> {
+  if phrases.is_letter(phrase) { return phrase }
   core = phrases.core(phrase)
   relative_at = phrase.find_where(word => english.is_relative(word)) else phrase.size
   if not is_plain_noun(core, phrase.get(core.size))
