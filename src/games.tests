@@ -346,3 +346,46 @@ test "letters start a quarrel, and are never made plural" {
   expect said.contains("Premises [1], [2] and [3] can't all be true.")
   expect not english.words(said).any(word => word is "ses" | "Ses" | "Ms" | "Ps")
 }
+
+// Plays two whispers in either order, and a pass.
+fn after_both(first: Str, second: Str) -> Game {
+  (earlier, later) = each((first, second), (second, first))
+  var game = Game(seed: 0)
+  _ = game.play_smoothly("Aristotle: {earlier}; Beauvoir: {later}; pass")
+  game
+}
+
+test "broccoli that is poison is dangerous" {
+  var game = after_both("all broccoli is poison", "all poison is dangerous")
+  expect game.play("why all broccoli is dangerous").contains("(From [1] and [2], by Barbara.)")
+}
+
+test "water is one kind, and so are waters" {
+  var game = Game(seed: 0)
+  expect game.play_smoothly(
+    "Aristotle: all snow is water; Beauvoir: no water is dry; pass; why no snow is dry"
+  ).contains("[3] No snows are dry. (From [1] and [2], by Celarent.)")
+  expect game.play_smoothly("Confucius: some snow is dry; dine")
+    .ends_with("Premises [1], [2] and [4] can't all be true. Retract one.")
+
+  retraction = game.play("retract no waters are dry")
+  expect retraction.contains("take back the premise that no waters are dry [2].")
+  expect retraction.ends_with("Everyone claims to have won.")
+}
+
+test "cheese either can melt or cannot" {
+  expect transcript("Aristotle: all cheese can melt; Beauvoir: some cheese cannot melt; pass")
+    .contains("Premises [1] and [2] can't both be true.")
+}
+
+test "orange cats aren't oranges, and mortal men aren't mortals" {
+  var game = Game(seed: 0)
+  _ = game.play("Aristotle: every cat is orange; Beauvoir: no orange is furry; dine")
+  expect minutes.discoveries(game.dinner.minutes.events).is_empty()
+
+  game = Game(seed: 0)
+  expect game.play("Aristotle: all men are mortal; Beauvoir: all mortals are sad")
+    .ends_with("are different kinds.)")
+  _ = game.play("dine")
+  expect minutes.discoveries(game.dinner.minutes.events).is_empty()
+}
