@@ -3,7 +3,7 @@
 import ./games { Game }
 import ./grammar
 import ./lexicons { Lexicon }
-import ./logic { Form, Statement }
+import ./logic { Form, Kind, Statement }
 
 // The two kinds are given by their positions in a list of three names.
 type Premise { form: Form, subject: Size, predicate: Size }
@@ -91,5 +91,70 @@ test "whatever is printed about a letter can be typed back" {
     statement = lexicon.read(grammar.parse("every {letter} is {predicate}"))
     expect lexicon.name(statement.subject) == "{letter}"
     expect lexicon.reads_back(statement)
+  }
+}
+
+// A stuff may be printed in the plural, or as a description.
+fn in_singular(said: Str, stuffs: [Str]) -> Text {
+  var text: Text = said
+  for stuff in stuffs {
+    text = text.replace("{stuff}s", stuff).replace("{stuff} things", stuff)
+  }
+
+  text
+}
+
+test "a syllogism about stuffs goes just as the one about ducks does" {
+  stuffs = each(["broccoli", "poison", "homework"], ["snow", "water", "cheese"])
+  for premises in syllogisms() {
+    expect in_singular(evening(premises.map(premise => premise.typed(stuffs, with_is))), stuffs)
+      == renamed(about_ducks(premises), stuffs)
+  }
+}
+
+const places = [
+  "all _ is dry",
+  "all of the _ is dry",
+  "no _ is dry",
+  "none of the _ is dry",
+  "some _ is not dry",
+  "all _ can melt",
+  "no _ can melt",
+  "some _ cannot melt",
+  "some _ glows",
+  "there is no _",
+  "all ducks are _",
+  "every duck is _",
+  "some mud is not _",
+]
+
+// The kind that the name has in that place.
+fn Lexicon.kind_at(edit self, place: Str, name: Str) -> Kind {
+  statement = @read(grammar.parse(place.replace("_", name)))
+  if place.ends_with("_") { statement.predicate } else { statement.subject }
+}
+
+test "a stuff is one kind wherever it stands, and whatever is printed about it can be typed back" {
+  (one, many) = each(
+    ("water", "waters"),
+    ("Cheese", "cheeses"),
+    ("grass", "grasses"),
+    ("hot water", "hot waters"),
+    ("grade A milk", "grade A milks"),
+    ("tea that is hot", "teas that are hot"),
+  )
+  for first in places {
+    for second in places {
+      var lexicon = Lexicon()
+      kind = lexicon.kind_at(first, one)
+      expect lexicon.kind_at(second, one) == kind
+      for predicate in predicates {
+        other = lexicon.kind_at("all spies are _", predicate)
+        expect lexicon.reads_back(Statement(:all_are, kind, other))
+        expect lexicon.reads_back(Statement(:all_are, other, kind))
+      }
+
+      expect lexicon.kind_at("there are _", many) == kind
+    }
   }
 }
