@@ -1,11 +1,7 @@
 # Notes
 
 ## Open questions about the spec
-- **Should an unknown verb be guessed or refused?** "No tin cans galumph" has the same shape as "no
-  dog gnaws wood". After "no" we refuse both, for the sake of rule 8. After "all" and "some" we take
-  the plural. Rule 8 holds only as far as the word lists go, and README.md gives the limit.
-- **Is "water" the same kind as "waters"?** "No water is dry" is about "waters", but "no water can
-  burn" keeps its wording and is about "water". The player is told that they differ.
+None.
 
 ## Rules that must always hold
 1. Whatever a philosopher concludes follows from statements that philosopher has heard.
@@ -22,6 +18,8 @@
    ducks", or else it's refused. A refusal whispers nothing.
 9. A syllogism about letters gets the same conclusions and quarrels as the same syllogism about
    ducks, bishops and spoons.
+10. A stuff that the game knows is one kind wherever it stands, in either number, and whatever is
+    printed about it means the same when it's typed back.
 
 ## Other rules
 - A proof uses six syllogisms (Barbara, Celarent, Darii, Ferio, Baroco and Bocardo), and that "some
@@ -40,8 +38,11 @@
   things", but "mortal" isn't "mortals". "And", "or" and "non-" are just parts of a kind's name.
 - The letter M is also "M things", but not "Ms". A small "a" that ends "every duck is a" is taken
   for an unfinished sentence, unless the subject is a letter too.
-- After a letter, or another name that isn't plural, a verb that couldn't be typed back is printed
-  in full: "all M are things that galumph".
+- After a letter or a stuff, a verb that couldn't be typed back is printed in full: "all M are
+  things that galumph".
+- A stuff is printed in the plural from the time that a sentence puts it in the plural.
+- Where an unknown verb leaves two readings, as in "no tin cans galumph" and "no dog gnaws wood",
+  a sentence with "no" is refused, and one with "all" or "some" is taken for a plural.
 - "Things that always sleep" and "things that sleep" are different kinds. "Cats always are late"
   means "cats are always late".
 - Between two verbs, an adverb such as "always" or "never" goes with the second. One such as "often"

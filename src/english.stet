@@ -43,11 +43,23 @@ const hidden_singulars = words("""
   pancreas pelvis rhinoceros specimen tennis thermos trellis
   """)
 
-// "No water can burn" isn't about "waters".
+// "No water can burn" isn't made plural.
 const uncounted_nouns = words("""
   advice air bread butter equipment furniture gold homework honey ice information knowledge luggage
   milk money mud music rain rice sand snow staff water
   """)
+
+// These stuffs have a plural that means the same. "Glass" and "iron" don't, so they aren't here.
+const other_stuffs = words("""
+  bacon beef beer blood broccoli cake candy cereal chalk cheese chocolate clay clothing coal coffee
+  cotton cream custard dirt dust electricity flour fog food fruit garbage garlic gas glue grass
+  gravy hay ink jam jelly juice junk ketchup lava leather lemonade lettuce magic meat medicine metal
+  mustard nonsense oil oxygen pasta plastic poetry poison pork porridge pudding rubbish salad salt
+  sauce silk silver slime smoke soap soup spaghetti spinach steam steel sugar syrup tea toast tofu
+  trash vinegar wax wheat wine wisdom wool yogurt
+  """)
+
+pub const stuffs = uncounted_nouns + other_stuffs
 
 // Each is the end of a singular and the end of its plural. The first that fits is used.
 const plural_endings = [

@@ -4,6 +4,7 @@ import ./english
 import ./grammar { Sentence }
 import ./logic { Kind, Statement }
 import ./phrases
+import ./plurals
 import ./verbs
 
 type Name =
@@ -11,8 +12,11 @@ type Name =
   | description(Text)  // "purple", which is the same kind as "purple things"
   | deed(Text)         // "wear hats", for "things that wear hats"
 
-// A Kind is a position in the Map. It keeps the spelling that was typed first.
-pub type Lexicon { names: Map<Text, Name> = Map() }
+// A Kind is a position in the Map. It keeps the spelling that was typed first, unless it's a stuff.
+pub type Lexicon {
+  names: Map<Text, Name> = Map(),
+  stuffs: Set<Text> = Set.of(english.stuffs.map(english.plural)),  // in the plural
+}
 
 pub fn Lexicon.new() -> Lexicon { Lexicon {} }
 
@@ -23,12 +27,34 @@ pub fn Lexicon.read(edit self, sentence: Sentence) -> Statement {
 }
 
 fn Lexicon.kind(edit self, take name: Name) -> Kind {
-  key = match name {
-    :noun(text) | :description(text) => unicode.name_key(text)
-    :deed(_) => unicode.name_key(name.as_subject())
+  at = @names.position_or_insert(@key(name), name)
+
+  // Once a stuff has been a subject, it isn't called "water things".
+  if name is :noun(_) and @is_stuff(@names.value_at(at)) { @names.value_at(at) = name }
+  Kind(at)
+}
+
+// A stuff is filed under its plural, which is what "no water is dry" and "no waters are dry" both
+// give.
+fn Lexicon.key(self, name: Name) -> Text {
+  if @is_stuff(name) {
+    plural = plurals.noun_phrase(name.words()) catch _ { name.words() }
+    return unicode.name_key(plural.join(" "))
   }
 
-  Kind(@names.position_or_insert(key, name))
+  unicode.name_key(name.words().join(" "))
+}
+
+// Whether it's a stuff in the singular, such as "water" or "hot water from Paris".
+fn Lexicon.is_stuff(self, name: Name) -> Bool {
+  name.main_noun() is some(noun) and @stuffs.has(english.plural(noun))
+}
+
+// Whether it's a letter, or a stuff in either number.
+fn Lexicon.is_uncounted(self, name: Name) -> Bool {
+  phrases.is_letter(name.words())
+    or @is_stuff(name)
+    or (name.main_noun() is some(noun) and @stuffs.has(noun))
 }
 
 fn name_of(text: Str, is_subject: Bool) -> Name {
@@ -53,6 +79,12 @@ fn noun_or_description(phrase: [Text]) -> Name {
   is_plural = english.head(phrase) is some(at) and english.looks_plural(phrase[at])
   if is_plural { :noun(phrase.join(" ")) } else { :description(phrase.join(" ")) }
 }
+
+fn Name.words(self) -> List<Text> {
+  english.words(if self is :description(text) { text } else { @as_subject() })
+}
+
+fn Name.main_noun(self) -> Text? { phrases.core(@words()).last().map(unicode.name_key) }
 
 fn Name.as_subject(self) -> Text {
   match self {
@@ -86,18 +118,14 @@ pub fn Lexicon.say(self, statement: Statement) -> Text {
   subject = @name(statement.subject)
   predicate = @names.value_at(Int(statement.predicate))
   said = worded(statement, subject, predicate)
-  if predicate is not :deed(_) or shows_its_end(subject) { return said }
+  if predicate is not :deed(_) or not @is_uncounted(@names.value_at(Int(statement.subject))) {
+    return said
+  }
 
   // "All M galumph" couldn't be typed back, but "all M are things that galumph" can.
   in_full = predicate.as_subject()
   is_clear = (grammar.parse(said).predicate == in_full) catch _ { false }
   if is_clear { said } else { worded(statement, subject, :noun(in_full)) }
-}
-
-// Any verb can be told after an ordinary plural.
-fn shows_its_end(subject: Str) -> Bool {
-  words = english.words(subject)
-  phrases.is_plural(words) and not phrases.is_letter(words)
 }
 
 fn worded(statement: Statement, subject: Str, predicate: Name) -> Text {
