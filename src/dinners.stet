@@ -1,6 +1,6 @@
 // The five philosophers together: how premises reach them, and how they talk over the forks.
 import ./arguments { Argument, rests_on }
-import ./logic { Statement }
+import ./logic { Mergers, Statement }
 import ./minds { Mind }
 import ./minutes { Minutes }
 import ./quarrels { Quarrel, Quarrels }
@@ -179,4 +179,23 @@ pub fn Dinner.retract(edit self, premise: Statement) -> Retraction {
 
   @premises.retain((key, _) => key != premise.key())
   Retraction { losses, ended_quarrels: @quarrels.reconcile(@minds) }
+}
+
+// The whole table learns at once that some kinds are the same. If two premises become one, it
+// counts as whispered to the earlier hearer.
+pub fn Dinner.merge(edit self, mergers: Mergers) {
+  // Nobody hears a premise this way, or forgets one.
+  claim every diner: Diner {
+    minds.are_merged((old self).mind(diner).premises, @mind(diner).premises, mergers)
+  }
+
+  var premises = Map<Statement, Diner>()
+  for premise, hearer in @premises {
+    _ = premises.get_or_insert(premise.merged(mergers).key(), hearer)
+  }
+
+  @premises = premises
+  for edit mind in @minds { mind.merge(mergers) }
+  @minutes.merge(mergers)
+  @quarrels.merge(mergers)
 }

@@ -1,7 +1,9 @@
 import random
 import ./logic { Form, Kind }
 import ./meaning
-import ./samples { all_are, bishops, ducks, none_are, some_are, some_are_not, spies, teapots }
+import ./samples {
+  all_are, bishops, ducks, none_are, poets, some_are, some_are_not, spies, teapots,
+}
 
 fn Dinner.finish(edit self) {
   while not @is_quiet() { @pass_forks() }
@@ -100,8 +102,44 @@ test "a quarrel outlasts a retraction if both sides still have proofs" {
   expect cause.blame == Set.of([cause.statement, all_are(ducks, spies), all_are(spies, teapots)])
 }
 
+test "when two kinds merge, nothing is forgotten or announced again, and more may follow" {
+  var dinner = Dinner()
+  for premise in [all_are(ducks, bishops), all_are(bishops, teapots), all_are(spies, poets)] {
+    dinner.whisper(:aristotle, premise)
+  }
+
+  dinner.finish()
+  dinner.merge(Map.of_pairs([(teapots, spies)]))
+  expect dinner.believers(all_are(ducks, spies)) == Diner.all
+  expect dinner.minutes.has_announced(:aristotle, all_are(ducks, spies))
+  expect dinner.believers(all_are(ducks, poets)).is_empty()
+
+  announced = dinner.announcements().size
+  dinner.finish()
+  expect Set.of(dinner.announcements()[announced..].map(((_, discovery)) => discovery))
+    == Set.of([all_are(ducks, poets), all_are(bishops, poets)])
+}
+
+test "two quarrels become one when their kinds merge" {
+  var dinner = Dinner()
+  for kind in [bishops, spies] {
+    dinner.whisper(:aristotle, all_are(ducks, kind))
+    dinner.whisper(:beauvoir, some_are_not(ducks, kind))
+  }
+
+  dinner.finish()
+  dinner.merge(Map.of_pairs([(spies, bishops)]))
+  expect dinner.quarrels.open.map(quarrel => quarrel.cause.blame)
+    == [Set.of([all_are(ducks, bishops), some_are_not(ducks, bishops)])]
+}
+
 type SmallKind = Int where 0 <= it < meaning.kind_count
-type Move = whisper(Diner, Form, SmallKind, SmallKind) | pass | retract(u8)
+
+type Move =
+  | whisper(Diner, Form, SmallKind, SmallKind)
+  | pass
+  | retract(u8)
+  | merge(SmallKind, SmallKind)
 
 // A dinner, beside a plain account of which premises each seat should have heard.
 type Audit {
@@ -156,6 +194,33 @@ fn Audit.retract(edit self, choice: u8) {
   }
 }
 
+fn Audit.merge(edit self, lost: Kind, kept: Kind) {
+  before = copy @dinner.minds
+  @dinner.merge(Map.of_pairs([(lost, kept)]))
+  @standing = renamed(@standing, lost, kept)
+  for seat, mind in before {
+    @heard[seat] = renamed(@heard[seat], lost, kept)
+
+    // Each believes what they did, but for what's now too obvious, and nothing more.
+    beliefs = renamed(mind.beliefs.keys(), lost, kept)
+    after = @dinner.minds[seat]
+    expect beliefs.all(belief => after.believes(belief) or belief.is_truism())
+    expect after.beliefs.all((key, _) => beliefs.has(key))
+  }
+}
+
+fn renamed(statements: [Statement], lost: Kind, kept: Kind) -> List<Statement> {
+  Set.of(
+    statements.map(
+      each => Statement(
+        each.form,
+        if each.subject == lost { kept } else { each.subject },
+        if each.predicate == lost { kept } else { each.predicate },
+      ).key()
+    )
+  ).keys()
+}
+
 // Reads a written proof as a student would, checking each line against those above it.
 fn check_proof(argument: Argument, heard: [Statement]) {
   var shown = List<Statement>()
@@ -182,6 +247,7 @@ fn audit(moves: [Move]) {
         run.whisper(hearer, Statement(form, Kind(subject), Kind(predicate)))
       :pass => run.pass()
       :retract(choice) => run.retract(choice)
+      :merge(lost, kept) => run.merge(Kind(lost), Kind(kept))
     }
 
     for quarrel in run.dinner.quarrels.open {
@@ -204,20 +270,27 @@ test "beliefs, proofs and quarrels agree with what the premises mean" (moves: Li
 }
 
 // Generated lists retract as often as they whisper, so few premises ever stand together.
-test "they also agree at long dinners with many premises" {
-  var rng = random.new(each(0..300)), moves = List<Move>()
-  for _ in 0..40 {
-    moves.push(match rng.below(9) {
-      0..=3 => :whisper(
-        Diner.all[rng.below(5)],
-        Form.all[rng.below(4)],
-        rng.below(meaning.kind_count),
-        rng.below(meaning.kind_count),
-      )
-      4..=6 => :pass
-      else => :retract(u8(rng.below(256)))
-    })
-  }
+fn long_dinner(edit rng: random.Rng) -> List<Move> {
+  List.filled_by(40, _ => match rng.below(9) {
+    0..=3 => Move.whisper(
+      Diner.all[rng.below(5)],
+      Form.all[rng.below(4)],
+      rng.below(meaning.kind_count),
+      rng.below(meaning.kind_count),
+    )
+    4..=6 => Move.pass
+    else => Move.retract(u8(rng.below(256)))
+  })
+}
 
+test "they also agree at long dinners with many premises" {
+  var rng = random.new(each(0..300))
+  audit(long_dinner(edit rng))
+}
+
+test "they still agree when two kinds merge during such a dinner" {
+  var rng = random.new(each(0..150)), moves = long_dinner(edit rng)
+  merger = Move.merge(rng.below(meaning.kind_count), rng.below(meaning.kind_count))
+  moves.insert(rng.below(moves.size), merger)
   audit(moves)
 }

@@ -77,6 +77,23 @@ pub fn Statement.generalized(self) -> Statement? {
   }
 }
 
+// Each kind that has turned out to be the same as another, and the kind that takes its place.
+pub type Mergers = Map<Kind, Kind>
+
+spec fn are_the_same(mergers: Mergers, world: World) -> Bool {
+  every thing in world.things {
+    every lost, kept in mergers { thing.has(lost) == thing.has(kept) }
+  }
+}
+
+pub fn Statement.merged(self, mergers: Mergers) -> Statement {
+  claim every world: World {
+    if are_the_same(mergers, world) { is_true(result, world) == is_true(self, world) }
+  }
+
+  Statement(@form, mergers.get(@subject) else @subject, mergers.get(@predicate) else @predicate)
+}
+
 // The syllogisms go by their medieval names.
 pub table Rule | title: Str {
   barbara      | "Barbara"

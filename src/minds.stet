@@ -1,6 +1,6 @@
 // What one philosopher has heard, and has come to believe.
 import ./arguments { Argument, are_true, rests_on }
-import ./logic { Inference, Statement, World, follows, is_true }
+import ./logic { Inference, Mergers, Statement, World, follows, is_true }
 
 // Each belief is kept under its statement's key, in the order that they were learned.
 type Beliefs = Map<Statement, Argument>
@@ -163,6 +163,37 @@ pub fn Mind.retract(edit self, premise: Statement) -> List<Statement> {
   // over a fork, so everything has to be weighed again.
   self = Mind { premises, beliefs, weighed: 0 }
   lost
+}
+
+// Whether the later premises are just the earlier ones, put in terms of the kinds that remain.
+pub spec fn are_merged(before: Set<Statement>, after: Set<Statement>, mergers: Mergers) -> Bool {
+  (every premise in before { after.has(premise.merged(mergers).key()) }) and every key in after {
+    any premise in before { key == premise.merged(mergers).key() }
+  }
+}
+
+// Puts what's believed in terms of the kinds that remain. Whatever now follows is left to be
+// discovered over a fork.
+pub fn Mind.merge(edit self, mergers: Mergers) {
+  claim are_merged(old @premises, @premises, mergers)
+
+  if @premises.all(premise => premise.merged(mergers) == premise) { return }
+  premises = Set.of(@premises.map(premise => premise.merged(mergers).key()))
+  provable = thought_through(premises)
+  var beliefs: Beliefs = Map()
+  for key, argument in @beliefs {
+    invariant are_founded(beliefs, premises)
+    invariant every premise in @premises {
+      _rest.has(premise) or beliefs.has(premise.merged(mergers).key())
+    }
+
+    // Only a belief that has become like "all ducks are ducks" has no proof now.
+    other = provable.argument_for(key.merged(mergers)) else continue
+    is_untouched = key.merged(mergers) == key and premises.has_all(argument.premises())
+    adopt(edit beliefs, if is_untouched { argument } else { other })
+  }
+
+  self = Mind { premises, beliefs, weighed: 0 }
 }
 
 // A mind that has drawn every conclusion from the premises.

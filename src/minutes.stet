@@ -1,6 +1,6 @@
 // The record of all that's said at the table. The dialogue is printed from it.
 import ./arguments { Argument }
-import ./logic { Statement }
+import ./logic { Mergers, Statement }
 import ./seating { Diner, Fork }
 
 pub type Event =
@@ -41,6 +41,13 @@ pub fn Minutes.new() -> Minutes { Minutes {} }
 
 pub fn Minutes.has_announced(self, diner: Diner, statement: Statement) -> Bool {
   @discoveries.has((diner, statement.key()))
+}
+
+// The events stay as they were, but what was announced of a kind now counts for its replacement.
+pub fn Minutes.merge(edit self, mergers: Mergers) {
+  for (diner, statement) in @discoveries.keys() {
+    @discoveries.add((diner, statement.merged(mergers).key()))
+  }
 }
 
 // An announcement that would be a repeat is recorded as a recollection.

@@ -1,5 +1,5 @@
 // Quarrels start where contradictions meet, and last until a retraction resolves them.
-import ./logic { Statement }
+import ./logic { Mergers, Statement }
 import ./minds { Mind }
 import ./minutes { Event, Objection }
 import ./seating { Diner }
@@ -82,4 +82,20 @@ pub fn Quarrels.reconcile(edit self, minds: [Mind; 5]) -> List<Quarrel> {
   }
 
   ended
+}
+
+// Puts the quarrels in terms of the kinds that remain, so two may become one.
+pub fn Quarrels.merge(edit self, mergers: Mergers) {
+  for quarrel in replace(edit @open, []) {
+    cause = Contradiction {
+      statement: quarrel.cause.statement.merged(mergers).key(),
+      blame: Set.of(quarrel.cause.blame.map(premise => premise.merged(mergers).key())),
+    }
+
+    if edit @open.first_where(each => each.cause.statement == cause.statement) is some(same) {
+      same.diners.add_all(quarrel.diners)
+    } else {
+      @open.push(Quarrel { cause, diners: quarrel.diners })
+    }
+  }
 }
