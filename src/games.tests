@@ -355,8 +355,9 @@ fn after_both(first: Str, second: Str) -> Game {
   game
 }
 
-test "broccoli that is poison is dangerous" {
-  var game = after_both("all broccoli is poison", "all poison is dangerous")
+test "broccoli that is poison is dangerous, and so is broccoli that is gloop" {
+  stuff = each("poison", "gloop")
+  var game = after_both("all broccoli is {stuff}", "all {stuff} is dangerous")
   expect game.play("why all broccoli is dangerous").contains("(From [1] and [2], by Barbara.)")
 }
 
@@ -373,9 +374,22 @@ test "water is one kind, and so are waters" {
   expect retraction.ends_with("Everyone claims to have won.")
 }
 
-test "cheese either can melt or cannot" {
-  expect transcript("Aristotle: all cheese can melt; Beauvoir: some cheese cannot melt; pass")
+test "cheese either can melt or cannot, and so can gloop" {
+  stuff = each("cheese", "gloop")
+  expect transcript("Aristotle: all {stuff} can melt; Beauvoir: some {stuff} cannot melt; pass")
     .contains("Premises [1] and [2] can't both be true.")
+}
+
+test "gloop either is tasty or is not" {
+  var game = after_both("some gloop is not tasty", "all gloop is tasty")
+  expect game.play("table").contains("Premises [1] and [2] can't both be true.")
+}
+
+const two_gloops = "A: all snow is gloop; B: no gloop is dry; dine"
+
+test "gloop can turn out to be a stuff after it was taken for two kinds" {
+  expect answer("{two_gloops}; C: all gloop is green; dine; why no snow is dry")
+    .contains("No snows are dry. (From [1] and [2], by Celarent.)")
 }
 
 test "orange cats aren't oranges, and mortal men aren't mortals" {
