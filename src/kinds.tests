@@ -158,3 +158,48 @@ test "a stuff is one kind wherever it stands, and whatever is printed about it c
     }
   }
 }
+
+// Whispers and dines for each premise. Then says which statements about the three names have a
+// proof, and whether there's a quarrel, both before and after the retraction.
+fn outcome(whispers: [Text], retracted: Str, names: [Str], wordings: [Str]) -> List<Bool> {
+  var game = Game(seed: 0), found = List<Bool>()
+  for line in whispers.flat_map(whisper => [copy whisper, "dine"]) { _ = game.respond(line) }
+  for line in ["dine", "retract {retracted}"] {
+    _ = game.respond(line)
+    found.push(game.respond("table").any(said => said.starts_with("A quarrel rages on.")))
+    for form in Form.all {
+      for premise in both_ways(form, 0, 1) + both_ways(form, 1, 2) + both_ways(form, 0, 2) {
+        found.push(game.respond("why {premise.typed(names, wordings)}").has("  Q.E.D."))
+      }
+    }
+  }
+
+  found
+}
+
+// After that many of the premises, each of the three is said to be nice.
+fn outcome_with_hints(premises: [Premise], at: Size, names: [Str], wordings: [Str]) -> List<Bool> {
+  typed = premises.map(premise => premise.typed(names, wordings))
+  hints = names.map(name => wordings[0].replace("_", name).replace("#", "nice"))
+  outcome(typed[..at] + hints + typed[at..], typed[0], names, wordings)
+}
+
+test "a syllogism about new stuffs ends as the one about ducks does, however late they're shown" {
+  at = each(0..=3)
+  for premises in syllogisms() {
+    expect outcome_with_hints(premises, at, ["gloop", "green slop", "chaos"], with_is)
+      == outcome_with_hints(premises, at, ["ducks", "bishops", "spoons"], with_are)
+  }
+}
+
+test "no way of speaking about orange makes an orange of an orange cat" {
+  place = each(places)
+  whispers: List<Text> = ["every cat is orange", "all oranges are fruits", "no orange is furry"]
+  at = each(0..=whispers.size)
+  var game = Game(seed: 0)
+  for line in whispers[..at] + [place.replace("_", "orange")] + whispers[at..] + ["dine"] {
+    _ = game.respond(line)
+  }
+
+  expect game.respond("why all cats are fruits")[0].starts_with("Nobody has a proof")
+}
