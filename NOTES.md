@@ -1,7 +1,8 @@
 # Notes
 
 ## Open questions about the spec
-None.
+- **Should `all orange is sweet` make orange a stuff?** It has the shape of `all gloop is sweet`,
+  but then orange cats would be oranges. So for the five words that README.md lists it doesn't.
 
 ## Rules that must always hold
 1. Whatever a philosopher concludes follows from statements that philosopher has heard.
@@ -19,7 +20,8 @@ None.
 9. A syllogism about letters gets the same conclusions and quarrels as the same syllogism about
    ducks, bishops and spoons.
 10. A stuff that the game knows is one kind wherever it stands, in either number, and whatever is
-    printed about it means the same when it's typed back.
+    printed about it means the same when it's typed back. That holds in whichever order the premises
+    come. But orange cats never become oranges.
 
 ## Other rules
 - A proof uses six syllogisms (Barbara, Celarent, Darii, Ferio, Baroco and Bocardo), and that "some
@@ -40,6 +42,12 @@ None.
   for an unfinished sentence, unless the subject is a letter too.
 - After a letter or a stuff, a verb that couldn't be typed back is printed in full: "all M are
   things that galumph".
+- A singular after "all", "not all" or "... of the" shows a stuff, before "is", a singular verb or
+  one like "can". It does so in a question, a retraction, a dare or a repeated whisper too, and no
+  retraction undoes it. Showing "gloop" covers "green gloop", but not the other way around.
+- When two kinds turn out to be one stuff, the whole table knows at once. What then follows is still
+  discovered over a fork. If two statements become one, either number refers to it and it's cited by
+  the earlier. If both were premises, it counts as whispered to the earlier hearer.
 - A stuff is printed in the plural from the time that a sentence puts it in the plural.
 - Where an unknown verb leaves two readings, as in "no tin cans galumph" and "no dog gnaws wood",
   a sentence with "no" is refused, and one with "all" or "some" is taken for a plural.

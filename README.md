@@ -36,6 +36,14 @@ another, such as `all cats think dogs are silly`.
 
 A single letter is a kind too, as in `all M is P` or `some C is not A`. It's never made plural.
 
+A stuff is one kind wherever it stands, so `all snow is water` and `no water is dry` prove that "no
+snows are dry": it may be printed in the plural, and "water" and "waters" are the same. The game
+knows some 110 stuffs. Any other word becomes one, for the whole evening and in all that's been said
+so far, once you type it in the singular after "all", as in `all gloop is green`. Until then, `no
+gloop is dry` is about "gloops", which isn't the "gloop" of `all snow is gloop`, just as oranges
+aren't orange cats. "Orange", "mortal", "human", "round" and "square" never become stuffs, but
+otherwise a word has only one sense, so a cat that is chocolate is made of it.
+
 The game goes by word lists and endings, so a rare word can still fool it: `no cat reckons dogs can
 swim` and `some dog gnaws wood` are taken for plurals. If a sentence is refused or misread, put it
 as `all X are Y`, with plurals or `things that ...` on both sides.
@@ -63,13 +71,18 @@ wins the golden fork. Run with `--seed 7` to get the same dares each time.
 - After a retraction, each diner keeps exactly those beliefs that the table's rules can prove from
   the remaining premises that this diner has heard.
 - The record of the evening never has one diner announce the same discovery twice, even turned
-  around or after a retraction.
-- A whisper changes only its hearer's mind. In a pass, a diner learns premises only from the
+  around or after a retraction. Two kinds that merge later count as different here.
+- A whispered premise reaches only its hearer. In a pass, a diner learns premises only from the
   neighbor who shares their fork, and the diner with no fork learns and concludes nothing.
+- When two kinds turn out to be one stuff, each diner keeps just the premises that they had heard,
+  with one kind in place of the other.
 
 ## What's only tested
 - Reading English. Some thousands of sentences are built from known parts, to check that a singular
-  says what its plural does or is refused, and that an adverb doesn't change the subject.
+  says what its plural does or is refused, and that an adverb doesn't change the subject. Every
+  syllogism is played with letters and with stuffs, and compared with the one about ducks.
+- Which kinds are one stuff, and that conclusions, quarrels, numbers and dares carry over when two
+  kinds merge, without a discovery being announced again.
 - Printing the dialogue, proofs and retractions from the record.
 - That two who share a fork find all that follows, apart from the exceptions in NOTES.md, and that
   the talk comes to an end.

@@ -61,6 +61,9 @@ const other_stuffs = words("""
 
 pub const stuffs = uncounted_nouns + other_stuffs
 
+// An orange cat isn't an orange, so these are never taken for stuffs.
+const never_stuffs = words("human mortal orange round square")
+
 // Each is the end of a singular and the end of its plural. The first that fits is used.
 const plural_endings = [
   ("child", "children"),
@@ -112,6 +115,8 @@ pub fn is_plural(noun: Str) -> Bool {
 }
 
 pub fn is_uncounted(noun: Str) -> Bool { uncounted_nouns.has(noun.lower_ascii()) }
+
+pub fn can_be_stuff(noun: Str) -> Bool { not never_stuffs.has(noun.lower_ascii()) }
 
 // Whether the word ends as both a plural noun and a singular verb do.
 pub fn has_added_s(word: Str) -> Bool {

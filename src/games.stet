@@ -79,8 +79,22 @@ fn Game.obey(edit self, command: Command) -> List<Text> {
   }
 }
 
+// The sentence may show that two kinds are one stuff, and then all that was said of them is merged.
+fn Game.read(edit self, sentence: Sentence) -> Statement {
+  merged = @narrator.lexicon.mergers.size
+  statement = @narrator.read(sentence)
+  if @narrator.lexicon.mergers.size == merged { return statement }
+
+  mergers = copy @narrator.lexicon.mergers
+  @narrator.merge(mergers)
+  @dinner.merge(mergers)
+  @highlight = @highlight.map(highlight => highlight.merged(mergers))
+  if edit @dare is some(dare) { dare.absurdity = dare.absurdity.merged(mergers) }
+  statement
+}
+
 fn Game.whisper(edit self, hearer: Diner, sentence: Sentence) -> List<Text> {
-  premise = @narrator.read(sentence)
+  premise = @read(sentence)
   @dinner.whisper(hearer, premise) catch earlier {
     fail Refusal {
       reason: "You have already told {earlier.hearer.title} that {@narrator.cite(premise)}.",
@@ -169,7 +183,7 @@ fn Game.look_up(edit self, reference: Reference) -> Statement {
   match reference {
     :number(number) => @narrator.numbered(number)
       else fail Refusal { reason: "No statement has the number {number}." }
-    :sentence(sentence) => @narrator.read(sentence)
+    :sentence(sentence) => @read(sentence)
   }
 }
 
@@ -196,8 +210,9 @@ fn Game.recent_discovery(self, asked: Diner?) -> Statement {
 
   for event in reverse @dinner.minutes.events {
     :announced(speaker, argument) = event else continue
-    if (asked is none or asked == speaker) and @dinner.mind(speaker).believes(argument.conclusion) {
-      return argument.conclusion
+    discovery = argument.conclusion.merged(@narrator.lexicon.mergers)
+    if (asked is none or asked == speaker) and @dinner.mind(speaker).believes(discovery) {
+      return discovery
     }
   }
 
@@ -304,7 +319,7 @@ fn Game.ask(edit self, diner: Diner) -> List<Text> {
 
 fn Game.set_dare(edit self, chosen: Diner?, sentence: Sentence?) -> List<Text> {
   diner = chosen else dares.pick_diner(edit @rng)
-  absurdity = @narrator.read(sentence else dares.pick_absurdity(edit @rng))
+  absurdity = @read(sentence else dares.pick_absurdity(edit @rng))
   if absurdity.is_truism() { fail Refusal { reason: too_obvious } }
   if @dinner.minutes.has_announced(diner, absurdity) {
     fail Refusal {

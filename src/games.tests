@@ -403,3 +403,46 @@ test "orange cats aren't oranges, and mortal men aren't mortals" {
   _ = game.play("dine")
   expect minutes.discoveries(game.dinner.minutes.events).is_empty()
 }
+
+test "what was said of gloop before it was a stuff keeps its number, its proof and its dare" {
+  var game = Game(seed: 0)
+  _ = game.play(
+    "no gloop is dry; all mud is snow; all snow is gloop; dine; dare D: all tar is gloop"
+  )
+  expect game.play("E: all gloop is green")
+    == "You whisper to Epicurus that all gloops are green [5]."
+  expect game.play(each("why", "why 4", "why Confucius", "why all mud is gloop"))
+    .contains("[4] All muds are gloops. (From [2] and [3], by Barbara.)")
+  expect game.play("D: all tar is snow; dine").contains("DARE WON")
+  expect game.play("retract 3").contains("Cleared away: all muds are gloops [4].")
+}
+
+test "two premises that turn out to be one are retracted by either number" {
+  var game = Game(seed: 0)
+  expect game.play(
+    "A: all snow is gloop; B: all snows are gloops; dine; C: all gloop is green; table"
+  ).count("You whispered") == 2
+  expect game.play("retract {each(1, 2)}").contains("the premise that all snows are gloops [1].")
+  expect game.play("why {each(1, 2)}").starts_with("Nobody has a proof")
+}
+
+test "a question, a retraction or a dare shows a stuff as a whisper does" {
+  line = each("why all gloop is wet", "retract all gloop is wet", "dare all gloop is wet")
+  expect answer("{two_gloops}; {line}; dine").contains("strictly proved that no snows are dry [3].")
+}
+
+test "gloop stays a stuff when the premise that showed it is retracted" {
+  expect answer("{two_gloops}; all gloop is green; dine; retract 3; why no snow is dry")
+    .ends_with("Q.E.D.")
+}
+
+test "until gloop is shown to be a stuff, the player is told that it's two kinds" {
+  expect answer("all snow is gloop; no gloop is dry").ends_with("are different kinds.)")
+}
+
+test "a plural before is doesn't split a kind in two" {
+  expect answer(
+    "all ducks is water; all waters is wet; every duck is a spy; some spies are water; dine; why some spies are wet"
+  ).ends_with("Q.E.D.")
+  expect answer("all ducks is bishops; every duck is a bishop").starts_with("You have already told")
+}

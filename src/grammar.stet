@@ -8,7 +8,12 @@ import ./verbs
 
 // Each kind is a plural, such as "ducks" or "things that quack", a description, such as "purple",
 // or a letter.
-pub data Sentence { form: Form, subject: Text, predicate: Text }
+pub data Sentence {
+  form: Form,
+  subject: Text,
+  predicate: Text,
+  stuff: Text? = none,  // what the sentence shows to be a stuff, in the singular
+}
 
 pub table Puzzlement | advice: Str {
   no_quantity        | "Begin with all, some or no, as in \"all ducks are bishops\", or type help."
@@ -43,7 +48,24 @@ pub fn parse(text: Str) -> Sentence {
     form: form_of(quantity, is_negated),
     subject: subject.join(" "),
     predicate: predicate_name(verb, is_negated, rest),
+    stuff: shown_stuff(words[start..], split, number),
   }
+}
+
+// Only a stuff is singular after "all" or "of the", as in "all gloop is" and "none of the gloop
+// can".
+fn shown_stuff(words: [Text], split: Split, number: Number) -> Text? {
+  subject = words[..split.subject_size]
+  core = phrases.core(subject)
+  if phrases.is_letter(subject) or not english.can_be_stuff(try core.last()) { return none }
+
+  is_shown = if phrases.is_plural(subject) {
+    number is :plural and split.is_singular  // "all chaos is"
+  } else {
+    number is :plural | :members and (split.is_singular or verbs.is_modal(words[split.verb_at]))
+  }
+
+  if is_shown { core.join(" ") } else { none }
 }
 
 // The subject and what's said of it, both in the plural.

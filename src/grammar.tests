@@ -1,5 +1,5 @@
 fn read(text: Str) -> Text {
-  Sentence { form, subject, predicate } = parse(text)
+  Sentence { form, subject, predicate, .. } = parse(text)
   "{subject} / {form.name} / {predicate}"
 }
 

@@ -142,10 +142,18 @@ test "a stuff is one kind wherever it stands, and whatever is printed about it c
     ("hot water", "hot waters"),
     ("grade A milk", "grade A milks"),
     ("tea that is hot", "teas that are hot"),
+    ("gloop", "gloops"),
+    ("hot gloop", "hot gloops"),
+    ("green slop", "green slops"),
   )
+  var taught = Lexicon()
+  for hint in ["all gloop is wet", "all the green slop can melt"] {
+    _ = taught.read(grammar.parse(hint))
+  }
+
   for first in places {
     for second in places {
-      var lexicon = Lexicon()
+      var lexicon = copy taught
       kind = lexicon.kind_at(first, one)
       expect lexicon.kind_at(second, one) == kind
       for predicate in predicates {

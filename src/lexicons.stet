@@ -2,7 +2,7 @@
 import unicode
 import ./english
 import ./grammar { Sentence }
-import ./logic { Kind, Statement }
+import ./logic { Kind, Mergers, Statement }
 import ./phrases
 import ./plurals
 import ./verbs
@@ -12,49 +12,75 @@ type Name =
   | description(Text)  // "purple", which is the same kind as "purple things"
   | deed(Text)         // "wear hats", for "things that wear hats"
 
-// A Kind is a position in the Map. It keeps the spelling that was typed first, unless it's a stuff.
+// A Kind is a position in `names`. It keeps the spelling that was typed first, unless it's a stuff.
 pub type Lexicon {
-  names: Map<Text, Name> = Map(),
+  names: List<Name> = [],
+  kinds: Map<Text, Kind> = Map(),                                  // by key
   stuffs: Set<Text> = Set.of(english.stuffs.map(english.plural)),  // in the plural
+  pub readonly mergers: Mergers = Map(),                           // all so far
 }
 
 pub fn Lexicon.new() -> Lexicon { Lexicon {} }
 
+// This may add to the mergers, and then statements that were read earlier have to be merged.
 pub fn Lexicon.read(edit self, sentence: Sentence) -> Statement {
+  if sentence.stuff is some(stuff) { @learn(stuff) }
   subject = @kind(name_of(sentence.subject, is_subject: true))
   predicate = @kind(name_of(sentence.predicate, is_subject: false))
   Statement(sentence.form, subject, predicate)
 }
 
+// A new stuff changes the keys, and two kinds may now have the same one.
+fn Lexicon.learn(edit self, stuff: Str) {
+  if not @stuffs.add(english.plural(unicode.name_key(stuff))) { return }
+  @kinds.clear()
+  for at, name in copy @names {
+    kind = @file(name, Kind(at))
+    if kind != Kind(at) { @mergers[Kind(at)] = kind }
+  }
+}
+
 fn Lexicon.kind(edit self, take name: Name) -> Kind {
-  at = @names.position_or_insert(@key(name), name)
+  unused = Kind(@names.size)
+  kind = @file(name, unused)
+  if kind == unused { @names.push(name) }
+  kind
+}
+
+// Returns the kind that has the name's key, which is `own` if none had it.
+fn Lexicon.file(edit self, name: Name, own: Kind) -> Kind {
+  kind = copy @kinds.get_or_insert(@key(name), own)
+  if kind == own { return kind }
 
   // Once a stuff has been a subject, it isn't called "water things".
-  if name is :noun(_) and @is_stuff(@names.value_at(at)) { @names.value_at(at) = name }
-  Kind(at)
+  earlier = @names[Int(kind)]
+  if name is :noun(_) and @is_stuff(earlier) and not phrases.is_plural(earlier.words()) {
+    @names[Int(kind)] = name
+  }
+
+  kind
 }
 
 // A stuff is filed under its plural, which is what "no water is dry" and "no waters are dry" both
-// give.
+// give. After "all waters is wet", that plural counts as a stuff too.
 fn Lexicon.key(self, name: Name) -> Text {
+  text = name.spelling()
   if @is_stuff(name) {
-    plural = plurals.noun_phrase(name.words()) catch _ { name.words() }
-    return unicode.name_key(plural.join(" "))
+    plural = plurals.noun_phrase(name.words()).join(" ") catch _ { return unicode.name_key(text) }
+    if plural != text { return @key(:noun(plural)) }
   }
 
-  unicode.name_key(name.words().join(" "))
+  unicode.name_key(text)
 }
 
 // Whether it's a stuff in the singular, such as "water" or "hot water from Paris".
 fn Lexicon.is_stuff(self, name: Name) -> Bool {
-  name.main_noun() is some(noun) and @stuffs.has(english.plural(noun))
+  name.nouns().any(noun => @stuffs.has(english.plural(noun)))
 }
 
 // Whether it's a letter, or a stuff in either number.
 fn Lexicon.is_uncounted(self, name: Name) -> Bool {
-  phrases.is_letter(name.words())
-    or @is_stuff(name)
-    or (name.main_noun() is some(noun) and @stuffs.has(noun))
+  phrases.is_letter(name.words()) or @is_stuff(name) or name.nouns().any(noun => @stuffs.has(noun))
 }
 
 fn name_of(text: Str, is_subject: Bool) -> Name {
@@ -80,11 +106,18 @@ fn noun_or_description(phrase: [Text]) -> Name {
   if is_plural { :noun(phrase.join(" ")) } else { :description(phrase.join(" ")) }
 }
 
-fn Name.words(self) -> List<Text> {
-  english.words(if self is :description(text) { text } else { @as_subject() })
+fn Name.spelling(self) -> Text {
+  if self is :description(text) { text } else { @as_subject() }
 }
 
-fn Name.main_noun(self) -> Text? { phrases.core(@words()).last().map(unicode.name_key) }
+fn Name.words(self) -> List<Text> { english.words(@spelling()) }
+
+// Gives "water" and "hot water" for "hot water from Paris".
+fn Name.nouns(self) -> List<Text> {
+  words = @words()
+  core = phrases.core(words)
+  [core.last_items(1), core].map(noun => unicode.name_key(noun.join(" ")))
+}
 
 fn Name.as_subject(self) -> Text {
   match self {
@@ -112,15 +145,13 @@ fn Name.denied(self) -> Text {
   }
 }
 
-pub fn Lexicon.name(self, kind: Kind) -> Text { @names.value_at(Int(kind)).as_subject() }
+pub fn Lexicon.name(self, kind: Kind) -> Text { @names[Int(kind)].as_subject() }
 
 pub fn Lexicon.say(self, statement: Statement) -> Text {
   subject = @name(statement.subject)
-  predicate = @names.value_at(Int(statement.predicate))
+  predicate = @names[Int(statement.predicate)]
   said = worded(statement, subject, predicate)
-  if predicate is not :deed(_) or not @is_uncounted(@names.value_at(Int(statement.subject))) {
-    return said
-  }
+  if predicate is not :deed(_) or not @is_uncounted(@names[Int(statement.subject)]) { return said }
 
   // "All M galumph" couldn't be typed back, but "all M are things that galumph" can.
   in_full = predicate.as_subject()
@@ -142,9 +173,12 @@ fn worded(statement: Statement, subject: Str, predicate: Name) -> Text {
 // Another kind that the player may have taken for this one, as "mortal" is for "mortals". They
 // can't be merged, or all orange cats would be oranges.
 pub fn Lexicon.lookalike(self, kind: Kind) -> Kind? {
-  key = @names.key_at(Int(kind))
-  at = try @names.keys().find_where(
-    other => other != key and (english.plural(other) == key or english.plural(key) == other)
-  )
-  Kind(at)
+  spelling = unicode.name_key(@names[Int(kind)].spelling())
+  plural = english.plural(spelling)
+  for _, other in @kinds {
+    spelled = unicode.name_key(@names[Int(other)].spelling())
+    if other != kind and (spelled == plural or english.plural(spelled) == spelling) { return other }
+  }
+
+  none
 }

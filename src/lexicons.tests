@@ -42,7 +42,7 @@ test "a description or a deed can become a subject" {
 
 test "orange things only look like oranges" {
   var lexicon = Lexicon()
-  statement = lexicon.parse("all oranges are orange")
+  statement = lexicon.parse("all oranges {each("are", "is")} orange")
   expect statement.subject != statement.predicate
   expect lexicon.lookalike(statement.subject) == statement.predicate
 }

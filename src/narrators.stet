@@ -3,7 +3,7 @@ import ./arguments { Argument }
 import ./english { capitalized, listed }
 import ./grammar { Sentence }
 import ./lexicons { Lexicon }
-import ./logic { Statement }
+import ./logic { Mergers, Statement }
 import ./minutes { Event, Objection }
 import ./seating { Diner, Fork }
 import ./voices { Cue }
@@ -15,7 +15,8 @@ const statements_per_list = 3
 
 pub type Narrator {
   pub readonly lexicon: Lexicon = Lexicon(),
-  wordings: Map<Statement, Statement> = Map(),  // by key, in the order of their numbers
+  wordings: List<Statement> = [],          // in the order of their numbers
+  numbering: Map<Statement, Int> = Map(),  // by key
   times_cued: Map<(Diner, Cue), Int> = Map(),
 }
 
@@ -23,24 +24,35 @@ pub fn Narrator.new() -> Narrator { Narrator {} }
 
 pub fn Narrator.read(edit self, sentence: Sentence) -> Statement { @lexicon.read(sentence) }
 
+// If two statements become one, either number refers to it, and it's cited by the earlier.
+pub fn Narrator.merge(edit self, mergers: Mergers) {
+  @wordings = @wordings.map(wording => wording.merged(mergers))
+  @numbering.clear()
+  for at, wording in @wordings { _ = @numbering.get_or_insert(wording.key(), at + 1) }
+}
+
 pub fn Narrator.numbered(self, number: Int) -> Statement? {
-  if 1 <= number <= @wordings.size { @wordings.value_at(number - 1) } else { none }
+  if 1 <= number <= @wordings.size { @wordings[number - 1] } else { none }
 }
 
 // A statement gets its number when it's first mentioned, and keeps it all evening.
 pub fn Narrator.number(edit self, statement: Statement) -> Int {
-  @wordings.position_or_insert(statement.key(), statement) + 1
+  if @numbering.get(statement.key()) is some(number) { return number }
+  @wordings.push(statement)
+  @numbering[statement.key()] = @wordings.size
+  @wordings.size
 }
 
 // The statement and its number, in the wording that the table last gave it.
 pub fn Narrator.cite(edit self, statement: Statement) -> Text {
   number = @number(statement)
-  "{@lexicon.say(@wordings[statement.key()])} [{number}]"
+  "{@lexicon.say(@wordings[number - 1])} [{number}]"
 }
 
 // Cites the statement in just this wording, now and from now on.
 pub fn Narrator.introduce(edit self, statement: Statement) -> Text {
-  @wordings[statement.key()] = statement
+  number = @number(statement)
+  @wordings[number - 1] = statement
   @cite(statement)
 }
 
@@ -53,7 +65,7 @@ pub fn Narrator.in_order(edit self, statements: [Statement]) -> List<Statement> 
   statements
     .map(statement => @number(statement))
     .sorted()
-    .map(number => @wordings.key_at(number - 1))
+    .map(number => @wordings[number - 1].key())
 }
 
 pub fn names(diners: [Diner]) -> Text { listed(diners.map(diner => copy diner.title)) }
@@ -169,7 +181,7 @@ pub fn Narrator.demonstrate(
       none => "Whispered to {hearers[key].title}"
     }
 
-    lines.push("  [{number}] {capitalized(@lexicon.say(@wordings[key]))}. ({reason}.)")
+    lines.push("  [{number}] {capitalized(@lexicon.say(@wordings[number - 1]))}. ({reason}.)")
   }
 
   lines + ["  Q.E.D."]
