@@ -446,3 +446,7 @@ test "a plural before is doesn't split a kind in two" {
   ).ends_with("Q.E.D.")
   expect answer("all ducks is bishops; every duck is a bishop").starts_with("You have already told")
 }
+
+test "a cat drinking milk isn't a kind of milk" {
+  expect answer("no cat drinking milk can fly") == Puzzlement.needs_plural.advice
+}
