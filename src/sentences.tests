@@ -1,4 +1,5 @@
 // Builds sentences from parts whose meaning is known, and checks that each is read as those parts.
+import ./english
 import ./grammar { Sentence }
 import ./logic { Form }
 
@@ -230,6 +231,16 @@ test "a statement inside another doesn't become part of the subject" {
         sentence = grammar.parse(text) catch _ { continue }
         expect sentence == meaning(form, many, "{do} {inner}")
       }
+    }
+  }
+}
+
+test "a singular that ends in a stuff says what its plural does, or is refused" {
+  (opening, _, form) = each(openings)
+  for stuff in english.stuffs {
+    for link in ["drinking", "eating cold", "named", "called", "made of", "that likes", "with"] {
+      sentence = grammar.parse("{opening} cat {link} {stuff} can swim") catch _ { continue }
+      expect sentence == meaning(form, "cats {link.replace("likes", "like")} {stuff}", "can swim")
     }
   }
 }
