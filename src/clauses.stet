@@ -35,12 +35,19 @@ fn is_one(subject: [Text], number: Number) -> Bool {
   if number is :plural | :members { return false }
   if number is :singular { return phrases.can_be_singular(subject) }
   core = phrases.core(subject)
-  if core.last() is some(noun) and english.is_uncounted(noun) { return false }
+  if is_uncounted(core) { return false }
   if not phrases.is_plural(subject) { return true }
 
   // "Sheep that eats meat" shows its number only in its own verb.
   [relative, verb, ..] = subject[core.size..] else return false
   phrases.can_be_singular(subject) and english.is_relative(relative) and verbs.is_singular(verb)
+}
+
+// "Hot milk" is, but not "cat drinking milk" or "cat named Honey".
+fn is_uncounted(core: [Text]) -> Bool {
+  noun = core.last() else return false
+  english.is_uncounted(noun)
+    and not core[1..].any(word => word.ends_with("ing") or word.ends_with("ed"))
 }
 
 // Adverbs before the verb go with it, unless the subject has a verb of its own that they suit, as
