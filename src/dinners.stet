@@ -19,6 +19,9 @@ pub type Dinner {
     every premise in mind.premises { @premises.has(premise) }
   }
 
+  // Whoever is named as a premise's hearer has heard it.
+  claim every premise, hearer in @premises { @minds[Int(hearer)].premises.has(premise) }
+
 pub data AlreadyWhispered { hearer: Diner }
 pub data NotAPremise {}
 
@@ -32,10 +35,22 @@ pub fn Dinner.believers(self, statement: Statement) -> List<Diner> {
 
 pub fn Dinner.whisper(edit self, hearer: Diner, premise: Statement) {
   claim fails == (old @premises).has(premise.key())
-  claim if succeeds { @mind(hearer).premises.has(premise.key()) }
+  claim if fails { identical(self, old self) }
+  claim if succeeds {
+    minds.has_heard((old self).mind(hearer), @mind(hearer), premise)
+  }
+
   claim every other: Diner {
     other == hearer or identical(@mind(other), (old self).mind(other))
   }
+
+  // The table remembers whom it was whispered to, and nobody says anything yet.
+  claim if succeeds { @premises.get(premise.key()) == hearer }
+  claim every key: Statement {
+    key == premise.key() or @premises.get(key) == (old @premises).get(key)
+  }
+
+  claim identical(@minutes, old @minutes)
 
   if @premises.get(premise.key()) is some(earlier) { fail AlreadyWhispered { hearer: earlier } }
   @premises[premise.key()] = hearer
@@ -191,6 +206,10 @@ pub fn Dinner.merge(edit self, mergers: Mergers) {
 
   var premises = Map<Statement, Diner>()
   for premise, hearer in @premises {
+    invariant every key, diner in premises {
+      any earlier in @minds[Int(diner)].premises { key == earlier.merged(mergers).key() }
+    }
+
     _ = premises.get_or_insert(premise.merged(mergers).key(), hearer)
   }
 

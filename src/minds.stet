@@ -45,10 +45,17 @@ pub fn Mind.argument_for(self, statement: Statement) -> Argument? { @beliefs.get
 // Whether there's nothing left to think about.
 pub fn Mind.is_settled(self) -> Bool { @weighed == @beliefs.size }
 
-pub fn Mind.hear(edit self, premise: Statement) {
-  claim every key: Statement {
-    @premises.has(key) == ((old @premises).has(key) or key == premise.key())
+// Whether just that statement has been gained, as a premise and a belief, and nothing has been
+// lost.
+pub spec fn has_heard(before: Mind, after: Mind, premise: Statement) -> Bool {
+  every key: Statement {
+    after.premises.has(key) == (before.premises.has(key) or key == premise.key())
+      and after.beliefs.has(key) == (before.beliefs.has(key) or key == premise.key())
   }
+}
+
+pub fn Mind.hear(edit self, premise: Statement) {
+  claim has_heard(old self, self, premise)
 
   @premises.add(premise.key())
   adopt(edit @beliefs, arguments.assume(premise))
