@@ -58,6 +58,8 @@ pub fn Dinner.whisper(edit self, hearer: Diner, premise: Statement) {
 }
 
 fn Dinner.has_business(self, fork: Fork) -> Bool {
+  claim result or minds.are_agreed(@mind(fork.opener), @mind(fork.replier()))
+
   opener = @mind(fork.opener)
   replier = @mind(fork.replier())
   not (opener.is_settled()
@@ -71,6 +73,9 @@ pub fn Dinner.is_quiet(self) -> Bool { not Diner.all.any(opener => @has_business
 
 // Plays one round.
 pub fn Dinner.pass_forks(edit self) {
+  // Two who share a fork end up with just the premises that either had, and all that follows.
+  claim every fork in (old @round).forks() { have_conversed(fork, old @minds, @minds) }
+
   // A diner learns a premise only from the neighbor who shares their fork.
   claim every diner: Diner {
     every premise in @mind(diner).premises {
@@ -81,11 +86,16 @@ pub fn Dinner.pass_forks(edit self) {
     }
   }
 
+  // Nobody forgets a premise or a belief.
+  claim every diner: Diner { @mind(diner).knows_all_of((old self).mind(diner)) }
+
   // The diner who has no fork draws no conclusions.
   claim every diner: Diner {
     (any fork in (old @round).forks() { shares(fork, diner) })
       or identical(@mind(diner), (old self).mind(diner))
   }
+
+  claim identical(@premises, old @premises) and @round == (old @round).next()
 
   [first, second] = @round.forks()
   @converse(first)
@@ -96,6 +106,7 @@ pub fn Dinner.pass_forks(edit self) {
 // The two take turns until neither has anything to add.
 fn Dinner.converse(edit self, fork: Fork) {
   claim is_private(fork.opener, fork.replier(), old @minds, @minds)
+  claim have_conversed(fork, old @minds, @minds)
 
   if not @has_business(fork) { return }
   @minutes.record(:shared_fork(fork))
@@ -107,11 +118,18 @@ fn Dinner.converse(edit self, fork: Fork) {
   }
 }
 
-// Whether nothing came to or from anyone but these two diners.
+spec fn have_conversed(fork: Fork, before: [Mind; 5], after: [Mind; 5]) -> Bool {
+  a = Int(fork.opener)
+  b = Int(fork.replier())
+  minds.has_pooled(before[a], before[b], after[a])
+    and minds.has_pooled(before[a], before[b], after[b])
+}
+
+// Whether nothing came to or from anyone but these two diners, and they forgot nothing.
 spec fn is_private(a: Diner, b: Diner, before: [Mind; 5], after: [Mind; 5]) -> Bool {
   every seat in 0..after.size {
     if seat == Int(a) or seat == Int(b) {
-      every premise in after[seat].premises {
+      after[seat].knows_all_of(before[seat]) and every premise in after[seat].premises {
         before[Int(a)].premises.has(premise) or before[Int(b)].premises.has(premise)
       }
     } else {

@@ -67,8 +67,14 @@ fn adopt(edit beliefs: Beliefs, argument: Argument) {
   if not beliefs.has(key) { beliefs[key] = argument }
 }
 
+// Whether this mind has every premise and every belief that the other has.
+pub spec fn Mind.knows_all_of(self, other: Mind) -> Bool {
+  @premises.has_all(other.premises) and every key, _ in other.beliefs { @beliefs.has(key) }
+}
+
 // Draws every new conclusion that's one step from what's believed, and returns them.
 pub fn Mind.think(edit self) -> List<Argument> {
+  claim @knows_all_of(old self)
   claim identical(@premises, old @premises)
   claim every argument in result { rests_on(argument, @premises) }
 
@@ -134,9 +140,23 @@ pub fn Mind.listen_to(edit self, speaker: Mind) -> List<Statement> {
 // A premise is news even to one who had proved it, since it gives them another reason to believe
 // it.
 pub fn Mind.news_for(self, listener: Mind) -> List<Statement> {
+  claim if result.is_empty() { listener.knows_all_of(self) }
+
   @beliefs.keys().filter(
     key => not listener.beliefs.has(key) or (@premises.has(key) and not listener.premises.has(key))
   )
+}
+
+pub spec fn are_agreed(a: Mind, b: Mind) -> Bool {
+  a.is_settled() and b.is_settled() and a.knows_all_of(b) and b.knows_all_of(a)
+}
+
+// Whether the later mind has just the premises that either of the two had, and is settled. Then it
+// believes all that they prove, as nothing_is_overlooked shows.
+pub spec fn has_pooled(a: Mind, b: Mind, after: Mind) -> Bool {
+  after.is_settled() and every key: Statement {
+    after.premises.has(key) == (a.premises.has(key) or b.premises.has(key))
+  }
 }
 
 // Whether just that premise has gone, nothing has been gained, and every belief that has another
