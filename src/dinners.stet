@@ -222,6 +222,11 @@ pub fn Dinner.merge(edit self, mergers: Mergers) {
     minds.are_merged((old self).mind(diner).premises, @mind(diner).premises, mergers)
   }
 
+  // Nor does anybody gain a belief, or lose one that's worth having.
+  claim every diner: Diner {
+    minds.keeps_beliefs((old self).mind(diner), @mind(diner), mergers)
+  }
+
   var premises = Map<Statement, Diner>()
   for premise, hearer in @premises {
     invariant every key, diner in premises {

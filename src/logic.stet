@@ -150,6 +150,25 @@ pub proof fn rules_are_valid(
   claim is_true(inference.conclusion, world)
 }
 
+// After a merger a step still follows, unless one of its statements has become a truism. Then the
+// conclusion is a truism, or says what the other ground does.
+pub proof fn rules_survive_a_merger(
+  inference: Inference,
+  minor: Statement,
+  major: Statement,
+  mergers: Mergers,
+) {
+  require follows(inference, minor, major)
+
+  spec conclusion = inference.conclusion.merged(mergers)
+  spec first = minor.merged(mergers)
+  spec second = major.merged(mergers)
+  claim conclusion.is_truism()
+    or follows(Inference { ..inference, conclusion }, first.key(), second.key())
+  claim if first.is_truism() { conclusion.key() == second.key() }
+  claim if second.is_truism() { conclusion.key() == first.key() }
+}
+
 pub fn Statement.mentions(self, kind: Kind) -> Bool { @subject == kind or @predicate == kind }
 
 pub fn Statement.shares_a_kind(self, other: Statement) -> Bool {

@@ -199,12 +199,31 @@ pub spec fn are_merged(before: Set<Statement>, after: Set<Statement>, mergers: M
   }
 }
 
+// Whether the later beliefs are just the earlier ones, put in terms of the kinds that remain. One
+// that has become like "all ducks are ducks" may have gone.
+pub spec fn keeps_beliefs(before: Mind, after: Mind, mergers: Mergers) -> Bool {
+  (every key, _ in before.beliefs {
+    after.believes(key.merged(mergers)) or key.merged(mergers).is_truism()
+  })
+    and every key, _ in after.beliefs {
+      any earlier, _ in before.beliefs { key == earlier.merged(mergers).key() }
+    }
+}
+
 // Puts what's believed in terms of the kinds that remain. Whatever now follows is left to be
 // discovered over a fork.
 pub fn Mind.merge(edit self, mergers: Mergers) {
   claim are_merged(old @premises, @premises, mergers)
+  claim keeps_beliefs(old self, self, mergers)
 
-  if @premises.all(premise => premise.merged(mergers) == premise) { return }
+  if @premises.all(premise => premise.merged(mergers) == premise) {
+    prove every key, argument in @beliefs { key.merged(mergers) == key } by {
+      merger_passes_by(argument, @premises, mergers)
+    }
+
+    return
+  }
+
   premises = Set.of(@premises.map(premise => premise.merged(mergers).key()))
   provable = thought_through(premises)
   var beliefs: Beliefs = Map()
@@ -214,7 +233,18 @@ pub fn Mind.merge(edit self, mergers: Mergers) {
       _rest.has(premise) or beliefs.has(premise.merged(mergers).key())
     }
 
+    invariant every earlier, _ in @beliefs {
+      _rest.has(earlier)
+        or beliefs.has(earlier.merged(mergers).key())
+        or earlier.merged(mergers).is_truism()
+    }
+
+    invariant every later, _ in beliefs {
+      any earlier, _ in @beliefs { later == earlier.merged(mergers).key() }
+    }
+
     // Only a belief that has become like "all ducks are ducks" has no proof now.
+    proof proofs_survive_a_merger(argument, @premises, mergers, provable)
     other = provable.argument_for(key.merged(mergers)) else continue
     is_untouched = key.merged(mergers) == key and premises.has_all(argument.premises())
     adopt(edit beliefs, if is_untouched { argument } else { other })
@@ -226,7 +256,7 @@ pub fn Mind.merge(edit self, mergers: Mergers) {
 // A mind that has drawn every conclusion from the premises.
 fn thought_through(premises: Set<Statement>) -> Mind {
   proved require every premise in premises { premise == premise.key() }
-  claim result.premises == premises
+  claim result.premises == premises and result.is_settled()
   claim every argument: Argument {
     if rests_on(argument, premises) { result.believes(argument.conclusion) }
   }
@@ -279,6 +309,38 @@ pub proof fn nothing_is_overlooked(mind: Mind, argument: Argument) {
     minor = step.minor.conclusion.key()
     major = step.major.conclusion.key()
     prove follows(Inference { rule: step.rule, conclusion: argument.conclusion }, minor, major)
+  }
+}
+
+// A merger that changes no premise changes no conclusion.
+proof fn merger_passes_by(argument: Argument, premises: Set<Statement>, mergers: Mergers) {
+  require rests_on(argument, premises)
+  require every premise in premises { premise.merged(mergers) == premise }
+  claim argument.conclusion.merged(mergers) == argument.conclusion
+
+  if argument.last_step is some(step) {
+    merger_passes_by(step.minor.value, premises, mergers)
+    merger_passes_by(step.major.value, premises, mergers)
+  }
+}
+
+// What was proved before a merger can be proved after it, unless it's now too obvious.
+proof fn proofs_survive_a_merger(
+  argument: Argument,
+  premises: Set<Statement>,
+  mergers: Mergers,
+  mind: Mind,
+) {
+  require rests_on(argument, premises), mind.is_settled()
+  require every premise in premises { mind.believes(premise.merged(mergers)) }
+  claim mind.believes(argument.conclusion.merged(mergers))
+    or argument.conclusion.merged(mergers).is_truism()
+
+  if argument.last_step is some(step) {
+    proofs_survive_a_merger(step.minor.value, premises, mergers, mind)
+    proofs_survive_a_merger(step.major.value, premises, mergers, mind)
+    inference = Inference { rule: step.rule, conclusion: argument.conclusion }
+    logic.rules_survive_a_merger(inference, step.minor.conclusion, step.major.conclusion, mergers)
   }
 }
 
