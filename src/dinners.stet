@@ -22,6 +22,9 @@ pub type Dinner {
   // Whoever is named as a premise's hearer has heard it.
   claim every premise, hearer in @premises { @minds[Int(hearer)].premises.has(premise) }
 
+  // The minutes cover the whole evening.
+  claim every method { (old @minutes.events).is_prefix_of(@minutes.events) }
+
 pub data AlreadyWhispered { hearer: Diner }
 pub data NotAPremise {}
 
@@ -227,6 +230,9 @@ pub fn Dinner.merge(edit self, mergers: Mergers) {
     minds.keeps_beliefs((old self).mind(diner), @mind(diner), mergers)
   }
 
+  // The minutes have to know, or an old discovery could be announced under its new name.
+  claim identical(@minutes.events, old @minutes.events + [:merged(mergers)])
+
   var premises = Map<Statement, Diner>()
   for premise, hearer in @premises {
     invariant every key, diner in premises {
@@ -238,6 +244,6 @@ pub fn Dinner.merge(edit self, mergers: Mergers) {
 
   @premises = premises
   for edit mind in @minds { mind.merge(mergers) }
-  @minutes.merge(mergers)
+  @minutes.record(:merged(mergers))
   @quarrels.merge(mergers)
 }

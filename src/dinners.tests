@@ -120,6 +120,21 @@ test "when two kinds merge, nothing is forgotten or announced again, and more ma
     == Set.of([all_are(ducks, poets), all_are(bishops, poets)])
 }
 
+test "a discovery isn't announced again under the name that two mergers have given it" {
+  var dinner = Dinner()
+  dinner.whisper(:aristotle, all_are(ducks, bishops))
+  dinner.whisper(:aristotle, all_are(bishops, poets))
+  dinner.finish()
+  _ = dinner.retract(all_are(bishops, poets))
+  dinner.merge(Map.of_pairs([(poets, spies)]))
+  dinner.merge(Map.of_pairs([(spies, teapots)]))
+  dinner.whisper(:aristotle, all_are(bishops, teapots))
+  while dinner.round.leader != :aristotle { dinner.pass_forks() }
+  dinner.finish()
+  expect dinner.minutes.events.has(:recalled(:aristotle, all_are(ducks, teapots)))
+  expect dinner.announcements() == [(:aristotle, all_are(ducks, poets))]
+}
+
 test "two quarrels become one when their kinds merge" {
   var dinner = Dinner()
   for kind in [bishops, spies] {

@@ -10,6 +10,7 @@ pub type Event =
   | recalled(Diner, Statement)  // proved again what they had announced before a retraction
   | objected(Objection)
   | joined_quarrel(Diner, Statement)
+  | merged(Mergers)  // some kinds turned out to be the same
 
 // The start of a quarrel. The premises in `blame` can't all be true.
 pub data Objection { objector: Diner, offender: Diner, offense: Statement, blame: List<Statement> }
@@ -22,19 +23,32 @@ pub type Minutes {
   pub readonly events: List<Event> = [],
   discoveries: Set<(Diner, Statement)> = Set(),
 }
-  // Nobody announces the same discovery twice, in either wording.
+  // Nobody announces the same discovery twice, in either wording, even if kinds merge in between.
   claim every j in 0..@events.size {
-    every i in 0..j { not is_repeat(@events[i], @events[j]) }
+    every i in 0..j { not is_repeat(@events[i], @events[i..j], @events[j]) }
   }
-  claim every event in @events {
-    if event is :announced(diner, argument) { @discoveries.has((diner, argument.conclusion.key())) }
+  claim every i in 0..@events.size {
+    if @events[i] is :announced(diner, argument) {
+      @discoveries.has((diner, argument.conclusion.key()))
+        and @discoveries.has((diner, restated(argument.conclusion, @events[i..]).key()))
+    }
   }
 
-spec fn is_repeat(earlier: Event, later: Event) -> Bool {
+spec fn is_repeat(earlier: Event, between: [Event], later: Event) -> Bool {
   earlier is :announced(speaker, first)
     and later is :announced(repeater, second)
     and speaker == repeater
-    and (first.conclusion == second.conclusion or first.conclusion == second.conclusion.reworded())
+    and (say_the_same(first.conclusion, second.conclusion)
+      or say_the_same(restated(first.conclusion, between), second.conclusion))
+}
+
+spec fn say_the_same(a: Statement, b: Statement) -> Bool { a == b or a == b.reworded() }
+
+// The statement in terms of the kinds that remain after these events.
+spec fn restated(statement: Statement, events: [Event]) -> Statement {
+  last = events.last() else return statement
+  earlier = restated(statement, events[..events.size - 1])
+  if last is :merged(mergers) { earlier.merged(mergers) } else { earlier }
 }
 
 pub fn Minutes.new() -> Minutes { Minutes {} }
@@ -43,15 +57,31 @@ pub fn Minutes.has_announced(self, diner: Diner, statement: Statement) -> Bool {
   @discoveries.has((diner, statement.key()))
 }
 
-// The events stay as they were, but what was announced of a kind now counts for its replacement.
-pub fn Minutes.merge(edit self, mergers: Mergers) {
-  for (diner, statement) in @discoveries.keys() {
-    @discoveries.add((diner, statement.merged(mergers).key()))
-  }
-}
-
-// An announcement that would be a repeat is recorded as a recollection.
+// An announcement that would be a repeat is recorded as a recollection. After a merger the earlier
+// events stay as they were, but what was announced of a kind counts for its replacement.
 pub fn Minutes.record(edit self, take event: Event) {
+  claim if event is :announced(diner, argument)
+      and (old self).has_announced(diner, argument.conclusion) {
+    identical(@events, old @events + [:recalled(diner, argument.conclusion)])
+  } else {
+    identical(@events, old @events + [event])
+  }
+
+  // Nothing else comes to count as announced, so no real discovery is hushed up.
+  claim every (diner, key) in @discoveries {
+    (old @discoveries).has((diner, key)) or match event {
+      :announced(speaker, argument) => speaker == diner and argument.conclusion.key() == key
+      :merged(mergers) => any (speaker, earlier) in old @discoveries {
+        speaker == diner and earlier.merged(mergers).key() == key
+      }
+      else => false
+    }
+  }
+
+  if event is :merged(mergers) {
+    @discoveries.extend(@discoveries.map(((diner, key)) => (diner, key.merged(mergers).key())))
+  }
+
   if event is :announced(diner, argument)
       and not @discoveries.add((diner, argument.conclusion.key())) {
     @events.push(:recalled(diner, argument.conclusion))

@@ -96,6 +96,7 @@ pub fn Narrator.narrate(edit self, events: [Event]) -> List<Text> {
         lines.push("  ** {diner.title} joins the quarrel. **")
         lines.push(@speech(diner, :join_quarrel, sides))
       }
+      :merged(_) => {}
     }
   }
 
