@@ -75,6 +75,11 @@ pub fn combine(minor: Argument, major: Argument) -> List<Argument> {
 // The keys of the premises that the argument assumes.
 pub fn Argument.premises(self) -> Set<Statement> {
   claim every heard: Set<Statement> { rests_on(self, heard) == heard.has_all(result) }
+  claim every world: World {
+    if are_true(result, world) { is_true(@conclusion, world) }
+  } by {
+    arguments_are_valid(self, result, world)
+  }
 
   step = @last_step else return Set.of([@conclusion.key()])
   step.minor.premises().union(step.major.premises())

@@ -2,7 +2,7 @@
 import ./arguments { Argument, rests_on }
 import ./logic { Mergers, Statement }
 import ./minds { Mind }
-import ./minutes { Minutes }
+import ./minutes { Event, Minutes }
 import ./quarrels { Quarrel, Quarrels }
 import ./seating { Diner, Fork, Round, are_partners, shares }
 
@@ -98,6 +98,8 @@ pub fn Dinner.pass_forks(edit self) {
       or identical(@mind(diner), (old self).mind(diner))
   }
 
+  // All that goes into the minutes is justified by what its speaker has heard.
+  claim are_justified(@minutes.events, old @minutes.events.size, @minds)
   claim identical(@premises, old @premises) and @round == (old @round).next()
 
   [first, second] = @round.forks()
@@ -110,11 +112,13 @@ pub fn Dinner.pass_forks(edit self) {
 fn Dinner.converse(edit self, fork: Fork) {
   claim is_private(fork.opener, fork.replier(), old @minds, @minds)
   claim have_conversed(fork, old @minds, @minds)
+  claim are_justified(@minutes.events, old @minutes.events.size, @minds)
 
   if not @has_business(fork) { return }
   @minutes.record(:shared_fork(fork))
   while @has_business(fork) {
     invariant is_private(fork.opener, fork.replier(), old @minds, @minds)
+    invariant are_justified(@minutes.events, old @minutes.events.size, @minds)
 
     @speak(fork.opener, fork.replier())
     @speak(fork.replier(), fork.opener)
@@ -141,9 +145,22 @@ spec fn is_private(a: Diner, b: Diner, before: [Mind; 5], after: [Mind; 5]) -> B
   }
 }
 
+// Whether, from that event on, each announcement is proved from premises that its speaker has
+// heard, and each quarrel is started by premises that its offender has heard and can't all be true.
+spec fn are_justified(events: [Event], since: Int, minds: [Mind; 5]) -> Bool {
+  every at, event in events {
+    at < since or match event {
+      :announced(speaker, argument) => rests_on(argument, minds[Int(speaker)].premises)
+      :objected(objection) => quarrels.is_fair(objection, minds)
+      else => true
+    }
+  }
+}
+
 // The speaker passes on any news, and then takes the reasoning one step further.
 fn Dinner.speak(edit self, speaker: Diner, listener: Diner) {
   claim is_private(speaker, listener, old @minds, @minds)
+  claim are_justified(@minutes.events, old @minutes.events.size, @minds)
 
   news = @tell(speaker, listener)
   if not news.is_empty() { @minutes.record(:told(speaker, news)) }
@@ -156,6 +173,8 @@ fn Dinner.speak(edit self, speaker: Diner, listener: Diner) {
 }
 
 fn Dinner.take_offense(edit self, speaker: Diner, listener: Diner) {
+  claim are_justified(@minutes.events, old @minutes.events.size, @minds)
+
   for event in @quarrels.provoke(@minds, speaker, listener) { @minutes.record(event) }
 }
 

@@ -184,6 +184,8 @@ fn Audit.pass(edit self) {
     for sharer in [seat, (seat + 1) % 5] {
       @heard[sharer] = pooled
       for statement in expected { expect @dinner.minds[sharer].believes(statement) }
+      expect @dinner.quarrels.open.any(quarrel => quarrel.diners.has(Diner.all[sharer]))
+        == not meaning.are_consistent(pooled)
     }
   }
 

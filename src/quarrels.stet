@@ -1,5 +1,5 @@
 // Quarrels start where contradictions meet, and last until a retraction resolves them.
-import ./logic { Mergers, Statement }
+import ./logic { Mergers, Statement, World, is_true }
 import ./minds { Mind }
 import ./minutes { Event, Objection }
 import ./seating { Diner }
@@ -13,7 +13,20 @@ pub type Quarrels { pub readonly open: List<Quarrel> = [] }
 
 pub fn Quarrels.new() -> Quarrels { Quarrels {} }
 
+// Whether the offender has heard the premises that are blamed, and they can't all be true.
+pub spec fn is_fair(objection: Objection, minds: [Mind; 5]) -> Bool {
+  is_to_blame(objection.blame, minds[Int(objection.offender)])
+}
+
+spec fn is_to_blame(blame: [Statement], mind: Mind) -> Bool {
+  (every premise in blame { mind.premises.has(premise) }) and every world: World {
+    any premise in blame { not is_true(premise, world) }
+  }
+}
+
 fn contradiction_over(mind: Mind, statement: Statement) -> Contradiction? {
+  claim if result is some(found) { is_to_blame(found.blame.keys(), mind) }
+
   if not statement.asserts_existence() { return none }
   defense = try mind.argument_for(statement)
 
@@ -34,6 +47,10 @@ pub fn Quarrels.provoke(
   speaker: Diner,
   listener: Diner,
 ) -> List<Event> {
+  claim every event in result {
+    event is :joined_quarrel(_, _) or (event is :objected(objection) and is_fair(objection, minds))
+  }
+
   speaking = minds[Int(speaker)]
   found = speaking.beliefs.filter_map((key, _) => contradiction_over(speaking, key))
   var events = List<Event>()
