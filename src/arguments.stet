@@ -85,22 +85,64 @@ pub fn Argument.premises(self) -> Set<Statement> {
   step.minor.premises().union(step.major.premises())
 }
 
-// The argument as the lines of a written proof. Each statement comes once, after those it needs.
-pub fn Argument.lines(self) -> List<Argument> {
-  var lines = Map<Statement, Argument>()
-  @add_lines(edit lines)
-  lines.values()
+spec fn shows(lines: [Argument], statement: Statement) -> Bool {
+  any line in lines { line.conclusion.key() == statement.key() }
 }
 
-fn Argument.add_lines(self, edit lines: Map<Statement, Argument>) {
-  key = @conclusion.key()
-  if lines.has(key) { return }
+// Whether each line is a premise, or comes after the lines that it follows from.
+spec fn are_in_order(lines: [Argument]) -> Bool {
+  every at, line in lines {
+    if line.last_step is some(step) {
+      shows(lines[..at], step.minor.conclusion) and shows(lines[..at], step.major.conclusion)
+    }
+  }
+}
+
+spec fn ends_with(lines: [Argument], statement: Statement) -> Bool {
+  lines.last() is some(last) and last.conclusion.key() == statement.key()
+}
+
+// The argument as the lines of a written proof. Each statement comes once, after those it needs.
+pub fn Argument.lines(self) -> List<Argument> {
+  claim are_in_order(result) and ends_with(result, @conclusion)
+  claim every heard: Set<Statement> {
+    if rests_on(self, heard) {
+      every line in result { rests_on(line, heard) }
+    }
+  }
+
+  var lines = List<Argument>()
+  @add_lines(edit lines)
+  lines
+}
+
+fn Argument.add_lines(self, edit lines: List<Argument>) {
+  proved require are_in_order(lines)
+  claim are_in_order(lines) and (old lines).is_prefix_of(lines)
+  claim shows(old lines, @conclusion) or ends_with(lines, @conclusion)
+  claim every heard: Set<Statement> {
+    if rests_on(self, heard) {
+      every at in (old lines).size..lines.size { rests_on(lines[at], heard) }
+    }
+  }
+
+  if line_for(lines, @conclusion) is not none { return }
+  start = lines.size
   if @last_step is some(step) {
     step.minor.add_lines(edit lines)
     step.major.add_lines(edit lines)
   }
 
-  // A step may have proved this statement on the way. That line has to stay, or the proof would go
-  // in a circle.
-  if not lines.has(key) { lines[key] = self }
+  // After a retraction, a step may have proved this very statement on the way. Then the rest was a
+  // detour, and only that shorter proof is written.
+  if line_for(lines, @conclusion) is some(shortcut) {
+    lines.truncate(start)
+    shortcut.add_lines(edit lines)
+  } else {
+    lines.push(self)
+  }
+}
+
+fn line_for(lines: [Argument], statement: Statement) -> Argument? {
+  lines.first_where(line => line.conclusion.key() == statement.key())
 }

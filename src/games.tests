@@ -109,6 +109,16 @@ test "another proof saves a conclusion for those who have heard its premises" {
   expect answer("{opening}; dine; retract 1; why 3").contains("(From [4] and [5], by Celarent.)")
 }
 
+test "a proof ends with what was asked, even if the diner came to it by a detour" {
+  whispers = "D: some spies are ducks; D: some spies are bishops; D: all spies are ducks"
+  expect answer("{whispers}; retract 1; dine; why there are spies") == """
+    Aristotle writes on the tablecloth:
+      [2] Some spies are bishops. (Whispered to Descartes.)
+      [4] There are spies. (From [2], by the meaning of "some".)
+      Q.E.D.
+    """
+}
+
 test "a conclusion can't be retracted" {
   expect answer("{dry_ducks}; retract 3").ends_with("It rests on [1] and [2].")
 }
