@@ -26,7 +26,7 @@ pub const welcome = """
 const too_obvious = "That is too obvious even for a philosopher."
 
 pub type Game {
-  dinner: Dinner = Dinner(),
+  pub readonly dinner: Dinner = Dinner(),
   narrator: Narrator = Narrator(),
   next_hearer: Diner = :aristotle,
   next_menu: Size = 0,

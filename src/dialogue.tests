@@ -1,0 +1,264 @@
+// Plays drawn games, and checks every printed line as a suspicious player would: against the
+// record, against what was printed before, and against what the statements mean.
+import random
+import ./games { Game }
+import ./logic { Form, Kind, Statement }
+import ./meaning
+import ./minutes { Event }
+import ./printouts { Line, in_words }
+import ./seating { Diner, Fork }
+
+// Apart from the game, all of this comes from what was typed and printed. Statements are keys.
+type Player {
+  game: Game,
+  numbered: Map<Int, Statement> = Map(),
+  hearers: Map<Statement, Diner> = Map(),  // of the premises that stand
+  heard: List<Set<Statement>> = [Set(), Set(), Set(), Set(), Set()],
+  announced: Set<(Diner, Statement)> = Set(),
+  sharers: List<Diner> = [],
+  unread: Deque<Line> = Deque(),
+  unprinted: Deque<Event> = Deque(),
+}
+
+// Two idle questions make the game number the kinds as printouts.tests does.
+fn Player.new() -> Player {
+  var game = Game(seed: 0)
+  for line in ["why all ducks are spies", "why all gloops are gloop"] { _ = game.respond(line) }
+  Player { game }
+}
+
+fn Player.enter(edit self, typed: Str) {
+  since = @game.dinner.minutes.events.size
+  for printed in @game.respond(typed) {
+    if not printed.is_empty() { @unread.push_back(printouts.take_apart(printed)) }
+  }
+
+  for event in @game.dinner.minutes.events[since..] { @unprinted.push_back(event) }
+}
+
+// A number never changes its statement, and a statement is always cited by its first number.
+fn Player.next_line(edit self) -> Line {
+  line = @unread.pop_front() else panic("a line is missing")
+  for citation in line.citations {
+    key = citation.statement.key()
+    expect @numbered.get_or_insert(citation.number, key) == key
+    expect @number(key) == citation.number
+  }
+
+  line
+}
+
+fn Player.number(self, key: Statement) -> Int? {
+  @numbered.filter_map((number, each) => if each == key { number } else { none }).min()
+}
+
+fn Player.is_next(self, opening: Str) -> Bool {
+  @unread.first() is some(line) and line.shape.starts_with(opening)
+}
+
+fn Player.read(edit self, shape: Str) -> Line {
+  line = @next_line()
+  expect line.shape == shape
+  line
+}
+
+fn Player.next_event(edit self) -> Event {
+  @unprinted.pop_front() else panic("more was printed than the record has")
+}
+
+fn Player.whisper(edit self, hearer: Diner, premise: Statement) {
+  @enter("{hearer.title}: {in_words(premise)}")
+  key = premise.key()
+  if @hearers.get(key) is some(earlier) {
+    line = @read("You have already told @ that _.")
+    expect line.diners == [earlier] and line.statements() == [key]
+    return
+  }
+
+  line = @read("You whisper to @ that _.")
+  expect line.diners == [hearer] and line.statements() == [key]
+  if @is_next("(To these pedants") { _ = @next_line() }
+  @hearers[key] = hearer
+  @heard[Int(hearer)].add(key)
+}
+
+fn Player.pass(edit self) {
+  @enter("pass")
+  if @unprinted.is_empty() {
+    _ = @read("The forks move on. There is only the sound of chewing.")
+  }
+
+  @follow_talk()
+  if @game.dinner.is_quiet() {
+    _ = @read("Everything has been said.")
+  } else {
+    expect @read("Next to share forks: @; @.").diners
+      == @game.dinner.round.forks().flat_map(fork => [fork.opener, fork.replier()])
+  }
+}
+
+fn Player.dine(edit self) {
+  earlier = copy @announced
+  @enter("dine")
+  if @unprinted.is_empty() {
+    _ = @read("Nobody has anything new to say. Whisper a premise.")
+    return
+  }
+
+  @follow_talk()
+  _ = @read("Everything has been said.")
+  news = @announced.difference(earlier).map(((_, key)) => key)
+  if not news.is_empty() {
+    expect news.has(@read("A toast! It is strictly proved that _.").statements()[0])
+  }
+
+  expect @game.dinner.quarrels.open.is_empty() == meaning.are_consistent(@hearers.keys())
+  @read_reminders()
+}
+
+// Each line has to use up the next events of the record, until none is left.
+fn Player.follow_talk(edit self) {
+  while not @unprinted.is_empty() {
+    line = @next_line()
+    if line.shape.starts_with("--E") {
+      @share_fork(line)
+    } else if line.shape == "  ** A quarrel breaks out! **" {
+      @read_quarrel()
+    } else {
+      expect line.diners is [speaker] and @sharers.has(speaker)
+      @read_remark(line, line.diners[0])
+    }
+  }
+}
+
+fn Player.share_fork(edit self, line: Line) {
+  [opener, replier] = line.diners else panic("a fork is shared by two")
+  expect @next_event() == :shared_fork(Fork { opener }) and Int(replier) == (Int(opener) + 1) % 5
+  is_silent = @unprinted.first() is none | some(:shared_fork(_))
+  expect line.shape
+    == "--E @ share a fork{if is_silent { ", and find nothing to add" } else { "" }}."
+
+  @sharers = [opener, replier]
+  pooled = @heard[Int(opener)].union(@heard[Int(replier)])
+  for sharer in [opener, replier] { @heard[Int(sharer)] = pooled }
+}
+
+fn Player.read_remark(edit self, line: Line, speaker: Diner) {
+  said = line.statements()
+  for statement in said {
+    expect meaning.entail(@heard[Int(speaker)].keys(), statement)
+  }
+
+  if line.is_speech([:tell]) {
+    expect @next_event() is :told(teller, news) and teller == speaker and sums_up(line, news)
+  } else if line.is_speech([:recite, :conclude]) {
+    [first, second, conclusion] = said else panic("a syllogism has three statements")
+    expect Set.of(@note_discovery(speaker, conclusion)) == Set.of([first, second])
+  } else if line.is_speech([:find_existence]) {
+    expect said is [conclusion] and @note_discovery(speaker, conclusion).size == 1
+  } else if line.is_speech([:add]) {
+    for conclusion in said { _ = @note_discovery(speaker, conclusion) }
+  } else if line.shape == "  @ silently taps an old napkin: _." {
+    recalled = List.filled_by(said.size + line.unspoken, _ => @note_recollection(speaker))
+    expect sums_up(line, recalled)
+  } else {
+    expect line.shape == "  ** @ joins the quarrel. **"
+    cry = @next_line()
+    expect cry.is_speech([:join_quarrel]) and cry.diners == [speaker]
+    expect @next_event() is :joined_quarrel(joiner, cause)
+      and joiner == speaker
+      and cry.statements() == [cause.key(), cause.denial().key()]
+  }
+}
+
+// Whether the line spells out the last of the statements, and counts the others.
+fn sums_up(line: Line, statements: [Statement]) -> Bool {
+  line.unspoken < statements.size
+    and line.statements() == statements[line.unspoken..].map(statement => statement.key())
+}
+
+// Returns the grounds that the record gives.
+fn Player.note_discovery(edit self, speaker: Diner, key: Statement) -> List<Statement> {
+  :announced(announcer, argument) = @next_event() else panic("the record has no such announcement")
+  expect announcer == speaker and argument.conclusion.key() == key
+  expect @announced.add((speaker, key))
+  step = argument.last_step else panic("a premise was announced")
+  step.grounds().map(ground => ground.key())
+}
+
+fn Player.note_recollection(edit self, diner: Diner) -> Statement {
+  :recalled(recaller, statement) = @next_event() else panic("the record has no such recollection")
+  expect recaller == diner and @announced.has((diner, statement.key()))
+  statement
+}
+
+fn Player.read_quarrel(edit self) {
+  :objected(objection) = @next_event() else panic("the record has no such quarrel")
+  expect Set.of([objection.objector, objection.offender]) == Set.of(@sharers)
+  outcry = @next_line()
+  expect outcry.is_speech([:object], ending: " _!") and outcry.diners == [objection.objector]
+  expect outcry.statements() == [objection.offense.key(), objection.offense.denial().key()]
+  retort = @next_line()
+  expect retort.is_speech([:retort]) and retort.diners == [objection.offender]
+  expect retort.statements() == [objection.offense.key()]
+  expect @read_verdict("  ** Bread is thrown. ", " **") == Set.of(objection.blame)
+}
+
+fn Player.read_reminders(edit self) {
+  for quarrel in copy @game.dinner.quarrels.open {
+    expect @read_verdict("A quarrel rages on. ", "") == quarrel.cause.blame
+  }
+}
+
+// Returns the premises that are blamed.
+fn Player.read_verdict(edit self, opening: Str, ending: Str) -> Set<Statement> {
+  line = @next_line()
+  verdict = match line.numbers.size {
+    1 => "Premise # can't be true. Retract it."
+    2 => "Premises # can't both be true. Retract one."
+    else => "Premises # can't all be true. Retract one."
+  }
+
+  expect line.shape == "{opening}{verdict}{ending}"
+  blame = line.numbers.map(number => copy @numbered[number])
+  expect blame.all(premise => @hearers.has(premise)) and not meaning.are_consistent(blame)
+  Set.of(blame)
+}
+
+type SmallKind = Int where 0 <= it < meaning.kind_count
+
+type Move = whisper(Diner, Form, SmallKind, SmallKind) | pass | dine
+
+fn play(moves: [Move]) {
+  var player = Player()
+  for move in moves {
+    match move {
+      :whisper(hearer, form, subject, predicate) =>
+        player.whisper(hearer, Statement(form, Kind(subject), Kind(predicate)))
+      :pass => player.pass()
+      :dine => player.dine()
+    }
+
+    // Nothing more was printed, and nothing was recorded in silence.
+    expect player.unread.is_empty() and player.unprinted.is_empty()
+  }
+}
+
+test "all that's printed is true to the record" (moves: List<Move>) { play(moves) }
+
+fn draw_move(edit rng: random.Rng) -> Move {
+  diner = Diner.all[rng.below(5)]
+  form = Form.all[rng.below(4)]
+  subject = rng.below(meaning.kind_count)
+  predicate = rng.below(meaning.kind_count)
+  match rng.below(12) {
+    0..=6 => :whisper(diner, form, subject, predicate)
+    7..=10 => :pass
+    else => :dine
+  }
+}
+
+test "it's still true in long games with many premises" {
+  var rng = random.new(each(0..200))
+  play(List.filled_by(60, _ => draw_move(edit rng)))
+}
