@@ -5,7 +5,7 @@ import ./games { Game }
 import ./logic { Form, Kind, Statement }
 import ./meaning
 import ./minutes { Event }
-import ./printouts { Line, in_words }
+import ./printouts { Citation, Line, in_words }
 import ./seating { Diner, Fork }
 
 // Apart from the game, all of this comes from what was typed and printed. Statements are keys.
@@ -225,9 +225,63 @@ fn Player.read_verdict(edit self, opening: Str, ending: Str) -> Set<Statement> {
   Set.of(blame)
 }
 
+fn Player.ask_why(edit self, asked: Diner?, key: Statement, by_number: Bool) {
+  reference = if by_number and @number(key) is some(number) { "{number}" } else { in_words(key) }
+  @enter("why {asked?.title else ""} {reference}")
+  believers = @game.dinner.believers(key).filter(diner => asked is none or asked == diner)
+  if believers.is_empty() {
+    expect not @unread.any(
+      line => line.shape.contains("tablecloth") or line.shape.contains("Q.E.D.")
+    )
+    @unread.clear()
+    return
+  }
+
+  expect @read("@ writes on the tablecloth:").diners is [prover]
+    and believers.has(prover)
+    and @read_proof(prover) == key
+}
+
+// Returns what was proved. Every other line has to be needed.
+fn Player.read_proof(edit self, prover: Diner) -> Statement {
+  var shown = Map<Int, Statement>(), unused = Set<Statement>()
+  while not @is_next("  Q.E.D.") {
+    line = @next_line()
+    [Citation { statement, number }] = line.citations else panic("a line has one statement")
+    key = statement.key()
+    if line.shape == "  _. (Whispered to @.)" {
+      expect line.diners == [@hearers[key]] and @heard[Int(prover)].has(key)
+    } else {
+      expect line.numbers.all(above => shown.has(above))
+      grounds = line.numbers.map(above => copy shown[above])
+      rules = meaning.rules_that_give(statement, grounds)
+      expect rules.any(rule => line.shape == "  _. (From #, by {rule}.)")
+      unused.retain(each => not grounds.has(each))
+    }
+
+    expect shown.put(number, key) is none
+    unused.add(key)
+  }
+
+  _ = @read("  Q.E.D.")
+  [proved] = unused.keys() else panic("the proof has a line that it doesn't need")
+  proved
+}
+
 type SmallKind = Int where 0 <= it < meaning.kind_count
 
-type Move = whisper(Diner, Form, SmallKind, SmallKind) | pass | dine
+type Move = whisper(Diner, Form, SmallKind, SmallKind) | pass | dine | why(Diner?, u8, Bool)
+
+// Mostly a statement that has been mentioned.
+fn Player.pick(self, choice: u8) -> Statement {
+  statements = if choice >= 224 or @numbered.is_empty() {
+    meaning.every_statement()
+  } else {
+    @numbered.values()
+  }
+
+  statements[Int(choice) % statements.size].key()
+}
 
 fn play(moves: [Move]) {
   var player = Player()
@@ -237,10 +291,15 @@ fn play(moves: [Move]) {
         player.whisper(hearer, Statement(form, Kind(subject), Kind(predicate)))
       :pass => player.pass()
       :dine => player.dine()
+      :why(asked, choice, by_number) => player.ask_why(asked, player.pick(choice), by_number)
     }
 
     // Nothing more was printed, and nothing was recorded in silence.
     expect player.unread.is_empty() and player.unprinted.is_empty()
+  }
+
+  for key in player.game.dinner.mind(:aristotle).beliefs.keys() {
+    player.ask_why(:aristotle, key, by_number: true)
   }
 }
 
@@ -251,9 +310,12 @@ fn draw_move(edit rng: random.Rng) -> Move {
   form = Form.all[rng.below(4)]
   subject = rng.below(meaning.kind_count)
   predicate = rng.below(meaning.kind_count)
-  match rng.below(12) {
-    0..=6 => :whisper(diner, form, subject, predicate)
-    7..=10 => :pass
+  choice = u8(rng.below(256))
+  match rng.below(16) {
+    0..=4 => :whisper(diner, form, subject, predicate)
+    5..=8 => :pass
+    9..=11 => :why(diner, choice, rng.below(2) == 0)
+    12..=14 => :why(none, choice, rng.below(2) == 0)
     else => :dine
   }
 }

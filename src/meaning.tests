@@ -57,3 +57,47 @@ pub fn every_statement() -> List<Statement> {
 
   statements
 }
+
+// The rules as a textbook gives them: each one's name, its premises and its conclusion.
+const textbook = [
+  ("Barbara", "MaP SaM", "SaP"),
+  ("Celarent", "MeP SaM", "SeP"),
+  ("Darii", "MaP SiM", "SiP"),
+  ("Ferio", "MeP SiM", "SoP"),
+  ("Baroco", "PaM SoM", "SoP"),
+  ("Bocardo", "MoP MaS", "SoP"),
+  ("the meaning of \"some\"", "SiP", "SiS"),
+  ("the meaning of \"some\"", "SoP", "SiS"),
+]
+
+// `kinds` says what S, M and P stand for.
+fn filled_in(pattern: Str, kinds: [Kind]) -> Statement {
+  terms = [pattern[0], pattern[2]].map(letter => kinds["SMP".find(letter) else panic("not a term")])
+  form: logic.Form = match pattern[1] {
+    'a' => :all_are
+    'e' => :none_are
+    'i' => :some_are
+    else => :some_are_not
+  }
+
+  Statement(form, terms[0], terms[1])
+}
+
+fn are_among(statements: [Statement], others: [Statement]) -> Bool {
+  statements.all(statement => others.any(other => say_the_same(statement, other)))
+}
+
+// The names of the rules that draw the conclusion from just these grounds.
+pub fn rules_that_give(conclusion: Statement, grounds: [Statement]) -> List<Text> {
+  var names = List<Text>()
+  for (name, premises, pattern) in textbook {
+    for choice in 0..kind_count.pow(3) {
+      kinds = [1, kind_count, kind_count.pow(2)].map(place => Kind(choice / place % kind_count))
+      if not say_the_same(filled_in(pattern, kinds), conclusion) { continue }
+      needed = premises.words().map(premise => filled_in(premise, kinds))
+      if are_among(needed, grounds) and are_among(grounds, needed) { names.push(name) }
+    }
+  }
+
+  names
+}

@@ -39,6 +39,12 @@ pub data Line {
 pub fn Line.statements(self) -> List<Statement> { @citations.map(each => each.statement.key()) }
 
 pub fn take_apart(printed: Str) -> Line {
+  // A line of a proof has its number first.
+  if printed.strip_prefix("  [")?.cut_text("] ") is some((number, some(words)))
+      and words.cut('.') is (statement, some(reason)) {
+    return take_apart("  {statement} [{number}].{reason}")
+  }
+
   var line = Line {}, rest = printed
   while rest.cut('[') is (before, some(after)) {
     (digits, some(remainder)) = after.cut(']') else panic("a bracket is left open")
