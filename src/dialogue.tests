@@ -1,6 +1,7 @@
 // Plays drawn games, and checks every printed line as a suspicious player would: against the
 // record, against what was printed before, and against what the statements mean.
 import random
+import ./dinners { Dinner }
 import ./games { Game }
 import ./logic { Form, Kind, Statement }
 import ./meaning
@@ -225,9 +226,12 @@ fn Player.read_verdict(edit self, opening: Str, ending: Str) -> Set<Statement> {
   Set.of(blame)
 }
 
+fn Player.refer_to(self, key: Statement, by_number: Bool) -> Text {
+  if by_number and @number(key) is some(number) { "{number}" } else { in_words(key.reworded()) }
+}
+
 fn Player.ask_why(edit self, asked: Diner?, key: Statement, by_number: Bool) {
-  reference = if by_number and @number(key) is some(number) { "{number}" } else { in_words(key) }
-  @enter("why {asked?.title else ""} {reference}")
+  @enter("why {asked?.title else ""} {@refer_to(key, by_number)}")
   believers = @game.dinner.believers(key).filter(diner => asked is none or asked == diner)
   if believers.is_empty() {
     expect not @unread.any(
@@ -268,9 +272,77 @@ fn Player.read_proof(edit self, prover: Diner) -> Statement {
   proved
 }
 
+fn Player.retract(edit self, premise: Statement, by_number: Bool) {
+  before = copy @game.dinner
+  @enter("retract {@refer_to(premise, by_number)}")
+  if @hearers.swap_remove(premise) is none {
+    refusal = @next_line()
+    if before.believers(premise).is_empty() {
+      expect refusal.shape.starts_with("There's no premise that")
+    } else {
+      expect refusal.shape
+        == "That's a conclusion, and only a premise can be retracted. It rests on #."
+      grounds = refusal.numbers.map(number => copy @numbered[number])
+      expect grounds.all(ground => @hearers.has(ground)) and meaning.entail(grounds, premise)
+    }
+
+    return
+  }
+
+  for edit heard in @heard { heard.swap_remove(premise) }
+  expect @read("You tap your glass, and take back the premise that _.").statements() == [premise]
+  @read_fates(before, premise)
+  for quarrel in before.quarrels.open {
+    cause = quarrel.cause.statement
+    if @game.dinner.quarrels.open.any(other => other.cause.statement == cause) { continue }
+    expect @read("  The quarrel over whether _ ends. Everyone claims to have won.").statements()
+      == [cause]
+  }
+
+  @read_reminders()
+}
+
+// Each belief that anybody lost, or had proved from the premise, gets one line, and no other does.
+fn Player.read_fates(edit self, before: Dinner, premise: Statement) {
+  var fates = Map<Statement, Line>()
+  while @is_next("  Cleared") or @is_next("  Saved") {
+    line = @next_line()
+    expect fates.put(line.statements()[0], line) is none
+  }
+
+  expect fates.values().map(line => line.citations[0].number).is_sorted()
+  for key in meaning.every_statement().filter(each => each == each.key()) {
+    believed = before.believers(key)
+    believers = @game.dinner.believers(key)
+    was_shaken = believed.any(diner => before.mind(diner).beliefs[key].premises().has(premise))
+    if believed.is_empty() or (believers.is_empty() and key == premise) {
+      expect not fates.has(key)
+    } else if believers.is_empty() {
+      expect fates.get(key)?.shape == "  Cleared away: _."
+    } else if believers != believed {
+      expect fates.get(key)?.shape == "  Saved by another proof, but only for @: _."
+      expect fates[key].diners == believers
+    } else if was_shaken {
+      expect fates.get(key)?.shape == "  Saved by another proof: _."
+    } else {
+      expect not fates.has(key)
+    }
+  }
+
+  // What's said to be saved can be shown, and what's cleared away can't.
+  rest = replace(edit @unread, Deque())
+  for key in fates.keys() { @ask_why(none, key, by_number: true) }
+  @unread = rest
+}
+
 type SmallKind = Int where 0 <= it < meaning.kind_count
 
-type Move = whisper(Diner, Form, SmallKind, SmallKind) | pass | dine | why(Diner?, u8, Bool)
+type Move =
+  | whisper(Diner, Form, SmallKind, SmallKind)
+  | pass
+  | dine
+  | why(Diner?, u8, Bool)
+  | retract(u8, Bool)
 
 // Mostly a statement that has been mentioned.
 fn Player.pick(self, choice: u8) -> Statement {
@@ -283,6 +355,12 @@ fn Player.pick(self, choice: u8) -> Statement {
   statements[Int(choice) % statements.size].key()
 }
 
+// Mostly a premise that stands.
+fn Player.pick_premise(self, choice: u8) -> Statement {
+  if choice >= 200 or @hearers.is_empty() { return @pick(choice) }
+  @hearers.key_at(Int(choice) % @hearers.size)
+}
+
 fn play(moves: [Move]) {
   var player = Player()
   for move in moves {
@@ -291,6 +369,7 @@ fn play(moves: [Move]) {
         player.whisper(hearer, Statement(form, Kind(subject), Kind(predicate)))
       :pass => player.pass()
       :dine => player.dine()
+      :retract(choice, by_number) => player.retract(player.pick_premise(choice), by_number)
       :why(asked, choice, by_number) => player.ask_why(asked, player.pick(choice), by_number)
     }
 
@@ -311,11 +390,13 @@ fn draw_move(edit rng: random.Rng) -> Move {
   subject = rng.below(meaning.kind_count)
   predicate = rng.below(meaning.kind_count)
   choice = u8(rng.below(256))
-  match rng.below(16) {
-    0..=4 => :whisper(diner, form, subject, predicate)
-    5..=8 => :pass
-    9..=11 => :why(diner, choice, rng.below(2) == 0)
-    12..=14 => :why(none, choice, rng.below(2) == 0)
+  by_number = rng.below(2) == 0
+  match rng.below(22) {
+    0..=6 => :whisper(diner, form, subject, predicate)
+    7..=10 => :pass
+    11..=12 => :why(diner, choice, by_number)
+    13..=14 => :why(none, choice, by_number)
+    15..=19 => :retract(choice, by_number)
     else => :dine
   }
 }
