@@ -13,10 +13,11 @@ import ./seating { Diner, Fork }
 type Player {
   game: Game,
   numbered: Map<Int, Statement> = Map(),
-  hearers: Map<Statement, Diner> = Map(),  // of the premises that stand
+  hearers: Map<Statement, Diner> = Map(),  // of the premises that stand, oldest first
   heard: List<Set<Statement>> = [Set(), Set(), Set(), Set(), Set()],
   announced: Set<(Diner, Statement)> = Set(),
   sharers: List<Diner> = [],
+  is_gloop_a_stuff: Bool = false,
   unread: Deque<Line> = Deque(),
   unprinted: Deque<Event> = Deque(),
 }
@@ -69,7 +70,7 @@ fn Player.next_event(edit self) -> Event {
 
 fn Player.whisper(edit self, hearer: Diner, premise: Statement) {
   @enter("{hearer.title}: {in_words(premise)}")
-  key = premise.key()
+  key = @restated(premise).key()
   if @hearers.get(key) is some(earlier) {
     line = @read("You have already told @ that _.")
     expect line.diners == [earlier] and line.statements() == [key]
@@ -275,7 +276,7 @@ fn Player.read_proof(edit self, prover: Diner) -> Statement {
 fn Player.retract(edit self, premise: Statement, by_number: Bool) {
   before = copy @game.dinner
   @enter("retract {@refer_to(premise, by_number)}")
-  if @hearers.swap_remove(premise) is none {
+  if not @hearers.has(premise) {
     refusal = @next_line()
     if before.believers(premise).is_empty() {
       expect refusal.shape.starts_with("There's no premise that")
@@ -289,6 +290,7 @@ fn Player.retract(edit self, premise: Statement, by_number: Bool) {
     return
   }
 
+  @hearers.retain((key, _) => key != premise)
   for edit heard in @heard { heard.swap_remove(premise) }
   expect @read("You tap your glass, and take back the premise that _.").statements() == [premise]
   @read_fates(before, premise)
@@ -335,6 +337,51 @@ fn Player.read_fates(edit self, before: Dinner, premise: Statement) {
   @unread = rest
 }
 
+fn Player.ask(edit self, diner: Diner) {
+  @enter("ask {diner.title}")
+  beliefs = copy @game.dinner.mind(diner).beliefs
+  opening = if beliefs.is_empty() {
+    "@ believes nothing, and is rather proud of it."
+  } else {
+    "@ believes that:"
+  }
+
+  expect @read(opening).diners == [diner]
+  var listed = Set<Statement>()
+  for _ in 0..beliefs.size {
+    line = @next_line()
+    key = line.statements()[0]
+    expect beliefs.has(key) and listed.add(key)
+    expect (line.shape == "  _ (your whisper)") == (@hearers.get(key) == diner)
+    if @hearers.get(key) == diner { continue }
+    expect line.shape
+      == if @announced.has((diner, key)) { "  _ (own discovery)" } else { "  _ (hearsay)" }
+  }
+}
+
+// From now on, whatever was said about gloop things is about gloops.
+fn Player.show_stuff(edit self) {
+  @enter("dare all gloop is gloop")
+  _ = @read("That is too obvious even for a philosopher.")
+  if @is_gloop_a_stuff { return }
+
+  expect @next_event() is :merged(_)
+  @is_gloop_a_stuff = true
+  @numbered = Map.of_pairs(@numbered.map((number, key) => (number, @restated(key).key())))
+  @heard = @heard.map(heard => Set.of(heard.map(key => @restated(key).key())))
+  @announced = Set.of(@announced.map(((diner, key)) => (diner, @restated(key).key())))
+  for key, hearer in replace(edit @hearers, Map()) {
+    merged = @restated(key).key()
+    _ = @hearers.get_or_insert(merged, hearer)
+  }
+}
+
+fn Player.restated(self, statement: Statement) -> Statement {
+  if not @is_gloop_a_stuff { return statement }
+  kinds = [statement.subject, statement.predicate].map(kind => Kind(min(Int(kind), 2)))
+  Statement(statement.form, kinds[0], kinds[1])
+}
+
 type SmallKind = Int where 0 <= it < meaning.kind_count
 
 type Move =
@@ -343,6 +390,8 @@ type Move =
   | dine
   | why(Diner?, u8, Bool)
   | retract(u8, Bool)
+  | ask(Diner)
+  | show_stuff
 
 // Mostly a statement that has been mentioned.
 fn Player.pick(self, choice: u8) -> Statement {
@@ -352,7 +401,7 @@ fn Player.pick(self, choice: u8) -> Statement {
     @numbered.values()
   }
 
-  statements[Int(choice) % statements.size].key()
+  @restated(statements[Int(choice) % statements.size]).key()
 }
 
 // Mostly a premise that stands.
@@ -369,6 +418,8 @@ fn play(moves: [Move]) {
         player.whisper(hearer, Statement(form, Kind(subject), Kind(predicate)))
       :pass => player.pass()
       :dine => player.dine()
+      :ask(diner) => player.ask(diner)
+      :show_stuff => player.show_stuff()
       :retract(choice, by_number) => player.retract(player.pick_premise(choice), by_number)
       :why(asked, choice, by_number) => player.ask_why(asked, player.pick(choice), by_number)
     }
@@ -391,12 +442,13 @@ fn draw_move(edit rng: random.Rng) -> Move {
   predicate = rng.below(meaning.kind_count)
   choice = u8(rng.below(256))
   by_number = rng.below(2) == 0
-  match rng.below(22) {
+  match rng.below(23) {
     0..=6 => :whisper(diner, form, subject, predicate)
     7..=10 => :pass
     11..=12 => :why(diner, choice, by_number)
     13..=14 => :why(none, choice, by_number)
     15..=19 => :retract(choice, by_number)
+    20 => :ask(diner)
     else => :dine
   }
 }
@@ -404,4 +456,10 @@ fn draw_move(edit rng: random.Rng) -> Move {
 test "it's still true in long games with many premises" {
   var rng = random.new(each(0..200))
   play(List.filled_by(60, _ => draw_move(edit rng)))
+}
+
+test "it's still true when two kinds merge during such a game" {
+  var rng = random.new(each(0..200)), moves = List.filled_by(60, _ => draw_move(edit rng))
+  moves.insert(rng.below(moves.size), :show_stuff)
+  play(moves)
 }
