@@ -1,6 +1,7 @@
 // Plays drawn games, and checks every printed line as a suspicious player would: against the
 // record, against what was printed before, and against what the statements mean.
 import random
+import ./dares { Dare }
 import ./dinners { Dinner }
 import ./games { Game }
 import ./logic { Form, Kind, Statement }
@@ -16,7 +17,9 @@ type Player {
   hearers: Map<Statement, Diner> = Map(),  // of the premises that stand, oldest first
   heard: List<Set<Statement>> = [Set(), Set(), Set(), Set(), Set()],
   announced: Set<(Diner, Statement)> = Set(),
+  news: List<(Diner, Statement)> = [],  // what was announced since the last line was typed
   sharers: List<Diner> = [],
+  dare: Dare? = none,
   is_gloop_a_stuff: Bool = false,
   unread: Deque<Line> = Deque(),
   unprinted: Deque<Event> = Deque(),
@@ -31,6 +34,7 @@ fn Player.new() -> Player {
 
 fn Player.enter(edit self, typed: Str) {
   since = @game.dinner.minutes.events.size
+  @news.clear()
   for printed in @game.respond(typed) {
     if not printed.is_empty() { @unread.push_back(printouts.take_apart(printed)) }
   }
@@ -100,7 +104,6 @@ fn Player.pass(edit self) {
 }
 
 fn Player.dine(edit self) {
-  earlier = copy @announced
   @enter("dine")
   if @unprinted.is_empty() {
     _ = @read("Nobody has anything new to say. Whisper a premise.")
@@ -109,9 +112,9 @@ fn Player.dine(edit self) {
 
   @follow_talk()
   _ = @read("Everything has been said.")
-  news = @announced.difference(earlier).map(((_, key)) => key)
-  if not news.is_empty() {
-    expect news.has(@read("A toast! It is strictly proved that _.").statements()[0])
+  if not @news.is_empty() {
+    toast = @read("A toast! It is strictly proved that _.")
+    expect @news.any(((_, key)) => toast.statements() == [key])
   }
 
   expect @game.dinner.quarrels.open.is_empty() == meaning.are_consistent(@hearers.keys())
@@ -184,6 +187,7 @@ fn Player.note_discovery(edit self, speaker: Diner, key: Statement) -> List<Stat
   :announced(announcer, argument) = @next_event() else panic("the record has no such announcement")
   expect announcer == speaker and argument.conclusion.key() == key
   expect @announced.add((speaker, key))
+  @news.push((speaker, key))
   step = argument.last_step else panic("a premise was announced")
   step.grounds().map(ground => ground.key())
 }
@@ -359,6 +363,38 @@ fn Player.ask(edit self, diner: Diner) {
   }
 }
 
+fn Player.set_dare(edit self, diner: Diner, key: Statement) {
+  @enter("dare {diner.title}: {in_words(key)}")
+  is_possible = not key.is_truism()
+    and not @announced.has((diner, key))
+    and not @game.dinner.mind(diner).believes(key)
+  expect @is_next("Your dare: make @ announce that") == is_possible
+  if is_possible { @dare = Dare { diner, absurdity: key } }
+  @unread.clear()
+}
+
+// A dare is won by the move in which its diner is heard to announce the absurdity, and by no other.
+fn Player.read_dare_outcome(edit self) {
+  Dare { diner, absurdity } = @dare else return
+  if not @news.has((diner, absurdity)) {
+    if @is_next("Alas!") {
+      expect @next_line().statements() == [absurdity]
+        and @game.dinner.mind(diner).believes(absurdity)
+    }
+
+    return
+  }
+
+  @dare = none
+  line = @read("DARE WON! @ has announced that _.")
+  expect line.diners == [diner] and line.statements() == [absurdity]
+  premises = @game.dinner.mind(diner).beliefs[absurdity].premises()
+  helpers = Set.of(premises.map(premise => @hearers[premise]))
+  forks = ["a tin fork", "a bronze fork", "a silver fork", "THE GOLDEN FORK"]
+  prize = if helpers.has(diner) { "a wooden spoon" } else { forks[helpers.size - 1] }
+  expect @next_line().shape.starts_with("You receive {prize},")
+}
+
 // From now on, whatever was said about gloop things is about gloops.
 fn Player.show_stuff(edit self) {
   @enter("dare all gloop is gloop")
@@ -370,6 +406,7 @@ fn Player.show_stuff(edit self) {
   @numbered = Map.of_pairs(@numbered.map((number, key) => (number, @restated(key).key())))
   @heard = @heard.map(heard => Set.of(heard.map(key => @restated(key).key())))
   @announced = Set.of(@announced.map(((diner, key)) => (diner, @restated(key).key())))
+  @dare = @dare.map(dare => Dare { ..dare, absurdity: @restated(dare.absurdity).key() })
   for key, hearer in replace(edit @hearers, Map()) {
     merged = @restated(key).key()
     _ = @hearers.get_or_insert(merged, hearer)
@@ -391,6 +428,7 @@ type Move =
   | why(Diner?, u8, Bool)
   | retract(u8, Bool)
   | ask(Diner)
+  | dare(Diner, u8)
   | show_stuff
 
 // Mostly a statement that has been mentioned.
@@ -418,11 +456,14 @@ fn play(moves: [Move]) {
         player.whisper(hearer, Statement(form, Kind(subject), Kind(predicate)))
       :pass => player.pass()
       :dine => player.dine()
+      :dare(diner, choice) => player.set_dare(diner, player.pick(choice))
       :ask(diner) => player.ask(diner)
       :show_stuff => player.show_stuff()
       :retract(choice, by_number) => player.retract(player.pick_premise(choice), by_number)
       :why(asked, choice, by_number) => player.ask_why(asked, player.pick(choice), by_number)
     }
+
+    player.read_dare_outcome()
 
     // Nothing more was printed, and nothing was recorded in silence.
     expect player.unread.is_empty() and player.unprinted.is_empty()
@@ -442,13 +483,14 @@ fn draw_move(edit rng: random.Rng) -> Move {
   predicate = rng.below(meaning.kind_count)
   choice = u8(rng.below(256))
   by_number = rng.below(2) == 0
-  match rng.below(23) {
+  match rng.below(26) {
     0..=6 => :whisper(diner, form, subject, predicate)
     7..=10 => :pass
     11..=12 => :why(diner, choice, by_number)
     13..=14 => :why(none, choice, by_number)
     15..=19 => :retract(choice, by_number)
     20 => :ask(diner)
+    21..=23 => :dare(diner, choice)
     else => :dine
   }
 }
