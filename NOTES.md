@@ -22,6 +22,7 @@
 10. A stuff that the game knows is one kind wherever it stands, in either number, and whatever is
     printed about it means the same when it's typed back. That holds in whichever order the premises
     come. But orange cats never become oranges.
+11. Any statement that the game prints means the same when it's typed back.
 
 ## Other rules
 - A proof uses six syllogisms (Barbara, Celarent, Darii, Ferio, Baroco and Bocardo), and that "some
@@ -40,8 +41,6 @@
   things", but "mortal" isn't "mortals". "And", "or" and "non-" are just parts of a kind's name.
 - The letter M is also "M things", but not "Ms". A small "a" that ends "every duck is a" is taken
   for an unfinished sentence, unless the subject is a letter too.
-- After a letter or a stuff, a verb that couldn't be typed back is printed in full: "all M are
-  things that galumph".
 - A singular after "all", "not all" or "... of the" shows a stuff, before "is", a singular verb or
   one like "can". It does so in a question, a retraction, a dare or a repeated whisper too, and no
   retraction undoes it. Showing "gloop" covers "green gloop", but not the other way around.

@@ -46,7 +46,9 @@ otherwise a word has only one sense, so a cat that is chocolate is made of it.
 
 The game goes by word lists and endings, so a rare word can still fool it: `no cat reckons dogs can
 swim` and `some dog gnaws wood` are taken for plurals. If a sentence is refused or misread, put it
-as `all X are Y`, with plurals or `things that ...` on both sides.
+as `all X are Y`, with plurals or `things that ...` on both sides. If even that won't do, put both in
+parentheses: `some (things that think dogs are silly) are not (cats)`. The game prints a statement
+in those ways too, when a shorter one wouldn't mean the same if you typed it back.
 
 | Type | To |
 |-|-|

@@ -319,7 +319,14 @@ test "what cats think isn't a kind of cat" {
   expect answer(each("all cats think dogs are silly", "no cat thinks dogs are silly"))
     == Puzzlement.unclear_verb.advice
   expect answer("all cats are things that think dogs are silly")
-    == "You whisper to Aristotle that all cats think dogs are silly [1]."
+    == "You whisper to Aristotle that all cats are things that think dogs are silly [1]."
+}
+
+test "a conclusion is printed so that it can be asked about" {
+  var game = Game(seed: 0)
+  expect game.play("all things that are in love are poets; all poets eat flies; dine")
+    .ends_with("proved that all things that are in love are things that eat flies [3].")
+  expect game.play("why all things that are in love are things that eat flies").ends_with("Q.E.D.")
 }
 
 // Plays the script, and checks that nothing in it is refused or remarked on. Returns all that's

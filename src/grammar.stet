@@ -29,6 +29,7 @@ type Quantity = universal | particular | negative | not_universal
 pub fn parse(text: Str) -> Sentence {
   words = english.words(text.trim_chars(ascii_set(" .!\""))).flat_map(word => expanded(word))
   lower = words.map(word => word.lower_ascii())
+  if parse_parenthesized(words) is some(sentence) { return sentence }
   if parse_existence(words, lower) is some(sentence) { return sentence }
 
   (quantity, number, start) = read_quantity(lower) else fail Puzzlement.no_quantity
@@ -102,6 +103,25 @@ fn expanded(word: Str) -> List<Text> {
   } else {
     [word]
   }
+}
+
+// In "some (things that think dogs are silly) are not (cats)", each kind is taken as it stands.
+fn parse_parenthesized(words: [Text]) -> Sentence? {
+  text = words.join(" ")
+  (opening, some(kinds)) = (try text.strip_suffix(")")).cut_text(" (") else return none
+  (quantity, _, size) = try read_quantity(english.words(opening.lower_ascii()))
+  if size != english.words(opening).size { return none }
+  for (copula, is_negated) in [(") are (", false), (") are not (", true)] {
+    (subject, some(predicate)) = kinds.cut_text(copula) else continue
+    if subject.is_blank() or predicate.is_blank() { fail Puzzlement.incomplete }
+    return Sentence {
+      form: form_of(quantity, is_negated),
+      subject: subject.trim(),
+      predicate: predicate.trim(),
+    }
+  }
+
+  none
 }
 
 fn parse_existence(words: [Text], lower: [Text]) -> Sentence? {

@@ -41,6 +41,15 @@ test "a verb names the things that do it" {
     == "things that can fly / all_are / things that have opinions"
 }
 
+test "kinds in parentheses are taken as they stand" {
+  expect read("Some (things that think dogs are silly) aren't (the Beatles).")
+    == "things that think dogs are silly / some_are_not / the Beatles"
+  expect read("all ducks (large) are (mostly) spies (retired)")
+    == "ducks (large) / all_are / (mostly) spies (retired)"
+  expect parse("all (ducks) are not (spies)") fails :all_not
+  expect parse("all () are (spies)") fails :incomplete
+}
+
 test "an unclear statement is refused" {
   expect parse(
     each("", "ducks are bishops", "Socrates is a man", "there are no")

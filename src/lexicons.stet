@@ -2,7 +2,7 @@
 import unicode
 import ./english
 import ./grammar { Sentence }
-import ./logic { Kind, Mergers, Statement }
+import ./logic { Form, Kind, Mergers, Statement }
 import ./phrases
 import ./plurals
 import ./verbs
@@ -30,9 +30,11 @@ pub fn Lexicon.read(edit self, sentence: Sentence) -> Statement {
   Statement(sentence.form, subject, predicate)
 }
 
+fn stuff_key(stuff: Str) -> Text { english.plural(unicode.name_key(stuff)) }
+
 // A new stuff changes the keys, and two kinds may now have the same one.
 fn Lexicon.learn(edit self, stuff: Str) {
-  if not @stuffs.add(english.plural(unicode.name_key(stuff))) { return }
+  if not @stuffs.add(stuff_key(stuff)) { return }
   @kinds.clear()
   for at, name in copy @names {
     kind = @file(name, Kind(at))
@@ -76,11 +78,6 @@ fn Lexicon.key(self, name: Name) -> Text {
 // Whether it's a stuff in the singular, such as "water" or "hot water from Paris".
 fn Lexicon.is_stuff(self, name: Name) -> Bool {
   name.nouns().any(noun => @stuffs.has(english.plural(noun)))
-}
-
-// Whether it's a letter, or a stuff in either number.
-fn Lexicon.is_uncounted(self, name: Name) -> Bool {
-  phrases.is_letter(name.words()) or @is_stuff(name) or name.nouns().any(noun => @stuffs.has(noun))
 }
 
 fn name_of(text: Str, is_subject: Bool) -> Name {
@@ -147,16 +144,28 @@ fn Name.denied(self) -> Text {
 
 pub fn Lexicon.name(self, kind: Kind) -> Text { @names[Int(kind)].as_subject() }
 
+// The shortest wording that means the same if it's typed back.
 pub fn Lexicon.say(self, statement: Statement) -> Text {
   subject = @name(statement.subject)
   predicate = @names[Int(statement.predicate)]
   said = worded(statement, subject, predicate)
-  if predicate is not :deed(_) or not @is_uncounted(@names[Int(statement.subject)]) { return said }
+  if @would_read(said, statement) { return said }
 
-  // "All M galumph" couldn't be typed back, but "all M are things that galumph" can.
-  in_full = predicate.as_subject()
-  is_clear = (grammar.parse(said).predicate == in_full) catch _ { false }
-  if is_clear { said } else { worded(statement, subject, :noun(in_full)) }
+  // "All cattle galumph" couldn't be typed back, but "all cattle are things that galumph" can.
+  in_full = worded(statement, subject, :noun(predicate.as_subject()))
+  if @would_read(in_full, statement) { return in_full }
+  in_parentheses(statement.form, subject, predicate.as_subject())
+}
+
+// Whether typing the text would give the statement, and show no new stuff.
+fn Lexicon.would_read(self, text: Str, statement: Statement) -> Bool {
+  // which a command takes off
+  if text.ends_with("?") or text.ends_with("[") or text.ends_with("]") { return false }
+  sentence = grammar.parse(text) catch _ { return false }
+  if sentence.stuff is some(stuff) and not @stuffs.has(stuff_key(stuff)) { return false }
+  sentence.form == statement.form
+    and @kinds.get(@key(name_of(sentence.subject, is_subject: true))) == statement.subject
+    and @kinds.get(@key(name_of(sentence.predicate, is_subject: false))) == statement.predicate
 }
 
 fn worded(statement: Statement, subject: Str, predicate: Name) -> Text {
@@ -167,6 +176,15 @@ fn worded(statement: Statement, subject: Str, predicate: Name) -> Text {
     (:some_are, true) => "there are {subject}"
     (:some_are, false) => "some {subject} {predicate.affirmed()}"
     (:some_are_not, _) => "some {subject} {predicate.denied()}"
+  }
+}
+
+fn in_parentheses(form: Form, subject: Str, predicate: Str) -> Text {
+  match form {
+    :all_are => "all ({subject}) are ({predicate})"
+    :none_are => "no ({subject}) are ({predicate})"
+    :some_are => "some ({subject}) are ({predicate})"
+    :some_are_not => "some ({subject}) are not ({predicate})"
   }
 }
 

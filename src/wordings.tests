@@ -1,0 +1,143 @@
+// A conclusion can put any kind on either side. This checks that however two kinds were first
+// typed, each statement about them means the same when it's printed and then typed back.
+import ./commands { Command }
+import ./grammar { Sentence }
+import ./lexicons { Lexicon }
+import ./logic { Form, Kind, Statement }
+
+// The sentence that the line whispers, asks about or retracts.
+fn sentence_in(line: Str) -> Sentence? {
+  match commands.parse(line) catch _ { return none } {
+    :whisper(_, sentence) | :why(_, some(:sentence(sentence))) | :retract(:sentence(sentence)) =>
+      sentence
+    else => none
+  }
+}
+
+fn expect_to_read_back(lexicon: Lexicon, subject: Kind, predicate: Kind) {
+  for form in Form.all {
+    statement = Statement(form, subject, predicate)
+    said = lexicon.say(statement)
+    sentence = sentence_in(said) else panic("\"{said}\" is refused")
+    expect commands.parse(said) == Command.whisper(none, sentence)
+    expect sentence_in("why {said}") == sentence and sentence_in("retract {said}") == sentence
+
+    // Typing it mustn't merge any kinds, or change what they're called.
+    var reader = copy lexicon
+    expect (said, reader.read(sentence)) == (said, statement)
+    expect reader.mergers == lexicon.mergers and reader.say(statement) == said
+  }
+}
+
+const nouns = [
+  "ducks",
+  "sheep",
+  "cattle",
+  "people",
+  "larvae",
+  "things",
+  "Mondays",
+  "non-ducks",
+  "S",
+  "water",
+  "chess pieces",
+  "fruit flies",
+  "tin cans",
+  "love songs",
+  "human needs",
+  "stage plays",
+  "mothers-in-law",
+  "kings of France",
+  "days in May",
+  "black and white cats",
+  "animals like cats",
+  "ducks that sing",
+  "ducks that are late",
+  "ducks that are not bishops",
+  "cats that live outside",
+  "ducks wearing hats",
+  "cakes baked daily",
+  "things cats eat",
+  "kings of a country that is hot",
+]
+
+const descriptions = [
+  "purple", "famous", "hopeless", "friendly", "asleep", "singing", "outside", "still", "Bob",
+  "very rude", "always late", "in love", "fond of jam", "wanted in Portugal", "full of hot air",
+  "made of cheese", "taller than Bob", "able to swim", "green and round", "like cats", "the best",
+  "a bit odd", "what they eat", "not nice",
+]
+
+const deeds = [
+  "yodel",
+  "galumph",
+  "focus",
+  "kiss",
+  "exist",
+  "can",
+  "do",
+  "can swim",
+  "must sing",
+  "ought to sing",
+  "were late",
+  "gnaw wood",
+  "eat flies",
+  "need love",
+  "have a tail",
+  "do homework",
+  "live outside",
+  "always sleep",
+  "really exist",
+  "want to exist",
+  "sing loudly",
+  "quietly drink tea",
+  "sing and dance",
+  "make cats sing",
+  "fly like a bird",
+  "watch birds fly",
+  "do not fly",
+  "sometimes do not sleep",
+  "know that ghosts exist",
+]
+
+// Each is a sentence whose subject is a kind to try.
+fn introductions() -> List<Text> {
+  names = nouns.map(noun => copy noun)
+    + descriptions.map(description => "things that are {description}")
+    + deeds.map(deed => "things that {deed}")
+  names.map(name => "there are {name}")
+}
+
+fn Lexicon.introduce(edit self, text: Str) -> Kind { @read(grammar.parse(text)).subject }
+
+test "whatever is printed about two nouns, descriptions or deeds can be typed back" {
+  first = each(introductions())
+  for second in introductions() {
+    var lexicon = Lexicon()
+    subject = lexicon.introduce(first)
+    predicate = lexicon.introduce(second)
+    expect_to_read_back(lexicon, subject, predicate)
+  }
+}
+
+test "so can what's printed about a kind whose name could be taken for part of the sentence" {
+  awkward = each(
+    "there are things that think dogs are silly",
+    "there are things that are happy when it is sunny",
+    "there are people who like what they are",
+    "there are the Beatles",
+    "there are A students",
+    "there are some no ones",
+    "all not ducks are spies",
+    "all things that ask why? are spies",
+    "all citizens of the U.S. are spies",
+    `all things that say "quack" are spies`,
+    "all ducks (large) are spies",
+  )
+  for other in introductions() + [awkward] {
+    var lexicon = Lexicon()
+    kinds = [awkward, other].map(text => lexicon.introduce(text))
+    expect_to_read_back(lexicon, kinds[0], kinds[1])
+    expect_to_read_back(lexicon, kinds[1], kinds[0])
+  }
+}
