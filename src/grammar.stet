@@ -26,10 +26,25 @@ pub table Puzzlement | advice: Str {
 
 type Quantity = universal | particular | negative | not_universal
 
+// What stands between two kinds in parentheses, and whether it's negative.
+const joints = [(") are (", false), (") are not (", true)]
+
 pub fn parse(text: Str) -> Sentence {
   words = english.words(text.trim_chars(ascii_set(" .!\""))).flat_map(word => expanded(word))
+  sentence = parse_parenthesized(words) else parse_plain(words)
+
+  // Not even parentheses could show where such a kind ends.
+  for (joint, _) in joints {
+    if sentence.subject.contains(joint) or sentence.predicate.contains(joint) {
+      fail Puzzlement.unclear_verb
+    }
+  }
+
+  sentence
+}
+
+fn parse_plain(words: [Text]) -> Sentence {
   lower = words.map(word => word.lower_ascii())
-  if parse_parenthesized(words) is some(sentence) { return sentence }
   if parse_existence(words, lower) is some(sentence) { return sentence }
 
   (quantity, number, start) = read_quantity(lower) else fail Puzzlement.no_quantity
@@ -111,8 +126,8 @@ fn parse_parenthesized(words: [Text]) -> Sentence? {
   (opening, some(kinds)) = (try text.strip_suffix(")")).cut_text(" (") else return none
   (quantity, _, size) = try read_quantity(english.words(opening.lower_ascii()))
   if size != english.words(opening).size { return none }
-  for (copula, is_negated) in [(") are (", false), (") are not (", true)] {
-    (subject, some(predicate)) = kinds.cut_text(copula) else continue
+  for (joint, is_negated) in joints {
+    (subject, some(predicate)) = kinds.cut_text(joint) else continue
     if subject.is_blank() or predicate.is_blank() { fail Puzzlement.incomplete }
     return Sentence {
       form: form_of(quantity, is_negated),

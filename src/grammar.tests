@@ -50,6 +50,11 @@ test "kinds in parentheses are taken as they stand" {
   expect parse("all () are (spies)") fails :incomplete
 }
 
+test "a kind that couldn't be printed and typed back is refused" {
+  expect parse("there are (big) are (small)") fails :unclear_verb
+  expect parse("every duck: is a spy") fails :needs_plural
+}
+
 test "an unclear statement is refused" {
   expect parse(
     each("", "ducks are bishops", "Socrates is a man", "there are no")

@@ -87,10 +87,17 @@ fn name_of(text: Str, is_subject: Bool) -> Name {
   // Shortening "are things that are not ducks" would make it read like another form of statement.
   if lower.has("not") { return :noun(text) }
 
+  // "Things that are purple things" are just purple things.
+  var start = 0
+  while lower[start..] is ["things", "that" | "who" | "which", "are", _, ..] { start += 3 }
+  if start > 0 {
+    name = noun_or_description(words[start..])
+    return if name is :noun(noun) { name_of(noun, is_subject: true) } else { name }
+  }
+
   match lower {
     [_] if phrases.is_letter(words) => :noun(text)
     [_, "things"] if phrases.is_letter(words[..1]) => :description(words[0])
-    ["things", "that" | "who" | "which", "are", _, ..] => noun_or_description(words[3..])
     ["things", "that" | "who" | "which", _, ..] => :deed(words[2..].join(" "))
     [_, .., "things"] if noun_or_description(words[..words.size - 1]) is :description(quality) =>
       :description(quality)

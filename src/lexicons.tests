@@ -23,6 +23,8 @@ test "a kind is the same however it's written" {
     ("all ducks are Éclairs", "every éclair is a spy"),
     ("all ducks are very purple", "all very purple things are spies"),
     ("all ducks are fond of jam", "all things that are fond of jam are spies"),
+    ("all ducks are things that are purple things", "all purple things are spies"),
+    ("all ducks are things that are things that are bishops", "all bishops are spies"),
     ("all ducks can fly", "all things which can fly are spies"),
     ("all ducks are S", "every s is a spy"),
     ("all ducks are S", "all S things are spies"),

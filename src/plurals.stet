@@ -29,6 +29,8 @@ pub fn noun_phrase(phrase: [Text]) -> List<Text> {
 
 // Whether the core's last word is surely the one to make plural. `next` is the word after it.
 fn is_plain_noun(core: [Text], next: Text?) -> Bool {
+  // "Duck:s" would be typed back as two words.
+  if core.last() is some(last) and last.ends_with(":") { return false }
   [.., previous, noun] = core else return not core.is_empty()
 
   // "duck fond of jam", "duck singing loudly", "duck taller than Bob"
