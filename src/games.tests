@@ -222,14 +222,22 @@ const openings =
 
 const jumble = "ducks|spies|cats|ducks|spies|are|are|are|is|a|not|things|that|can|fly|flies|do|n't|exist|of|é|ß|:|?|.|1|2|0|-1|9223372036854775807|d|_|\u{200b}"
 
-test "any jumble of words gets an answer" {
+test "any jumble of words gets an answer, and one that's refused whispers nothing" {
   var rng = random.new(each(0..40)), game = Game(seed: 0)
   starts = openings.split('|').list()
   words = jumble.split('|').list()
   for _ in 0..300 {
     var line: Text = starts[rng.below(starts.size)]
     for _ in 0..rng.below(6) { line.add(" {words[rng.below(words.size)]}") }
-    expect not game.respond(line).is_empty()
+    standing = game.dinner.premises.keys()
+    said = game.respond(line)
+    expect not said.is_empty()
+
+    // No premise comes or goes unless the player is told so.
+    before = Set.of(standing.map(premise => premise.merged(game.narrator.lexicon.mergers).key()))
+    after = Set.of(game.dinner.premises.keys())
+    expect after.difference(before).size == if said[0].starts_with("You whisper") { 1 } else { 0 }
+    expect before.difference(after).size == if said[0].starts_with("You tap") { 1 } else { 0 }
   }
 }
 
