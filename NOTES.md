@@ -58,4 +58,5 @@
 - "All ducks are not bishops" is refused as ambiguous.
 - Either the player or the game may choose a dare's diner and its absurdity.
 - There's one dare at a time, and a new one replaces it. A dare is refused if its diner already
-  believes the absurdity or has ever announced it.
+  believes the absurdity or has ever announced it. It's called off if a merger makes it something
+  that they've announced, or something like "all ducks are ducks".

@@ -377,9 +377,12 @@ fn Player.set_dare(edit self, diner: Diner, key: Statement) {
 fn Player.read_dare_outcome(edit self) {
   Dare { diner, absurdity } = @dare else return
   if not @news.has((diner, absurdity)) {
-    if @is_next("Alas!") {
+    if absurdity.is_truism() or @announced.has((diner, absurdity)) {
+      expect @next_line().shape.starts_with("The dare is off.")
+      @dare = none
+    } else if @is_next("Alas!") {
       expect @next_line().statements() == [absurdity]
-        and @game.dinner.mind(diner).believes(absurdity)
+      expect @game.dinner.mind(diner).believes(absurdity)
     }
 
     return

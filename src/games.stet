@@ -54,7 +54,7 @@ pub fn Game.respond(edit self, line: [u8]) -> List<Text> {
       Unreadable(_) => "Nobody at the table can pronounce that. Please use plain text."
     }
 
-    return [reason]
+    [reason]
   }
 
   answer + @judge_dare(since, was_spoiled)
@@ -361,6 +361,15 @@ fn Game.judge_dare(edit self, since: Size, was_spoiled: Bool) -> List<Text> {
       "",
       "DARE WON! {name} has announced that {@narrator.cite(dare.absurdity)}.",
       "You receive {dare.prize(argument, @dinner.premises)}.",
+    ]
+  }
+
+  // A merger can turn the absurdity into something that could never be announced.
+  if dare.absurdity.is_truism() or @dinner.minutes.has_announced(dare.diner, dare.absurdity) {
+    @dare = none
+    return [
+      "",
+      "The dare is off. It's no news to {name} that {@narrator.lexicon.say(dare.absurdity)}.",
     ]
   }
 

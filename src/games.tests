@@ -442,6 +442,14 @@ test "what was said of gloop before it was a stuff keeps its number, its proof a
   expect game.play("retract 3").contains("Cleared away: all muds are gloops [4].")
 }
 
+test "a dare is called off if a merger shows that it can't be won" {
+  opening = "A: all muds are snows; A: all snows are gloops; dine"
+  expect answer("{opening}; dare A: all mud is gloop; all gloop is green")
+    .ends_with("The dare is off. It's no news to Aristotle that all muds are gloops.")
+  expect answer("dare A: all gloops are gloop; retract all gloop is green")
+    .ends_with("The dare is off. It's no news to Aristotle that all gloops are gloops.")
+}
+
 test "two premises that turn out to be one are retracted by either number" {
   var game = Game(seed: 0)
   expect game.play(
