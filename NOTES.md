@@ -35,6 +35,7 @@
 - A premise that stands can't be whispered again, even to another diner.
 - The whole table hears a retraction at once. A retracted premise stays as a conclusion if it can
   be proved.
+- A retraction says that a belief is "saved" only if somebody's proof of it used the premise.
 - A contradiction starts no new quarrel if it rests on all the premises of one that's already open.
 - A statement keeps its number all evening. Nothing is saved between runs.
 - Kinds match whatever their case. "A duck" is one of the "ducks", and "purple" means "purple

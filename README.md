@@ -67,29 +67,48 @@ diner. A proof with a premise from each of the other four, and none whispered to
 wins the golden fork. Run with `--seed 7` to get the same dares each time.
 
 ## What's proved
+The proofs are about what the diners believe, and the record of what they say. They start once a
+line has been read as a statement about numbered kinds, and stop before anything is put into words.
+They don't show that a command finishes.
+
 - Whatever a diner believes, or concludes aloud, has a proof from premises that this diner has heard
   and that stand at the time. It's true in any world where those premises are.
 - One who has heard only "all" and "no" never believes a "some".
 - After a retraction, each diner keeps exactly those beliefs that the table's rules can prove from
   the remaining premises that this diner has heard.
 - The record of the evening never has one diner announce the same discovery twice, even turned
-  around or after a retraction. Two kinds that merge later count as different here.
-- A whispered premise reaches only its hearer. In a pass, a diner learns premises only from the
-  neighbor who shares their fork, and the diner with no fork learns and concludes nothing.
-- When two kinds turn out to be one stuff, each diner keeps just the premises that they had heard,
-  with one kind in place of the other.
+  around, after a retraction, or under a name that a merger has since given it. Two that were both
+  announced before their kinds merged count as different.
+- A whisper gives its hearer that one premise, and changes nobody else's mind. It's refused just if
+  the premise already stands, and then it changes nothing.
+- After a pass, two who shared a fork have just the premises that either had, and believe all that
+  the table's rules can prove from them. Nobody forgets a premise or a belief, and the diner with no
+  fork learns and concludes nothing.
+- When two kinds turn out to be one stuff, each diner keeps just the premises and beliefs that they
+  had, with one kind in place of the other. Only a conclusion that has become like "all ducks are
+  ducks" may go.
+- When a quarrel breaks out, the premises that are blamed can't all be true, and the offender has
+  heard them all.
+- Each line of a written proof is one of the diner's premises, or follows by its rule from earlier
+  lines. The last line is the statement to be proved.
 
 ## What's only tested
 - Reading English. Some thousands of sentences are built from known parts, to check that a singular
   says what its plural does or is refused, and that an adverb doesn't change the subject. Every
   syllogism is played with letters and with stuffs, and compared with the one about ducks.
-- Which kinds are one stuff, and that conclusions, quarrels, numbers and dares carry over when two
-  kinds merge, without a discovery being announced again.
-- Printing the dialogue, proofs and retractions from the record.
-- That two who share a fork find all that follows, apart from the exceptions in NOTES.md, and that
-  the talk comes to an end.
-- That there's a quarrel just when the premises contradict each other. This and the last are compared
-  with a brute-force model of four kinds, on random dinners.
+- That a printed statement means the same when it's typed back. The game tries each plain wording
+  before it prints it, and falls back on parentheses. That's tested on every pair of some 80 nouns,
+  descriptions and deeds, and on kinds made of jumbled words.
+- Which kinds are one stuff, that the game tells the table so, and that quarrels, numbers and dares
+  carry over when two kinds merge.
+- What's printed. Hundreds of drawn games about four kinds are read back line by line. The dialogue
+  has to have the record's announcements and no others. A proof has to have the right numbers, rule
+  names and hearers, and a retraction just the right "Cleared away" and "Saved" lines. `table`, `why`
+  by itself and the advice when there's no proof are tested only by examples.
+- That the table's rules find all that follows, apart from the exceptions in NOTES.md, and that the
+  talk comes to an end.
+- That two who share a fork are then in a quarrel just if their premises contradict each other. This
+  and the last are compared with a brute-force model of four kinds, on random dinners.
 - Dares and their prizes.
 
 A chain of 50 premises takes well under a second. One of 200, with its 40,000 conclusions, takes
