@@ -483,3 +483,12 @@ test "a plural before is doesn't split a kind in two" {
 test "a cat drinking milk isn't a kind of milk" {
   expect answer("no cat drinking milk can fly") == Puzzlement.needs_plural.advice
 }
+
+test "ducks that needn't march aren't forbidden to" {
+  expect answer("all things that must march are soldiers; some ducks are not soldiers; dine")
+    .ends_with("proved that some ducks are not things that must march [4].")
+}
+
+test "ducks that might swim also might not" {
+  expect not transcript("all ducks might swim; some ducks might not swim; dine").contains("quarrel")
+}
