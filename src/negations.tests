@@ -1,0 +1,69 @@
+// A "not" after a verb doesn't always deny it. This checks the game against what a speaker of
+// English means, since reading its own words back would hide a mistake that it makes both ways.
+import ./games { Game }
+
+// How what's said with "not" stands to what's said without it.
+type Relation =
+  | denies    // each is true just if the other is false
+  | excludes  // both can't be true, but both can be false
+  | allows    // both can be true
+  | unclear   // it could be meant as a denial, but needn't be
+
+// A `_` is the place for a verb.
+const pairs = [
+  ("_", "do not _", Relation.denies),
+  ("always _", "do not always _", Relation.denies),
+  ("_ or fly", "do not _ or fly", Relation.denies),
+  ("can _", "cannot _", Relation.denies),
+  ("could _", "could not _", Relation.denies),
+  ("did _", "did not _", Relation.denies),
+  ("will _", "will not _", Relation.denies),
+  ("would _", "would not _", Relation.denies),
+  ("are glad to _", "are not glad to _", Relation.denies),
+  ("were glad to _", "were not glad to _", Relation.denies),
+  ("must _", "must not _", Relation.excludes),
+  ("ought to _", "ought not to _", Relation.excludes),
+  ("shall _", "shall not _", Relation.excludes),
+  ("should _", "should not _", Relation.excludes),
+  ("may _", "may not _", Relation.allows),
+  ("might _", "might not _", Relation.allows),
+  ("pretend to _", "pretend not to _", Relation.allows),
+  ("know how to _", "know how not to _", Relation.allows),
+  ("learn to _", "learn not to _", Relation.allows),
+  ("can _ and are sad", "cannot _ and are sad", Relation.unclear),
+  ("_ but fly", "do not _ but fly", Relation.unclear),
+  ("_ until noon", "do not _ until noon", Relation.unclear),
+  ("_ anything", "do not _ anything", Relation.unclear),
+  ("_ with some cats", "do not _ with some cats", Relation.unclear),
+  ("are glad to _ but slow", "are not glad to _ but slow", Relation.unclear),
+]
+
+const sample_verbs = ["sing", "eat", "galumph"]
+
+fn evening(script: [Text]) -> Text {
+  var game = Game(seed: 0)
+  script.flat_map(line => game.respond(line)).join("\n")
+}
+
+test "a conclusion is worded with a plain \"not\" just if that denies what was said" {
+  verb = each(sample_verbs)
+  (plain, negated, relation) = each(pairs)
+  deed = plain.replace("_", verb)
+  said = evening(["all (things that {deed}) are (spies)", "some ducks are not spies", "dine"])
+  wording = if relation is :denies {
+    negated.replace("_", verb)
+  } else {
+    "are not things that {deed}"
+  }
+
+  expect said.ends_with("It is strictly proved that some ducks {wording} [4].")
+}
+
+test "a \"not\" starts a quarrel just if both sides can't be true" {
+  verb = each(sample_verbs)
+  (plain, negated, relation) = each(pairs.filter(((_, _, relation)) => relation is not :unclear))
+  whispers = ["all ducks {plain}", "some ducks {negated}"].map(line => line.replace("_", verb))
+  said = evening([whispers[0], whispers[1], "dine"])
+  expect said.count("You whisper") == 2
+  expect said.contains("A quarrel breaks out!") == (relation is not :allows)
+}
