@@ -57,6 +57,10 @@
   or "loudly" stays with the first, unless it follows a plural and the second isn't "are".
 - In a singular, "that is ..." describes the main noun, unless "a" or "the" has come between them.
 - "All ducks are not bishops" is refused as ambiguous.
+- "Some ducks must not sing" is taken to say only that they aren't things that must sing, and
+  likewise with "should", "ought" and "shall". The "not" of "may not", "might not" or "try not to" is
+  just part of a kind's name. A denial is printed as "are not things that ..." wherever a shorter
+  wording could say more.
 - Either the player or the game may choose a dare's diner and its absurdity.
 - There's one dare at a time, and a new one replaces it. A dare is refused if its diner already
   believes the absurdity or has ever announced it. It's called off if a merger makes it something

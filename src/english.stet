@@ -205,6 +205,14 @@ pub fn begins_clause(word: Str) -> Bool {
   word.lower_ascii() is "because" | "if" | "unless" | "until" | "when" | "where" | "while" | "whose"
 }
 
+// Whether an earlier "not" may stop short of the word or change its sense, as in "cannot swim and
+// are sad" and "do not eat anything".
+pub fn escapes_a_not(word: Str) -> Bool {
+  begins_clause(word)
+    or word.lower_ascii() is "and" | "but" | "any" | "anybody" | "anyone" | "anything"
+    or word.lower_ascii() is "some" | "somebody" | "someone" | "something"
+}
+
 pub fn is_relative(word: Str) -> Bool { word.lower_ascii() is "that" | "who" | "which" }
 
 // Whether the word carries a phrase on past its noun, as in "cups of tea".

@@ -51,9 +51,9 @@ fn parse_plain(words: [Text]) -> Sentence {
   split = clauses.split(words[start..], number)
   (subject, said) = in_plural(words[start..], split, number)
   verb = said[0].lower_ascii()
-  is_negated = said.get(1)?.lower_ascii() == "not"
+  is_negated = said.get(1)?.lower_ascii() == "not" and not keeps_its_not(verb, quantity)
   rest = said[(if is_negated { 2 } else { 1 })..]
-  if rest.first()?.lower_ascii() == "not" { fail Puzzlement.double_negative }
+  if is_negated and rest.first()?.lower_ascii() == "not" { fail Puzzlement.double_negative }
 
   // "Every duck is a" is unfinished, but "every b is a" is about letters.
   if verb == "are" and rest is ["a"] and split.is_singular and not phrases.is_letter(subject) {
@@ -66,6 +66,12 @@ fn parse_plain(words: [Text]) -> Sentence {
     predicate: predicate_name(verb, is_negated, rest),
     stuff: shown_stuff(words[start..], split, number),
   }
+}
+
+// Whether a "not" after the verb is just part of what's done, as in "some ducks might not swim".
+// But "all ducks might not swim" is as ambiguous as "all ducks are not bishops".
+fn keeps_its_not(verb: Str, quantity: Quantity) -> Bool {
+  verbs.negation(verb) is :qualifies and (quantity is :particular or not verbs.is_modal(verb))
 }
 
 // Only a stuff is singular after "all" or "of the", as in "all gloop is" and "none of the gloop
@@ -111,6 +117,7 @@ fn in_plural(words: [Text], split: Split, number: Number) -> (List<Text>, List<T
 fn expanded(word: Str) -> List<Text> {
   lower = word.lower_ascii().replace("’", "'")
   if lower is "can't" | "cannot" { return ["can", "not"] }
+  if lower == "ain't" { return ["are", "not"] }
   if lower == "won't" { return ["will", "not"] }
   if lower == "shan't" { return ["shall", "not"] }
   if lower.strip_suffix("n't") is some(verb) and not verb.is_empty() {

@@ -12,7 +12,12 @@ test "each form can be typed in several ways" {
   expect read(each("some ducks are bishops", "some duck is a bishop"))
     == "ducks / some_are / bishops"
   expect read(
-    each("some ducks are not bishops", "some ducks aren’t bishops", "not every duck is a bishop")
+    each(
+      "some ducks are not bishops",
+      "some ducks aren’t bishops",
+      "some ducks ain't bishops",
+      "not every duck is a bishop",
+    )
   ) == "ducks / some_are_not / bishops"
 }
 
@@ -69,7 +74,7 @@ test "an unclear statement is refused" {
       "some ducks are not",
     )
   ) fails :incomplete
-  expect parse("all ducks are not bishops") fails :all_not
+  expect parse(each("all ducks are not bishops", "all ducks may not sing")) fails :all_not
   expect parse(
     each("no ducks aren't bishops", "some ducks are not not bishops")
   ) fails :double_negative

@@ -138,15 +138,16 @@ fn Name.affirmed(self) -> Text {
   }
 }
 
-fn Name.denied(self) -> Text {
-  match self {
-    :noun(text) | :description(text) => "are not {text}"
-    :deed(text) => match text.cut(' ') {
-      ("can", some(rest)) => "cannot {rest}"
-      (verb, some(rest)) if verbs.is_modal(verb) => "{verb} not {rest}"
-      else => "do not {text}"
-    }
-  }
+fn Name.denied(self) -> Text { @briefly_denied() else "are not {@as_subject()}" }
+
+// Returns none if the short wording would say more than that something isn't of this kind.
+fn Name.briefly_denied(self) -> Text? {
+  if @words().any(word => english.escapes_a_not(word)) { return none }
+  :deed(text) = self else return "are not {@spelling()}"
+  (verb, rest) = text.cut(' ')
+  if not verbs.is_modal(verb) and verb != "were" { return "do not {text}" }
+  if verbs.negation(verb) is not :denies { return none }
+  if verb == "can" { "cannot {try rest}" } else { "{verb} not {try rest}" }
 }
 
 pub fn Lexicon.name(self, kind: Kind) -> Text { @names[Int(kind)].as_subject() }

@@ -7,8 +7,6 @@ test "a statement is said as it was typed" {
     "some ducks wear hats",
     "some ducks do not yodel",
     "some ducks cannot fly",
-    "some ducks must not sing",
-    "some ducks may not sing",
     "there are no ducks",
     "there are purple things",
     "some ducks are things that are not bishops",
@@ -16,6 +14,18 @@ test "a statement is said as it was typed" {
   var lexicon = Lexicon()
   statement = lexicon.parse(text)
   expect lexicon.say(statement) == text
+}
+
+test "a \"not\" that isn't a plain denial is said in full, as it was taken" {
+  (typed, said) = each(
+    ("some ducks must not sing", "some ducks are not things that must sing"),
+    ("some ducks may not sing", "some ducks are things that may not sing"),
+    ("all ducks try not to sing", "all ducks are things that try not to sing"),
+    ("some ducks can't swim and are sad", "some ducks are not things that can swim and are sad"),
+  )
+  var lexicon = Lexicon()
+  statement = lexicon.parse(typed)
+  expect lexicon.say(statement) == said
 }
 
 test "a kind is the same however it's written" {

@@ -21,6 +21,9 @@ const pairs = [
   ("would _", "would not _", Relation.denies),
   ("are glad to _", "are not glad to _", Relation.denies),
   ("were glad to _", "were not glad to _", Relation.denies),
+  ("pretend to _", "do not pretend to _", Relation.denies),
+  ("know how to _", "do not know how to _", Relation.denies),
+  ("learn to _", "do not learn to _", Relation.denies),
   ("must _", "must not _", Relation.excludes),
   ("ought to _", "ought not to _", Relation.excludes),
   ("shall _", "shall not _", Relation.excludes),
@@ -47,15 +50,11 @@ fn evening(script: [Text]) -> Text {
 
 test "a conclusion is worded with a plain \"not\" just if that denies what was said" {
   verb = each(sample_verbs)
-  (plain, negated, relation) = each(pairs)
+  (plain, _, _) = each(pairs)
   deed = plain.replace("_", verb)
   said = evening(["all (things that {deed}) are (spies)", "some ducks are not spies", "dine"])
-  wording = if relation is :denies {
-    negated.replace("_", verb)
-  } else {
-    "are not things that {deed}"
-  }
-
+  denial = pairs.first_where(((other, _, relation)) => other == plain and relation is :denies)
+  wording = denial?.1.replace("_", verb) else "are not things that {deed}"
   expect said.ends_with("It is strictly proved that some ducks {wording} [4].")
 }
 

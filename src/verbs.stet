@@ -72,6 +72,21 @@ pub fn is_auxiliary(word: Str) -> Bool {
   (plural_form(word) else word.lower_ascii()) is "are" | "do" | "have" | "were"
 }
 
+// What a "not" does after a verb.
+pub type Negation =
+  | denies     // "cannot sing" is just the opposite of "can sing"
+  | forbids    // "must not sing" rules out "must sing", and says more
+  | qualifies  // "might not sing" and "pretend not to sing" rule out nothing
+
+// The verb is in the plural.
+pub fn negation(verb: Str) -> Negation {
+  match verb.lower_ascii() {
+    "are" | "can" | "could" | "did" | "do" | "have" | "were" | "will" | "would" => :denies
+    "must" | "ought" | "shall" | "should" => :forbids
+    else => :qualifies
+  }
+}
+
 // The word may be singular or plural.
 pub fn familiarity(word: Str) -> Familiarity {
   if is_modal(word) { return :only_verb }
