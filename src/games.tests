@@ -492,3 +492,17 @@ test "ducks that needn't march aren't forbidden to" {
 test "ducks that might swim also might not" {
   expect not transcript("all ducks might swim; some ducks might not swim; dine").contains("quarrel")
 }
+
+test "a syllogism can be copied with its punctuation" {
+  expect transcript("All men are mortal,; All Greeks are men.; dine")
+    .ends_with("proved that all Greeks are mortal [3].")
+}
+
+test "a quotation's punctuation doesn't make a second kind" {
+  expect transcript(`all ducks say "quack"; all things that say "quack" are loud; dine`)
+    .ends_with("proved that all ducks are loud [3].")
+}
+
+test "a conclusion can be asked about with its number and punctuation" {
+  expect answer("{dry_ducks}; why no ducks can swim [3].").ends_with("Q.E.D.")
+}
