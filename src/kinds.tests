@@ -211,3 +211,44 @@ test "no way of speaking about orange makes an orange of an orange cat" {
 
   expect game.respond("why all cats are fruits")[0].starts_with("Nobody has a proof")
 }
+
+const endings = ["", ".", "!", ",", ";", ":", "...", " .", "!!", " [1]", " [12]."]
+
+const punctuated = [
+  "bishops",
+  "things that are purple",
+  "things that can swim",
+  "citizens of the U.S.",
+  "things that love Yahoo!",
+  `things that say "quack"`,
+  `things that shout "quack!"`,
+  `things that ask "why?"`,
+  `things that are 6"`,
+]
+
+test "however a line is closed or quoted, its last kind is the one that a subject names" {
+  name = each(punctuated)
+  (before, after) = each(("", ""), (`"`, `"`), (`"`, `".`))
+  for ending in endings {
+    var game = Game(seed: 0)
+    for line in ["{before}all ducks are {name}{ending}{after}", "all {name} are spies", "dine"] {
+      _ = game.respond(line)
+    }
+
+    for question in ["why all ducks are spies{ending}", "why 3{ending}"] {
+      expect game.respond(question).has("  Q.E.D.")
+    }
+
+    expect game.respond("retract all ducks are {name}{ending}")[0].starts_with("You tap")
+  }
+}
+
+test "however a question is closed or quoted, it whispers nothing" {
+  name = each(punctuated)
+  (before, after) = each(("", ""), (`"`, `"`))
+  for ending in ["?", "??", "?!", "!?", " ?", " [1]?"] {
+    var game = Game(seed: 0)
+    _ = game.respond("all ducks are {name}")
+    expect game.respond("{before}all ducks are {name}{ending}{after}").has("  Q.E.D.")
+  }
+}
