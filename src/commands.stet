@@ -82,7 +82,7 @@ pub fn parse(line: [u8]) -> Command {
 // A statement with a question mark asks for its proof.
 fn parse_whisper(words: [Text]) -> Command {
   (hearer, rest) = split_diner(words)
-  if rest.ends_with("?") {
+  if grammar.is_question(rest) {
     :why(hearer, parse_reference(rest))
   } else {
     :whisper(hearer, grammar.parse(rest))
@@ -90,8 +90,8 @@ fn parse_whisper(words: [Text]) -> Command {
 }
 
 fn parse_reference(text: Str) -> Reference {
-  bare = text.trim_chars(ascii_set("[]?"))
-  if bare.to_int() is some(number) { :number(number) } else { :sentence(grammar.parse(bare)) }
+  bare = english.without_ending(text).trim_chars(ascii_set("[]"))
+  if bare.to_int() is some(number) { :number(number) } else { :sentence(grammar.parse(text)) }
 }
 
 // Takes a diner's name off the front, if there is one, and a "that" before the rest.
@@ -101,7 +101,8 @@ fn split_diner(words: [Text]) -> (Diner?, Text) {
   diner = Diner.all.first_where(
     each => name.equals_no_case_ascii(each.title) or name.equals_no_case_ascii(each.title[..1])
   )
-  if diner is none and first.ends_with(":") and not name.is_empty() { fail Stranger { name } }
+  is_addressed = first.ends_with(":") and not name.is_empty() and words.size > 1
+  if diner is none and is_addressed { fail Stranger { name } }
 
   rest = words[(if diner is none { 0 } else { 1 })..].join(" ")
   (diner, rest.trim_prefix("that "))

@@ -229,6 +229,22 @@ pub fn head(phrase: [Text]) -> Size? {
 
 pub fn words(text: Str) -> List<Text> { unicode.words(text).map(word => copy word) }
 
+const closing_marks = ascii_set(" .,;:!?\"")
+
+// The text without the marks at its end, or a statement's number such as "[3]".
+pub fn without_ending(text: Str) -> Str {
+  var rest = text
+  loop {
+    while rest.bytes.last() is some(last) and closing_marks.has(last) {
+      rest = rest[..rest.size - 1]
+    }
+
+    (before, some(word)) = rest.cut_last(' ') else return rest
+    if word.strip_prefix("[")?.strip_suffix("]")?.parse_digits(10) is none { return rest }
+    rest = before
+  }
+}
+
 pub fn capitalized(text: Str) -> Text {
   (first, size) = text.bytes.decode_char(0) else return text
   "{unicode.upper_char(first)}{text[size..]}"

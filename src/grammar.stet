@@ -30,7 +30,7 @@ type Quantity = universal | particular | negative | not_universal
 const joints = [(") are (", false), (") are not (", true)]
 
 pub fn parse(text: Str) -> Sentence {
-  words = english.words(text.trim_chars(ascii_set(" .!\""))).flat_map(word => expanded(word))
+  words = english.words(cut_ending(text).0).flat_map(word => expanded(word))
   sentence = parse_parenthesized(words) else parse_plain(words)
 
   // Not even parentheses could show where such a kind ends.
@@ -41,6 +41,16 @@ pub fn parse(text: Str) -> Sentence {
   }
 
   sentence
+}
+
+pub fn is_question(text: Str) -> Bool { cut_ending(text).1.has('?') }
+
+// Gives the sentence itself, and the marks that close it. A quotation inside it stays whole.
+fn cut_ending(text: Str) -> (Str, Str) {
+  line = text[text.skip(0, ascii_set(" .!\""))..]
+  var size = english.without_ending(line).size
+  if line[..size].count("\"") % 2 == 1 and line[size..].find('"') is some(at) { size += at + 1 }
+  (line[..size], line[size..])
 }
 
 fn parse_plain(words: [Text]) -> Sentence {

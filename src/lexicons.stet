@@ -110,9 +110,12 @@ fn noun_or_description(phrase: [Text]) -> Name {
   if is_plural { :noun(phrase.join(" ")) } else { :description(phrase.join(" ")) }
 }
 
-fn Name.spelling(self) -> Text {
+fn Name.as_predicate(self) -> Text {
   if self is :description(text) { text } else { @as_subject() }
 }
+
+// What names are compared by. "The U.S." loses its period at the end of a line, so it does here.
+fn Name.spelling(self) -> Text { english.without_ending(@as_predicate()) }
 
 fn Name.words(self) -> List<Text> { english.words(@spelling()) }
 
@@ -143,7 +146,7 @@ fn Name.denied(self) -> Text { @briefly_denied() else "are not {@as_subject()}" 
 // Returns none if the short wording would say more than that something isn't of this kind.
 fn Name.briefly_denied(self) -> Text? {
   if @words().any(word => english.escapes_a_not(word)) { return none }
-  :deed(text) = self else return "are not {@spelling()}"
+  :deed(text) = self else return "are not {@as_predicate()}"
   (verb, rest) = text.cut(' ')
   if not verbs.is_modal(verb) and verb != "were" { return "do not {text}" }
   if verbs.negation(verb) is not :denies { return none }
@@ -167,8 +170,7 @@ pub fn Lexicon.say(self, statement: Statement) -> Text {
 
 // Whether typing the text would give the statement, and show no new stuff.
 fn Lexicon.would_read(self, text: Str, statement: Statement) -> Bool {
-  // which a command takes off
-  if text.ends_with("?") or text.ends_with("[") or text.ends_with("]") { return false }
+  if grammar.is_question(text) { return false }
   sentence = grammar.parse(text) catch _ { return false }
   if sentence.stuff is some(stuff) and not @stuffs.has(stuff_key(stuff)) { return false }
   sentence.form == statement.form
