@@ -506,3 +506,10 @@ test "a quotation's punctuation doesn't make a second kind" {
 test "a conclusion can be asked about with its number and punctuation" {
   expect answer("{dry_ducks}; why no ducks can swim [3].").ends_with("Q.E.D.")
 }
+
+test "people who sing are people that sing" {
+  expect transcript("all poets are people who sing; all people that sing are spies; dine")
+    .ends_with("proved that all poets are spies [3].")
+  expect answer("all things which do not fly are sad; all things that do not fly are sad")
+    .starts_with("You have already told")
+}
