@@ -252,3 +252,23 @@ test "however a question is closed or quoted, it whispers nothing" {
     expect game.respond("{before}all ducks are {name}{ending}{after}").has("  Q.E.D.")
   }
 }
+
+const relatives = ["that", "who", "which"]
+
+test "a kind is the same with any word for \"that\", and only there" {
+  noun = each("things", "people", "large ducks", "sheep", "waters")
+  deed = each("sing", "do not sing", "cannot fly", "are purple", "are not bishops", "are spies")
+  for place in ["all _ are dry", "all cats are _", "there are no _"] {
+    var lexicon = Lexicon()
+    kind = lexicon.kind_at("there are _", "{noun} that {deed}")
+    for relative in relatives {
+      expect lexicon.kind_at(place, "{noun} {relative} {deed}") == kind
+    }
+
+    // To know which cats sing isn't to know that cats sing.
+    for knower in ["{noun} that know", "things that are sure"] {
+      kinds = relatives.map(word => lexicon.kind_at("there are _", "{knower} {word} cats {deed}"))
+      expect Set.of(kinds).size == relatives.size
+    }
+  }
+}
