@@ -42,6 +42,7 @@
   things", but "mortal" isn't "mortals". "And", "or" and "non-" are just parts of a kind's name.
 - Punctuation or a number such as "[3]" at the end of a line or a kind's name is ignored. A question
   mark among a line's closing marks makes it a question, unless it's in a quotation inside the line.
+- "People who sing" are "people that sing", and likewise with "which", just after the main noun.
 - The letter M is also "M things", but not "Ms". A small "a" that ends "every duck is a" is taken
   for an unfinished sentence, unless the subject is a letter too.
 - A singular after "all", "not all" or "... of the" shows a stuff, before "is", a singular verb or

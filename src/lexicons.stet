@@ -115,9 +115,18 @@ fn Name.as_predicate(self) -> Text {
 }
 
 // What names are compared by. "The U.S." loses its period at the end of a line, so it does here.
-fn Name.spelling(self) -> Text { english.without_ending(@as_predicate()) }
+// And "people who sing" are "people that sing".
+fn Name.words(self) -> List<Text> {
+  var words = english.words(english.without_ending(@as_predicate()))
+  at = phrases.core(words).size
+  if words.get(at) is some(next) and english.is_relative(next) and phrases.is_plural(words) {
+    words[at] = "that"
+  }
 
-fn Name.words(self) -> List<Text> { english.words(@spelling()) }
+  words
+}
+
+fn Name.spelling(self) -> Text { @words().join(" ") }
 
 // Gives "water" and "hot water" for "hot water from Paris".
 fn Name.nouns(self) -> List<Text> {
