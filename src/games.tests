@@ -513,3 +513,9 @@ test "people who sing are people that sing" {
   expect answer("all things which do not fly are sad; all things that do not fly are sad")
     .starts_with("You have already told")
 }
+
+test "if none of the ghosts exist, there are none" {
+  expect answer("there are ghosts; none of the ghosts exist; dine")
+    .ends_with("Premises [1] and [2] can't both be true. Retract one.")
+  expect answer("some of the ghosts exist") == "You whisper to Aristotle that there are ghosts [1]."
+}
