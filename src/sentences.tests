@@ -244,3 +244,33 @@ test "a singular that ends in a stuff says what its plural does, or is refused" 
     }
   }
 }
+
+// The words around a subject, and what they say of it.
+const existence_wordings = [
+  ("_ exist", Form.some_are),
+  ("some _ exist", Form.some_are),
+  ("some of the _ exist", Form.some_are),
+  ("_ do not exist", Form.none_are),
+  ("no _ exist", Form.none_are),
+  ("none of the _ exist", Form.none_are),
+]
+
+test "every way to say that a kind exists, or doesn't, is about just that kind" {
+  (wording, form) = each(existence_wordings)
+  for (_, many) in subjects {
+    expect grammar.parse(wording.replace("_", many))
+      == Sentence { form, subject: many, predicate: many }
+  }
+}
+
+test "no other word of a sentence with exist gets into its subject" {
+  (wording, _) = each(existence_wordings)
+  for (_, many) in subjects {
+    for words in ["{many} really", "{many} still", "{many} think ghosts"] {
+      sentence = grammar.parse(wording.replace("_", words)) catch _ { continue }
+      expect sentence.subject == many
+    }
+
+    expect grammar.parse("do {many} exist") fails :no_quantity
+  }
+}
