@@ -166,26 +166,37 @@ fn parse_existence(words: [Text], lower: [Text]) -> Sentence? {
     ["there", "are", _, ..] => (Form.some_are, words[2..].join(" "))
     ["there", "is", "no", ..] => (Form.none_are, plural_name(words[3..]))
     ["there", "is", "a" | "an", ..] => (Form.some_are, plural_name(words[3..]))
-    ["all" | "every" | "each" | "none" | "not", ..]
-      | ["no" | "some", .., "not", "exist"]
-      | ["no" | "some", "exist"] => return none
-    [.., previous, "exist"] if leads_into_a_verb(previous) => return none
-    [_, .., "do", "not", "exist"] => (Form.none_are, words[..words.size - 3].join(" "))
-    [_, .., "exist"] if not is_only_subject(words) => return none
-    ["no", .., "exist"] => (Form.none_are, words[1..words.size - 1].join(" "))
-    ["some", .., "exist"] => (Form.some_are, words[1..words.size - 1].join(" "))
-    [_, .., "exist"] => (Form.some_are, words[..words.size - 1].join(" "))
+    [.., "exist"] => return parse_exist(words, lower)
     else => return none
   }
 
   Sentence { form, subject: name, predicate: name }
 }
 
-// Whether all that comes before the last word is its subject. It isn't in "no ghosts really exist"
-// or "no cats think ghosts exist".
-fn is_only_subject(words: [Text]) -> Bool {
+// As in "ghosts exist", "none of the ghosts exist" and "ghosts do not exist".
+fn parse_exist(words: [Text], lower: [Text]) -> Sentence? {
   last = words.size - 1
-  clauses.subject_size(words, last) == last and not clauses.has_own_verb(words[..last])
+  (form, subject) = match (read_quantity(lower), lower) {
+    (_, ["do" | "not", ..]) => return none
+    (none, [.., "do", "not", _]) => (Form.none_are, words[..last - 2])
+    (none, _) => (Form.some_are, words[..last])
+    (some((:particular, _, start)), _) => (Form.some_are, words[start..last])
+    (some((:negative, _, start)), _) => (Form.none_are, words[start..last])
+    else => return none
+  }
+
+  if not is_only_subject(subject) { return none }
+  name = subject.join(" ")
+  Sentence { form, subject: name, predicate: name }
+}
+
+// Whether all the words would be the subject of "exist". They aren't in "ghosts really", "ghosts
+// want to" or "cats think ghosts".
+fn is_only_subject(words: [Text]) -> Bool {
+  last = words.last() else return false
+  not leads_into_a_verb(last.lower_ascii())
+    and clauses.subject_size(words + ["exist"], words.size) == words.size
+    and not clauses.has_own_verb(words)
 }
 
 // Also returns what it says of the subject's number, and where the subject starts.
@@ -211,7 +222,7 @@ fn read_quantity(lower: [Text]) -> (Quantity, Number, Int)? {
 
 // A verb after such a word isn't the main one.
 fn leads_into_a_verb(word: Str) -> Bool {
-  english.is_relative(word) or verbs.is_modal(word) or word is "to" | "do" | "does"
+  english.is_relative(word) or verbs.is_modal(word) or word is "to" | "do" | "does" | "not"
 }
 
 fn form_of(quantity: Quantity, is_negated: Bool) -> Form {

@@ -84,8 +84,8 @@ test "a statement that merely ends in exist isn't about existence" {
   expect read("some cats are things that exist") == "cats / some_are / things that exist"
   expect read("no ghosts want to exist") == "ghosts / none_are / things that want to exist"
   expect read("no ghosts really exist") == "ghosts / none_are / things that really exist"
-  expect read("none of the ghosts exist") == "ghosts / none_are / things that exist"
   expect parse("every ghost does not exist") fails :all_not
+  expect parse("ghosts cannot exist") fails :no_quantity
 }
 
 test "a subject that isn't singular is left as it is before can" {
