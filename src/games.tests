@@ -519,3 +519,9 @@ test "if none of the ghosts exist, there are none" {
     .ends_with("Premises [1] and [2] can't both be true. Retract one.")
   expect answer("some of the ghosts exist") == "You whisper to Aristotle that there are ghosts [1]."
 }
+
+test "to fly like a bird isn't to like birds" {
+  expect answer("all things that fly like birds sing") == Puzzlement.unclear_verb.advice
+  expect transcript("all things that fly like birds are things that sing; all bats fly; dine")
+    .ends_with("Everything has been said.")
+}
