@@ -274,3 +274,44 @@ test "no other word of a sentence with exist gets into its subject" {
     expect grammar.parse("do {many} exist") fails :no_quantity
   }
 }
+
+// Each has a word that could be the sentence's verb, if the subject ended before it.
+const long_subjects = [
+  "things that look like ducks",
+  "things that look like a duck",
+  "things that fly like birds",
+  "things that smell like cheese",
+  "ducks that sing loudly like frogs",
+  "things that are like cats",
+  "people who eat worms like birds",
+  "things that need love",
+  "things that get help",
+  "things that make cats sing",
+  "people who watch birds fly",
+  "people who let dogs bark",
+  "animals like cats",
+]
+
+test "a plural sentence isn't split inside its subject" {
+  (_, opening, form) = each(openings)
+  for subject in long_subjects {
+    for deed in ["quack", "sing", "drink rum", "can swim", "always sleep", "wear hats"] {
+      sentence = grammar.parse("{opening} {subject} {deed}") catch _ { continue }
+      expect sentence == meaning(form, subject, deed)
+    }
+
+    expect grammar.parse("{opening} {subject} are things that quack")
+      == meaning(form, subject, "quack")
+  }
+}
+
+test "like and love are still verbs where nothing later could be" {
+  subject = each("ducks", "ducks that sing", "people who own cats")
+  for object in [
+    "cats", "a cold drink", "to watch birds fly", "watching birds fly", "cats that sing",
+  ] {
+    for deed in ["like {object}", "love {object}"] {
+      expect grammar.parse("all {subject} {deed}") == meaning(:all_are, subject, deed)
+    }
+  }
+}
