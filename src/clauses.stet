@@ -20,7 +20,13 @@ pub fn split(words: [Text], number: Number) -> Split {
   verb_at = find_copula(words) else choose_verb(words, number)
   subject = words[..subject_size(words, verb_at)]
   verb = words[verb_at]
-  if verbs.is_copula(verb) and has_own_verb(subject) { fail Puzzlement.unclear_verb }
+  is_unclear = if verbs.is_copula(verb) {
+    has_own_verb(subject)
+  } else {
+    may_run_on(words, verb_at)
+  }
+
+  if is_unclear { fail Puzzlement.unclear_verb }
 
   is_singular = verbs.is_singular(verb) or (verbs.is_modal(verb) and is_one(subject, number))
 
@@ -92,6 +98,36 @@ pub fn has_own_verb(words: [Text]) -> Bool {
     core = phrases.core(before_adverbs(words, at))
     has_two_plurals = core.count(noun => english.is_plural(noun)) > 1
     if phrases.is_plural(core) and not has_two_plurals and not verbs.is_modal(word) { return true }
+  }
+
+  false
+}
+
+// Whether the subject could go on past this verb to a later one, as in "things that look like ducks
+// quack" and "things that make cats sing drink rum".
+fn may_run_on(words: [Text], verb_at: Size) -> Bool {
+  has_relative = phrases.has_relative(words[..verb_at])
+  could_be_inside = if has_relative {
+    verbs.can_follow_a_verb(words[verb_at])
+      or words[..verb_at].any(word => verbs.takes_a_verb(word))
+  } else {
+    words[verb_at].lower_ascii() == "like"
+  }
+
+  if not could_be_inside { return false }
+  for at in verb_at + 1..words.size {
+    word = words[at].lower_ascii()
+
+    // Any verb after such a word has its own clause, as in "ducks like to watch birds fly".
+    if english.is_relative(word) or english.begins_clause(word) { break }
+    if word == "to" or verbs.has_ending(word, "ing") { break }
+    if not verbs.is_known(word) or verbs.is_singular(word) or not could_be_verb(words, at) {
+      continue
+    }
+
+    previous = words[phrases.adverbs_start(words, at) - 1]
+    if english.is_plural(previous) or (is_modal(words, at) and at + 1 < words.size) { return true }
+    if has_relative and not english.is_adjective(previous) { return true }
   }
 
   false

@@ -100,6 +100,11 @@ pub fn can_follow_a_verb(word: Str) -> Bool {
   word.lower_ascii() is "help" | "like" | "love" | "sleep"
 }
 
+// Whether a second verb can follow this one's object, as in "make cats sing".
+pub fn takes_a_verb(word: Str) -> Bool {
+  word.lower_ascii() is "hear" | "help" | "let" | "make" | "see" | "watch"
+}
+
 // Whether the word is a known verb with that ending, as "swimming" is with "ing".
 pub fn has_ending(word: Str, ending: Str) -> Bool {
   lower = word.lower_ascii()
