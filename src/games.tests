@@ -525,3 +525,14 @@ test "to fly like a bird isn't to like birds" {
   expect transcript("all things that fly like birds are things that sing; all bats fly; dine")
     .ends_with("Everything has been said.")
 }
+
+test "what cats hope isn't a kind of cat either" {
+  expect answer(each("all cats hope dogs are silly", "no cat reckons dogs can swim"))
+    == Puzzlement.unclear_verb.advice
+  expect answer("all cats dream they are tigers; all tigers are fierce; dine")
+    .ends_with("Everything has been said.")
+}
+
+test "two statements on a line aren't taken for one" {
+  expect not answer("All ducks quack. All ducks are birds.").starts_with("You whisper")
+}
