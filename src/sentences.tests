@@ -235,6 +235,65 @@ test "a statement inside another doesn't become part of the subject" {
   }
 }
 
+const ways_of_saying = english.words("""
+  admit announce argue assume believe bet boast claim complain declare doubt dream fear feel guess
+  hope imagine insist know pretend realize reckon say shout suppose suspect swear think whisper wish
+  wonder yell
+  """)
+
+test "nor does one that follows any common verb of saying or thinking" {
+  do = each(ways_of_saying)
+  does = english.plural(do)
+  for inner in ["dogs are silly", "that dogs are silly", "they are tigers", "dogs can swim"] {
+    for (opening, plural_opening, form) in openings {
+      for text in ["{opening} cat {does} {inner}", "{plural_opening} cats {do} {inner}"] {
+        sentence = grammar.parse(text) catch _ { continue }
+        expect sentence == meaning(form, "cats", "{do} {inner}")
+      }
+    }
+  }
+}
+
+test "such a word can still be part of a subject" {
+  subject = each(
+    "insurance claims",
+    "insurance claims that involve dogs",
+    "wedding wishes from cats",
+    "dream teams",
+    "things cats dream about",
+    "people who hope dogs win",
+    "ducks that think they are geese",
+  )
+  expect grammar.parse("all {subject} are dull")
+    == Sentence { form: :all_are, subject, predicate: "dull" }
+}
+
+const whole_statements = [
+  "all ducks are bishops",
+  "All ducks quack",
+  "no cats can swim",
+  "some spies are not poets",
+  "every dog has a tail",
+  "not all ducks fly",
+  "there are geese",
+]
+
+test "two statements are refused, however they're joined" {
+  joint = each(". ", "! ", "; ", ", ", " and ", ", and ", " but ", " or ", ", so ", ". Therefore, ")
+  for first in whole_statements {
+    for second in whole_statements { expect grammar.parse("{first}{joint}{second}") fails _ }
+  }
+}
+
+test "a second all or no needn't begin a statement" {
+  (subject, deed) = each(
+    ("ducks", "eat bread and no fish"),
+    ("ducks", "like all cats and some dogs"),
+    ("ducks with hats and no shoes", "sing"),
+  )
+  expect grammar.parse("all {subject} {deed}") == meaning(:all_are, subject, deed)
+}
+
 test "a singular that ends in a stuff says what its plural does, or is refused" {
   (opening, _, form) = each(openings)
   for stuff in english.stuffs {
