@@ -26,7 +26,7 @@ pub fn split(words: [Text], number: Number) -> Split {
     may_run_on(words, verb_at)
   }
 
-  if is_unclear { fail Puzzlement.unclear_verb }
+  if is_unclear or reports_a_statement(subject) { fail Puzzlement.unclear_verb }
 
   is_singular = verbs.is_singular(verb) or (verbs.is_modal(verb) and is_one(subject, number))
 
@@ -103,6 +103,28 @@ pub fn has_own_verb(words: [Text]) -> Bool {
   false
 }
 
+// Whether the words end with the subject of an inner statement, as "cats hope that dogs" does.
+pub fn reports_a_statement(words: [Text]) -> Bool {
+  for at in 1..words.size - 1 {
+    word = words[at]
+    next = words[at + 1]
+    if english.is_relative(word) or english.begins_clause(word) { break }
+    if not verbs.can_report(word) or not could_be_verb(words, at) { continue }
+    if english.is_preposition(next) { continue }  // "things cats dream about"
+
+    is_verb = if english.has_added_s(word) {
+      // "cat claims that dogs", but not "insurance claims that involve dogs"
+      could_be_singular_verb(words, at) and (not english.is_relative(next) or at + 3 == words.size)
+    } else {
+      phrases.is_plural(before_adverbs(words, at))
+    }
+
+    if is_verb { return true }
+  }
+
+  false
+}
+
 // Whether the subject could go on past this verb to a later one, as in "things that look like ducks
 // quack" and "things that make cats sing drink rum".
 fn may_run_on(words: [Text], verb_at: Size) -> Bool {
@@ -136,13 +158,15 @@ fn may_run_on(words: [Text], verb_at: Size) -> Bool {
 // Whether the words before that position could be a whole subject, and any adverbs.
 fn could_be_verb(words: [Text], at: Size) -> Bool {
   word = words[at]
-  if phrases.continues(word) or english.is_determiner(word) { return false }
+  if phrases.continues(word) or english.is_determiner(word) or english.is_pronoun(word) {
+    return false
+  }
 
   previous_at = phrases.adverbs_start(words, at) - 1
   previous = words[previous_at].lower_ascii()
   if english.is_relative(previous) or english.is_conjunction(previous) { return false }
   if english.is_common_adverb(words[at - 1]) and verbs.is_auxiliary(previous) { return false }
-  if verbs.is_copula(word) { return true }
+  if verbs.is_copula(word) { return previous is not "he" | "she" | "we" | "they" }
   if previous is "to" | "not" | "i" | "we" | "they" { return false }
   if english.is_determiner(words[previous_at]) { return false }
   if is_modal(words, previous_at) { return false }

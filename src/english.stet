@@ -245,6 +245,11 @@ pub fn without_ending(text: Str) -> Str {
   }
 }
 
+// Whether a second statement could begin after the word.
+pub fn can_end_a_statement(word: Str) -> Bool {
+  is_conjunction(word) or word.lower_ascii() is "so" | "therefore" or without_ending(word) != word
+}
+
 pub fn capitalized(text: Str) -> Text {
   (first, size) = text.bytes.decode_char(0) else return text
   "{unicode.upper_char(first)}{text[size..]}"

@@ -527,12 +527,13 @@ test "to fly like a bird isn't to like birds" {
 }
 
 test "what cats hope isn't a kind of cat either" {
-  expect answer(each("all cats hope dogs are silly", "no cat reckons dogs can swim"))
-    == Puzzlement.unclear_verb.advice
+  expect answer("all cats hope dogs are silly") == Puzzlement.unclear_verb.advice
+  expect answer("no cat reckons dogs can swim")
+    == "You whisper to Aristotle that no cats reckon dogs can swim [1]."
   expect answer("all cats dream they are tigers; all tigers are fierce; dine")
     .ends_with("Everything has been said.")
 }
 
 test "two statements on a line aren't taken for one" {
-  expect not answer("All ducks quack. All ducks are birds.").starts_with("You whisper")
+  expect answer("All ducks quack. All ducks are birds.") == Puzzlement.two_statements.advice
 }

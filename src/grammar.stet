@@ -21,6 +21,7 @@ pub table Puzzlement | advice: Str {
   unclear_verb       | "It isn't clear which word is the verb. Use a plural and \"are\", as in \"no ducks are things that moo\"."
   needs_plural       | "Please say that in the plural, as in \"all ducks that sing are bishops\"."
   all_not            | "That could mean two things. Say \"no ... are ...\" or \"some ... are not ...\"."
+  two_statements     | "The diners can take only one statement at a time. Put each on its own line."
   double_negative    | "That has one negative too many. Say it with at most one \"no\" or \"not\"."
 }
 
@@ -31,7 +32,7 @@ const joints = [(") are (", false), (") are not (", true)]
 
 pub fn parse(text: Str) -> Sentence {
   words = english.words(cut_ending(text).0).flat_map(word => expanded(word))
-  sentence = parse_parenthesized(words) else parse_plain(words)
+  sentence = parse_parenthesized(words) else parse_single(words)
 
   // Not even parentheses could show where such a kind ends.
   for (joint, _) in joints {
@@ -51,6 +52,24 @@ fn cut_ending(text: Str) -> (Str, Str) {
   var size = english.without_ending(line).size
   if line[..size].count("\"") % 2 == 1 and line[size..].find('"') is some(at) { size += at + 1 }
   (line[..size], line[size..])
+}
+
+// Refuses "all ducks quack and no cats swim", which would be taken for a statement about one deed.
+fn parse_single(words: [Text]) -> Sentence {
+  for at in 1..words.size {
+    if english.can_end_a_statement(words[at - 1])
+        and is_statement(words[at..])
+        and is_statement(words[..at]) {
+      fail Puzzlement.two_statements
+    }
+  }
+
+  parse_plain(words)
+}
+
+fn is_statement(words: [Text]) -> Bool {
+  _ = parse_plain(words) catch _ { return false }
+  true
 }
 
 fn parse_plain(words: [Text]) -> Sentence {
@@ -197,6 +216,7 @@ fn is_only_subject(words: [Text]) -> Bool {
   not leads_into_a_verb(last.lower_ascii())
     and clauses.subject_size(words + ["exist"], words.size) == words.size
     and not clauses.has_own_verb(words)
+    and not clauses.reports_a_statement(words)
 }
 
 // Also returns what it says of the subject's number, and where the subject starts.

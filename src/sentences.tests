@@ -244,7 +244,13 @@ const ways_of_saying = english.words("""
 test "nor does one that follows any common verb of saying or thinking" {
   do = each(ways_of_saying)
   does = english.plural(do)
-  for inner in ["dogs are silly", "that dogs are silly", "they are tigers", "dogs can swim"] {
+  for inner in [
+    "dogs are silly",
+    "that dogs are silly",
+    "they are tigers",
+    "dogs can swim",
+    "ghosts exist",
+  ] {
     for (opening, plural_opening, form) in openings {
       for text in ["{opening} cat {does} {inner}", "{plural_opening} cats {do} {inner}"] {
         sentence = grammar.parse(text) catch _ { continue }
@@ -281,7 +287,9 @@ const whole_statements = [
 test "two statements are refused, however they're joined" {
   joint = each(". ", "! ", "; ", ", ", " and ", ", and ", " but ", " or ", ", so ", ". Therefore, ")
   for first in whole_statements {
-    for second in whole_statements { expect grammar.parse("{first}{joint}{second}") fails _ }
+    for second in whole_statements {
+      expect grammar.parse("{first}{joint}{second}") fails :two_statements
+    }
   }
 }
 

@@ -15,15 +15,16 @@ const commonest = [
 // With an "s", these are hardly ever nouns. Any that could be belongs in the next list, or else
 // "all magic tricks fail" would be about magic.
 const only_verbs = english.words("""
-  admire adore agree allow amuse annoy appear argue arrive ask avoid bake bathe become beg begin
-  behave believe belong bleat bleed borrow breathe bring build bury buy carry chew choose collect
-  come complain contain crave croak deserve despise destroy detest devour disappear dislike eat
-  enjoy explode fail feel follow forget frighten get give glow go graze grow hate hear help
-  hibernate hum hurt ignore involve juggle keep kill know learn lend lick like listen lose love
-  make marry meet melt meow migrate moo need nibble obey oink own pay pray prefer purr read recite
-  remember require resemble respect say scare see seek seem sell send shine sing sit sleep snore
-  speak spend steal stink suppose swim take teach tell think trust try understand waddle wag want
-  wear weep weigh write yodel
+  admire admit adore agree allow amuse announce annoy appear argue arrive ask assume avoid bake
+  bathe become beg begin behave believe belong bleat bleed borrow breathe bring build bury buy
+  carry chew choose collect come complain contain crave croak declare deny deserve despise destroy
+  detest devour disappear dislike eat enjoy explode fail feel follow forget frighten get give glow
+  go graze grow hate hear help hibernate hum hurt ignore imagine insist involve juggle keep kill
+  know learn lend lick like listen lose love make marry meet melt meow migrate moo need nibble obey
+  oink own pay pray prefer pretend purr read realise realize recite reckon remember require
+  resemble respect say scare see seek seem sell send shine sing sit sleep snore speak spend steal
+  stink suppose swim take teach tell think trust try understand waddle wag want wear weep weigh
+  write yodel
   """)
 
 const also_nouns = english.words("""
@@ -35,6 +36,11 @@ const also_nouns = english.words("""
   shake shave shout sink skip smell smile smoke sneeze sound sparkle spin squeak stand stay sting
   stop study swear talk taste throw tick travel use visit vote wait walk wash watch whisper
   whistle win wobble work worry yawn yell
+  """)
+
+// These can be nouns, or have a whole statement after them, as in "cats hope dogs are silly".
+const reporting_verbs = english.words("""
+  bet boast claim doubt dream fear guess hope shout suspect swear whisper wish wonder worry yell
   """)
 
 pub type Familiarity = unknown | also_noun | only_verb
@@ -98,6 +104,12 @@ pub fn is_known(word: Str) -> Bool { familiarity(word) is not :unknown }
 // Such a word needn't be a verb in "flies like a bird" or "finds love".
 pub fn can_follow_a_verb(word: Str) -> Bool {
   word.lower_ascii() is "help" | "like" | "love" | "sleep"
+}
+
+// The word may be singular or plural.
+pub fn can_report(word: Str) -> Bool {
+  lower = word.lower_ascii()
+  reporting_verbs.any(verb => lower == verb or lower == singular_form(verb))
 }
 
 // Whether a second verb can follow this one's object, as in "make cats sing".
