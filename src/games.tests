@@ -537,3 +537,8 @@ test "what cats hope isn't a kind of cat either" {
 test "two statements on a line aren't taken for one" {
   expect answer("All ducks quack. All ducks are birds.") == Puzzlement.two_statements.advice
 }
+
+test "a bacterium is one of the bacteria" {
+  expect answer("every bacterium is small; some bacteria are not small; dine")
+    .ends_with("Premises [1] and [2] can't both be true. Retract one.")
+}
