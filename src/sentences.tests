@@ -50,6 +50,32 @@ test "a subject is the same kind in either number before can, will and the like"
   }
 }
 
+// For each ending that can take two sorts of plural, some nouns of each sort, in both numbers.
+const dictionary = [
+  "snowman snowmen, human humans, superhuman superhumans, shaman shamans, talisman talismans",
+  "caiman caimans, Norman Normans, ottoman ottomans, Frenchman Frenchmen",
+  "witch witches, monarch monarchs, patriarch patriarchs, oligarch oligarchs, arch arches",
+  "stomach stomachs, epoch epochs, Czech Czechs, loch lochs, beach beaches",
+  "wolf wolves, gulf gulfs, knife knives, fife fifes, sheaf sheaves, chief chiefs",
+  "quiz quizzes, waltz waltzes, echo echoes, torpedo torpedoes, veto vetoes, piano pianos",
+  "bacterium bacteria, museum museums, criterion criteria, phenomenon phenomena, lemon lemons",
+  "larva larvae, alga algae, vertebra vertebrae, panda pandas",
+  "alumnus alumni, nucleus nuclei, stimulus stimuli, radius radii, virus viruses",
+  "woodlouse woodlice, blouse blouses, mongoose mongooses, die dice, pie pies",
+]
+
+test "a singular has the plural that a dictionary gives, as a subject or a predicate" {
+  for entry in each(dictionary).split(',') {
+    [one, many] = english.words(entry) else panic("an entry has two words")
+    for (opening, _, form) in openings {
+      expect grammar.parse("{opening} {one} is a {one}")
+        == Sentence { form, subject: many, predicate: many }
+    }
+
+    expect grammar.parse("no {many} can swim") == meaning(:none_are, many, "can swim")
+  }
+}
+
 test "one of a group is a member of that group" {
   (opening, form) = each(
     ("each of the", Form.all_are),
