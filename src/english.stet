@@ -2,27 +2,58 @@
 import unicode
 
 const irregular_plurals: Map<Text, Text> = Map.of_pairs([
+  ("alga", "algae"),
+  ("alumnus", "alumni"),
+  ("bacterium", "bacteria"),
   ("cactus", "cacti"),
+  ("caiman", "caimans"),
   ("child", "children"),
+  ("criterion", "criteria"),
+  ("czech", "czechs"),
+  ("die", "dice"),
+  ("echo", "echoes"),
+  ("epoch", "epochs"),
+  ("fife", "fifes"),
   ("foot", "feet"),
   ("fungus", "fungi"),
+  ("german", "germans"),
   ("goose", "geese"),
+  ("gulf", "gulfs"),
   ("hero", "heroes"),
   ("human", "humans"),
+  ("larva", "larvae"),
   ("leaf", "leaves"),
   ("loaf", "loaves"),
+  ("loch", "lochs"),
   ("louse", "lice"),
-  ("mouse", "mice"),
-  ("ox", "oxen"),
-  ("person", "people"),
-  ("potato", "potatoes"),
-  ("roman", "romans"),
-  ("german", "germans"),
+  ("matriarch", "matriarchs"),
   ("monarch", "monarchs"),
+  ("mouse", "mice"),
+  ("norman", "normans"),
+  ("nucleus", "nuclei"),
+  ("oligarch", "oligarchs"),
+  ("ottoman", "ottomans"),
+  ("ox", "oxen"),
+  ("patriarch", "patriarchs"),
+  ("person", "people"),
+  ("phenomenon", "phenomena"),
+  ("potato", "potatoes"),
+  ("quiz", "quizzes"),
+  ("radius", "radii"),
+  ("roman", "romans"),
+  ("shaman", "shamans"),
+  ("sheaf", "sheaves"),
+  ("stimulus", "stimuli"),
+  ("stomach", "stomachs"),
+  ("talisman", "talismans"),
   ("thief", "thieves"),
   ("tomato", "tomatoes"),
   ("tooth", "teeth"),
+  ("torpedo", "torpedoes"),
+  ("vertebra", "vertebrae"),
+  ("veto", "vetoes"),
   ("volcano", "volcanoes"),
+  ("woodlouse", "woodlice"),
 ])
 
 const unchanging_endings = ["deer", "fish", "moose", "salmon", "sheep", "species", "squid"]
@@ -70,6 +101,7 @@ const plural_endings = [
   ("mouse", "mice"),
   ("hero", "heroes"),
   ("sis", "ses"),
+  ("human", "humans"),
   ("man", "men"),
   ("lf", "lves"),
   ("ife", "ives"),
