@@ -79,6 +79,8 @@ They don't show that a command finishes.
 - The record of the evening never has one diner announce the same discovery twice, even turned
   around, after a retraction, or under a name that a merger has since given it. Two that were both
   announced before their kinds merged count as different.
+- No conclusion is drawn in silence. Whatever two diners believe after sharing a fork, one of them
+  believed before, or is on record as having announced, then or earlier.
 - A whisper gives its hearer that one premise, and changes nobody else's mind. It's refused just if
   the premise already stands, and then it changes nothing.
 - After a pass, two who shared a fork have just the premises that either had, and believe all that

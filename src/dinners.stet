@@ -98,6 +98,11 @@ pub fn Dinner.pass_forks(edit self) {
       or identical(@mind(diner), (old self).mind(diner))
   }
 
+  // No conclusion is drawn in silence, unless it has been announced before.
+  claim every fork in (old @round).forks() {
+    are_spoken(fork.opener, fork.replier(), old @minds, @minds, @minutes)
+  }
+
   // All that goes into the minutes is justified by what its speaker has heard.
   claim are_justified(@minutes.events, old @minutes.events.size, @minds)
   claim identical(@premises, old @premises) and @round == (old @round).next()
@@ -112,12 +117,16 @@ pub fn Dinner.pass_forks(edit self) {
 fn Dinner.converse(edit self, fork: Fork) {
   claim is_private(fork.opener, fork.replier(), old @minds, @minds)
   claim have_conversed(fork, old @minds, @minds)
+  claim are_spoken(fork.opener, fork.replier(), old @minds, @minds, @minutes)
+  claim @minutes.remembers(old @minutes)
   claim are_justified(@minutes.events, old @minutes.events.size, @minds)
 
   if not @has_business(fork) { return }
   @minutes.record(:shared_fork(fork))
   while @has_business(fork) {
     invariant is_private(fork.opener, fork.replier(), old @minds, @minds)
+    invariant are_spoken(fork.opener, fork.replier(), old @minds, @minds, @minutes)
+    invariant @minutes.remembers(old @minutes)
     invariant are_justified(@minutes.events, old @minutes.events.size, @minds)
 
     @speak(fork.opener, fork.replier())
@@ -145,6 +154,24 @@ spec fn is_private(a: Diner, b: Diner, before: [Mind; 5], after: [Mind; 5]) -> B
   }
 }
 
+// Whether each belief of the two was held by one of them before, or has been announced by one.
+spec fn are_spoken(
+  a: Diner,
+  b: Diner,
+  before: [Mind; 5],
+  after: [Mind; 5],
+  record: Minutes,
+) -> Bool {
+  every key: Statement {
+    if after[Int(a)].beliefs.has(key) or after[Int(b)].beliefs.has(key) {
+      before[Int(a)].beliefs.has(key)
+        or before[Int(b)].beliefs.has(key)
+        or record.has_announced(a, key)
+        or record.has_announced(b, key)
+    }
+  }
+}
+
 // Whether, from that event on, each announcement is proved from premises that its speaker has
 // heard, and each quarrel is started by premises that its offender has heard and can't all be true.
 spec fn are_justified(events: [Event], since: Int, minds: [Mind; 5]) -> Bool {
@@ -160,6 +187,8 @@ spec fn are_justified(events: [Event], since: Int, minds: [Mind; 5]) -> Bool {
 // The speaker passes on any news, and then takes the reasoning one step further.
 fn Dinner.speak(edit self, speaker: Diner, listener: Diner) {
   claim is_private(speaker, listener, old @minds, @minds)
+  claim are_spoken(speaker, listener, old @minds, @minds, @minutes)
+  claim @minutes.remembers(old @minutes)
   claim are_justified(@minutes.events, old @minutes.events.size, @minds)
 
   news = @tell(speaker, listener)
@@ -173,6 +202,7 @@ fn Dinner.speak(edit self, speaker: Diner, listener: Diner) {
 }
 
 fn Dinner.take_offense(edit self, speaker: Diner, listener: Diner) {
+  claim @minutes.remembers(old @minutes)
   claim are_justified(@minutes.events, old @minutes.events.size, @minds)
 
   for event in @quarrels.provoke(@minds, speaker, listener) { @minutes.record(event) }
@@ -181,6 +211,7 @@ fn Dinner.take_offense(edit self, speaker: Diner, listener: Diner) {
 fn Dinner.tell(edit self, speaker: Diner, listener: Diner) -> List<Statement> {
   require speaker != listener
   claim is_private(speaker, listener, old @minds, @minds)
+  claim are_spoken(speaker, listener, old @minds, @minds, @minutes)
 
   @minds.edit_two(
     Int(speaker),
@@ -192,6 +223,7 @@ fn Dinner.tell(edit self, speaker: Diner, listener: Diner) -> List<Statement> {
 fn Dinner.announce(edit self, speaker: Diner, argument: Argument) {
   // Every announcement is proved from premises that its speaker has heard.
   proved require rests_on(argument, @mind(speaker).premises)
+  claim @minutes.has_announced(speaker, argument.conclusion) and @minutes.remembers(old @minutes)
 
   @minutes.record(:announced(speaker, argument))
 }

@@ -77,11 +77,15 @@ pub fn Mind.think(edit self) -> List<Argument> {
   claim @knows_all_of(old self)
   claim identical(@premises, old @premises)
   claim every argument in result { rests_on(argument, @premises) }
+  claim every key, _ in @beliefs {
+    (old @beliefs).has(key) or any argument in result { argument.conclusion.key() == key }
+  }
 
   known = @beliefs.size
   for newer in @weighed..known {
     for older in 0..newer + 1 {
       invariant known <= @beliefs.size and are_founded(@beliefs, @premises)
+      invariant extends(@beliefs, old @beliefs)
       invariant are_weighed(@beliefs, newer)
       invariant every i in 0..older {
         is_exhausted(@beliefs, @beliefs.key_at(i), @beliefs.key_at(newer))
@@ -97,7 +101,16 @@ pub fn Mind.think(edit self) -> List<Argument> {
   }
 
   @weighed = known
-  List.filled_by(@beliefs.size - known, i => @beliefs.value_at(known + i))
+  found = List.filled_by(@beliefs.size - known, i => @beliefs.value_at(known + i))
+  prove every at in 0..@beliefs.size {
+    if at < known {
+      (old @beliefs).has(@beliefs.key_at(at))
+    } else {
+      found[at - known].conclusion.key() == @beliefs.key_at(at)
+    }
+  }
+
+  found
 }
 
 // Adds what follows from the beliefs at two positions.

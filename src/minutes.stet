@@ -57,6 +57,11 @@ pub fn Minutes.has_announced(self, diner: Diner, statement: Statement) -> Bool {
   @discoveries.has((diner, statement.key()))
 }
 
+// Whether all that had been announced by then still counts as announced.
+pub spec fn Minutes.remembers(self, earlier: Minutes) -> Bool {
+  @discoveries.has_all(earlier.discoveries)
+}
+
 // An announcement that would be a repeat is recorded as a recollection. After a merger the earlier
 // events stay as they were, but what was announced of a kind counts for its replacement.
 pub fn Minutes.record(edit self, take event: Event) {
@@ -66,6 +71,9 @@ pub fn Minutes.record(edit self, take event: Event) {
   } else {
     identical(@events, old @events + [event])
   }
+
+  claim @remembers(old self)
+  claim if event is :announced(diner, argument) { @has_announced(diner, argument.conclusion) }
 
   // Nothing else comes to count as announced, so no real discovery is hushed up.
   claim every (diner, key) in @discoveries {
