@@ -56,15 +56,28 @@ fn cut_ending(text: Str) -> (Str, Str) {
 
 // Refuses "all ducks quack and no cats swim", which would be taken for a statement about one deed.
 fn parse_single(words: [Text]) -> Sentence {
-  for at in 1..words.size {
-    if english.can_end_a_statement(words[at - 1])
-        and is_statement(words[at..])
-        and is_statement(words[..at]) {
-      fail Puzzlement.two_statements
-    }
+  parts = possible_statements(words)
+  if parts.size > 1 and parts.count(part => is_statement(part)) > 1 {
+    fail Puzzlement.two_statements
   }
 
   parse_plain(words)
+}
+
+// Cuts the words wherever one statement could end and another begin.
+fn possible_statements(words: [Text]) -> List<List<Text>> {
+  lower = words.map(word => word.lower_ascii())
+  var parts = List<List<Text>>(), start = 0
+  for at in 1..words.size {
+    can_begin = lower[at] == "there" or read_quantity(lower[at..]) is not none
+    if can_begin and english.can_end_a_statement(words[at - 1]) {
+      parts.push(copy words[start..at])
+      start = at
+    }
+  }
+
+  parts.push(copy words[start..])
+  parts
 }
 
 fn is_statement(words: [Text]) -> Bool {

@@ -319,6 +319,11 @@ test "two statements are refused, however they're joined" {
   }
 }
 
+test "a long list is read without trying each half of it as a statement" {
+  deed = "like {"cats and no ".repeat(2000)}dogs"
+  expect grammar.parse("all ducks {deed}") == meaning(:all_are, "ducks", deed)
+}
+
 test "a second all or no needn't begin a statement" {
   (subject, deed) = each(
     ("ducks", "eat bread and no fish"),
