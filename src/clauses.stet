@@ -148,6 +148,8 @@ fn may_run_on(words: [Text], verb_at: Size) -> Bool {
     }
 
     previous = words[phrases.adverbs_start(words, at) - 1]
+    is_object = at == verb_at + 1 and verbs.can_follow_a_verb(word)  // "need help"
+    if is_object and not verbs.can_follow_a_verb(previous) { continue }
     if english.is_plural(previous) or (is_modal(words, at) and at + 1 < words.size) { return true }
     if has_relative and not english.is_adjective(previous) { return true }
   }

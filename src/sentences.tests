@@ -403,6 +403,12 @@ test "a plural sentence isn't split inside its subject" {
   }
 }
 
+test "help, love and sleep can still be what's needed" {
+  deed = "need {each("help", "love", "sleep")}"
+  expect grammar.parse("all people who make hats {deed}")
+    == meaning(:all_are, "people who make hats", deed)
+}
+
 test "like and love are still verbs where nothing later could be" {
   subject = each("ducks", "ducks that sing", "people who own cats")
   for object in [
