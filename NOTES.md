@@ -2,7 +2,21 @@
 
 ## Open questions about the spec
 - **Should `all orange is sweet` make orange a stuff?** It has the shape of `all gloop is sweet`,
-  but then orange cats would be oranges. So for the five words that README.md lists it doesn't.
+  but then orange cats would be oranges. So for the five words that README.md lists it doesn't. Any
+  other word does, so `all apples are red` and `all red is a color` prove that apples are colors.
+- **Should a whisper show how its sentence was split?** It's echoed word for word, so the player
+  can't see that `all cats mutter dogs are silly` was taken to be about "cats mutter dogs". No word
+  list can end such misreadings. Marking the two kinds would show them, but clutter the echo.
+- **Is "all ducks are bishops" saved from a retraction if there are no ducks?** It's still true
+  then, but the table has no such argument, so it's cleared away. With one, the diners would announce
+  everything about every empty kind.
+- **Should the diners look inside a kind's name?** They don't, so `there are no ducks that are
+  bishops` has no quarrel with `some ducks are bishops`, and `all things are cats` says nothing of
+  ducks. That would take more than syllogisms.
+- **Should a noun's two plurals be one kind?** `every octopus` means "octopuses", which aren't
+  "octopi", and likewise with "dwarfs" and "dwarves". It would take a list of such pairs.
+- **May two diners each announce the same discovery?** They may, if neither has been told it. The
+  other reading is once for the whole table, which would make more dares impossible.
 
 ## Rules that must always hold
 1. Whatever a philosopher concludes follows from statements that philosopher has heard.
@@ -23,6 +37,7 @@
     printed about it means the same when it's typed back. That holds in whichever order the premises
     come. But orange cats never become oranges.
 11. Any statement that the game prints means the same when it's typed back.
+12. Whatever a philosopher concludes is announced, unless they've announced it before.
 
 ## Other rules
 - A proof uses six syllogisms (Barbara, Celarent, Darii, Ferio, Baroco and Bocardo), and that "some

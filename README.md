@@ -28,11 +28,12 @@ A statement is like `all ducks are bishops`, `no bishop is purple`, `some ducks 
 `some ducks can't fly`, `there are ducks` or `there are no ducks`.
 
 The verb is "are" or "is" if there is one, and otherwise the first word after a plural, or one of
-some 270 verbs that the game knows. Words such as "always" go with the verb. A singular is put into
+some 280 verbs that the game knows. Words such as "always" go with the verb. A singular is put into
 the plural, so `every dog has a tail` says that all dogs have a tail. It's refused with advice if
 its verb is unknown (`no dog gnaws wood`), if two words could be the verb (`no duck flies like a
-bird`), or if it can't be put into the plural (`every dog wags its tail`). So is a statement inside
-another, such as `all cats think dogs are silly`.
+bird`), or if it can't be put into the plural (`every dog wags its tail`). So is a plural whose
+subject could end in two places (`all things that look like ducks quack`), a statement inside
+another (`all cats think dogs are silly`), and a line with two statements.
 
 A single letter is a kind too, as in `all M is P` or `some C is not A`. It's never made plural.
 
@@ -44,11 +45,12 @@ gloop is dry` is about "gloops", which isn't the "gloop" of `all snow is gloop`,
 aren't orange cats. "Orange", "mortal", "human", "round" and "square" never become stuffs, but
 otherwise a word has only one sense, so a cat that is chocolate is made of it.
 
-The game goes by word lists and endings, so a rare word can still fool it: `no cat reckons dogs can
-swim` and `some dog gnaws wood` are taken for plurals. If a sentence is refused or misread, put it
-as `all X are Y`, with plurals or `things that ...` on both sides. If even that won't do, put both in
-parentheses: `some (things that think dogs are silly) are not (cats)`. The game prints a statement
-in those ways too, when a shorter one wouldn't mean the same if you typed it back.
+The game goes by word lists and endings, so a word that it doesn't know can still fool it. `some dog
+gnaws wood` is taken for a plural, `all Texas oil barons yodel` is about Texas, and a rare noun may
+get the wrong plural. If a sentence is refused or misread, put it as `all X are Y`, with plurals or
+`things that ...` on both sides. If even that won't do, put both in parentheses: `some (things that
+think dogs are silly) are not (cats)`. The game prints a statement in those ways too, when a shorter
+one wouldn't mean the same.
 
 | Type | To |
 |-|-|
@@ -97,7 +99,9 @@ They don't show that a command finishes.
 ## What's only tested
 - Reading English. Some thousands of sentences are built from known parts, to check that a singular
   says what its plural does or is refused, and that an adverb doesn't change the subject. Every
-  syllogism is played with letters and with stuffs, and compared with the one about ducks.
+  syllogism is played with letters and with stuffs, and compared with the one about ducks. Others
+  try punctuation, wordings with "exist", long subjects and lines with two statements.
+- That a "not" is read and printed as a speaker of English would mean it, for some 30 wordings.
 - That a printed statement means the same when it's typed back. The game tries each plain wording
   before it prints it, and falls back on parentheses. That's tested on every pair of some 80 nouns,
   descriptions and deeds, and on kinds made of jumbled words.
