@@ -8,8 +8,8 @@
   can't see that `all cats mutter dogs are silly` was taken to be about "cats mutter dogs". No word
   list can end such misreadings. Marking the two kinds would show them, but clutter the echo.
 - **Is "all ducks are bishops" saved from a retraction if there are no ducks?** It's still true
-  then, but the table has no such argument, so it's cleared away. With one, the diners would announce
-  everything about every empty kind.
+  then, but the table has no such argument, so it's cleared away. With one, the diners would
+  announce everything about every empty kind.
 - **Should the diners look inside a kind's name?** They don't, so `there are no ducks that are
   bishops` has no quarrel with `some ducks are bishops`, and `all things are cats` says nothing of
   ducks. That would take more than syllogisms.
@@ -76,8 +76,8 @@
 - In a singular, "that is ..." describes the main noun, unless "a" or "the" has come between them.
 - "All ducks are not bishops" is refused as ambiguous.
 - "Some ducks must not sing" is taken to say only that they aren't things that must sing, and
-  likewise with "should", "ought" and "shall". The "not" of "may not", "might not" or "try not to" is
-  just part of a kind's name. A denial is printed as "are not things that ..." wherever a shorter
+  likewise with "should", "ought" and "shall". The "not" of "may not", "might not" or "try not to"
+  is just part of a kind's name. A denial is printed as "are not things that ..." wherever a shorter
   wording could say more.
 - Either the player or the game may choose a dare's diner and its absurdity.
 - There's one dare at a time, and a new one replaces it. A dare is refused if its diner already
