@@ -1,22 +1,7 @@
 # Notes
 
 ## Open questions about the spec
-- **Should `all orange is sweet` make orange a stuff?** It has the shape of `all gloop is sweet`,
-  but then orange cats would be oranges. So for the five words that README.md lists it doesn't. Any
-  other word does, so `all apples are red` and `all red is a color` prove that apples are colors.
-- **Should a whisper show how its sentence was split?** It's echoed word for word, so the player
-  can't see that `all cats mutter dogs are silly` was taken to be about "cats mutter dogs". No word
-  list can end such misreadings. Marking the two kinds would show them, but clutter the echo.
-- **Is "all ducks are bishops" saved from a retraction if there are no ducks?** It's still true
-  then, but the table has no such argument, so it's cleared away. With one, the diners would
-  announce everything about every empty kind.
-- **Should the diners look inside a kind's name?** They don't, so `there are no ducks that are
-  bishops` has no quarrel with `some ducks are bishops`, and `all things are cats` says nothing of
-  ducks. That would take more than syllogisms.
-- **Should a noun's two plurals be one kind?** `every octopus` means "octopuses", which aren't
-  "octopi", and likewise with "dwarfs" and "dwarves". It would take a list of such pairs.
-- **May two diners each announce the same discovery?** They may, if neither has been told it. The
-  other reading is once for the whole table, which would make more dares impossible.
+None.
 
 ## Rules that must always hold
 1. Whatever a philosopher concludes follows from statements that philosopher has heard.
@@ -38,8 +23,26 @@
     come. But orange cats never become oranges.
 11. Any statement that the game prints means the same when it's typed back.
 12. Whatever a philosopher concludes is announced, unless they've announced it before.
+13. A whisper calls a kind new just when no other standing premise is about it.
+14. A kind that a whisper calls new is the same kind when it's typed back as the X or the Y of
+    `all (X) are (Y)`.
 
 ## Other rules
+- Straight after "You whisper ...", and before any remark about different kinds, a line such as "New
+  to the table: (ducks) and (bishops)." names the premise's new kinds, once each and in the order of
+  the echo. There's no line if none is new, for a refused or repeated whisper, or for `menu`.
+- A standing premise makes its kinds old whoever has heard it, but a question, a dare or a retracted
+  premise doesn't. If a whisper shows two kinds to be one stuff, it's judged after they've merged.
+- A new kind is worded as it is after "there are", but a stuff has no "things" added, and may be in
+  either number.
+- A word has one sense, apart from the five that never become stuffs. So `all apples are red` and
+  `all red is a color` prove that apples are colors.
+- Having no ducks doesn't save "all ducks are bishops" from a retraction.
+- The diners don't look inside a kind's name. So `there are no ducks that are bishops` has no
+  quarrel with `some ducks are bishops`, and `all things are cats` says nothing of ducks.
+- A noun's two plurals are two kinds. `every octopus` means "octopuses", which aren't "octopi".
+- Two diners may each announce the same discovery, if neither has been told it.
+- In `all (X) are (Y)`, the parentheses mark where each kind begins and ends, and aren't part of it.
 - A proof uses six syllogisms (Barbara, Celarent, Darii, Ferio, Baroco and Bocardo), and that "some
   ducks ..." means there are ducks. Nobody concludes that all ducks are ducks, that anything at all
   follows from a contradiction, or that all ducks are bishops merely because there are no ducks. Nor
