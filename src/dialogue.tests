@@ -83,9 +83,21 @@ fn Player.whisper(edit self, hearer: Diner, premise: Statement) {
 
   line = @read("You whisper to @ that _.")
   expect line.diners == [hearer] and line.statements() == [key]
+  @read_new_kinds(line.citations[0].statement)
   if @is_next("(To these pedants") { _ = @next_line() }
   @hearers[key] = hearer
   @heard[Int(hearer)].add(key)
+}
+
+// The premise is as it was echoed, and isn't yet among those that stand.
+fn Player.read_new_kinds(edit self, premise: Statement) {
+  var seen = Set.of(@hearers.keys().flat_map(other => [other.subject, other.predicate]))
+  var labels = List<Text>()
+  for kind in [premise.subject, premise.predicate] {
+    if seen.add(kind) { labels.push("({printouts.subjects[Int(kind)]})") }
+  }
+
+  if not labels.is_empty() { _ = @read("New to the table: {labels.join(" and ")}.") }
 }
 
 fn Player.pass(edit self) {

@@ -1,6 +1,6 @@
 // The five philosophers together: how premises reach them, and how they talk over the forks.
 import ./arguments { Argument, rests_on }
-import ./logic { Mergers, Statement }
+import ./logic { Kind, Mergers, Statement }
 import ./minds { Mind }
 import ./minutes { Event, Minutes }
 import ./quarrels { Quarrel, Quarrels }
@@ -58,6 +58,29 @@ pub fn Dinner.whisper(edit self, hearer: Diner, premise: Statement) {
   if @premises.get(premise.key()) is some(earlier) { fail AlreadyWhispered { hearer: earlier } }
   @premises[premise.key()] = hearer
   @minds[Int(hearer)].hear(premise)
+}
+
+// The premise's kinds that no other standing premise is about.
+pub fn Dinner.new_kinds(self, premise: Statement) -> List<Kind> {
+  claim every kind: Kind {
+    result.has(kind)
+      == (is_about(premise, kind)
+        and every other, _ in @premises { other == premise.key() or not is_about(other, kind) })
+  }
+
+  // Each is given once, and the subject comes first.
+  claim result.size <= 1
+    or (result == [premise.subject, premise.predicate] and premise.subject != premise.predicate)
+
+  var kinds: List<Kind> = [premise.subject]
+  kinds.push_unique(premise.predicate)
+  kinds.filter(
+    kind => not @premises.any((other, _) => other != premise.key() and other.mentions(kind))
+  )
+}
+
+spec fn is_about(statement: Statement, kind: Kind) -> Bool {
+  kind == statement.subject or kind == statement.predicate
 }
 
 fn Dinner.has_business(self, fork: Fork) -> Bool {

@@ -3,6 +3,7 @@ import random
 import ./commands { Command, Missing, Reference, Stranger, Unreadable }
 import ./dares { Dare }
 import ./dinners { Dinner }
+import ./english { listed }
 import ./grammar { Puzzlement, Sentence }
 import ./logic { Statement }
 import ./menus { menus }
@@ -93,7 +94,12 @@ fn Game.read(edit self, sentence: Sentence) -> Statement {
   statement
 }
 
-fn Game.whisper(edit self, hearer: Diner, sentence: Sentence) -> List<Text> {
+fn Game.whisper(
+  edit self,
+  hearer: Diner,
+  sentence: Sentence,
+  is_from_menu: Bool = false,
+) -> List<Text> {
   premise = @read(sentence)
   @dinner.whisper(hearer, premise) catch earlier {
     fail Refusal {
@@ -102,8 +108,15 @@ fn Game.whisper(edit self, hearer: Diner, sentence: Sentence) -> List<Text> {
   }
 
   @next_hearer = hearer.next()
-  ["You whisper to {hearer.title} that {@narrator.introduce(premise)}."]
-    + @lookalike_warnings(premise)
+  var lines: List<Text> = ["You whisper to {hearer.title} that {@narrator.introduce(premise)}."]
+  if not is_from_menu { lines.append(@introductions(premise)) }
+  lines + @lookalike_warnings(premise)
+}
+
+// Shows how the sentence was split, and gives away a slip that has made a kind of its own.
+fn Game.introductions(self, premise: Statement) -> List<Text> {
+  labels = @dinner.new_kinds(premise).map(kind => "({@narrator.lexicon.name(kind)})")
+  if labels.is_empty() { [] } else { ["New to the table: {listed(labels)}."] }
 }
 
 fn Game.lookalike_warnings(self, premise: Statement) -> List<Text> {
@@ -124,7 +137,9 @@ fn Game.serve_menu(edit self) -> List<Text> {
   var lines = List<Text>()
   for seat, text in menus[@next_menu] {
     sentence = grammar.parse(text) catch _ { panic("the menus are in plain English") }
-    lines.append(@whisper(Diner.all[seat], sentence) catch refusal { [refusal.reason] })
+    lines.append(@whisper(Diner.all[seat], sentence, is_from_menu: true) catch refusal {
+      [refusal.reason]
+    })
   }
 
   @next_menu = (@next_menu + 1) % menus.size

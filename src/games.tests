@@ -255,12 +255,17 @@ test "every announcement is printed as its speaker's words" {
 
 test "no duck and no ducks are one kind before can" {
   var game = Game(seed: 0)
-  expect game.play("A: no duck can swim") == "You whisper to Aristotle that no ducks can swim [1]."
+  expect game.play("A: no duck can swim") == """
+    You whisper to Aristotle that no ducks can swim [1].
+    New to the table: (ducks) and (things that can swim).
+    """
   expect game.play("B: some ducks can swim")
     == "You whisper to Beauvoir that some ducks can swim [2]."
   expect game.play("pass").contains("Premises [1] and [2] can't both be true.")
-  expect answer("A: not every duck can fly")
-    == "You whisper to Aristotle that some ducks cannot fly [1]."
+  expect answer("A: not every duck can fly") == """
+    You whisper to Aristotle that some ducks cannot fly [1].
+    New to the table: (ducks) and (things that can fly).
+    """
 }
 
 test "always is part of what cats do, and not of what they are" {
@@ -272,7 +277,10 @@ test "always is part of what cats do, and not of what they are" {
 }
 
 test "no cat likes water is about cats" {
-  expect answer("A: no cat likes water") == "You whisper to Aristotle that no cats like water [1]."
+  expect answer("A: no cat likes water") == """
+    You whisper to Aristotle that no cats like water [1].
+    New to the table: (cats) and (things that like water).
+    """
   expect answer("A: no cat likes water; B: some cats like water; pass")
     .contains("Premises [1] and [2] can't both be true.")
 
@@ -283,8 +291,10 @@ test "no cat likes water is about cats" {
 
 test "what every dog has, all poodles have" {
   var game = Game(seed: 0)
-  expect game.play("A: every dog has a tail")
-    == "You whisper to Aristotle that all dogs have a tail [1]."
+  expect game.play("A: every dog has a tail") == """
+    You whisper to Aristotle that all dogs have a tail [1].
+    New to the table: (dogs) and (things that have a tail).
+    """
   expect game.play("B: all poodles are dogs; pass")
     .lines()
     .any(line => line.starts_with("  Beauvoir:") and line.contains("all poodles have a tail [3]"))
@@ -304,15 +314,23 @@ test "a singular is its plural in a whisper, a question, a dare and a retraction
 }
 
 test "a singular is whispered as its plural" {
-  expect answer("B: no sheep eats meat") == "You whisper to Beauvoir that no sheep eat meat [1]."
-  expect answer("C: every duck wears a hat")
-    == "You whisper to Confucius that all ducks wear a hat [1]."
+  expect answer("B: no sheep eats meat") == """
+    You whisper to Beauvoir that no sheep eat meat [1].
+    New to the table: (sheep) and (things that eat meat).
+    """
+  expect answer("C: every duck wears a hat") == """
+    You whisper to Confucius that all ducks wear a hat [1].
+    New to the table: (ducks) and (things that wear a hat).
+    """
 }
 
 test "a refused sentence whispers nothing" {
   var game = Game(seed: 0)
   expect game.play("no dog gnaws wood") == Puzzlement.unclear_verb.advice
-  expect game.play("no dogs gnaw wood") == "You whisper to Aristotle that no dogs gnaw wood [1]."
+  expect game.play("no dogs gnaw wood") == """
+    You whisper to Aristotle that no dogs gnaw wood [1].
+    New to the table: (dogs) and (things that gnaw wood).
+    """
 }
 
 test "a duck that wears a hat is one of the ducks that wear a hat" {
@@ -326,8 +344,10 @@ test "a duck that wears a hat is one of the ducks that wear a hat" {
 test "what cats think isn't a kind of cat" {
   expect answer(each("all cats think dogs are silly", "no cat thinks dogs are silly"))
     == Puzzlement.unclear_verb.advice
-  expect answer("all cats are things that think dogs are silly")
-    == "You whisper to Aristotle that all cats are things that think dogs are silly [1]."
+  expect answer("all cats are things that think dogs are silly") == """
+    You whisper to Aristotle that all cats are things that think dogs are silly [1].
+    New to the table: (cats) and (things that think dogs are silly).
+    """
 }
 
 test "a conclusion is printed so that it can be asked about" {
@@ -434,8 +454,10 @@ test "what was said of gloop before it was a stuff keeps its number, its proof a
   _ = game.play(
     "no gloop is dry; all mud is snow; all snow is gloop; dine; dare D: all tar is gloop"
   )
-  expect game.play("E: all gloop is green")
-    == "You whisper to Epicurus that all gloops are green [5]."
+  expect game.play("E: all gloop is green") == """
+    You whisper to Epicurus that all gloops are green [5].
+    New to the table: (green things).
+    """
   expect game.play(each("why", "why 4", "why Confucius", "why all mud is gloop"))
     .contains("[4] All muds are gloops. (From [2] and [3], by Barbara.)")
   expect game.play("D: all tar is snow; dine").contains("DARE WON")
@@ -517,7 +539,10 @@ test "people who sing are people that sing" {
 test "if none of the ghosts exist, there are none" {
   expect answer("there are ghosts; none of the ghosts exist; dine")
     .ends_with("Premises [1] and [2] can't both be true. Retract one.")
-  expect answer("some of the ghosts exist") == "You whisper to Aristotle that there are ghosts [1]."
+  expect answer("some of the ghosts exist") == """
+    You whisper to Aristotle that there are ghosts [1].
+    New to the table: (ghosts).
+    """
 }
 
 test "to fly like a bird isn't to like birds" {
@@ -528,8 +553,10 @@ test "to fly like a bird isn't to like birds" {
 
 test "what cats hope isn't a kind of cat either" {
   expect answer("all cats hope dogs are silly") == Puzzlement.unclear_verb.advice
-  expect answer("no cat reckons dogs can swim")
-    == "You whisper to Aristotle that no cats reckon dogs can swim [1]."
+  expect answer("no cat reckons dogs can swim") == """
+    You whisper to Aristotle that no cats reckon dogs can swim [1].
+    New to the table: (cats) and (things that reckon dogs can swim).
+    """
   expect answer("all cats dream they are tigers; all tigers are fierce; dine")
     .ends_with("Everything has been said.")
 }

@@ -3,7 +3,8 @@ import server/scenarios { CommandResult, becomes_true, run_command, start_comman
 
 test "it answers each line until the player quits" with scenarios {
   scenarios.run(main, autostart: false, () => {
-    stdout = "{games.welcome}\n\nYou whisper to Aristotle that there are ducks [1].\n\n"
+    stdout = "{games.welcome}\n\nYou whisper to Aristotle that there are ducks [1].\n"
+      + "New to the table: (ducks).\n\n"
       + "All dinners end. This was a dinner. Therefore, good night.\n"
     expect run_command("", input: "there are ducks\r\nquit\ndine\n") == CommandResult { stdout }
     expect run_command("") == CommandResult { stdout: "{games.welcome}\n\n" }

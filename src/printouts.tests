@@ -5,7 +5,7 @@ import ./seating { Diner }
 import ./voices { Cue }
 
 // The last two turn out to be one kind if gloop is shown to be a stuff.
-const subjects = ["ducks", "spies", "gloops", "gloop things"]
+pub const subjects = ["ducks", "spies", "gloops", "gloop things"]
 const predicates = ["ducks", "spies", "gloops", "gloop"]
 
 pub fn in_words(statement: Statement) -> Text {

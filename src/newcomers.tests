@@ -1,0 +1,102 @@
+// Checks the line that names a whisper's new kinds.
+import ./games { Game }
+
+// What's said to the line, after the echo that it has to begin with.
+fn Game.remarks(edit self, line: Str) -> Text {
+  said = @respond(line)
+  expect said[0].starts_with("You whisper to")
+  said[1..].join("\n")
+}
+
+fn Game.has_no_new_kinds(edit self, line: Str) -> Bool {
+  not @respond(line).any(said => said.contains("New to the table"))
+}
+
+test "a whisper names the kinds that no other premise is about, whoever has heard it" {
+  var game = Game(seed: 0)
+  expect game.respond("A: all ducks are bishops") == [
+    "You whisper to Aristotle that all ducks are bishops [1].",
+    "New to the table: (ducks) and (bishops).",
+  ]
+  expect game.remarks("B: no bishop can swim") == "New to the table: (things that can swim)."
+  expect game.remarks("C: some ducks can swim") == ""
+  expect game.remarks("D: no bishps can swim") == "New to the table: (bishps)."
+}
+
+test "a misread sentence shows, and can be put another way" {
+  var game = Game(seed: 0)
+  expect game.remarks("A: all cats mutter dogs are silly")
+    == "New to the table: (cats mutter dogs) and (silly things)."
+  expect game.respond("B: all (cats mutter dogs) are (silly things)")
+    == ["You have already told Aristotle that all cats mutter dogs are silly [1]."]
+  _ = game.respond("retract 1")
+  expect game.remarks("A: all (cats) are (things that mutter dogs are silly)")
+    == "New to the table: (cats) and (things that mutter dogs are silly)."
+}
+
+test "it shows why the witches didn't float" {
+  var game = Game(seed: 0)
+  expect game.remarks("all witches are made of wood")
+    == "New to the table: (witches) and (things that are made of wood)."
+  expect game.remarks("all things made of wood float")
+    == "New to the table: (things) and (things that made of wood float)."
+}
+
+test "a noun's other plural is new" {
+  var game = Game(seed: 0)
+  expect game.remarks("A: every octopus is a poet") == "New to the table: (octopuses) and (poets)."
+  expect game.remarks("B: some octopi are poets") == "New to the table: (octopi)."
+}
+
+test "a remark about different kinds comes after the new ones" {
+  var game = Game(seed: 0)
+  expect game.remarks("A: all Greeks are mortal")
+    == "New to the table: (Greeks) and (mortal things)."
+  expect game.remarks("B: no mortals can fly") == """
+    New to the table: (mortals) and (things that can fly).
+    (To these pedants, "mortals" and "mortal things" are different kinds.)
+    """
+}
+
+test "a kind on both sides is named once, and is new again after a retraction" {
+  var game = Game(seed: 0)
+  expect game.remarks("A: there are ghosts") == "New to the table: (ghosts)."
+  _ = game.respond("retract 1")
+  expect game.remarks("B: there are no ghosts") == "New to the table: (ghosts)."
+  expect game.remarks("C: all ghosts are pale") == "New to the table: (pale things)."
+}
+
+test "kinds are judged after the whisper has merged them" {
+  var game = Game(seed: 0)
+  for line in ["A: no gloop is dry", "B: all snow is gloop"] { _ = game.respond(line) }
+  expect game.remarks("C: all gloop is green") == "New to the table: (green things)."
+
+  // Only the merger makes gloops old here.
+  game = Game(seed: 0)
+  _ = game.respond("all snow is gloop")
+  expect game.remarks("all gloop is green") == "New to the table: (green things)."
+}
+
+test "a dare, a question and a menu name no kinds, and only a menu makes them old" {
+  var game = Game(seed: 0)
+  expect game.has_no_new_kinds("dare A: all eels are poets")
+  expect game.has_no_new_kinds("why all eels are poets")
+  expect game.remarks("B: all eels are poets") == "New to the table: (eels) and (poets)."
+  expect game.has_no_new_kinds("menu")
+  expect game.remarks("all admirals are eels") == ""
+}
+
+test "a menu still remarks on different kinds" {
+  var game = Game(seed: 0)
+  _ = game.respond("all cats are bishop")
+  expect game.respond("menu")[..2] == [
+    "You whisper to Aristotle that all ducks are bishops [2].",
+    `(To these pedants, "bishops" and "bishop things" are different kinds.)`,
+  ]
+}
+
+test "the kinds come in the order of the echo, whichever was met first" {
+  var game = Game(seed: 0)
+  _ = game.respond("why no ducks are spies")
+  expect game.remarks("no spies are ducks") == "New to the table: (spies) and (ducks)."
+}
