@@ -164,6 +164,19 @@ fn Name.briefly_denied(self) -> Text? {
 
 pub fn Lexicon.name(self, kind: Kind) -> Text { @names[Int(kind)].as_subject() }
 
+// The kind by itself, in parentheses.
+pub fn Lexicon.label(self, kind: Kind) -> Text {
+  name = @names[Int(kind)]
+  "({if @needs_no_things(name) { name.as_predicate() } else { name.as_subject() }})"
+}
+
+// Whether it's a stuff in either number, like "hot water" or "tofus". To be "in water" is no stuff.
+fn Lexicon.needs_no_things(self, name: Name) -> Bool {
+  first = name.words().first() else return false
+  if english.is_preposition(first) or first.lower_ascii() == "like" { return false }
+  @is_stuff(name) or name.nouns().any(noun => @stuffs.has(noun))
+}
+
 // The shortest wording that means the same if it's typed back.
 pub fn Lexicon.say(self, statement: Statement) -> Text {
   subject = @name(statement.subject)

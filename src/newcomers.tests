@@ -1,4 +1,5 @@
 // Checks the line that names a whisper's new kinds.
+import ./english
 import ./games { Game }
 
 // What's said to the line, after the echo that it has to begin with.
@@ -99,4 +100,40 @@ test "the kinds come in the order of the echo, whichever was met first" {
   var game = Game(seed: 0)
   _ = game.respond("why no ducks are spies")
   expect game.remarks("no spies are ducks") == "New to the table: (spies) and (ducks)."
+}
+
+test "letters and stuffs have no things added" {
+  var game = Game(seed: 0)
+  expect game.remarks("A: all M is P") == "New to the table: (M) and (P)."
+  expect game.remarks("B: all snow is water") == "New to the table: (snows) and (water)."
+  expect game.remarks("C: no water is dry") == "New to the table: (dry things)."
+}
+
+test "no stuff has things added, in either number or with more words" {
+  stuff = each(english.stuffs)
+  many = english.plural(stuff)
+  for name in [stuff, many, "hot {stuff}", "{stuff} that is hot", "{many} near Rome"] {
+    for typed in [name, "things that are {name}"] {
+      var game = Game(seed: 0)
+      expect game.remarks("all ducks are {typed}") == "New to the table: (ducks) and ({name})."
+    }
+  }
+}
+
+test "a word has things added until it's shown to be a stuff" {
+  var game = Game(seed: 0)
+  expect game.remarks("all ducks are gloop") == "New to the table: (ducks) and (gloop things)."
+  _ = game.respond("why all gloop is wet")
+  expect game.remarks("all ducks are hot gloop") == "New to the table: (hot gloop)."
+  expect game.remarks("all orange is sweet") == "New to the table: (oranges) and (sweet things)."
+  expect game.remarks("all ducks are orange") == """
+    New to the table: (orange things).
+    (To these pedants, "orange things" and "oranges" are different kinds.)
+    """
+}
+
+test "what only mentions a stuff keeps its things" {
+  said = each("drink water", "are in water", "are like water", "are full of hot air")
+  var game = Game(seed: 0)
+  expect game.remarks("all ducks {said}") == "New to the table: (ducks) and (things that {said})."
 }
