@@ -169,6 +169,23 @@ fn expanded(word: Str) -> List<Text> {
   }
 }
 
+// Ways to type a kind's name, plainest first. A stray contraction in it mustn't be expanded again,
+// and that depends on whether a parenthesis touches it.
+pub fn ways_to_parenthesize(name: Str) -> List<Text> {
+  words = english.words(name)
+  var text = ""
+  for at, word in words {
+    text += match words.get(at - 1) {
+      // "Isn't not" can only be typed as "isn'tn't".
+      some(previous) if word == "not" and expanded(previous).size > 1 => "n't"
+      some(_) => " {word}"
+      none => word
+    }
+  }
+
+  ["({text})", "( {text})", "({text} )", "( {text} )"]
+}
+
 // In "some (things that think dogs are silly) are not (cats)", each kind is taken as it stands.
 fn parse_parenthesized(words: [Text]) -> Sentence? {
   text = words.join(" ")

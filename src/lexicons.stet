@@ -164,10 +164,19 @@ fn Name.briefly_denied(self) -> Text? {
 
 pub fn Lexicon.name(self, kind: Kind) -> Text { @names[Int(kind)].as_subject() }
 
-// The kind by itself, in parentheses.
+// The kind in parentheses, in the first wording that's the same kind in "all (X) are (Y)".
 pub fn Lexicon.label(self, kind: Kind) -> Text {
   name = @names[Int(kind)]
-  "({if @needs_no_things(name) { name.as_predicate() } else { name.as_subject() }})"
+  var wordings: List<Text> = [name.as_subject()]
+  if name is :description(text) {
+    wordings = if @needs_no_things(name) { [text] + wordings } else { wordings + [text] }
+    wordings.push("{text} things")
+  }
+
+  labels = wordings.flat_map(wording => grammar.ways_to_parenthesize(wording))
+  labels.first_where(
+    label => @would_read("all {label} are {label}", Statement(:all_are, kind, kind))
+  ) else labels[0]
 }
 
 // Whether it's a stuff in either number, like "hot water" or "tofus". To be "in water" is no stuff.

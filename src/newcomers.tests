@@ -137,3 +137,18 @@ test "what only mentions a stuff keeps its things" {
   var game = Game(seed: 0)
   expect game.remarks("all ducks {said}") == "New to the table: (ducks) and (things that {said})."
 }
+
+test "a kind whose usual wording would be misread is named so that it can be typed back" {
+  (typed, label) = each(
+    ("(ducks) are (cannot swim)", "(cannot swim)"),
+    ("(ducks) are (cannot think of things things)", "(cannot think of things things)"),
+    ("ducks are things that are food for things", "(things that are food for things)"),
+    ("ducks are n't bishops", "( n't bishops)"),
+    ("ducks are cats that don'tn't", "(cats that don'tn't )"),
+    ("ducks are cannotn't not cats", "(cannotn't not cats)"),
+  )
+  var game = Game(seed: 0)
+  expect game.remarks("all {typed}") == "New to the table: (ducks) and {label}."
+  expect game.respond("all (ducks) are {label}")[0].starts_with("You have already told")
+  expect game.remarks("all {label} are (ducks)") == ""
+}

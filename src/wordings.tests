@@ -172,3 +172,48 @@ test "so can what's printed about the kinds in any jumble of words that's accept
     for predicate in remaining { expect_to_read_back(lexicon, subject, predicate) }
   }
 }
+
+fn expect_label_to_read_back(lexicon: Lexicon, kind: Kind) {
+  label = lexicon.label(kind)
+  for line in ["all {label} are (spies)", "all (spies) are {label}", "all {label} are {label}"] {
+    :whisper(none, sentence) = commands.parse(line) else panic("\"{line}\" isn't a whisper")
+    var reader = copy lexicon
+    statement = reader.read(sentence)
+    if line.starts_with("all {label}") { expect "{line}: {statement.subject}" == "{line}: {kind}" }
+    if line.ends_with(label) { expect "{line}: {statement.predicate}" == "{line}: {kind}" }
+    expect statement.form == :all_are and reader.mergers == lexicon.mergers
+  }
+}
+
+test "a new kind's label can be typed back, for any noun, description or deed" {
+  var lexicon = Lexicon()
+  kind = lexicon.introduce(each(introductions()))
+  expect_label_to_read_back(lexicon, kind)
+}
+
+const awkward_words = english.words("""
+  ducks water waters tofus gloop gloops hot M a of in things things that who are not n't cannot can't
+  isn't won’t isn'tn't cannotn't n'tn't U.S. why? "quack" [1] (big) ( ) ) : ,
+  """)
+
+fn draw_name(edit rng: random.Rng) -> Text {
+  words = List.filled_by(1 + rng.below(4), _ => copy awkward_words[rng.below(awkward_words.size)])
+  ["", "", "things that ", "things that are "][rng.below(4)] + words.join(" ")
+}
+
+test "so can the label of any kind in a jumble of words, with parentheses or without" {
+  var rng = random.new(each(0..400)), lexicon = Lexicon()
+  for _ in 0..30 {
+    line = match rng.below(4) {
+      0 => draw_sentence(edit rng)
+      1 => "all {draw_name(edit rng)} is {draw_name(edit rng)}"
+      2 => "all {draw_name(edit rng)} are {draw_name(edit rng)}"
+      else => "all ({draw_name(edit rng)}) are ({draw_name(edit rng)})"
+    }
+
+    statement = lexicon.read(sentence_in(line) else continue)
+    for kind in [statement.subject, statement.predicate] {
+      expect_label_to_read_back(lexicon, kind)
+    }
+  }
+}
