@@ -27,6 +27,11 @@ two pairs of neighbors share a fork, tell each other all they know and work out 
 A statement is like `all ducks are bishops`, `no bishop is purple`, `some ducks wear hats`,
 `some ducks can't fly`, `there are ducks` or `there are no ducks`.
 
+A whisper's answer names each of its kinds that no other standing premise is about, as in `New to
+the table: (ducks) and (bishops).` That shows how the sentence was understood, and gives away a slip
+such as "bishps". If a kind looks wrong, retract the premise, and put it another way. A kind can be
+typed back just as it's shown, as the X or the Y of `all (X) are (Y)`.
+
 The verb is "are" or "is" if there is one, and otherwise the first word after a plural, or one of
 some 280 verbs that the game knows. Words such as "always" go with the verb. A singular is put into
 the plural, so `every dog has a tail` says that all dogs have a tail. It's refused with advice if
@@ -85,6 +90,8 @@ They don't show that a command finishes.
   believed before, or is on record as having announced, then or earlier.
 - A whisper gives its hearer that one premise, and changes nobody else's mind. It's refused just if
   the premise already stands, and then it changes nothing.
+- The kinds that are picked as new are just those of the premise that no other standing premise is
+  about, each once and with the subject first. Printing them is only tested.
 - After a pass, two who shared a fork have just the premises that either had, and believe all that
   the table's rules can prove from them. Nobody forgets a premise or a belief, and the diner with no
   fork learns and concludes nothing.
@@ -105,12 +112,15 @@ They don't show that a command finishes.
 - That a printed statement means the same when it's typed back. The game tries each plain wording
   before it prints it, and falls back on parentheses. That's tested on every pair of some 80 nouns,
   descriptions and deeds, and on kinds made of jumbled words.
+- That a new kind is the same kind when it's typed back. The game tries its wording before it prints
+  it. That's tested on the same 80 kinds, and on jumbled words.
 - Which kinds are one stuff, that the game tells the table so, and that quarrels, numbers and dares
   carry over when two kinds merge.
 - What's printed. Hundreds of drawn games about four kinds are read back line by line. The dialogue
   has to have the record's announcements and no others. A proof has to have the right numbers, rule
-  names and hearers, and a retraction just the right "Cleared away" and "Saved" lines. `table`, `why`
-  by itself and the advice when there's no proof are tested only by examples.
+  names and hearers, a whisper just the right new kinds, and a retraction just the right "Cleared
+  away" and "Saved" lines. `table`, `why` by itself and the advice when there's no proof are tested
+  only by examples.
 - That the table's rules find all that follows, apart from the exceptions in NOTES.md, and that the
   talk comes to an end.
 - That two who share a fork are then in a quarrel just if their premises contradict each other. This

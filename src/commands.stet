@@ -41,6 +41,8 @@ pub const help = """
     dare NAME: STATEMENT  choose the diner, the absurdity or both
     menu                  whisper five ready-made premises
     help, quit
+  If a kind that's new to the table looks wrong, retract the premise and put it
+  another way, such as: all (cats) are (things that chase mice)
   """
 
 pub fn parse(line: [u8]) -> Command {

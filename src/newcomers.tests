@@ -152,3 +152,11 @@ test "a kind whose usual wording would be misread is named so that it can be typ
   expect game.respond("all (ducks) are {label}")[0].starts_with("You have already told")
   expect game.remarks("all {label} are (ducks)") == ""
 }
+
+test "help says what to do about a kind that looks wrong, and its example works" {
+  var game = Game(seed: 0)
+  help = game.respond("help").join(" ")
+  expect help.contains("looks wrong, retract the premise and put it another way")
+  example = help.cut_text("such as: ").1 else panic("help has no example")
+  expect game.remarks(example) == "New to the table: (cats) and (things that chase mice)."
+}
