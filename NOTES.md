@@ -35,8 +35,8 @@ None.
   premise doesn't. If a whisper shows two kinds to be one stuff, it's judged after they've merged.
 - A new kind is worded as it is after "there are", but a stuff has no "things" added, and may be in
   either number. A description such as "in water" or "like water" isn't named as a stuff. Where that
-  wording would be typed back as another kind, one that wouldn't is used, as in "(cannot swim)" after
-  `all (ducks) are (cannot swim)`.
+  wording would be typed back as another kind, one that wouldn't is used, as in "(cannot swim)"
+  after `all (ducks) are (cannot swim)`.
 - A word has one sense, apart from the five that never become stuffs. So `all apples are red` and
   `all red is a color` prove that apples are colors.
 - Having no ducks doesn't save "all ducks are bishops" from a retraction.

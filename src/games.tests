@@ -569,3 +569,32 @@ test "a bacterium is one of the bacteria" {
   expect answer("every bacterium is small; some bacteria are not small; dine")
     .ends_with("Premises [1] and [2] can't both be true. Retract one.")
 }
+
+test "a word has one sense" {
+  expect answer("all apples are red; all red is a color; dine")
+    .ends_with("proved that all apples are colors [3].")
+}
+
+test "having no ducks doesn't save what was said of them all" {
+  expect answer("all ducks are bishops; there are no ducks; dine; retract 1; dine; why 1")
+    == "Nobody has a proof that all ducks are bishops."
+}
+
+test "the diners don't look inside a kind's name" {
+  expect not transcript("there are no ducks that are bishops; some ducks are bishops; dine")
+    .contains("quarrel")
+  expect answer("all things are cats; there are ducks; dine; why some ducks are cats")
+    == "Nobody has a proof that some ducks are cats."
+}
+
+test "a noun's two plurals are two kinds" {
+  expect answer("every octopus is a poet; some octopi are not poets; dine")
+    .ends_with("proved that some octopi are not octopuses [4].")
+}
+
+test "two diners may each announce the same discovery" {
+  said =
+    answer("all ducks are ants; all ants are spies; all ducks are bees; all bees are spies; pass")
+  expect said.contains("We are condemned to conclude that all ducks are spies [5].")
+  expect said.contains("I think, therefore all ducks are spies [5]!")
+}
