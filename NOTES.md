@@ -1,7 +1,10 @@
 # Notes
 
 ## Open questions about the spec
-None.
+- **May the echo change where it breaks rule 11?** `all (ducks) are (cannot swim)` is echoed with
+  "(things that are cannot swim)", which is another kind when it's typed back, since "cannot" is
+  then read as "can not". The "New to the table" line has a wording that's safe, and statements
+  could use it too. They don't, because the diners are to talk as they do today.
 
 ## Rules that must always hold
 1. Whatever a philosopher concludes follows from statements that philosopher has heard.
