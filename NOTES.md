@@ -1,21 +1,27 @@
 # Notes
 
 ## Open questions about the spec
-- **May the echo change where it breaks rule 11?** `all (ducks) are (cannot swim)` is echoed with
-  "(things that are cannot swim)", which is another kind when it's typed back, since "cannot" is
-  then read as "can not". The "New to the table" line has a wording that's safe, and statements
-  could use it too. They don't, because the diners are to talk as they do today.
+- **Is `Penguins cannot fly` about somebody called Penguins?** It's taken so, since "can" doesn't
+  show the number, and nothing tells "Penguins" from "Socrates". Only the few plurals that the game
+  knows, such as "Ducks" and "Men", are refused there.
+- **May a longer name begin with a diner's, or any name with a command?** `A: Aristotle Onassis is
+  rich` and `A: Dare Devil is rich` are refused. Their echoes would be typed back as a whisper about
+  Onassis and a dare about Devil, which breaks rule 11.
+- **Should `all ducks are birds and Dad is a goose` be refused as two statements?** It was accepted
+  before there were names, so it keeps its meaning, and is about "birds and Dad is a goose".
+  `Aristotle thinks ghosts exist` likewise still tells Aristotle that there are "thinks ghosts".
 
 ## Rules that must always hold
 1. Whatever a philosopher concludes follows from statements that philosopher has heard.
-2. Saying "all" (or "no") never implies that any exist.
+2. Saying "all" (or "no") never implies that any exist, and never yields a belief about anyone.
 3. Retracting a premise removes exactly the conclusions that have no other proof. That's judged for
    each diner, by the table's rules, from the remaining premises that this diner has heard. The
    proof may be one that nobody has spoken.
 4. Nobody announces the same discovery twice. That's per diner, and lasts across retractions: one
    who proves something again takes it up silently. Passing news to a neighbor isn't announcing it.
 5. A whisper reaches one philosopher, and goes further only between neighbors who share a fork.
-6. Premises that contradict each other start a quarrel once they meet, and no others do.
+6. Premises that can't all be true start a quarrel once they meet, and no others do. That holds
+   whether they're about kinds, individuals or both.
 7. Whatever a philosopher believes, the player can see it proved from premises that still stand.
 8. A sentence about "every duck" or "no duck" says the same as the one about "all ducks" or "no
    ducks", or else it's refused. A refusal whispers nothing.
@@ -24,16 +30,22 @@
 10. A stuff that the game knows is one kind wherever it stands, in either number, and whatever is
     printed about it means the same when it's typed back. That holds in whichever order the premises
     come. But orange cats never become oranges.
-11. Any statement that the game prints means the same when it's typed back.
+11. Any statement that the game prints, about kinds or an individual, means the same when it's typed
+    back. An echo is reworded wherever that's needed.
 12. Whatever a philosopher concludes is announced, unless they've announced it before.
-13. A whisper calls a kind new just when no other standing premise is about it.
+13. A whisper calls a kind or an individual new just when no other standing premise is about it.
 14. A kind that a whisper calls new is the same kind when it's typed back as the X or the Y of
     `all (X) are (Y)`.
+15. A name stands for exactly one thing. Whatever is concluded is true in every world where the
+    speaker's premises are, whether or not two names are the same person.
+16. What follows a name is the same kind as it is after "every duck", or else it's refused. Only
+    "is one of the" is read differently.
 
 ## Other rules
 - Straight after "You whisper ...", and before any remark about different kinds, a line such as "New
   to the table: (ducks) and (bishops)." names the premise's new kinds, once each and in the order of
-  the echo. There's no line if none is new, for a refused or repeated whisper, or for `menu`.
+  the echo. A new individual comes first, without parentheses. There's no line if none is new, for a
+  refused or repeated whisper, or for `menu`.
 - A standing premise makes its kinds old whoever has heard it, but a question, a dare or a retracted
   premise doesn't. If a whisper shows two kinds to be one stuff, it's judged after they've merged.
 - A new kind is worded as it is after "there are", but a stuff has no "things" added, and may be in
@@ -48,10 +60,11 @@
 - A noun's two plurals are two kinds. `every octopus` means "octopuses", which aren't "octopi".
 - Two diners may each announce the same discovery, if neither has been told it.
 - In `all (X) are (Y)`, the parentheses mark where each kind begins and ends, and aren't part of it.
-- A proof uses six syllogisms (Barbara, Celarent, Darii, Ferio, Baroco and Bocardo), and that "some
-  ducks ..." means there are ducks. Nobody concludes that all ducks are ducks, that anything at all
-  follows from a contradiction, or that all ducks are bishops merely because there are no ducks. Nor
-  does such an argument save a conclusion from a retraction.
+- A proof uses six syllogisms (Barbara, Celarent, Darii, Ferio, Baroco and Bocardo), that "some
+  ducks ..." means there are ducks, and README.md's five steps about individuals. Nobody concludes
+  that all ducks are ducks, that anything at all follows from a contradiction, or that all ducks are
+  bishops or Dad is not a duck merely because there are no ducks. Nor does such an argument save a
+  conclusion from a retraction.
 - "No ducks are bishops" and "no bishops are ducks" are one statement, and likewise with "some".
 - "All ducks are bishops" and "no ducks are bishops" start no quarrel. They prove there are no ducks.
 - A diner who passes on a conclusion passes on its proof and premises too.
@@ -91,3 +104,18 @@
 - There's one dare at a time, and a new one replaces it. A dare is refused if its diner already
   believes the absurdity or has ever announced it. It's called off if a merger makes it something
   that they've announced, or something like "all ducks are ducks".
+- Names match whatever their case, and keep the spelling that was typed first. "Mr Smith" isn't
+  "Mr. Smith". A name ends before "is" in any case, so `DAD IS A DUCK` is about Dad.
+- Only a name's first word is checked against words like "Nobody", "Most" and "If", and only a name
+  of one word against the stuffs. So "Francis Bacon", "The Queen" and "Will" are names. So is
+  "Gloop", even once gloop is a stuff.
+- A "not" after a name is read as it is after "some ducks", so `Dad might not swim` denies nothing.
+- `Dad is one of the things that exist` is about a kind like any other, though `Dad exists` is
+  refused.
+- Where the game can't work out a singular, it uses the first that was typed after a name, and only
+  then "one of the (...)". For a stuff, or a name as in `Clark is James`, what was typed comes first.
+- The toast goes to the conclusion of that `dine` which rests on the most premises, and among equals
+  to one about an individual. `why` by itself explains that, or the like for a `pass`, or a dare just
+  won. If that's gone, it explains the latest discovery that stands, or one about an individual
+  that took as many premises.
+- The dares that the game picks are never about an individual.
