@@ -598,3 +598,10 @@ test "two diners may each announce the same discovery" {
   expect said.contains("We are condemned to conclude that all ducks are spies [5].")
   expect said.contains("I think, therefore all ducks are spies [5]!")
 }
+
+test "an echo is reworded if it would be typed back as another statement" {
+  var game = Game(seed: 0)
+  echo = "all (ducks) are (cannot swim)"
+  expect game.play(echo).starts_with("You whisper to Aristotle that {echo} [1].")
+  expect game.play(echo) == "You have already told Aristotle that {echo} [1]."
+}

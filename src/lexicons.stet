@@ -196,7 +196,12 @@ pub fn Lexicon.say(self, statement: Statement) -> Text {
   // "All cattle galumph" couldn't be typed back, but "all cattle are things that galumph" can.
   in_full = worded(statement, subject, :noun(predicate.as_subject()))
   if @would_read(in_full, statement) { return in_full }
-  in_parentheses(statement.form, subject, predicate.as_subject())
+
+  marked_off = with_labels(statement.form, "({subject})", "({predicate.as_subject()})")
+  if @would_read(marked_off, statement) { return marked_off }
+
+  // "(Things that are cannot swim)" would be read with "can not", which is another kind.
+  with_labels(statement.form, @label(statement.subject), @label(statement.predicate))
 }
 
 // Whether typing the text would give the statement, and show no new stuff.
@@ -220,12 +225,12 @@ fn worded(statement: Statement, subject: Str, predicate: Name) -> Text {
   }
 }
 
-fn in_parentheses(form: Form, subject: Str, predicate: Str) -> Text {
+fn with_labels(form: Form, subject: Str, predicate: Str) -> Text {
   match form {
-    :all_are => "all ({subject}) are ({predicate})"
-    :none_are => "no ({subject}) are ({predicate})"
-    :some_are => "some ({subject}) are ({predicate})"
-    :some_are_not => "some ({subject}) are not ({predicate})"
+    :all_are => "all {subject} are {predicate}"
+    :none_are => "no {subject} are {predicate}"
+    :some_are => "some {subject} are {predicate}"
+    :some_are_not => "some {subject} are not {predicate}"
   }
 }
 

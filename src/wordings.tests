@@ -201,19 +201,30 @@ fn draw_name(edit rng: random.Rng) -> Text {
   ["", "", "things that ", "things that are "][rng.below(4)] + words.join(" ")
 }
 
+fn draw_awkward_line(edit rng: random.Rng) -> Text {
+  match rng.below(4) {
+    0 => draw_sentence(edit rng)
+    1 => "all {draw_name(edit rng)} is {draw_name(edit rng)}"
+    2 => "all {draw_name(edit rng)} are {draw_name(edit rng)}"
+    else => "all ({draw_name(edit rng)}) are ({draw_name(edit rng)})"
+  }
+}
+
 test "so can the label of any kind in a jumble of words, with parentheses or without" {
   var rng = random.new(each(0..400)), lexicon = Lexicon()
   for _ in 0..30 {
-    line = match rng.below(4) {
-      0 => draw_sentence(edit rng)
-      1 => "all {draw_name(edit rng)} is {draw_name(edit rng)}"
-      2 => "all {draw_name(edit rng)} are {draw_name(edit rng)}"
-      else => "all ({draw_name(edit rng)}) are ({draw_name(edit rng)})"
-    }
-
-    statement = lexicon.read(sentence_in(line) else continue)
+    statement = lexicon.read(sentence_in(draw_awkward_line(edit rng)) else continue)
     for kind in [statement.subject, statement.predicate] {
       expect_label_to_read_back(lexicon, kind)
     }
+  }
+}
+
+test "and so can any statement about such kinds" {
+  var rng = random.new(each(0..400)), lexicon = Lexicon()
+  for _ in 0..15 {
+    statement = lexicon.read(sentence_in(draw_awkward_line(edit rng)) else continue)
+    expect_to_read_back(lexicon, statement.subject, statement.predicate)
+    expect_to_read_back(lexicon, statement.predicate, statement.subject)
   }
 }
