@@ -6,7 +6,8 @@ pub data Step { rule: Rule, minor: Frozen<Argument>, major: Frozen<Argument> }
 
 // The one or two statements that the step reasons from.
 pub fn Step.grounds(self) -> List<Statement> {
-  if @rule == :existence { [@minor.conclusion] } else { [@minor.conclusion, @major.conclusion] }
+  (minor, major) = (@minor.conclusion, @major.conclusion)
+  if minor.key() == major.key() { [minor] } else { [minor, major] }
 }
 
 // A premise is its own argument, and has no step.

@@ -2,7 +2,7 @@
 import random { Rng }
 import ./arguments { Argument }
 import ./grammar { Sentence }
-import ./logic { Form, Statement }
+import ./logic { Statement, forms_about_kinds }
 import ./minutes { Event }
 import ./seating { Diner }
 
@@ -59,11 +59,11 @@ const obvious_truths = [
 ]
 
 pub fn pick_absurdity(edit rng: Rng) -> Sentence {
-  form = Form.all[rng.below(Form.all.size)]
-  (subject, predicate) = match form {
-    :all_are | :some_are =>
-      (subjects[rng.below(subjects.size)], predicates[rng.below(predicates.size)])
-    :none_are | :some_are_not => obvious_truths[rng.below(obvious_truths.size)]
+  form = forms_about_kinds[rng.below(forms_about_kinds.size)]
+  (subject, predicate) = if form is :all_are | :some_are {
+    (subjects[rng.below(subjects.size)], predicates[rng.below(predicates.size)])
+  } else {
+    obvious_truths[rng.below(obvious_truths.size)]
   }
 
   Sentence { form, subject, predicate }

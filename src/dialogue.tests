@@ -4,7 +4,7 @@ import random
 import ./dares { Dare }
 import ./dinners { Dinner }
 import ./games { Game }
-import ./logic { Form, Kind, Statement }
+import ./logic { Form, Kind, Statement, forms_about_kinds }
 import ./meaning
 import ./minutes { Event }
 import ./printouts { Citation, Line, in_words }
@@ -435,9 +435,10 @@ fn Player.restated(self, statement: Statement) -> Statement {
 }
 
 type SmallKind = Int where 0 <= it < meaning.kind_count
+type KindForm = Form where not it.is_about_an_individual()
 
 type Move =
-  | whisper(Diner, Form, SmallKind, SmallKind)
+  | whisper(Diner, KindForm, SmallKind, SmallKind)
   | pass
   | dine
   | why(Diner?, u8, Bool)
@@ -449,7 +450,7 @@ type Move =
 // Mostly a statement that has been mentioned.
 fn Player.pick(self, choice: u8) -> Statement {
   statements = if choice >= 224 or @numbered.is_empty() {
-    meaning.every_statement()
+    meaning.every_statement().filter(each => not each.is_about_an_individual())
   } else {
     @numbered.values()
   }
@@ -493,7 +494,7 @@ test "all that's printed is true to the record" (moves: List<Move>) { play(moves
 
 fn draw_move(edit rng: random.Rng) -> Move {
   diner = Diner.all[rng.below(5)]
-  form = Form.all[rng.below(4)]
+  form = forms_about_kinds[rng.below(4)]
   subject = rng.below(meaning.kind_count)
   predicate = rng.below(meaning.kind_count)
   choice = u8(rng.below(256))

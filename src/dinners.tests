@@ -1,8 +1,9 @@
 import random
-import ./logic { Form, Kind }
+import ./logic { Form, Kind, forms_about_kinds }
 import ./meaning
 import ./samples {
-  all_are, bishops, ducks, none_are, poets, some_are, some_are_not, spies, teapots,
+  all_are, bishops, dad, ducks, is_a, is_not_a, mum, none_are, poets, some_are, some_are_not, spies,
+  teapots,
 }
 
 fn Dinner.finish(edit self) {
@@ -84,6 +85,17 @@ test "all and no contradict each other only if there are any" {
   dinner.whisper(:confucius, some_are(ducks, ducks))
   dinner.finish()
   expect dinner.quarrels.open.size == 1
+}
+
+test "an individual starts a quarrel only by being and not being the same thing" {
+  var dinner = Dinner()
+  dinner.whisper(:aristotle, is_a(dad, ducks))
+  dinner.whisper(:beauvoir, is_not_a(mum, ducks))
+  dinner.finish()
+  expect dinner.quarrels.open.is_empty()
+  dinner.whisper(:confucius, is_not_a(dad, ducks))
+  dinner.finish()
+  expect dinner.quarrels.open.map(quarrel => quarrel.cause.statement) == [is_a(dad, ducks)]
 }
 
 test "a quarrel outlasts a retraction if both sides still have proofs" {
@@ -261,7 +273,7 @@ fn audit(moves: [Move]) {
   for move in moves {
     match move {
       :whisper(hearer, form, subject, predicate) =>
-        run.whisper(hearer, Statement(form, Kind(subject), Kind(predicate)))
+        run.whisper(hearer, meaning.numbered(form, subject, predicate))
       :pass => run.pass()
       :retract(choice) => run.retract(choice)
       :merge(lost, kept) => run.merge(Kind(lost), Kind(kept))
@@ -287,11 +299,11 @@ test "beliefs, proofs and quarrels agree with what the premises mean" (moves: Li
 }
 
 // Generated lists retract as often as they whisper, so few premises ever stand together.
-fn long_dinner(edit rng: random.Rng) -> List<Move> {
+fn long_dinner(edit rng: random.Rng, forms: [Form]) -> List<Move> {
   List.filled_by(40, _ => match rng.below(9) {
     0..=3 => Move.whisper(
       Diner.all[rng.below(5)],
-      Form.all[rng.below(4)],
+      forms[rng.below(forms.size)],
       rng.below(meaning.kind_count),
       rng.below(meaning.kind_count),
     )
@@ -302,12 +314,19 @@ fn long_dinner(edit rng: random.Rng) -> List<Move> {
 
 test "they also agree at long dinners with many premises" {
   var rng = random.new(each(0..300))
-  audit(long_dinner(edit rng))
+  audit(long_dinner(edit rng, forms_about_kinds))
 }
 
 test "they still agree when two kinds merge during such a dinner" {
-  var rng = random.new(each(0..150)), moves = long_dinner(edit rng)
+  var rng = random.new(each(0..150)), moves = long_dinner(edit rng, forms_about_kinds)
   merger = Move.merge(rng.below(meaning.kind_count), rng.below(meaning.kind_count))
   moves.insert(rng.below(moves.size), merger)
+  audit(moves)
+}
+
+test "they agree about individuals too, whether or not two kinds merge" {
+  var rng = random.new(each(0..300)), moves = long_dinner(edit rng, Form.all)
+  merger = Move.merge(rng.below(meaning.kind_count), rng.below(meaning.kind_count))
+  if rng.below(2) == 0 { moves.insert(rng.below(moves.size), merger) }
   audit(moves)
 }

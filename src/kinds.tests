@@ -3,7 +3,7 @@
 import ./games { Game }
 import ./grammar
 import ./lexicons { Lexicon }
-import ./logic { Form, Kind, Statement }
+import ./logic { Form, Kind, Statement, forms_about_kinds }
 
 // The two kinds are given by their positions in a list of three names.
 type Premise { form: Form, subject: Size, predicate: Size }
@@ -20,9 +20,9 @@ fn Premise.typed(self, names: [Str], wordings: [Str]) -> Text {
 // All 256 moods and figures. The third premise agrees with the others or starts a quarrel.
 fn syllogisms() -> List<List<Premise>> {
   var found = List<List<Premise>>()
-  for major in Form.all.flat_map(form => both_ways(form, 1, 2)) {
-    for minor in Form.all.flat_map(form => both_ways(form, 0, 1)) {
-      for form in Form.all {
+  for major in forms_about_kinds.flat_map(form => both_ways(form, 1, 2)) {
+    for minor in forms_about_kinds.flat_map(form => both_ways(form, 0, 1)) {
+      for form in forms_about_kinds {
         found.push([major, minor, Premise { form, subject: 0, predicate: 2 }])
       }
     }
@@ -70,7 +70,7 @@ test "a syllogism about letters goes just as the one about ducks does" {
 
 // Whether the statement is the same in each of its forms, if it's printed and then typed back.
 fn Lexicon.reads_back(edit self, statement: Statement) -> Bool {
-  Form.all.all(form => {
+  forms_about_kinds.all(form => {
     said = Statement { ..statement, form }
     @read(grammar.parse(@say(said))) == said
   })
@@ -175,7 +175,7 @@ fn outcome(whispers: [Text], retracted: Str, names: [Str], wordings: [Str]) -> L
   for line in ["dine", "retract {retracted}"] {
     _ = game.respond(line)
     found.push(game.respond("table").any(said => said.starts_with("A quarrel rages on.")))
-    for form in Form.all {
+    for form in forms_about_kinds {
       for premise in both_ways(form, 0, 1) + both_ways(form, 1, 2) + both_ways(form, 0, 2) {
         found.push(game.respond("why {premise.typed(names, wordings)}").has("  Q.E.D."))
       }

@@ -222,6 +222,7 @@ fn worded(statement: Statement, subject: Str, predicate: Name) -> Text {
     (:some_are, true) => "there are {subject}"
     (:some_are, false) => "some {subject} {predicate.affirmed()}"
     (:some_are_not, _) => "some {subject} {predicate.denied()}"
+    (:is_a | :is_not_a, _) => with_labels(statement.form, subject, "({predicate.as_subject()})")
   }
 }
 
@@ -231,6 +232,8 @@ fn with_labels(form: Form, subject: Str, predicate: Str) -> Text {
     :none_are => "no {subject} are {predicate}"
     :some_are => "some {subject} are {predicate}"
     :some_are_not => "some {subject} are not {predicate}"
+    :is_a => "{subject} is one of the {predicate}"
+    :is_not_a => "{subject} is not one of the {predicate}"
   }
 }
 

@@ -1,20 +1,33 @@
-// Statements about kinds of things, what they mean, and the rules for drawing conclusions from
-// them.
+// Statements about kinds of things and about individuals, what they mean, and the rules for drawing
+// conclusions from them.
 
-// A kind of thing, such as ducks. The logic never needs its name.
-pub type Kind = distinct Int
+// A kind of thing, such as ducks, or an individual, such as Dad. The logic never needs its name.
+pub type Term = distinct Int
+pub type Kind = Term
 
-pub type Form = all_are | none_are | some_are | some_are_not
+pub type Form = all_are | none_are | some_are | some_are_not | is_a | is_not_a
 
-// "Ducks exist" is "some ducks are ducks", and "there are no ducks" is "no ducks are ducks".
-pub data Statement { form: Form, subject: Kind, predicate: Kind }
+pub const forms_about_kinds: [Form; 4] = [:all_are, :none_are, :some_are, :some_are_not]
 
-pub fn Statement.new(form: Form, subject: Kind, predicate: Kind) -> Statement {
+pub fn Form.is_about_an_individual(self) -> Bool { self is :is_a | :is_not_a }
+
+// "Ducks exist" is "some ducks are ducks", and "there are no ducks" is "no ducks are ducks". The
+// form says whether the subject is a kind or an individual.
+pub data Statement { form: Form, subject: Term, predicate: Kind }
+
+pub fn Statement.new(form: Form, subject: Term, predicate: Kind) -> Statement {
   Statement { form, subject, predicate }
 }
 
-// A way that things might be. Each thing is given by the kinds that it belongs to.
-pub spec data World { things: List<Set<Kind>> }
+// A way that things might be. Each thing is given by the kinds that it belongs to. An individual is
+// the thing at one position, which another individual may be too.
+pub spec data World { things: List<Set<Kind>>, individuals: Map<Term, Int> }
+
+spec fn belongs(individual: Term, kind: Kind, world: World) -> Bool {
+  world.individuals.get(individual) is some(at)
+    and 0 <= at < world.things.size
+    and world.things[at].has(kind)
+}
 
 pub spec fn is_true(statement: Statement, world: World) -> Bool {
   Statement { form, subject, predicate } = statement
@@ -23,8 +36,12 @@ pub spec fn is_true(statement: Statement, world: World) -> Bool {
     :none_are => every thing in world.things { not (thing.has(subject) and thing.has(predicate)) }
     :some_are => any thing in world.things { thing.has(subject) and thing.has(predicate) }
     :some_are_not => any thing in world.things { thing.has(subject) and not thing.has(predicate) }
+    :is_a => belongs(subject, predicate, world)
+    :is_not_a => not belongs(subject, predicate, world)
   }
 }
+
+pub fn Statement.is_about_an_individual(self) -> Bool { @form.is_about_an_individual() }
 
 pub fn Statement.asserts_existence(self) -> Bool { @form is :some_are | :some_are_not }
 
@@ -63,6 +80,8 @@ pub fn Statement.denial(self) -> Statement {
     :none_are => :some_are
     :some_are => :none_are
     :some_are_not => :all_are
+    :is_a => :is_not_a
+    :is_not_a => :is_a
   }
 
   Statement { ..self, form }
@@ -73,7 +92,7 @@ pub fn Statement.generalized(self) -> Statement? {
   match @form {
     :some_are => Statement { ..self, form: :all_are }
     :some_are_not => Statement { ..self, form: :none_are }
-    :all_are | :none_are => none
+    :all_are | :none_are | :is_a | :is_not_a => none
   }
 }
 
@@ -91,22 +110,28 @@ pub fn Statement.merged(self, mergers: Mergers) -> Statement {
     if are_the_same(mergers, world) { is_true(result, world) == is_true(self, world) }
   }
 
-  Statement(@form, mergers.get(@subject) else @subject, mergers.get(@predicate) else @predicate)
+  subject = if @is_about_an_individual() { @subject } else { mergers.get(@subject) else @subject }
+  Statement(@form, subject, mergers.get(@predicate) else @predicate)
 }
 
-// The syllogisms go by their medieval names.
-pub table Rule | title: Str {
-  barbara      | "Barbara"
-  celarent     | "Celarent"
-  darii        | "Darii"
-  ferio        | "Ferio"
-  baroco       | "Baroco"
-  bocardo      | "Bocardo"
-  existence    | "the meaning of \"some\""
+// The syllogisms go by their medieval names. The last five rules are about individuals.
+pub table Rule   | title: Str {
+  barbara        | "Barbara"
+  celarent       | "Celarent"
+  darii          | "Darii"
+  ferio          | "Ferio"
+  baroco         | "Baroco"
+  bocardo        | "Bocardo"
+  existence      | "the meaning of \"some\""
+  application    | "application"
+  exclusion      | "exclusion"
+  contraposition | "contraposition"
+  example        | "example"
+  counterexample | "counterexample"
 }
 
 // What the rule concludes from two statements, just as they're worded. The rule of existence needs
-// only one, which is given as both.
+// only one, which is given as both. So does the example that shows that there are ducks.
 pub fn Rule.apply(self, minor: Statement, major: Statement) -> Statement? {
   is_chain = minor.predicate == major.subject
   match (self, minor.form, major.form) {
@@ -124,6 +149,15 @@ pub fn Rule.apply(self, minor: Statement, major: Statement) -> Statement? {
       Statement(:some_are_not, minor.predicate, major.predicate)
     (:existence, _, _) if minor == major and minor.asserts_existence() =>
       Statement(:some_are, minor.subject, minor.subject)
+    (:application, :is_a, :all_are) if is_chain => Statement(:is_a, minor.subject, major.predicate)
+    (:exclusion, :is_a, :none_are) if is_chain =>
+      Statement(:is_not_a, minor.subject, major.predicate)
+    (:contraposition, :is_not_a, :all_are) if minor.predicate == major.predicate =>
+      Statement(:is_not_a, minor.subject, major.subject)
+    (:example, :is_a, :is_a) if minor.subject == major.subject =>
+      Statement(:some_are, minor.predicate, major.predicate)
+    (:counterexample, :is_a, :is_not_a) if minor.subject == major.subject =>
+      Statement(:some_are_not, minor.predicate, major.predicate)
     else => none
   }
 }
@@ -169,9 +203,9 @@ pub proof fn rules_survive_a_merger(
   claim if second.is_truism() { conclusion.key() == first.key() }
 }
 
-pub fn Statement.mentions(self, kind: Kind) -> Bool { @subject == kind or @predicate == kind }
+pub fn Statement.mentions(self, term: Term) -> Bool { @subject == term or @predicate == term }
 
-pub fn Statement.shares_a_kind(self, other: Statement) -> Bool {
+pub fn Statement.shares_a_term(self, other: Statement) -> Bool {
   claim every inference: Inference {
     result or not (follows(inference, self, other) or follows(inference, other, self))
   }

@@ -1,4 +1,6 @@
-import ./samples { all_are, bishops, ducks, none_are, some_are, some_are_not, teapots }
+import ./samples {
+  all_are, bishops, dad, ducks, is_a, is_not_a, mum, none_are, some_are, some_are_not, teapots,
+}
 
 fn conclusions(minor: Statement, major: Statement) -> List<Statement> {
   inferences(minor, major).map(inference => inference.conclusion)
@@ -31,4 +33,31 @@ test "some implies that any exist, and all doesn't" {
   expect conclusions(some_are_not(ducks, bishops), some_are_not(ducks, bishops))
     == [some_are(ducks, ducks)]
   expect conclusions(all_are(ducks, bishops), all_are(ducks, each(bishops, teapots))).is_empty()
+}
+
+test "each step about an individual draws its conclusion" {
+  (rule, minor, major, conclusion) = each(
+    (Rule.application, is_a(dad, ducks), all_are(ducks, bishops), is_a(dad, bishops)),
+    (Rule.exclusion, is_a(dad, ducks), none_are(ducks, bishops), is_not_a(dad, bishops)),
+    (Rule.exclusion, is_a(dad, ducks), none_are(bishops, ducks), is_not_a(dad, bishops)),
+    (Rule.contraposition, is_not_a(dad, bishops), all_are(ducks, bishops), is_not_a(dad, ducks)),
+    (Rule.example, is_a(dad, ducks), is_a(dad, bishops), some_are(ducks, bishops)),
+    (Rule.example, is_a(dad, ducks), is_a(dad, ducks), some_are(ducks, ducks)),
+    (Rule.counterexample, is_a(dad, ducks), is_not_a(dad, bishops), some_are_not(ducks, bishops)),
+  )
+  expect inferences(minor, major) == [Inference { rule, conclusion }]
+}
+
+test "the fallacies about an individual prove nothing" {
+  (first, second) = each(
+    (is_a(dad, bishops), all_are(ducks, bishops)),
+    (is_not_a(dad, ducks), all_are(ducks, bishops)),
+    (is_not_a(dad, ducks), none_are(ducks, bishops)),
+    (is_a(dad, ducks), some_are(ducks, bishops)),
+    (is_a(dad, ducks), is_a(mum, bishops)),
+    (is_a(dad, ducks), is_not_a(mum, ducks)),
+    (is_not_a(dad, ducks), is_not_a(dad, ducks)),
+    (is_a(dad, ducks), none_are(teapots, teapots)),
+  )
+  expect conclusions(first, second).is_empty() and conclusions(second, first).is_empty()
 }

@@ -1,12 +1,20 @@
-// A slow, plain model of what statements about four kinds mean. It knows no syllogisms, and instead
-// tries all sixteen sorts of thing, each of which has one bit for each kind that it belongs to.
-import ./logic { Kind, Statement }
+// A slow, plain model of what statements about four kinds and two individuals mean. It knows no
+// syllogisms, and instead tries all sixteen sorts of thing, each of which has one bit for each kind
+// that it belongs to.
+import ./logic { Form, Kind, Statement, Term }
 
 pub const kind_count = 4
+pub const individuals = [Term(4), Term(5)]
+
+// The subject is a position among the kinds, or the individuals if the form calls for one.
+pub fn numbered(form: Form, subject: Int, predicate: Int) -> Statement {
+  term = if is_singular(form) { individuals[subject % individuals.size] } else { Kind(subject) }
+  Statement(form, term, Kind(predicate))
+}
+
+fn is_singular(form: Form) -> Bool { form is :is_a | :is_not_a }
 
 fn is_a(thing: Int, kind: Kind) -> Bool { ((thing >> Int(kind)) & 1) == 1 }
-
-pub fn is_particular(statement: Statement) -> Bool { statement.form is :some_are | :some_are_not }
 
 // Whether the thing is one that a "some" statement asks for, or an "all" or a "no" rules out.
 fn is_at_issue(thing: Int, statement: Statement) -> Bool {
@@ -14,21 +22,33 @@ fn is_at_issue(thing: Int, statement: Statement) -> Bool {
     and is_a(thing, statement.predicate) == (statement.form is :some_are | :none_are)
 }
 
-fn is_possible(wanted: [Statement], banned: [Statement]) -> Bool {
+// Each individual has to be one thing that's allowed, which may or may not be the other.
+pub fn are_consistent(premises: [Statement]) -> Bool {
+  banned = premises.filter(each => each.form is :all_are | :none_are)
+  wanted = premises.filter(each => each.form is :some_are | :some_are_not)
   things = List.filled_by(1 << kind_count, i => Int(i))
   allowed = things.filter(thing => not banned.any(statement => is_at_issue(thing, statement)))
   wanted.all(statement => allowed.any(thing => is_at_issue(thing, statement)))
+    and individuals.all(individual => allowed.any(thing => could_be(thing, individual, premises)))
 }
 
-pub fn are_consistent(premises: [Statement]) -> Bool {
-  is_possible(premises.filter(is_particular), premises.filter(each => not is_particular(each)))
+fn could_be(thing: Int, individual: Term, premises: [Statement]) -> Bool {
+  premises.all(
+    each => each.subject != individual or is_a(thing, each.predicate) == (each.form is :is_a)
+  )
+}
+
+table opposite(form: Form) -> Form {
+  :all_are      => :some_are_not
+  :none_are     => :some_are
+  :some_are     => :none_are
+  :some_are_not => :all_are
+  :is_a         => :is_not_a
+  :is_not_a     => :is_a
 }
 
 pub fn entail(premises: [Statement], conclusion: Statement) -> Bool {
-  var wanted = premises.filter(is_particular)
-  var banned = premises.filter(each => not is_particular(each))
-  if is_particular(conclusion) { banned.push(conclusion) } else { wanted.push(conclusion) }
-  not is_possible(wanted, banned)
+  not are_consistent(premises + [Statement { ..conclusion, form: opposite(conclusion.form) }])
 }
 
 // Whether the philosophers should be able to prove it. They don't say everything that follows from
@@ -37,7 +57,7 @@ pub fn is_worth_proving(premises: [Statement], conclusion: Statement) -> Bool {
   if not (entail(premises, conclusion) and are_consistent(premises)) { return false }
   if conclusion.subject == conclusion.predicate { return conclusion.form != :all_are }
   not [conclusion.subject, conclusion.predicate].any(
-    kind => entail(premises, Statement(:none_are, kind, kind))
+    term => not individuals.has(term) and entail(premises, Statement(:none_are, term, term))
   )
 }
 
@@ -47,11 +67,9 @@ pub fn say_the_same(a: Statement, b: Statement) -> Bool {
 
 pub fn every_statement() -> List<Statement> {
   var statements = List<Statement>()
-  for form in logic.Form.all {
-    for subject in 0..kind_count {
-      for predicate in 0..kind_count {
-        statements.push(Statement(form, Kind(subject), Kind(predicate)))
-      }
+  for form in Form.all {
+    for subject in 0..(if is_singular(form) { individuals.size } else { kind_count }) {
+      for predicate in 0..kind_count { statements.push(numbered(form, subject, predicate)) }
     }
   }
 

@@ -92,8 +92,8 @@ pub fn Mind.think(edit self) -> List<Argument> {
           and is_exhausted(@beliefs, @beliefs.key_at(newer), @beliefs.key_at(i))
       }
 
-      // Most pairs have no kind in common, so this saves most of the work.
-      if not @beliefs.key_at(older).shares_a_kind(@beliefs.key_at(newer)) { continue }
+      // Most pairs have no term in common, so this saves most of the work.
+      if not @beliefs.key_at(older).shares_a_term(@beliefs.key_at(newer)) { continue }
 
       weigh(edit @beliefs, older, newer)
       weigh(edit @beliefs, newer, older)
@@ -372,5 +372,5 @@ pub proof fn all_never_implies_some(mind: Mind, statement: Statement) {
   claim statement.form is :all_are | :none_are
 
   // Such premises are all true of a world with nothing in it.
-  beliefs_are_valid(mind, statement, World { things: [] })
+  beliefs_are_valid(mind, statement, World { things: [], individuals: Map() })
 }

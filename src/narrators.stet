@@ -139,7 +139,7 @@ fn Narrator.oration(edit self, speaker: Diner, discoveries: [Argument]) -> List<
 
 fn Narrator.flourish(edit self, speaker: Diner, argument: Argument) -> Text {
   step = argument.last_step else panic("a discovery is never a premise")
-  if step.rule == :existence {
+  if step.grounds().size == 1 {
     return @speech(speaker, :find_existence, @introduce(argument.conclusion))
   }
 

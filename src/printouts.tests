@@ -8,8 +8,10 @@ import ./voices { Cue }
 pub const subjects = ["ducks", "spies", "gloops", "gloop things"]
 const predicates = ["ducks", "spies", "gloops", "gloop"]
 
+const individuals = ["Dad", "Aunt May"]
+
 pub fn in_words(statement: Statement) -> Text {
-  subject = subjects[Int(statement.subject)]
+  subject = (subjects[..] + individuals)[Int(statement.subject)]
   predicate = predicates[Int(statement.predicate)]
   is_about_existence = statement.subject == statement.predicate
   match statement.form {
@@ -19,6 +21,8 @@ pub fn in_words(statement: Statement) -> Text {
     :none_are => "no {subject} are {predicate}"
     :some_are => "some {subject} are {predicate}"
     :some_are_not => "some {subject} are not {predicate}"
+    :is_a => "{subject} is one of the {predicate}"
+    :is_not_a => "{subject} is not one of the {predicate}"
   }
 }
 

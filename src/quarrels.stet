@@ -4,7 +4,8 @@ import ./minds { Mind }
 import ./minutes { Event, Objection }
 import ./seating { Diner }
 
-// A "some" statement that's believed along with its denial, and the premises behind the two.
+// A statement that's believed along with its denial, and the premises behind the two. It's the side
+// that's like "some ducks ..." or "Dad is a duck".
 pub data Contradiction { statement: Statement, blame: Set<Statement> }
 
 pub data Quarrel { cause: Contradiction, diners: Set<Diner> }
@@ -27,7 +28,7 @@ spec fn is_to_blame(blame: [Statement], mind: Mind) -> Bool {
 fn contradiction_over(mind: Mind, statement: Statement) -> Contradiction? {
   claim if result is some(found) { is_to_blame(found.blame.keys(), mind) }
 
-  if not statement.asserts_existence() { return none }
+  if statement.form is :all_are | :none_are | :is_not_a { return none }
   defense = try mind.argument_for(statement)
 
   // "Some ducks are not ducks" needs nobody to deny it.

@@ -5,7 +5,7 @@ import ./commands { Command }
 import ./english
 import ./grammar { Sentence }
 import ./lexicons { Lexicon }
-import ./logic { Form, Kind, Statement }
+import ./logic { Kind, Statement, forms_about_kinds }
 
 // The sentence that the line whispers, asks about or retracts.
 fn sentence_in(line: Str) -> Sentence? {
@@ -17,7 +17,7 @@ fn sentence_in(line: Str) -> Sentence? {
 }
 
 fn expect_to_read_back(lexicon: Lexicon, subject: Kind, predicate: Kind) {
-  for form in Form.all {
+  for form in forms_about_kinds {
     statement = Statement(form, subject, predicate)
     said = lexicon.say(statement)
     sentence = sentence_in(said) else panic("\"{said}\" is refused")
