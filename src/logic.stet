@@ -231,9 +231,26 @@ fn apply_rules(minor: Statement, major: Statement, edit found: List<Inference>) 
       == ((old found).has(inference) or inference.rule.apply(minor, major) == inference.conclusion)
   }
 
-  for rule in Rule.all {
-    if rule.apply(minor, major) is some(conclusion) {
-      found.push_unique(Inference { rule, conclusion })
-    }
+  rule = rule_for(minor.form, major.form) else return
+  if rule.apply(minor, major) is some(conclusion) {
+    found.push_unique(Inference { rule, conclusion })
   }
+}
+
+// No two rules start from the same forms, so a long dinner needn't try them all on every pair.
+table rule_for(minor: Form, major: Form) -> Rule? {
+  :all_are      | :all_are      => :barbara
+  :all_are      | :none_are     => :celarent
+  :some_are     | :all_are      => :darii
+  :some_are     | :none_are     => :ferio
+  :some_are_not | :all_are      => :baroco
+  :all_are      | :some_are_not => :bocardo
+  :some_are     | :some_are     => :existence
+  :some_are_not | :some_are_not => :existence
+  :is_a         | :all_are      => :application
+  :is_a         | :none_are     => :exclusion
+  :is_not_a     | :all_are      => :contraposition
+  :is_a         | :is_a         => :example
+  :is_a         | :is_not_a     => :counterexample
+  _             | _             => none
 }
