@@ -1,6 +1,6 @@
 // The five philosophers together: how premises reach them, and how they talk over the forks.
 import ./arguments { Argument, rests_on }
-import ./logic { Kind, Mergers, Statement }
+import ./logic { Mergers, Statement, Term }
 import ./minds { Mind }
 import ./minutes { Event, Minutes }
 import ./quarrels { Quarrel, Quarrels }
@@ -60,27 +60,27 @@ pub fn Dinner.whisper(edit self, hearer: Diner, premise: Statement) {
   @minds[Int(hearer)].hear(premise)
 }
 
-// The premise's kinds that no other standing premise is about.
-pub fn Dinner.new_kinds(self, premise: Statement) -> List<Kind> {
-  claim every kind: Kind {
-    result.has(kind)
-      == (is_about(premise, kind)
-        and every other, _ in @premises { other == premise.key() or not is_about(other, kind) })
+// The premise's kinds, and its individual if it has one, that no other standing premise is about.
+pub fn Dinner.new_terms(self, premise: Statement) -> List<Term> {
+  claim every term: Term {
+    result.has(term)
+      == (is_about(premise, term)
+        and every other, _ in @premises { other == premise.key() or not is_about(other, term) })
   }
 
   // Each is given once, and the subject comes first.
   claim result.size <= 1
     or (result == [premise.subject, premise.predicate] and premise.subject != premise.predicate)
 
-  var kinds: List<Kind> = [premise.subject]
-  kinds.push_unique(premise.predicate)
-  kinds.filter(
-    kind => not @premises.any((other, _) => other != premise.key() and other.mentions(kind))
+  var terms: List<Term> = [premise.subject]
+  terms.push_unique(premise.predicate)
+  terms.filter(
+    term => not @premises.any((other, _) => other != premise.key() and other.mentions(term))
   )
 }
 
-spec fn is_about(statement: Statement, kind: Kind) -> Bool {
-  kind == statement.subject or kind == statement.predicate
+spec fn is_about(statement: Statement, term: Term) -> Bool {
+  term == statement.subject or term == statement.predicate
 }
 
 fn Dinner.has_business(self, fork: Fork) -> Bool {

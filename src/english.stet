@@ -173,6 +173,13 @@ pub fn is_known_noun(previous: Str, word: Str) -> Bool {
   common_nouns.has(word.lower_ascii()) or compound_nouns.has("{previous} {word}".lower_ascii())
 }
 
+pub fn is_familiar_plural(word: Str) -> Bool {
+  lower = word.lower_ascii()
+  common_nouns.has(lower)
+    or lower is "men" | "women"
+    or irregular_plurals.any((_, irregular) => irregular == lower)
+}
+
 // None of these is likely to be a noun too, as "orange" and "human" are.
 const adjectives = words("""
   able afraid alive ancient angry bad bald basic beautiful big black blue brave brown clever cold

@@ -115,7 +115,7 @@ fn Game.whisper(
 
 // Shows how the sentence was split, and gives away a slip that has made a kind of its own.
 fn Game.introductions(self, premise: Statement) -> List<Text> {
-  labels = @dinner.new_kinds(premise).map(kind => @narrator.lexicon.label(kind))
+  labels = @dinner.new_terms(premise).map(term => @narrator.lexicon.label(term))
   if labels.is_empty() { [] } else { ["New to the table: {listed(labels)}."] }
 }
 

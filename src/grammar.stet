@@ -1,13 +1,14 @@
 // Reads a statement as a player would type it.
 import ./clauses { Number, Split }
 import ./english
+import ./individuals
 import ./logic { Form }
 import ./phrases
 import ./plurals
 import ./verbs
 
 // Each kind is a plural, such as "ducks" or "things that quack", a description, such as "purple",
-// or a letter.
+// or a letter. If the form is about an individual, the subject is a name.
 pub data Sentence {
   form: Form,
   subject: Text,
@@ -23,16 +24,19 @@ pub table Puzzlement | advice: Str {
   all_not            | "That could mean two things. Say \"no ... are ...\" or \"some ... are not ...\"."
   two_statements     | "The diners can take only one statement at a time. Put each on its own line."
   double_negative    | "That has one negative too many. Say it with at most one \"no\" or \"not\"."
+  needs_capital      | "Give a name its capital letter, as in \"Dad is a duck\". For a kind, begin with all, some or no."
+  needs_one_of       | "Say that with \"one of the\" and a plural, as in \"Dad is one of the (things that moo)\"."
+  always_exists      | "A name always names somebody. To ask about existence, use a kind, as in \"there are no elves\"."
 }
 
-type Quantity = universal | particular | negative | not_universal
+type Quantity = universal | particular | negative | not_universal | individual
 
 // What stands between two kinds in parentheses, and whether it's negative.
 const joints = [(") are (", false), (") are not (", true)]
 
 pub fn parse(text: Str) -> Sentence {
   words = english.words(cut_ending(text).0).flat_map(word => expanded(word))
-  sentence = parse_parenthesized(words) else parse_single(words)
+  sentence = parse_parenthesized(words) else parse_individual(words) else parse_single(words)
 
   // Not even parentheses could show where such a kind ends.
   for (joint, _) in joints {
@@ -89,9 +93,20 @@ fn parse_plain(words: [Text]) -> Sentence {
   lower = words.map(word => word.lower_ascii())
   if parse_existence(words, lower) is some(sentence) { return sentence }
 
-  (quantity, number, start) = read_quantity(lower) else fail Puzzlement.no_quantity
-  split = clauses.split(words[start..], number)
-  (subject, said) = in_plural(words[start..], split, number)
+  (quantity, number, start) = read_quantity(lower) else fail opening_advice(words)
+  parse_clause(words[start..], quantity, number)
+}
+
+fn opening_advice(words: [Text]) -> Puzzlement {
+  split = clauses.split(words, :either) catch _ { return :no_quantity }
+  could_be_named = split.is_singular and individuals.lacks_capitals(words[..split.subject_size])
+  if could_be_named { :needs_capital } else { :no_quantity }
+}
+
+// The words begin with the subject.
+fn parse_clause(words: [Text], quantity: Quantity, number: Number) -> Sentence {
+  split = clauses.split(words, number)
+  (subject, said) = in_plural(words, split, number)
   verb = said[0].lower_ascii()
   is_negated = said.get(1)?.lower_ascii() == "not" and not keeps_its_not(verb, quantity)
   rest = said[(if is_negated { 2 } else { 1 })..]
@@ -106,14 +121,15 @@ fn parse_plain(words: [Text]) -> Sentence {
     form: form_of(quantity, is_negated),
     subject: subject.join(" "),
     predicate: predicate_name(verb, is_negated, rest),
-    stuff: shown_stuff(words[start..], split, number),
+    stuff: shown_stuff(words, split, number),
   }
 }
 
 // Whether a "not" after the verb is just part of what's done, as in "some ducks might not swim".
 // But "all ducks might not swim" is as ambiguous as "all ducks are not bishops".
 fn keeps_its_not(verb: Str, quantity: Quantity) -> Bool {
-  verbs.negation(verb) is :qualifies and (quantity is :particular or not verbs.is_modal(verb))
+  verbs.negation(verb) is :qualifies
+    and (quantity is :particular | :individual or not verbs.is_modal(verb))
 }
 
 // Only a stuff is singular after "all" or "of the", as in "all gloop is" and "none of the gloop
@@ -205,6 +221,70 @@ fn parse_parenthesized(words: [Text]) -> Sentence? {
   none
 }
 
+// Returns none unless the words begin with a name. "Ghosts exist" doesn't.
+fn parse_individual(words: [Text]) -> Sentence? {
+  size = try individuals.subject_size(words)
+  lower = words.map(word => word.lower_ascii())
+  if parse_existence(words, lower) is not none { return none }
+
+  name = words[..size].join(" ")
+  said = words[size..]
+  match lower[size..] {
+    ["exists"] | ["does", "exist"] | ["does", "not", "exist"] => fail Puzzlement.always_exists
+    ["is", "one", "of", "the", ..] => Sentence {
+      form: :is_a,
+      subject: name,
+      predicate: group_name(said[4..]),
+    }
+    ["is", "not", "one", "of", "the", ..] => Sentence {
+      form: :is_not_a,
+      subject: name,
+      predicate: group_name(said[5..]),
+    }
+    else => Sentence { ..parse_as_of_a_duck(said), subject: name }
+  }
+}
+
+// Reads what's said of somebody as it would be read after "every duck", so it's the same kind.
+fn parse_as_of_a_duck(said: [Text]) -> Sentence {
+  if has_second_statement(said) { fail Puzzlement.two_statements }
+  sentence = parse_clause(["duck"] + said, :individual, :singular) catch puzzlement {
+    fail if puzzlement is :double_negative { puzzlement } else { Puzzlement.needs_one_of }
+  }
+
+  if sentence.subject != "ducks" { fail Puzzlement.needs_one_of }
+  sentence
+}
+
+// The kind that follows "one of the". In parentheses, it's taken as it stands.
+fn group_name(words: [Text]) -> Text {
+  text = words.join(" ")
+  inside = text.strip_prefix("(")?.strip_suffix(")")
+  is_marked_off = inside is some(kind) and not closes_early(kind)
+  if not is_marked_off and has_second_statement(words) { fail Puzzlement.two_statements }
+
+  name = (inside else text).trim()
+  if name.is_empty() { fail Puzzlement.needs_one_of }
+  name
+}
+
+// As in "(ducks) and Mum is one of the (geese)". A space after the first parenthesis keeps it open
+// to the end, so that even such a kind can be printed.
+fn closes_early(inside: Str) -> Bool {
+  var depth = 0
+  for byte in inside.bytes {
+    if byte == '(' { depth += 1 } else if byte == ')' { depth -= 1 }
+    if depth < 0 { return not inside.starts_with(" ") }
+  }
+
+  false
+}
+
+fn has_second_statement(said: [Text]) -> Bool {
+  possible_statements(said)[1..].any(part => is_statement(part))
+    or individuals.have_a_second_subject(said)
+}
+
 fn parse_existence(words: [Text], lower: [Text]) -> Sentence? {
   (form, name) = match lower {
     ["there", "are" | "is", "no" | "not" | "some" | "an"] | ["there", "is", "a"] => return none
@@ -281,6 +361,8 @@ fn form_of(quantity: Quantity, is_negated: Bool) -> Form {
     (:negative, false) => :none_are
     (:particular, false) => :some_are
     (:particular, true) | (:not_universal, false) => :some_are_not
+    (:individual, false) => :is_a
+    (:individual, true) => :is_not_a
     (:universal, true) => fail Puzzlement.all_not
     (:negative | :not_universal, true) => fail Puzzlement.double_negative
   }

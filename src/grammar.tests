@@ -61,9 +61,7 @@ test "a kind that couldn't be printed and typed back is refused" {
 }
 
 test "an unclear statement is refused" {
-  expect parse(
-    each("", "ducks are bishops", "Socrates is a man", "there are no")
-  ) fails :no_quantity
+  expect parse(each("", "ducks are bishops", "Nobody is a man", "there are no")) fails :no_quantity
   expect parse(
     each(
       "all",

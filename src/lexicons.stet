@@ -1,8 +1,9 @@
-// Gives each kind that the player names a number for the logic, and puts statements back in words.
+// Gives each kind and individual that the player names a number for the logic, and puts statements
+// back in words.
 import unicode
 import ./english
 import ./grammar { Sentence }
-import ./logic { Form, Kind, Mergers, Statement }
+import ./logic { Form, Kind, Mergers, Statement, Term }
 import ./phrases
 import ./plurals
 import ./verbs
@@ -11,11 +12,13 @@ type Name =
   | noun(Text)         // "ducks", or "S"
   | description(Text)  // "purple", which is the same kind as "purple things"
   | deed(Text)         // "wear hats", for "things that wear hats"
+  | individual(Text)   // "Dad", who is never a kind
 
-// A Kind is a position in `names`. It keeps the spelling that was typed first, unless it's a stuff.
+// A Term is a position in `names`. It keeps the spelling that was typed first, unless it's a stuff.
 pub type Lexicon {
   names: List<Name> = [],
   kinds: Map<Text, Kind> = Map(),                                  // by key
+  individuals: Map<Text, Term> = Map(),                            // by key
   stuffs: Set<Text> = Set.of(english.stuffs.map(english.plural)),  // in the plural
   pub readonly mergers: Mergers = Map(),                           // all so far
 }
@@ -25,9 +28,23 @@ pub fn Lexicon.new() -> Lexicon { Lexicon {} }
 // This may add to the mergers, and then statements that were read earlier have to be merged.
 pub fn Lexicon.read(edit self, sentence: Sentence) -> Statement {
   if sentence.stuff is some(stuff) { @learn(stuff) }
-  subject = @kind(name_of(sentence.subject, is_subject: true))
+  subject = if sentence.form.is_about_an_individual() {
+    @individual(sentence.subject)
+  } else {
+    @kind(name_of(sentence.subject, is_subject: true))
+  }
+
   predicate = @kind(name_of(sentence.predicate, is_subject: false))
   Statement(sentence.form, subject, predicate)
+}
+
+fn individual_key(name: Str) -> Text { unicode.name_key(english.without_ending(name)) }
+
+fn Lexicon.individual(edit self, name: Str) -> Term {
+  unused = Term(@names.size)
+  term = copy @individuals.get_or_insert(individual_key(name), unused)
+  if term == unused { @names.push(:individual(name)) }
+  term
 }
 
 fn stuff_key(stuff: Str) -> Text { english.plural(unicode.name_key(stuff)) }
@@ -37,6 +54,7 @@ fn Lexicon.learn(edit self, stuff: Str) {
   if not @stuffs.add(stuff_key(stuff)) { return }
   @kinds.clear()
   for at, name in copy @names {
+    if name is :individual(_) { continue }
     kind = @file(name, Kind(at))
     if kind != Kind(at) { @mergers[Kind(at)] = kind }
   }
@@ -137,7 +155,7 @@ fn Name.nouns(self) -> List<Text> {
 
 fn Name.as_subject(self) -> Text {
   match self {
-    :noun(text) => text
+    :noun(text) | :individual(text) => text
     :description(text) => if text.has(' ') { "things that are {text}" } else { "{text} things" }
     :deed(text) => "things that {text}"
   }
@@ -147,6 +165,7 @@ fn Name.affirmed(self) -> Text {
   match self {
     :noun(text) | :description(text) => "are {text}"
     :deed(text) => text
+    :individual(_) => panic("a name is only ever a subject")
   }
 }
 
@@ -162,10 +181,19 @@ fn Name.briefly_denied(self) -> Text? {
   if verb == "can" { "cannot {try rest}" } else { "{verb} not {try rest}" }
 }
 
-pub fn Lexicon.name(self, kind: Kind) -> Text { @names[Int(kind)].as_subject() }
+pub fn Lexicon.name(self, term: Term) -> Text { @names[Int(term)].as_subject() }
 
-// The kind in parentheses, in the first wording that's the same kind in "all (X) are (Y)".
-pub fn Lexicon.label(self, kind: Kind) -> Text {
+// An individual's name, or a kind in the first wording that's the same kind in "all (X) are (Y)".
+pub fn Lexicon.label(self, term: Term) -> Text {
+  if @names[Int(term)] is :individual(name) { return name }
+  labels = @possible_labels(term)
+  labels.first_where(
+    label => @would_read("all {label} are {label}", Statement(:all_are, term, term))
+  ) else labels[0]
+}
+
+// Ways to put the kind in parentheses, plainest first.
+fn Lexicon.possible_labels(self, kind: Kind) -> List<Text> {
   name = @names[Int(kind)]
   var wordings: List<Text> = [name.as_subject()]
   if name is :description(text) {
@@ -173,10 +201,7 @@ pub fn Lexicon.label(self, kind: Kind) -> Text {
     wordings.push("{text} things")
   }
 
-  labels = wordings.flat_map(wording => grammar.ways_to_parenthesize(wording))
-  labels.first_where(
-    label => @would_read("all {label} are {label}", Statement(:all_are, kind, kind))
-  ) else labels[0]
+  wordings.flat_map(wording => grammar.ways_to_parenthesize(wording))
 }
 
 // Whether it's a stuff in either number, like "hot water" or "tofus". To be "in water" is no stuff.
@@ -188,6 +213,7 @@ fn Lexicon.needs_no_things(self, name: Name) -> Bool {
 
 // The shortest wording that means the same if it's typed back.
 pub fn Lexicon.say(self, statement: Statement) -> Text {
+  if statement.is_about_an_individual() { return @say_of_an_individual(statement) }
   subject = @name(statement.subject)
   predicate = @names[Int(statement.predicate)]
   said = worded(statement, subject, predicate)
@@ -204,13 +230,26 @@ pub fn Lexicon.say(self, statement: Statement) -> Text {
   with_labels(statement.form, @label(statement.subject), @label(statement.predicate))
 }
 
+fn Lexicon.say_of_an_individual(self, statement: Statement) -> Text {
+  name = @name(statement.subject)
+  wordings =
+    @possible_labels(statement.predicate).map(label => with_labels(statement.form, name, label))
+  wordings.first_where(wording => @would_read(wording, statement)) else wordings[0]
+}
+
 // Whether typing the text would give the statement, and show no new stuff.
 fn Lexicon.would_read(self, text: Str, statement: Statement) -> Bool {
   if grammar.is_question(text) { return false }
   sentence = grammar.parse(text) catch _ { return false }
   if sentence.stuff is some(stuff) and not @stuffs.has(stuff_key(stuff)) { return false }
+  subject = if sentence.form.is_about_an_individual() {
+    @individuals.get(individual_key(sentence.subject))
+  } else {
+    @kinds.get(@key(name_of(sentence.subject, is_subject: true)))
+  }
+
   sentence.form == statement.form
-    and @kinds.get(@key(name_of(sentence.subject, is_subject: true))) == statement.subject
+    and subject == statement.subject
     and @kinds.get(@key(name_of(sentence.predicate, is_subject: false))) == statement.predicate
 }
 
@@ -222,7 +261,7 @@ fn worded(statement: Statement, subject: Str, predicate: Name) -> Text {
     (:some_are, true) => "there are {subject}"
     (:some_are, false) => "some {subject} {predicate.affirmed()}"
     (:some_are_not, _) => "some {subject} {predicate.denied()}"
-    (:is_a | :is_not_a, _) => with_labels(statement.form, subject, "({predicate.as_subject()})")
+    (:is_a | :is_not_a, _) => panic("an individual is worded in the singular")
   }
 }
 
@@ -240,6 +279,7 @@ fn with_labels(form: Form, subject: Str, predicate: Str) -> Text {
 // Another kind that the player may have taken for this one, as "mortal" is for "mortals". They
 // can't be merged, or all orange cats would be oranges.
 pub fn Lexicon.lookalike(self, kind: Kind) -> Kind? {
+  if @names[Int(kind)] is :individual(_) { return none }
   spelling = unicode.name_key(@names[Int(kind)].spelling())
   plural = english.plural(spelling)
   for _, other in @kinds {

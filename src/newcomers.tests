@@ -1,4 +1,4 @@
-// Checks the line that names a whisper's new kinds.
+// Checks the line that names a whisper's new kinds and individuals.
 import ./english
 import ./games { Game }
 
@@ -159,4 +159,25 @@ test "help says what to do about a kind that looks wrong, and its example works"
   expect help.contains("looks wrong, retract the premise and put it another way")
   example = help.cut_text("such as: ").1 else panic("help has no example")
   expect game.remarks(example) == "New to the table: (cats) and (things that chase mice)."
+}
+
+test "an individual is new until a standing premise is about them, in any case" {
+  var game = Game(seed: 0)
+  _ = game.respond("why Dad is a spy")
+  expect game.remarks("Dad is a duck") == "New to the table: Dad and (ducks)."
+  expect game.remarks("DAD snores") == "New to the table: (things that snore)."
+  expect game.remarks("Aunt May is not a duck") == "New to the table: Aunt May."
+  _ = game.respond("retract Aunt May isn't a duck")
+  expect game.remarks("Aunt May snores") == "New to the table: Aunt May."
+}
+
+test "a name is never a kind, and isn't taken for one's lookalike" {
+  var game = Game(seed: 0)
+  expect game.remarks("Clark is Superman") == "New to the table: Clark and (Superman things)."
+  expect game.remarks("Superman is a duck") == "New to the table: Superman and (ducks)."
+  expect game.remarks("Duck is a duck") == "New to the table: Duck."
+  expect game.remarks("all gloop is wet") == "New to the table: (gloops) and (wet things)."
+  expect game.remarks("Gloop is gloop") == "New to the table: Gloop."
+  expect game.remarks("all Clark is wet") == "New to the table: (Clarks)."
+  expect game.remarks("Clark is wet") == ""
 }

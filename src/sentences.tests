@@ -419,3 +419,20 @@ test "like and love are still verbs where nothing later could be" {
     }
   }
 }
+
+test "what follows a name is read or refused as it is after every duck" {
+  name = each("Dad", "Aunt May", "Socrates")
+  var said = (deeds[..] + hard_deeds + long_deeds + unclear_deeds).map(((does, _)) => copy does)
+  for (one, _) in subjects[..] + hard_subjects + long_nouns + unclear_subjects {
+    said += ["is a {one}", "always is a {one}", "is {one}", "was a {one}", "thinks a {one} is late"]
+  }
+
+  for words in said {
+    of_ducks = grammar.parse("every duck {words}") catch _ {
+      expect grammar.parse("{name} {words}") fails _
+      continue
+    }
+
+    expect grammar.parse("{name} {words}") == Sentence { ..of_ducks, form: :is_a, subject: name }
+  }
+}
