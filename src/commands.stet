@@ -20,6 +20,7 @@ pub type Command =
   | quit
 
 pub data Stranger { name: Text }
+pub data ReservedWord { word: Text }  // a name begins with a command or a diner
 pub data Unreadable {}
 pub type Missing = premise | diner
 
@@ -73,7 +74,7 @@ pub fn parse(line: [u8]) -> Command {
     }
     ["dare" | "challenge", ..] => {
       (diner, rest) = split_diner(words[1..])
-      :dare(diner, if rest.is_empty() { none } else { grammar.parse(rest) })
+      :dare(diner, if rest.is_empty() { none } else { parse_sentence(rest) })
     }
     ["whisper", "to", ..] => parse_whisper(words[2..])
     ["whisper" | "tell", ..] => parse_whisper(words[1..])
@@ -87,25 +88,55 @@ fn parse_whisper(words: [Text]) -> Command {
   if grammar.is_question(rest) {
     :why(hearer, parse_reference(rest))
   } else {
-    :whisper(hearer, grammar.parse(rest))
+    :whisper(hearer, parse_sentence(rest))
   }
 }
 
 fn parse_reference(text: Str) -> Reference {
   bare = english.without_ending(text).trim_chars(ascii_set("[]"))
-  if bare.to_int() is some(number) { :number(number) } else { :sentence(grammar.parse(text)) }
+  if bare.to_int() is some(number) { :number(number) } else { :sentence(parse_sentence(text)) }
+}
+
+// The commands that `parse` takes off the front of a longer line.
+const leading_commands = english.words("ask challenge dare proof prove retract tell whisper why")
+
+// Refuses a name such as "Dare Devil" or "Aristotle Onassis". Whatever was printed about it would
+// lose its first word when typed back.
+fn parse_sentence(text: Str) -> Sentence {
+  sentence = grammar.parse(text)
+  if sentence.form.is_about_an_individual() {
+    (word, rest) = sentence.subject.cut(' ')
+    if leading_commands.has(word.lower_ascii())
+        or (rest is not none and diner_called(word) is not none) {
+      fail ReservedWord { word }
+    }
+  }
+
+  sentence
+}
+
+fn diner_called(name: Str) -> Diner? {
+  Diner.all.first_where(
+    each => name.equals_no_case_ascii(each.title) or name.equals_no_case_ascii(each.title[..1])
+  )
 }
 
 // Takes a diner's name off the front, if there is one, and a "that" before the rest.
 fn split_diner(words: [Text]) -> (Diner?, Text) {
   first = words.first() else return (none, "")
   name = first.trim_chars(ascii_set(":,"))
-  diner = Diner.all.first_where(
-    each => name.equals_no_case_ascii(each.title) or name.equals_no_case_ascii(each.title[..1])
-  )
+  diner = if is_about_its_diner(words) { none } else { diner_called(name) }
   is_addressed = first.ends_with(":") and not name.is_empty() and words.size > 1
   if diner is none and is_addressed { fail Stranger { name } }
 
   rest = words[(if diner is none { 0 } else { 1 })..].join(" ")
   (diner, rest.trim_prefix("that "))
+}
+
+// As in "Aristotle is a duck". A diner's name before a whole statement addresses that diner.
+fn is_about_its_diner(words: [Text]) -> Bool {
+  if diner_called(words[0]) is none { return false }
+  if not grammar.is_about_its_first_word(english.capitalized(words.join(" "))) { return false }
+  _ = grammar.parse(words[1..].join(" ")) catch _ { return true }
+  false
 }

@@ -1,6 +1,6 @@
 // An evening's play. It takes each line that the player types, and returns the lines to print.
 import random
-import ./commands { Command, Missing, Reference, Stranger, Unreadable }
+import ./commands { Command, Missing, Reference, ReservedWord, Stranger, Unreadable }
 import ./dares { Dare }
 import ./dinners { Dinner }
 import ./english { listed }
@@ -50,6 +50,7 @@ pub fn Game.respond(edit self, line: [u8]) -> List<Text> {
       Refusal(refusal) => refusal.reason
       Puzzlement(puzzlement) => puzzlement.advice
       Stranger(stranger) => "{stranger.name} wasn't invited. The diners are {names(Diner.all)}."
+      ReservedWord(reserved) => "A name can't begin with \"{reserved.word}\", which would be taken for a command or a diner. Try putting a title first."
       Missing(:diner) => "Say which diner. They are {names(Diner.all)}."
       Missing(:premise) => "Say which premise, by its number or in words."
       Unreadable(_) => "Nobody at the table can pronounce that. Please use plain text."

@@ -35,7 +35,7 @@ type Quantity = universal | particular | negative | not_universal | individual
 const joints = [(") are (", false), (") are not (", true)]
 
 pub fn parse(text: Str) -> Sentence {
-  words = english.words(cut_ending(text).0).flat_map(word => expanded(word))
+  words = words_of(text)
   sentence = parse_parenthesized(words) else parse_individual(words) else parse_single(words)
 
   // Not even parentheses could show where such a kind ends.
@@ -47,6 +47,13 @@ pub fn parse(text: Str) -> Sentence {
 
   sentence
 }
+
+fn words_of(text: Str) -> List<Text> {
+  english.words(cut_ending(text).0).flat_map(word => expanded(word))
+}
+
+// Whether the text begins as "Dad is ..." does, with a name of one word.
+pub fn is_about_its_first_word(text: Str) -> Bool { individuals.subject_size(words_of(text)) == 1 }
 
 pub fn is_question(text: Str) -> Bool { cut_ending(text).1.has('?') }
 

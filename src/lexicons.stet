@@ -1,6 +1,7 @@
 // Gives each kind and individual that the player names a number for the logic, and puts statements
 // back in words.
 import unicode
+import ./commands
 import ./english
 import ./grammar { Sentence }
 import ./logic { Form, Kind, Mergers, Statement, Term }
@@ -239,8 +240,7 @@ fn Lexicon.say_of_an_individual(self, statement: Statement) -> Text {
 
 // Whether typing the text would give the statement, and show no new stuff.
 fn Lexicon.would_read(self, text: Str, statement: Statement) -> Bool {
-  if grammar.is_question(text) { return false }
-  sentence = grammar.parse(text) catch _ { return false }
+  :whisper(none, sentence) = (commands.parse(text) catch _ { return false }) else return false
   if sentence.stuff is some(stuff) and not @stuffs.has(stuff_key(stuff)) { return false }
   subject = if sentence.form.is_about_an_individual() {
     @individuals.get(individual_key(sentence.subject))
