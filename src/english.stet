@@ -1,7 +1,7 @@
 // Just enough English to tell that "a duck" is one of the "ducks", and to write a sentence.
 import unicode
 
-const irregular_plurals: Map<Text, Text> = Map.of_pairs([
+pub const irregular_plurals: Map<Text, Text> = Map.of_pairs([
   ("alga", "algae"),
   ("alumnus", "alumni"),
   ("bacterium", "bacteria"),
@@ -56,7 +56,7 @@ const irregular_plurals: Map<Text, Text> = Map.of_pairs([
   ("woodlouse", "woodlice"),
 ])
 
-const unchanging_endings = ["deer", "fish", "moose", "salmon", "sheep", "species", "squid"]
+pub const unchanging_endings = ["deer", "fish", "moose", "salmon", "sheep", "species", "squid"]
 
 // Plurals that don't look it, and words that are the same in the singular.
 const hidden_plurals = words("""
@@ -69,7 +69,7 @@ const hidden_plurals = words("""
 const hidden_plural_endings = ["ae", "children", "folk", "mice", "people"]
 
 // Singulars that look plural.
-const hidden_singulars = words("""
+pub const hidden_singulars = words("""
   abdomen alias atlas axis bias canvas christmas cosmos gas ibis iris lens mantis metropolis omen
   pancreas pelvis rhinoceros specimen tennis thermos trellis
   """)

@@ -1,0 +1,113 @@
+// Gives "an owl" for "owls". A plural often hides its singular, as "spies" and "pies" show, and
+// then there's no answer unless the noun is in a list.
+import unicode
+import ./english
+import ./verbs
+
+// The endings alone would leave these in doubt, or get them wrong.
+const listed_nouns = english.words("""
+  ache alibi ally army auntie avalanche axe baby beauty bikini bivalve bonus brownie buddy budgie
+  bully bunny bus calorie canoe case cherry circus collie cookie country crisis cry curve daddy daisy
+  disease dummy duty enemy fairy family ferry foe genie genius granny guppy headache hippopotamus
+  hippie kitty kiwi lady lie life lily lorry magpie menagerie mousse moustache movie mummy nanny
+  nerve niche oboe octopus olive party penny pickaxe pie pixie platypus pony poppy prairie premise
+  puppy quiche rabbi reverie rookie ruby shoe ski sky smoothie spy suitcase surprise taxi teddy tie
+  toe tortoise trophy valve vase virus walrus yeti zombie
+  """)
+
+const unchanging_nouns = english.words("aircraft bison samurai series spacecraft swine trout")
+
+// By the plural.
+const singulars = Map.of(
+  listed_nouns
+    + unchanging_nouns
+    + english.stuffs
+    + english.hidden_singulars
+    + english.irregular_plurals.keys(),
+  noun => (english.plural(noun), copy noun),
+)
+
+// Each is the end of a plural and the end of its singular, with a slash between them.
+const sure_endings = english.words("""
+  children/child men/man mice/mouse heroes/hero knives/knife wives/wife lves/lf flies/fly
+  berries/berry aries/ary eries/ery ories/ory ities/ity ncies/ncy logies/logy sses/ss auses/ause
+  ouses/ouse nses/nse oses/ose rses/rse eaches/each eeches/eech iches/ich nches/nch oaches/oach
+  ouches/ouch rches/rch tches/tch shes/sh xes/x tzes/tz zzes/zz
+  """)
+
+const doubtful_endings = english.words("ches ies is lives oes ooves rves ses eaves ieves oaves")
+
+const only_plurals = english.words("""
+  binoculars clothes goggles jeans pajamas pants pliers pyjamas remains scissors shorts sunglasses
+  tights tongs trousers tweezers underpants
+  """)
+
+// These look plural, but can be said of one just as they are.
+const false_plurals = english.words("""
+  backwards bonkers chaos chinese downstairs dutch elfish english french hers his indoors irish
+  japanese news oafish ours outdoors overseas pumice raffish ramen selfish sideways standoffish swiss
+  this unselfish upstairs wolfish yours
+  """)
+
+// Whether the word is a plural noun that has to change before it's said of one.
+pub fn is_counted(word: Str) -> Bool {
+  lower = english.without_ending(word).lower_ascii().replace("’", "'")
+  english.is_plural(lower)
+    and not false_plurals.has(lower)
+    and not lower.ends_with("'s")
+    and not english.is_common_adverb(lower)
+    and not verbs.is_auxiliary(lower)
+}
+
+pub fn singular(noun: Str) -> Text? {
+  if noun.cut_text("-in-") is (first, some(rest)) { return "{try singular(first)}-in-{rest}" }
+  lower = noun.lower_ascii()
+  if not is_counted(noun) or only_plurals.has(lower) { return none }
+  if singulars.get(lower) is some(known) { return "{noun[..1]}{known[1..]}" }
+  if english.unchanging_endings.any(ending => lower.ends_with(ending)) { return noun }
+
+  for pair in sure_endings {
+    (many, some(one)) = pair.cut('/') else panic("an ending is given in both numbers")
+
+    // They begin alike, and "Men" keeps its capital.
+    if lower.ends_with(many) { return "{noun[..=noun.size - many.size]}{one[1..]}" }
+  }
+
+  is_sure = lower.size > 1
+    and lower.ends_with("s")
+    and not doubtful_endings.any(ending => lower.ends_with(ending))
+  if is_sure { noun[..noun.size - 1] } else { none }
+}
+
+// Beginnings that don't sound as their first letter suggests.
+const silent_beginnings = english.words("heir honest honor honour hour")
+const y_or_w_beginnings = english.words("""
+  eu ewe once one- ouija ukr unanim unic unif union uniq unit univ
+  """)
+
+// The "a" or "an" that goes before the word, unless the spelling doesn't settle it.
+pub fn article(word: Str) -> Text? {
+  spelled = unicode.nfd(word)
+  letters = spelled[..spelled.bytes.find_where(byte => not byte.is_letter()) else spelled.size]
+  lower = letters.lower_ascii()
+  by_letter = if "aefhilmnorsx".has(try lower.get(0)) { "an" } else { "a" }
+  if letters.size == 1 and spelled.is_ascii() { return by_letter }  // "X-ray"
+
+  // "MP" is said letter by letter, but "MOUSE" isn't.
+  by_sound = try article_by_sound(spelled.lower_ascii())
+  may_be_initials = letters.size > 1
+    and (letters == letters.upper_ascii() or not lower.bytes.any(byte => "aeiouy".has(byte)))
+  if may_be_initials and by_sound != by_letter { none } else { by_sound }
+}
+
+fn article_by_sound(word: Str) -> Text? {
+  if silent_beginnings.any(beginning => word.starts_with(beginning)) { return "an" }
+  if y_or_w_beginnings.any(beginning => word.starts_with(beginning)) or word == "one" { return "a" }
+  match word.bytes {
+    ['u', 'n', 'i', ..] => none  // "unimportant", "unisex"
+    ['u', 'n' | 'p', ..] => "an"
+    ['u', _, 'a' | 'e' | 'i' | 'o' | 'u', ..] => "a"  // "ukulele"
+    ['a' | 'e' | 'i' | 'o' | 'u', ..] => "an"
+    else => "a"
+  }
+}
