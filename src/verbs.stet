@@ -53,7 +53,7 @@ const familiarities = Map.of_pairs(
 
 const plural_forms = Map.of(familiarities.keys(), verb => (singular_form(verb), copy verb))
 
-fn singular_form(verb: Str) -> Text {
+pub fn singular_form(verb: Str) -> Text {
   match verb {
     "are" => "is"
     "do" | "go" => "{verb}es"
