@@ -92,6 +92,9 @@ const other_stuffs = words("""
 
 pub const stuffs = uncounted_nouns + other_stuffs
 
+// One of the cakes is "a cake", though one of the waters is just "water".
+pub const counted_stuffs = words("cake candy fruit pudding salad")
+
 // An orange cat isn't an orange, so these are never taken for stuffs.
 const never_stuffs = words("human mortal orange round square")
 

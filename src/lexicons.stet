@@ -7,6 +7,7 @@ import ./grammar { Sentence }
 import ./logic { Form, Kind, Mergers, Statement, Term }
 import ./phrases
 import ./plurals
+import ./singulars
 import ./verbs
 
 type Name =
@@ -232,10 +233,55 @@ pub fn Lexicon.say(self, statement: Statement) -> Text {
 }
 
 fn Lexicon.say_of_an_individual(self, statement: Statement) -> Text {
-  name = @name(statement.subject)
-  wordings =
-    @possible_labels(statement.predicate).map(label => with_labels(statement.form, name, label))
+  Statement { form, subject, predicate } = statement
+  name = @name(subject)
+  said = if form is :is_a { @affirmed_of_one(predicate) } else { @denied_of_one(predicate) }
+  if said is some(words) and @would_read("{name} {words}", statement) { return "{name} {words}" }
+
+  wordings = @possible_labels(predicate).map(label => with_labels(form, name, label))
   wordings.first_where(wording => @would_read(wording, statement)) else wordings[0]
+}
+
+// As in "is an owl" and "wears hats". Returns none if the game can't be sure of the singular.
+fn Lexicon.affirmed_of_one(self, kind: Kind) -> Text? {
+  name = @names[Int(kind)]
+  words = english.words(name.as_predicate())
+  singular = if words is ["things", relative, _, ..] and english.is_relative(relative) {
+    try singulars.verb_phrase(words[2..])
+  } else if @is_uncounted_plural(name) {
+    ["is"] + (try singulars.noun_phrase(words))
+  } else if name is :noun(_) and not @is_stuff(name) and not shows_its_number(words) {
+    return none  // "cherubim"
+  } else {
+    try singulars.verb_phrase(["are"] + words)
+  }
+
+  singular.join(" ")
+}
+
+// Whether it's like "hot waters", whose singular takes no "a".
+fn Lexicon.is_uncounted_plural(self, name: Name) -> Bool {
+  @needs_no_things(name)
+    and not @is_stuff(name)
+    and not english.counted_stuffs.any(stuff => name.nouns().has(english.plural(stuff)))
+}
+
+fn shows_its_number(words: [Text]) -> Bool {
+  phrases.is_plural(words) or noun_or_description(words) is :noun(_)
+}
+
+// As in "is not an owl", "cannot swim" and "does not snore".
+fn Lexicon.denied_of_one(self, kind: Kind) -> Text? {
+  denied = try @names[Int(kind)].briefly_denied()
+  if denied.strip_prefix("do not ") is some(deed) {
+    return if singulars.can_follow_does_not(english.words(deed)) { "does not {deed}" } else { none }
+  }
+
+  affirmed = try @affirmed_of_one(kind)
+  (verb, rest) = affirmed.cut(' ')
+  if verbs.is_modal(verb) { return denied }
+  if verb is not "is" | "was" or affirmed.starts_with("is never") { return none }
+  "{verb} not {try rest}"
 }
 
 // Whether typing the text would give the statement, and show no new stuff.

@@ -58,3 +58,51 @@ test "orange things only look like oranges" {
   expect statement.subject != statement.predicate
   expect lexicon.lookalike(statement.subject) == statement.predicate
 }
+
+// What's said of Dad if he's of the kind, and if he isn't.
+fn Lexicon.said_of_dad(edit self, kind: Kind) -> (Text, Text) {
+  dad = @parse("Dad is P").subject
+  (@say(Statement(:is_a, dad, kind)), @say(Statement(:is_not_a, dad, kind)))
+}
+
+test "an individual is spoken of in the singular, though the kind was typed in the plural" {
+  (many, affirmed, denied) = each(
+    ("are owls", "is an owl", "is not an owl"),
+    ("are purple", "is purple", "is not purple"),
+    ("are purple things", "is purple", "is not purple"),
+    ("are bison", "is a bison", "is not a bison"),
+    ("are people who sing", "is a person who sings", "is not a person who sings"),
+    ("are M", "is M", "is not M"),
+    ("are hot water", "is hot water", "is not hot water"),
+    ("are waters", "is water", "is not water"),
+    ("are cakes", "is a cake", "is not a cake"),
+    ("were kings", "was a king", "was not a king"),
+    ("wear hats", "wears hats", "does not wear hats"),
+    ("have a tail", "has a tail", "does not have a tail"),
+    ("can swim", "can swim", "cannot swim"),
+    ("galumph", "is one of the (things that galumph)", "does not galumph"),
+    ("must sing", "must sing", "is not one of the (things that must sing)"),
+    ("sing and dance", "sings and dances", "is not one of the (things that sing and dance)"),
+    ("try not to sing", "tries not to sing", "is not one of the (things that try not to sing)"),
+  )
+  var lexicon = Lexicon()
+  kind = lexicon.parse("all ducks {many}").predicate
+  expect lexicon.said_of_dad(kind) == ("Dad {affirmed}", "Dad {denied}")
+}
+
+test "where the singular is unsure, or would be read another way, it's one of the kind" {
+  name = each(
+    "cattle",
+    "cherubim",
+    "sorties",
+    "the Beatles",
+    "things that exist",
+    "things that do not fly",
+    "things that wag their tails",
+    "things that are one of the bishops",
+  )
+  var lexicon = Lexicon()
+  kind = lexicon.parse("all ({name}) are (ducks)").subject
+  expect lexicon.said_of_dad(kind)
+    == ("Dad is one of the ({name})", "Dad is not one of the ({name})")
+}

@@ -7,7 +7,7 @@ import ./voices { Cue }
 // The last two turn out to be one kind if gloop is shown to be a stuff.
 pub const subjects = ["ducks", "spies", "gloops", "gloop things"]
 const predicates = ["ducks", "spies", "gloops", "gloop"]
-
+const singulars = ["a duck", "a spy", "a gloop", "gloop"]
 const individuals = ["Dad", "Aunt May"]
 
 pub fn in_words(statement: Statement) -> Text {
@@ -21,8 +21,8 @@ pub fn in_words(statement: Statement) -> Text {
     :none_are => "no {subject} are {predicate}"
     :some_are => "some {subject} are {predicate}"
     :some_are_not => "some {subject} are not {predicate}"
-    :is_a => "{subject} is one of the {predicate}"
-    :is_not_a => "{subject} is not one of the {predicate}"
+    :is_a => "{subject} is {singulars[Int(statement.predicate)]}"
+    :is_not_a => "{subject} is not {singulars[Int(statement.predicate)]}"
   }
 }
 

@@ -5,7 +5,7 @@ import ./commands { Command }
 import ./english
 import ./grammar { Sentence }
 import ./lexicons { Lexicon }
-import ./logic { Kind, Statement, forms_about_kinds }
+import ./logic { Form, Kind, Statement, forms_about_kinds }
 
 // The sentence that the line whispers, asks about or retracts.
 fn sentence_in(line: Str) -> Sentence? {
@@ -18,17 +18,20 @@ fn sentence_in(line: Str) -> Sentence? {
 
 fn expect_to_read_back(lexicon: Lexicon, subject: Kind, predicate: Kind) {
   for form in forms_about_kinds {
-    statement = Statement(form, subject, predicate)
-    said = lexicon.say(statement)
-    sentence = sentence_in(said) else panic("\"{said}\" is refused")
-    expect commands.parse(said) == Command.whisper(none, sentence)
-    expect sentence_in("why {said}") == sentence and sentence_in("retract {said}") == sentence
-
-    // Typing it mustn't merge any kinds either.
-    var reader = copy lexicon
-    expect (said, reader.read(sentence)) == (said, statement)
-    expect reader.mergers == lexicon.mergers
+    expect_statement_to_read_back(lexicon, Statement(form, subject, predicate))
   }
+}
+
+fn expect_statement_to_read_back(lexicon: Lexicon, statement: Statement) {
+  said = lexicon.say(statement)
+  sentence = sentence_in(said) else panic("\"{said}\" is refused")
+  expect commands.parse(said) == Command.whisper(none, sentence)
+  expect sentence_in("why {said}") == sentence and sentence_in("retract {said}") == sentence
+
+  // Typing it mustn't merge any kinds either.
+  var reader = copy lexicon
+  expect (said, reader.read(sentence)) == (said, statement)
+  expect reader.mergers == lexicon.mergers
 }
 
 const nouns = [
@@ -226,5 +229,59 @@ test "and so can any statement about such kinds" {
     statement = lexicon.read(sentence_in(draw_awkward_line(edit rng)) else continue)
     expect_to_read_back(lexicon, statement.subject, statement.predicate)
     expect_to_read_back(lexicon, statement.predicate, statement.subject)
+  }
+}
+
+fn Lexicon.expect_individuals_to_read_back(edit self, kind: Kind) {
+  for name in ["Dad", "Aunt May", "Aristotle", "Ducks"] {
+    individual = @introduce("{name} is P")
+    for form in [Form.is_a, Form.is_not_a] {
+      expect_statement_to_read_back(self, Statement(form, individual, kind))
+    }
+  }
+}
+
+test "whatever is printed about an individual can be typed back, for any kind" {
+  var lexicon = Lexicon()
+  kind = lexicon.introduce(
+    each(
+      introductions() + [
+        "there are things that think ghosts exist",
+        "there are things that are purple and Mum is green",
+        "there are ducks) and Mum is one of the (geese",
+      ]
+    )
+  )
+  lexicon.expect_individuals_to_read_back(kind)
+}
+
+const name_words = english.words("""
+  Dad Dad Dad DAD Aunt May Mr. Aristotle B Tell Ducks The Water Éowyn Dad's Dad. "Dad Dad,
+  """)
+
+const after_names = [
+  "is", "is a", "is not", "isn't a", "is one of the", "can", "doesn't", "likes", "was", "",
+]
+
+fn draw_line_about_somebody(edit rng: random.Rng) -> Text {
+  name =
+    List.filled_by(1 + rng.below(2), _ => copy name_words[rng.below(name_words.size)]).join(" ")
+  pool = jumble + awkward_words + name_words
+  rest = List.filled_by(1 + rng.below(4), _ => copy pool[rng.below(pool.size)]).join(" ")
+  "A: {name} {after_names[rng.below(after_names.size)]} {rest}"
+}
+
+test "so can what's printed about the individuals and kinds in any jumble of words" {
+  var rng = random.new(each(0..400)), lexicon = Lexicon()
+  for _ in 0..20 {
+    line = if rng.below(3) == 0 {
+      draw_awkward_line(edit rng)
+    } else {
+      draw_line_about_somebody(edit rng)
+    }
+
+    statement = lexicon.read(sentence_in(line) else continue)
+    expect_statement_to_read_back(lexicon, statement)
+    lexicon.expect_individuals_to_read_back(statement.predicate)
   }
 }
