@@ -112,8 +112,10 @@
 - A "not" after a name is read as it is after "some ducks", so `Dad might not swim` denies nothing.
 - `Dad is one of the things that exist` is about a kind like any other, though `Dad exists` is
   refused.
-- Where the game can't work out a singular, it uses the first that was typed after a name, and only
-  then "one of the (...)". For a stuff, or a name as in `Clark is James`, what was typed comes first.
+- A singular that was typed after a name is used again for anyone of that kind, so `Clark is James`
+  isn't echoed with "a Jame". The first one counts, and a slip such as "a owl" or "is owls" is mended.
+- An individual is a stuff without an "a", as in "Dad is cheese", unless it was typed with one or is
+  cake, candy, fruit, pudding or salad.
 - The toast goes to the conclusion of that `dine` which rests on the most premises, and among equals
   to one about an individual. `why` by itself explains that, or the like for a `pass`, or a dare just
   won. If that's gone, it explains the latest discovery that stands, or one about an individual

@@ -13,7 +13,8 @@ pub data Sentence {
   form: Form,
   subject: Text,
   predicate: Text,
-  stuff: Text? = none,  // what the sentence shows to be a stuff, in the singular
+  stuff: Text? = none,     // what the sentence shows to be a stuff, in the singular
+  singular: Text? = none,  // the predicate as it was typed after a name, such as "is a duck"
 }
 
 pub table Puzzlement | advice: Str {
@@ -260,7 +261,19 @@ fn parse_as_of_a_duck(said: [Text]) -> Sentence {
   }
 
   if sentence.subject != "ducks" { fail Puzzlement.needs_one_of }
-  sentence
+  Sentence { ..sentence, singular: affirmation(said, sentence.form) }
+}
+
+// Gives "is a duck" for "is not a duck" too. "Does not snore" doesn't show its singular.
+fn affirmation(said: [Text], form: Form) -> Text? {
+  var words = copy said
+  words[0] = words[0].lower_ascii()
+  if form is :is_not_a {
+    if words[0] != "is" or words[1].lower_ascii() != "not" { return none }
+    _ = words.remove(1)
+  }
+
+  words.join(" ")
 }
 
 // The kind that follows "one of the". In parentheses, it's taken as it stands.

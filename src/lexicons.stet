@@ -21,6 +21,7 @@ pub type Lexicon {
   names: List<Name> = [],
   kinds: Map<Text, Kind> = Map(),                                  // by key
   individuals: Map<Text, Term> = Map(),                            // by key
+  typed_singulars: Map<Kind, Text> = Map(),                        // the first that followed a name
   stuffs: Set<Text> = Set.of(english.stuffs.map(english.plural)),  // in the plural
   pub readonly mergers: Mergers = Map(),                           // all so far
 }
@@ -37,6 +38,7 @@ pub fn Lexicon.read(edit self, sentence: Sentence) -> Statement {
   }
 
   predicate = @kind(name_of(sentence.predicate, is_subject: false))
+  if sentence.singular is some(typed) { _ = @typed_singulars.get_or_insert(predicate, typed) }
   Statement(sentence.form, subject, predicate)
 }
 
@@ -244,7 +246,12 @@ fn Lexicon.say_of_an_individual(self, statement: Statement) -> Text {
 
 // As in "is an owl" and "wears hats". Returns none if the game can't be sure of the singular.
 fn Lexicon.affirmed_of_one(self, kind: Kind) -> Text? {
-  name = @names[Int(kind)]
+  typed = @typed_singulars.get(kind)
+  worked_out = @in_singular(@names[Int(kind)]) else return typed
+  if typed is some(text) { singulars.better_of(worked_out, text) } else { worked_out }
+}
+
+fn Lexicon.in_singular(self, name: Name) -> Text? {
   words = english.words(name.as_predicate())
   singular = if words is ["things", relative, _, ..] and english.is_relative(relative) {
     try singulars.verb_phrase(words[2..])

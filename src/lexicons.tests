@@ -106,3 +106,24 @@ test "where the singular is unsure, or would be read another way, it's one of th
   expect lexicon.said_of_dad(kind)
     == ("Dad is one of the ({name})", "Dad is not one of the ({name})")
 }
+
+test "a singular that the game couldn't have worked out is said as it was typed" {
+  typed =
+    each("a sortie", "a fez", "an MP", "James", "wearing hats", "cake", "a poison", "ten feet tall")
+  var lexicon = Lexicon()
+  kind = lexicon.parse("Mum {each("is", "isn't", "IS NOT")} {typed}").predicate
+  expect lexicon.said_of_dad(kind) == ("Dad is {typed}", "Dad is not {typed}")
+}
+
+test "so is a deed" {
+  var lexicon = Lexicon()
+  statement = lexicon.parse("Dad likes peace and quiet")
+  expect lexicon.say(statement) == "Dad likes peace and quiet"
+}
+
+test "a slip in a typed singular isn't repeated" {
+  var lexicon = Lexicon()
+  kind = lexicon.parse("all owls are wise").subject
+  expect lexicon.parse("Mum is {each("owls", "a owl", "AN OWL")}").predicate == kind
+  expect lexicon.said_of_dad(kind) == ("Dad is an owl", "Dad is not an owl")
+}

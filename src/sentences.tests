@@ -433,6 +433,7 @@ test "what follows a name is read or refused as it is after every duck" {
       continue
     }
 
-    expect grammar.parse("{name} {words}") == Sentence { ..of_ducks, form: :is_a, subject: name }
+    expect grammar.parse("{name} {words}")
+      == Sentence { ..of_ducks, form: :is_a, subject: name, singular: words }
   }
 }

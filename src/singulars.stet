@@ -193,3 +193,15 @@ pub fn can_follow_does_not(words: [Text]) -> Bool {
     and not verbs.is_modal(verb)
     and not is_tied_to_the_plural(words)
 }
+
+// Chooses between two singulars of one kind. The player knows that it's "a fez" and not "a feze",
+// and that James isn't "a Jame". But "is ducks", "is a owl" and "is a DUCK" are no improvement.
+pub fn better_of(worked_out: Str, typed: Str) -> Str {
+  ["is", first, ..] = english.words(typed) else return worked_out
+  is_plural = names_many(english.words(typed)[1..])
+    and first.lower_ascii() is not "a" | "an"
+    and not is_capitalized(first)
+  if is_plural or roughly(typed) == roughly(worked_out) { worked_out } else { typed }
+}
+
+fn roughly(text: Str) -> Text { unicode.name_key(text).replace(" an ", " a ") }
