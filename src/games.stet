@@ -1,5 +1,6 @@
 // An evening's play. It takes each line that the player types, and returns the lines to print.
 import random
+import ./arguments { Argument }
 import ./commands { Command, Missing, Reference, ReservedWord, Stranger, Unreadable }
 import ./dares { Dare }
 import ./dinners { Dinner }
@@ -184,9 +185,13 @@ fn Game.dine(edit self) -> List<Text> {
   lines + @quarrel_reminders()
 }
 
-// The conclusion that took the most premises is likely to be the most outrageous.
+// The conclusion that took the most premises is likely to be the most outrageous, and all the
+// more if it's about somebody.
 fn finest_discovery(events: [Event]) -> Statement? {
-  minutes.discoveries(events).max_by(argument => argument.premises().size)?.conclusion
+  minutes.discoveries(events)
+    .max_by(
+      argument => (argument.premises().size, argument.conclusion.is_about_an_individual())
+    )?.conclusion
 }
 
 fn Game.quarrel_reminders(edit self) -> List<Text> {
@@ -224,15 +229,31 @@ fn Game.recent_discovery(self, asked: Diner?) -> Statement {
     return statement
   }
 
+  latest = @latest_discovery(asked, _ => true) else fail Refusal {
+    reason: "There's no discovery to explain. Whisper some premises, and dine.",
+  }
+
+  if asked is not none { return latest.conclusion.merged(@narrator.lexicon.mergers) }
+
+  size = latest.premises().size
+  personal = @latest_discovery(
+    asked,
+    argument => argument.conclusion.is_about_an_individual() and argument.premises().size == size,
+  )
+  (personal else latest).conclusion.merged(@narrator.lexicon.mergers)
+}
+
+// The last such announcement that its speaker still believes.
+fn Game.latest_discovery(self, asked: Diner?, is_wanted: fn(Argument) -> Bool) -> Argument? {
   for event in reverse @dinner.minutes.events {
     :announced(speaker, argument) = event else continue
-    discovery = argument.conclusion.merged(@narrator.lexicon.mergers)
-    if (asked is none or asked == speaker) and @dinner.mind(speaker).believes(discovery) {
-      return discovery
+    if not (asked is none or asked == speaker) or not is_wanted(argument) { continue }
+    if @dinner.mind(speaker).believes(argument.conclusion.merged(@narrator.lexicon.mergers)) {
+      return argument
     }
   }
 
-  fail Refusal { reason: "There's no discovery to explain. Whisper some premises, and dine." }
+  none
 }
 
 fn Game.why_not(self, asked: [Diner], statement: Statement) -> List<Text> {

@@ -605,3 +605,19 @@ test "an echo is reworded if it would be typed back as another statement" {
   expect game.play(echo).starts_with("You whisper to Aristotle that {echo} [1].")
   expect game.play(echo) == "You have already told Aristotle that {echo} [1]."
 }
+
+test "the toast and why prefer an individual, but only among equals" {
+  opening = "all ducks are bishops; all bishops are spies; B: Dad is a cat; B: all cats are poets"
+  expect answer("{opening}; dine").contains("strictly proved that Dad is a poet [")
+  expect answer("{opening}; {each("dine", "pass")}; why").contains("Dad is a poet. (From")
+  expect answer("{opening}; all spies are teapots; dine")
+    .contains("strictly proved that all ducks are teapots [")
+}
+
+test "why prefers an individual when the toast has been cleared away, too" {
+  var game = Game(seed: 0)
+  _ = game.play("all men are mortal; Socrates is a man; dine; all ants are bees; all bees are cows")
+  _ = game.play("dine; retract all ants are bees")
+  expect game.play("why").contains("Socrates is mortal. (From")
+  expect game.play("why Aristotle").contains("There are mortal things. (From")
+}
