@@ -28,6 +28,7 @@ pub const help = """
   Statements
     all ducks are bishops       no bishops can fly       there are ducks
     some ducks wear hats        some ducks are not spies
+    Socrates is a man           Aunt May cannot swim
   Commands (a NAME can be just its first letter)
     NAME: STATEMENT       whisper a premise to that diner
     STATEMENT             whisper it to the next diner in turn
