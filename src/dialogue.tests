@@ -1,6 +1,7 @@
 // Plays drawn games, and checks every printed line as a suspicious player would: against the
 // record, against what was printed before, and against what the statements mean.
 import random
+import ./arguments { Argument }
 import ./dares { Dare }
 import ./dinners { Dinner }
 import ./games { Game }
@@ -25,10 +26,18 @@ type Player {
   unprinted: Deque<Event> = Deque(),
 }
 
-// Two idle questions make the game number the kinds as printouts.tests does.
+// Some idle questions make the game number the terms as printouts.tests does.
 fn Player.new() -> Player {
   var game = Game(seed: 0)
-  for line in ["why all ducks are spies", "why all gloops are gloop"] { _ = game.respond(line) }
+  for line in [
+    "all ducks are spies",
+    "all gloops are gloop",
+    "Dad is a gloop",
+    "Aunt May is a spy",
+  ] {
+    _ = game.respond("why {line}")
+  }
+
   Player { game }
 }
 
@@ -93,8 +102,8 @@ fn Player.whisper(edit self, hearer: Diner, premise: Statement) {
 fn Player.read_new_kinds(edit self, premise: Statement) {
   var seen = Set.of(@hearers.keys().flat_map(other => [other.subject, other.predicate]))
   var labels = List<Text>()
-  for kind in [premise.subject, premise.predicate] {
-    if seen.add(kind) { labels.push("({printouts.subjects[Int(kind)]})") }
+  for term in [premise.subject, premise.predicate] {
+    if seen.add(term) { labels.push(printouts.label(term)) }
   }
 
   if not labels.is_empty() { _ = @read("New to the table: {labels.join(" and ")}.") }
@@ -122,15 +131,28 @@ fn Player.dine(edit self) {
     return
   }
 
+  discoveries = minutes.discoveries(@unprinted.map(event => copy event))
   @follow_talk()
   _ = @read("Everything has been said.")
   if not @news.is_empty() {
     toast = @read("A toast! It is strictly proved that _.")
     expect @news.any(((_, key)) => toast.statements() == [key])
+    expect_finest(toast.statements()[0], discoveries)
   }
 
   expect @game.dinner.quarrels.open.is_empty() == meaning.are_consistent(@hearers.keys())
   @read_reminders()
+}
+
+// No discovery took more premises, nor as many and is about an individual when the toast isn't.
+fn expect_finest(toast: Statement, discoveries: [Argument]) {
+  most = discoveries.map(argument => argument.premises().size).max()
+  finest = discoveries
+    .filter(argument => argument.premises().size == most)
+    .map(argument => argument.conclusion.key())
+  expect finest.has(toast)
+  expect meaning.individuals.has(toast.subject)
+    == finest.any(each => meaning.individuals.has(each.subject))
 }
 
 // Each line has to use up the next events of the record, until none is left.
@@ -430,15 +452,19 @@ fn Player.show_stuff(edit self) {
 
 fn Player.restated(self, statement: Statement) -> Statement {
   if not @is_gloop_a_stuff { return statement }
-  kinds = [statement.subject, statement.predicate].map(kind => Kind(min(Int(kind), 2)))
-  Statement(statement.form, kinds[0], kinds[1])
+  terms = [statement.subject, statement.predicate].map(term => if term == Kind(3) {
+    Kind(2)
+  } else {
+    term
+  })
+
+  Statement(statement.form, terms[0], terms[1])
 }
 
 type SmallKind = Int where 0 <= it < meaning.kind_count
-type KindForm = Form where not it.is_about_an_individual()
 
 type Move =
-  | whisper(Diner, KindForm, SmallKind, SmallKind)
+  | whisper(Diner, Form, SmallKind, SmallKind)
   | pass
   | dine
   | why(Diner?, u8, Bool)
@@ -450,7 +476,7 @@ type Move =
 // Mostly a statement that has been mentioned.
 fn Player.pick(self, choice: u8) -> Statement {
   statements = if choice >= 224 or @numbered.is_empty() {
-    meaning.every_statement().filter(each => not each.is_about_an_individual())
+    meaning.every_statement()
   } else {
     @numbered.values()
   }
@@ -469,7 +495,7 @@ fn play(moves: [Move]) {
   for move in moves {
     match move {
       :whisper(hearer, form, subject, predicate) =>
-        player.whisper(hearer, Statement(form, Kind(subject), Kind(predicate)))
+        player.whisper(hearer, meaning.numbered(form, subject, predicate))
       :pass => player.pass()
       :dine => player.dine()
       :dare(diner, choice) => player.set_dare(diner, player.pick(choice))
@@ -492,9 +518,9 @@ fn play(moves: [Move]) {
 
 test "all that's printed is true to the record" (moves: List<Move>) { play(moves) }
 
-fn draw_move(edit rng: random.Rng) -> Move {
+fn draw_move(edit rng: random.Rng, forms: [Form]) -> Move {
   diner = Diner.all[rng.below(5)]
-  form = forms_about_kinds[rng.below(4)]
+  form = forms[rng.below(forms.size)]
   subject = rng.below(meaning.kind_count)
   predicate = rng.below(meaning.kind_count)
   choice = u8(rng.below(256))
@@ -513,11 +539,18 @@ fn draw_move(edit rng: random.Rng) -> Move {
 
 test "it's still true in long games with many premises" {
   var rng = random.new(each(0..200))
-  play(List.filled_by(60, _ => draw_move(edit rng)))
+  play(List.filled_by(60, _ => draw_move(edit rng, forms_about_kinds)))
 }
 
 test "it's still true when two kinds merge during such a game" {
-  var rng = random.new(each(0..200)), moves = List.filled_by(60, _ => draw_move(edit rng))
+  var rng = random.new(each(0..200))
+  var moves = List.filled_by(60, _ => draw_move(edit rng, forms_about_kinds))
   moves.insert(rng.below(moves.size), :show_stuff)
+  play(moves)
+}
+
+test "it's still true with individuals, whether or not two kinds merge" {
+  var rng = random.new(each(0..200)), moves = List.filled_by(60, _ => draw_move(edit rng, Form.all))
+  if rng.below(2) == 0 { moves.insert(rng.below(moves.size), :show_stuff) }
   play(moves)
 }

@@ -76,7 +76,8 @@ pub fn every_statement() -> List<Statement> {
   statements
 }
 
-// The rules as a textbook gives them: each one's name, its premises and its conclusion.
+// The rules as a textbook gives them: each one's name, its premises and its conclusion. "S+P"
+// says that the individual S is a P, and "S-P" denies it.
 const textbook = [
   ("Barbara", "MaP SaM", "SaP"),
   ("Celarent", "MeP SaM", "SeP"),
@@ -86,19 +87,27 @@ const textbook = [
   ("Bocardo", "MoP MaS", "SoP"),
   ("the meaning of \"some\"", "SiP", "SiS"),
   ("the meaning of \"some\"", "SoP", "SiS"),
+  ("application", "S+M MaP", "S+P"),
+  ("exclusion", "S+M MeP", "S-P"),
+  ("contraposition", "S-M PaM", "S-P"),
+  ("example", "M+S M+P", "SiP"),
+  ("counterexample", "M+S M-P", "SoP"),
 ]
 
-// `kinds` says what S, M and P stand for.
-fn filled_in(pattern: Str, kinds: [Kind]) -> Statement {
-  terms = [pattern[0], pattern[2]].map(letter => kinds["SMP".find(letter) else panic("not a term")])
+// `choices` says what S, M and P stand for.
+fn filled_in(pattern: Str, choices: [Int]) -> Statement {
+  terms =
+    [pattern[0], pattern[2]].map(letter => choices["SMP".find(letter) else panic("not a term")])
   form: logic.Form = match pattern[1] {
     'a' => :all_are
     'e' => :none_are
     'i' => :some_are
-    else => :some_are_not
+    'o' => :some_are_not
+    '+' => :is_a
+    else => :is_not_a
   }
 
-  Statement(form, terms[0], terms[1])
+  numbered(form, terms[0], terms[1])
 }
 
 fn are_among(statements: [Statement], others: [Statement]) -> Bool {
@@ -110,9 +119,9 @@ pub fn rules_that_give(conclusion: Statement, grounds: [Statement]) -> List<Text
   var names = List<Text>()
   for (name, premises, pattern) in textbook {
     for choice in 0..kind_count.pow(3) {
-      kinds = [1, kind_count, kind_count.pow(2)].map(place => Kind(choice / place % kind_count))
-      if not say_the_same(filled_in(pattern, kinds), conclusion) { continue }
-      needed = premises.words().map(premise => filled_in(premise, kinds))
+      choices = [1, kind_count, kind_count.pow(2)].map(place => choice / place % kind_count)
+      if not say_the_same(filled_in(pattern, choices), conclusion) { continue }
+      needed = premises.words().map(premise => filled_in(premise, choices))
       if are_among(needed, grounds) and are_among(grounds, needed) { names.push(name) }
     }
   }

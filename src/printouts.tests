@@ -1,5 +1,6 @@
-// Takes apart the lines that the game prints about four kinds, without the narrator or the lexicon.
-import ./logic { Kind, Statement }
+// Takes apart the lines that the game prints about four kinds and two individuals, without the
+// narrator or the lexicon.
+import ./logic { Kind, Statement, Term }
 import ./meaning
 import ./seating { Diner }
 import ./voices { Cue }
@@ -9,6 +10,14 @@ pub const subjects = ["ducks", "spies", "gloops", "gloop things"]
 const predicates = ["ducks", "spies", "gloops", "gloop"]
 const singulars = ["a duck", "a spy", "a gloop", "gloop"]
 const individuals = ["Dad", "Aunt May"]
+
+pub fn label(term: Term) -> Text {
+  if subjects.get(Int(term)) is some(kind) {
+    "({kind})"
+  } else {
+    individuals[Int(term) - subjects.size]
+  }
+}
 
 pub fn in_words(statement: Statement) -> Text {
   subject = (subjects[..] + individuals)[Int(statement.subject)]
@@ -26,7 +35,8 @@ pub fn in_words(statement: Statement) -> Text {
   }
 }
 
-const wordings = Map.of(meaning.every_statement(), statement => (in_words(statement), statement))
+const wordings =
+  Map.of(meaning.every_statement(), statement => (in_words(statement).lower_ascii(), statement))
 
 pub data Citation { statement: Statement, number: Int }
 
