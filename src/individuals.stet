@@ -93,6 +93,6 @@ pub fn have_a_second_subject(words: [Text]) -> Bool {
 
 // Whether capitals would make the subject a name, as in "aunt may".
 pub fn lacks_capitals(subject: [Text]) -> Bool {
-  name_size(subject.map(word => english.capitalized(word))) == subject.size
-    and not points_to_a_noun(subject[0])
+  name = subject.map(word => english.capitalized(word))
+  name != subject and name_size(name) == name.size and not points_to_a_noun(name[0].lower_ascii())
 }

@@ -52,6 +52,10 @@ test "a name without its capitals gets advice" {
   expect grammar.parse(each("socrates is a man", "dad snores", "dad can swim")) fails :needs_capital
 }
 
+test "a line that's all capitals isn't told to add one" {
+  expect grammar.parse("DAD SNORES") fails :no_quantity
+}
+
 test "what follows a name may be denied" {
   expect read("Dad {each("is not", "isn't", "ISN’T")} a duck") == "Dad / is_not_a / ducks"
   expect read("Dad {each("does not", "doesn't")} galumph") == "Dad / is_not_a / things that galumph"
