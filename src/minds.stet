@@ -365,11 +365,32 @@ pub proof fn beliefs_are_valid(mind: Mind, statement: Statement, world: World) {
   arguments.arguments_are_valid(mind.beliefs[statement.key()], mind.premises, world)
 }
 
-// One who has heard only "all" and "no" never believes that anything exists.
+proof fn names_come_from_premises(argument: Argument, premises: Set<Statement>) {
+  require rests_on(argument, premises), argument.conclusion.is_about_an_individual()
+  claim any premise in premises {
+    premise.is_about_an_individual() and premise.subject == argument.conclusion.subject
+  }
+
+  if argument.last_step is some(step) { names_come_from_premises(step.minor.value, premises) }
+}
+
+// Nobody believes anything of an individual, even a denial, without a premise about that one.
+pub proof fn nobody_is_judged_unheard_of(mind: Mind, statement: Statement) {
+  require mind.believes(statement), statement.form is :is_a | :is_not_a
+  claim any premise in mind.premises {
+    premise.form is :is_a | :is_not_a and premise.subject == statement.subject
+  }
+
+  names_come_from_premises(mind.beliefs[statement.key()], mind.premises)
+}
+
+// One who has heard only "all" and "no" never believes that anything exists, or anything of anyone.
 pub proof fn all_never_implies_some(mind: Mind, statement: Statement) {
   require mind.believes(statement)
   require every premise in mind.premises { premise.form is :all_are | :none_are }
   claim statement.form is :all_are | :none_are
+
+  if statement.is_about_an_individual() { nobody_is_judged_unheard_of(mind, statement) }
 
   // Such premises are all true of a world with nothing in it.
   beliefs_are_valid(mind, statement, World { things: [], individuals: Map() })
