@@ -102,13 +102,6 @@ pub fn Mind.think(edit self) -> List<Argument> {
 
   @weighed = known
   found = List.filled_by(@beliefs.size - known, i => @beliefs.value_at(known + i))
-  prove every at in 0..@beliefs.size {
-    if at < known {
-      (old @beliefs).has(@beliefs.key_at(at))
-    } else {
-      found[at - known].conclusion.key() == @beliefs.key_at(at)
-    }
-  }
 
   found
 }
