@@ -25,7 +25,7 @@ Aristotle, Beauvoir, Confucius, Descartes and Epicurus sit in a circle, in that 
 two pairs of neighbors share a fork, tell each other all they know and work out what follows.
 
 A statement is like `all ducks are bishops`, `no bishop is purple`, `some ducks wear hats`,
-`some ducks can't fly`, `there are ducks` or `there are no ducks`.
+`some ducks can't fly`, `there are ducks`, `there are no ducks` or `Socrates is a man`.
 
 A whisper's answer names each of its kinds that no other standing premise is about, as in `New to
 the table: (ducks) and (bishops).` That shows how the sentence was understood, and gives away a slip
@@ -73,14 +73,51 @@ Nobody announces what they've merely been told, so a dare's pieces have to meet 
 diner. A proof with a premise from each of the other four, and none whispered to the chosen one,
 wins the golden fork. Run with `--seed 7` to get the same dares each time.
 
+## Individuals
+A statement can be about somebody, as in `Socrates is a man`, `Aunt May snores` or `Mr. Smith cannot
+swim`. The name is the capitalized words that begin it, and "DAD" is "Dad". What follows has to be
+singular, and is read or refused as it is after "every duck", but it may be denied. If it's refused,
+put it as `Dad is one of the bishops` or `Dad is not one of the (things that gnaw wood)`. The game
+prints that too, when it can't be sure of a singular. A new individual is named first among what's
+new to the table.
+
+Over a fork, the diners take five more steps, and a proof gives each its name:
+
+| Step | From | They conclude |
+|-|-|-|
+| application | Dad is a duck, and all ducks are bishops | Dad is a bishop |
+| exclusion | Dad is a duck, and no ducks are bishops | Dad is not a bishop |
+| contraposition | Dad is not a bishop, and all ducks are bishops | Dad is not a duck |
+| example | Dad is a duck, and Dad is a bishop | some ducks are bishops |
+| example | Dad is a duck | there are ducks |
+| counterexample | Dad is a duck, and Dad is not a bishop | some ducks are not bishops |
+
+`Dad is a duck` and `Dad is not a duck` start a quarrel. Nobody concludes that Dad is not a unicorn
+merely because there are no unicorns.
+
+Names have some limits:
+- A name is only ever a subject, and never a kind. `Clark is Superman` is about "Superman things",
+  so it doesn't pass on to Clark what's been said of Superman. Two names may or may not be the same
+  person, and no conclusion depends on which.
+- A name always names somebody, so `Santa exists` and `Santa doesn't exist` are refused.
+- These aren't names: a single letter, a stuff that the game knows from the start, and words like
+  Nobody, Everyone, Something, It, This and Most.
+- `Aristotle is a duck` is about Aristotle, but a diner's name before a whole statement addresses
+  that diner. So a longer name can't begin with a diner's name or initial, and no name can begin
+  with a command such as "Tell" or "Dare". "Mr. Aristotle Onassis" will do.
+- "Can" doesn't show a number, so `Penguins can swim` is about somebody called Penguins. "New to the
+  table" gives that away. Begin with "all" or "some" if you mean the kind.
+
 ## What's proved
 The proofs are about what the diners believe, and the record of what they say. They start once a
-line has been read as a statement about numbered kinds, and stop before anything is put into words.
-They don't show that a command finishes.
+line has been read as a statement about numbered kinds and individuals, and stop before anything is
+put into words. They don't show that a command finishes.
 
 - Whatever a diner believes, or concludes aloud, has a proof from premises that this diner has heard
-  and that stand at the time. It's true in any world where those premises are.
-- One who has heard only "all" and "no" never believes a "some".
+  and that stand at the time. It's true in any world where those premises are, whether or not two
+  names stand for the same thing there.
+- One who has heard only "all" and "no" never believes a "some", or anything about an individual.
+  Nobody believes anything about an individual without having heard a premise about that one.
 - After a retraction, each diner keeps exactly those beliefs that the table's rules can prove from
   the remaining premises that this diner has heard.
 - The record of the evening never has one diner announce the same discovery twice, even turned
@@ -90,8 +127,9 @@ They don't show that a command finishes.
   believed before, or is on record as having announced, then or earlier.
 - A whisper gives its hearer that one premise, and changes nobody else's mind. It's refused just if
   the premise already stands, and then it changes nothing.
-- The kinds that are picked as new are just those of the premise that no other standing premise is
-  about, each once and with the subject first. Printing them is only tested.
+- The kinds and individuals that are picked as new are just those of the premise that no other
+  standing premise is about, each once and with the subject first. Printing them is only tested, and
+  so is that an individual never gets a kind's number.
 - After a pass, two who shared a fork have just the premises that either had, and believe all that
   the table's rules can prove from them. Nobody forgets a premise or a belief, and the diner with no
   fork learns and concludes nothing.
@@ -108,24 +146,28 @@ They don't show that a command finishes.
   says what its plural does or is refused, and that an adverb doesn't change the subject. Every
   syllogism is played with letters and with stuffs, and compared with the one about ducks. Others
   try punctuation, wordings with "exist", long subjects and lines with two statements.
+- Which words are a name, and that what follows one is read as it is after "every duck".
+- That an individual is spoken of in good singular English, for some 90 nouns and 70 phrases. A rare
+  noun, or a name such as "James" that was only typed after "are", may get the wrong singular.
 - That a "not" is read and printed as a speaker of English would mean it, for some 30 wordings.
 - That a printed statement means the same when it's typed back. The game tries each plain wording
   before it prints it, and falls back on parentheses. That's tested on every pair of some 80 nouns,
-  descriptions and deeds, and on kinds made of jumbled words.
+  descriptions and deeds, on individuals of each of those kinds, and on jumbled words.
 - That a new kind is the same kind when it's typed back. The game tries its wording before it prints
   it. That's tested on the same 80 kinds, and on jumbled words.
 - Which kinds are one stuff, that the game tells the table so, and that quarrels, numbers and dares
   carry over when two kinds merge.
-- What's printed. Hundreds of drawn games about four kinds are read back line by line. The dialogue
-  has to have the record's announcements and no others. A proof has to have the right numbers, rule
-  names and hearers, a whisper just the right new kinds, and a retraction just the right "Cleared
-  away" and "Saved" lines. `table`, `why` by itself and the advice when there's no proof are tested
-  only by examples.
+- What's printed. Hundreds of drawn games about four kinds and two individuals are read back line by
+  line. The dialogue has to have the record's announcements and no others. A proof has to have the
+  right numbers, rule names and hearers, a whisper just the right new kinds and individuals, a toast
+  the right conclusion, and a retraction just the right "Cleared away" and "Saved" lines. `table`,
+  `why` by itself and the advice when there's no proof are tested only by examples.
 - That the table's rules find all that follows, apart from the exceptions in NOTES.md, and that the
   talk comes to an end.
 - That two who share a fork are then in a quarrel just if their premises contradict each other. This
-  and the last are compared with a brute-force model of four kinds, on random dinners.
+  and the last are compared with a brute-force model of four kinds and two individuals, on random
+  dinners.
 - Dares and their prizes.
 
 A chain of 50 premises takes well under a second. One of 200, with its 40,000 conclusions, takes
-about 20 seconds.
+about 15 seconds, and so does sending Dad down it.
