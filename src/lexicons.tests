@@ -127,3 +127,10 @@ test "a slip in a typed singular isn't repeated" {
   expect lexicon.parse("Mum is {each("owls", "a owl", "AN OWL")}").predicate == kind
   expect lexicon.said_of_dad(kind) == ("Dad is an owl", "Dad is not an owl")
 }
+
+test "nor is a roundabout one" {
+  (typed, said) = each(("is a purple thing", "is purple"), ("is a thing that snores", "snores"))
+  var lexicon = Lexicon()
+  kind = lexicon.parse("Mum {typed}").predicate
+  expect lexicon.said_of_dad(kind).0 == "Dad {said}"
+}

@@ -195,13 +195,17 @@ pub fn can_follow_does_not(words: [Text]) -> Bool {
 }
 
 // Chooses between two singulars of one kind. The player knows that it's "a fez" and not "a feze",
-// and that James isn't "a Jame". But "is ducks", "is a owl" and "is a DUCK" are no improvement.
+// and that James isn't "a Jame". But "is ducks", "is a owl", "is a DUCK" and "is a purple thing"
+// are no improvement.
 pub fn better_of(worked_out: Str, typed: Str) -> Str {
-  ["is", first, ..] = english.words(typed) else return worked_out
-  is_plural = names_many(english.words(typed)[1..])
-    and first.lower_ascii() is not "a" | "an"
-    and not is_capitalized(first)
-  if is_plural or roughly(typed) == roughly(worked_out) { worked_out } else { typed }
+  words = english.words(typed)
+  ["is", first, ..] = words else return worked_out
+  is_plural = names_many(words[1..]) and not is_article(first) and not is_capitalized(first)
+  is_longer = words.count(word => not is_article(word))
+    > english.words(worked_out).count(word => not is_article(word))
+  if is_plural or is_longer or roughly(typed) == roughly(worked_out) { worked_out } else { typed }
 }
+
+fn is_article(word: Str) -> Bool { word.lower_ascii() is "a" | "an" }
 
 fn roughly(text: Str) -> Text { unicode.name_key(text).replace(" an ", " a ") }
