@@ -113,11 +113,11 @@
 - `Dad is one of the things that exist` is about a kind like any other, though `Dad exists` is
   refused.
 - A singular that was typed after a name is used again for anyone of that kind, so `Clark is James`
-  isn't echoed with "a Jame". The first one counts, and a slip such as "a owl" or "is owls" is mended.
+  isn't echoed with "a Jame". The first one counts, and a slip such as "a owl" is mended.
 - An individual is a stuff without an "a", as in "Dad is cheese", unless it was typed with one or is
   cake, candy, fruit, pudding or salad.
 - The toast goes to the conclusion of that `dine` which rests on the most premises, and among equals
-  to one about an individual. `why` by itself explains that, or the like for a `pass`, or a dare just
-  won. If that's gone, it explains the latest discovery that stands, or one about an individual
+  to one about an individual. `why` by itself explains that, or the like for a `pass`, or a dare
+  just won. If that's gone, it explains the latest discovery that stands, or one about an individual
   that took as many premises.
 - The dares that the game picks are never about an individual.
