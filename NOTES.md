@@ -1,15 +1,11 @@
 # Notes
 
 ## Open questions about the spec
-- **Is `Penguins cannot fly` about somebody called Penguins?** It's taken so, since "can" doesn't
-  show the number, and nothing tells "Penguins" from "Socrates". Only the few plurals that the game
-  knows, such as "Ducks" and "Men", are refused there.
-- **May a longer name begin with a diner's, or any name with a command?** `A: Aristotle Onassis is
-  rich` and `A: Dare Devil is rich` are refused. Their echoes would be typed back as a whisper about
-  Onassis and a dare about Devil, which breaks rule 11.
-- **Should `all ducks are birds and Dad is a goose` be refused as two statements?** It was accepted
-  before there were names, so it keeps its meaning, and is about "birds and Dad is a goose".
-  `Aristotle thinks ghosts exist` likewise still tells Aristotle that there are "thinks ghosts".
+- **Should `undo` forget a stuff that the undone move showed?** It doesn't, since a word is a stuff
+  for the whole evening. So after `all gloop is green` and `undo`, the earlier premises and beliefs
+  are about one gloop, and two that have become the same stay one.
+- **Should "Pass", "Dine" and the other commands that stand alone be barred from names too?** The
+  ticket bars "Undo" "like the other commands", but `Dine is a duck` was accepted, and still is.
 
 ## Rules that must always hold
 1. Whatever a philosopher concludes follows from statements that philosopher has heard.
@@ -17,8 +13,9 @@
 3. Retracting a premise removes exactly the conclusions that have no other proof. That's judged for
    each diner, by the table's rules, from the remaining premises that this diner has heard. The
    proof may be one that nobody has spoken.
-4. Nobody announces the same discovery twice. That's per diner, and lasts across retractions: one
-   who proves something again takes it up silently. Passing news to a neighbor isn't announcing it.
+4. Nobody announces the same discovery twice. That's per diner, and lasts across a retraction or
+   an `undo`: one who proves something again takes it up silently. Passing news to a neighbor isn't
+   announcing it.
 5. A whisper reaches one philosopher, and goes further only between neighbors who share a fork.
 6. Premises that can't all be true start a quarrel once they meet, and no others do. That holds
    whether they're about kinds, individuals or both.
@@ -40,6 +37,8 @@
     speaker's premises are, whether or not two names are the same person.
 16. What follows a name is the same kind as it is after "every duck", or else it's refused. Only
     "is one of the" is read differently.
+17. After `undo`, each diner has just the premises and beliefs that they had before that move, with
+    any kinds that have since turned out to be one stuff taken as one.
 
 ## Other rules
 - Straight after "You whisper ...", and before any remark about different kinds, a line such as "New
@@ -83,7 +82,8 @@
   for an unfinished sentence, unless the subject is a letter too.
 - A singular after "all", "not all" or "... of the" shows a stuff, before "is", a singular verb or
   one like "can". It does so in a question, a retraction, a dare or a repeated whisper too, and no
-  retraction undoes it. Showing "gloop" covers "green gloop", but not the other way around.
+  retraction or `undo` takes it back. Showing "gloop" covers "green gloop", but not the other way
+  around.
 - When two kinds turn out to be one stuff, the whole table knows at once. What then follows is still
   discovered over a fork. If two statements become one, either number refers to it and it's cited by
   the earlier. If both were premises, it counts as whispered to the earlier hearer.
@@ -121,3 +121,18 @@
   just won. If that's gone, it explains the latest discovery that stands, or one about an individual
   that took as many premises.
 - The dares that the game picks are never about an individual.
+- `Penguins cannot fly` is about somebody called Penguins. Only the few plurals that the game knows,
+  such as "Ducks" and "Men", are refused there.
+- `A: Aristotle Onassis is rich`, `A: Dare Devil is rich` and `Undo is a duck` are refused.
+  `Aristotle thinks ghosts exist` tells Aristotle that there are "thinks ghosts".
+- A line is refused as two statements if "and", "or", "but", "so", "therefore" or punctuation joins
+  two that would each be accepted alone, whether they're about kinds or individuals. So `all ducks
+  like tea and French drinks` needs parentheses, but `all men who love Mum and Dad can swim` and
+  `all ducks are things that Mum and Dad can see` don't. A bare `ghosts exist` isn't noticed as a
+  second statement.
+- A move is a whisper, a retraction, a `pass`, a `dine` or a `menu`, even a `pass` in silence or a
+  `menu` whose premises all stand. A refused line isn't, nor is a `dine` with nothing new to say.
+- `undo` takes back the last move, and no earlier one. It restores the premises and their hearers,
+  the quarrels, the forks, whose turn it is to be whispered to, and which menu comes next.
+- `undo` leaves every statement its number, an open dare open and a won dare won. If it gives a
+  dare's diner the absurdity back as hearsay, the usual "Alas!" follows.
