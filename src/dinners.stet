@@ -321,3 +321,29 @@ pub fn Dinner.merge(edit self, mergers: Mergers) {
   @minutes.record(:merged(mergers))
   @quarrels.merge(mergers)
 }
+
+// The dinner as it stands, but without its minutes.
+pub fn Dinner.snapshot(self) -> Dinner {
+  claim stand_alike(result, self)
+
+  Dinner { minds: @minds, premises: @premises, round: @round, quarrels: @quarrels }
+}
+
+// Goes back to a snapshot. What has been said since stays said, so that nobody announces it again.
+pub fn Dinner.restore(edit self, take snapshot: Dinner) {
+  claim stand_alike(self, old snapshot)
+  claim identical(@minutes, old @minutes)
+
+  self = Dinner { ..snapshot, minutes: replace(edit @minutes, Minutes()) }
+}
+
+// Whether each diner has the same premises and beliefs at both, and the hearers, the forks and the
+// quarrels are the same.
+pub spec fn stand_alike(a: Dinner, b: Dinner) -> Bool {
+  (every diner: Diner {
+    a.mind(diner).knows_all_of(b.mind(diner)) and b.mind(diner).knows_all_of(a.mind(diner))
+  })
+    and (every key: Statement { a.premises.get(key) == b.premises.get(key) })
+    and a.round == b.round
+    and identical(a.quarrels, b.quarrels)
+}

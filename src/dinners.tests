@@ -160,6 +160,21 @@ test "two quarrels become one when their kinds merge" {
     == [Set.of([all_are(ducks, bishops), some_are_not(ducks, bishops)])]
 }
 
+test "going back to a snapshot forgets a discovery, but not that it was announced" {
+  var dinner = Dinner()
+  dinner.whisper(:aristotle, all_are(ducks, bishops))
+  dinner.whisper(:beauvoir, all_are(bishops, teapots))
+  snapshot = dinner.snapshot()
+  dinner.finish()
+  dinner.restore(snapshot)
+  expect dinner.believers(all_are(ducks, bishops)) == [:aristotle]
+  expect dinner.believers(all_are(ducks, teapots)).is_empty() and dinner.round == Round {}
+
+  dinner.finish()
+  expect dinner.believers(all_are(ducks, teapots)) == Diner.all
+  expect dinner.announcements() == [(:beauvoir, all_are(ducks, teapots))]
+}
+
 type SmallKind = Int where 0 <= it < meaning.kind_count
 
 type Move =
