@@ -64,6 +64,7 @@ one wouldn't mean the same.
 | `dine` | keep passing until everything has been said |
 | `why`, `why 3`, `why STATEMENT`, `why NAME 3` | see a proof |
 | `retract 1`, `retract STATEMENT` | take back a premise |
+| `undo` | take back your last whisper, retraction, `pass`, `dine` or `menu` |
 | `table`, `ask NAME` | see the premises, or what one diner believes |
 | `dare`, `dare NAME: STATEMENT` | try to make that diner announce that absurdity |
 | `menu` | whisper five ready-made premises |
@@ -72,6 +73,11 @@ one wouldn't mean the same.
 Nobody announces what they've merely been told, so a dare's pieces have to meet first at the chosen
 diner. A proof with a premise from each of the other four, and none whispered to the chosen one,
 wins the golden fork. Run with `--seed 7` to get the same dares each time.
+
+`undo` goes back one move only, so it can rescue a dare from a `dine` that came too soon. It puts
+back the premises, the beliefs, the quarrels and the forks. But what was said stays said: a
+statement keeps its number, a stuff stays a stuff, and a diner who makes the same discovery again
+doesn't announce it.
 
 ## Individuals
 A statement can be about somebody, as in `Socrates is a man`, `Aunt May snores` or `Mr. Smith cannot

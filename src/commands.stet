@@ -16,6 +16,7 @@ pub type Command =
   | ask(Diner)
   | dare(Diner?, Sentence?)
   | menu
+  | undo
   | help
   | quit
 
@@ -37,6 +38,8 @@ pub const help = """
     why NUMBER            show a proof (or: why STATEMENT, or just: why)
     why NAME NUMBER       show that diner's own proof
     retract NUMBER        take back a premise (or: retract STATEMENT)
+    undo                  take back your last whisper, retraction, pass,
+                          dine or menu
     table                 show the seats, the premises and any quarrels
     ask NAME              list what a diner believes
     dare                  try to make a certain diner announce an absurdity
@@ -56,6 +59,7 @@ pub fn parse(line: [u8]) -> Command {
     [] | ["pass"] | ["pass", "the", "fork" | "forks"] => :pass
     ["dine"] => :dine
     ["menu"] => :menu
+    ["undo"] => :undo
     ["help" | "?"] => :help
     ["quit" | "exit"] => :quit
     ["why" | "why?" | "proof" | "prove", ..] => {

@@ -34,8 +34,20 @@ pub type Game {
   next_menu: Size = 0,
   highlight: Statement? = none,  // what "why" by itself asks about
   dare: Dare? = none,
+  last_move: LastMove? = none,  // what "undo" takes back
   rng: random.Rng,
   pub readonly is_over: Bool = false,
+}
+
+type Move = whisper | retraction | pass | dine | menu
+
+// A move, and how things stood before it.
+type LastMove {
+  move: Move,
+  dinner: Dinner,
+  next_hearer: Diner,
+  next_menu: Size,
+  has_missed_a_merger: Bool = false,
 }
 
 // A command that can't be carried out, and what to tell the player.
@@ -74,6 +86,7 @@ fn Game.obey(edit self, command: Command) -> List<Text> {
     :ask(diner) => @ask(diner)
     :dare(diner, sentence) => @set_dare(diner, sentence)
     :menu => @serve_menu()
+    :undo => @undo()
     :help => commands.help.lines().map(line => copy line)
     :quit => {
       @is_over = true
@@ -93,7 +106,28 @@ fn Game.read(edit self, sentence: Sentence) -> Statement {
   @dinner.merge(mergers)
   @highlight = @highlight.map(highlight => highlight.merged(mergers))
   if edit @dare is some(dare) { dare.absurdity = dare.absurdity.merged(mergers) }
+  if edit @last_move is some(last) { last.has_missed_a_merger = true }
   statement
+}
+
+// This comes just before the move, once it's sure that it won't be refused.
+fn Game.begin_move(edit self, move: Move) {
+  @last_move = LastMove {
+    move,
+    dinner: @dinner.snapshot(),
+    next_hearer: @next_hearer,
+    next_menu: @next_menu,
+  }
+}
+
+// The dare, the statements' numbers and the stuffs aren't part of a move, so they stay as they are.
+fn Game.undo(edit self) -> List<Text> {
+  var last = @last_move.take() else fail Refusal { reason: "There's nothing to undo." }
+  if last.has_missed_a_merger { last.dinner.merge(@narrator.lexicon.mergers) }
+  @dinner.restore(take last.dinner)
+  @next_hearer = last.next_hearer
+  @next_menu = last.next_menu
+  ["Your last {last.move.name} is undone.", @next_pairs()]
 }
 
 fn Game.whisper(
@@ -103,6 +137,7 @@ fn Game.whisper(
   is_from_menu: Bool = false,
 ) -> List<Text> {
   premise = @read(sentence)
+  if not is_from_menu and not @dinner.premises.has(premise.key()) { @begin_move(:whisper) }
   @dinner.whisper(hearer, premise) catch earlier {
     fail Refusal {
       reason: "You have already told {earlier.hearer.title} that {@narrator.cite(premise)}.",
@@ -136,6 +171,7 @@ fn Game.lookalike_warnings(self, premise: Statement) -> List<Text> {
 }
 
 fn Game.serve_menu(edit self) -> List<Text> {
+  @begin_move(:menu)
   var lines = List<Text>()
   for seat, text in menus[@next_menu] {
     sentence = grammar.parse(text) catch _ { panic("the menus are in plain English") }
@@ -149,6 +185,7 @@ fn Game.serve_menu(edit self) -> List<Text> {
 }
 
 fn Game.pass(edit self) -> List<Text> {
+  @begin_move(:pass)
   since = @dinner.minutes.events.size
   @dinner.pass_forks()
   events = @dinner.minutes.events[since..]
@@ -171,6 +208,7 @@ fn Game.dine(edit self) -> List<Text> {
     return ["Nobody has anything new to say. Whisper a premise."]
   }
 
+  @begin_move(:dine)
   since = @dinner.minutes.events.size
   while not @dinner.is_quiet() { @dinner.pass_forks() }
   events = @dinner.minutes.events[since..]
@@ -280,6 +318,7 @@ fn Game.why_not(self, asked: [Diner], statement: Statement) -> List<Text> {
 
 fn Game.retract(edit self, reference: Reference) -> List<Text> {
   premise = @look_up(reference)
+  if @dinner.premises.has(premise.key()) { @begin_move(:retraction) }
   shaken = @dinner.beliefs_resting_on(premise)
   retraction = @dinner.retract(premise) catch _ { fail Refusal { reason: @not_a_premise(premise) } }
 
