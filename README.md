@@ -110,7 +110,7 @@ Names have some limits:
   Nobody, Everyone, Something, It, This and Most.
 - `Aristotle is a duck` is about Aristotle, but a diner's name before a whole statement addresses
   that diner. So a longer name can't begin with a diner's name or initial, and no name can begin
-  with a command such as "Tell" or "Dare". "Mr. Aristotle Onassis" will do.
+  with a command such as "Tell", "Dare" or "Undo". "Mr. Aristotle Onassis" will do.
 - "Can" doesn't show a number, so `Penguins can swim` is about somebody called Penguins. "New to the
   table" gives that away. Begin with "all" or "some" if you mean the kind.
 

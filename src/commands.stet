@@ -102,8 +102,9 @@ fn parse_reference(text: Str) -> Reference {
   if bare.to_int() is some(number) { :number(number) } else { :sentence(parse_sentence(text)) }
 }
 
-// The commands that `parse` takes off the front of a longer line.
-const leading_commands = english.words("ask challenge dare proof prove retract tell whisper why")
+// The commands that `parse` takes off the front of a longer line, and "undo".
+const reserved_commands =
+  english.words("ask challenge dare proof prove retract tell undo whisper why")
 
 // Refuses a name such as "Dare Devil" or "Aristotle Onassis". Whatever was printed about it would
 // lose its first word when typed back.
@@ -111,7 +112,7 @@ fn parse_sentence(text: Str) -> Sentence {
   sentence = grammar.parse(text)
   if sentence.form.is_about_an_individual() {
     (word, rest) = sentence.subject.cut(' ')
-    if leading_commands.has(word.lower_ascii())
+    if reserved_commands.has(word.lower_ascii())
         or (rest is not none and diner_called(word) is not none) {
       fail ReservedWord { word }
     }

@@ -72,7 +72,13 @@ test "a name is refused if its first word would be lost when it's typed back" {
   expect parties("Mr. {word} Smith is rich") == (none, "Mr. {word} Smith")
 }
 
-test "a command that stands alone can be a name" {
+test "Undo can't begin a name" {
+  command = each("", "A: ", "why ", "retract ", "dare ")
+  expect parse("{command}{each("Undo", "Undo Smith")} is rich") fails ReservedWord { word: "Undo" }
+  expect parties("{command}Mr. Undo is rich").1 == "Mr. Undo"
+}
+
+test "any other command that stands alone can be a name" {
   name = each("Pass", "Dine", "Menu", "Help", "Quit", "Table", "Look")
   expect parties("{name} is a duck") == (none, name)
 }
