@@ -22,8 +22,18 @@ type Player {
   sharers: List<Diner> = [],
   dare: Dare? = none,
   is_gloop_a_stuff: Bool = false,
+  last_move: Recollection? = none,
   unread: Deque<Line> = Deque(),
   unprinted: Deque<Event> = Deque(),
+}
+
+// What the player knew just before a move, and a whole copy of the dinner as it was then.
+type Recollection {
+  move: Text,
+  hearers: Map<Statement, Diner>,
+  heard: List<Set<Statement>>,
+  dinner: Dinner,
+  was_gloop_a_stuff: Bool,
 }
 
 // Some idle questions make the game number the terms as printouts.tests does.
@@ -49,6 +59,16 @@ fn Player.enter(edit self, typed: Str) {
   }
 
   for event in @game.dinner.minutes.events[since..] { @unprinted.push_back(event) }
+}
+
+fn Player.before(self, move: Str) -> Recollection {
+  Recollection {
+    move,
+    hearers: @hearers,
+    heard: @heard,
+    dinner: @game.dinner,
+    was_gloop_a_stuff: @is_gloop_a_stuff,
+  }
 }
 
 // A number never changes its statement, and a statement is always cited by its first number.
@@ -82,8 +102,9 @@ fn Player.next_event(edit self) -> Event {
 }
 
 fn Player.whisper(edit self, hearer: Diner, premise: Statement) {
-  @enter("{hearer.title}: {in_words(premise)}")
   key = @restated(premise).key()
+  if not @hearers.has(key) { @last_move = @before("whisper") }
+  @enter("{hearer.title}: {in_words(premise)}")
   if @hearers.get(key) is some(earlier) {
     line = @read("You have already told @ that _.")
     expect line.diners == [earlier] and line.statements() == [key]
@@ -110,27 +131,30 @@ fn Player.read_new_kinds(edit self, premise: Statement) {
 }
 
 fn Player.pass(edit self) {
+  @last_move = @before("pass")
   @enter("pass")
   if @unprinted.is_empty() {
     _ = @read("The forks move on. There is only the sound of chewing.")
   }
 
   @follow_talk()
-  if @game.dinner.is_quiet() {
-    _ = @read("Everything has been said.")
-  } else {
-    expect @read("Next to share forks: @; @.").diners
-      == @game.dinner.round.forks().flat_map(fork => [fork.opener, fork.replier()])
-  }
+  if @game.dinner.is_quiet() { _ = @read("Everything has been said.") } else { @read_next_pairs() }
+}
+
+fn Player.read_next_pairs(edit self) {
+  expect @read("Next to share forks: @; @.").diners
+    == @game.dinner.round.forks().flat_map(fork => [fork.opener, fork.replier()])
 }
 
 fn Player.dine(edit self) {
+  before = @before("dine")
   @enter("dine")
   if @unprinted.is_empty() {
     _ = @read("Nobody has anything new to say. Whisper a premise.")
     return
   }
 
+  @last_move = before
   discoveries = minutes.discoveries(@unprinted.map(event => copy event))
   @follow_talk()
   _ = @read("Everything has been said.")
@@ -313,6 +337,7 @@ fn Player.read_proof(edit self, prover: Diner) -> Statement {
 
 fn Player.retract(edit self, premise: Statement, by_number: Bool) {
   before = copy @game.dinner
+  if @hearers.has(premise) { @last_move = @before("retraction") }
   @enter("retract {@refer_to(premise, by_number)}")
   if not @hearers.has(premise) {
     refusal = @next_line()
@@ -373,6 +398,48 @@ fn Player.read_fates(edit self, before: Dinner, premise: Statement) {
   rest = replace(edit @unread, Deque())
   for key in fates.keys() { @ask_why(none, key, by_number: true) }
   @unread = rest
+}
+
+// The numbers, the dare and what has been announced are left as they are, so later lines check that
+// the game has kept them too.
+fn Player.undo(edit self) {
+  @enter("undo")
+  last = @last_move.take() else {
+    _ = @read("There's nothing to undo.")
+    return
+  }
+
+  _ = @read("Your last {last.move} is undone.")
+  @read_next_pairs()
+  @hearers = last.hearers
+  @heard = last.heard
+  @restate_premises()
+
+  dinner = @game.dinner
+  expect dinner.premises == @hearers and dinner.round == last.dinner.round
+  expect @quarrelers(dinner) == @quarrelers(last.dinner)
+  for diner in Diner.all {
+    mind = dinner.mind(diner)
+    earlier = last.dinner.mind(diner)
+    expect mind.premises == @heard[Int(diner)]
+    if last.was_gloop_a_stuff == @is_gloop_a_stuff {
+      expect mind.beliefs.keys() == earlier.beliefs.keys()
+      expect mind.is_settled() == earlier.is_settled()
+    } else {
+      beliefs = Set.of(earlier.beliefs.map((key, _) => @restated(key).key()))
+      expect beliefs.all(key => mind.believes(key) or key.is_truism())
+      expect mind.beliefs.all((key, _) => beliefs.has(key))
+    }
+  }
+}
+
+// Who is quarreling over what.
+fn Player.quarrelers(self, dinner: Dinner) -> Set<(Diner, Statement)> {
+  Set.of(
+    dinner.quarrels.open.flat_map(
+      quarrel => quarrel.diners.map(diner => (diner, @restated(quarrel.cause.statement).key()))
+    )
+  )
 }
 
 fn Player.ask(edit self, diner: Diner) {
@@ -441,9 +508,13 @@ fn Player.show_stuff(edit self) {
   expect @next_event() is :merged(_)
   @is_gloop_a_stuff = true
   @numbered = Map.of_pairs(@numbered.map((number, key) => (number, @restated(key).key())))
-  @heard = @heard.map(heard => Set.of(heard.map(key => @restated(key).key())))
   @announced = Set.of(@announced.map(((diner, key)) => (diner, @restated(key).key())))
   @dare = @dare.map(dare => Dare { ..dare, absurdity: @restated(dare.absurdity).key() })
+  @restate_premises()
+}
+
+fn Player.restate_premises(edit self) {
+  @heard = @heard.map(heard => Set.of(heard.map(key => @restated(key).key())))
   for key, hearer in replace(edit @hearers, Map()) {
     merged = @restated(key).key()
     _ = @hearers.get_or_insert(merged, hearer)
@@ -472,6 +543,7 @@ type Move =
   | ask(Diner)
   | dare(Diner, u8)
   | show_stuff
+  | undo
 
 // Mostly a statement that has been mentioned.
 fn Player.pick(self, choice: u8) -> Statement {
@@ -501,6 +573,7 @@ fn play(moves: [Move]) {
       :dare(diner, choice) => player.set_dare(diner, player.pick(choice))
       :ask(diner) => player.ask(diner)
       :show_stuff => player.show_stuff()
+      :undo => player.undo()
       :retract(choice, by_number) => player.retract(player.pick_premise(choice), by_number)
       :why(asked, choice, by_number) => player.ask_why(asked, player.pick(choice), by_number)
     }
@@ -552,5 +625,15 @@ test "it's still true when two kinds merge during such a game" {
 test "it's still true with individuals, whether or not two kinds merge" {
   var rng = random.new(each(0..200)), moves = List.filled_by(60, _ => draw_move(edit rng, Form.all))
   if rng.below(2) == 0 { moves.insert(rng.below(moves.size), :show_stuff) }
+  play(moves)
+}
+
+test "it's still true when moves are undone, even across a merger" {
+  var rng = random.new(each(0..200)), moves = List.filled_by(60, _ => draw_move(edit rng, Form.all))
+  for _ in 0..12 { moves.insert(rng.below(moves.size), :undo) }
+
+  // The merger comes just before an undo, or a move or two before.
+  undoings = List.filled_by(moves.size, at => Int(at)).filter(at => moves[at] == :undo)
+  moves.insert(max(undoings[rng.below(undoings.size)] - rng.below(3), 0), :show_stuff)
   play(moves)
 }
