@@ -48,6 +48,7 @@ type LastMove {
   next_hearer: Diner,
   next_menu: Size,
   has_missed_a_merger: Bool = false,
+  whisper: (Diner, Statement)? = none,  // the move, if it was a whisper
 }
 
 // A command that can't be carried out, and what to tell the player.
@@ -112,12 +113,18 @@ fn Game.read(edit self, sentence: Sentence) -> Statement {
 
 // This comes just before the move, once it's sure that it won't be refused.
 fn Game.begin_move(edit self, move: Move) {
-  @last_move = LastMove {
-    move,
-    dinner: @dinner.snapshot(),
-    next_hearer: @next_hearer,
-    next_menu: @next_menu,
-  }
+  dinner = catch_up(@last_move.take()) else @dinner.snapshot()
+  @last_move = LastMove { move, dinner, next_hearer: @next_hearer, next_menu: @next_menu }
+}
+
+// Copying every belief takes far longer than a whisper does. So if one whisper is all that the last
+// snapshot lacks, it's repeated there.
+fn catch_up(take last_move: LastMove?) -> Dinner? {
+  var last = try last_move
+  (hearer, premise) = try last.whisper
+  if last.has_missed_a_merger { return none }
+  last.dinner.whisper(hearer, premise) catch _ { panic("it was whispered to just such a dinner") }
+  take last.dinner
 }
 
 // The dare, the statements' numbers and the stuffs aren't part of a move, so they stay as they are.
@@ -144,6 +151,7 @@ fn Game.whisper(
     }
   }
 
+  if not is_from_menu and edit @last_move is some(last) { last.whisper = (hearer, premise) }
   @next_hearer = hearer.next()
   var lines: List<Text> = ["You whisper to {hearer.title} that {@narrator.introduce(premise)}."]
   if not is_from_menu { lines.append(@introductions(premise)) }

@@ -91,6 +91,15 @@ test "it goes back one move only" {
   expect game.play("pass; undo").starts_with("Your last pass is undone.")
 }
 
+test "of several whispers only the last is taken back, even if kinds merge between them" {
+  question = each("why", "why all gloop is green")
+  var game =
+    after("A: all snow is gloop; B: no gloop is dry; {question}; C: Dad is snow; D: Dad is dry")
+  expect game.play("undo").starts_with("Your last whisper is undone.")
+  expect game.belief_counts() == [1, 1, 1, 0, 0]
+  expect game.play("dine; why Dad is not dry").ends_with("Q.E.D.") == (question != "why")
+}
+
 test "a menu is one move, and is served again" {
   var game = Game(seed: 0)
   served = game.play("menu")
