@@ -126,10 +126,10 @@
 - `A: Aristotle Onassis is rich`, `A: Dare Devil is rich` and `Undo is a duck` are refused.
   `Aristotle thinks ghosts exist` tells Aristotle that there are "thinks ghosts".
 - A line is refused as two statements if "and", "or", "but", "so", "therefore" or punctuation joins
-  two that would each be accepted alone, whether they're about kinds or individuals. So `all ducks
-  like tea and French drinks` needs parentheses, but `all men who love Mum and Dad can swim` and
-  `all ducks are things that Mum and Dad can see` don't. A bare `ghosts exist` isn't noticed as a
-  second statement.
+  two that could each stand alone, whether they're about kinds or individuals. So `all ducks like
+  tea and French drinks` and `all ducks swim faster than Mum and Dad can` need parentheses, but `all
+  men who love Mum and Dad can swim` and `all ducks are things that Mum and Dad can see` don't. A
+  bare `ghosts exist` isn't noticed as a second statement.
 - A move is a whisper, a retraction, a `pass`, a `dine` or a `menu`, even a `pass` in silence or a
   `menu` whose premises all stand. A refused line isn't, nor is a `dine` with nothing new to say.
 - `undo` takes back the last move, and no earlier one. It restores the premises and their hearers,

@@ -143,6 +143,7 @@ fn split_diner(words: [Text]) -> (Diner?, Text) {
 fn is_about_its_diner(words: [Text]) -> Bool {
   if diner_called(words[0]) is none { return false }
   if not grammar.is_about_its_first_word(english.capitalized(words.join(" "))) { return false }
+  if grammar.is_two_with_an_individual(words.join(" ")) { return true }
   _ = grammar.parse(words[1..].join(" ")) catch _ { return true }
   false
 }

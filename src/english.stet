@@ -289,7 +289,11 @@ pub fn without_ending(text: Str) -> Str {
 
 // Whether a second statement could begin after the word.
 pub fn can_end_a_statement(word: Str) -> Bool {
-  is_conjunction(word) or word.lower_ascii() is "so" | "therefore" or without_ending(word) != word
+  joins_statements(word) or without_ending(word) != word
+}
+
+pub fn joins_statements(word: Str) -> Bool {
+  is_conjunction(word) or word.lower_ascii() is "so" | "therefore"
 }
 
 pub fn capitalized(text: Str) -> Text {

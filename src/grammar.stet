@@ -73,7 +73,40 @@ fn parse_single(words: [Text]) -> Sentence {
     fail Puzzlement.two_statements
   }
 
+  if joins_an_individual(parts) { fail Puzzlement.two_statements }
   parse_plain(words)
+}
+
+// Whether the text has two whole statements, and at least one is about an individual.
+pub fn is_two_with_an_individual(text: Str) -> Bool {
+  joins_an_individual(possible_statements(words_of(text)))
+}
+
+fn joins_an_individual(parts: [List<Text>]) -> Bool {
+  pieces = parts.flat_map(part => individuals.cut_before_names(part))
+  if pieces.size == 1 { return false }
+  lines = pieces.filter_map(piece => standing_alone(piece))
+  lines.any(words => (parse_individual(words) catch _ { none }) is not none)
+    and lines.count(words => is_whole(words)) > 1
+}
+
+// The words that the piece would have on a line of its own, without what joins it to the next.
+fn standing_alone(piece: [Text]) -> List<Text>? {
+  last =
+    try piece.find_last_where(word => not english.joins_statements(english.without_ending(word)))
+  words_of(piece[..last + 1].join(" "))
+}
+
+fn is_whole(words: [Text]) -> Bool {
+  sentence = (parse_parenthesized(words)
+      else parse_individual(words)
+      else parse_plain(words)) catch _ {
+    return false
+  }
+
+  // "Every friend of Aunt May" doesn't say what they may do.
+  last = words[words.size - 1]
+  not (last is "May" | "Will" and sentence.predicate == "things that {last.lower_ascii()}")
 }
 
 // Cuts the words wherever one statement could end and another begin.
@@ -219,6 +252,10 @@ fn parse_parenthesized(words: [Text]) -> Sentence? {
   for (joint, is_negated) in joints {
     (subject, some(predicate)) = kinds.cut_text(joint) else continue
     if subject.is_blank() or predicate.is_blank() { fail Puzzlement.incomplete }
+    if closes_early(predicate) and individuals.have_a_second_subject(english.words(predicate)) {
+      fail Puzzlement.two_statements
+    }
+
     return Sentence {
       form: form_of(quantity, is_negated),
       subject: subject.trim(),

@@ -77,7 +77,11 @@ fn is_surely_plural(name: [Text]) -> Bool {
 }
 
 // Whether the words go on to a statement about somebody, as "is tall and Mum is short" does.
-pub fn have_a_second_subject(words: [Text]) -> Bool {
+pub fn have_a_second_subject(words: [Text]) -> Bool { not later_subjects(words).is_empty() }
+
+// Each position, after the first, where a statement about somebody could begin.
+fn later_subjects(words: [Text]) -> List<Size> {
+  var starts = List<Size>()
   for at in 1..words.size {
     previous = words[at - 1]
     if not english.can_end_a_statement(previous) or titles.has(previous.lower_ascii()) { continue }
@@ -85,10 +89,35 @@ pub fn have_a_second_subject(words: [Text]) -> Bool {
     // An unknown verb may well be a noun, as in "likes cakes and French cheeses".
     size = subject_size(words[at..]) else continue
     verb = english.without_ending(words[phrases.after_adverbs(words, at + size)])
-    if verbs.is_known(verb) or verb == "exists" { return true }
+    if verbs.is_known(verb) or verb == "exists" { starts.push(at) }
   }
 
-  false
+  starts
+}
+
+// Cuts the words wherever a statement could end, and one about somebody begin.
+pub fn cut_before_names(words: [Text]) -> List<List<Text>> {
+  var parts = List<List<Text>>(), start = 0
+  for at in later_subjects(words) {
+    if ends_amid_a_subject(words[start..at]) { continue }
+    parts.push(copy words[start..at])
+    start = at
+  }
+
+  parts.push(copy words[start..])
+  parts
+}
+
+// As in "things that Mum and | Dad can see" and "things that J. | Smith can see".
+fn ends_amid_a_subject(words: [Text]) -> Bool {
+  end = if english.is_conjunction(words[words.size - 1]) { words.size - 1 } else { words.size }
+  at = words[..end].find_last_where(word => not is_name_word(word.trim_suffix(",")))
+    else return false
+  at + 1 < end and opens_a_clause(words[at])
+}
+
+fn opens_a_clause(word: Str) -> Bool {
+  english.is_relative(word) or english.begins_clause(word) or word is "what" | "whatever" | "whom"
 }
 
 // Whether capitals would make the subject a name, as in "aunt may".

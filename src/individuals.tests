@@ -1,4 +1,5 @@
 import ./grammar { Puzzlement, Sentence }
+import ./commands
 
 fn read(text: Str) -> Text {
   Sentence { form, subject, predicate, .. } = grammar.parse(text)
@@ -102,6 +103,69 @@ test "a second statement after a name is refused" {
       expect grammar.parse("{first}{joint}{second}") fails :two_statements
     }
   }
+}
+
+const about_kinds = [
+  "all men are mortal",
+  "All ducks quack",
+  "no cats can swim",
+  "some spies are not poets",
+  "every dog has a tail",
+  "every duck is a bishop",
+  "not all ducks fly",
+  "there are geese",
+  "there is a goose",
+  "no ghosts exist",
+  "all M is P",
+  "all ducks love Mum",
+  "all ducks love Aunt May",
+  "all ducks love Mum and Dad",
+  "all men who love Mum and Dad can swim",
+  "all ducks are things that Mum likes",
+  "all (ducks) are (birds)",
+]
+
+const about_individuals = [
+  "Socrates is a man",
+  "Dad snores",
+  "Dad cannot",
+  "Aristotle snores",
+  "Mr. Smith never snores",
+  "J. R. Hartley can't swim",
+  "Aunt May doesn't galumph",
+  "The Queen is not purple",
+  "Mum is one of the (geese)",
+]
+
+test "a statement about somebody can't be joined to any other, in either order" {
+  joint = each(". ", "! ", "; ", ", ", " and ", ", and ", " but ", " or ", ", so ", ". Therefore, ")
+  for personal in about_individuals {
+    for other in about_kinds[..] + about_individuals {
+      expect commands.parse("{other}{joint}{personal}") fails :two_statements
+      expect commands.parse("{personal}{joint}{other}") fails :two_statements
+    }
+  }
+}
+
+test "a name inside a statement about kinds needn't begin another" {
+  (subject, said) = each(
+    ("ducks", "love Mum and Dad"),
+    ("ducks", "like cakes and French cheeses"),
+    ("ducks", "eat whatever Mr. Smith can cook"),
+    ("ducks", "eat whatever Mum or Dad can cook"),
+    ("ducks", "sing when Mum, Aunt May and Dad can hear"),
+    ("ducks", "fear things that Mum and Dad can see"),
+    ("ducks", "fear things that J. R. Hartley can see"),
+    ("men who love Mum and Dad", "can swim"),
+    ("friends of Mum and Dad", "can swim"),
+    ("fans of J. R. Hartley", "can swim"),
+  )
+  expect read("all {subject} {said}") == "{subject} / all_are / things that {said}"
+}
+
+test "nor need one that follows Aunt May" {
+  expect read("every friend of Aunt May and Dad is a duck")
+    == "friends of Aunt May and Dad / all_are / ducks"
 }
 
 test "a second name needn't begin a statement" {

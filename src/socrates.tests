@@ -1,5 +1,6 @@
 // Plays whole evenings about individuals, as a player would.
 import ./games { Game }
+import ./grammar
 
 // Types the lines, which are separated by semicolons, and returns the answer to the last.
 fn Game.play(edit self, script: Str) -> Text {
@@ -153,6 +154,25 @@ test "what isn't one statement about somebody is refused, and whispers nothing" 
   expect said is [advice] and not advice.starts_with("You") and game.dinner.premises.is_empty()
   expect game.play("Ghosts exist")
     .starts_with("You whisper to Aristotle that there are Ghosts [1].")
+}
+
+test "a statement about kinds and one about somebody are two statements" {
+  var game = Game(seed: 0)
+  line = each(
+    "all men are mortal and Socrates is a man",
+    "all men are mortal. Socrates is a man.",
+    "all ducks quack, Dad snores",
+  )
+  expect game.play(line) == grammar.Puzzlement.two_statements.advice
+  expect game.dinner.premises.is_empty()
+}
+
+test "a kind that has a statement about somebody in it is echoed so that it can be typed back" {
+  var game = Game(seed: 0)
+  kind = each("(things that quack and Dad snores)", "( birds) and Dad is one of the (geese)")
+  said = game.respond("all (ducks) are {kind}")
+  echo = said[0].trim_prefix("You whisper to Aristotle that ")
+  expect game.play(echo) == "You have already told Aristotle that {echo}"
 }
 
 test "what's said of Dad carries over when two kinds turn out to be one stuff" {

@@ -247,8 +247,8 @@ test "whatever is printed about an individual can be typed back, for any kind" {
     each(
       introductions() + [
         "there are things that think ghosts exist",
-        "there are things that are purple and Mum is green",
-        "there are ducks) and Mum is one of the (geese",
+        "all (things that are purple and Mum is green) are (P)",
+        "all (ducks) and Mum is one of the (geese) are (P)",
       ]
     )
   )
