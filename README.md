@@ -38,7 +38,8 @@ the plural, so `every dog has a tail` says that all dogs have a tail. It's refus
 its verb is unknown (`no dog gnaws wood`), if two words could be the verb (`no duck flies like a
 bird`), or if it can't be put into the plural (`every dog wags its tail`). So is a plural whose
 subject could end in two places (`all things that look like ducks quack`), a statement inside
-another (`all cats think dogs are silly`), and a line with two statements.
+another (`all cats think dogs are silly`), and a line with two statements (`all men are mortal and
+Socrates is a man`).
 
 A single letter is a kind too, as in `all M is P` or `some C is not A`. It's never made plural.
 
@@ -142,6 +143,11 @@ put into words. They don't show that a command finishes.
 - When two kinds turn out to be one stuff, each diner keeps just the premises and beliefs that they
   had, with one kind in place of the other. Only a conclusion that has become like "all ducks are
   ducks" may go.
+- After `undo`, each diner has just the premises and beliefs that they had before the last move. The
+  premises' hearers, the quarrels, the forks, the next hearer and the next menu are as they were
+  too. Nothing but a move changes what `undo` goes back to, and it goes back only once. It leaves
+  the dare and the record alone, so no discovery is announced twice because of it. It's only tested
+  where two kinds have merged during that move or since.
 - When a quarrel breaks out, the premises that are blamed can't all be true, and the offender has
   heard them all.
 - Each line of a written proof is one of the diner's premises, or follows by its rule from earlier
@@ -163,6 +169,8 @@ put into words. They don't show that a command finishes.
   it. That's tested on the same 80 kinds, and on jumbled words.
 - Which kinds are one stuff, that the game tells the table so, and that quarrels, numbers and dares
   carry over when two kinds merge.
+- That `undo` works across a merger, names the right move and leaves the numbers alone, and that a
+  line which can't be read isn't a move. Drawn games compare it with a copy of the earlier table.
 - What's printed. Hundreds of drawn games about four kinds and two individuals are read back line by
   line. The dialogue has to have the record's announcements and no others. A proof has to have the
   right numbers, rule names and hearers, a whisper just the right new kinds and individuals, a toast

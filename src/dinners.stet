@@ -340,10 +340,28 @@ pub fn Dinner.restore(edit self, take snapshot: Dinner) {
 // Whether each diner has the same premises and beliefs at both, and the hearers, the forks and the
 // quarrels are the same.
 pub spec fn stand_alike(a: Dinner, b: Dinner) -> Bool {
-  (every diner: Diner {
-    a.mind(diner).knows_all_of(b.mind(diner)) and b.mind(diner).knows_all_of(a.mind(diner))
-  })
+  (every diner: Diner { a.mind(diner).is_like(b.mind(diner)) })
     and (every key: Statement { a.premises.get(key) == b.premises.get(key) })
     and a.round == b.round
     and identical(a.quarrels, b.quarrels)
+}
+
+// Whether a new premise was whispered to that diner, and nothing else has changed.
+pub spec fn is_one_whisper_on(
+  before: Dinner,
+  after: Dinner,
+  hearer: Diner,
+  premise: Statement,
+) -> Bool {
+  not before.premises.has(premise.key())
+    and minds.has_heard(before.mind(hearer), after.mind(hearer), premise)
+    and (every other: Diner {
+      other == hearer or after.mind(other).is_like(before.mind(other))
+    })
+    and (every key: Statement {
+      after.premises.get(key)
+        == if key == premise.key() { some(hearer) } else { before.premises.get(key) }
+    })
+    and before.round == after.round
+    and identical(before.quarrels, after.quarrels)
 }

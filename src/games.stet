@@ -11,6 +11,7 @@ import ./menus { menus }
 import ./minutes { Event }
 import ./narrators { Narrator, names, sharers }
 import ./seating { Diner }
+import ./minds
 
 pub const welcome = """
   THEREFORE, PASS THE FORK
@@ -38,6 +39,8 @@ pub type Game {
   rng: random.Rng,
   pub readonly is_over: Bool = false,
 }
+  // After a whisper, the snapshot lacks that and nothing else.
+  claim if @last_move is some(last) { lacks_just_its_whisper(last, @dinner) }
 
 type Move = whisper | retraction | pass | dine | menu
 
@@ -49,6 +52,37 @@ type LastMove {
   next_menu: Size,
   has_missed_a_merger: Bool = false,
   whisper: (Diner, Statement)? = none,  // the move, if it was a whisper
+}
+
+spec fn lacks_just_its_whisper(last: LastMove, now: Dinner) -> Bool {
+  (hearer, premise) = last.whisper else return true
+  last.has_missed_a_merger or dinners.is_one_whisper_on(last.dinner, now, hearer, premise)
+}
+
+// Whether the game is ready to undo that move, and go back to how the earlier game stood.
+spec fn can_go_back(game: Game, move: Move, earlier: Game) -> Bool {
+  game.last_move is some(last)
+    and last.move == move
+    and not last.has_missed_a_merger
+    and dinners.stand_alike(last.dinner, earlier.dinner)
+    and last.next_hearer == earlier.next_hearer
+    and last.next_menu == earlier.next_menu
+}
+
+// Whether "undo" would still take back the same move, to the same place.
+spec fn keeps_last_move(game: Game, earlier: Game) -> Bool {
+  last = game.last_move else return earlier.last_move is none
+  earlier.last_move is some(same)
+    and last.move == same.move
+    and identical(last.dinner, same.dinner)
+    and last.next_hearer == same.next_hearer
+    and last.next_menu == same.next_menu
+    and (last.has_missed_a_merger == same.has_missed_a_merger or has_more_minutes(game, earlier))
+}
+
+// Whether the minutes have grown. Unless forks were shared, that means that kinds have merged.
+spec fn has_more_minutes(game: Game, earlier: Game) -> Bool {
+  game.dinner.minutes.events.size > earlier.dinner.minutes.events.size
 }
 
 // A command that can't be carried out, and what to tell the player.
@@ -77,6 +111,20 @@ pub fn Game.respond(edit self, line: [u8]) -> List<Text> {
 }
 
 fn Game.obey(edit self, command: Command) -> List<Text> {
+  claim if succeeds {
+    match command {
+      :whisper(_, _) => has_more_minutes(self, old self) or can_go_back(self, :whisper, old self)
+      :retract(_) => has_more_minutes(self, old self) or can_go_back(self, :retraction, old self)
+      :pass => can_go_back(self, :pass, old self)
+      :dine if not (old @dinner).is_quiet() => can_go_back(self, :dine, old self)
+      :menu => has_more_minutes(self, old self) or can_go_back(self, :menu, old self)
+      :undo => @last_move is none
+      else => keeps_last_move(self, old self)
+    }
+  } else {
+    keeps_last_move(self, old self)
+  }
+
   match command {
     :whisper(hearer, sentence) => @whisper(hearer else @next_hearer, sentence)
     :pass => @pass()
@@ -98,6 +146,9 @@ fn Game.obey(edit self, command: Command) -> List<Text> {
 
 // The sentence may show that two kinds are one stuff, and then all that was said of them is merged.
 fn Game.read(edit self, sentence: Sentence) -> Statement {
+  claim keeps_last_move(self, old self)
+  claim has_more_minutes(self, old self) or identical(@dinner, old @dinner)
+
   merged = @narrator.lexicon.mergers.size
   statement = @narrator.read(sentence)
   if @narrator.lexicon.mergers.size == merged { return statement }
@@ -113,6 +164,8 @@ fn Game.read(edit self, sentence: Sentence) -> Statement {
 
 // This comes just before the move, once it's sure that it won't be refused.
 fn Game.begin_move(edit self, move: Move) {
+  claim can_go_back(self, move, old self) and @last_move?.whisper is none
+
   dinner = catch_up(@last_move.take()) else @dinner.snapshot()
   @last_move = LastMove { move, dinner, next_hearer: @next_hearer, next_menu: @next_menu }
 }
@@ -129,6 +182,26 @@ fn catch_up(take last_move: LastMove?) -> Dinner? {
 
 // The dare, the statements' numbers and the stuffs aren't part of a move, so they stay as they are.
 fn Game.undo(edit self) -> List<Text> {
+  claim fails == (old @last_move is none) and @last_move is none
+  claim if old @last_move is some(last) and not last.has_missed_a_merger {
+    dinners.stand_alike(@dinner, last.dinner)
+  }
+
+  claim if old @last_move is some(last) and last.has_missed_a_merger {
+    every diner: Diner {
+      before = last.dinner.mind(diner)
+      minds.are_merged(before.premises, @dinner.mind(diner).premises, @narrator.lexicon.mergers)
+        and minds.keeps_beliefs(before, @dinner.mind(diner), @narrator.lexicon.mergers)
+    }
+  }
+
+  claim if old @last_move is some(last) {
+    @next_hearer == last.next_hearer and @next_menu == last.next_menu
+  }
+
+  // Nothing is unsaid, and no dare is lost or offered again.
+  claim identical(@dinner.minutes, old @dinner.minutes) and @dare == old @dare
+
   var last = @last_move.take() else fail Refusal { reason: "There's nothing to undo." }
   if last.has_missed_a_merger { last.dinner.merge(@narrator.lexicon.mergers) }
   @dinner.restore(take last.dinner)
@@ -143,19 +216,38 @@ fn Game.whisper(
   sentence: Sentence,
   is_from_menu: Bool = false,
 ) -> List<Text> {
+  claim if fails or is_from_menu {
+    keeps_last_move(self, old self)
+  } else {
+    has_more_minutes(self, old self) or can_go_back(self, :whisper, old self)
+  }
+
   premise = @read(sentence)
-  if not is_from_menu and not @dinner.premises.has(premise.key()) { @begin_move(:whisper) }
-  @dinner.whisper(hearer, premise) catch earlier {
+  @deliver(hearer, premise, is_from_menu) catch earlier {
     fail Refusal {
       reason: "You have already told {earlier.hearer.title} that {@narrator.cite(premise)}.",
     }
   }
 
-  if not is_from_menu and edit @last_move is some(last) { last.whisper = (hearer, premise) }
   @next_hearer = hearer.next()
   var lines: List<Text> = ["You whisper to {hearer.title} that {@narrator.introduce(premise)}."]
   if not is_from_menu { lines.append(@introductions(premise)) }
   lines + @lookalike_warnings(premise)
+}
+
+// A whisper is a move of its own, unless it's part of a menu.
+fn Game.deliver(edit self, hearer: Diner, premise: Statement, is_from_menu: Bool) {
+  claim if fails or is_from_menu {
+    keeps_last_move(self, old self)
+  } else {
+    can_go_back(self, :whisper, old self)
+  }
+
+  if not is_from_menu and not @dinner.premises.has(premise.key()) { @begin_move(:whisper) }
+  @dinner.whisper(hearer, premise)
+  if edit @last_move is some(last) {
+    last.whisper = if is_from_menu { none } else { (hearer, premise) }
+  }
 }
 
 // Shows how the sentence was split, and gives away a slip that has made a kind of its own.
@@ -179,6 +271,8 @@ fn Game.lookalike_warnings(self, premise: Statement) -> List<Text> {
 }
 
 fn Game.serve_menu(edit self) -> List<Text> {
+  claim has_more_minutes(self, old self) or can_go_back(self, :menu, old self)
+
   @begin_move(:menu)
   var lines = List<Text>()
   for seat, text in menus[@next_menu] {
@@ -193,6 +287,8 @@ fn Game.serve_menu(edit self) -> List<Text> {
 }
 
 fn Game.pass(edit self) -> List<Text> {
+  claim can_go_back(self, :pass, old self)
+
   @begin_move(:pass)
   since = @dinner.minutes.events.size
   @dinner.pass_forks()
@@ -212,6 +308,12 @@ fn Game.next_pairs(self) -> Text {
 }
 
 fn Game.dine(edit self) -> List<Text> {
+  claim if (old @dinner).is_quiet() {
+    identical(self, old self)
+  } else {
+    can_go_back(self, :dine, old self)
+  }
+
   if @dinner.is_quiet() {
     return ["Nobody has anything new to say. Whisper a premise."]
   }
@@ -325,6 +427,12 @@ fn Game.why_not(self, asked: [Diner], statement: Statement) -> List<Text> {
 }
 
 fn Game.retract(edit self, reference: Reference) -> List<Text> {
+  claim if fails {
+    keeps_last_move(self, old self)
+  } else {
+    has_more_minutes(self, old self) or can_go_back(self, :retraction, old self)
+  }
+
   premise = @look_up(reference)
   if @dinner.premises.has(premise.key()) { @begin_move(:retraction) }
   shaken = @dinner.beliefs_resting_on(premise)

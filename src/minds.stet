@@ -72,6 +72,13 @@ pub spec fn Mind.knows_all_of(self, other: Mind) -> Bool {
   @premises.has_all(other.premises) and every key, _ in other.beliefs { @beliefs.has(key) }
 }
 
+// Whether the two have just the same premises and beliefs.
+pub spec fn Mind.is_like(self, other: Mind) -> Bool {
+  every key: Statement {
+    @premises.has(key) == other.premises.has(key) and @beliefs.has(key) == other.beliefs.has(key)
+  }
+}
+
 // Draws every new conclusion that's one step from what's believed, and returns them.
 pub fn Mind.think(edit self) -> List<Argument> {
   claim @knows_all_of(old self)
