@@ -146,8 +146,8 @@ put into words. They don't show that a command finishes.
 - After `undo`, each diner has just the premises and beliefs that they had before the last move. The
   premises' hearers, the quarrels, the forks, the next hearer and the next menu are as they were
   too. Nothing but a move changes what `undo` goes back to, and it goes back only once. It leaves
-  the dare and the record alone, so no discovery is announced twice because of it. It's only tested
-  where two kinds have merged during that move or since.
+  the dare and the record alone, so no discovery is announced twice because of it. The proof leaves
+  out a move during which, or after which, two kinds turned out to be one stuff.
 - When a quarrel breaks out, the premises that are blamed can't all be true, and the offender has
   heard them all.
 - Each line of a written proof is one of the diner's premises, or follows by its rule from earlier

@@ -8,10 +8,10 @@ import ./english { listed }
 import ./grammar { Puzzlement, Sentence }
 import ./logic { Statement }
 import ./menus { menus }
+import ./minds
 import ./minutes { Event }
 import ./narrators { Narrator, names, sharers }
 import ./seating { Diner }
-import ./minds
 
 pub const welcome = """
   THEREFORE, PASS THE FORK
