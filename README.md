@@ -116,9 +116,14 @@ Names have some limits:
   table" gives that away. Begin with "all" or "some" if you mean the kind.
 
 ## What's proved
-The proofs are about what the diners believe, and the record of what they say. They start once a
-line has been read as a statement about numbered kinds and individuals, and stop before anything is
-put into words. They don't show that a command finishes.
+The proofs are about what the diners believe, and the game's record of what they say. Reading your
+line, handing it to the table as the right move with the right diner and premise, and printing the
+answer are only tested. The proofs don't show that a command finishes.
+
+"The table's rules" are six syllogisms, that "some ducks ..." means there are ducks, and the five
+steps above. Two kinds "merge" when they turn out to be one stuff, as "gloop" and "gloops" can. Any
+line with a statement in it can cause that, even a question or a repeated whisper. A merger has its
+own rule below, and comes on top of what the other rules say that a move does.
 
 - Whatever a diner believes, or concludes aloud, has a proof from premises that this diner has heard
   and that stand at the time. It's true in any world where those premises are, whether or not two
@@ -127,29 +132,28 @@ put into words. They don't show that a command finishes.
   Nobody believes anything about an individual without having heard a premise about that one.
 - After a retraction, each diner keeps exactly those beliefs that the table's rules can prove from
   the remaining premises that this diner has heard.
-- The record of the evening never has one diner announce the same discovery twice, even turned
-  around, after a retraction, or under a name that a merger has since given it. Two that were both
-  announced before their kinds merged count as different.
+- No diner announces the same discovery twice, even turned around ("no ducks are cats" and "no cats
+  are ducks"), or after a retraction, an `undo` or a merger. Two that were both announced before
+  their kinds merged count as different.
 - No conclusion is drawn in silence. Whatever two diners believe after sharing a fork, one of them
   believed before, or is on record as having announced, then or earlier.
-- A whisper gives its hearer that one premise, and changes nobody else's mind. It's refused just if
-  the premise already stands, and then it changes nothing.
-- The kinds and individuals that are picked as new are just those of the premise that no other
-  standing premise is about, each once and with the subject first. Printing them is only tested, and
-  so is that an individual never gets a kind's number.
+- A whisper gives that one premise to that one diner, and changes nobody else's mind. The table
+  refuses it just if the premise already stands, and then nobody hears anything.
+- "New to the table" picks just those of the premise's kinds and individuals that no other standing
+  premise is about, each once and with the subject first. That an individual is never mistaken for a
+  kind there is only tested.
 - After a pass, two who shared a fork have just the premises that either had, and believe all that
   the table's rules can prove from them. Nobody forgets a premise or a belief, and the diner with no
   fork learns and concludes nothing.
-- When two kinds turn out to be one stuff, each diner keeps just the premises and beliefs that they
-  had, with one kind in place of the other. Only a conclusion that has become like "all ducks are
-  ducks" may go.
+- When two kinds merge, each diner keeps just the premises and beliefs that they had, with one kind
+  in place of the other. Only a conclusion that has become like "all ducks are ducks" may go.
 - After `undo`, each diner has just the premises and beliefs that they had before the last move. The
-  premises' hearers, the quarrels, the forks, the next hearer and the next menu are as they were
-  too. Nothing but a move changes what `undo` goes back to, and it goes back only once. It leaves
-  the dare and the record alone, so no discovery is announced twice because of it. The proof leaves
-  out a move during which, or after which, two kinds turned out to be one stuff.
-- When a quarrel breaks out, the premises that are blamed can't all be true, and the offender has
-  heard them all.
+  quarrels, the forks, who was whispered what, whose turn is next and the next menu are as they were
+  too. That's proved only if no kinds have merged since the move began. A merger is never undone.
+- `undo` goes back only once, and leaves the dare alone. A question or a refused whisper doesn't
+  count as the last move.
+- When a quarrel breaks out, the premises that are blamed can't all be true, and the diner who is
+  objected to has heard them all. When it ends, and what it blames later, are only tested.
 - Each line of a written proof is one of the diner's premises, or follows by its rule from earlier
   lines. The last line is the statement to be proved.
 
