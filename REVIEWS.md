@@ -66,3 +66,75 @@ These come from gaps that README.md or NOTES.md names. "New to the table" is the
 - **A curly apostrophe makes another name or kind.** "O'Brien" isn't "O’Brien".
 - **Other second statements go unnoticed:** `Dad is tall. Ghosts exist.`, `all men are mortal, hence
   Socrates is a man`, and `all men are mortal and Socrates philosophizes`, whose verb is unknown.
+
+## 2027-01-09, at 370c3a8
+Each example begins a fresh game. The code is as it was for the review above, whose findings aren't
+repeated here.
+
+### What was tried
+- 6,000 random evenings of stuffs that merge, amid questions, dares, retractions and `undo`. Each
+  ended with as many beliefs as its premises give in a fresh game, and a quarrel just if they do.
+  Each of Aristotle's beliefs could be typed back, and no quarrel blamed a premise that had gone.
+- 40,000 random dares, of which 910 were won, each with the prize that its written proof earns.
+  Every diner can win the golden fork.
+- 6,000 retractions, each followed by `table` and `dine`. None left a quarrel hidden.
+- Evenings of 600 whispers and retractions took under a second. The slowest game found was a quarrel
+  with 80 premises that make 40 kinds the same, and a `dine` after each: about 25 seconds in all.
+- Some 250 lines with denials, past tenses, "exist", capitals, quotation marks, emoji and odd names.
+  Also the options, a live pipe, and the game's own transcript typed back.
+
+### Bugs, worst first
+1. **After a retraction, a `dine` with nothing new to say is a move, so the retraction can't be
+   undone.**
+   - Input: `A: all men are mortal`, `C: Socrates is a man`, `dine`, `retract 1`, `dine`, `undo`.
+   - Right: "Your last retraction is undone.", with [1] and its conclusions back. TICKET.md and
+     NOTES.md both say that a `dine` at which nobody has anything new to say isn't a move.
+   - Seen: the second `dine` has three pairs who "find nothing to add", and nobody speaks. `undo`
+     says "Your last dine is undone.", and another says "There's nothing to undo." The premise and
+     its conclusions stay gone. The game even leads the player there: after the retraction, `why
+     Socrates is mortal` answers "The talk isn't over, though. Try: dine". Nearly all of the 6,000
+     retractions above were followed by such a `dine`.
+2. **A "not" is stretched over a later "or" and its verb, so what doesn't follow is proved.**
+   - Input: `Dad is not rich or is lying`, `all bishops are rich or are lying`, `dine`.
+   - Right: nothing about Dad's being a bishop, or a refusal. He could be a poor, lying bishop.
+     SPEC.md says that every conclusion follows validly.
+   - Seen: "It is strictly proved that Dad is not a bishop", and adding `Dad is a bishop` starts a
+     quarrel. The echo is the player's own words, so it gives no warning. `some ducks cannot swim or
+     cannot fly` quarrels with `all ducks can swim or cannot fly` too, though a flightless duck
+     makes both true.
+3. **"Not ... some" and "not ... sometimes" start quarrels between premises that are both true.**
+   - Input: `Dad likes some cats`, `Dad does not like some cats`, `dine`. Or `Dad is happy
+     sometimes`, `Dad is not happy sometimes`, `dine`.
+   - Right: no quarrel, or a refusal as for "all ducks are not bishops". Anyone would take him to
+     like some cats and not others, and NOTES.md's rule 6 says that only premises that can't all be
+     true start a quarrel.
+   - Seen: "Premises [1] and [2] can't both be true." The echo is reworded for "some", but not for
+     "sometimes".
+4. **A participle and its object are printed as a noun, which says something else.**
+   - Input: `all heroes are given medals`, `Dad is a hero`, `dine`.
+   - Right: "Dad is given medals", or "is one of the ...", which README.md promises when the game
+     can't be sure of a singular.
+   - Seen: "It is strictly proved that Dad is a given medal". Even `Dad is given medals` is echoed
+     that way. "Are fed worms", "are missing teeth", "are using computers" and "are off limits" make
+     him "a fed worm", "a missing tooth", "a using computer" and "an off limit".
+5. **A past tense is denied with "do not".**
+   - Input: `no Romans wore trousers`, `some emperors are Romans`, `dine`.
+   - Right: "some emperors are not things that wore trousers", or "did not wear".
+   - Seen: "some emperors do not wore trousers". It's the same with "invented" and "went". With `no
+     ducks broke the vase` and `Dad is a duck`, it's "Dad does not broke the vase".
+6. **Some statements about somebody that end in "exist" are taken to say that a kind exists.**
+   - Input: `Dad can prove ghosts exist` or `Dad will prove that ghosts exist`.
+   - Right: it's about Dad, as `Dad has proved that ghosts exist` is, or it's refused.
+   - Seen: "You whisper to Aristotle that there are Dad can prove ghosts".
+
+### For the owner to decide
+- **Everyday ways to deny that a kind exists aren't about that kind.** `there are no such things as
+  ghosts`, `some ghosts are cats` and `dine` start no quarrel, and the toast is that there are
+  ghosts. `dodos no longer exist` and `neither ghosts nor elves exist` are taken to say that some
+  "dodos no longer" and some "neither ghosts nor elves" do. Only "New to the table" shows it.
+- **`some ghosts do not exist` proves that there are ghosts,** since "things that exist" are a kind
+  like any other.
+- **A line copied from `ask` isn't recognized.** `why all ducks are bishops [1] (your whisper)`
+  answers that nobody has a proof, since the label becomes part of the kind.
+- **A capitalized first word joins the name.** `Actually Dad is a duck` is about "Actually Dad". In
+  capitals, `DAD IS A DUCK` is read, but `DAD CAN SWIM` is refused.
