@@ -1,11 +1,7 @@
 # Notes
 
 ## Open questions about the spec
-- **Should `undo` forget a stuff that the undone move showed?** It doesn't, since a word is a stuff
-  for the whole evening. So after `all gloop is green` and `undo`, the earlier premises and beliefs
-  are about one gloop, and two that have become the same stay one.
-- **Should "Pass", "Dine" and the other commands that stand alone be barred from names too?** The
-  ticket bars "Undo" "like the other commands", but `Dine is a duck` was accepted, and still is.
+None.
 
 ## Rules that must always hold
 1. Whatever a philosopher concludes follows from statements that philosopher has heard.
@@ -123,8 +119,9 @@
 - The dares that the game picks are never about an individual.
 - `Penguins cannot fly` is about somebody called Penguins. Only the few plurals that the game knows,
   such as "Ducks" and "Men", are refused there.
-- `A: Aristotle Onassis is rich`, `A: Dare Devil is rich` and `Undo is a duck` are refused.
-  `Aristotle thinks ghosts exist` tells Aristotle that there are "thinks ghosts".
+- `A: Aristotle Onassis is rich`, `A: Dare Devil is rich` and `Undo is a duck` are refused, but
+  "Pass", "Dine" and "Menu" may be names. `Aristotle thinks ghosts exist` tells Aristotle that there
+  are "thinks ghosts".
 - A line is refused as two statements if "and", "or", "but", "so", "therefore" or punctuation joins
   two that could each stand alone, whether they're about kinds or individuals. So `all ducks like
   tea and French drinks` and `all ducks swim faster than Mum and Dad can` need parentheses, but `all
