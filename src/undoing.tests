@@ -135,6 +135,28 @@ test "a refused line isn't a move, and nor is a dine with nothing to say" {
   expect game.belief_counts() == [1, 0, 0, 0, 0]
 }
 
+test "a dine that would only move the forks doesn't make a retraction final" {
+  var game = after("A: all men are mortal; C: Socrates is a man; dine; retract 1")
+  expect game.play("why Socrates is mortal") == "Nobody has a proof that Socrates is mortal."
+  expect game.play("dine") == "Nobody has anything new to say. Whisper a premise."
+  expect game.play("undo").starts_with("Your last retraction is undone.")
+  expect game.belief_counts() == [6, 6, 6, 6, 6]
+}
+
+test "a dine after a retraction is still a move if there's news to pass on" {
+  var game = after("A: all ducks are bishops; C: no bishops can swim; pass; retract 2")
+  expect game.play("why no ducks can swim").ends_with("Try: dine")
+  expect game.play("dine").ends_with("Everything has been said.")
+  expect game.belief_counts() == [1, 1, 1, 1, 1]
+  expect game.play("undo").starts_with("Your last dine is undone.")
+}
+
+test "and so is one that only starts a quarrel" {
+  var game = after("A: Dad is a gloop; B: Dad is not gloop; dine; why all gloop is green")
+  expect game.play("dine").contains("A quarrel breaks out!")
+  expect game.play("undo").starts_with("Your last dine is undone.")
+}
+
 test "a pass in silence is a move" {
   var game = Game(seed: 0)
   expect game.play("; undo") == "Your last pass is undone.\n{first_pairs}"
