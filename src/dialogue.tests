@@ -146,11 +146,24 @@ fn Player.read_next_pairs(edit self) {
     == @game.dinner.round.forks().flat_map(fork => [fork.opener, fork.replier()])
 }
 
+// Whether passing the forks for as long as anybody likes would change a premise that a diner has
+// heard, a belief or a quarrel.
+fn would_talk_matter(before: Dinner) -> Bool {
+  var after = before.snapshot()
+  while not after.is_quiet() { after.pass_forks() }
+  after.quarrels.open != before.quarrels.open
+    or Diner.all.any(
+      diner => after.mind(diner).premises != before.mind(diner).premises
+        or after.mind(diner).beliefs.keys() != before.mind(diner).beliefs.keys()
+    )
+}
+
 fn Player.dine(edit self) {
   before = @before("dine")
   @enter("dine")
-  if @unprinted.is_empty() {
+  if not would_talk_matter(before.dinner) {
     _ = @read("Nobody has anything new to say. Whisper a premise.")
+    expect @game.dinner.round == before.dinner.round
     return
   }
 
@@ -300,6 +313,10 @@ fn Player.ask_why(edit self, asked: Diner?, key: Statement, by_number: Bool) {
     expect not @unread.any(
       line => line.shape.contains("tablecloth") or line.shape.contains("Q.E.D.")
     )
+    is_open = not key.is_truism()
+      and [key, key.denial()].all(side => @game.dinner.believers(side).is_empty())
+    expect @unread.any(line => line.shape.ends_with("Try: dine"))
+      == (is_open and would_talk_matter(@game.dinner))
     @unread.clear()
     return
   }
