@@ -35,6 +35,7 @@ None.
     "is one of the" is read differently.
 17. After `undo`, each diner has just the premises and beliefs that they had before that move, with
     any kinds that have since turned out to be one stuff taken as one.
+18. A `dine` that changes nothing never changes what `undo` takes back.
 
 ## Other rules
 - Straight after "You whisper ...", and before any remark about different kinds, a line such as "New
@@ -128,7 +129,9 @@ None.
   men who love Mum and Dad can swim` and `all ducks are things that Mum and Dad can see` don't. A
   bare `ghosts exist` isn't noticed as a second statement.
 - A move is a whisper, a retraction, a `pass`, a `dine` or a `menu`, even a `pass` in silence or a
-  `menu` whose premises all stand. A refused line isn't, nor is a `dine` with nothing new to say.
+  `menu` whose premises all stand. A refused line isn't, nor is a `dine` that would change no
+  diner's premises or beliefs and no quarrel. That leaves the forks alone, and `why` doesn't advise
+  it.
 - `undo` takes back the last move, and no earlier one. It restores the premises and their hearers,
   the quarrels, the forks, whose turn it is to be whispered to, and which menu comes next.
 - `undo` leaves every statement its number, an open dare open and a won dare won. If it gives a

@@ -175,6 +175,7 @@ own rule below, and comes on top of what the other rules say that a move does.
   carry over when two kinds merge.
 - That `undo` works across a merger, names the right move and leaves the numbers alone, and that a
   line which can't be read isn't a move. Drawn games compare it with a copy of the earlier table.
+- That a `dine` is a move, and that `why` advises one, just if it would change more than the forks.
 - What's printed. Hundreds of drawn games about four kinds and two individuals are read back line by
   line. The dialogue has to have the record's announcements and no others. A proof has to have the
   right numbers, rule names and hearers, a whisper just the right new kinds and individuals, a toast

@@ -94,8 +94,30 @@ fn Dinner.has_business(self, fork: Fork) -> Bool {
     and replier.news_for(opener).is_empty())
 }
 
-// Whether everything has been said.
+// Whether no two diners would even share a fork.
 pub fn Dinner.is_quiet(self) -> Bool { not Diner.all.any(opener => @has_business(Fork { opener })) }
+
+// Whether passing the forks would change nothing else. After a retraction or a merger, diners who
+// agree may start a quarrel or find nothing to add, so the talk is tried out on a copy.
+pub fn Dinner.is_talked_out(self) -> Bool {
+  // No news is ever kept from a neighbor.
+  claim if result {
+    every diner: Diner { @mind(diner.next()).knows_all_of(@mind(diner)) }
+  }
+
+  if Diner.all.any(diner => not @mind(diner).news_for(@mind(diner.next())).is_empty()) {
+    return false
+  }
+
+  if @is_quiet() { return true }
+  var rehearsal = @snapshot()
+  while not rehearsal.is_quiet() {
+    rehearsal.pass_forks()
+    if rehearsal.minutes.events.any(event => event is not :shared_fork(_)) { return false }
+  }
+
+  true
+}
 
 // Plays one round.
 pub fn Dinner.pass_forks(edit self) {

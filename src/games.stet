@@ -116,7 +116,7 @@ fn Game.obey(edit self, command: Command) -> List<Text> {
       :whisper(_, _) => has_more_minutes(self, old self) or can_go_back(self, :whisper, old self)
       :retract(_) => has_more_minutes(self, old self) or can_go_back(self, :retraction, old self)
       :pass => can_go_back(self, :pass, old self)
-      :dine if not (old @dinner).is_quiet() => can_go_back(self, :dine, old self)
+      :dine if not (old @dinner).is_talked_out() => can_go_back(self, :dine, old self)
       :menu => has_more_minutes(self, old self) or can_go_back(self, :menu, old self)
       :undo => @last_move is none
       else => keeps_last_move(self, old self)
@@ -308,13 +308,13 @@ fn Game.next_pairs(self) -> Text {
 }
 
 fn Game.dine(edit self) -> List<Text> {
-  claim if (old @dinner).is_quiet() {
+  claim if (old @dinner).is_talked_out() {
     identical(self, old self)
   } else {
     can_go_back(self, :dine, old self)
   }
 
-  if @dinner.is_quiet() {
+  if @dinner.is_talked_out() {
     return ["Nobody has anything new to say. Whisper a premise."]
   }
 
@@ -415,7 +415,7 @@ fn Game.why_not(self, asked: [Diner], statement: Statement) -> List<Text> {
     lines.push("Ask {believers[0].title}, or pass the forks.")
   } else if not @dinner.believers(statement.denial()).is_empty() {
     lines.push("On the contrary, it is held that {lexicon.say(statement.denial())}.")
-  } else if not @dinner.is_quiet() {
+  } else if not @dinner.is_talked_out() {
     lines.push("The talk isn't over, though. Try: dine")
   } else if statement.generalized() is some(general) and not @dinner.believers(general).is_empty() {
     lines.push(
