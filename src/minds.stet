@@ -10,6 +10,8 @@ pub type Mind {
   pub readonly premises: Set<Statement> = Set(),
   pub readonly beliefs: Beliefs = Map(),
   weighed: Size = 0,  // how many of the first beliefs have been tried against each other
+  // by a retraction or a merger, which may bring a contradiction to light at the next fork
+  is_shaken: Bool = false,
 }
   // Every belief has a proof from premises that this philosopher has heard.
   claim are_founded(@beliefs, @premises)
@@ -43,7 +45,7 @@ pub fn Mind.believes(self, statement: Statement) -> Bool { @beliefs.has(statemen
 pub fn Mind.argument_for(self, statement: Statement) -> Argument? { @beliefs.get(statement.key()) }
 
 // Whether there's nothing left to think about.
-pub fn Mind.is_settled(self) -> Bool { @weighed == @beliefs.size }
+pub fn Mind.is_settled(self) -> Bool { @weighed == @beliefs.size and not @is_shaken }
 
 // Whether just that statement has been gained, as a premise and a belief, and nothing has been
 // lost.
@@ -108,6 +110,7 @@ pub fn Mind.think(edit self) -> List<Argument> {
   }
 
   @weighed = known
+  @is_shaken = false
   found = List.filled_by(@beliefs.size - known, i => @beliefs.value_at(known + i))
 
   found
@@ -198,11 +201,25 @@ pub fn Mind.retract(edit self, premise: Statement) -> List<Statement> {
   provable = thought_through(premises)
   beliefs = salvage(@beliefs, provable)
   lost = @beliefs.keys().filter(key => not beliefs.has(key))
-
-  // A new proof may go through statements that aren't believed yet. They're left to be discovered
-  // over a fork, so everything has to be weighed again.
-  self = Mind { premises, beliefs, weighed: 0 }
+  self = shaken(beliefs, provable)
   lost
+}
+
+// The mind that's left with these of the provable beliefs. Any others are to be discovered over a
+// fork, and then everything has to be weighed again.
+fn shaken(take beliefs: Beliefs, provable: Mind) -> Mind {
+  proved require provable.is_settled() and are_founded(beliefs, provable.premises)
+  proved require every premise in provable.premises { beliefs.has(premise) }
+  claim identical(result.premises, provable.premises) and identical(result.beliefs, old beliefs)
+
+  has_them_all = provable.beliefs.all((key, _) => beliefs.has(key))
+  weighed = if has_them_all { beliefs.size } else { 0 }
+  is_shaken = not beliefs.is_empty()
+  prove every key, argument in beliefs { provable.beliefs.has(key) } by {
+    nothing_is_overlooked(provable, argument)
+  }
+
+  Mind { premises: provable.premises, beliefs, weighed, is_shaken }
 }
 
 // Whether the later premises are just the earlier ones, put in terms of the kinds that remain.
@@ -263,7 +280,7 @@ pub fn Mind.merge(edit self, mergers: Mergers) {
     adopt(edit beliefs, if is_untouched { argument } else { other })
   }
 
-  self = Mind { premises, beliefs, weighed: 0 }
+  self = shaken(beliefs, provable)
 }
 
 // A mind that has drawn every conclusion from the premises.
