@@ -1,0 +1,48 @@
+// Words after a subject's noun narrow the kind, as in "birds but penguins" and "number divisible by
+// four". Nothing may be proved of the wider kind.
+import ./games { Game }
+
+fn evening(script: Str) -> Text {
+  var game = Game(seed: 0)
+  script.split(';').list().flat_map(line => game.respond(line)).join("\n")
+}
+
+const pingu = "all penguins are birds; Pingu is a penguin; dine"
+
+// Whether Pingu is proved to be a bird, and nothing about flying is believed of him or his kind.
+fn are_penguins_left_out(first: Str) -> Bool {
+  var game = Game(seed: 0)
+  for line in "{first}; {pingu}".split(';') { _ = game.respond(line) }
+  beliefs = game.respond("ask A").map(line => copy line.trim())
+  beliefs.any(belief => belief.starts_with("Pingu is a bird ["))
+    and not beliefs.any(
+      belief => belief.contains("fly")
+        and (belief.contains("Pingu") or belief.contains("l penguins"))
+    )
+}
+
+test "all birds but penguins isn't about penguins" {
+  but = each("but", "except", "other than", "apart from")
+  expect evening("all birds {but} penguins can fly")
+    .ends_with("New to the table: (birds {but} penguins) and (things that can fly).")
+  expect are_penguins_left_out("all birds {but} penguins can fly")
+}
+
+test "nor is it when the exception comes last" {
+  but = each("but", "except", "other than", "apart from")
+  expect are_penguins_left_out("all birds can fly {but} penguins")
+}
+
+test "but needn't make an exception" {
+  expect evening("all ducks are poor but honest")
+    .ends_with("New to the table: (ducks) and (things that are poor but honest).")
+  expect evening("all cats eat nothing but fish")
+    .ends_with("New to the table: (cats) and (things that eat nothing but fish).")
+}
+
+test "a number divisible by four isn't a divisible" {
+  said = evening(
+    "every number divisible by four is even; some numbers divisible by four are not even; dine"
+  )
+  expect said.count("You whisper") == 1 or said.contains("A quarrel breaks out!")
+}
