@@ -32,10 +32,12 @@ None.
 15. A name stands for exactly one thing. Whatever is concluded is true in every world where the
     speaker's premises are, whether or not two names are the same person.
 16. What follows a name is the same kind as it is after "every duck", or else it's refused. Only
-    "is one of the" is read differently.
+    "is one of the" is read differently. A name can take a "not" or an exception that "every duck"
+    can't.
 17. After `undo`, each diner has just the premises and beliefs that they had before that move, with
     any kinds that have since turned out to be one stuff taken as one.
 18. A `dine` that changes nothing never changes what `undo` takes back.
+19. Nothing is proved about a kind that the player's sentence left out.
 
 ## Other rules
 - Straight after "You whisper ...", and before any remark about different kinds, a line such as "New
@@ -92,6 +94,9 @@ None.
 - Between two verbs, an adverb such as "always" or "never" goes with the second. One such as "often"
   or "loudly" stays with the first, unless it follows a plural and the second isn't "are".
 - In a singular, "that is ..." describes the main noun, unless "a" or "the" has come between them.
+- "Besides", "excluding", "aside from" and the like make exceptions too. One with no kind before it,
+  as in `all but penguins can fly`, is refused. The diners don't know that "birds but penguins" are
+  birds, or that they aren't penguins.
 - "All ducks are not bishops" is refused as ambiguous.
 - "Some ducks must not sing" is taken to say only that they aren't things that must sing, and
   likewise with "should", "ought" and "shall". The "not" of "may not", "might not" or "try not to"

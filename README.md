@@ -41,6 +41,15 @@ subject could end in two places (`all things that look like ducks quack`), a sta
 another (`all cats think dogs are silly`), and a line with two statements (`all men are mortal and
 Socrates is a man`).
 
+An exception goes just after its kind, as in `all birds but penguins can fly`, which is about "birds
+but penguins". So do "except", "other than" and "apart from". After the verb, it could be about
+either kind, so `all birds can fly except penguins` and `all cats eat all meat but pork` are
+refused, unless the kinds are in parentheses. It's just part of the deed in `eat nothing but fish`,
+`swim except on Sundays` and anything that's said of an individual. There, "but" makes an exception
+only before a plural, a name or a stuff that the game knows, so `all metals are solid but mercury`
+is misread like `all ducks are poor but honest`. "But not" after a verb's object, as in `all cats
+like dogs but not mice`, always goes with that object.
+
 A single letter is a kind too, as in `all M is P` or `some C is not A`. It's never made plural.
 
 A stuff is one kind wherever it stands, so `all snow is water` and `no water is dry` prove that "no
@@ -83,10 +92,10 @@ doesn't announce it.
 ## Individuals
 A statement can be about somebody, as in `Socrates is a man`, `Aunt May snores` or `Mr. Smith cannot
 swim`. The name is the capitalized words that begin it, and "DAD" is "Dad". What follows has to be
-singular, and is read or refused as it is after "every duck", but it may be denied. If it's refused,
-put it as `Dad is one of the bishops` or `Dad is not one of the (things that gnaw wood)`. The game
-prints that too, when it can't be sure of a singular. A new individual is named first among what's
-new to the table.
+singular, and is read or refused as it is after "every duck", but it may be denied or have an
+exception. If it's refused, put it as `Dad is one of the bishops` or `Dad is not one of the (things
+that gnaw wood)`. The game prints that too, when it can't be sure of a singular. A new individual is
+named first among what's new to the table.
 
 Over a fork, the diners take five more steps, and a proof gives each its name:
 

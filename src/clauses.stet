@@ -1,6 +1,7 @@
 // Finds where a statement's subject ends, and which word is its verb. The words that each function
 // takes begin with the subject.
 import ./english
+import ./exceptions
 import ./grammar { Puzzlement }
 import ./phrases
 import ./verbs
@@ -164,6 +165,7 @@ fn could_be_verb(words: [Text], at: Size) -> Bool {
     return false
   }
 
+  if not verbs.is_copula(word) and exceptions.is_at_the_start(words, at) { return false }
   previous_at = phrases.adverbs_start(words, at) - 1
   previous = words[previous_at].lower_ascii()
   if english.is_relative(previous) or english.is_conjunction(previous) { return false }

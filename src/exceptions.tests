@@ -1,6 +1,7 @@
 // Words after a subject's noun narrow the kind, as in "birds but penguins" and "number divisible by
 // four". Nothing may be proved of the wider kind.
 import ./games { Game }
+import ./grammar
 
 fn evening(script: Str) -> Text {
   var game = Game(seed: 0)
@@ -45,4 +46,26 @@ test "a number divisible by four isn't a divisible" {
     "every number divisible by four is even; some numbers divisible by four are not even; dine"
   )
   expect said.count("You whisper") == 1 or said.contains("A quarrel breaks out!")
+}
+
+test "the advice about a stray exception can be followed" {
+  advice = grammar.Puzzlement.stray_exception.advice
+  expect evening(each("all cats eat all meat but pork", "all but penguins can fly")) == advice
+  for at in [1, 3] {
+    example = advice.split('"').list()[at]
+    expect evening(example).starts_with("You whisper to Aristotle that {example} [1].")
+  }
+}
+
+test "a kind with an exception is printed so that it can't be taken for the subject's" {
+  expect evening("all (robins) are (birds but penguins); Bob is a robin; dine")
+    .contains("It is strictly proved that Bob is one of the (birds but penguins) [")
+  expect evening("no birds but penguins swim; no (fish) are (birds but penguins)")
+    .contains("that no (fish) are (birds but penguins) [2].")
+}
+
+test "a statement with a stray exception can't be joined to another" {
+  other = each("all cats purr", "Dad snores")
+  expect evening("{other} and all birds sing except penguins")
+    == grammar.Puzzlement.two_statements.advice
 }

@@ -1,6 +1,7 @@
 // Reads a statement as a player would type it.
 import ./clauses { Number, Split }
 import ./english
+import ./exceptions
 import ./individuals
 import ./logic { Form }
 import ./phrases
@@ -28,7 +29,12 @@ pub table Puzzlement | advice: Str {
   needs_capital      | "Give a name its capital letter, as in \"Dad is a duck\". For a kind, begin with all, some or no."
   needs_one_of       | "Say that with \"one of the\" and a plural, as in \"Dad is one of the (things that moo)\"."
   always_exists      | "A name always names somebody. To ask about existence, use a kind, as in \"there are no elves\"."
+  stray_exception    | "Put an exception just after its kind, as in \"all birds but penguins can fly\". If it's part of the other kind, use parentheses, as in \"all (cats) are (things that eat all meat but pork)\"."
 }
+
+// Whether the words that were refused are a whole statement all the same, so that they can't be the
+// end of another.
+fn Puzzlement.is_about_a_statement(self) -> Bool { self is :stray_exception }
 
 type Quantity = universal | particular | negative | not_universal | individual
 
@@ -100,8 +106,8 @@ fn standing_alone(piece: [Text]) -> List<Text>? {
 fn is_whole(words: [Text]) -> Bool {
   sentence = (parse_parenthesized(words)
       else parse_individual(words)
-      else parse_plain(words)) catch _ {
-    return false
+      else parse_plain(words)) catch puzzlement {
+    return puzzlement.is_about_a_statement()
   }
 
   // "Every friend of Aunt May" doesn't say what they may do.
@@ -126,7 +132,7 @@ fn possible_statements(words: [Text]) -> List<List<Text>> {
 }
 
 fn is_statement(words: [Text]) -> Bool {
-  _ = parse_plain(words) catch _ { return false }
+  _ = parse_plain(words) catch puzzlement { return puzzlement.is_about_a_statement() }
   true
 }
 
@@ -158,8 +164,14 @@ fn parse_clause(words: [Text], quantity: Quantity, number: Number) -> Sentence {
     fail Puzzlement.incomplete
   }
 
+  form = form_of(quantity, is_negated)
+  if exceptions.could_begin(subject, 0)
+      or (quantity is not :individual and exceptions.could_narrow_the_subject(said)) {
+    fail Puzzlement.stray_exception
+  }
+
   Sentence {
-    form: form_of(quantity, is_negated),
+    form,
     subject: subject.join(" "),
     predicate: predicate_name(verb, is_negated, rest),
     stuff: shown_stuff(words, split, number),
@@ -252,8 +264,10 @@ fn parse_parenthesized(words: [Text]) -> Sentence? {
   for (joint, is_negated) in joints {
     (subject, some(predicate)) = kinds.cut_text(joint) else continue
     if subject.is_blank() or predicate.is_blank() { fail Puzzlement.incomplete }
-    if closes_early(predicate) and individuals.have_a_second_subject(english.words(predicate)) {
-      fail Puzzlement.two_statements
+    if closes_early(predicate) {
+      said = english.words(predicate)
+      if individuals.have_a_second_subject(said) { fail Puzzlement.two_statements }
+      if exceptions.could_narrow_the_subject(["are"] + said) { fail Puzzlement.stray_exception }
     }
 
     return Sentence {

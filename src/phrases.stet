@@ -1,6 +1,7 @@
 // Finds the parts of a noun phrase, such as "large ducks in hats".
 import unicode
 import ./english
+import ./exceptions
 import ./verbs
 
 // Whether the word carries a phrase on past its noun, as "near" and "wearing" do.
@@ -12,6 +13,7 @@ pub fn continues(word: Str) -> Bool {
 pub fn core(phrase: [Text]) -> [Text] {
   for at in 1..phrase.size {
     word = phrase[at]
+    if exceptions.follows_a_noun(phrase, at) { return phrase[..at] }
     if english.is_conjunction(word) { continue }
     if english.is_link(word) or english.is_preposition(word) or word.lower_ascii() == "like" {
       return phrase[..at]

@@ -29,13 +29,13 @@ pub fn noun_phrase(phrase: [Text]) -> List<Text> {
 
 // Whether the core's last word is surely the one to make plural. `next` is the word after it.
 fn is_plain_noun(core: [Text], next: Text?) -> Bool {
-  // "Duck:s" would be typed back as two words.
-  if core.last() is some(last) and last.ends_with(":") { return false }
+  // "Duck:s" would be typed back as two words, and "duck,s" is no plural either.
+  if core.last() is some(last) and (last.ends_with(":") or last.ends_with(",")) { return false }
   [.., previous, noun] = core else return not core.is_empty()
 
   // "duck fond of jam", "duck singing loudly", "duck taller than Bob"
   if english.is_adjective(noun) or phrases.is_adverb(core, core.size - 1) { return false }
-  if next == "than" or noun.ends_with(",") { return false }
+  if next == "than" { return false }
 
   // "duck Bob owns", "thing cats eat"
   if verbs.is_singular(noun) { return false }

@@ -2,6 +2,7 @@
 // for certain.
 import unicode
 import ./english
+import ./exceptions
 import ./nouns
 import ./phrases
 import ./verbs
@@ -149,6 +150,9 @@ pub fn noun_phrase(phrase: [Text]) -> List<Text>? {
       and not english.is_adjective(last) {
     return none
   }
+
+  // Nobody is "a bird but penguins".
+  if exceptions.could_begin(phrase, core.size) { return none }
 
   rest = phrase[core.size..]
   if rest.first() is some(link) and english.is_relative(link) {

@@ -1,0 +1,93 @@
+// Finds the words that leave out some of a kind, as in "birds but penguins".
+import ./english
+import ./nouns
+import ./phrases
+import ./verbs
+
+// How many words there are in the "but", "apart from" or the like that begins at that position.
+fn opening_size(words: [Text], at: Size) -> Size? {
+  match words[at..].first_items(4).map(word => word.trim_prefix("(").lower_ascii()) {
+    ["barring" | "besides" | "but" | "except" | "excepting" | "excluding", _, ..] => 1
+    ["other", "than", _, ..] | ["apart" | "aside", "from", _, ..] => 2
+    ["with", "the", "exception", "of"] => 4
+    else => none
+  }
+}
+
+pub fn could_begin(words: [Text], at: Size) -> Bool { opening_size(words, at) is not none }
+
+// Whether the word at that position is the "except" or the "penguins" of "except penguins".
+pub fn is_at_the_start(words: [Text], at: Size) -> Bool {
+  could_begin(words, at) or opening_size(words, at - 1) == 1
+}
+
+// Whether an exception follows the noun just before that position. None does in "poor but honest
+// ducks".
+pub fn follows_a_noun(words: [Text], at: Size) -> Bool {
+  could_begin(words, at)
+    and (not english.is_conjunction(words[at]) or nouns.is_counted(words[at - 1]))
+}
+
+// "Nothing but fish" leaves the fish out of the nothing.
+const indefinite_pronouns = english.words("""
+  all anybody anyone anything else everybody everyone everything nobody no-one none nothing
+  """)
+
+// Whether what's said of a subject could leave some of it out, as "can fly except penguins" does.
+pub fn could_narrow_the_subject(said: [Text]) -> Bool {
+  for at in 1..said.size {
+    size = opening_size(said, at) else continue
+    previous = said[at - 1]
+    if indefinite_pronouns.has(previous.lower_ascii()) or said[..at] is [.., "no", "one"] {
+      continue
+    }
+
+    rest = said[at + size..]
+    is_exception = if said[at].trim_prefix("(").lower_ascii() == "but" {
+      is_left_out_by_but(said[..at], rest)
+    } else {
+      not is_circumstance(rest)
+    }
+
+    if is_exception { return true }
+  }
+
+  false
+}
+
+// As in "on Sundays" and "when it snows", but not "for penguins".
+fn is_circumstance(words: [Text]) -> Bool {
+  first = words.first() else return false
+  (english.is_preposition(first) and first.lower_ascii() != "for") or english.begins_clause(first)
+}
+
+// "But" mostly makes a contrast, as in "like dogs but not mice" and "small but fierce animals".
+fn is_left_out_by_but(before: [Text], rest: [Text]) -> Bool {
+  previous = before[before.size - 1]
+  if rest[0].lower_ascii() == "not" {
+    follows_an_object = is_noun(previous) and not verbs.is_copula(before[0])
+    return not follows_an_object and names_things(rest[1..])
+  }
+
+  not (english.is_adjective(previous) and english.is_adjective(rest[0])) and names_things(rest)
+}
+
+// Whether the words could be a noun phrase, as "emperor penguins" could and "hate mice" couldn't.
+fn names_things(words: [Text]) -> Bool {
+  first = words.first() else return false
+  if first.lower_ascii() is "one" | "the" | "those" or phrases.is_letter(words) { return true }
+  is_something_else = (verbs.is_known(first) and not verbs.is_singular(first))
+    or is_circumstance(words)
+    or english.is_common_adverb(first)
+    or english.is_pronoun(first)
+    or first.lower_ascii() is "no" | "only"
+  not is_something_else and phrases.core(words).last() is some(last) and is_noun(last)
+}
+
+// Whether it's a plural, a stuff or a name.
+fn is_noun(word: Str) -> Bool {
+  bare = english.without_ending(word).trim_chars(ascii_set("()"))
+  nouns.is_counted(bare)
+    or english.stuffs.has(bare)
+    or (bare == english.capitalized(bare) and bare != bare.upper_ascii())
+}
