@@ -41,6 +41,11 @@ subject could end in two places (`all things that look like ducks quack`), a sta
 another (`all cats think dogs are silly`), and a line with two statements (`all men are mortal and
 Socrates is a man`).
 
+Other words after the subject's noun belong to its kind, as in `all numbers divisible by four are
+even`. Without "are", a sentence is refused if the word after its plural isn't a known verb and a
+later one is (`all things made of wood float`). A singular is refused if the word to be made plural
+looks like an adjective or a participle (`every number divisible by four is even`).
+
 An exception goes just after its kind, as in `all birds but penguins can fly`, which is about "birds
 but penguins". So do "except", "other than" and "apart from". After the verb, it could be about
 either kind, so `all birds can fly except penguins` and `all cats eat all meat but pork` are
@@ -61,11 +66,12 @@ aren't orange cats. "Orange", "mortal", "human", "round" and "square" never beco
 otherwise a word has only one sense, so a cat that is chocolate is made of it.
 
 The game goes by word lists and endings, so a word that it doesn't know can still fool it. `some dog
-gnaws wood` is taken for a plural, `all Texas oil barons yodel` is about Texas, and a rare noun may
-get the wrong plural. If a sentence is refused or misread, put it as `all X are Y`, with plurals or
-`things that ...` on both sides. If even that won't do, put both in parentheses: `some (things that
-think dogs are silly) are not (cats)`. The game prints a statement in those ways too, when a shorter
-one wouldn't mean the same.
+gnaws wood` is taken for a plural, `all Texas oil barons yodel` is about Texas, `all ducks named Bob
+galumph` is about all ducks, `every duck aloft` is about "duck alofts", and a rare noun may get the
+wrong plural. If a sentence is refused or misread, put it as `all X are Y`, with plurals or `things
+that ...` on both sides. If even that won't do, put both in parentheses: `some (things that think
+dogs are silly) are not (cats)`. The game prints a statement in those ways too, when a shorter one
+wouldn't mean the same.
 
 | Type | To |
 |-|-|
@@ -170,7 +176,8 @@ own rule below, and comes on top of what the other rules say that a move does.
 - Reading English. Some thousands of sentences are built from known parts, to check that a singular
   says what its plural does or is refused, and that an adverb doesn't change the subject. Every
   syllogism is played with letters and with stuffs, and compared with the one about ducks. Others
-  try punctuation, wordings with "exist", long subjects and lines with two statements.
+  try punctuation, wordings with "exist", long subjects and lines with two statements. Some 40
+  exceptions and descriptions are put after a subject's noun, and have to stay in its kind.
 - Which words are a name, and that what follows one is read as it is after "every duck".
 - That an individual is spoken of in good singular English, for some 90 nouns and 70 phrases. A rare
   noun, or a name such as "James" that was only typed after "are", may get the wrong singular.

@@ -28,6 +28,7 @@ pub fn split(words: [Text], number: Number) -> Split {
   }
 
   if is_unclear or reports_a_statement(subject) { fail Puzzlement.unclear_verb }
+  if may_describe_the_subject(words, verb_at) { fail Puzzlement.unclear_subject }
 
   is_singular = verbs.is_singular(verb) or (verbs.is_modal(verb) and is_one(subject, number))
 
@@ -91,7 +92,7 @@ pub fn has_own_verb(words: [Text]) -> Bool {
     if english.begins_clause(next) or (is_modal(words, at) and verbs.is_known(next)) { return true }
 
     // "things cats eat with spoons", "animals like cats", "fans of true love stories"
-    if verbs.familiarity(word) is not :only_verb or verbs.can_follow_a_verb(word) { continue }
+    if not verbs.is_only_a_verb(word) { continue }
     if english.is_preposition(next) or phrases.is_adverb(words, at + 1) { continue }
     if could_be_singular_verb(words, at) { return true }
 
@@ -153,6 +154,34 @@ fn may_run_on(words: [Text], verb_at: Size) -> Bool {
     if is_object and not verbs.can_follow_a_verb(previous) { continue }
     if english.is_plural(previous) or (is_modal(words, at) and at + 1 < words.size) { return true }
     if has_relative and not english.is_adjective(previous) { return true }
+  }
+
+  false
+}
+
+// Whether the word that was taken for the verb needn't be one, and a known verb comes later, as in
+// "ducks named Bob swim" and "ducks hit by cars swim".
+fn may_describe_the_subject(words: [Text], verb_at: Size) -> Bool {
+  if verbs.is_known(words[verb_at]) and not phrases.may_be_passive(words, verb_at) { return false }
+
+  var open_clauses = 0
+  for at in verb_at + 1..words.size {
+    word = words[at]
+    if english.opens_a_clause(word) { open_clauses += 1 }
+    if not verbs.is_known(word) { continue }
+
+    // Each clause has one verb of its own, as in "ducks gnaw things that cats eat".
+    if open_clauses > 0 {
+      open_clauses -= 1
+      continue
+    }
+
+    if verbs.is_singular(word) or not could_be_verb(words, at) { continue }
+    if verbs.is_modal(word) and not (is_modal(words, at) and at + 1 < words.size) { continue }
+
+    // "wanted help", "took a long walk"
+    could_be_object = are_neighbors(words, verb_at, at) or english.is_adjective(words[at - 1])
+    if not could_be_object or verbs.is_only_a_verb(word) { return true }
   }
 
   false
@@ -231,8 +260,7 @@ fn find_plural_verb(words: [Text]) -> Size? {
     if not verbs.is_known(word) or not phrases.is_plural(before_adverbs(words, at)) { continue }
 
     // As in "kings of France make cats sing".
-    is_sure = verbs.familiarity(word) is :only_verb and not verbs.can_follow_a_verb(word)
-    if is_sure and not phrases.has_relative(words[..at]) { return at }
+    if verbs.is_only_a_verb(word) and not phrases.has_relative(words[..at]) { return at }
     known.push(at)
   }
 

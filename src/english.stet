@@ -225,9 +225,9 @@ pub fn looks_like_adverb(word: Str) -> Bool {
 }
 
 const prepositions = words("""
-  about above across after against among around as at before behind below beneath beside between
-  beyond by for from in inside into near of on outside over than through to towards under with
-  within without
+  about above across after against along among around as at before behind below beneath beside
+  between beyond by during for from in including inside into near of on outside over than through to
+  towards under unlike with within without worth
   """)
 
 pub fn is_preposition(word: Str) -> Bool { prepositions.has(word.lower_ascii()) }
@@ -256,6 +256,10 @@ pub fn escapes_a_not(word: Str) -> Bool {
 }
 
 pub fn is_relative(word: Str) -> Bool { word.lower_ascii() is "that" | "who" | "which" }
+
+pub fn opens_a_clause(word: Str) -> Bool {
+  is_relative(word) or begins_clause(word) or word is "what" | "whatever" | "whom"
+}
 
 // Whether the word carries a phrase on past its noun, as in "cups of tea".
 pub fn is_link(word: Str) -> Bool {

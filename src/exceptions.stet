@@ -24,8 +24,11 @@ pub fn is_at_the_start(words: [Text], at: Size) -> Bool {
 // Whether an exception follows the noun just before that position. None does in "poor but honest
 // ducks".
 pub fn follows_a_noun(words: [Text], at: Size) -> Bool {
-  could_begin(words, at)
-    and (not english.is_conjunction(words[at]) or nouns.is_counted(words[at - 1]))
+  if not could_begin(words, at) { return false }
+  not english.is_conjunction(words[at])
+    or nouns.is_counted(words[at - 1])
+    or english.is_familiar_plural(english.plural(words[at - 1]))
+    or nouns.is_counted(words[at + 1])
 }
 
 // "Nothing but fish" leaves the fish out of the nothing.

@@ -48,12 +48,17 @@ test "a number divisible by four isn't a divisible" {
   expect said.count("You whisper") == 1 or said.contains("A quarrel breaks out!")
 }
 
-test "the advice about a stray exception can be followed" {
-  advice = grammar.Puzzlement.stray_exception.advice
-  expect evening(each("all cats eat all meat but pork", "all but penguins can fly")) == advice
-  for at in [1, 3] {
-    example = advice.split('"').list()[at]
-    expect evening(example).starts_with("You whisper to Aristotle that {example} [1].")
+test "a refusal whispers nothing, and its advice can be followed" {
+  (line, puzzlement) = each(
+    ("all cats eat all meat but pork", grammar.Puzzlement.stray_exception),
+    ("all but penguins can fly", grammar.Puzzlement.stray_exception),
+    ("all ducks named Bob moo", grammar.Puzzlement.unclear_subject),
+    ("every man born in Paris is French", grammar.Puzzlement.unclear_noun),
+    ("Dad is a man born in Paris", grammar.Puzzlement.unclear_noun),
+  )
+  expect evening(line) == puzzlement.advice
+  for at, quoted in puzzlement.advice.split('"').list() {
+    if at % 2 == 1 and quoted != "are" { expect evening(quoted).starts_with("You whisper") }
   }
 }
 
@@ -64,8 +69,13 @@ test "a kind with an exception is printed so that it can't be taken for the subj
     .contains("that no (fish) are (birds but penguins) [2].")
 }
 
-test "a statement with a stray exception can't be joined to another" {
-  other = each("all cats purr", "Dad snores")
-  expect evening("{other} and all birds sing except penguins")
-    == grammar.Puzzlement.two_statements.advice
+test "a statement that's refused for such words can't be joined to another" {
+  other = each("all cats purr", "all cats are pets", "Mum snores")
+  refused = each(
+    "all birds sing except penguins",
+    "all birds named Bob sing",
+    "every number divisible by four is even",
+    "Dad is a man born in Paris",
+  )
+  expect evening("{other} and {refused}") == grammar.Puzzlement.two_statements.advice
 }

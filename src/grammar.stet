@@ -23,6 +23,8 @@ pub table Puzzlement | advice: Str {
   incomplete         | "Join two kinds with \"are\", as in \"no ducks are things that moo\"."
   unclear_verb       | "It isn't clear which word is the verb. Use a plural and \"are\", as in \"no ducks are things that moo\"."
   needs_plural       | "Please say that in the plural, as in \"all ducks that sing are bishops\"."
+  unclear_subject    | "It isn't clear where the first kind ends. Use \"are\", as in \"all ducks named Bob are things that moo\"."
+  unclear_noun       | "It isn't clear which word is the noun. Use the plural, as in \"all men born in Paris are French\" or \"Dad is one of the men born in Paris\"."
   all_not            | "That could mean two things. Say \"no ... are ...\" or \"some ... are not ...\"."
   two_statements     | "The diners can take only one statement at a time. Put each on its own line."
   double_negative    | "That has one negative too many. Say it with at most one \"no\" or \"not\"."
@@ -34,7 +36,9 @@ pub table Puzzlement | advice: Str {
 
 // Whether the words that were refused are a whole statement all the same, so that they can't be the
 // end of another.
-fn Puzzlement.is_about_a_statement(self) -> Bool { self is :stray_exception }
+fn Puzzlement.is_about_a_statement(self) -> Bool {
+  self is :unclear_subject | :unclear_noun | :stray_exception
+}
 
 type Quantity = universal | particular | negative | not_universal | individual
 
@@ -92,8 +96,12 @@ fn joins_an_individual(parts: [List<Text>]) -> Bool {
   pieces = parts.flat_map(part => individuals.cut_before_names(part))
   if pieces.size == 1 { return false }
   lines = pieces.filter_map(piece => standing_alone(piece))
-  lines.any(words => (parse_individual(words) catch _ { none }) is not none)
-    and lines.count(words => is_whole(words)) > 1
+  lines.any(words => is_about_an_individual(words)) and lines.count(words => is_whole(words)) > 1
+}
+
+fn is_about_an_individual(words: [Text]) -> Bool {
+  sentence = parse_individual(words) catch puzzlement { return puzzlement.is_about_a_statement() }
+  sentence is not none
 }
 
 // The words that the piece would have on a line of its own, without what joins it to the next.
@@ -308,7 +316,11 @@ fn parse_individual(words: [Text]) -> Sentence? {
 fn parse_as_of_a_duck(said: [Text]) -> Sentence {
   if has_second_statement(said) { fail Puzzlement.two_statements }
   sentence = parse_clause(["duck"] + said, :individual, :singular) catch puzzlement {
-    fail if puzzlement is :double_negative { puzzlement } else { Puzzlement.needs_one_of }
+    fail if puzzlement is :double_negative | :unclear_noun {
+      puzzlement
+    } else {
+      Puzzlement.needs_one_of
+    }
   }
 
   if sentence.subject != "ducks" { fail Puzzlement.needs_one_of }

@@ -113,11 +113,7 @@ fn ends_amid_a_subject(words: [Text]) -> Bool {
   end = if english.is_conjunction(words[words.size - 1]) { words.size - 1 } else { words.size }
   at = words[..end].find_last_where(word => not is_name_word(word.trim_suffix(",")))
     else return false
-  at + 1 < end and opens_a_clause(words[at])
-}
-
-fn opens_a_clause(word: Str) -> Bool {
-  english.is_relative(word) or english.begins_clause(word) or word is "what" | "whatever" | "whom"
+  at + 1 < end and english.opens_a_clause(words[at])
 }
 
 // Whether capitals would make the subject a name, as in "aunt may".

@@ -15,6 +15,8 @@ pub fn noun_phrase(phrase: [Text]) -> List<Text> {
     fail Puzzlement.needs_plural
   }
 
+  if may_follow_the_noun(phrase, core.size - 1) { fail Puzzlement.unclear_noun }
+
   var words = copy phrase
   words[core.size - 1] = english.plural(core[core.size - 1])
 
@@ -54,6 +56,41 @@ fn is_plain_noun(core: [Text], next: Text?) -> Bool {
   }
 
   true
+}
+
+const trailing_adjectives = english.words("""
+  aboard abroad absent adept afloat ahead akin alike alone apart ashore aside asleep awake aware
+  away certain close due eager east enough equal exempt far free guilty keen next north open
+  opposite parallel prone proud ready safe sick south sure unaware unfit unworthy wary weary west
+  worthy
+  """)
+
+const adjective_endings = english.words("able ful ible less ous")
+
+// Many nouns end so too, but seldom before "to", as "similar" and "allergic" do.
+const doubtful_endings = english.words("al ant ar ent ic ior ive")
+
+// These only end as an adjective or a participle does.
+const lookalike_nouns = english.words("""
+  bible biped breed cable ceiling constable crucible darling duckling dumpling earring evening fable
+  flatbed gosling handful herring hotbed hundred mandible moped morning mouthful parable quadruped
+  reed sapling seaweed seed seedling shilling sibling speed spoonful stable starling steed syllable
+  table timetable turntable variable vegetable viking watershed wedding weed
+  """)
+
+// Whether the word at that position may only describe an earlier noun, as in "number divisible by
+// four" and "man born in Paris".
+fn may_follow_the_noun(phrase: [Text], at: Size) -> Bool {
+  if phrase[..at].all(word => english.is_adjective(word)) { return false }
+  word = phrase[at].lower_ascii()
+  if lookalike_nouns.has(word) or english.stuffs.has(word) { return false }
+  next = phrase.get(at + 1)?.lower_ascii()
+  trailing_adjectives.has(word)
+    or adjective_endings.any(ending => word.ends_with(ending))
+    or (next == "to" and doubtful_endings.any(ending => word.ends_with(ending)))
+    or verbs.is_participle(word)
+    or phrases.may_be_passive(phrase, at)
+    or (verbs.has_a_stem(word, "ing") and next is not none | some("of" | "that" | "which" | "who"))
 }
 
 // As in "cat or dog", "duck I know" and "duck named Bob".

@@ -94,8 +94,7 @@ fn sequel(before: [Text], after: [Text]) -> Sequel {
   if rest.any(each => each == "to" or is_plural_verb(each)) { return :unclear }
 
   // "eat bread and drink"
-  is_only_verb = verbs.familiarity(word) is :only_verb and not verbs.can_follow_a_verb(word)
-  if is_only_verb or is_bare_verb or has_object { :new_verb } else { :unclear }
+  if verbs.is_only_a_verb(word) or is_bare_verb or has_object { :new_verb } else { :unclear }
 }
 
 // Whether a word that isn't a known verb is surely something else.

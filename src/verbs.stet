@@ -43,6 +43,28 @@ const reporting_verbs = english.words("""
   bet boast claim doubt dream fear guess hope shout suspect swear whisper wish wonder worry yell
   """)
 
+// As in "have eaten" and "ducks stuck in mud". Many are past tenses too.
+const irregular_participles = english.words("""
+  arisen awoken beaten been begotten begun bent bereft besought bidden bitten bled blown born borne
+  bought bound bred broken brought built burnt caught chosen clad cleft clung crept dealt done drawn
+  dreamt driven drunk dug dwelt eaten fallen fed felt fled flown flung forgotten forsaken fought
+  found frozen given gone got gotten ground grown had heard held hewn hidden hung kept knelt known
+  laden laid lain leant leapt learnt led left lent lit lost made meant met mown paid proven ridden
+  risen rung said sat sawn seen sent sewn shaken shaven shod shone shorn shot shown shrunk slain
+  slept slid slung slunk smelt smitten snuck sold sought sown spat sped spelt spent spilt spoilt
+  spoken sprung spun stolen stood strewn stricken stridden striven struck strung stuck stung stunk
+  sung sunk swept swollen sworn swum swung taken taught thought thrown told torn trod trodden wept
+  withstood woken won worn wound woven written wrought wrung
+  """)
+
+const unchanging_participles = english.words("""
+  become bet burst cast come cost cut fit hit hurt let put quit read run set shut slit split spread
+  thrust
+  """)
+
+// As in "outgrown" and "misunderstood".
+const prefixes = english.words("be for fore mis misunder out over re un under up with")
+
 pub type Familiarity = unknown | also_noun | only_verb
 
 // By each verb's plural form, such as "like".
@@ -106,6 +128,10 @@ pub fn can_follow_a_verb(word: Str) -> Bool {
   word.lower_ascii() is "help" | "like" | "love" | "sleep"
 }
 
+pub fn is_only_a_verb(word: Str) -> Bool {
+  familiarity(word) is :only_verb and not can_follow_a_verb(word)
+}
+
 // The word may be singular or plural.
 pub fn can_report(word: Str) -> Bool {
   lower = word.lower_ascii()
@@ -123,6 +149,27 @@ pub fn has_ending(word: Str, ending: Str) -> Bool {
   stem = lower.strip_suffix(ending) else return false
   stem.size > 2
     and [copy stem, "{stem}e", stem.first_bytes(stem.size - 1)].any(verb => familiarities.has(verb))
+}
+
+// Whether the word looks like "divided" or "eaten", whether or not its verb is a known one.
+pub fn is_participle(word: Str) -> Bool {
+  lower = word.lower_ascii()
+  (has_a_stem(lower, "ed") and not is_known(lower)) or is_among(irregular_participles, lower)
+}
+
+// Whether the word is both a verb's plain form and its participle, as "hit" is.
+pub fn is_its_own_participle(word: Str) -> Bool {
+  is_among(unchanging_participles, word.lower_ascii())
+}
+
+// "Divided" has a stem before its ending, but "shed" and "king" don't.
+pub fn has_a_stem(word: Str, ending: Str) -> Bool {
+  word.strip_suffix(ending) is some(stem) and stem.find_in(ascii_set("aeiouy")) is not none
+}
+
+fn is_among(forms: [Text], word: Str) -> Bool {
+  forms.has(word)
+    or prefixes.any(prefix => word.strip_prefix(prefix) is some(rest) and forms.has(rest))
 }
 
 test "no verb is in both lists, and the commonest are in one" {
