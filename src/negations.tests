@@ -66,3 +66,33 @@ test "a \"not\" starts a quarrel just if both sides can't be true" {
   expect said.count("You whisper") == 2
   expect said.contains("A quarrel breaks out!") == (relation is not :allows)
 }
+
+test "a \"not\" isn't stretched over an \"or\" that has its own verb" {
+  said = evening(
+    each(
+      [
+        "Dad is not rich or is lying",
+        "all bishops are rich or are lying",
+        "Dad is a bishop",
+        "dine",
+      ],
+      ["some ducks cannot swim or cannot fly", "all ducks can swim or cannot fly", "dine", "table"],
+    )
+  )
+  expect not said.contains("quarrel")
+}
+
+test "nor is a denial of both printed as if it were of the first alone" {
+  line = "Dad is not one of the (things that are rich or are lying)"
+  expect evening([line]).starts_with("You whisper to Aristotle that {line} [1].")
+}
+
+test "an \"or\" with no verb of its own is still denied" {
+  (line, kind) = each(
+    ("Dad is not rich or famous", "are rich or famous"),
+    ("Dad cannot swim or fly", "can swim or fly"),
+  )
+  said = evening([line, "Dad is one of the (things that {kind})", "dine"])
+  expect said.starts_with("You whisper to Aristotle that {line} [1].")
+  expect said.contains("A quarrel breaks out!")
+}
