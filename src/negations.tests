@@ -1,6 +1,7 @@
 // A "not" after a verb doesn't always deny it. This checks the game against what a speaker of
 // English means, since reading its own words back would hide a mistake that it makes both ways.
 import ./games { Game }
+import ./grammar
 
 // How what's said with "not" stands to what's said without it.
 type Relation =
@@ -95,4 +96,99 @@ test "an \"or\" with no verb of its own is still denied" {
   said = evening([line, "Dad is one of the (things that {kind})", "dine"])
   expect said.starts_with("You whisper to Aristotle that {line} [1].")
   expect said.contains("A quarrel breaks out!")
+}
+
+// Each is a denial that's said of one, the same of many, and what it denies.
+const first_parts = [
+  ("is not rich", "are not rich", "are rich"),
+  ("isn't a spy", "aren't spies", "are spies"),
+  ("was not late", "were not late", "were late"),
+  ("cannot swim", "cannot swim", "can swim"),
+  ("will not do that", "will not do that", "will do that"),
+  ("must not sing", "must not sing", "must sing"),
+  ("does not like cats", "do not like cats", "like cats"),
+  ("has not a hat", "have not a hat", "have a hat"),
+  ("is not one of the spies", "are not spies", "are spies"),
+  ("is not one of the (spies)", "are not (spies)", "are spies"),
+]
+
+// Each has a verb or a "not" of its own, in both numbers.
+const second_parts = [
+  ("is lying", "are lying"),
+  ("was lying", "were lying"),
+  ("isn't well", "aren't well"),
+  ("can fly", "can fly"),
+  ("cannot fly", "cannot fly"),
+  ("might be lying", "might be lying"),
+  ("does not care", "do not care"),
+  ("had a cold", "had a cold"),
+  ("else is lying", "else are lying"),
+  ("perhaps is lying", "perhaps are lying"),
+  ("he is lying", "they are lying"),
+  ("he tells lies", "they tell lies"),
+  ("not famous", "not famous"),
+]
+
+// Whether the line is taken to say that something isn't of a kind.
+fn is_read_as_a_denial(line: Str) -> Bool {
+  sentence = grammar.parse(line) catch _ { return false }
+  sentence.form is :is_not_a | :some_are_not
+}
+
+test "no denial reaches past an \"or\" to a part with its own verb" {
+  (one, many, _) = each(first_parts)
+  for (does, do) in second_parts {
+    // "Have not a hat or had a cold" could share its "have".
+    if do == "had a cold" and many.starts_with("have") { continue }
+    for joint in [" or ", ", or "] {
+      for line in [
+        "Dad {one}{joint}{does}",
+        "some duck {one}{joint}{does}",
+        "some ducks {many}{joint}{do}",
+      ] {
+        expect (line, is_read_as_a_denial(line)) == (line, false)
+      }
+    }
+  }
+}
+
+test "any known verb is its own, if it can't go with the first" {
+  (one, many, _) = each(first_parts)
+  for (does, do) in [("tells lies", "tell lies"), ("has a hat", "have hats"), ("snores", "snore")] {
+    expect not is_read_as_a_denial("Dad {one} or {does}")
+    if many.starts_with("are") or many.starts_with("were") {
+      expect not is_read_as_a_denial("some ducks {many} or {do}")
+    }
+  }
+}
+
+test "a denial of two such parts together is printed in full" {
+  (_, _, plain) = each(first_parts)
+  for (_, do) in second_parts {
+    if do == "had a cold" and plain.starts_with("have") { continue }
+    for subject in ["Dad is not one of the", "some (ducks) are not"] {
+      echo = evening(["{subject} (things that {plain} or {do})"]).lines()[0]
+      expect echo.contains("things that {plain} or ")
+    }
+  }
+}
+
+test "a denial covers an \"or\" that shares its verb, or belongs to a clause" {
+  line = each(
+    "Dad does not swim or have a hat",
+    "Dad does not swim or do homework",
+    "Dad does not like April or May",
+    "Dad does not like cats that sing or are rich",
+    "Dad is not able to swim or fly",
+    "Dad is not one of the things that are rich or are lying",
+    "some ducks cannot swim or have hats",
+    "some ducks do not like cats or flies",
+    "some ducks do not like geese or cats that can swim",
+    "some ducks have not eaten or had tea",
+    "some ducks are not able to swim or fly",
+    "some ducks are not people who sing or dance",
+    "some ducks are not things that are rich or are lying",
+    "not all ducks are rich or are lying",
+  )
+  expect is_read_as_a_denial(line)
 }
