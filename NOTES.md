@@ -37,7 +37,8 @@ None.
 17. After `undo`, each diner has just the premises and beliefs that they had before that move, with
     any kinds that have since turned out to be one stuff taken as one.
 18. A `dine` that changes nothing never changes what `undo` takes back.
-19. Nothing is proved about a kind that the player's sentence left out.
+19. Nothing is proved about a kind that the player's sentence left out, or from a denial that they
+    didn't make.
 
 ## Other rules
 - Straight after "You whisper ...", and before any remark about different kinds, a line such as "New
@@ -102,6 +103,8 @@ None.
   likewise with "should", "ought" and "shall". The "not" of "may not", "might not" or "try not to"
   is just part of a kind's name. A denial is printed as "are not things that ..." wherever a shorter
   wording could say more.
+- In `some ducks are not things that are rich or are lying`, the "or" is inside the kind, so both
+  parts are denied. That's how such a denial is printed.
 - Either the player or the game may choose a dare's diner and its absurdity.
 - There's one dare at a time, and a new one replaces it. A dare is refused if its diner already
   believes the absurdity or has ever announced it. It's called off if a merger makes it something

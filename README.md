@@ -55,6 +55,11 @@ only before a plural, a name or a stuff that the game knows, so `all metals are 
 is misread like `all ducks are poor but honest`. "But not" after a verb's object, as in `all cats
 like dogs but not mice`, always goes with that object.
 
+A "not" covers both parts of `Dad cannot swim or fly`. If the "or" brings its own "is", "can" or
+"not", or a known verb that can't share the first, as in `Dad is not rich or tells lies`, the
+sentence is refused. Say `Dad is one of the (things that are not rich or tell lies)`. A past tense
+or an unknown verb isn't noticed there, so `Dad is not rich or lied` denies both.
+
 A single letter is a kind too, as in `all M is P` or `some C is not A`. It's never made plural.
 
 A stuff is one kind wherever it stands, so `all snow is water` and `no water is dry` prove that "no
@@ -181,7 +186,8 @@ own rule below, and comes on top of what the other rules say that a move does.
 - Which words are a name, and that what follows one is read as it is after "every duck".
 - That an individual is spoken of in good singular English, for some 90 nouns and 70 phrases. A rare
   noun, or a name such as "James" that was only typed after "are", may get the wrong singular.
-- That a "not" is read and printed as a speaker of English would mean it, for some 30 wordings.
+- That a "not" is read and printed as a speaker of English would mean it, for some 30 wordings,
+  and that it stops at an "or" with its own verb, for some hundreds.
 - That a printed statement means the same when it's typed back. The game tries each plain wording
   before it prints it, and falls back on parentheses. That's tested on every pair of some 80 nouns,
   descriptions and deeds, on individuals of each of those kinds, and on jumbled words.

@@ -209,7 +209,7 @@ fn could_be_verb(words: [Text], at: Size) -> Bool {
 }
 
 // Not so in "the can", "in May" or "trash can holds".
-fn is_modal(words: [Text], at: Size) -> Bool {
+pub fn is_modal(words: [Text], at: Size) -> Bool {
   if at == 0 or not verbs.is_modal(words[at]) { return false }
   previous = words[at - 1]
   if english.is_determiner(previous) or previous.lower_ascii() is "in" | "of" { return false }

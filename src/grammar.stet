@@ -1,5 +1,6 @@
 // Reads a statement as a player would type it.
 import ./clauses { Number, Split }
+import ./denials
 import ./english
 import ./exceptions
 import ./individuals
@@ -26,6 +27,7 @@ pub table Puzzlement | advice: Str {
   unclear_subject    | "It isn't clear where the first kind ends. Use \"are\", as in \"all ducks named Bob are things that moo\"."
   unclear_noun       | "It isn't clear which word is the noun. Use the plural, as in \"all men born in Paris are French\" or \"Dad is one of the men born in Paris\"."
   all_not            | "That could mean two things. Say \"no ... are ...\" or \"some ... are not ...\"."
+  not_before_or      | "It isn't clear how far that \"not\" reaches. Say \"some ducks are things that are not rich or are lying\" or \"Dad is one of the (things that are not rich or are lying)\", or deny each part on its own line."
   two_statements     | "The diners can take only one statement at a time. Put each on its own line."
   double_negative    | "That has one negative too many. Say it with at most one \"no\" or \"not\"."
   needs_capital      | "Give a name its capital letter, as in \"Dad is a duck\". For a kind, begin with all, some or no."
@@ -37,7 +39,7 @@ pub table Puzzlement | advice: Str {
 // Whether the words that were refused are a whole statement all the same, so that they can't be the
 // end of another.
 fn Puzzlement.is_about_a_statement(self) -> Bool {
-  self is :unclear_subject | :unclear_noun | :stray_exception
+  self is :unclear_subject | :unclear_noun | :not_before_or | :stray_exception
 }
 
 type Quantity = universal | particular | negative | not_universal | individual
@@ -173,6 +175,10 @@ fn parse_clause(words: [Text], quantity: Quantity, number: Number) -> Sentence {
   }
 
   form = form_of(quantity, is_negated)
+  if is_negated and denials.stops_at_an_or(words[split.subject_size..], split.is_singular) {
+    fail Puzzlement.not_before_or
+  }
+
   if exceptions.could_begin(subject, 0)
       or (quantity is not :individual and exceptions.could_narrow_the_subject(said)) {
     fail Puzzlement.stray_exception
@@ -273,9 +279,15 @@ fn parse_parenthesized(words: [Text]) -> Sentence? {
     (subject, some(predicate)) = kinds.cut_text(joint) else continue
     if subject.is_blank() or predicate.is_blank() { fail Puzzlement.incomplete }
     if closes_early(predicate) {
-      said = english.words(predicate)
-      if individuals.have_a_second_subject(said) { fail Puzzlement.two_statements }
-      if exceptions.could_narrow_the_subject(["are"] + said) { fail Puzzlement.stray_exception }
+      if individuals.have_a_second_subject(english.words(predicate)) {
+        fail Puzzlement.two_statements
+      }
+
+      said = english.words("{joint.trim_prefix(")")}{predicate})")
+      if exceptions.could_narrow_the_subject(said) { fail Puzzlement.stray_exception }
+      if is_negated and denials.stops_at_an_or(said, is_singular: false) {
+        fail Puzzlement.not_before_or
+      }
     }
 
     return Sentence {
@@ -301,12 +313,12 @@ fn parse_individual(words: [Text]) -> Sentence? {
     ["is", "one", "of", "the", ..] => Sentence {
       form: :is_a,
       subject: name,
-      predicate: group_name(said[4..]),
+      predicate: group_name(said[4..], is_negated: false),
     }
     ["is", "not", "one", "of", "the", ..] => Sentence {
       form: :is_not_a,
       subject: name,
-      predicate: group_name(said[5..]),
+      predicate: group_name(said[5..], is_negated: true),
     }
     else => Sentence { ..parse_as_of_a_duck(said), subject: name }
   }
@@ -316,7 +328,7 @@ fn parse_individual(words: [Text]) -> Sentence? {
 fn parse_as_of_a_duck(said: [Text]) -> Sentence {
   if has_second_statement(said) { fail Puzzlement.two_statements }
   sentence = parse_clause(["duck"] + said, :individual, :singular) catch puzzlement {
-    fail if puzzlement is :double_negative | :unclear_noun {
+    fail if puzzlement is :double_negative | :unclear_noun | :not_before_or {
       puzzlement
     } else {
       Puzzlement.needs_one_of
@@ -340,11 +352,16 @@ fn affirmation(said: [Text], form: Form) -> Text? {
 }
 
 // The kind that follows "one of the". In parentheses, it's taken as it stands.
-fn group_name(words: [Text]) -> Text {
+fn group_name(words: [Text], is_negated: Bool) -> Text {
   text = words.join(" ")
   inside = text.strip_prefix("(")?.strip_suffix(")")
   is_marked_off = inside is some(kind) and not closes_early(kind)
-  if not is_marked_off and has_second_statement(words) { fail Puzzlement.two_statements }
+  if not is_marked_off {
+    if has_second_statement(words) { fail Puzzlement.two_statements }
+    if is_negated and denials.stops_at_an_or(["is", "not"] + words, is_singular: true) {
+      fail Puzzlement.not_before_or
+    }
+  }
 
   name = (inside else text).trim()
   if name.is_empty() { fail Puzzlement.needs_one_of }

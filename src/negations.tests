@@ -168,7 +168,9 @@ test "a denial of two such parts together is printed in full" {
     if do == "had a cold" and plain.starts_with("have") { continue }
     for subject in ["Dad is not one of the", "some (ducks) are not"] {
       echo = evening(["{subject} (things that {plain} or {do})"]).lines()[0]
-      expect echo.contains("things that {plain} or ")
+
+      // Things that are spies are just spies.
+      expect echo.contains("things that {plain} or ") or echo.contains("(spies or ")
     }
   }
 }
@@ -191,4 +193,14 @@ test "a denial covers an \"or\" that shares its verb, or belongs to a clause" {
     "not all ducks are rich or are lying",
   )
   expect is_read_as_a_denial(line)
+}
+
+test "the advice for such a \"not\" gives it to the first part alone" {
+  advice = grammar.Puzzlement.not_before_or.advice
+  expect evening([
+    each("Dad is not rich or is lying", "some (ducks) are not (rich) or are (liars)"),
+  ]) == advice
+  example = advice.split('"').list()[each(3, 5)]
+  expect evening([example]).ends_with("and (things that are not rich or are lying).")
+  expect not is_read_as_a_denial(example)
 }

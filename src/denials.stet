@@ -1,0 +1,70 @@
+// Finds how far a "not" reaches. It covers both deeds in "cannot swim or fly", but only the first
+// in "cannot swim or can fly".
+import ./clauses
+import ./english
+import ./phrases
+import ./verbs
+
+// Whether the words have an "or" that the "not" stops at. They're as they were typed, and begin
+// with a verb and its "not".
+pub fn stops_at_an_or(said: [Text], is_singular: Bool) -> Bool {
+  var start = 0
+  for part in said.split_where(word => word.lower_ascii() == "or") {
+    if start > 0 and stands_alone(part, said[..start - 1], is_singular) { return true }
+    start += part.size + 1
+  }
+
+  false
+}
+
+// Whether the part after an "or" says something of its own. `before` is all that precedes the "or".
+fn stands_alone(part: [Text], before: [Text], is_singular: Bool) -> Bool {
+  at = phrases.after_adverbs(part, if part.first()?.lower_ascii() == "else" { 1 } else { 0 })
+  first = part.get(at) else return false
+  if first.lower_ascii() is "he" | "she" | "they" | "we" { return true }
+  if is_singular and verbs.is_singular(first) { return true }
+
+  // The game's own way to deny a whole kind, as in "are not things that swim or are lying"
+  if before is [_, _, "things", relative, ..] and english.is_relative(relative) { return false }
+
+  // "Dad does not like cats that sing or are rich"
+  has_clause = phrases.has_relative(before)
+  if is_singular and has_clause and first.lower_ascii() is "are" | "were" { return false }
+
+  verb = verbs.plural_form(before[0]) else before[0].lower_ascii()
+  if has_own_helper(part, verb) { return true }
+
+  // "are not rich or tell lies", but not "do not sing or dance" or "are not able to sing or dance"
+  not is_singular
+    and verbs.is_known(first)
+    and not verbs.is_singular(first)
+    and verb is "are" | "have" | "were"
+    and not has_clause
+    and not has_infinitive(before)
+}
+
+// Whether the part has an "is", a "can" or a "not", other than in a clause of its own.
+fn has_own_helper(part: [Text], first_verb: Str) -> Bool {
+  for at, word in part {
+    if english.opens_a_clause(word) { break }
+    is_last = at + 1 == part.size
+    is_helper = match word.lower_ascii() {
+      "are" | "does" | "has" | "is" | "was" | "were" => true
+      "had" => first_verb != "have"
+      "never" | "not" => not is_last
+      else => verbs.is_modal(word) and not is_last and (at == 0 or clauses.is_modal(part, at))
+    }
+
+    if is_helper { return true }
+  }
+
+  false
+}
+
+fn has_infinitive(words: [Text]) -> Bool {
+  for at in 1..words.size {
+    if words[at - 1].lower_ascii() == "to" and verbs.is_known(words[at]) { return true }
+  }
+
+  false
+}
