@@ -204,3 +204,28 @@ test "the advice for such a \"not\" gives it to the first part alone" {
   expect evening([example]).ends_with("and (things that are not rich or are lying).")
   expect not is_read_as_a_denial(example)
 }
+
+test "there's no such thing as a ghost means that there are no ghosts" {
+  line = each("there is no such thing as a ghost", "there are no such things as ghosts")
+  said = evening([line, "some ghosts are cats", "dine"])
+  expect said.starts_with("You whisper to Aristotle that there are no ghosts [1].")
+  expect said.ends_with("Premises [1] and [2] can't both be true. Retract one.")
+}
+
+test "to be no duck isn't to be of a kind called no duck" {
+  (first, denial) =
+    each(("Dad is a duck", "Dad is no duck"), ("all ducks are geese", "some ducks are no geese"))
+  said = evening([first, denial, "dine"])
+  expect said.count("You whisper") == 1 or said.contains("A quarrel breaks out!")
+}
+
+test "no one isn't about ones" {
+  said = evening([each("no one is perfect", "no one likes ducks")])
+  expect said.contains("no people") and not said.contains("You whisper")
+}
+
+test "a no needn't begin a denial" {
+  expect evening(["no one-eyed cats are bishops"]).ends_with("(one-eyed cats) and (bishops).")
+  expect evening(["Dad is no taller than Mum"])
+    .ends_with("Dad and (things that are no taller than Mum).")
+}
