@@ -229,3 +229,86 @@ test "a no needn't begin a denial" {
   expect evening(["Dad is no taller than Mum"])
     .ends_with("Dad and (things that are no taller than Mum).")
 }
+
+// Each is one of a kind, and the kind.
+const sample_kinds = [
+  ("a duck", "ducks"),
+  ("an owl", "owls"),
+  ("a sheep", "sheep"),
+  ("a teacher", "teachers"),
+  ("a bus", "buses"),
+  ("a Roman", "Romans"),
+  ("a good man", "good men"),
+  ("a friend of Mum", "friends of Mum"),
+  ("a cat that sings", "cats that sing"),
+  ("a duck with more hats than Mum", "ducks with more hats than Mum"),
+]
+
+test "such a thing as one of a kind is just one of that kind" {
+  (one, many) = each(sample_kinds)
+  for line in [
+    "there is no such thing as {one}",
+    "there is no such thing as {many}",
+    "there are no such things as {many}",
+    "There are no such things as {one}.",
+    "there aren't any such things as {many}",
+    "no such things as {many} exist",
+  ] {
+    expect grammar.parse(line) == grammar.parse("there are no {many}")
+  }
+
+  expect grammar.parse("there are such things as {many}") == grammar.parse("there are {many}")
+}
+
+test "being no one of a kind quarrels with being one, or is refused" {
+  (one, many) = each(sample_kinds)
+  bare = one.cut(' ').1 else panic("each has an article")
+  for (affirmed, denied) in [
+    ("Dad is {one}", "Dad is no {bare}"),
+    ("Dad is {one}", "Dad is certainly no {bare}"),
+    ("Dad was {one}", "Dad was no {bare}"),
+    ("all spies are {many}", "some spies are no {many}"),
+    ("all spies are {many}", "some spy is no {bare}"),
+    ("some spies are {many}", "all spies are no {many}"),
+    ("some spies are {many}", "every spy is no {bare}"),
+    ("some spies were {many}", "all spies were no {many}"),
+  ] {
+    said = evening([affirmed, denied, "dine"])
+    expect said.count("You whisper") == 1 or said.contains("A quarrel breaks out!")
+  }
+}
+
+test "a no that compares is part of the kind" {
+  description = each(
+    "no taller than Mum",
+    "no more famous than Mum",
+    "no taller",
+    "no bigger",
+    "no happier",
+    "no better",
+    "no longer rich",
+    "no good at chess",
+    "no different from Mum",
+  )
+  for subject in ["Dad is", "all ducks are"] {
+    expect grammar.parse("{subject} {description}").predicate == description
+  }
+}
+
+test "whatever is said of no one is refused, with advice" {
+  said = each(
+    "is perfect",
+    "can fly",
+    "likes ducks",
+    "gnaws wood",
+    "exists",
+    "saw ducks swim",
+    "ever lies",
+    "else is here",
+    "who sings is sad",
+    "in Paris snores",
+  )
+  for opening in ["no one", "No One", "why no one", "dare A: no one", "there is no one that"] {
+    expect evening(["{opening} {said}"]).contains("\"no people\"")
+  }
+}
