@@ -103,6 +103,8 @@ None.
   likewise with "should", "ought" and "shall". The "not" of "may not", "might not" or "try not to"
   is just part of a kind's name. A denial is printed as "are not things that ..." wherever a shorter
   wording could say more.
+- `There is no such thing as Santa` is about "Santas", as `there is no Santa` is. With "the", as in
+  `there is no such thing as the dodo`, it's refused.
 - In `some ducks are not things that are rich or are lying`, the "or" is inside the kind, so both
   parts are denied. That's how such a denial is printed.
 - Either the player or the game may choose a dare's diner and its absurdity.

@@ -60,6 +60,12 @@ A "not" covers both parts of `Dad cannot swim or fly`. If the "or" brings its ow
 sentence is refused. Say `Dad is one of the (things that are not rich or tell lies)`. A past tense
 or an unknown verb isn't noticed there, so `Dad is not rich or lied` denies both.
 
+`There is no such thing as a ghost` says that there are no ghosts. A "no" just after "is" or "are"
+is refused, as in `Dad is no duck`, unless it compares, as in "no taller than Mum", "no longer rich"
+or "no good". Then it's only part of a kind's name, as it is in `Dad has no hat`, so it denies
+nothing. A sentence that begins with "no one" is refused, so say "no people", and give "one-eyed"
+its hyphen.
+
 A single letter is a kind too, as in `all M is P` or `some C is not A`. It's never made plural.
 
 A stuff is one kind wherever it stands, so `all snow is water` and `no water is dry` prove that "no
@@ -187,7 +193,8 @@ own rule below, and comes on top of what the other rules say that a move does.
 - That an individual is spoken of in good singular English, for some 90 nouns and 70 phrases. A rare
   noun, or a name such as "James" that was only typed after "are", may get the wrong singular.
 - That a "not" is read and printed as a speaker of English would mean it, for some 30 wordings,
-  and that it stops at an "or" with its own verb, for some hundreds.
+  and that it stops at an "or" with its own verb, for some hundreds. "No such thing as", "is no"
+  and "no one" are each tried in some dozens of sentences.
 - That a printed statement means the same when it's typed back. The game tries each plain wording
   before it prints it, and falls back on parentheses. That's tested on every pair of some 80 nouns,
   descriptions and deeds, on individuals of each of those kinds, and on jumbled words.

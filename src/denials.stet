@@ -1,12 +1,11 @@
-// Finds how far a "not" reaches. It covers both deeds in "cannot swim or fly", but only the first
-// in "cannot swim or can fly".
+// Finds the denials that would be misread, as in "cannot swim or can fly" and "is no duck".
 import ./clauses
 import ./english
 import ./phrases
 import ./verbs
 
-// Whether the words have an "or" that the "not" stops at. They're as they were typed, and begin
-// with a verb and its "not".
+// A "not" covers both deeds in "cannot swim or fly", but only the first in "cannot swim or can
+// fly". The words are as they were typed, and begin with a verb and its "not".
 pub fn stops_at_an_or(said: [Text], is_singular: Bool) -> Bool {
   var start = 0
   for part in said.split_where(word => word.lower_ascii() == "or") {
@@ -67,4 +66,21 @@ fn has_infinitive(words: [Text]) -> Bool {
   }
 
   false
+}
+
+// As in "are no geese", but not "are no taller than Mum". The words begin with a plural verb.
+pub fn denies_with_no(said: [Text]) -> Bool {
+  if said[0].lower_ascii() is not "are" | "were" { return false }
+  lower = said[phrases.after_adverbs(said, 1)..].map(word => word.lower_ascii())
+  match lower {
+    ["no", "good"] | ["no", _, "than", ..] => false
+    ["no", "good", next, ..] => not phrases.continues(next)
+    ["no", next, ..] => not english.is_comparative(next)
+    else => false
+  }
+}
+
+pub fn is_about_no_one(words: [Text]) -> Bool {
+  words.first_items(4).map(word => english.without_ending(word).lower_ascii()) is ["no", "one", ..]
+    | ["there", "is", "no", "one"]
 }

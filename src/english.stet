@@ -194,6 +194,17 @@ const adjectives = words("""
 
 pub fn is_adjective(word: Str) -> Bool { adjectives.has(word.lower_ascii()) }
 
+pub fn is_comparative(word: Str) -> Bool {
+  lower = word.lower_ascii()
+  if lower is "better" | "different" | "fewer" | "further" | "less" | "more" | "worse" {
+    return true
+  }
+
+  stem = lower.strip_suffix("er") else return false
+  shorter = stem.first_bytes(max(stem.size - 1, 0))
+  [copy stem, "{stem}e", copy shorter, "{shorter}y"].any(adjective => adjectives.has(adjective))
+}
+
 const leading_adverbs =
   words("almost also always ever hardly never perhaps rarely seldom sometimes usually")
 

@@ -28,6 +28,8 @@ pub table Puzzlement | advice: Str {
   unclear_noun       | "It isn't clear which word is the noun. Use the plural, as in \"all men born in Paris are French\" or \"Dad is one of the men born in Paris\"."
   all_not            | "That could mean two things. Say \"no ... are ...\" or \"some ... are not ...\"."
   not_before_or      | "It isn't clear how far that \"not\" reaches. Say \"some ducks are things that are not rich or are lying\" or \"Dad is one of the (things that are not rich or are lying)\", or deny each part on its own line."
+  no_for_not         | "Say that with \"not\", as in \"Dad is not a duck\" or \"some ducks are not geese\", or begin with no, as in \"no ducks are geese\"."
+  no_one             | "Say \"no people\" for \"no one\", as in \"no people are perfect\"."
   two_statements     | "The diners can take only one statement at a time. Put each on its own line."
   double_negative    | "That has one negative too many. Say it with at most one \"no\" or \"not\"."
   needs_capital      | "Give a name its capital letter, as in \"Dad is a duck\". For a kind, begin with all, some or no."
@@ -39,7 +41,7 @@ pub table Puzzlement | advice: Str {
 // Whether the words that were refused are a whole statement all the same, so that they can't be the
 // end of another.
 fn Puzzlement.is_about_a_statement(self) -> Bool {
-  self is :unclear_subject | :unclear_noun | :not_before_or | :stray_exception
+  self is :unclear_subject | :unclear_noun | :not_before_or | :no_for_not | :stray_exception
 }
 
 type Quantity = universal | particular | negative | not_universal | individual
@@ -86,6 +88,7 @@ fn parse_single(words: [Text]) -> Sentence {
   }
 
   if joins_an_individual(parts) { fail Puzzlement.two_statements }
+  if denials.is_about_no_one(words) { fail Puzzlement.no_one }
   parse_plain(words)
 }
 
@@ -175,6 +178,7 @@ fn parse_clause(words: [Text], quantity: Quantity, number: Number) -> Sentence {
   }
 
   form = form_of(quantity, is_negated)
+  if denials.denies_with_no(said) { fail Puzzlement.no_for_not }
   if is_negated and denials.stops_at_an_or(words[split.subject_size..], split.is_singular) {
     fail Puzzlement.not_before_or
   }
@@ -328,7 +332,7 @@ fn parse_individual(words: [Text]) -> Sentence? {
 fn parse_as_of_a_duck(said: [Text]) -> Sentence {
   if has_second_statement(said) { fail Puzzlement.two_statements }
   sentence = parse_clause(["duck"] + said, :individual, :singular) catch puzzlement {
-    fail if puzzlement is :double_negative | :unclear_noun | :not_before_or {
+    fail if puzzlement is :double_negative | :unclear_noun | :not_before_or | :no_for_not {
       puzzlement
     } else {
       Puzzlement.needs_one_of
@@ -388,11 +392,12 @@ fn has_second_statement(said: [Text]) -> Bool {
 fn parse_existence(words: [Text], lower: [Text]) -> Sentence? {
   (form, name) = match lower {
     ["there", "are" | "is", "no" | "not" | "some" | "an"] | ["there", "is", "a"] => return none
-    ["there", "are", "not", "any", _, ..] => (Form.none_are, words[4..].join(" "))
+    ["there", "are", "not", "any", _, ..] => (Form.none_are, existing_kind(words[4..]))
     ["there", "are", "not", ..] => return none
-    ["there", "are", "no", ..] => (Form.none_are, words[3..].join(" "))
-    ["there", "are", "some", ..] => (Form.some_are, words[3..].join(" "))
-    ["there", "are", _, ..] => (Form.some_are, words[2..].join(" "))
+    ["there", "are", "no", ..] => (Form.none_are, existing_kind(words[3..]))
+    ["there", "are", "some", ..] => (Form.some_are, existing_kind(words[3..]))
+    ["there", "are", _, ..] => (Form.some_are, existing_kind(words[2..]))
+    ["there", "is", "no", "such", "thing", "as", ..] => (Form.none_are, existing_kind(words[3..]))
     ["there", "is", "no", ..] => (Form.none_are, plural_name(words[3..]))
     ["there", "is", "a" | "an", ..] => (Form.some_are, plural_name(words[3..]))
     [.., "exist"] => return parse_exist(words, lower)
@@ -415,8 +420,22 @@ fn parse_exist(words: [Text], lower: [Text]) -> Sentence? {
   }
 
   if not is_only_subject(subject) { return none }
-  name = subject.join(" ")
+  name = existing_kind(subject)
   Sentence { form, subject: name, predicate: name }
+}
+
+// The kind that's said to exist, or not to. "Such things as ghosts" are just ghosts.
+fn existing_kind(words: [Text]) -> Text {
+  lower = words.map(word => word.lower_ascii())
+  ["such", "thing" | "things", "as", ..] = lower else return words.join(" ")
+  kind = words[3..]
+  match lower[3..] {
+    [] => fail Puzzlement.incomplete
+    ["a" | "an", _, ..] => plural_name(kind[1..])
+    _ if english.is_determiner(kind[0]) => fail Puzzlement.needs_plural
+    _ if lower[1] == "things" or phrases.is_plural(kind) => kind.join(" ")
+    else => plural_name(kind)
+  }
 }
 
 // Whether all the words would be the subject of "exist". They aren't in "ghosts really", "ghosts

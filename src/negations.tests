@@ -312,3 +312,23 @@ test "whatever is said of no one is refused, with advice" {
     expect evening(["{opening} {said}"]).contains("\"no people\"")
   }
 }
+
+test "no such thing as a stuff is no stuff, but the dodo isn't a kind" {
+  expect grammar.parse("there is no such thing as magic") == grammar.parse("there is no magic")
+  expect grammar.parse("there is no such thing as the dodo") fails :needs_plural
+  expect grammar.parse("there is no such thing as") fails :incomplete
+}
+
+test "a denial that's refused can't be joined to another statement" {
+  denial = each("no one is perfect", "Dad is no duck", "some ducks are not rich or are lying")
+  expect grammar.parse("all cats are pets and {denial}") fails :two_statements
+}
+
+test "a kind whose name looks like such a denial is printed in parentheses" {
+  line = each(
+    "all (ducks) are (no geese)",
+    "no (one eyed cats) are (bishops)",
+    "no (such things as ghosts) are (such things as ghosts)",
+  )
+  expect evening([line]).starts_with("You whisper to Aristotle that {line} [1].")
+}
