@@ -332,3 +332,24 @@ test "a kind whose name looks like such a denial is printed in parentheses" {
   )
   expect evening([line]).starts_with("You whisper to Aristotle that {line} [1].")
 }
+
+test "the past isn't denied with do not" {
+  said = evening(["no Romans wore trousers", "some emperors are Romans", "dine"])
+  expect said.contains("proved that some emperors are not things that wore trousers [")
+  expect not said.contains("do not wore")
+}
+
+test "nor with does not" {
+  expect evening(["no ducks broke the vase", "Dad is a duck", "dine"])
+    .contains("Dad is not one of the (things that broke the vase) [")
+  expect evening(["Dad has not eaten"]).starts_with(
+    "You whisper to Aristotle that Dad is not one of the (things that have eaten) [1]."
+  )
+}
+
+test "the present still is" {
+  expect evening(["no ducks wear hats", "some cats are ducks", "dine"])
+    .contains("proved that some cats do not wear hats [")
+  expect evening(["Dad does not have a hat"])
+    .starts_with("You whisper to Aristotle that Dad does not have a hat [1].")
+}
