@@ -102,7 +102,7 @@ None.
 - "Some ducks must not sing" is taken to say only that they aren't things that must sing, and
   likewise with "should", "ought" and "shall". The "not" of "may not", "might not" or "try not to"
   is just part of a kind's name. A denial is printed as "are not things that ..." wherever a shorter
-  wording could say more.
+  wording could say more, or would put "do not" before the past.
 - `There is no such thing as Santa` is about "Santas", as `there is no Santa` is. With "the", as in
   `there is no such thing as the dodo`, it's refused.
 - In `some ducks are not things that are rich or are lying`, the "or" is inside the kind, so both

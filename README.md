@@ -66,6 +66,10 @@ or "no good". Then it's only part of a kind's name, as it is in `Dad has no hat`
 nothing. A sentence that begins with "no one" is refused, so say "no people", and give "one-eyed"
 its hyphen.
 
+The past is denied in full, as in "some emperors are not things that wore trousers" and "Dad is not
+one of the (things that have eaten)". The game goes by "-ed" and a list of irregular verbs, so "have
+baked beans" is denied that way too, and "put" and "read" are taken for the present.
+
 A single letter is a kind too, as in `all M is P` or `some C is not A`. It's never made plural.
 
 A stuff is one kind wherever it stands, so `all snow is water` and `no water is dry` prove that "no
@@ -195,6 +199,7 @@ own rule below, and comes on top of what the other rules say that a move does.
 - That a "not" is read and printed as a speaker of English would mean it, for some 30 wordings,
   and that it stops at an "or" with its own verb, for some hundreds. "No such thing as", "is no"
   and "no one" are each tried in some dozens of sentences.
+- That "do not" goes only before a verb's plain form, for some 110 verbs in three forms.
 - That a printed statement means the same when it's typed back. The game tries each plain wording
   before it prints it, and falls back on parentheses. That's tested on every pair of some 80 nouns,
   descriptions and deeds, on individuals of each of those kinds, and on jumbled words.

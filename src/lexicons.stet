@@ -8,6 +8,7 @@ import ./logic { Form, Kind, Mergers, Statement, Term }
 import ./phrases
 import ./plurals
 import ./singulars
+import ./tenses
 import ./verbs
 
 type Name =
@@ -175,12 +176,16 @@ fn Name.affirmed(self) -> Text {
 
 fn Name.denied(self) -> Text { @briefly_denied() else "are not {@as_subject()}" }
 
-// Returns none if the short wording would say more than that something isn't of this kind.
+// Returns none if the short wording would say more than that something isn't of this kind, or might
+// not be English.
 fn Name.briefly_denied(self) -> Text? {
   if @words().any(word => english.escapes_a_not(word)) { return none }
   :deed(text) = self else return "are not {@as_predicate()}"
   (verb, rest) = text.cut(' ')
-  if not verbs.is_modal(verb) and verb != "were" { return "do not {text}" }
+  if not verbs.is_modal(verb) and verb != "were" {
+    return if tenses.can_follow_do_not(english.words(text)) { "do not {text}" } else { none }
+  }
+
   if verbs.negation(verb) is not :denies { return none }
   if verb == "can" { "cannot {try rest}" } else { "{verb} not {try rest}" }
 }

@@ -180,20 +180,12 @@ fn is_no_modifier(word: Str) -> Bool {
     or (nouns.is_counted(word) and english.plural(word) != word)  // but "sports cars" will do
 }
 
-const past_tenses = english.words("""
-  ate bought came fell flew found gave got had knew lost made met ran said sang sat saw slept stole
-  swam thought took went won wore wrote
-  """)
-
-// Whether "does not" can go before the words. The verb needn't be known, as in "galumph".
+// Whether "does not" can take the place of "do not". The verb needn't be known, as in "galumph".
 pub fn can_follow_does_not(words: [Text]) -> Bool {
   at = phrases.after_adverbs(words, 0)
   verb = words.get(at) else return false
-  is_bare =
-    is_plural_verb(verb) or not (is_no_verb(verb) or verb.ends_with("ed") or past_tenses.has(verb))
-  is_bare
+  (is_plural_verb(verb) or not is_no_verb(verb))
     and not words[..at].has("never")
-    and not verbs.is_modal(verb)
     and not is_tied_to_the_plural(words)
 }
 

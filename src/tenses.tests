@@ -65,6 +65,9 @@ test "nor before any other word that isn't a plain form" {
   expect_to_be_denied_in_full(
     each(
       "had hats",
+      "ate lunch",
+      "galumphed",
+      "always can",
       "have been to Paris",
       "have had lunch",
       "always were late",

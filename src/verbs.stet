@@ -43,6 +43,14 @@ const reporting_verbs = english.words("""
   bet boast claim doubt dream fear guess hope shout suspect swear whisper wish wonder worry yell
   """)
 
+// The irregular past tenses that aren't participles too.
+const past_tenses = english.words("""
+  abode arose ate awoke bade began begat bit blew bore broke came chose clove dove drank drew drove
+  fell flew forsook froze gave grew hid hove knew ran rang rode rose sang sank saw shook shrank slew
+  smote spake spoke sprang stank stole strode strove swam swore threw throve took tore went woke
+  wore wove wrote
+  """)
+
 // As in "have eaten" and "ducks stuck in mud". Many are past tenses too.
 const irregular_participles = english.words("""
   arisen awoken beaten been begotten begun bent bereft besought bidden bitten bled blown born borne
@@ -155,6 +163,11 @@ pub fn has_ending(word: Str, ending: Str) -> Bool {
 pub fn is_participle(word: Str) -> Bool {
   lower = word.lower_ascii()
   (has_a_stem(lower, "ed") and not is_known(lower)) or is_among(irregular_participles, lower)
+}
+
+// Whether the word is a past tense and no participle, as "wore" is.
+pub fn is_only_past(word: Str) -> Bool {
+  is_among(past_tenses, word.lower_ascii()) or word.lower_ascii() is "outdid" | "overdid" | "undid"
 }
 
 // Whether the word is both a verb's plain form and its participle, as "hit" is.
