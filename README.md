@@ -42,9 +42,10 @@ another (`all cats think dogs are silly`), and a line with two statements (`all 
 Socrates is a man`).
 
 Other words after the subject's noun belong to its kind, as in `all numbers divisible by four are
-even`. Without "are", a sentence is refused if the word after its plural isn't a known verb and a
-later one is (`all things made of wood float`). A singular is refused if the word to be made plural
-looks like an adjective or a participle (`every number divisible by four is even`).
+even`. Without "are", a sentence is refused if the word after its plural isn't surely a verb, and a
+later one is a known verb or a past tense (`all things made of wood float`). A singular is refused
+if the word to be made plural looks like an adjective or a participle (`every number divisible by
+four is even`).
 
 An exception goes just after its kind, as in `all birds but penguins can fly`, which is about "birds
 but penguins". So do "except", "other than" and "apart from". After the verb, it could be about

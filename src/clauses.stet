@@ -30,7 +30,8 @@ pub fn split(words: [Text], number: Number) -> Split {
   if is_unclear or reports_a_statement(subject) { fail Puzzlement.unclear_verb }
   if may_describe_the_subject(words, verb_at) { fail Puzzlement.unclear_subject }
 
-  is_singular = verbs.is_singular(verb) or (verbs.is_modal(verb) and is_one(subject, number))
+  hides_its_number = verbs.is_modal(verb) or verbs.is_past(verb)
+  is_singular = verbs.is_singular(verb) or (hides_its_number and is_one(subject, number))
 
   // "Every ducks swim" is clear enough, but "every cat reckons dogs swim" isn't about dogs.
   is_bare_plural = phrases.core(subject).size == 1 and phrases.is_plural(subject)
@@ -38,7 +39,7 @@ pub fn split(words: [Text], number: Number) -> Split {
   Split { subject_size: subject.size, verb_at, is_singular }
 }
 
-// Whether the subject is singular, when a verb such as "can" doesn't show it.
+// Whether the subject is singular, when a verb such as "can" or "wore" doesn't show it.
 fn is_one(subject: [Text], number: Number) -> Bool {
   if number is :plural | :members { return false }
   if number is :singular { return phrases.can_be_singular(subject) }
@@ -159,16 +160,17 @@ fn may_run_on(words: [Text], verb_at: Size) -> Bool {
   false
 }
 
-// Whether the word that was taken for the verb needn't be one, and a known verb comes later, as in
-// "ducks named Bob swim" and "ducks hit by cars swim".
+// Whether the word that was taken for the verb needn't be one, and a known verb or a past tense
+// comes later, as in "ducks named Bob swim" and "ducks hit by cars died".
 fn may_describe_the_subject(words: [Text], verb_at: Size) -> Bool {
-  if verbs.is_known(words[verb_at]) and not phrases.may_be_passive(words, verb_at) { return false }
+  is_sure = verbs.is_known(words[verb_at]) or verbs.is_only_past(words[verb_at])
+  if is_sure and not phrases.may_be_passive(words, verb_at) { return false }
 
   var open_clauses = 0
   for at in verb_at + 1..words.size {
     word = words[at]
     if english.opens_a_clause(word) { open_clauses += 1 }
-    if not verbs.is_known(word) { continue }
+    if not verbs.is_known(word) and not verbs.is_past(word) { continue }
 
     // Each clause has one verb of its own, as in "ducks gnaw things that cats eat".
     if open_clauses > 0 {

@@ -495,6 +495,8 @@ const predicates = [
   ("floats", "float", "things that float"),
   ("likes bread", "like bread", "things that like bread"),
   ("always eats worms", "always eat worms", "things that always eat worms"),
+  ("wore hats", "wore hats", "things that wore hats"),
+  ("invented hats", "invented hats", "things that invented hats"),
   ("is purple", "are purple", "purple"),
 ]
 
@@ -528,8 +530,8 @@ test "a sentence whose exception comes last is never taken to be about the whole
   for exception in exceptions {
     for (does, do, _) in predicates {
       // After an object, "but not" contrasts it with another.
-      if exception.starts_with("but not") and do.ends_with("worms") { continue }
-      if exception.starts_with("but not") and do.ends_with("bread") { continue }
+      has_object = ["bread", "hats", "worms"].any(object => do.ends_with(object))
+      if has_object and exception.starts_with("but not") { continue }
       for text in ["{opening} bird {does}", "{plural_opening} birds {do}"] {
         for joint in [" ", ", "] { expect grammar.parse("{text}{joint}{exception}") fails _ }
       }
@@ -556,6 +558,9 @@ test "such words are part of a deed where they can't be about the subject" {
     "wanted help",
     "took a long walk",
     "tried to sing",
+    "invented painted hats",
+    "wore hats made of wood",
+    "saw birds fly",
   ] {
     expect grammar.parse("{opening} cats {deed}") == meaning(form, "cats", deed)
   }

@@ -170,6 +170,8 @@ pub fn is_only_past(word: Str) -> Bool {
   is_among(past_tenses, word.lower_ascii()) or word.lower_ascii() is "outdid" | "overdid" | "undid"
 }
 
+pub fn is_past(word: Str) -> Bool { is_only_past(word) or is_participle(word) }
+
 // Whether the word is both a verb's plain form and its participle, as "hit" is.
 pub fn is_its_own_participle(word: Str) -> Bool {
   is_among(unchanging_participles, word.lower_ascii())
