@@ -68,7 +68,8 @@ fn is_circumstance(words: [Text]) -> Bool {
 fn is_left_out_by_but(before: [Text], rest: [Text]) -> Bool {
   previous = before[before.size - 1]
   if rest[0].lower_ascii() == "not" {
-    follows_an_object = is_noun(previous) and not verbs.is_copula(before[0])
+    follows_an_object =
+      is_noun(previous) and (not verbs.is_copula(before[0]) or phrases.has_relative(before))
     return not follows_an_object and names_things(rest[1..])
   }
 

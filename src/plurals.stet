@@ -72,10 +72,9 @@ const doubtful_endings = english.words("al ant ar ent ic ior ive")
 
 // These only end as an adjective or a participle does.
 const lookalike_nouns = english.words("""
-  bible biped breed cable ceiling constable crucible darling duckling dumpling earring evening fable
-  flatbed gosling handful herring hotbed hundred mandible moped morning mouthful parable quadruped
-  reed sapling seaweed seed seedling shilling sibling speed spoonful stable starling steed syllable
-  table timetable turntable variable vegetable viking watershed wedding weed
+  being bible cable ceiling constable crucible darling duckling dumpling earring evening fable
+  gosling handful herring mandible morning mouthful parable sapling seedling shilling sibling
+  spoonful stable starling syllable table timetable turntable variable vegetable viking wedding
   """)
 
 // Whether the word at that position may only describe an earlier noun, as in "number divisible by

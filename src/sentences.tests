@@ -563,6 +563,7 @@ test "such words are part of a deed where they can't be about the subject" {
     "saw birds fly",
   ] {
     expect grammar.parse("{opening} cats {deed}") == meaning(form, "cats", deed)
+    expect grammar.parse("{opening} cats are things that {deed}") == meaning(form, "cats", deed)
   }
 
   for predicate in ["poor but honest", "small but fierce animals", "poor but in boxes"] {
@@ -585,6 +586,7 @@ test "a noun that ends as an adjective does is still made plural" {
     ("train ticket to Paris", "train tickets to Paris"),
     ("wedding ring in Paris", "wedding rings in Paris"),
     ("plum pudding in Paris", "plum puddings in Paris"),
+    ("human being in Paris", "human beings in Paris"),
     ("garden shed", "garden sheds"),
     ("dog breed", "dog breeds"),
   )

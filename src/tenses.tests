@@ -27,7 +27,8 @@ const principal_parts = """
   understand understood understood, undo undid undone, wake woke woken, wear wore worn,
   weave wove woven, weep wept wept, win won won, withdraw withdrew withdrawn,
   write wrote written, invent invented invented, carry carried carried, agree agreed agreed,
-  die died died, need needed needed, galumph galumphed galumphed
+  die died died, need needed needed, galumph galumphed galumphed,
+  succeed succeeded succeeded, breed bred bred, speed sped sped
   """
 
 // How it's printed that some ducks, and that Dad, aren't things that do the deed.

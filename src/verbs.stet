@@ -70,6 +70,12 @@ const unchanging_participles = english.words("""
   thrust
   """)
 
+// These end in "ed", but are plain verbs or nouns.
+const false_participles = english.words("""
+  biped breed embed exceed flatbed heed hotbed hundred moped proceed quadruped reed seaweed seed speed
+  steed succeed watershed weed
+  """)
+
 // As in "outgrown" and "misunderstood".
 const prefixes = english.words("be for fore mis misunder out over re un under up with")
 
@@ -162,7 +168,8 @@ pub fn has_ending(word: Str, ending: Str) -> Bool {
 // Whether the word looks like "divided" or "eaten", whether or not its verb is a known one.
 pub fn is_participle(word: Str) -> Bool {
   lower = word.lower_ascii()
-  (has_a_stem(lower, "ed") and not is_known(lower)) or is_among(irregular_participles, lower)
+  (has_a_stem(lower, "ed") and not is_known(lower) and not false_participles.has(lower))
+    or is_among(irregular_participles, lower)
 }
 
 // Whether the word is a past tense and no participle, as "wore" is.
