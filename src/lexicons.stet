@@ -236,7 +236,14 @@ pub fn Lexicon.say(self, statement: Statement) -> Text {
   if @would_read(marked_off, statement) { return marked_off }
 
   // "(Things that are cannot swim)" would be read with "can not", which is another kind.
-  with_labels(statement.form, @label(statement.subject), @label(statement.predicate))
+  @say_with_a_label(statement, @label(statement.subject))
+}
+
+// Puts the predicate in parentheses, in the first way that means the same after that subject.
+fn Lexicon.say_with_a_label(self, statement: Statement, subject: Str) -> Text {
+  wordings =
+    @possible_labels(statement.predicate).map(label => with_labels(statement.form, subject, label))
+  wordings.first_where(wording => @would_read(wording, statement)) else wordings[0]
 }
 
 fn Lexicon.say_of_an_individual(self, statement: Statement) -> Text {
@@ -244,9 +251,7 @@ fn Lexicon.say_of_an_individual(self, statement: Statement) -> Text {
   name = @name(subject)
   said = if form is :is_a { @affirmed_of_one(predicate) } else { @denied_of_one(predicate) }
   if said is some(words) and @would_read("{name} {words}", statement) { return "{name} {words}" }
-
-  wordings = @possible_labels(predicate).map(label => with_labels(form, name, label))
-  wordings.first_where(wording => @would_read(wording, statement)) else wordings[0]
+  @say_with_a_label(statement, name)
 }
 
 // As in "is an owl" and "wears hats". Returns none if the game can't be sure of the singular.

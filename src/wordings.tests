@@ -138,6 +138,7 @@ test "so can what's printed about a kind whose name could be taken for part of t
     "all citizens of the U.S. are spies",
     `all things that say "quack" are spies`,
     "all ducks (large) are spies",
+    "there are birds or hit )",
   )
   for other in introductions() + [awkward] {
     var lexicon = Lexicon()
@@ -283,5 +284,29 @@ test "so can what's printed about the individuals and kinds in any jumble of wor
     statement = lexicon.read(sentence_in(line) else continue)
     expect_statement_to_read_back(lexicon, statement)
     lexicon.expect_individuals_to_read_back(statement.predicate)
+  }
+}
+
+const clause_words = english.words("""
+  birds birds bird penguins Pingu cheese rich divisible born wore eaten hit swim swims have has is are
+  can not no no but but or or except other than apart from one such thing things that as a by to ( )
+  """)
+
+test "and in any jumble of exceptions, denials and past tenses" {
+  var rng = random.new(each(0..400)), lexicon = Lexicon()
+  starts = [
+    "all birds", "no", "some birds", "every bird", "there is no", "there are", "Dad", "Dad is",
+  ]
+  for _ in 0..20 {
+    rest = List.filled_by(1 + rng.below(6), _ => copy clause_words[rng.below(clause_words.size)])
+    line = "{starts[rng.below(starts.size)]} {rest.join(" ")}"
+    statement = lexicon.read(sentence_in(line) else continue)
+    expect_statement_to_read_back(lexicon, statement)
+    expect_to_read_back(lexicon, statement.predicate, statement.predicate)
+    expect_label_to_read_back(lexicon, statement.predicate)
+    lexicon.expect_individuals_to_read_back(statement.predicate)
+    if not statement.is_about_an_individual() {
+      expect_to_read_back(lexicon, statement.predicate, statement.subject)
+    }
   }
 }
