@@ -45,7 +45,8 @@ pub fn could_narrow_the_subject(said: [Text]) -> Bool {
       continue
     }
 
-    rest = said[at + size..]
+    after = said[at + size..]
+    rest = after[..after.find_where(word => word.lower_ascii() == "but") else after.size]
     is_exception = if said[at].trim_prefix("(").lower_ascii() == "but" {
       is_left_out_by_but(said[..at], rest)
     } else {
@@ -67,13 +68,14 @@ fn is_circumstance(words: [Text]) -> Bool {
 // "But" mostly makes a contrast, as in "like dogs but not mice" and "small but fierce animals".
 fn is_left_out_by_but(before: [Text], rest: [Text]) -> Bool {
   previous = before[before.size - 1]
-  if rest[0].lower_ascii() == "not" {
+  next = rest.first() else return false
+  if next.lower_ascii() == "not" {
     follows_an_object =
       is_noun(previous) and (not verbs.is_copula(before[0]) or phrases.has_relative(before))
     return not follows_an_object and names_things(rest[1..])
   }
 
-  not (english.is_adjective(previous) and english.is_adjective(rest[0])) and names_things(rest)
+  not (english.is_adjective(previous) and english.is_adjective(next)) and names_things(rest)
 }
 
 // Whether the words could be a noun phrase, as "emperor penguins" could and "hate mice" couldn't.

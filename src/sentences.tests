@@ -324,6 +324,11 @@ test "a long list is read without trying each half of it as a statement" {
   expect grammar.parse("all ducks {deed}") == meaning(:all_are, "ducks", deed)
 }
 
+test "nor is all the rest of it looked through after each but" {
+  deed = "like {"odd but strange ".repeat(3000)}music loudly"
+  expect grammar.parse("all ducks {deed}") == meaning(:all_are, "ducks", deed)
+}
+
 test "a second all or no needn't begin a statement" {
   (subject, deed) = each(
     ("ducks", "eat bread and no fish"),
