@@ -58,8 +58,9 @@ like dogs but not mice`, always goes with that object.
 
 A "not" covers both parts of `Dad cannot swim or fly`. If the "or" brings its own "is", "can" or
 "not", or a known verb that can't share the first, as in `Dad is not rich or tells lies`, the
-sentence is refused. Say `Dad is one of the (things that are not rich or tell lies)`. A past tense
-or an unknown verb isn't noticed there, so `Dad is not rich or lied` denies both.
+sentence is refused. Say `Dad is one of the (things that are not rich or tell lies)`. An unknown verb
+isn't noticed there, nor a past tense that could be a description, so `Dad is not rich or lied`
+denies both, as `Dad is not rich or married` does.
 
 `There is no such thing as a ghost` says that there are no ghosts. A "no" just after "is" or "are"
 is refused, as in `Dad is no duck`, unless it compares, as in "no taller than Mum", "no longer rich"

@@ -26,12 +26,15 @@ fn stands_alone(part: [Text], before: [Text], is_singular: Bool) -> Bool {
   // The game's own way to deny a whole kind, as in "are not things that swim or are lying"
   if before is [_, _, "things", relative, ..] and english.is_relative(relative) { return false }
 
-  // "Dad does not like cats that sing or are rich"
-  has_clause = phrases.has_relative(before)
+  // "Dad does not like cats that sing or are rich", but not "does not do that or ..."
+  has_clause = phrases.has_relative(before[..before.size - 1])
   if is_singular and has_clause and first.lower_ascii() is "are" | "were" { return false }
 
   verb = verbs.plural_form(before[0]) else before[0].lower_ascii()
   if has_own_helper(part, verb) { return true }
+
+  // "or went home", but not "rich or broke"
+  if verbs.is_only_past(first) and at + 1 < part.size and not has_clause { return true }
 
   // "are not rich or tell lies", but not "do not sing or dance" or "are not able to sing or dance"
   not is_singular
@@ -46,12 +49,14 @@ fn stands_alone(part: [Text], before: [Text], is_singular: Bool) -> Bool {
 fn has_own_helper(part: [Text], first_verb: Str) -> Bool {
   for at, word in part {
     if english.opens_a_clause(word) { break }
-    is_last = at + 1 == part.size
-    is_helper = match word.lower_ascii() {
-      "are" | "does" | "has" | "is" | "was" | "were" => true
-      "had" => first_verb != "have"
-      "never" | "not" => not is_last
-      else => verbs.is_modal(word) and not is_last and (at == 0 or clauses.is_modal(part, at))
+    is_helper = match (word.lower_ascii(), part.get(at + 1)) {
+      ("are" | "does" | "has" | "is" | "was" | "were", _) => true
+      (_, none) => false
+      ("do", some(next)) => verbs.is_known(next)
+      ("have", some(next)) => verbs.is_participle(next)
+      ("had", _) => first_verb != "have"
+      ("never" | "not", _) => true
+      else => verbs.is_modal(word) and (at == 0 or clauses.is_modal(part, at))
     }
 
     if is_helper { return true }

@@ -127,6 +127,9 @@ const second_parts = [
   ("he is lying", "they are lying"),
   ("he tells lies", "they tell lies"),
   ("not famous", "not famous"),
+  ("does fly", "do fly"),
+  ("has flown", "have flown"),
+  ("went home", "went home"),
 ]
 
 // Whether the line is taken to say that something isn't of a kind.
@@ -182,6 +185,7 @@ test "a denial covers an \"or\" that shares its verb, or belongs to a clause" {
     "Dad does not like April or May",
     "Dad does not like cats that sing or are rich",
     "Dad is not able to swim or fly",
+    "Dad is not rich or broke",
     "Dad is not one of the things that are rich or are lying",
     "some ducks cannot swim or have hats",
     "some ducks do not like cats or flies",
