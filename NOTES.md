@@ -38,7 +38,7 @@ None.
     any kinds that have since turned out to be one stuff taken as one.
 18. A `dine` that changes nothing never changes what `undo` takes back.
 19. Nothing is proved about a kind that the player's sentence left out, or from a denial that they
-    didn't make.
+    didn't make. README.md gives the wordings that can still fool the game.
 
 ## Other rules
 - Straight after "You whisper ...", and before any remark about different kinds, a line such as "New

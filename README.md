@@ -48,13 +48,13 @@ if the word to be made plural looks like an adjective or a participle (`every nu
 four is even`).
 
 An exception goes just after its kind, as in `all birds but penguins can fly`, which is about "birds
-but penguins". So do "except", "other than" and "apart from". After the verb, it could be about
-either kind, so `all birds can fly except penguins` and `all cats eat all meat but pork` are
-refused, unless the kinds are in parentheses. It's just part of the deed in `eat nothing but fish`,
-`swim except on Sundays` and anything that's said of an individual. There, "but" makes an exception
-only before a plural, a name or a stuff that the game knows, so `all metals are solid but mercury`
-is misread like `all ducks are poor but honest`. "But not" after a verb's object, as in `all cats
-like dogs but not mice`, always goes with that object.
+but penguins". The same goes for "except", "other than" and "apart from". After the verb, it could
+be about either kind, so `all birds can fly except penguins` and `all cats eat all meat but pork`
+are refused, unless the kinds are in parentheses. It's just part of the deed in `eat nothing but
+fish`, `swim except on Sundays` and anything that's said of an individual. After the verb, "but"
+counts as an exception only before a plural, a name or a stuff that the game knows. So `all metals
+are solid but mercury` is taken to be about all metals, like `all ducks are poor but honest`. "But
+not" after a verb's object, as in `all cats like dogs but not mice`, always goes with that object.
 
 A "not" covers both parts of `Dad cannot swim or fly`. If the "or" brings its own "is", "can" or
 "not", or a known verb that can't share the first, as in `Dad is not rich or tells lies`, the
@@ -184,6 +184,8 @@ own rule below, and comes on top of what the other rules say that a move does.
   too. That's proved only if no kinds have merged since the move began. A merger is never undone.
 - `undo` goes back only once, and leaves the dare alone. A question or a refused whisper doesn't
   count as the last move.
+- A `dine` that isn't a move changes nothing at all. It's always a move if a diner has a premise or
+  a belief that the next one lacks.
 - When a quarrel breaks out, the premises that are blamed can't all be true, and the diner who is
   objected to has heard them all. When it ends, and what it blames later, are only tested.
 - Each line of a written proof is one of the diner's premises, or follows by its rule from earlier
