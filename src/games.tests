@@ -621,3 +621,55 @@ test "why prefers an individual when the toast has been cleared away, too" {
   expect game.play("why").contains("Socrates is mortal. (From")
   expect game.play("why Aristotle").contains("There are mortal things. (From")
 }
+
+test "asking why of a statement whose denial is held says so" {
+  expect answer("{dry_ducks}; why some ducks can swim") == """
+    Nobody has a proof that some ducks can swim.
+    On the contrary, it is held that no ducks can swim.
+    """
+}
+
+test "ask with a statement, and prove, are other ways to ask why" {
+  written = answer("{dry_ducks}; why E 3")
+  expect written.starts_with("Epicurus writes on the tablecloth:")
+  expect answer("{dry_ducks}; {each("ask E 3", "ask E why no ducks can swim")}") == written
+  expect answer("{dry_ducks}; prove 3") == answer("{dry_ducks}; why 3")
+}
+
+test "table, help, dare and quit have other names" {
+  (other, usual) = each(
+    ("premises", "table"),
+    ("look", "table"),
+    ("?", "help"),
+    ("challenge A: all ducks are bishops", "dare A: all ducks are bishops"),
+    ("exit", "quit"),
+  )
+  var game = Game(seed: 0)
+  expect game.play("A: all ducks are bishops; {other}")
+    == answer("A: all ducks are bishops; {usual}")
+  expect game.is_over == (usual == "quit")
+}
+
+test "a dare is refused if its diner was whispered the absurdity" {
+  expect answer("A: all ducks are bishops; challenge A: all ducks are bishops")
+    == "Aristotle already believes that all ducks are bishops [1], so it would be no discovery."
+}
+
+test "a bare retract and a control character get advice, and aren't moves" {
+  var game = Game(seed: 0)
+  expect game.play("retract") == "Say which premise, by its number or in words."
+  expect game.play("all ducks \u{1} are bishops")
+    == "Nobody at the table can pronounce that. Please use plain text."
+  expect game.play("undo") == "There's nothing to undo."
+}
+
+test "won't, shan't and each one of the are echoed in the game's own words" {
+  var game = Game(seed: 0)
+  for (typed, echo) in [
+    ("some ducks won't sing", "some ducks will not sing [1]"),
+    ("Dad shan't sing", "Dad is not one of the (things that shall sing) [2]"),
+    ("each one of the ducks is a bishop", "all ducks are bishops [3]"),
+  ] {
+    expect game.respond(typed)[0].ends_with(" that {echo}.")
+  }
+}

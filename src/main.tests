@@ -27,3 +27,17 @@ test "a long speech is wrapped under its speaker" {
     == "  Epicurus: pass the\n      cheese at once"
   expect wrapped("  a   b", 26) == "  a   b"
 }
+
+test "a seed fixes the dares, and has to be an integer" with scenarios {
+  scenarios.run(main, autostart: false, () => {
+    said = run_command("--seed 7", input: "dare\ndare\n").stdout
+    expect said.lines().filter(line => line.starts_with("Your dare")) == [
+      "Your dare: make Descartes announce that no philosophers are people.",
+      "Your dare: make Epicurus announce that some philosophers are not people.",
+    ]
+    expect run_command("--seed x") == CommandResult {
+      exit_code: 2,
+      stderr: "therefore: --seed has to be an integer (see --help)\n",
+    }
+  })
+}

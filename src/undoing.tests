@@ -180,3 +180,11 @@ test "help shows undo" {
   var game = Game(seed: 0)
   expect game.play("help").contains("\n  undo  ")
 }
+
+test "undoing a whisper that follows a menu keeps the menu and the whispers before it" {
+  var game = after("A: all ducks are bishops; B: there are cats; menu; C: there are owls")
+  expect game.play("undo") == "Your last whisper is undone.\n{first_pairs}"
+  survey = game.play("table")
+  expect survey.count("You whispered") == 6 and not survey.contains("owls")
+  expect game.belief_counts() == [1, 2, 1, 1, 1]
+}
