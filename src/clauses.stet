@@ -2,8 +2,8 @@
 // takes begin with the subject.
 import ./english
 import ./exceptions
-import ./grammar { Puzzlement }
 import ./phrases
+import ./puzzlements { Puzzlement }
 import ./verbs
 
 // What the words before the subject say about its number.

@@ -1,3 +1,5 @@
+import ./puzzlements { Puzzlement }
+
 const ducks_are_bishops = Sentence { form: :all_are, subject: "ducks", predicate: "bishops" }
 
 test "a whisper may name its hearer in several ways" {
@@ -48,11 +50,11 @@ test "a diner's name is the subject, unless a whole statement follows it" {
 }
 
 test "a diner's name gets the advice that any other does" {
-  expect parse("aristotle is a duck") fails grammar.Puzzlement.needs_capital
-  expect parse("Aristotle exists") fails grammar.Puzzlement.always_exists
+  expect parse("aristotle is a duck") fails Puzzlement.needs_capital
+  expect parse("Aristotle exists") fails Puzzlement.always_exists
   expect parse(
     each("Aristotle: is a duck", "A is a duck", "Aristotle exist", "Aristotle Nobody is perfect")
-  ) fails grammar.Puzzlement.no_quantity
+  ) fails Puzzlement.no_quantity
 }
 
 test "a name is refused if its first word would be lost when it's typed back" {

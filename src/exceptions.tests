@@ -1,7 +1,7 @@
 // Words after a subject's noun narrow the kind, as in "birds but penguins" and "number divisible by
 // four". Nothing may be proved of the wider kind.
 import ./games { Game }
-import ./grammar
+import ./puzzlements { Puzzlement }
 
 fn evening(script: Str) -> Text {
   var game = Game(seed: 0)
@@ -50,11 +50,11 @@ test "a number divisible by four isn't a divisible" {
 
 test "a refusal whispers nothing, and its advice can be followed" {
   (line, puzzlement) = each(
-    ("all cats eat all meat but pork", grammar.Puzzlement.stray_exception),
-    ("all but penguins can fly", grammar.Puzzlement.stray_exception),
-    ("all ducks named Bob moo", grammar.Puzzlement.unclear_subject),
-    ("every man born in Paris is French", grammar.Puzzlement.unclear_noun),
-    ("Dad is a man born in Paris", grammar.Puzzlement.unclear_noun),
+    ("all cats eat all meat but pork", Puzzlement.stray_exception),
+    ("all but penguins can fly", Puzzlement.stray_exception),
+    ("all ducks named Bob moo", Puzzlement.unclear_subject),
+    ("every man born in Paris is French", Puzzlement.unclear_noun),
+    ("Dad is a man born in Paris", Puzzlement.unclear_noun),
   )
   expect evening(line) == puzzlement.advice
   for at, quoted in puzzlement.advice.split('"').list() {
@@ -77,5 +77,5 @@ test "a statement that's refused for such words can't be joined to another" {
     "every number divisible by four is even",
     "Dad is a man born in Paris",
   )
-  expect evening("{other} and {refused}") == grammar.Puzzlement.two_statements.advice
+  expect evening("{other} and {refused}") == Puzzlement.two_statements.advice
 }

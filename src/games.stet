@@ -5,12 +5,13 @@ import ./commands { Command, Missing, Reference, ReservedWord, Stranger, Unreada
 import ./dares { Dare }
 import ./dinners { Dinner }
 import ./english { listed }
-import ./grammar { Puzzlement, Sentence }
+import ./grammar { Sentence }
 import ./logic { Statement }
 import ./menus { menus }
 import ./minds
 import ./minutes { Event }
 import ./narrators { Narrator, names, sharers }
+import ./puzzlements { Puzzlement }
 import ./seating { Diner }
 
 pub const welcome = """

@@ -7,6 +7,7 @@ import ./individuals
 import ./logic { Form }
 import ./phrases
 import ./plurals
+import ./puzzlements { Puzzlement }
 import ./verbs
 
 // Each kind is a plural, such as "ducks" or "things that quack", a description, such as "purple",
@@ -17,31 +18,6 @@ pub data Sentence {
   predicate: Text,
   stuff: Text? = none,     // what the sentence shows to be a stuff, in the singular
   singular: Text? = none,  // the predicate as it was typed after a name, such as "is a duck"
-}
-
-pub table Puzzlement | advice: Str {
-  no_quantity        | "Begin with all, some or no, as in \"all ducks are bishops\", or type help."
-  incomplete         | "Join two kinds with \"are\", as in \"no ducks are things that moo\"."
-  unclear_verb       | "It isn't clear which word is the verb. Use a plural and \"are\", as in \"no ducks are things that moo\"."
-  needs_plural       | "Please say that in the plural, as in \"all ducks that sing are bishops\"."
-  unclear_subject    | "It isn't clear where the first kind ends. Use \"are\", as in \"all ducks named Bob are things that moo\"."
-  unclear_noun       | "It isn't clear which word is the noun. Use the plural, as in \"all men born in Paris are French\" or \"Dad is one of the men born in Paris\"."
-  all_not            | "That could mean two things. Say \"no ... are ...\" or \"some ... are not ...\"."
-  not_before_or      | "It isn't clear how far that \"not\" reaches. Say \"some ducks are things that are not rich or are lying\" or \"Dad is one of the (things that are not rich or are lying)\", or deny each part on its own line."
-  no_for_not         | "Say that with \"not\", as in \"Dad is not a duck\" or \"some ducks are not geese\", or begin with no, as in \"no ducks are geese\"."
-  no_one             | "Say \"no people\" for \"no one\", as in \"no people are perfect\"."
-  two_statements     | "The diners can take only one statement at a time. Put each on its own line."
-  double_negative    | "That has one negative too many. Say it with at most one \"no\" or \"not\"."
-  needs_capital      | "Give a name its capital letter, as in \"Dad is a duck\". For a kind, begin with all, some or no."
-  needs_one_of       | "Say that with \"one of the\" and a plural, as in \"Dad is one of the (things that moo)\"."
-  always_exists      | "A name always names somebody. To ask about existence, use a kind, as in \"there are no elves\"."
-  stray_exception    | "Put an exception just after its kind, as in \"all birds but penguins can fly\". If it's part of the other kind, use parentheses, as in \"all (cats) are (things that eat all meat but pork)\"."
-}
-
-// Whether the words that were refused are a whole statement all the same, so that they can't be the
-// end of another.
-fn Puzzlement.is_about_a_statement(self) -> Bool {
-  self is :unclear_subject | :unclear_noun | :not_before_or | :no_for_not | :stray_exception
 }
 
 type Quantity = universal | particular | negative | not_universal | individual
@@ -332,11 +308,7 @@ fn parse_individual(words: [Text]) -> Sentence? {
 fn parse_as_of_a_duck(said: [Text]) -> Sentence {
   if has_second_statement(said) { fail Puzzlement.two_statements }
   sentence = parse_clause(["duck"] + said, :individual, :singular) catch puzzlement {
-    fail if puzzlement is :double_negative | :unclear_noun | :not_before_or | :no_for_not {
-      puzzlement
-    } else {
-      Puzzlement.needs_one_of
-    }
+    fail puzzlement.after_a_name()
   }
 
   if sentence.subject != "ducks" { fail Puzzlement.needs_one_of }

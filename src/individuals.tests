@@ -1,5 +1,5 @@
-import ./grammar { Puzzlement, Sentence }
 import ./commands
+import ./grammar { Sentence }
 
 fn read(text: Str) -> Text {
   Sentence { form, subject, predicate, .. } = grammar.parse(text)

@@ -2,6 +2,7 @@
 // English means, since reading its own words back would hide a mistake that it makes both ways.
 import ./games { Game }
 import ./grammar
+import ./puzzlements { Puzzlement }
 
 // How what's said with "not" stands to what's said without it.
 type Relation =
@@ -200,7 +201,7 @@ test "a denial covers an \"or\" that shares its verb, or belongs to a clause" {
 }
 
 test "the advice for such a \"not\" gives it to the first part alone" {
-  advice = grammar.Puzzlement.not_before_or.advice
+  advice = Puzzlement.not_before_or.advice
   expect evening([
     each("Dad is not rich or is lying", "some (ducks) are not (rich) or are (liars)"),
   ]) == advice

@@ -1,7 +1,7 @@
 // Checks the line that names a whisper's new kinds and individuals.
 import ./english
 import ./games { Game }
-import ./grammar
+import ./puzzlements { Puzzlement }
 
 // What's said to the line, after the echo that it has to begin with.
 fn Game.remarks(edit self, line: Str) -> Text {
@@ -40,8 +40,7 @@ test "things made of wood aren't taken for all things" {
   var game = Game(seed: 0)
   expect game.remarks("all witches are made of wood")
     == "New to the table: (witches) and (things that are made of wood)."
-  expect game.respond("all things made of wood float")
-    == [grammar.Puzzlement.unclear_subject.advice]
+  expect game.respond("all things made of wood float") == [Puzzlement.unclear_subject.advice]
   expect game.remarks("all things made of wood are things that float")
     == "New to the table: (things made of wood) and (things that float)."
 }

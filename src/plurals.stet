@@ -1,8 +1,8 @@
 // Rewrites singular phrases in the plural, so that a kind has one name however it was typed. What
 // can't be rewritten for certain is refused.
 import ./english
-import ./grammar { Puzzlement }
 import ./phrases
+import ./puzzlements { Puzzlement }
 import ./verbs
 
 // Gives "ducks that wear a hat" for "duck that wears a hat".

@@ -1,6 +1,6 @@
 // Plays whole evenings about individuals, as a player would.
 import ./games { Game }
-import ./grammar
+import ./puzzlements { Puzzlement }
 
 // Types the lines, which are separated by semicolons, and returns the answer to the last.
 fn Game.play(edit self, script: Str) -> Text {
@@ -163,7 +163,7 @@ test "a statement about kinds and one about somebody are two statements" {
     "all men are mortal. Socrates is a man.",
     "all ducks quack, Dad snores",
   )
-  expect game.play(line) == grammar.Puzzlement.two_statements.advice
+  expect game.play(line) == Puzzlement.two_statements.advice
   expect game.dinner.premises.is_empty()
 }
 
