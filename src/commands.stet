@@ -1,7 +1,8 @@
 // Reads a line that the player typed.
 import ./english
-import ./grammar { Sentence }
+import ./grammar
 import ./seating { Diner }
+import ./sentences { Sentence }
 
 // How the player refers to a statement.
 pub type Reference = number(Int) | sentence(Sentence)

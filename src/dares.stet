@@ -1,10 +1,10 @@
 // A dare is to make one diner announce one absurdity.
 import random { Rng }
 import ./arguments { Argument }
-import ./grammar { Sentence }
 import ./logic { Statement, forms_about_kinds }
 import ./minutes { Event }
 import ./seating { Diner }
+import ./sentences { Sentence }
 
 pub data Dare { diner: Diner, absurdity: Statement }
 

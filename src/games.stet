@@ -5,7 +5,7 @@ import ./commands { Command, Missing, Reference, ReservedWord, Stranger, Unreada
 import ./dares { Dare }
 import ./dinners { Dinner }
 import ./english { listed }
-import ./grammar { Sentence }
+import ./grammar
 import ./logic { Statement }
 import ./menus { menus }
 import ./minds
@@ -13,6 +13,7 @@ import ./minutes { Event }
 import ./narrators { Narrator, names, sharers }
 import ./puzzlements { Puzzlement }
 import ./seating { Diner }
+import ./sentences { Sentence }
 
 pub const welcome = """
   THEREFORE, PASS THE FORK

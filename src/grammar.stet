@@ -3,24 +3,15 @@ import ./clauses { Number, Split }
 import ./denials
 import ./english
 import ./exceptions
+import ./existence
 import ./individuals
 import ./logic { Form }
 import ./phrases
 import ./plurals
 import ./puzzlements { Puzzlement }
+import ./quantities { Quantity }
+import ./sentences { Sentence }
 import ./verbs
-
-// Each kind is a plural, such as "ducks" or "things that quack", a description, such as "purple",
-// or a letter. If the form is about an individual, the subject is a name.
-pub data Sentence {
-  form: Form,
-  subject: Text,
-  predicate: Text,
-  stuff: Text? = none,     // what the sentence shows to be a stuff, in the singular
-  singular: Text? = none,  // the predicate as it was typed after a name, such as "is a duck"
-}
-
-type Quantity = universal | particular | negative | not_universal | individual
 
 // What stands between two kinds in parentheses, and whether it's negative.
 const joints = [(") are (", false), (") are not (", true)]
@@ -109,7 +100,7 @@ fn possible_statements(words: [Text]) -> List<List<Text>> {
   lower = words.map(word => word.lower_ascii())
   var parts = List<List<Text>>(), start = 0
   for at in 1..words.size {
-    can_begin = lower[at] == "there" or read_quantity(lower[at..]) is not none
+    can_begin = lower[at] == "there" or quantities.read(lower[at..]) is not none
     if can_begin and english.can_end_a_statement(words[at - 1]) {
       parts.push(copy words[start..at])
       start = at
@@ -127,9 +118,9 @@ fn is_statement(words: [Text]) -> Bool {
 
 fn parse_plain(words: [Text]) -> Sentence {
   lower = words.map(word => word.lower_ascii())
-  if parse_existence(words, lower) is some(sentence) { return sentence }
+  if existence.parse(words, lower) is some(sentence) { return sentence }
 
-  (quantity, number, start) = read_quantity(lower) else fail opening_advice(words)
+  (quantity, number, start) = quantities.read(lower) else fail opening_advice(words)
   parse_clause(words[start..], quantity, number)
 }
 
@@ -153,7 +144,7 @@ fn parse_clause(words: [Text], quantity: Quantity, number: Number) -> Sentence {
     fail Puzzlement.incomplete
   }
 
-  form = form_of(quantity, is_negated)
+  form = quantities.form_of(quantity, is_negated)
   if denials.denies_with_no(said) { fail Puzzlement.no_for_not }
   if is_negated and denials.stops_at_an_or(words[split.subject_size..], split.is_singular) {
     fail Puzzlement.not_before_or
@@ -253,7 +244,7 @@ pub fn ways_to_parenthesize(name: Str) -> List<Text> {
 fn parse_parenthesized(words: [Text]) -> Sentence? {
   text = words.join(" ")
   (opening, some(kinds)) = (try text.strip_suffix(")")).cut_text(" (") else return none
-  (quantity, _, size) = try read_quantity(english.words(opening.lower_ascii()))
+  (quantity, _, size) = try quantities.read(english.words(opening.lower_ascii()))
   if size != english.words(opening).size { return none }
   for (joint, is_negated) in joints {
     (subject, some(predicate)) = kinds.cut_text(joint) else continue
@@ -271,7 +262,7 @@ fn parse_parenthesized(words: [Text]) -> Sentence? {
     }
 
     return Sentence {
-      form: form_of(quantity, is_negated),
+      form: quantities.form_of(quantity, is_negated),
       subject: subject.trim(),
       predicate: predicate.trim(),
     }
@@ -284,7 +275,7 @@ fn parse_parenthesized(words: [Text]) -> Sentence? {
 fn parse_individual(words: [Text]) -> Sentence? {
   size = try individuals.subject_size(words)
   lower = words.map(word => word.lower_ascii())
-  if parse_existence(words, lower) is not none { return none }
+  if existence.parse(words, lower) is not none { return none }
 
   name = words[..size].join(" ")
   said = words[size..]
@@ -361,106 +352,6 @@ fn has_second_statement(said: [Text]) -> Bool {
     or individuals.have_a_second_subject(said)
 }
 
-fn parse_existence(words: [Text], lower: [Text]) -> Sentence? {
-  (form, name) = match lower {
-    ["there", "are" | "is", "no" | "not" | "some" | "an"] | ["there", "is", "a"] => return none
-    ["there", "are", "not", "any", _, ..] => (Form.none_are, existing_kind(words[4..]))
-    ["there", "are", "not", ..] => return none
-    ["there", "are", "no", ..] => (Form.none_are, existing_kind(words[3..]))
-    ["there", "are", "some", ..] => (Form.some_are, existing_kind(words[3..]))
-    ["there", "are", _, ..] => (Form.some_are, existing_kind(words[2..]))
-    ["there", "is", "no", "such", "thing", "as", ..] => (Form.none_are, existing_kind(words[3..]))
-    ["there", "is", "no", ..] => (Form.none_are, plural_name(words[3..]))
-    ["there", "is", "a" | "an", ..] => (Form.some_are, plural_name(words[3..]))
-    [.., "exist"] => return parse_exist(words, lower)
-    else => return none
-  }
-
-  Sentence { form, subject: name, predicate: name }
-}
-
-// As in "ghosts exist", "none of the ghosts exist" and "ghosts do not exist".
-fn parse_exist(words: [Text], lower: [Text]) -> Sentence? {
-  last = words.size - 1
-  (form, subject) = match (read_quantity(lower), lower) {
-    (_, ["do" | "not", ..]) => return none
-    (none, [.., "do", "not", _]) => (Form.none_are, words[..last - 2])
-    (none, _) => (Form.some_are, words[..last])
-    (some((:particular, _, start)), _) => (Form.some_are, words[start..last])
-    (some((:negative, _, start)), _) => (Form.none_are, words[start..last])
-    else => return none
-  }
-
-  if not is_only_subject(subject) { return none }
-  name = existing_kind(subject)
-  Sentence { form, subject: name, predicate: name }
-}
-
-// The kind that's said to exist, or not to. "Such things as ghosts" are just ghosts.
-fn existing_kind(words: [Text]) -> Text {
-  lower = words.map(word => word.lower_ascii())
-  ["such", "thing" | "things", "as", ..] = lower else return words.join(" ")
-  kind = words[3..]
-  match lower[3..] {
-    [] => fail Puzzlement.incomplete
-    ["a" | "an", _, ..] => plural_name(kind[1..])
-    _ if english.is_determiner(kind[0]) => fail Puzzlement.needs_plural
-    _ if lower[1] == "things" or phrases.is_plural(kind) => kind.join(" ")
-    else => plural_name(kind)
-  }
-}
-
-// Whether all the words would be the subject of "exist". They aren't in "ghosts really", "ghosts
-// want to" or "cats think ghosts".
-fn is_only_subject(words: [Text]) -> Bool {
-  last = words.last() else return false
-  not leads_into_a_verb(last.lower_ascii())
-    and clauses.subject_size(words + ["exist"], words.size) == words.size
-    and not clauses.has_own_verb(words)
-    and not clauses.reports_a_statement(words)
-}
-
-// Also returns what it says of the subject's number, and where the subject starts.
-fn read_quantity(lower: [Text]) -> (Quantity, Number, Int)? {
-  (quantity, number, size) = match lower {
-    ["all", ..] => (Quantity.universal, Number.plural, 1)
-    ["every" | "each", "one", "of", ..] => (Quantity.universal, Number.singular, 2)
-    ["every" | "each", ..] => (Quantity.universal, Number.singular, 1)
-    ["some", ..] => (Quantity.particular, Number.likely_plural, 1)
-    ["no" | "none", ..] => (Quantity.negative, Number.either, 1)
-    ["not", "all", ..] => (Quantity.not_universal, Number.plural, 2)
-    ["not", "every", ..] => (Quantity.not_universal, Number.singular, 2)
-    else => return none
-  }
-
-  group = if number is :singular | :either { Number.members } else { Number.plural }
-  match lower[size..] {
-    ["of", "the", ..] => (quantity, group, size + 2)
-    ["of" | "the", ..] => (quantity, group, size + 1)
-    else => (quantity, number, size)
-  }
-}
-
-// A verb after such a word isn't the main one.
-fn leads_into_a_verb(word: Str) -> Bool {
-  english.is_relative(word) or verbs.is_modal(word) or word is "to" | "do" | "does" | "not"
-}
-
-fn form_of(quantity: Quantity, is_negated: Bool) -> Form {
-  match (quantity, is_negated) {
-    (:universal, false) => :all_are
-    (:negative, false) => :none_are
-    (:particular, false) => :some_are
-    (:particular, true) | (:not_universal, false) => :some_are_not
-    (:individual, false) => :is_a
-    (:individual, true) => :is_not_a
-    (:universal, true) => fail Puzzlement.all_not
-    (:negative | :not_universal, true) => fail Puzzlement.double_negative
-  }
-}
-
-fn plural_name(singular: [Text]) -> Text { plurals.noun_phrase(singular).join(" ") }
-
 fn predicate_name(verb: Str, is_negated: Bool, rest: [Text]) -> Text {
   is_helper = verb == "are" or (verb == "do" and is_negated)
   if not is_helper { return (["things that {verb}"] + rest).join(" ") }
@@ -469,5 +360,5 @@ fn predicate_name(verb: Str, is_negated: Bool, rest: [Text]) -> Text {
   if verb == "do" { return "things that {rest.join(" ")}" }
   if phrases.is_letter(rest) or first.lower_ascii() is not "a" | "an" { return rest.join(" ") }
   if rest.size == 1 { fail Puzzlement.incomplete }
-  plural_name(rest[1..])
+  plurals.name(rest[1..])
 }

@@ -1,5 +1,6 @@
 import ./commands
-import ./grammar { Sentence }
+import ./grammar
+import ./sentences { Sentence }
 
 fn read(text: Str) -> Text {
   Sentence { form, subject, predicate, .. } = grammar.parse(text)

@@ -3,10 +3,11 @@
 import unicode
 import ./commands
 import ./english
-import ./grammar { Sentence }
+import ./grammar
 import ./logic { Form, Kind, Mergers, Statement, Term }
 import ./phrases
 import ./plurals
+import ./sentences { Sentence }
 import ./singulars
 import ./tenses
 import ./verbs

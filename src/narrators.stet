@@ -1,11 +1,11 @@
 // Turns the minutes into dialogue, and numbers the statements so that the player can refer to them.
 import ./arguments { Argument }
 import ./english { capitalized, listed }
-import ./grammar { Sentence }
 import ./lexicons { Lexicon }
 import ./logic { Mergers, Statement }
 import ./minutes { Event, Objection }
 import ./seating { Diner, Fork }
+import ./sentences { Sentence }
 import ./voices { Cue }
 
 // A long speech gets plainer, and a long list is summed up, so that a busy table stays readable.

@@ -29,6 +29,8 @@ pub fn noun_phrase(phrase: [Text]) -> List<Text> {
   words[..=relative_at] + relative_clause(words[relative_at + 1..])
 }
 
+pub fn name(singular: [Text]) -> Text { noun_phrase(singular).join(" ") }
+
 // Whether the core's last word is surely the one to make plural. `next` is the word after it.
 fn is_plain_noun(core: [Text], next: Text?) -> Bool {
   // "Duck:s" would be typed back as two words, and "duck,s" is no plural either.

@@ -1,7 +1,6 @@
 // Builds sentences from parts whose meaning is known, and checks that each is read as those parts.
 import ./english
-import ./grammar { Sentence }
-import ./logic { Form }
+import ./grammar
 
 // The words that begin a singular sentence, those that begin its plural, and their form.
 const openings = [

@@ -3,9 +3,10 @@
 import random
 import ./commands { Command }
 import ./english
-import ./grammar { Sentence }
+import ./grammar
 import ./lexicons { Lexicon }
 import ./logic { Form, Kind, Statement, forms_about_kinds }
+import ./sentences { Sentence }
 
 // The sentence that the line whispers, asks about or retracts.
 fn sentence_in(line: Str) -> Sentence? {
