@@ -3,6 +3,7 @@ import ./english
 import ./grammar
 import ./seating { Diner }
 import ./sentences { Sentence }
+import ./typing
 
 // How the player refers to a statement.
 pub type Reference = number(Int) | sentence(Sentence)
@@ -91,7 +92,7 @@ pub fn parse(line: [u8]) -> Command {
 // A statement with a question mark asks for its proof.
 fn parse_whisper(words: [Text]) -> Command {
   (hearer, rest) = split_diner(words)
-  if grammar.is_question(rest) {
+  if typing.is_question(rest) {
     :why(hearer, parse_reference(rest))
   } else {
     :whisper(hearer, parse_sentence(rest))

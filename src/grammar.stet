@@ -6,45 +6,31 @@ import ./exceptions
 import ./existence
 import ./individuals
 import ./logic { Form }
+import ./parentheses
 import ./phrases
 import ./plurals
 import ./puzzlements { Puzzlement }
 import ./quantities { Quantity }
 import ./sentences { Sentence }
+import ./typing
 import ./verbs
 
-// What stands between two kinds in parentheses, and whether it's negative.
-const joints = [(") are (", false), (") are not (", true)]
-
 pub fn parse(text: Str) -> Sentence {
-  words = words_of(text)
-  sentence = parse_parenthesized(words) else parse_individual(words) else parse_single(words)
+  words = typing.words_of(text)
+  sentence = parentheses.parse(words) else parse_individual(words) else parse_single(words)
 
-  // Not even parentheses could show where such a kind ends.
-  for (joint, _) in joints {
-    if sentence.subject.contains(joint) or sentence.predicate.contains(joint) {
-      fail Puzzlement.unclear_verb
-    }
+  // Parentheses are the last resort for printing a kind so that it can be typed back.
+  if not (parentheses.can_enclose(sentence.subject)
+      and parentheses.can_enclose(sentence.predicate)) {
+    fail Puzzlement.unclear_verb
   }
 
   sentence
 }
 
-fn words_of(text: Str) -> List<Text> {
-  english.words(cut_ending(text).0).flat_map(word => expanded(word))
-}
-
 // Whether the text begins as "Dad is ..." does, with a name of one word.
-pub fn is_about_its_first_word(text: Str) -> Bool { individuals.subject_size(words_of(text)) == 1 }
-
-pub fn is_question(text: Str) -> Bool { cut_ending(text).1.has('?') }
-
-// Gives the sentence itself, and the marks that close it. A quotation inside it stays whole.
-fn cut_ending(text: Str) -> (Str, Str) {
-  line = text[text.skip(0, ascii_set(" .!\""))..]
-  var size = english.without_ending(line).size
-  if line[..size].count("\"") % 2 == 1 and line[size..].find('"') is some(at) { size += at + 1 }
-  (line[..size], line[size..])
+pub fn is_about_its_first_word(text: Str) -> Bool {
+  individuals.subject_size(typing.words_of(text)) == 1
 }
 
 // Refuses "all ducks quack and no cats swim", which would be taken for a statement about one deed.
@@ -61,7 +47,7 @@ fn parse_single(words: [Text]) -> Sentence {
 
 // Whether the text has two whole statements, and at least one is about an individual.
 pub fn is_two_with_an_individual(text: Str) -> Bool {
-  joins_an_individual(possible_statements(words_of(text)))
+  joins_an_individual(possible_statements(typing.words_of(text)))
 }
 
 fn joins_an_individual(parts: [List<Text>]) -> Bool {
@@ -80,11 +66,11 @@ fn is_about_an_individual(words: [Text]) -> Bool {
 fn standing_alone(piece: [Text]) -> List<Text>? {
   last =
     try piece.find_last_where(word => not english.joins_statements(english.without_ending(word)))
-  words_of(piece[..last + 1].join(" "))
+  typing.words_of(piece[..last + 1].join(" "))
 }
 
 fn is_whole(words: [Text]) -> Bool {
-  sentence = (parse_parenthesized(words)
+  sentence = (parentheses.parse(words)
       else parse_individual(words)
       else parse_plain(words)) catch puzzlement {
     return puzzlement.is_about_a_statement()
@@ -210,67 +196,6 @@ fn in_plural(words: [Text], split: Split, number: Number) -> (List<Text>, List<T
   (subject, said)
 }
 
-fn expanded(word: Str) -> List<Text> {
-  lower = word.lower_ascii().replace("’", "'")
-  if lower is "can't" | "cannot" { return ["can", "not"] }
-  if lower == "ain't" { return ["are", "not"] }
-  if lower == "won't" { return ["will", "not"] }
-  if lower == "shan't" { return ["shall", "not"] }
-  if lower.strip_suffix("n't") is some(verb) and not verb.is_empty() {
-    [verb, "not"]
-  } else {
-    [word]
-  }
-}
-
-// Ways to type a kind's name, plainest first. A stray contraction in it mustn't be expanded again,
-// and that depends on whether a parenthesis touches it.
-pub fn ways_to_parenthesize(name: Str) -> List<Text> {
-  words = english.words(name)
-  var text = ""
-  for at, word in words {
-    text += match words.get(at - 1) {
-      // "Isn't not" can only be typed as "isn'tn't".
-      some(previous) if word == "not" and expanded(previous).size > 1 => "n't"
-      some(_) => " {word}"
-      none => word
-    }
-  }
-
-  ["({text})", "( {text})", "({text} )", "( {text} )"]
-}
-
-// In "some (things that think dogs are silly) are not (cats)", each kind is taken as it stands.
-fn parse_parenthesized(words: [Text]) -> Sentence? {
-  text = words.join(" ")
-  (opening, some(kinds)) = (try text.strip_suffix(")")).cut_text(" (") else return none
-  (quantity, _, size) = try quantities.read(english.words(opening.lower_ascii()))
-  if size != english.words(opening).size { return none }
-  for (joint, is_negated) in joints {
-    (subject, some(predicate)) = kinds.cut_text(joint) else continue
-    if subject.is_blank() or predicate.is_blank() { fail Puzzlement.incomplete }
-    if closes_early(predicate) {
-      if individuals.have_a_second_subject(english.words(predicate)) {
-        fail Puzzlement.two_statements
-      }
-
-      said = english.words("{joint.trim_prefix(")")}{predicate})")
-      if exceptions.could_narrow_the_subject(said) { fail Puzzlement.stray_exception }
-      if is_negated and denials.stops_at_an_or(said, is_singular: false) {
-        fail Puzzlement.not_before_or
-      }
-    }
-
-    return Sentence {
-      form: quantities.form_of(quantity, is_negated),
-      subject: subject.trim(),
-      predicate: predicate.trim(),
-    }
-  }
-
-  none
-}
-
 // Returns none unless the words begin with a name. "Ghosts exist" doesn't.
 fn parse_individual(words: [Text]) -> Sentence? {
   size = try individuals.subject_size(words)
@@ -322,7 +247,7 @@ fn affirmation(said: [Text], form: Form) -> Text? {
 fn group_name(words: [Text], is_negated: Bool) -> Text {
   text = words.join(" ")
   inside = text.strip_prefix("(")?.strip_suffix(")")
-  is_marked_off = inside is some(kind) and not closes_early(kind)
+  is_marked_off = inside is some(kind) and not parentheses.closes_early(kind)
   if not is_marked_off {
     if has_second_statement(words) { fail Puzzlement.two_statements }
     if is_negated and denials.stops_at_an_or(["is", "not"] + words, is_singular: true) {
@@ -333,18 +258,6 @@ fn group_name(words: [Text], is_negated: Bool) -> Text {
   name = (inside else text).trim()
   if name.is_empty() { fail Puzzlement.needs_one_of }
   name
-}
-
-// As in "(ducks) and Mum is one of the (geese)". A space after the first parenthesis keeps it open
-// to the end, so that even such a kind can be printed.
-fn closes_early(inside: Str) -> Bool {
-  var depth = 0
-  for byte in inside.bytes {
-    if byte == '(' { depth += 1 } else if byte == ')' { depth -= 1 }
-    if depth < 0 { return not inside.starts_with(" ") }
-  }
-
-  false
 }
 
 fn has_second_statement(said: [Text]) -> Bool {

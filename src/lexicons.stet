@@ -3,8 +3,8 @@
 import unicode
 import ./commands
 import ./english
-import ./grammar
 import ./logic { Form, Kind, Mergers, Statement, Term }
+import ./parentheses
 import ./phrases
 import ./plurals
 import ./sentences { Sentence }
@@ -211,7 +211,7 @@ fn Lexicon.possible_labels(self, kind: Kind) -> List<Text> {
     wordings.push("{text} things")
   }
 
-  wordings.flat_map(wording => grammar.ways_to_parenthesize(wording))
+  wordings.flat_map(wording => parentheses.ways_to_enclose(wording))
 }
 
 // Whether it's a stuff in either number, like "hot water" or "tofus". To be "in water" is no stuff.

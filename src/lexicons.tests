@@ -1,3 +1,5 @@
+import ./grammar
+
 fn Lexicon.parse(edit self, text: Str) -> Statement { @read(grammar.parse(text)) }
 
 test "a statement is said as it was typed" {
