@@ -2,6 +2,7 @@
 import ./english
 import ./grammar
 import ./seating { Diner }
+import ./second_statements
 import ./sentences { Sentence }
 import ./typing
 
@@ -145,7 +146,7 @@ fn split_diner(words: [Text]) -> (Diner?, Text) {
 fn is_about_its_diner(words: [Text]) -> Bool {
   if diner_called(words[0]) is none { return false }
   if not grammar.is_about_its_first_word(english.capitalized(words.join(" "))) { return false }
-  if grammar.is_two_with_an_individual(words.join(" ")) { return true }
+  if second_statements.is_two_with_an_individual(words.join(" ")) { return true }
   _ = grammar.parse(words[1..].join(" ")) catch _ { return true }
   false
 }

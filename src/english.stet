@@ -302,15 +302,6 @@ pub fn without_ending(text: Str) -> Str {
   }
 }
 
-// Whether a second statement could begin after the word.
-pub fn can_end_a_statement(word: Str) -> Bool {
-  joins_statements(word) or without_ending(word) != word
-}
-
-pub fn joins_statements(word: Str) -> Bool {
-  is_conjunction(word) or word.lower_ascii() is "so" | "therefore"
-}
-
 pub fn capitalized(text: Str) -> Text {
   (first, size) = text.bytes.decode_char(0) else return text
   "{unicode.upper_char(first)}{text[size..]}"

@@ -11,6 +11,7 @@ import ./phrases
 import ./plurals
 import ./puzzlements { Puzzlement }
 import ./quantities { Quantity }
+import ./second_statements
 import ./sentences { Sentence }
 import ./typing
 import ./verbs
@@ -33,76 +34,13 @@ pub fn is_about_its_first_word(text: Str) -> Bool {
   individuals.subject_size(typing.words_of(text)) == 1
 }
 
-// Refuses "all ducks quack and no cats swim", which would be taken for a statement about one deed.
 fn parse_single(words: [Text]) -> Sentence {
-  parts = possible_statements(words)
-  if parts.size > 1 and parts.count(part => is_statement(part)) > 1 {
-    fail Puzzlement.two_statements
-  }
-
-  if joins_an_individual(parts) { fail Puzzlement.two_statements }
+  second_statements.check_line(words)
   if denials.is_about_no_one(words) { fail Puzzlement.no_one }
   parse_plain(words)
 }
 
-// Whether the text has two whole statements, and at least one is about an individual.
-pub fn is_two_with_an_individual(text: Str) -> Bool {
-  joins_an_individual(possible_statements(typing.words_of(text)))
-}
-
-fn joins_an_individual(parts: [List<Text>]) -> Bool {
-  pieces = parts.flat_map(part => individuals.cut_before_names(part))
-  if pieces.size == 1 { return false }
-  lines = pieces.filter_map(piece => standing_alone(piece))
-  lines.any(words => is_about_an_individual(words)) and lines.count(words => is_whole(words)) > 1
-}
-
-fn is_about_an_individual(words: [Text]) -> Bool {
-  sentence = parse_individual(words) catch puzzlement { return puzzlement.is_about_a_statement() }
-  sentence is not none
-}
-
-// The words that the piece would have on a line of its own, without what joins it to the next.
-fn standing_alone(piece: [Text]) -> List<Text>? {
-  last =
-    try piece.find_last_where(word => not english.joins_statements(english.without_ending(word)))
-  typing.words_of(piece[..last + 1].join(" "))
-}
-
-fn is_whole(words: [Text]) -> Bool {
-  sentence = (parentheses.parse(words)
-      else parse_individual(words)
-      else parse_plain(words)) catch puzzlement {
-    return puzzlement.is_about_a_statement()
-  }
-
-  // "Every friend of Aunt May" doesn't say what they may do.
-  last = words[words.size - 1]
-  not (last is "May" | "Will" and sentence.predicate == "things that {last.lower_ascii()}")
-}
-
-// Cuts the words wherever one statement could end and another begin.
-fn possible_statements(words: [Text]) -> List<List<Text>> {
-  lower = words.map(word => word.lower_ascii())
-  var parts = List<List<Text>>(), start = 0
-  for at in 1..words.size {
-    can_begin = lower[at] == "there" or quantities.read(lower[at..]) is not none
-    if can_begin and english.can_end_a_statement(words[at - 1]) {
-      parts.push(copy words[start..at])
-      start = at
-    }
-  }
-
-  parts.push(copy words[start..])
-  parts
-}
-
-fn is_statement(words: [Text]) -> Bool {
-  _ = parse_plain(words) catch puzzlement { return puzzlement.is_about_a_statement() }
-  true
-}
-
-fn parse_plain(words: [Text]) -> Sentence {
+pub fn parse_plain(words: [Text]) -> Sentence {
   lower = words.map(word => word.lower_ascii())
   if existence.parse(words, lower) is some(sentence) { return sentence }
 
@@ -197,7 +135,7 @@ fn in_plural(words: [Text], split: Split, number: Number) -> (List<Text>, List<T
 }
 
 // Returns none unless the words begin with a name. "Ghosts exist" doesn't.
-fn parse_individual(words: [Text]) -> Sentence? {
+pub fn parse_individual(words: [Text]) -> Sentence? {
   size = try individuals.subject_size(words)
   lower = words.map(word => word.lower_ascii())
   if existence.parse(words, lower) is not none { return none }
@@ -222,7 +160,7 @@ fn parse_individual(words: [Text]) -> Sentence? {
 
 // Reads what's said of somebody as it would be read after "every duck", so it's the same kind.
 fn parse_as_of_a_duck(said: [Text]) -> Sentence {
-  if has_second_statement(said) { fail Puzzlement.two_statements }
+  second_statements.check_after_a_name(said)
   sentence = parse_clause(["duck"] + said, :individual, :singular) catch puzzlement {
     fail puzzlement.after_a_name()
   }
@@ -249,7 +187,7 @@ fn group_name(words: [Text], is_negated: Bool) -> Text {
   inside = text.strip_prefix("(")?.strip_suffix(")")
   is_marked_off = inside is some(kind) and not parentheses.closes_early(kind)
   if not is_marked_off {
-    if has_second_statement(words) { fail Puzzlement.two_statements }
+    second_statements.check_after_a_name(words)
     if is_negated and denials.stops_at_an_or(["is", "not"] + words, is_singular: true) {
       fail Puzzlement.not_before_or
     }
@@ -258,11 +196,6 @@ fn group_name(words: [Text], is_negated: Bool) -> Text {
   name = (inside else text).trim()
   if name.is_empty() { fail Puzzlement.needs_one_of }
   name
-}
-
-fn has_second_statement(said: [Text]) -> Bool {
-  possible_statements(said)[1..].any(part => is_statement(part))
-    or individuals.have_a_second_subject(said)
 }
 
 fn predicate_name(verb: Str, is_negated: Bool, rest: [Text]) -> Text {

@@ -14,9 +14,6 @@ const never_names = english.words("""
   whichever who whoever whom why yes yesterday
   """)
 
-// A full stop after one of these doesn't end a sentence.
-const titles = english.words("dr. mr. mrs. ms. prof. rev. st.")
-
 // How many of the first words are a name, if a verb that could be singular comes next.
 pub fn subject_size(words: [Text]) -> Size? {
   size = try name_size(words)
@@ -41,7 +38,7 @@ fn name_size(words: [Text]) -> Size? {
 }
 
 // "Is" has to be left out for the sake of "DAD IS A DUCK".
-fn is_name_word(word: Str) -> Bool {
+pub fn is_name_word(word: Str) -> Bool {
   word.bytes.decode_char(0) is some((initial, _))
     and unicode.is_upper(initial)
     and word.find_in(ascii_set(",;:!?\"()[]")) is none
@@ -74,46 +71,6 @@ fn points_to_a_noun(word: Str) -> Bool {
 fn is_surely_plural(name: [Text]) -> Bool {
   noun = if points_to_a_noun(name[0]) { name[1..] } else { name }
   noun is [word] and english.is_familiar_plural(word)
-}
-
-// Whether the words go on to a statement about somebody, as "is tall and Mum is short" does.
-pub fn have_a_second_subject(words: [Text]) -> Bool { not later_subjects(words).is_empty() }
-
-// Each position, after the first, where a statement about somebody could begin.
-fn later_subjects(words: [Text]) -> List<Size> {
-  var starts = List<Size>()
-  for at in 1..words.size {
-    previous = words[at - 1]
-    if not english.can_end_a_statement(previous) or titles.has(previous.lower_ascii()) { continue }
-
-    // An unknown verb may well be a noun, as in "likes cakes and French cheeses".
-    size = subject_size(words[at..]) else continue
-    verb = english.without_ending(words[phrases.after_adverbs(words, at + size)])
-    if verbs.is_known(verb) or verb == "exists" { starts.push(at) }
-  }
-
-  starts
-}
-
-// Cuts the words wherever a statement could end, and one about somebody begin.
-pub fn cut_before_names(words: [Text]) -> List<List<Text>> {
-  var parts = List<List<Text>>(), start = 0
-  for at in later_subjects(words) {
-    if ends_amid_a_subject(words[start..at]) { continue }
-    parts.push(copy words[start..at])
-    start = at
-  }
-
-  parts.push(copy words[start..])
-  parts
-}
-
-// As in "things that Mum and | Dad can see" and "things that J. | Smith can see".
-fn ends_amid_a_subject(words: [Text]) -> Bool {
-  end = if english.is_conjunction(words[words.size - 1]) { words.size - 1 } else { words.size }
-  at = words[..end].find_last_where(word => not is_name_word(word.trim_suffix(",")))
-    else return false
-  at + 1 < end and english.opens_a_clause(words[at])
 }
 
 // Whether capitals would make the subject a name, as in "aunt may".

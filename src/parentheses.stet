@@ -2,9 +2,9 @@
 import ./denials
 import ./english
 import ./exceptions
-import ./individuals
 import ./puzzlements { Puzzlement }
 import ./quantities
+import ./second_statements
 import ./sentences { Sentence }
 import ./typing
 
@@ -21,10 +21,7 @@ pub fn parse(words: [Text]) -> Sentence? {
     (subject, some(predicate)) = kinds.cut_text(joint) else continue
     if subject.is_blank() or predicate.is_blank() { fail Puzzlement.incomplete }
     if closes_early(predicate) {
-      if individuals.have_a_second_subject(english.words(predicate)) {
-        fail Puzzlement.two_statements
-      }
-
+      second_statements.check_for_later_names(english.words(predicate))
       said = english.words("{joint.trim_prefix(")")}{predicate})")
       if exceptions.could_narrow_the_subject(said) { fail Puzzlement.stray_exception }
       if is_negated and denials.stops_at_an_or(said, is_singular: false) {
