@@ -1,80 +1,79 @@
-// Finds the name that a statement begins with, such as "Dad" or "Mr. Smith".
-import unicode
-import ./english
-import ./phrases
-import ./verbs
+// Reads a statement about somebody, such as "Dad is a duck" or "Dad is one of the (things that
+// moo)".
+import ./denials
+import ./existence
+import ./logic { Form }
+import ./parentheses
+import ./plain_statements
+import ./proper_names
+import ./puzzlements { Puzzlement }
+import ./second_statements
+import ./sentences { Sentence }
 
-// Any word has a capital at the start of a sentence, but these don't make it about one thing.
-const never_names = english.words("""
-  absolutely all an another any anybody anyone anything anywhere both certainly clearly each either
-  enough every everybody everyone everything everywhere few fewer half hence here him how less lots
-  many me more most much nearly neither no no-one nobody none noone nor not nothing nowhere
-  obviously one only other others plenty probably several so some somebody someone something
-  somewhere such surely that them there therefore these this those tomorrow us what whatever which
-  whichever who whoever whom why yes yesterday
-  """)
+// Returns none unless the words begin with a name. "Ghosts exist" doesn't.
+pub fn parse(words: [Text]) -> Sentence? {
+  size = try proper_names.subject_size(words)
+  lower = words.map(word => word.lower_ascii())
+  if existence.parse(words, lower) is not none { return none }
 
-// How many of the first words are a name, if a verb that could be singular comes next.
-pub fn subject_size(words: [Text]) -> Size? {
-  size = try name_size(words)
-  verb_at = phrases.after_adverbs(words, size)
-  verb = english.without_ending(try words.get(verb_at))
-  is_singular = if verbs.is_modal(verb) {
-    not is_surely_plural(words[..size])
-  } else if verbs.is_singular(verb) {
-    true
-  } else {
-    // "Dad gnaws wood", but not "Big ducks quack"
-    english.has_added_s(verb)
-      and not (words.get(verb_at + 1) is some(next) and verbs.is_known(next))
+  name = words[..size].join(" ")
+  said = words[size..]
+  match lower[size..] {
+    ["exists"] | ["does", "exist"] | ["does", "not", "exist"] => fail Puzzlement.always_exists
+    ["is", "one", "of", "the", ..] => Sentence {
+      form: :is_a,
+      subject: name,
+      predicate: group_name(said[4..], is_negated: false),
+    }
+    ["is", "not", "one", "of", "the", ..] => Sentence {
+      form: :is_not_a,
+      subject: name,
+      predicate: group_name(said[5..], is_negated: true),
+    }
+    else => Sentence { ..parse_as_of_a_duck(said), subject: name }
+  }
+}
+
+// Reads what's said of somebody as it would be read after "every duck", so it's the same kind.
+fn parse_as_of_a_duck(said: [Text]) -> Sentence {
+  second_statements.check_after_a_name(said)
+  sentence = plain_statements.parse_clause(
+    ["duck"] + said,
+    :individual,
+    :singular,
+  ) catch puzzlement {
+    fail puzzlement.after_a_name()
   }
 
-  if is_singular { size } else { none }
+  if sentence.subject != "ducks" { fail Puzzlement.needs_one_of }
+  Sentence { ..sentence, singular: affirmation(said, sentence.form) }
 }
 
-fn name_size(words: [Text]) -> Size? {
-  size = words.find_where(word => not is_name_word(word)) else words.size
-  if is_name(words[..size]) { size } else { none }
+// Gives "is a duck" for "is not a duck" too. "Does not snore" doesn't show its singular.
+fn affirmation(said: [Text], form: Form) -> Text? {
+  var words = copy said
+  words[0] = words[0].lower_ascii()
+  if form is :is_not_a {
+    if words[0] != "is" or words[1].lower_ascii() != "not" { return none }
+    _ = words.remove(1)
+  }
+
+  words.join(" ")
 }
 
-// "Is" has to be left out for the sake of "DAD IS A DUCK".
-pub fn is_name_word(word: Str) -> Bool {
-  word.bytes.decode_char(0) is some((initial, _))
-    and unicode.is_upper(initial)
-    and word.find_in(ascii_set(",;:!?\"()[]")) is none
-    and not verbs.is_copula(word)
-}
+// The kind that follows "one of the". In parentheses, it's taken as it stands.
+fn group_name(words: [Text], is_negated: Bool) -> Text {
+  text = words.join(" ")
+  inside = text.strip_prefix("(")?.strip_suffix(")")
+  is_marked_off = inside is some(kind) and not parentheses.closes_early(kind)
+  if not is_marked_off {
+    second_statements.check_after_a_name(words)
+    if is_negated and denials.stops_at_an_or(["is", "not"] + words, is_singular: true) {
+      fail Puzzlement.not_before_or
+    }
+  }
 
-fn is_name(words: [Text]) -> Bool {
-  first = (words.first() else return false).trim_chars(".").lower_ascii()
-  if words.any(word => english.is_conjunction(word)) { return false }
-  if cannot_begin_a_name(first.replace("’", "'").cut('\'').0) { return false }
-
-  // "The Queen" and "Francis Bacon" are names, though neither "The" nor "Bacon" is.
-  words.size > 1
-    or not (phrases.is_letter([first]) or english.stuffs.has(first) or points_to_a_noun(first))
-}
-
-fn cannot_begin_a_name(word: Str) -> Bool {
-  never_names.has(word)
-    or english.is_pronoun(word)
-    or english.is_preposition(word)
-    or english.is_common_adverb(word)
-    or english.begins_clause(word)
-}
-
-fn points_to_a_noun(word: Str) -> Bool {
-  english.is_determiner(word) or word.lower_ascii() is "his" | "her"
-}
-
-// "Socrates can swim" and "Penguins can swim" look alike, so only a familiar plural gives it away.
-fn is_surely_plural(name: [Text]) -> Bool {
-  noun = if points_to_a_noun(name[0]) { name[1..] } else { name }
-  noun is [word] and english.is_familiar_plural(word)
-}
-
-// Whether capitals would make the subject a name, as in "aunt may".
-pub fn lacks_capitals(subject: [Text]) -> Bool {
-  name = subject.map(word => english.capitalized(word))
-  name != subject and name_size(name) == name.size and not points_to_a_noun(name[0].lower_ascii())
+  name = (inside else text).trim()
+  if name.is_empty() { fail Puzzlement.needs_one_of }
+  name
 }

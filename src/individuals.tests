@@ -1,6 +1,5 @@
 import ./commands
 import ./grammar
-import ./sentences { Sentence }
 
 fn read(text: Str) -> Text {
   Sentence { form, subject, predicate, .. } = grammar.parse(text)

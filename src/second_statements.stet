@@ -2,10 +2,11 @@
 // taken for a statement about one deed. Each check cuts the words where another statement could
 // begin, and asks the readers about the pieces. That's why this module and they import each other.
 import ./english
-import ./grammar
 import ./individuals
 import ./parentheses
 import ./phrases
+import ./plain_statements
+import ./proper_names
 import ./puzzlements { Puzzlement }
 import ./quantities
 import ./typing
@@ -49,14 +50,12 @@ fn joins_an_individual(parts: [List<Text>]) -> Bool {
 // This is the quick test, for parts that were cut before "all", "there" and the like. Such words
 // are good evidence by themselves, so a part is read just as it is, even with an "and" on its end.
 fn is_about_kinds(part: [Text]) -> Bool {
-  _ = grammar.parse_plain(part) catch puzzlement { return puzzlement.is_about_a_statement() }
+  _ = plain_statements.parse(part) catch puzzlement { return puzzlement.is_about_a_statement() }
   true
 }
 
 fn is_about_an_individual(line: [Text]) -> Bool {
-  sentence = grammar.parse_individual(line) catch puzzlement {
-    return puzzlement.is_about_a_statement()
-  }
+  sentence = individuals.parse(line) catch puzzlement { return puzzlement.is_about_a_statement() }
 
   sentence is not none
 }
@@ -66,8 +65,8 @@ fn is_about_an_individual(line: [Text]) -> Bool {
 // has to be whole without its "and". Unlike is_about_kinds, it accepts a statement of any sort.
 fn could_stand_alone(line: [Text]) -> Bool {
   sentence = (parentheses.parse(line)
-      else grammar.parse_individual(line)
-      else grammar.parse_plain(line)) catch puzzlement {
+      else individuals.parse(line)
+      else plain_statements.parse(line)) catch puzzlement {
     return puzzlement.is_about_a_statement()
   }
 
@@ -122,7 +121,7 @@ fn later_names(words: [Text]) -> List<Size> {
     if not can_end_a_statement(previous) or titles.has(previous.lower_ascii()) { continue }
 
     // An unknown verb may well be a noun, as in "likes cakes and French cheeses".
-    size = individuals.subject_size(words[at..]) else continue
+    size = proper_names.subject_size(words[at..]) else continue
     verb = english.without_ending(words[phrases.after_adverbs(words, at + size)])
     if verbs.is_known(verb) or verb == "exists" { starts.push(at) }
   }
@@ -133,7 +132,7 @@ fn later_names(words: [Text]) -> List<Size> {
 // As in "things that Mum and | Dad can see" and "things that J. | Smith can see".
 fn ends_amid_a_subject(words: [Text]) -> Bool {
   end = if english.is_conjunction(words[words.size - 1]) { words.size - 1 } else { words.size }
-  at = words[..end].find_last_where(word => not individuals.is_name_word(word.trim_suffix(",")))
+  at = words[..end].find_last_where(word => not proper_names.is_name_word(word.trim_suffix(",")))
     else return false
   at + 1 < end and english.opens_a_clause(words[at])
 }
