@@ -1,19 +1,25 @@
-// Finds the denials that would be misread, as in "cannot swim or can fly" and "is no duck".
+// Refuses the denials that would be misread, as in "cannot swim or can fly" and "is no duck".
 import ./clauses
 import ./english
 import ./phrases
+import ./puzzlements { Puzzlement }
 import ./verbs
 
-// A "not" covers both deeds in "cannot swim or fly", but only the first in "cannot swim or can
-// fly". The words are as they were typed, and begin with a verb and its "not".
-pub fn stops_at_an_or(said: [Text], is_singular: Bool) -> Bool {
+// Refuses a "not" that may stop short of the end. It covers both deeds in "cannot swim or fly", but
+// only the first in "cannot swim or can fly". The words are as they were typed, and begin with a
+// verb and its "not".
+//
+// Every denial has to pass this, unless its whole kind is in parentheses. Each reader asks for
+// itself, because a line can have two faults, and they differ on which one gets the advice.
+pub fn check_reach(said: [Text], is_singular: Bool) {
   var start = 0
   for part in said.split_where(word => word.lower_ascii() == "or") {
-    if start > 0 and stands_alone(part, said[..start - 1], is_singular) { return true }
+    if start > 0 and stands_alone(part, said[..start - 1], is_singular) {
+      fail Puzzlement.not_before_or
+    }
+
     start += part.size + 1
   }
-
-  false
 }
 
 // Whether the part after an "or" says something of its own. `before` is all that precedes the "or".
@@ -73,19 +79,22 @@ fn has_infinitive(words: [Text]) -> Bool {
   false
 }
 
-// As in "are no geese", but not "are no taller than Mum". The words begin with a plural verb.
-pub fn denies_with_no(said: [Text]) -> Bool {
-  if said[0].lower_ascii() is not "are" | "were" { return false }
+// Refuses "are no geese", but not "are no taller than Mum". The words begin with a plural verb.
+pub fn check_no_for_not(said: [Text]) {
+  if said[0].lower_ascii() is not "are" | "were" { return }
   lower = said[phrases.after_adverbs(said, 1)..].map(word => word.lower_ascii())
-  match lower {
+  is_a_denial = match lower {
     ["no", "good"] | ["no", _, "than", ..] => false
     ["no", "good", next, ..] => not phrases.continues(next)
     ["no", next, ..] => not english.is_comparative(next)
     else => false
   }
+
+  if is_a_denial { fail Puzzlement.no_for_not }
 }
 
-pub fn is_about_no_one(words: [Text]) -> Bool {
-  words.first_items(4).map(word => english.without_ending(word).lower_ascii()) is ["no", "one", ..]
-    | ["there", "is", "no", "one"]
+// Refuses "no one is perfect", which would be about "ones". The words are a whole line.
+pub fn check_no_one(words: [Text]) {
+  opening = words.first_items(4).map(word => english.without_ending(word).lower_ascii())
+  if opening is ["no", "one", ..] | ["there", "is", "no", "one"] { fail Puzzlement.no_one }
 }

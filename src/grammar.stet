@@ -24,7 +24,7 @@ pub fn parse(text: Str) -> Sentence {
 
 fn parse_about_kinds(words: [Text]) -> Sentence {
   second_statements.check_line(words)
-  if denials.is_about_no_one(words) { fail Puzzlement.no_one }
+  denials.check_no_one(words)
   plain_statements.parse(words)
 }
 

@@ -68,8 +68,8 @@ fn group_name(words: [Text], is_negated: Bool) -> Text {
   is_marked_off = inside is some(kind) and not parentheses.closes_early(kind)
   if not is_marked_off {
     second_statements.check_after_a_name(words)
-    if is_negated and denials.stops_at_an_or(["is", "not"] + words, is_singular: true) {
-      fail Puzzlement.not_before_or
+    if is_negated {
+      denials.check_reach(["is", "not"] + words, is_singular: true)
     }
   }
 

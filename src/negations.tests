@@ -358,3 +358,13 @@ test "the present still is" {
   expect evening(["Dad does not have a hat"])
     .starts_with("You whisper to Aristotle that Dad does not have a hat [1].")
 }
+
+test "a line with a doubtful \"not\" and another fault gets the advice that its reader checks first" {
+  (line, puzzlement) = each(
+    ("some ducks are not rich or are liars except penguins", Puzzlement.not_before_or),
+    ("some (ducks) are not (rich) or are (liars) except (penguins)", Puzzlement.stray_exception),
+    ("all ducks are not rich or are liars", Puzzlement.all_not),
+    ("all (ducks) are not (rich) or are (liars)", Puzzlement.not_before_or),
+  )
+  expect evening([line]) == puzzlement.advice
+}

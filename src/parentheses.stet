@@ -20,15 +20,7 @@ pub fn parse(words: [Text]) -> Sentence? {
   for (joint, is_negated) in joints {
     (subject, some(predicate)) = kinds.cut_text(joint) else continue
     if subject.is_blank() or predicate.is_blank() { fail Puzzlement.incomplete }
-    if closes_early(predicate) {
-      second_statements.check_for_later_names(english.words(predicate))
-      said = english.words("{joint.trim_prefix(")")}{predicate})")
-      if exceptions.could_narrow_the_subject(said) { fail Puzzlement.stray_exception }
-      if is_negated and denials.stops_at_an_or(said, is_singular: false) {
-        fail Puzzlement.not_before_or
-      }
-    }
-
+    if closes_early(predicate) { check_loose_end(predicate, is_negated) }
     return Sentence {
       form: quantities.form_of(quantity, is_negated),
       subject: subject.trim(),
@@ -37,6 +29,15 @@ pub fn parse(words: [Text]) -> Sentence? {
   }
 
   none
+}
+
+// In "are not (rich) or are (liars)", the last parenthesis doesn't match the first. So some of the
+// predicate is plain English, and can be misread as that can.
+fn check_loose_end(predicate: Str, is_negated: Bool) {
+  second_statements.check_for_later_names(english.words(predicate))
+  said = english.words("{if is_negated { "are not" } else { "are" }} ({predicate})")
+  if exceptions.could_narrow_the_subject(said) { fail Puzzlement.stray_exception }
+  if is_negated { denials.check_reach(said, is_singular: false) }
 }
 
 // As in "(ducks) and Mum is one of the (geese)". A space after the first parenthesis keeps it open

@@ -41,9 +41,10 @@ pub fn parse_clause(words: [Text], quantity: Quantity, number: Number) -> Senten
   }
 
   form = quantities.form_of(quantity, is_negated)
-  if denials.denies_with_no(said) { fail Puzzlement.no_for_not }
-  if is_negated and denials.stops_at_an_or(words[split.subject_size..], split.is_singular) {
-    fail Puzzlement.not_before_or
+  if is_negated {
+    denials.check_reach(words[split.subject_size..], split.is_singular)
+  } else {
+    denials.check_no_for_not(said)
   }
 
   if exceptions.could_begin(subject, 0)
