@@ -2,8 +2,10 @@
 // takes begin with the subject.
 import ./english
 import ./exceptions
+import ./nouns
 import ./phrases
 import ./puzzlements { Puzzlement }
+import ./stuffs
 import ./verbs
 
 // What the words before the subject say about its number.
@@ -55,7 +57,7 @@ fn is_one(subject: [Text], number: Number) -> Bool {
 // "Hot milk" is, but not "cat drinking milk" or "cat named Honey".
 fn is_uncounted(core: [Text]) -> Bool {
   noun = core.last() else return false
-  english.is_uncounted(noun)
+  stuffs.is_uncounted(noun)
     and not core[1..].any(word => word.ends_with("ing") or word.ends_with("ed"))
 }
 
@@ -65,7 +67,7 @@ pub fn subject_size(words: [Text], verb_at: Size) -> Size {
   start = phrases.adverbs_start(words, verb_at)
   verb = words[verb_at]
   is_copula = verbs.is_copula(verb)
-  if not is_copula and english.looks_plural(words[start - 1]) { return start }
+  if not is_copula and nouns.looks_plural(words[start - 1]) { return start }
   if not has_clause(words[..start], verb) { return start }
 
   first = words[start..verb_at].find_where(
@@ -99,7 +101,7 @@ pub fn has_own_verb(words: [Text]) -> Bool {
 
     // It's the subject's own verb unless it has another, as in "names parents give children".
     core = phrases.core(before_adverbs(words, at))
-    has_two_plurals = core.count(noun => english.is_plural(noun)) > 1
+    has_two_plurals = core.count(noun => nouns.is_plural(noun)) > 1
     if phrases.is_plural(core) and not has_two_plurals and not verbs.is_modal(word) { return true }
   }
 
@@ -115,7 +117,7 @@ pub fn reports_a_statement(words: [Text]) -> Bool {
     if not verbs.can_report(word) or not could_be_verb(words, at) { continue }
     if english.is_preposition(next) { continue }  // "things cats dream about"
 
-    is_verb = if english.has_added_s(word) {
+    is_verb = if nouns.has_added_s(word) {
       // "cat claims that dogs", but not "insurance claims that involve dogs"
       could_be_singular_verb(words, at) and (not english.is_relative(next) or at + 3 == words.size)
     } else {
@@ -153,7 +155,7 @@ fn may_run_on(words: [Text], verb_at: Size) -> Bool {
     previous = words[phrases.adverbs_start(words, at) - 1]
     is_object = at == verb_at + 1 and verbs.can_follow_a_verb(word)  // "need help"
     if is_object and not verbs.can_follow_a_verb(previous) { continue }
-    if english.is_plural(previous) or (is_modal(words, at) and at + 1 < words.size) { return true }
+    if nouns.is_plural(previous) or (is_modal(words, at) and at + 1 < words.size) { return true }
     if has_relative and not english.is_adjective(previous) { return true }
   }
 
@@ -216,7 +218,7 @@ pub fn is_modal(words: [Text], at: Size) -> Bool {
   previous = words[at - 1]
   if english.is_determiner(previous) or previous.lower_ascii() is "in" | "of" { return false }
   next = words.get(phrases.after_adverbs(words, at + 1)) else return true
-  not verbs.is_modal(next) and not english.has_added_s(next)
+  not verbs.is_modal(next) and not nouns.has_added_s(next)
 }
 
 fn find_copula(words: [Text]) -> Size? {
@@ -255,10 +257,10 @@ fn find_plural_verb(words: [Text]) -> Size? {
     // "Never" may come next, or "always", which only looks plural.
     verb_at = min(phrases.after_adverbs(words, at), words.size - 1)
     verb = words[verb_at]
-    if english.has_added_s(verb) or verbs.is_singular(verb) { continue }
+    if nouns.has_added_s(verb) or verbs.is_singular(verb) { continue }
     previous = words[at - 1]
-    follows_plural = english.looks_plural(previous) and not verbs.is_auxiliary(previous)
-    if follows_plural and (verb_at > at or not english.looks_plural(verb)) { return verb_at }
+    follows_plural = nouns.looks_plural(previous) and not verbs.is_auxiliary(previous)
+    if follows_plural and (verb_at > at or not nouns.looks_plural(verb)) { return verb_at }
     if not verbs.is_known(word) or not phrases.is_plural(before_adverbs(words, at)) { continue }
 
     // As in "kings of France make cats sing".
@@ -274,10 +276,10 @@ fn find_plural_verb(words: [Text]) -> Size? {
 fn could_be_singular_verb(words: [Text], at: Size) -> Bool {
   word = words[at]
   previous = words[at - 1]
-  (verbs.is_singular(word) or english.has_added_s(word))
+  (verbs.is_singular(word) or nouns.has_added_s(word))
     and could_be_verb(words, at)
     and (phrases.has_relative(words[..at]) or not english.is_adjective(previous))
-    and not (english.is_known_noun(previous, word)
+    and not (nouns.is_known_noun(previous, word)
       and (at + 1 < words.size or not verbs.is_known(word)))
 }
 

@@ -1,188 +1,6 @@
 // Just enough English to tell that "a duck" is one of the "ducks", and to write a sentence.
 import unicode
 
-pub const irregular_plurals: Map<Text, Text> = Map.of_pairs([
-  ("alga", "algae"),
-  ("alumnus", "alumni"),
-  ("bacterium", "bacteria"),
-  ("cactus", "cacti"),
-  ("caiman", "caimans"),
-  ("child", "children"),
-  ("criterion", "criteria"),
-  ("czech", "czechs"),
-  ("die", "dice"),
-  ("echo", "echoes"),
-  ("epoch", "epochs"),
-  ("fife", "fifes"),
-  ("foot", "feet"),
-  ("fungus", "fungi"),
-  ("german", "germans"),
-  ("goose", "geese"),
-  ("gulf", "gulfs"),
-  ("hero", "heroes"),
-  ("human", "humans"),
-  ("larva", "larvae"),
-  ("leaf", "leaves"),
-  ("loaf", "loaves"),
-  ("loch", "lochs"),
-  ("louse", "lice"),
-  ("matriarch", "matriarchs"),
-  ("monarch", "monarchs"),
-  ("mouse", "mice"),
-  ("norman", "normans"),
-  ("nucleus", "nuclei"),
-  ("oligarch", "oligarchs"),
-  ("ottoman", "ottomans"),
-  ("ox", "oxen"),
-  ("patriarch", "patriarchs"),
-  ("person", "people"),
-  ("phenomenon", "phenomena"),
-  ("potato", "potatoes"),
-  ("quiz", "quizzes"),
-  ("radius", "radii"),
-  ("roman", "romans"),
-  ("shaman", "shamans"),
-  ("sheaf", "sheaves"),
-  ("stimulus", "stimuli"),
-  ("stomach", "stomachs"),
-  ("talisman", "talismans"),
-  ("thief", "thieves"),
-  ("tomato", "tomatoes"),
-  ("tooth", "teeth"),
-  ("torpedo", "torpedoes"),
-  ("vertebra", "vertebrae"),
-  ("veto", "vetoes"),
-  ("volcano", "volcanoes"),
-  ("woodlouse", "woodlice"),
-])
-
-pub const unchanging_endings = ["deer", "fish", "moose", "salmon", "sheep", "species", "squid"]
-
-// Plurals that don't look it, and words that are the same in the singular.
-const hidden_plurals = words("""
-  aircraft alumni arts bacteria bison bureaus cattle chinese clergy criteria data dice dutch emus
-  english french gnus gurus haikus hippopotami irish japanese livestock maths media menus news
-  octopi offspring phenomena physics platypi police poultry sales samurai series spacecraft sports
-  swine swiss trout tutus vermin
-  """)
-
-const hidden_plural_endings = ["ae", "children", "folk", "mice", "people"]
-
-// Singulars that look plural.
-pub const hidden_singulars = words("""
-  abdomen alias atlas axis bias canvas christmas cosmos gas ibis iris lens mantis metropolis omen
-  pancreas pelvis rhinoceros specimen tennis thermos trellis
-  """)
-
-// "No water can burn" isn't made plural.
-const uncounted_nouns = words("""
-  advice air bread butter equipment furniture gold homework honey ice information knowledge luggage
-  milk money mud music rain rice sand snow staff water
-  """)
-
-// These stuffs have a plural that means the same. "Glass" and "iron" don't, so they aren't here.
-const other_stuffs = words("""
-  bacon beef beer blood broccoli cake candy cereal chalk cheese chocolate clay clothing coal coffee
-  cotton cream custard dirt dust electricity flour fog food fruit garbage garlic gas glue grass
-  gravy hay ink jam jelly juice junk ketchup lava leather lemonade lettuce magic meat medicine metal
-  mustard nonsense oil oxygen pasta plastic poetry poison pork porridge pudding rubbish salad salt
-  sauce silk silver slime smoke soap soup spaghetti spinach steam steel sugar syrup tea toast tofu
-  trash vinegar wax wheat wine wisdom wool yogurt
-  """)
-
-pub const stuffs = uncounted_nouns + other_stuffs
-
-// One of the cakes is "a cake", though one of the waters is just "water".
-pub const counted_stuffs = words("cake candy fruit pudding salad")
-
-// An orange cat isn't an orange, so these are never taken for stuffs.
-const never_stuffs = words("human mortal orange round square")
-
-// Each is the end of a singular and the end of its plural. The first that fits is used.
-const plural_endings = [
-  ("child", "children"),
-  ("mouse", "mice"),
-  ("hero", "heroes"),
-  ("sis", "ses"),
-  ("human", "humans"),
-  ("man", "men"),
-  ("lf", "lves"),
-  ("ife", "ives"),
-  ("ay", "ays"),
-  ("ey", "eys"),
-  ("oy", "oys"),
-  ("uy", "uys"),
-  ("y", "ies"),
-  ("s", "ses"),
-  ("x", "xes"),
-  ("z", "zes"),
-  ("ch", "ches"),
-  ("sh", "shes"),
-]
-
-pub fn plural(noun: Str) -> Text {
-  lower = noun.lower_ascii()
-  if irregular_plurals.get(lower) is some(irregular) { return "{noun[..1]}{irregular[1..]}" }
-  if unchanging_endings.any(ending => lower.ends_with(ending)) { return noun }
-  if hidden_plurals.has(lower) { return noun }
-  if noun.cut_text("-in-") is (first, some(rest)) { return "{plural(first)}-in-{rest}" }
-  for (singular, replacement) in plural_endings {
-    if lower.ends_with(singular) { return "{noun[..noun.size - singular.size]}{replacement}" }
-  }
-
-  "{noun}s"
-}
-
-pub fn looks_plural(word: Str) -> Bool {
-  lower = word.lower_ascii()
-  (lower.ends_with("s") and not lower.ends_with("ss") and not lower.ends_with("us"))
-    or lower.ends_with("men")
-    or unchanging_endings.any(ending => lower.ends_with(ending))
-    or irregular_plurals.any((_, irregular) => irregular == lower)
-}
-
-// More exact than looks_plural, for a word that's known to be a noun.
-pub fn is_plural(noun: Str) -> Bool {
-  lower = noun.cut_text("-in-").0.lower_ascii()
-  hidden_plurals.has(lower)
-    or hidden_plural_endings.any(ending => lower.ends_with(ending))
-    or (looks_plural(lower) and not hidden_singulars.has(lower) and not lower.ends_with("sis"))
-}
-
-pub fn is_uncounted(noun: Str) -> Bool { uncounted_nouns.has(noun.lower_ascii()) }
-
-pub fn can_be_stuff(noun: Str) -> Bool { not never_stuffs.has(noun.lower_ascii()) }
-
-// Whether the word ends as both a plural noun and a singular verb do.
-pub fn has_added_s(word: Str) -> Bool {
-  word.lower_ascii().ends_with("s")
-    and looks_plural(word)
-    and is_plural(word)
-    and not is_common_adverb(word)
-}
-
-const common_nouns = words("""
-  animals ants bees birds boys cakes cars cats cows dogs ducks fans frogs girls hats horses kings
-  lions owls pieces pigs players rats songs students teachers things trees
-  """)
-
-const compound_nouns = [
-  "energy drinks", "folk dances", "fruit flies", "house flies", "school plays", "sports drinks",
-  "stage plays", "tea leaves", "teddy bears",
-]
-
-// Whether a word that ends in "s" is surely a noun, after that other word.
-pub fn is_known_noun(previous: Str, word: Str) -> Bool {
-  common_nouns.has(word.lower_ascii()) or compound_nouns.has("{previous} {word}".lower_ascii())
-}
-
-pub fn is_familiar_plural(word: Str) -> Bool {
-  lower = word.lower_ascii()
-  common_nouns.has(lower)
-    or lower is "men" | "women"
-    or irregular_plurals.any((_, irregular) => irregular == lower)
-}
-
 // None of these is likely to be a noun too, as "orange" and "human" are.
 const adjectives = words("""
   able afraid alive ancient angry bad bald basic beautiful big black blue brave brown clever cold
@@ -313,23 +131,5 @@ pub fn listed(items: [Text]) -> Text {
   "{items[..items.size - 1].join(", ")} and {items[items.size - 1]}"
 }
 
-test "nouns have plurals, which look plural" {
-  (one, many) = each(
-    ("duck", "ducks"),
-    ("Goose", "Geese"),
-    ("spy", "spies"),
-    ("Monday", "Mondays"),
-    ("walrus", "walruses"),
-    ("goldfish", "goldfish"),
-    ("werewolf", "werewolves"),
-    ("woman", "women"),
-    ("human", "humans"),
-    ("café", "cafés"),
-    ("superhero", "superheroes"),
-  )
-  expect plural(one) == many and looks_plural(many)
-}
-
-expect not looks_plural("pompous") and not looks_plural("hopeless")
 expect listed(words("a b c")) == "a, b and c" and listed(words("a")) == "a"
 expect capitalized("éclairs exist") == "Éclairs exist"

@@ -2,6 +2,7 @@
 import ./english
 import ./nouns
 import ./phrases
+import ./stuffs
 import ./verbs
 
 // How many words there are in the "but", "apart from" or the like that begins at that position.
@@ -27,7 +28,7 @@ pub fn follows_a_noun(words: [Text], at: Size) -> Bool {
   if not could_begin(words, at) { return false }
   not english.is_conjunction(words[at])
     or nouns.is_counted(words[at - 1])
-    or english.is_familiar_plural(english.plural(words[at - 1]))
+    or nouns.is_familiar_plural(nouns.plural(words[at - 1]))
     or nouns.is_counted(words[at + 1])
 }
 
@@ -94,6 +95,6 @@ fn names_things(words: [Text]) -> Bool {
 fn is_noun(word: Str) -> Bool {
   bare = english.without_ending(word).trim_chars(ascii_set("()"))
   nouns.is_counted(bare)
-    or english.stuffs.has(bare)
+    or stuffs.known.has(bare)
     or (bare == english.capitalized(bare) and bare != bare.upper_ascii())
 }

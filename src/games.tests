@@ -1,5 +1,4 @@
 import random
-import ./english
 
 // Types the lines, which are separated by semicolons, and returns the answer to the last.
 fn Game.play(edit self, script: Str) -> Text {

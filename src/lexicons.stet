@@ -4,11 +4,13 @@ import unicode
 import ./commands
 import ./english
 import ./logic { Form, Kind, Mergers, Statement, Term }
+import ./nouns
 import ./parentheses
 import ./phrases
 import ./plurals
 import ./sentences { Sentence }
 import ./singulars
+import ./stuffs
 import ./tenses
 import ./verbs
 
@@ -21,11 +23,11 @@ type Name =
 // A Term is a position in `names`. It keeps the spelling that was typed first, unless it's a stuff.
 pub type Lexicon {
   names: List<Name> = [],
-  kinds: Map<Text, Kind> = Map(),                                  // by key
-  individuals: Map<Text, Term> = Map(),                            // by key
-  typed_singulars: Map<Kind, Text> = Map(),                        // the first that followed a name
-  stuffs: Set<Text> = Set.of(english.stuffs.map(english.plural)),  // in the plural
-  pub readonly mergers: Mergers = Map(),                           // all so far
+  kinds: Map<Text, Kind> = Map(),                              // by key
+  individuals: Map<Text, Term> = Map(),                        // by key
+  typed_singulars: Map<Kind, Text> = Map(),                    // the first that followed a name
+  stuffs: Set<Text> = Set.of(stuffs.known.map(nouns.plural)),  // in the plural
+  pub readonly mergers: Mergers = Map(),                       // all so far
 }
 
 pub fn Lexicon.new() -> Lexicon { Lexicon {} }
@@ -53,7 +55,7 @@ fn Lexicon.individual(edit self, name: Str) -> Term {
   term
 }
 
-fn stuff_key(stuff: Str) -> Text { english.plural(unicode.name_key(stuff)) }
+fn stuff_key(stuff: Str) -> Text { nouns.plural(unicode.name_key(stuff)) }
 
 // A new stuff changes the keys, and two kinds may now have the same one.
 fn Lexicon.learn(edit self, stuff: Str) {
@@ -101,7 +103,7 @@ fn Lexicon.key(self, name: Name) -> Text {
 
 // Whether it's a stuff in the singular, such as "water" or "hot water from Paris".
 fn Lexicon.is_stuff(self, name: Name) -> Bool {
-  name.nouns().any(noun => @stuffs.has(english.plural(noun)))
+  name.nouns().any(noun => @stuffs.has(nouns.plural(noun)))
 }
 
 fn name_of(text: Str, is_subject: Bool) -> Name {
@@ -130,7 +132,7 @@ fn name_of(text: Str, is_subject: Bool) -> Name {
 }
 
 fn noun_or_description(phrase: [Text]) -> Name {
-  is_plural = english.head(phrase) is some(at) and english.looks_plural(phrase[at])
+  is_plural = english.head(phrase) is some(at) and nouns.looks_plural(phrase[at])
   if is_plural { :noun(phrase.join(" ")) } else { :description(phrase.join(" ")) }
 }
 
@@ -281,7 +283,7 @@ fn Lexicon.in_singular(self, name: Name) -> Text? {
 fn Lexicon.is_uncounted_plural(self, name: Name) -> Bool {
   @needs_no_things(name)
     and not @is_stuff(name)
-    and not english.counted_stuffs.any(stuff => name.nouns().has(english.plural(stuff)))
+    and not stuffs.counted_stuffs.any(stuff => name.nouns().has(nouns.plural(stuff)))
 }
 
 fn shows_its_number(words: [Text]) -> Bool {
@@ -345,10 +347,10 @@ fn with_labels(form: Form, subject: Str, predicate: Str) -> Text {
 pub fn Lexicon.lookalike(self, kind: Kind) -> Kind? {
   if @names[Int(kind)] is :individual(_) { return none }
   spelling = unicode.name_key(@names[Int(kind)].spelling())
-  plural = english.plural(spelling)
+  plural = nouns.plural(spelling)
   for _, other in @kinds {
     spelled = unicode.name_key(@names[Int(other)].spelling())
-    if other != kind and (spelled == plural or english.plural(spelled) == spelling) { return other }
+    if other != kind and (spelled == plural or nouns.plural(spelled) == spelling) { return other }
   }
 
   none

@@ -1,7 +1,8 @@
 // Checks the line that names a whisper's new kinds and individuals.
-import ./english
 import ./games { Game }
+import ./nouns
 import ./puzzlements { Puzzlement }
+import ./stuffs
 
 // What's said to the line, after the echo that it has to begin with.
 fn Game.remarks(edit self, line: Str) -> Text {
@@ -112,8 +113,8 @@ test "letters and stuffs have no things added" {
 }
 
 test "no stuff has things added, in either number or with more words" {
-  stuff = each(english.stuffs)
-  many = english.plural(stuff)
+  stuff = each(stuffs.known)
+  many = nouns.plural(stuff)
   for name in [stuff, many, "hot {stuff}", "{stuff} that is hot", "{many} near Rome"] {
     for typed in [name, "things that are {name}"] {
       var game = Game(seed: 0)

@@ -1,8 +1,162 @@
-// Gives "an owl" for "owls". A plural often hides its singular, as "spies" and "pies" show, and
-// then there's no answer unless the noun is in a list.
+// A noun in both numbers: "owl" gives "owls", and "owls" gives "an owl".
 import unicode
 import ./english
+import ./stuffs
 import ./verbs
+
+const irregular_plurals: Map<Text, Text> = Map.of_pairs([
+  ("alga", "algae"),
+  ("alumnus", "alumni"),
+  ("bacterium", "bacteria"),
+  ("cactus", "cacti"),
+  ("caiman", "caimans"),
+  ("child", "children"),
+  ("criterion", "criteria"),
+  ("czech", "czechs"),
+  ("die", "dice"),
+  ("echo", "echoes"),
+  ("epoch", "epochs"),
+  ("fife", "fifes"),
+  ("foot", "feet"),
+  ("fungus", "fungi"),
+  ("german", "germans"),
+  ("goose", "geese"),
+  ("gulf", "gulfs"),
+  ("hero", "heroes"),
+  ("human", "humans"),
+  ("larva", "larvae"),
+  ("leaf", "leaves"),
+  ("loaf", "loaves"),
+  ("loch", "lochs"),
+  ("louse", "lice"),
+  ("matriarch", "matriarchs"),
+  ("monarch", "monarchs"),
+  ("mouse", "mice"),
+  ("norman", "normans"),
+  ("nucleus", "nuclei"),
+  ("oligarch", "oligarchs"),
+  ("ottoman", "ottomans"),
+  ("ox", "oxen"),
+  ("patriarch", "patriarchs"),
+  ("person", "people"),
+  ("phenomenon", "phenomena"),
+  ("potato", "potatoes"),
+  ("quiz", "quizzes"),
+  ("radius", "radii"),
+  ("roman", "romans"),
+  ("shaman", "shamans"),
+  ("sheaf", "sheaves"),
+  ("stimulus", "stimuli"),
+  ("stomach", "stomachs"),
+  ("talisman", "talismans"),
+  ("thief", "thieves"),
+  ("tomato", "tomatoes"),
+  ("tooth", "teeth"),
+  ("torpedo", "torpedoes"),
+  ("vertebra", "vertebrae"),
+  ("veto", "vetoes"),
+  ("volcano", "volcanoes"),
+  ("woodlouse", "woodlice"),
+])
+
+const unchanging_endings = ["deer", "fish", "moose", "salmon", "sheep", "species", "squid"]
+
+// Plurals that don't look it, and words that are the same in the singular.
+const hidden_plurals = english.words("""
+  aircraft alumni arts bacteria bison bureaus cattle chinese clergy criteria data dice dutch emus
+  english french gnus gurus haikus hippopotami irish japanese livestock maths media menus news
+  octopi offspring phenomena physics platypi police poultry sales samurai series spacecraft sports
+  swine swiss trout tutus vermin
+  """)
+
+const hidden_plural_endings = ["ae", "children", "folk", "mice", "people"]
+
+// Singulars that look plural.
+const hidden_singulars = english.words("""
+  abdomen alias atlas axis bias canvas christmas cosmos gas ibis iris lens mantis metropolis omen
+  pancreas pelvis rhinoceros specimen tennis thermos trellis
+  """)
+
+// Each is the end of a singular and the end of its plural. The first that fits is used.
+const plural_endings = [
+  ("child", "children"),
+  ("mouse", "mice"),
+  ("hero", "heroes"),
+  ("sis", "ses"),
+  ("human", "humans"),
+  ("man", "men"),
+  ("lf", "lves"),
+  ("ife", "ives"),
+  ("ay", "ays"),
+  ("ey", "eys"),
+  ("oy", "oys"),
+  ("uy", "uys"),
+  ("y", "ies"),
+  ("s", "ses"),
+  ("x", "xes"),
+  ("z", "zes"),
+  ("ch", "ches"),
+  ("sh", "shes"),
+]
+
+pub fn plural(noun: Str) -> Text {
+  lower = noun.lower_ascii()
+  if irregular_plurals.get(lower) is some(irregular) { return "{noun[..1]}{irregular[1..]}" }
+  if unchanging_endings.any(ending => lower.ends_with(ending)) { return noun }
+  if hidden_plurals.has(lower) { return noun }
+  if noun.cut_text("-in-") is (first, some(rest)) { return "{plural(first)}-in-{rest}" }
+  for (singular, replacement) in plural_endings {
+    if lower.ends_with(singular) { return "{noun[..noun.size - singular.size]}{replacement}" }
+  }
+
+  "{noun}s"
+}
+
+pub fn looks_plural(word: Str) -> Bool {
+  lower = word.lower_ascii()
+  (lower.ends_with("s") and not lower.ends_with("ss") and not lower.ends_with("us"))
+    or lower.ends_with("men")
+    or unchanging_endings.any(ending => lower.ends_with(ending))
+    or irregular_plurals.any((_, irregular) => irregular == lower)
+}
+
+// More exact than looks_plural, for a word that's known to be a noun.
+pub fn is_plural(noun: Str) -> Bool {
+  lower = noun.cut_text("-in-").0.lower_ascii()
+  hidden_plurals.has(lower)
+    or hidden_plural_endings.any(ending => lower.ends_with(ending))
+    or (looks_plural(lower) and not hidden_singulars.has(lower) and not lower.ends_with("sis"))
+}
+
+// Whether the word ends as both a plural noun and a singular verb do.
+pub fn has_added_s(word: Str) -> Bool {
+  word.lower_ascii().ends_with("s")
+    and looks_plural(word)
+    and is_plural(word)
+    and not english.is_common_adverb(word)
+}
+
+const common_nouns = english.words("""
+  animals ants bees birds boys cakes cars cats cows dogs ducks fans frogs girls hats horses kings
+  lions owls pieces pigs players rats songs students teachers things trees
+  """)
+
+const compound_nouns = [
+  "energy drinks", "folk dances", "fruit flies", "house flies", "school plays", "sports drinks",
+  "stage plays", "tea leaves", "teddy bears",
+]
+
+// Whether a word that ends in "s" is surely a noun, after that other word.
+pub fn is_known_noun(previous: Str, word: Str) -> Bool {
+  common_nouns.has(word.lower_ascii()) or compound_nouns.has("{previous} {word}".lower_ascii())
+}
+
+pub fn is_familiar_plural(word: Str) -> Bool {
+  lower = word.lower_ascii()
+  common_nouns.has(lower)
+    or lower is "men" | "women"
+    or irregular_plurals.any((_, irregular) => irregular == lower)
+}
 
 // The endings alone would leave these in doubt, or get them wrong.
 const listed_nouns = english.words("""
@@ -19,12 +173,8 @@ const unchanging_nouns = english.words("aircraft bison samurai series spacecraft
 
 // By the plural.
 const singulars = Map.of(
-  listed_nouns
-    + unchanging_nouns
-    + english.stuffs
-    + english.hidden_singulars
-    + english.irregular_plurals.keys(),
-  noun => (english.plural(noun), copy noun),
+  listed_nouns + unchanging_nouns + stuffs.known + hidden_singulars + irregular_plurals.keys(),
+  noun => (plural(noun), copy noun),
 )
 
 // Each is the end of a plural and the end of its singular, with a slash between them.
@@ -52,19 +202,21 @@ const false_plurals = english.words("""
 // Whether the word is a plural noun that has to change before it's said of one.
 pub fn is_counted(word: Str) -> Bool {
   lower = english.without_ending(word).lower_ascii().replace("’", "'")
-  english.is_plural(lower)
+  is_plural(lower)
     and not false_plurals.has(lower)
     and not lower.ends_with("'s")
     and not english.is_common_adverb(lower)
     and not verbs.is_auxiliary(lower)
 }
 
+// A plural often hides its singular, as "spies" and "pies" show, and then there's no answer unless
+// the noun is in a list.
 pub fn singular(noun: Str) -> Text? {
   if noun.cut_text("-in-") is (first, some(rest)) { return "{try singular(first)}-in-{rest}" }
   lower = noun.lower_ascii()
   if not is_counted(noun) or only_plurals.has(lower) { return none }
   if singulars.get(lower) is some(known) { return "{noun[..1]}{known[1..]}" }
-  if english.unchanging_endings.any(ending => lower.ends_with(ending)) { return noun }
+  if unchanging_endings.any(ending => lower.ends_with(ending)) { return noun }
 
   for pair in sure_endings {
     (many, some(one)) = pair.cut('/') else panic("an ending is given in both numbers")

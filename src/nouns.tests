@@ -65,3 +65,22 @@ test "any word can be tried, and a singular is never empty" (word: Text) {
     expect not one.is_empty()
   }
 }
+
+test "nouns have plurals, which look plural" {
+  (one, many) = each(
+    ("duck", "ducks"),
+    ("Goose", "Geese"),
+    ("spy", "spies"),
+    ("Monday", "Mondays"),
+    ("walrus", "walruses"),
+    ("goldfish", "goldfish"),
+    ("werewolf", "werewolves"),
+    ("woman", "women"),
+    ("human", "humans"),
+    ("café", "cafés"),
+    ("superhero", "superheroes"),
+  )
+  expect plural(one) == many and looks_plural(many)
+}
+
+expect not looks_plural("pompous") and not looks_plural("hopeless")

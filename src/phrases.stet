@@ -2,6 +2,7 @@
 import unicode
 import ./english
 import ./exceptions
+import ./nouns
 import ./verbs
 
 // Whether the word carries a phrase on past its noun, as "near" and "wearing" do.
@@ -19,7 +20,7 @@ pub fn core(phrase: [Text]) -> [Text] {
       return phrase[..at]
     }
 
-    if english.is_plural(phrase[at - 1]) and verbs.has_ending(word, "ing") { return phrase[..at] }
+    if nouns.is_plural(phrase[at - 1]) and verbs.has_ending(word, "ing") { return phrase[..at] }
   }
 
   phrase
@@ -31,13 +32,13 @@ pub fn is_letter(phrase: [Text]) -> Bool {
 }
 
 pub fn is_plural(phrase: [Text]) -> Bool {
-  is_letter(phrase) or (core(phrase).last() is some(noun) and english.is_plural(noun))
+  is_letter(phrase) or (core(phrase).last() is some(noun) and nouns.is_plural(noun))
 }
 
 // "Sheep" is plural, but it can be singular too.
 pub fn can_be_singular(phrase: [Text]) -> Bool {
   noun = core(phrase).last() else return false
-  is_letter(phrase) or not english.is_plural(noun) or english.plural(noun) == noun
+  is_letter(phrase) or not nouns.is_plural(noun) or nouns.plural(noun) == noun
 }
 
 pub fn has_relative(phrase: [Text]) -> Bool { phrase.any(word => english.is_relative(word)) }

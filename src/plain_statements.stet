@@ -1,7 +1,6 @@
 // Reads a statement about kinds in plain English, such as "every duck that sings is a bishop".
 import ./clauses { Number, Split }
 import ./denials
-import ./english
 import ./exceptions
 import ./existence
 import ./phrases
@@ -10,6 +9,7 @@ import ./proper_names
 import ./puzzlements { Puzzlement }
 import ./quantities { Quantity }
 import ./sentences { Sentence }
+import ./stuffs
 import ./verbs
 
 pub fn parse(words: [Text]) -> Sentence {
@@ -72,7 +72,7 @@ fn keeps_its_not(verb: Str, quantity: Quantity) -> Bool {
 fn shown_stuff(words: [Text], split: Split, number: Number) -> Text? {
   subject = words[..split.subject_size]
   core = phrases.core(subject)
-  if phrases.is_letter(subject) or not english.can_be_stuff(try core.last()) { return none }
+  if phrases.is_letter(subject) or not stuffs.can_be_stuff(try core.last()) { return none }
 
   is_shown = if phrases.is_plural(subject) {
     number is :plural and split.is_singular  // "all chaos is"

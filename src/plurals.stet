@@ -1,8 +1,10 @@
 // Rewrites singular phrases in the plural, so that a kind has one name however it was typed. What
 // can't be rewritten for certain is refused.
 import ./english
+import ./nouns
 import ./phrases
 import ./puzzlements { Puzzlement }
+import ./stuffs
 import ./verbs
 
 // Gives "ducks that wear a hat" for "duck that wears a hat".
@@ -18,7 +20,7 @@ pub fn noun_phrase(phrase: [Text]) -> List<Text> {
   if may_follow_the_noun(phrase, core.size - 1) { fail Puzzlement.unclear_noun }
 
   var words = copy phrase
-  words[core.size - 1] = english.plural(core[core.size - 1])
+  words[core.size - 1] = nouns.plural(core[core.size - 1])
 
   // In "king of a country that is hot", it's the country that is hot.
   if relative_at + 1 >= words.size
@@ -43,7 +45,7 @@ fn is_plain_noun(core: [Text], next: Text?) -> Bool {
 
   // "duck Bob owns", "thing cats eat"
   if verbs.is_singular(noun) { return false }
-  if verbs.familiarity(noun) is :only_verb and english.is_plural(previous) { return false }
+  if verbs.familiarity(noun) is :only_verb and nouns.is_plural(previous) { return false }
 
   // "duck living in Paris", but not "oil painting of a duck"
   is_participle = verbs.has_ending(noun, "ed") or (verbs.has_ending(noun, "ing") and next != "of")
@@ -84,7 +86,7 @@ const lookalike_nouns = english.words("""
 fn may_follow_the_noun(phrase: [Text], at: Size) -> Bool {
   if phrase[..at].all(word => english.is_adjective(word)) { return false }
   word = phrase[at].lower_ascii()
-  if lookalike_nouns.has(word) or english.stuffs.has(word) { return false }
+  if lookalike_nouns.has(word) or stuffs.known.has(word) { return false }
   next = phrase.get(at + 1)?.lower_ascii()
   trailing_adjectives.has(word)
     or adjective_endings.any(ending => word.ends_with(ending))
@@ -109,7 +111,7 @@ fn relative_clause(words: [Text]) -> List<Text> {
   if verbs.is_singular(first) or verbs.is_modal(first) { return verb_phrase(words) }
 
   is_subject = words.get(at + 1) is some(next) and verbs.is_known(next)
-  if english.has_added_s(first) and not is_subject { fail Puzzlement.needs_plural }
+  if nouns.has_added_s(first) and not is_subject { fail Puzzlement.needs_plural }
   words
 }
 
@@ -156,7 +158,7 @@ fn next_verb_phrase(words: [Text]) -> Size? {
     if not english.is_conjunction(joiner) and not joiner.ends_with(",") { continue }
     at = phrases.after_adverbs(words, start)
     word = words.get(at) else break
-    if not english.has_added_s(word) and not verbs.is_singular(word) { continue }
+    if not nouns.has_added_s(word) and not verbs.is_singular(word) { continue }
 
     has_object = words.get(at + 1) is some(next) and not english.is_link(next)
     seems_a_verb = has_object or at > start or start == first_verb_at + 2

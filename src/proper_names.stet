@@ -1,7 +1,9 @@
 // Finds the name that a statement begins with, such as "Dad" or "Mr. Smith".
 import unicode
 import ./english
+import ./nouns
 import ./phrases
+import ./stuffs
 import ./verbs
 
 // Any word has a capital at the start of a sentence, but these don't make it about one thing.
@@ -25,8 +27,7 @@ pub fn subject_size(words: [Text]) -> Size? {
     true
   } else {
     // "Dad gnaws wood", but not "Big ducks quack"
-    english.has_added_s(verb)
-      and not (words.get(verb_at + 1) is some(next) and verbs.is_known(next))
+    nouns.has_added_s(verb) and not (words.get(verb_at + 1) is some(next) and verbs.is_known(next))
   }
 
   if is_singular { size } else { none }
@@ -52,7 +53,7 @@ fn is_name(words: [Text]) -> Bool {
 
   // "The Queen" and "Francis Bacon" are names, though neither "The" nor "Bacon" is.
   words.size > 1
-    or not (phrases.is_letter([first]) or english.stuffs.has(first) or points_to_a_noun(first))
+    or not (phrases.is_letter([first]) or stuffs.known.has(first) or points_to_a_noun(first))
 }
 
 fn cannot_begin_a_name(word: Str) -> Bool {
@@ -70,7 +71,7 @@ fn points_to_a_noun(word: Str) -> Bool {
 // "Socrates can swim" and "Penguins can swim" look alike, so only a familiar plural gives it away.
 fn is_surely_plural(name: [Text]) -> Bool {
   noun = if points_to_a_noun(name[0]) { name[1..] } else { name }
-  noun is [word] and english.is_familiar_plural(word)
+  noun is [word] and nouns.is_familiar_plural(word)
 }
 
 // Whether capitals would make the subject a name, as in "aunt may".

@@ -1,6 +1,8 @@
 // Builds sentences from parts whose meaning is known, and checks that each is read as those parts.
 import ./english
 import ./grammar
+import ./nouns
+import ./stuffs
 
 // The words that begin a singular sentence, those that begin its plural, and their form.
 const openings = [
@@ -268,7 +270,7 @@ const ways_of_saying = english.words("""
 
 test "nor does one that follows any common verb of saying or thinking" {
   do = each(ways_of_saying)
-  does = english.plural(do)
+  does = nouns.plural(do)
   for inner in [
     "dogs are silly",
     "that dogs are silly",
@@ -339,7 +341,7 @@ test "a second all or no needn't begin a statement" {
 
 test "a singular that ends in a stuff says what its plural does, or is refused" {
   (opening, _, form) = each(openings)
-  for stuff in english.stuffs {
+  for stuff in stuffs.known {
     for link in ["drinking", "eating cold", "named", "called", "made of", "that likes", "with"] {
       sentence = grammar.parse("{opening} cat {link} {stuff} can swim") catch _ { continue }
       expect sentence == meaning(form, "cats {link.replace("likes", "like")} {stuff}", "can swim")

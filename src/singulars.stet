@@ -5,6 +5,7 @@ import ./english
 import ./exceptions
 import ./nouns
 import ./phrases
+import ./stuffs
 import ./verbs
 
 // Gives "is an owl and wears hats" for "are owls and wear hats".
@@ -101,7 +102,7 @@ fn sequel(before: [Text], after: [Text]) -> Sequel {
 fn is_no_verb(word: Str) -> Bool {
   nouns.is_counted(word)
     or is_capitalized(word)
-    or english.stuffs.has(word)
+    or stuffs.known.has(word)
     or english.is_adjective(word)
     or english.is_determiner(word)
     or english.is_preposition(word)
@@ -177,7 +178,7 @@ fn is_no_modifier(word: Str) -> Bool {
     or english.begins_clause(word)
     or verbs.has_ending(word, "ing")
     or word.replace("’", "'").ends_with("'s")
-    or (nouns.is_counted(word) and english.plural(word) != word)  // but "sports cars" will do
+    or (nouns.is_counted(word) and nouns.plural(word) != word)  // but "sports cars" will do
 }
 
 // Whether "does not" can take the place of "do not". The verb needn't be known, as in "galumph".

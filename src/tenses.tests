@@ -1,5 +1,4 @@
 // Checks the wording of a denial against a table of verbs, as a grammar book gives them.
-import ./english
 import ./games { Game }
 
 // Each verb's plain form, past tense and participle.

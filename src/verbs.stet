@@ -1,6 +1,7 @@
 // The verbs that the game knows. Any verb will do after a plural, but in "no cat likes water" only
 // a list can say that "likes" is the verb and "water" isn't.
 import ./english
+import ./nouns
 
 const modals = [
   "can", "could", "did", "may", "might", "must", "ought", "shall", "should", "will", "would",
@@ -95,7 +96,7 @@ pub fn singular_form(verb: Str) -> Text {
     "do" | "go" => "{verb}es"
     "have" => "has"
     "were" => "was"
-    else => english.plural(verb)
+    else => nouns.plural(verb)
   }
 }
 

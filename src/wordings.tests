@@ -35,7 +35,7 @@ fn expect_statement_to_read_back(lexicon: Lexicon, statement: Statement) {
   expect reader.mergers == lexicon.mergers
 }
 
-const nouns = [
+const sample_nouns = [
   "ducks",
   "sheep",
   "cattle",
@@ -108,7 +108,7 @@ const deeds = [
 
 // Each is a sentence whose subject is a kind to try.
 fn introductions() -> List<Text> {
-  names = nouns.map(noun => copy noun)
+  names = sample_nouns.map(noun => copy noun)
     + descriptions.map(description => "things that are {description}")
     + deeds.map(deed => "things that {deed}")
   names.map(name => "there are {name}")

@@ -1,0 +1,31 @@
+// The stuffs, such as water and cheese, that the game knows from the start. A lexicon learns
+// others.
+import ./english
+
+// "No water can burn" isn't made plural.
+const uncounted_nouns = english.words("""
+  advice air bread butter equipment furniture gold homework honey ice information knowledge luggage
+  milk money mud music rain rice sand snow staff water
+  """)
+
+// These stuffs have a plural that means the same. "Glass" and "iron" don't, so they aren't here.
+const other_stuffs = english.words("""
+  bacon beef beer blood broccoli cake candy cereal chalk cheese chocolate clay clothing coal coffee
+  cotton cream custard dirt dust electricity flour fog food fruit garbage garlic gas glue grass
+  gravy hay ink jam jelly juice junk ketchup lava leather lemonade lettuce magic meat medicine metal
+  mustard nonsense oil oxygen pasta plastic poetry poison pork porridge pudding rubbish salad salt
+  sauce silk silver slime smoke soap soup spaghetti spinach steam steel sugar syrup tea toast tofu
+  trash vinegar wax wheat wine wisdom wool yogurt
+  """)
+
+pub const known = uncounted_nouns + other_stuffs
+
+// One of the cakes is "a cake", though one of the waters is just "water".
+pub const counted_stuffs = english.words("cake candy fruit pudding salad")
+
+// An orange cat isn't an orange, so these are never taken for stuffs.
+const never_stuffs = english.words("human mortal orange round square")
+
+pub fn is_uncounted(noun: Str) -> Bool { uncounted_nouns.has(noun.lower_ascii()) }
+
+pub fn can_be_stuff(noun: Str) -> Bool { not never_stuffs.has(noun.lower_ascii()) }
