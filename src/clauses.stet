@@ -1,12 +1,12 @@
 // Finds where a statement's subject ends, and which word is its verb. The words that each function
 // takes begin with the subject.
-import ./english
 import ./exceptions
 import ./nouns
 import ./phrases
 import ./puzzlements { Puzzlement }
 import ./stuffs
 import ./verbs
+import ./word_classes
 
 // What the words before the subject say about its number.
 pub type Number =
@@ -51,7 +51,9 @@ fn is_one(subject: [Text], number: Number) -> Bool {
 
   // "Sheep that eats meat" shows its number only in its own verb.
   [relative, verb, ..] = subject[core.size..] else return false
-  phrases.can_be_singular(subject) and english.is_relative(relative) and verbs.is_singular(verb)
+  phrases.can_be_singular(subject)
+    and word_classes.is_relative(relative)
+    and verbs.is_singular(verb)
 }
 
 // "Hot milk" is, but not "cat drinking milk" or "cat named Honey".
@@ -71,7 +73,8 @@ pub fn subject_size(words: [Text], verb_at: Size) -> Size {
   if not has_clause(words[..start], verb) { return start }
 
   first = words[start..verb_at].find_where(
-    adverb => english.precedes_its_verb(adverb) and (not is_copula or adverb is "always" | "never")
+    adverb => word_classes.precedes_its_verb(adverb)
+      and (not is_copula or adverb is "always" | "never")
   )
   if first is some(at) { start + at } else { verb_at }
 }
@@ -90,13 +93,15 @@ pub fn has_own_verb(words: [Text]) -> Bool {
   for at in 1..words.size - 1 {
     word = words[at]
     next = words[at + 1]
-    if english.is_relative(word) or english.begins_clause(word) { break }
+    if word_classes.is_relative(word) or word_classes.begins_clause(word) { break }
     if not verbs.is_known(word) or not could_be_verb(words, at) { continue }
-    if english.begins_clause(next) or (is_modal(words, at) and verbs.is_known(next)) { return true }
+    if word_classes.begins_clause(next) or (is_modal(words, at) and verbs.is_known(next)) {
+      return true
+    }
 
     // "things cats eat with spoons", "animals like cats", "fans of true love stories"
     if not verbs.is_only_a_verb(word) { continue }
-    if english.is_preposition(next) or phrases.is_adverb(words, at + 1) { continue }
+    if word_classes.is_preposition(next) or phrases.is_adverb(words, at + 1) { continue }
     if could_be_singular_verb(words, at) { return true }
 
     // It's the subject's own verb unless it has another, as in "names parents give children".
@@ -113,13 +118,14 @@ pub fn reports_a_statement(words: [Text]) -> Bool {
   for at in 1..words.size - 1 {
     word = words[at]
     next = words[at + 1]
-    if english.is_relative(word) or english.begins_clause(word) { break }
+    if word_classes.is_relative(word) or word_classes.begins_clause(word) { break }
     if not verbs.can_report(word) or not could_be_verb(words, at) { continue }
-    if english.is_preposition(next) { continue }  // "things cats dream about"
+    if word_classes.is_preposition(next) { continue }  // "things cats dream about"
 
     is_verb = if nouns.has_added_s(word) {
       // "cat claims that dogs", but not "insurance claims that involve dogs"
-      could_be_singular_verb(words, at) and (not english.is_relative(next) or at + 3 == words.size)
+      could_be_singular_verb(words, at)
+        and (not word_classes.is_relative(next) or at + 3 == words.size)
     } else {
       phrases.is_plural(before_adverbs(words, at))
     }
@@ -146,7 +152,7 @@ fn may_run_on(words: [Text], verb_at: Size) -> Bool {
     word = words[at].lower_ascii()
 
     // Any verb after such a word has its own clause, as in "ducks like to watch birds fly".
-    if english.is_relative(word) or english.begins_clause(word) { break }
+    if word_classes.is_relative(word) or word_classes.begins_clause(word) { break }
     if word == "to" or verbs.has_ending(word, "ing") { break }
     if not verbs.is_known(word) or verbs.is_singular(word) or not could_be_verb(words, at) {
       continue
@@ -156,7 +162,7 @@ fn may_run_on(words: [Text], verb_at: Size) -> Bool {
     is_object = at == verb_at + 1 and verbs.can_follow_a_verb(word)  // "need help"
     if is_object and not verbs.can_follow_a_verb(previous) { continue }
     if nouns.is_plural(previous) or (is_modal(words, at) and at + 1 < words.size) { return true }
-    if has_relative and not english.is_adjective(previous) { return true }
+    if has_relative and not word_classes.is_adjective(previous) { return true }
   }
 
   false
@@ -171,7 +177,7 @@ fn may_describe_the_subject(words: [Text], verb_at: Size) -> Bool {
   var open_clauses = 0
   for at in verb_at + 1..words.size {
     word = words[at]
-    if english.opens_a_clause(word) { open_clauses += 1 }
+    if word_classes.opens_a_clause(word) { open_clauses += 1 }
     if not verbs.is_known(word) and not verbs.is_past(word) { continue }
 
     // Each clause has one verb of its own, as in "ducks gnaw things that cats eat".
@@ -184,7 +190,7 @@ fn may_describe_the_subject(words: [Text], verb_at: Size) -> Bool {
     if verbs.is_modal(word) and not (is_modal(words, at) and at + 1 < words.size) { continue }
 
     // "wanted help", "took a long walk"
-    could_be_object = are_neighbors(words, verb_at, at) or english.is_adjective(words[at - 1])
+    could_be_object = are_neighbors(words, verb_at, at) or word_classes.is_adjective(words[at - 1])
     if not could_be_object or verbs.is_only_a_verb(word) { return true }
   }
 
@@ -194,29 +200,29 @@ fn may_describe_the_subject(words: [Text], verb_at: Size) -> Bool {
 // Whether the words before that position could be a whole subject, and any adverbs.
 fn could_be_verb(words: [Text], at: Size) -> Bool {
   word = words[at]
-  if phrases.continues(word) or english.is_determiner(word) or english.is_pronoun(word) {
+  if phrases.continues(word) or word_classes.is_determiner(word) or word_classes.is_pronoun(word) {
     return false
   }
 
   if not verbs.is_copula(word) and exceptions.is_at_the_start(words, at) { return false }
   previous_at = phrases.adverbs_start(words, at) - 1
   previous = words[previous_at].lower_ascii()
-  if english.is_relative(previous) or english.is_conjunction(previous) { return false }
-  if english.is_common_adverb(words[at - 1]) and verbs.is_auxiliary(previous) { return false }
+  if word_classes.is_relative(previous) or word_classes.is_conjunction(previous) { return false }
+  if word_classes.is_common_adverb(words[at - 1]) and verbs.is_auxiliary(previous) { return false }
   if verbs.is_copula(word) { return previous is not "he" | "she" | "we" | "they" }
   if previous is "to" | "not" | "i" | "we" | "they" { return false }
-  if english.is_determiner(words[previous_at]) { return false }
+  if word_classes.is_determiner(words[previous_at]) { return false }
   if is_modal(words, previous_at) { return false }
 
   // A preposition can end a clause, as in "cats that live outside".
-  not english.is_preposition(previous) or phrases.has_relative(words[..at])
+  not word_classes.is_preposition(previous) or phrases.has_relative(words[..at])
 }
 
 // Not so in "the can", "in May" or "trash can holds".
 pub fn is_modal(words: [Text], at: Size) -> Bool {
   if at == 0 or not verbs.is_modal(words[at]) { return false }
   previous = words[at - 1]
-  if english.is_determiner(previous) or previous.lower_ascii() is "in" | "of" { return false }
+  if word_classes.is_determiner(previous) or previous.lower_ascii() is "in" | "of" { return false }
   next = words.get(phrases.after_adverbs(words, at + 1)) else return true
   not verbs.is_modal(next) and not nouns.has_added_s(next)
 }
@@ -278,7 +284,7 @@ fn could_be_singular_verb(words: [Text], at: Size) -> Bool {
   previous = words[at - 1]
   (verbs.is_singular(word) or nouns.has_added_s(word))
     and could_be_verb(words, at)
-    and (phrases.has_relative(words[..at]) or not english.is_adjective(previous))
+    and (phrases.has_relative(words[..at]) or not word_classes.is_adjective(previous))
     and not (nouns.is_known_noun(previous, word)
       and (at + 1 < words.size or not verbs.is_known(word)))
 }

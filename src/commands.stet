@@ -1,10 +1,10 @@
 // Reads a line that the player typed.
-import ./english
 import ./grammar
+import ./prose
+import ./punctuation
 import ./seating { Diner }
 import ./second_statements
 import ./sentences { Sentence }
-import ./typing
 
 // How the player refers to a statement.
 pub type Reference = number(Int) | sentence(Sentence)
@@ -55,7 +55,7 @@ pub const help = """
 
 pub fn parse(line: [u8]) -> Command {
   text = line.utf8() else fail Unreadable {}
-  words = english.words(text.replace(":", ": "))
+  words = prose.words(text.replace(":", ": "))
   if words.any(word => word.char_list().any(c => c.is_unsafe_to_print())) { fail Unreadable {} }
 
   match words.map(word => word.lower_ascii()) {
@@ -93,7 +93,7 @@ pub fn parse(line: [u8]) -> Command {
 // A statement with a question mark asks for its proof.
 fn parse_whisper(words: [Text]) -> Command {
   (hearer, rest) = split_diner(words)
-  if typing.is_question(rest) {
+  if punctuation.is_question(rest) {
     :why(hearer, parse_reference(rest))
   } else {
     :whisper(hearer, parse_sentence(rest))
@@ -101,13 +101,13 @@ fn parse_whisper(words: [Text]) -> Command {
 }
 
 fn parse_reference(text: Str) -> Reference {
-  bare = english.without_ending(text).trim_chars(ascii_set("[]"))
+  bare = punctuation.without_ending(text).trim_chars(ascii_set("[]"))
   if bare.to_int() is some(number) { :number(number) } else { :sentence(parse_sentence(text)) }
 }
 
 // The commands that `parse` takes off the front of a longer line, and "undo".
 const reserved_commands =
-  english.words("ask challenge dare proof prove retract tell undo whisper why")
+  prose.words("ask challenge dare proof prove retract tell undo whisper why")
 
 // Refuses a name such as "Dare Devil" or "Aristotle Onassis". Whatever was printed about it would
 // lose its first word when typed back.
@@ -145,7 +145,7 @@ fn split_diner(words: [Text]) -> (Diner?, Text) {
 // As in "Aristotle is a duck". A diner's name before a whole statement addresses that diner.
 fn is_about_its_diner(words: [Text]) -> Bool {
   if diner_called(words[0]) is none { return false }
-  if not grammar.is_about_its_first_word(english.capitalized(words.join(" "))) { return false }
+  if not grammar.is_about_its_first_word(prose.capitalized(words.join(" "))) { return false }
   if second_statements.is_two_with_an_individual(words.join(" ")) { return true }
   _ = grammar.parse(words[1..].join(" ")) catch _ { return true }
   false

@@ -1,9 +1,10 @@
 // Refuses the denials that would be misread, as in "cannot swim or can fly" and "is no duck".
 import ./clauses
-import ./english
 import ./phrases
+import ./punctuation
 import ./puzzlements { Puzzlement }
 import ./verbs
+import ./word_classes
 
 // Refuses a "not" that may stop short of the end. It covers both deeds in "cannot swim or fly", but
 // only the first in "cannot swim or can fly". The words are as they were typed, and begin with a
@@ -30,7 +31,9 @@ fn stands_alone(part: [Text], before: [Text], is_singular: Bool) -> Bool {
   if is_singular and verbs.is_singular(first) { return true }
 
   // The game's own way to deny a whole kind, as in "are not things that swim or are lying"
-  if before is [_, _, "things", relative, ..] and english.is_relative(relative) { return false }
+  if before is [_, _, "things", relative, ..] and word_classes.is_relative(relative) {
+    return false
+  }
 
   // "Dad does not like cats that sing or are rich", but not "does not do that or ..."
   has_clause = phrases.has_relative(before[..before.size - 1])
@@ -54,7 +57,7 @@ fn stands_alone(part: [Text], before: [Text], is_singular: Bool) -> Bool {
 // Whether the part has an "is", a "can" or a "not", other than in a clause of its own.
 fn has_own_helper(part: [Text], first_verb: Str) -> Bool {
   for at, word in part {
-    if english.opens_a_clause(word) { break }
+    if word_classes.opens_a_clause(word) { break }
     is_helper = match (word.lower_ascii(), part.get(at + 1)) {
       ("are" | "does" | "has" | "is" | "was" | "were", _) => true
       (_, none) => false
@@ -86,7 +89,7 @@ pub fn check_no_for_not(said: [Text]) {
   is_a_denial = match lower {
     ["no", "good"] | ["no", _, "than", ..] => false
     ["no", "good", next, ..] => not phrases.continues(next)
-    ["no", next, ..] => not english.is_comparative(next)
+    ["no", next, ..] => not word_classes.is_comparative(next)
     else => false
   }
 
@@ -95,6 +98,6 @@ pub fn check_no_for_not(said: [Text]) {
 
 // Refuses "no one is perfect", which would be about "ones". The words are a whole line.
 pub fn check_no_one(words: [Text]) {
-  opening = words.first_items(4).map(word => english.without_ending(word).lower_ascii())
+  opening = words.first_items(4).map(word => punctuation.without_ending(word).lower_ascii())
   if opening is ["no", "one", ..] | ["there", "is", "no", "one"] { fail Puzzlement.no_one }
 }

@@ -1,9 +1,11 @@
 // Finds the words that leave out some of a kind, as in "birds but penguins".
-import ./english
 import ./nouns
 import ./phrases
+import ./prose
+import ./punctuation
 import ./stuffs
 import ./verbs
+import ./word_classes
 
 // How many words there are in the "but", "apart from" or the like that begins at that position.
 fn opening_size(words: [Text], at: Size) -> Size? {
@@ -26,14 +28,14 @@ pub fn is_at_the_start(words: [Text], at: Size) -> Bool {
 // ducks".
 pub fn follows_a_noun(words: [Text], at: Size) -> Bool {
   if not could_begin(words, at) { return false }
-  not english.is_conjunction(words[at])
+  not word_classes.is_conjunction(words[at])
     or nouns.is_counted(words[at - 1])
     or nouns.is_familiar_plural(nouns.plural(words[at - 1]))
     or nouns.is_counted(words[at + 1])
 }
 
 // "Nothing but fish" leaves the fish out of the nothing.
-const indefinite_pronouns = english.words("""
+const indefinite_pronouns = prose.words("""
   all anybody anyone anything else everybody everyone everything nobody no-one none nothing
   """)
 
@@ -63,7 +65,8 @@ pub fn could_narrow_the_subject(said: [Text]) -> Bool {
 // As in "on Sundays" and "when it snows", but not "for penguins".
 fn is_circumstance(words: [Text]) -> Bool {
   first = words.first() else return false
-  (english.is_preposition(first) and first.lower_ascii() != "for") or english.begins_clause(first)
+  (word_classes.is_preposition(first) and first.lower_ascii() != "for")
+    or word_classes.begins_clause(first)
 }
 
 // "But" mostly makes a contrast, as in "like dogs but not mice" and "small but fierce animals".
@@ -76,7 +79,8 @@ fn is_left_out_by_but(before: [Text], rest: [Text]) -> Bool {
     return not follows_an_object and names_things(rest[1..])
   }
 
-  not (english.is_adjective(previous) and english.is_adjective(next)) and names_things(rest)
+  not (word_classes.is_adjective(previous) and word_classes.is_adjective(next))
+    and names_things(rest)
 }
 
 // Whether the words could be a noun phrase, as "emperor penguins" could and "hate mice" couldn't.
@@ -85,16 +89,16 @@ fn names_things(words: [Text]) -> Bool {
   if first.lower_ascii() is "one" | "the" | "those" or phrases.is_letter(words) { return true }
   is_something_else = (verbs.is_known(first) and not verbs.is_singular(first))
     or is_circumstance(words)
-    or english.is_common_adverb(first)
-    or english.is_pronoun(first)
+    or word_classes.is_common_adverb(first)
+    or word_classes.is_pronoun(first)
     or first.lower_ascii() is "no" | "only"
   not is_something_else and phrases.core(words).last() is some(last) and is_noun(last)
 }
 
 // Whether it's a plural, a stuff or a name.
 fn is_noun(word: Str) -> Bool {
-  bare = english.without_ending(word).trim_chars(ascii_set("()"))
+  bare = punctuation.without_ending(word).trim_chars(ascii_set("()"))
   nouns.is_counted(bare)
     or stuffs.known.has(bare)
-    or (bare == english.capitalized(bare) and bare != bare.upper_ascii())
+    or (bare == prose.capitalized(bare) and bare != bare.upper_ascii())
 }

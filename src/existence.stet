@@ -1,6 +1,5 @@
 // Reads a statement that a kind exists or doesn't, such as "there are ducks" or "no ghosts exist".
 import ./clauses
-import ./english
 import ./logic { Form }
 import ./phrases
 import ./plurals
@@ -8,6 +7,7 @@ import ./puzzlements { Puzzlement }
 import ./quantities
 import ./sentences { Sentence }
 import ./verbs
+import ./word_classes
 
 // Returns none unless the words are such a statement. `lower` is the same words in lower case.
 pub fn parse(words: [Text], lower: [Text]) -> Sentence? {
@@ -53,7 +53,7 @@ fn existing_kind(words: [Text]) -> Text {
   match lower[3..] {
     [] => fail Puzzlement.incomplete
     ["a" | "an", _, ..] => plurals.name(kind[1..])
-    _ if english.is_determiner(kind[0]) => fail Puzzlement.needs_plural
+    _ if word_classes.is_determiner(kind[0]) => fail Puzzlement.needs_plural
     _ if lower[1] == "things" or phrases.is_plural(kind) => kind.join(" ")
     else => plurals.name(kind)
   }
@@ -71,5 +71,5 @@ fn is_only_subject(words: [Text]) -> Bool {
 
 // A verb after such a word isn't the main one.
 fn leads_into_a_verb(word: Str) -> Bool {
-  english.is_relative(word) or verbs.is_modal(word) or word is "to" | "do" | "does" | "not"
+  word_classes.is_relative(word) or verbs.is_modal(word) or word is "to" | "do" | "does" | "not"
 }

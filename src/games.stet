@@ -4,13 +4,13 @@ import ./arguments { Argument }
 import ./commands { Command, Missing, Reference, ReservedWord, Stranger, Unreadable }
 import ./dares { Dare }
 import ./dinners { Dinner }
-import ./english { listed }
 import ./grammar
 import ./logic { Statement }
 import ./menus { menus }
 import ./minds
 import ./minutes { Event }
 import ./narrators { Narrator, names, sharers }
+import ./prose { listed }
 import ./puzzlements { Puzzlement }
 import ./seating { Diner }
 import ./sentences { Sentence }

@@ -388,7 +388,7 @@ test "letters start a quarrel, and are never made plural" {
   said =
     transcript("Aristotle: all P is M; Beauvoir: some S is not M; Confucius: every S is P; dine")
   expect said.contains("Premises [1], [2] and [3] can't all be true.")
-  expect not english.words(said).any(word => word is "ses" | "Ses" | "Ms" | "Ps")
+  expect not prose.words(said).any(word => word is "ses" | "Ses" | "Ms" | "Ps")
 }
 
 // Plays two whispers in either order, and a pass.

@@ -2,17 +2,19 @@
 // back in words.
 import unicode
 import ./commands
-import ./english
 import ./logic { Form, Kind, Mergers, Statement, Term }
 import ./nouns
 import ./parentheses
 import ./phrases
 import ./plurals
+import ./prose
+import ./punctuation
 import ./sentences { Sentence }
 import ./singulars
 import ./stuffs
 import ./tenses
 import ./verbs
+import ./word_classes
 
 type Name =
   | noun(Text)         // "ducks", or "S"
@@ -46,7 +48,7 @@ pub fn Lexicon.read(edit self, sentence: Sentence) -> Statement {
   Statement(sentence.form, subject, predicate)
 }
 
-fn individual_key(name: Str) -> Text { unicode.name_key(english.without_ending(name)) }
+fn individual_key(name: Str) -> Text { unicode.name_key(punctuation.without_ending(name)) }
 
 fn Lexicon.individual(edit self, name: Str) -> Term {
   unused = Term(@names.size)
@@ -107,7 +109,7 @@ fn Lexicon.is_stuff(self, name: Name) -> Bool {
 }
 
 fn name_of(text: Str, is_subject: Bool) -> Name {
-  words = english.words(text)
+  words = prose.words(text)
   lower = words.map(word => word.lower_ascii())
 
   // Shortening "are things that are not ducks" would make it read like another form of statement.
@@ -132,7 +134,7 @@ fn name_of(text: Str, is_subject: Bool) -> Name {
 }
 
 fn noun_or_description(phrase: [Text]) -> Name {
-  is_plural = english.head(phrase) is some(at) and nouns.looks_plural(phrase[at])
+  is_plural = phrases.head(phrase) is some(at) and nouns.looks_plural(phrase[at])
   if is_plural { :noun(phrase.join(" ")) } else { :description(phrase.join(" ")) }
 }
 
@@ -143,9 +145,9 @@ fn Name.as_predicate(self) -> Text {
 // What names are compared by. "The U.S." loses its period at the end of a line, so it does here.
 // And "people who sing" are "people that sing".
 fn Name.words(self) -> List<Text> {
-  var words = english.words(english.without_ending(@as_predicate()))
+  var words = prose.words(punctuation.without_ending(@as_predicate()))
   at = phrases.core(words).size
-  if words.get(at) is some(next) and english.is_relative(next) and phrases.is_plural(words) {
+  if words.get(at) is some(next) and word_classes.is_relative(next) and phrases.is_plural(words) {
     words[at] = "that"
   }
 
@@ -182,11 +184,11 @@ fn Name.denied(self) -> Text { @briefly_denied() else "are not {@as_subject()}" 
 // Returns none if the short wording would say more than that something isn't of this kind, or might
 // not be English.
 fn Name.briefly_denied(self) -> Text? {
-  if @words().any(word => english.escapes_a_not(word)) { return none }
+  if @words().any(word => word_classes.escapes_a_not(word)) { return none }
   :deed(text) = self else return "are not {@as_predicate()}"
   (verb, rest) = text.cut(' ')
   if not verbs.is_modal(verb) and verb != "were" {
-    return if tenses.can_follow_do_not(english.words(text)) { "do not {text}" } else { none }
+    return if tenses.can_follow_do_not(prose.words(text)) { "do not {text}" } else { none }
   }
 
   if verbs.negation(verb) is not :denies { return none }
@@ -219,7 +221,7 @@ fn Lexicon.possible_labels(self, kind: Kind) -> List<Text> {
 // Whether it's a stuff in either number, like "hot water" or "tofus". To be "in water" is no stuff.
 fn Lexicon.needs_no_things(self, name: Name) -> Bool {
   first = name.words().first() else return false
-  if english.is_preposition(first) or first.lower_ascii() == "like" { return false }
+  if word_classes.is_preposition(first) or first.lower_ascii() == "like" { return false }
   @is_stuff(name) or name.nouns().any(noun => @stuffs.has(noun))
 }
 
@@ -265,8 +267,8 @@ fn Lexicon.affirmed_of_one(self, kind: Kind) -> Text? {
 }
 
 fn Lexicon.in_singular(self, name: Name) -> Text? {
-  words = english.words(name.as_predicate())
-  singular = if words is ["things", relative, _, ..] and english.is_relative(relative) {
+  words = prose.words(name.as_predicate())
+  singular = if words is ["things", relative, _, ..] and word_classes.is_relative(relative) {
     try singulars.verb_phrase(words[2..])
   } else if @is_uncounted_plural(name) {
     ["is"] + (try singulars.noun_phrase(words))
@@ -294,7 +296,7 @@ fn shows_its_number(words: [Text]) -> Bool {
 fn Lexicon.denied_of_one(self, kind: Kind) -> Text? {
   denied = try @names[Int(kind)].briefly_denied()
   if denied.strip_prefix("do not ") is some(deed) {
-    return if singulars.can_follow_does_not(english.words(deed)) { "does not {deed}" } else { none }
+    return if singulars.can_follow_does_not(prose.words(deed)) { "does not {deed}" } else { none }
   }
 
   affirmed = try @affirmed_of_one(kind)

@@ -1,9 +1,9 @@
 // Turns the minutes into dialogue, and numbers the statements so that the player can refer to them.
 import ./arguments { Argument }
-import ./english { capitalized, listed }
 import ./lexicons { Lexicon }
 import ./logic { Mergers, Statement }
 import ./minutes { Event, Objection }
+import ./prose { capitalized, listed }
 import ./seating { Diner, Fork }
 import ./sentences { Sentence }
 import ./voices { Cue }

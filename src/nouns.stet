@@ -1,8 +1,10 @@
 // A noun in both numbers: "owl" gives "owls", and "owls" gives "an owl".
 import unicode
-import ./english
+import ./prose
+import ./punctuation
 import ./stuffs
 import ./verbs
+import ./word_classes
 
 const irregular_plurals: Map<Text, Text> = Map.of_pairs([
   ("alga", "algae"),
@@ -62,7 +64,7 @@ const irregular_plurals: Map<Text, Text> = Map.of_pairs([
 const unchanging_endings = ["deer", "fish", "moose", "salmon", "sheep", "species", "squid"]
 
 // Plurals that don't look it, and words that are the same in the singular.
-const hidden_plurals = english.words("""
+const hidden_plurals = prose.words("""
   aircraft alumni arts bacteria bison bureaus cattle chinese clergy criteria data dice dutch emus
   english french gnus gurus haikus hippopotami irish japanese livestock maths media menus news
   octopi offspring phenomena physics platypi police poultry sales samurai series spacecraft sports
@@ -72,7 +74,7 @@ const hidden_plurals = english.words("""
 const hidden_plural_endings = ["ae", "children", "folk", "mice", "people"]
 
 // Singulars that look plural.
-const hidden_singulars = english.words("""
+const hidden_singulars = prose.words("""
   abdomen alias atlas axis bias canvas christmas cosmos gas ibis iris lens mantis metropolis omen
   pancreas pelvis rhinoceros specimen tennis thermos trellis
   """)
@@ -133,10 +135,10 @@ pub fn has_added_s(word: Str) -> Bool {
   word.lower_ascii().ends_with("s")
     and looks_plural(word)
     and is_plural(word)
-    and not english.is_common_adverb(word)
+    and not word_classes.is_common_adverb(word)
 }
 
-const common_nouns = english.words("""
+const common_nouns = prose.words("""
   animals ants bees birds boys cakes cars cats cows dogs ducks fans frogs girls hats horses kings
   lions owls pieces pigs players rats songs students teachers things trees
   """)
@@ -159,7 +161,7 @@ pub fn is_familiar_plural(word: Str) -> Bool {
 }
 
 // The endings alone would leave these in doubt, or get them wrong.
-const listed_nouns = english.words("""
+const listed_nouns = prose.words("""
   ache alibi ally army auntie avalanche axe baby beauty bikini bivalve bonus brownie buddy budgie
   bully bunny bus calorie canoe case cherry circus collie cookie country crisis cry curve daddy daisy
   disease dummy duty enemy fairy family ferry foe genie genius granny guppy headache hippopotamus
@@ -169,7 +171,7 @@ const listed_nouns = english.words("""
   toe tortoise trophy valve vase virus walrus yeti zombie
   """)
 
-const unchanging_nouns = english.words("aircraft bison samurai series spacecraft swine trout")
+const unchanging_nouns = prose.words("aircraft bison samurai series spacecraft swine trout")
 
 // By the plural.
 const singulars = Map.of(
@@ -178,22 +180,22 @@ const singulars = Map.of(
 )
 
 // Each is the end of a plural and the end of its singular, with a slash between them.
-const sure_endings = english.words("""
+const sure_endings = prose.words("""
   children/child men/man mice/mouse heroes/hero knives/knife wives/wife lves/lf flies/fly
   berries/berry aries/ary eries/ery ories/ory ities/ity ncies/ncy logies/logy sses/ss auses/ause
   ouses/ouse nses/nse oses/ose rses/rse eaches/each eeches/eech iches/ich nches/nch oaches/oach
   ouches/ouch rches/rch tches/tch shes/sh xes/x tzes/tz zzes/zz
   """)
 
-const doubtful_endings = english.words("ches ies is lives oes ooves rves ses eaves ieves oaves")
+const doubtful_endings = prose.words("ches ies is lives oes ooves rves ses eaves ieves oaves")
 
-const only_plurals = english.words("""
+const only_plurals = prose.words("""
   binoculars clothes goggles jeans pajamas pants pliers pyjamas remains scissors shorts sunglasses
   tights tongs trousers tweezers underpants
   """)
 
 // These look plural, but can be said of one just as they are.
-const false_plurals = english.words("""
+const false_plurals = prose.words("""
   backwards bonkers chaos chinese downstairs dutch elfish english french hers his indoors irish
   japanese news oafish ours outdoors overseas pumice raffish ramen selfish sideways standoffish swiss
   this unselfish upstairs wolfish yours
@@ -201,11 +203,11 @@ const false_plurals = english.words("""
 
 // Whether the word is a plural noun that has to change before it's said of one.
 pub fn is_counted(word: Str) -> Bool {
-  lower = english.without_ending(word).lower_ascii().replace("’", "'")
+  lower = punctuation.without_ending(word).lower_ascii().replace("’", "'")
   is_plural(lower)
     and not false_plurals.has(lower)
     and not lower.ends_with("'s")
-    and not english.is_common_adverb(lower)
+    and not word_classes.is_common_adverb(lower)
     and not verbs.is_auxiliary(lower)
 }
 
@@ -232,8 +234,8 @@ pub fn singular(noun: Str) -> Text? {
 }
 
 // Beginnings that don't sound as their first letter suggests.
-const silent_beginnings = english.words("heir honest honor honour hour")
-const y_or_w_beginnings = english.words("""
+const silent_beginnings = prose.words("heir honest honor honour hour")
+const y_or_w_beginnings = prose.words("""
   eu ewe once one- ouija ukr unanim unic unif union uniq unit univ
   """)
 

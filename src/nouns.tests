@@ -6,7 +6,7 @@ fn one_of(plural: Str) -> Text? {
 // Each entry is an article, a noun and its plural, as a dictionary gives them.
 fn entries(text: Str) -> List<(Text, Text)> {
   text.split(',').map(entry => {
-    [a, one, many] = english.words(entry) else panic("an entry has three words")
+    [a, one, many] = prose.words(entry) else panic("an entry has three words")
     ("{a} {one}", many)
   })
 }

@@ -1,7 +1,7 @@
 // A kind in parentheses is taken as it stands. This reads such kinds, and writes them.
 import ./denials
-import ./english
 import ./exceptions
+import ./prose
 import ./puzzlements { Puzzlement }
 import ./quantities
 import ./second_statements
@@ -15,8 +15,8 @@ const joints = [(") are (", false), (") are not (", true)]
 pub fn parse(words: [Text]) -> Sentence? {
   text = words.join(" ")
   (opening, some(kinds)) = (try text.strip_suffix(")")).cut_text(" (") else return none
-  (quantity, _, size) = try quantities.read(english.words(opening.lower_ascii()))
-  if size != english.words(opening).size { return none }
+  (quantity, _, size) = try quantities.read(prose.words(opening.lower_ascii()))
+  if size != prose.words(opening).size { return none }
   for (joint, is_negated) in joints {
     (subject, some(predicate)) = kinds.cut_text(joint) else continue
     if subject.is_blank() or predicate.is_blank() { fail Puzzlement.incomplete }
@@ -34,8 +34,8 @@ pub fn parse(words: [Text]) -> Sentence? {
 // In "are not (rich) or are (liars)", the last parenthesis doesn't match the first. So some of the
 // predicate is plain English, and can be misread as that can.
 fn check_loose_end(predicate: Str, is_negated: Bool) {
-  second_statements.check_for_later_names(english.words(predicate))
-  said = english.words("{if is_negated { "are not" } else { "are" }} ({predicate})")
+  second_statements.check_for_later_names(prose.words(predicate))
+  said = prose.words("{if is_negated { "are not" } else { "are" }} ({predicate})")
   if exceptions.could_narrow_the_subject(said) { fail Puzzlement.stray_exception }
   if is_negated { denials.check_reach(said, is_singular: false) }
 }
@@ -58,7 +58,7 @@ pub fn can_enclose(name: Str) -> Bool { not joints.any(((joint, _)) => name.cont
 // Ways to type a kind's name, plainest first. A stray contraction in it mustn't be expanded again,
 // and that depends on whether a parenthesis touches it.
 pub fn ways_to_enclose(name: Str) -> List<Text> {
-  words = english.words(name)
+  words = prose.words(name)
   var text = ""
   for at, word in words {
     text += match words.get(at - 1) {

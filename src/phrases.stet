@@ -1,13 +1,13 @@
 // Finds the parts of a noun phrase, such as "large ducks in hats".
 import unicode
-import ./english
 import ./exceptions
 import ./nouns
 import ./verbs
+import ./word_classes
 
 // Whether the word carries a phrase on past its noun, as "near" and "wearing" do.
 pub fn continues(word: Str) -> Bool {
-  english.is_link(word) or english.is_preposition(word) or verbs.has_ending(word, "ing")
+  word_classes.is_link(word) or word_classes.is_preposition(word) or verbs.has_ending(word, "ing")
 }
 
 // The phrase as far as its main noun. "And" doesn't end that, as in "black and white cats".
@@ -15,8 +15,10 @@ pub fn core(phrase: [Text]) -> [Text] {
   for at in 1..phrase.size {
     word = phrase[at]
     if exceptions.follows_a_noun(phrase, at) { return phrase[..at] }
-    if english.is_conjunction(word) { continue }
-    if english.is_link(word) or english.is_preposition(word) or word.lower_ascii() == "like" {
+    if word_classes.is_conjunction(word) { continue }
+    if word_classes.is_link(word)
+        or word_classes.is_preposition(word)
+        or word.lower_ascii() == "like" {
       return phrase[..at]
     }
 
@@ -24,6 +26,11 @@ pub fn core(phrase: [Text]) -> [Text] {
   }
 
   phrase
+}
+
+// The position of a phrase's main word, unless it has none, like "in Paris".
+pub fn head(phrase: [Text]) -> Size? {
+  Size.of((phrase.find_where(word => word_classes.is_link(word)) else phrase.size) - 1)
 }
 
 // A letter that's a kind's whole name, as in "all S is P", is the same in both numbers.
@@ -41,22 +48,22 @@ pub fn can_be_singular(phrase: [Text]) -> Bool {
   is_letter(phrase) or not nouns.is_plural(noun) or nouns.plural(noun) == noun
 }
 
-pub fn has_relative(phrase: [Text]) -> Bool { phrase.any(word => english.is_relative(word)) }
+pub fn has_relative(phrase: [Text]) -> Bool { phrase.any(word => word_classes.is_relative(word)) }
 
 // As in "hit by cars", but not "cut of meat".
 pub fn may_be_passive(words: [Text], at: Size) -> Bool {
   words.get(at + 1) is some(next)
-    and english.is_preposition(next)
+    and word_classes.is_preposition(next)
     and next.lower_ascii() != "of"
     and verbs.is_its_own_participle(words[at])
 }
 
 // A word in "-ly" that follows "in" or "the" is a name or an adjective.
 pub fn is_adverb(words: [Text], at: Size) -> Bool {
-  if english.is_common_adverb(words[at]) { return true }
-  if not english.looks_like_adverb(words[at]) { return false }
+  if word_classes.is_common_adverb(words[at]) { return true }
+  if not word_classes.looks_like_adverb(words[at]) { return false }
   previous = words.get(at - 1) else return true
-  not english.is_preposition(previous) and not english.is_determiner(previous)
+  not word_classes.is_preposition(previous) and not word_classes.is_determiner(previous)
 }
 
 // Where the adverbs just before that position begin. The first word never counts as one.

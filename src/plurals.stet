@@ -1,19 +1,20 @@
 // Rewrites singular phrases in the plural, so that a kind has one name however it was typed. What
 // can't be rewritten for certain is refused.
-import ./english
 import ./nouns
 import ./phrases
+import ./prose
 import ./puzzlements { Puzzlement }
 import ./stuffs
 import ./verbs
+import ./word_classes
 
 // Gives "ducks that wear a hat" for "duck that wears a hat".
 pub fn noun_phrase(phrase: [Text]) -> List<Text> {
   if phrases.is_letter(phrase) { return phrase }
   core = phrases.core(phrase)
-  relative_at = phrase.find_where(word => english.is_relative(word)) else phrase.size
+  relative_at = phrase.find_where(word => word_classes.is_relative(word)) else phrase.size
   if not is_plain_noun(core, phrase.get(core.size))
-      or phrase[..relative_at].any(word => english.begins_clause(word)) {
+      or phrase[..relative_at].any(word => word_classes.begins_clause(word)) {
     fail Puzzlement.needs_plural
   }
 
@@ -24,7 +25,7 @@ pub fn noun_phrase(phrase: [Text]) -> List<Text> {
 
   // In "king of a country that is hot", it's the country that is hot.
   if relative_at + 1 >= words.size
-      or words[..relative_at].any(word => english.is_determiner(word)) {
+      or words[..relative_at].any(word => word_classes.is_determiner(word)) {
     return words
   }
 
@@ -40,7 +41,7 @@ fn is_plain_noun(core: [Text], next: Text?) -> Bool {
   [.., previous, noun] = core else return not core.is_empty()
 
   // "duck fond of jam", "duck singing loudly", "duck taller than Bob"
-  if english.is_adjective(noun) or phrases.is_adverb(core, core.size - 1) { return false }
+  if word_classes.is_adjective(noun) or phrases.is_adverb(core, core.size - 1) { return false }
   if next == "than" { return false }
 
   // "duck Bob owns", "thing cats eat"
@@ -56,26 +57,26 @@ fn is_plain_noun(core: [Text], next: Text?) -> Bool {
 
     // "duck wearing lipstick", but not "wild dancing bear"
     has_object = verbs.has_ending(core[at], "ing") and at < core.size - 1
-    if has_object and not english.is_adjective(core[at - 1]) { return false }
+    if has_object and not word_classes.is_adjective(core[at - 1]) { return false }
   }
 
   true
 }
 
-const trailing_adjectives = english.words("""
+const trailing_adjectives = prose.words("""
   aboard abroad absent adept afloat ahead akin alike alone apart ashore aside asleep awake aware
   away certain close due eager east enough equal exempt far free guilty keen next north open
   opposite parallel prone proud ready safe sick south sure unaware unfit unworthy wary weary west
   worthy
   """)
 
-const adjective_endings = english.words("able ful ible less ous")
+const adjective_endings = prose.words("able ful ible less ous")
 
 // Many nouns end so too, but seldom before "to", as "similar" and "allergic" do.
-const doubtful_endings = english.words("al ant ar ent ic ior ive")
+const doubtful_endings = prose.words("al ant ar ent ic ior ive")
 
 // These only end as an adjective or a participle does.
-const lookalike_nouns = english.words("""
+const lookalike_nouns = prose.words("""
   being bible cable ceiling constable crucible darling duckling dumpling earring evening fable
   gosling handful herring mandible morning mouthful parable sapling seedling shilling sibling
   spoonful stable starling syllable table timetable turntable variable vegetable viking wedding
@@ -84,7 +85,7 @@ const lookalike_nouns = english.words("""
 // Whether the word at that position may only describe an earlier noun, as in "number divisible by
 // four" and "man born in Paris".
 fn may_follow_the_noun(phrase: [Text], at: Size) -> Bool {
-  if phrase[..at].all(word => english.is_adjective(word)) { return false }
+  if phrase[..at].all(word => word_classes.is_adjective(word)) { return false }
   word = phrase[at].lower_ascii()
   if lookalike_nouns.has(word) or stuffs.known.has(word) { return false }
   next = phrase.get(at + 1)?.lower_ascii()
@@ -98,9 +99,9 @@ fn may_follow_the_noun(phrase: [Text], at: Size) -> Bool {
 
 // As in "cat or dog", "duck I know" and "duck named Bob".
 fn breaks_a_name(word: Str) -> Bool {
-  english.is_conjunction(word)
-    or english.is_determiner(word)
-    or english.is_pronoun(word)
+  word_classes.is_conjunction(word)
+    or word_classes.is_determiner(word)
+    or word_classes.is_pronoun(word)
     or word.lower_ascii() is "no" | "not" | "named" | "called" | "made"
 }
 
@@ -126,7 +127,7 @@ pub fn verb_phrase(phrase: [Text]) -> List<Text> {
   var words = List<Text>(), rest = phrase
   while not rest.is_empty() {
     size = next_verb_phrase(rest) else rest.size
-    joiner = if size < rest.size and english.is_conjunction(rest[size - 1]) { 1 } else { 0 }
+    joiner = if size < rest.size and word_classes.is_conjunction(rest[size - 1]) { 1 } else { 0 }
     words += one_verb_phrase(rest[..size - joiner]) + rest[size - joiner..size]
     rest = rest[size..]
   }
@@ -155,12 +156,12 @@ fn next_verb_phrase(words: [Text]) -> Size? {
   first_verb_at = phrases.after_adverbs(words, 0)
   for start in first_verb_at + 1..words.size {
     joiner = words[start - 1]
-    if not english.is_conjunction(joiner) and not joiner.ends_with(",") { continue }
+    if not word_classes.is_conjunction(joiner) and not joiner.ends_with(",") { continue }
     at = phrases.after_adverbs(words, start)
     word = words.get(at) else break
     if not nouns.has_added_s(word) and not verbs.is_singular(word) { continue }
 
-    has_object = words.get(at + 1) is some(next) and not english.is_link(next)
+    has_object = words.get(at + 1) is some(next) and not word_classes.is_link(next)
     seems_a_verb = has_object or at > start or start == first_verb_at + 2
     if not verbs.is_known(word) and not seems_a_verb { continue }  // "eats fish and chips"
 
@@ -174,4 +175,4 @@ fn next_verb_phrase(words: [Text]) -> Size? {
   none
 }
 
-expect noun_phrase(english.words("large cup of tea")) == english.words("large cups of tea")
+expect noun_phrase(prose.words("large cup of tea")) == prose.words("large cups of tea")

@@ -1,13 +1,15 @@
 // Finds the name that a statement begins with, such as "Dad" or "Mr. Smith".
 import unicode
-import ./english
 import ./nouns
 import ./phrases
+import ./prose
+import ./punctuation
 import ./stuffs
 import ./verbs
+import ./word_classes
 
 // Any word has a capital at the start of a sentence, but these don't make it about one thing.
-const never_names = english.words("""
+const never_names = prose.words("""
   absolutely all an another any anybody anyone anything anywhere both certainly clearly each either
   enough every everybody everyone everything everywhere few fewer half hence here him how less lots
   many me more most much nearly neither no no-one nobody none noone nor not nothing nowhere
@@ -20,7 +22,7 @@ const never_names = english.words("""
 pub fn subject_size(words: [Text]) -> Size? {
   size = try name_size(words)
   verb_at = phrases.after_adverbs(words, size)
-  verb = english.without_ending(try words.get(verb_at))
+  verb = punctuation.without_ending(try words.get(verb_at))
   is_singular = if verbs.is_modal(verb) {
     not is_surely_plural(words[..size])
   } else if verbs.is_singular(verb) {
@@ -48,7 +50,7 @@ pub fn is_name_word(word: Str) -> Bool {
 
 fn is_name(words: [Text]) -> Bool {
   first = (words.first() else return false).trim_chars(".").lower_ascii()
-  if words.any(word => english.is_conjunction(word)) { return false }
+  if words.any(word => word_classes.is_conjunction(word)) { return false }
   if cannot_begin_a_name(first.replace("’", "'").cut('\'').0) { return false }
 
   // "The Queen" and "Francis Bacon" are names, though neither "The" nor "Bacon" is.
@@ -58,14 +60,14 @@ fn is_name(words: [Text]) -> Bool {
 
 fn cannot_begin_a_name(word: Str) -> Bool {
   never_names.has(word)
-    or english.is_pronoun(word)
-    or english.is_preposition(word)
-    or english.is_common_adverb(word)
-    or english.begins_clause(word)
+    or word_classes.is_pronoun(word)
+    or word_classes.is_preposition(word)
+    or word_classes.is_common_adverb(word)
+    or word_classes.begins_clause(word)
 }
 
 fn points_to_a_noun(word: Str) -> Bool {
-  english.is_determiner(word) or word.lower_ascii() is "his" | "her"
+  word_classes.is_determiner(word) or word.lower_ascii() is "his" | "her"
 }
 
 // "Socrates can swim" and "Penguins can swim" look alike, so only a familiar plural gives it away.
@@ -76,6 +78,6 @@ fn is_surely_plural(name: [Text]) -> Bool {
 
 // Whether capitals would make the subject a name, as in "aunt may".
 pub fn lacks_capitals(subject: [Text]) -> Bool {
-  name = subject.map(word => english.capitalized(word))
+  name = subject.map(word => prose.capitalized(word))
   name != subject and name_size(name) == name.size and not points_to_a_noun(name[0].lower_ascii())
 }

@@ -1,16 +1,18 @@
 // Refuses a line with two statements, such as "all ducks quack and no cats swim", which would be
 // taken for a statement about one deed. Each check cuts the words where another statement could
 // begin, and asks the readers about the pieces. That's why this module and they import each other.
-import ./english
 import ./individuals
 import ./parentheses
 import ./phrases
 import ./plain_statements
 import ./proper_names
+import ./prose
+import ./punctuation
 import ./puzzlements { Puzzlement }
 import ./quantities
 import ./typing
 import ./verbs
+import ./word_classes
 
 // The words are a whole line that doesn't begin with a name.
 pub fn check_line(words: [Text]) {
@@ -77,7 +79,7 @@ fn could_stand_alone(line: [Text]) -> Bool {
 
 // The words that the piece would have on a line of its own, without what joins it to the next.
 fn as_a_line(piece: [Text]) -> List<Text>? {
-  last = try piece.find_last_where(word => not joins_statements(english.without_ending(word)))
+  last = try piece.find_last_where(word => not joins_statements(punctuation.without_ending(word)))
   typing.words_of(piece[..last + 1].join(" "))
 }
 
@@ -111,7 +113,7 @@ fn cut_before_names(words: [Text]) -> List<List<Text>> {
 }
 
 // A full stop after one of these doesn't end a sentence.
-const titles = english.words("dr. mr. mrs. ms. prof. rev. st.")
+const titles = prose.words("dr. mr. mrs. ms. prof. rev. st.")
 
 // Each position, after the first, where a statement about somebody could begin.
 fn later_names(words: [Text]) -> List<Size> {
@@ -122,7 +124,7 @@ fn later_names(words: [Text]) -> List<Size> {
 
     // An unknown verb may well be a noun, as in "likes cakes and French cheeses".
     size = proper_names.subject_size(words[at..]) else continue
-    verb = english.without_ending(words[phrases.after_adverbs(words, at + size)])
+    verb = punctuation.without_ending(words[phrases.after_adverbs(words, at + size)])
     if verbs.is_known(verb) or verb == "exists" { starts.push(at) }
   }
 
@@ -131,17 +133,17 @@ fn later_names(words: [Text]) -> List<Size> {
 
 // As in "things that Mum and | Dad can see" and "things that J. | Smith can see".
 fn ends_amid_a_subject(words: [Text]) -> Bool {
-  end = if english.is_conjunction(words[words.size - 1]) { words.size - 1 } else { words.size }
+  end = if word_classes.is_conjunction(words[words.size - 1]) { words.size - 1 } else { words.size }
   at = words[..end].find_last_where(word => not proper_names.is_name_word(word.trim_suffix(",")))
     else return false
-  at + 1 < end and english.opens_a_clause(words[at])
+  at + 1 < end and word_classes.opens_a_clause(words[at])
 }
 
 // Whether a second statement could begin after the word.
 fn can_end_a_statement(word: Str) -> Bool {
-  joins_statements(word) or english.without_ending(word) != word
+  joins_statements(word) or punctuation.without_ending(word) != word
 }
 
 fn joins_statements(word: Str) -> Bool {
-  english.is_conjunction(word) or word.lower_ascii() is "so" | "therefore"
+  word_classes.is_conjunction(word) or word.lower_ascii() is "so" | "therefore"
 }

@@ -1,7 +1,7 @@
 // Builds sentences from parts whose meaning is known, and checks that each is read as those parts.
-import ./english
 import ./grammar
 import ./nouns
+import ./prose
 import ./stuffs
 
 // The words that begin a singular sentence, those that begin its plural, and their form.
@@ -67,7 +67,7 @@ const dictionary = [
 
 test "a singular has the plural that a dictionary gives, as a subject or a predicate" {
   for entry in each(dictionary).split(',') {
-    [one, many] = english.words(entry) else panic("an entry has two words")
+    [one, many] = prose.words(entry) else panic("an entry has two words")
     for (opening, _, form) in openings {
       expect grammar.parse("{opening} {one} is a {one}")
         == Sentence { form, subject: many, predicate: many }
@@ -262,7 +262,7 @@ test "a statement inside another doesn't become part of the subject" {
   }
 }
 
-const ways_of_saying = english.words("""
+const ways_of_saying = prose.words("""
   admit announce argue assume believe bet boast claim complain declare doubt dream fear feel guess
   hope imagine insist know pretend realize reckon say shout suppose suspect swear think whisper wish
   wonder yell

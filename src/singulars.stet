@@ -1,12 +1,14 @@
 // Rewrites what's said of many so that it's said of one. There's no answer where that can't be done
 // for certain.
 import unicode
-import ./english
 import ./exceptions
 import ./nouns
 import ./phrases
+import ./prose
+import ./punctuation
 import ./stuffs
 import ./verbs
+import ./word_classes
 
 // Gives "is an owl and wears hats" for "are owls and wear hats".
 pub fn verb_phrase(words: [Text]) -> List<Text>? {
@@ -14,9 +16,9 @@ pub fn verb_phrase(words: [Text]) -> List<Text>? {
   var singular = List<Text>(), start = 0
   for at in 1..words.size {
     joiner = words[at - 1]
-    if not (english.is_conjunction(joiner) or joiner.ends_with(",")) { continue }
-    if english.is_conjunction(words[at]) { continue }
-    end = if english.is_conjunction(joiner) { at - 1 } else { at }
+    if not (word_classes.is_conjunction(joiner) or joiner.ends_with(",")) { continue }
+    if word_classes.is_conjunction(words[at]) { continue }
+    end = if word_classes.is_conjunction(joiner) { at - 1 } else { at }
     match sequel(words[start..end], words[at..]) {
       :same_verb => {}
       :new_verb => {
@@ -32,7 +34,7 @@ pub fn verb_phrase(words: [Text]) -> List<Text>? {
 
 // As in "wag their tails" and "want to be kings".
 fn is_tied_to_the_plural(words: [Text]) -> Bool {
-  lower = words.map(word => english.without_ending(word).lower_ascii())
+  lower = words.map(word => punctuation.without_ending(word).lower_ascii())
   for at, word in lower {
     if word is "their" | "theirs" | "them" | "themselves" | "they" { return true }
     if lower[at..] is ["each", "other", ..] | ["one", "another", ..] { return true }
@@ -64,7 +66,7 @@ fn sequel(before: [Text], after: [Text]) -> Sequel {
   first_verb = (before.get(first_verb_at) else return :unclear).lower_ascii()
   at = phrases.after_adverbs(after, 0)
   word = after.get(at) else return :same_verb
-  has_object = after.get(at + 1) is some(next) and not english.is_link(next)
+  has_object = after.get(at + 1) is some(next) and not word_classes.is_link(next)
   is_bare_verb = first_verb_at + 1 == before.size
 
   if not is_plural_verb(word) {
@@ -80,7 +82,7 @@ fn sequel(before: [Text], after: [Text]) -> Sequel {
   }
 
   // "like cats that sing and dance"
-  if before.any(each => english.is_relative(each) or english.begins_clause(each)) {
+  if before.any(each => word_classes.is_relative(each) or word_classes.begins_clause(each)) {
     return :unclear
   }
 
@@ -103,10 +105,10 @@ fn is_no_verb(word: Str) -> Bool {
   nouns.is_counted(word)
     or is_capitalized(word)
     or stuffs.known.has(word)
-    or english.is_adjective(word)
-    or english.is_determiner(word)
-    or english.is_preposition(word)
-    or english.is_pronoun(word)
+    or word_classes.is_adjective(word)
+    or word_classes.is_determiner(word)
+    or word_classes.is_preposition(word)
+    or word_classes.is_pronoun(word)
 }
 
 fn is_capitalized(word: Str) -> Bool {
@@ -123,7 +125,7 @@ fn complement(words: [Text]) -> List<Text>? {
 
 fn noun_start(words: [Text]) -> Size {
   words.find_where(
-    word => not english.is_common_adverb(word)
+    word => not word_classes.is_common_adverb(word)
       or word.lower_ascii() is "very" | "really" | "quite" | "rather"
   ) else words.size
 }
@@ -132,7 +134,7 @@ fn noun_start(words: [Text]) -> Size {
 fn names_many(words: [Text]) -> Bool {
   phrase = words[noun_start(words)..]
   first = phrase.first() else return false
-  not english.is_preposition(first)
+  not word_classes.is_preposition(first)
     and first.lower_ascii() != "like"
     and phrases.core(phrase).any(word => nouns.is_counted(word))
 }
@@ -147,7 +149,7 @@ pub fn noun_phrase(phrase: [Text]) -> List<Text>? {
   // "secretly spies", but not "friendly spies"
   if modifiers.last() is some(last)
       and phrases.is_adverb(core, core.size - 2)
-      and not english.is_adjective(last) {
+      and not word_classes.is_adjective(last) {
     return none
   }
 
@@ -155,7 +157,7 @@ pub fn noun_phrase(phrase: [Text]) -> List<Text>? {
   if exceptions.could_begin(phrase, core.size) { return none }
 
   rest = phrase[core.size..]
-  if rest.first() is some(link) and english.is_relative(link) {
+  if rest.first() is some(link) and word_classes.is_relative(link) {
     return modifiers + [noun, link] + (try verb_phrase(rest[1..]))
   }
 
@@ -164,7 +166,7 @@ pub fn noun_phrase(phrase: [Text]) -> List<Text>? {
   modifiers + [noun] + rest
 }
 
-const no_modifiers = english.words("""
+const no_modifiers = prose.words("""
   all both called considered few her his many more most named no not only several some these those
   worth two three four five six seven eight nine ten
   """)
@@ -172,10 +174,10 @@ const no_modifiers = english.words("""
 // Whether an "a" would be wrong before the word, as in "my friends" and "wearing hats".
 fn is_no_modifier(word: Str) -> Bool {
   no_modifiers.has(word.lower_ascii())
-    or english.is_determiner(word)
-    or english.is_conjunction(word)
-    or english.is_pronoun(word)
-    or english.begins_clause(word)
+    or word_classes.is_determiner(word)
+    or word_classes.is_conjunction(word)
+    or word_classes.is_pronoun(word)
+    or word_classes.begins_clause(word)
     or verbs.has_ending(word, "ing")
     or word.replace("’", "'").ends_with("'s")
     or (nouns.is_counted(word) and nouns.plural(word) != word)  // but "sports cars" will do
@@ -194,11 +196,11 @@ pub fn can_follow_does_not(words: [Text]) -> Bool {
 // and that James isn't "a Jame". But "is ducks", "is a owl", "is a DUCK" and "is a purple thing"
 // are no improvement.
 pub fn better_of(worked_out: Str, typed: Str) -> Str {
-  words = english.words(typed)
+  words = prose.words(typed)
   ["is", first, ..] = words else return worked_out
   is_plural = names_many(words[1..]) and not is_article(first) and not is_capitalized(first)
   is_longer = words.count(word => not is_article(word))
-    > english.words(worked_out).count(word => not is_article(word))
+    > prose.words(worked_out).count(word => not is_article(word))
   if is_plural or is_longer or roughly(typed) == roughly(worked_out) { worked_out } else { typed }
 }
 

@@ -1,4 +1,4 @@
-fn said_of_one(plural: Str) -> Text? { verb_phrase(english.words(plural))?.join(" ") }
+fn said_of_one(plural: Str) -> Text? { verb_phrase(prose.words(plural))?.join(" ") }
 
 test "a verb agrees with one, and so does a noun after it" {
   (many, one) = each(
@@ -70,6 +70,6 @@ test "there's no singular where it would be a guess" {
 }
 
 test "does not goes only before a verb's plain form" {
-  expect can_follow_does_not(english.words(each("snore", "galumph", "always need love")))
-  expect not can_follow_does_not(english.words(each("cats eat", "never sing", "wag their tails")))
+  expect can_follow_does_not(prose.words(each("snore", "galumph", "always need love")))
+  expect not can_follow_does_not(prose.words(each("cats eat", "never sing", "wag their tails")))
 }

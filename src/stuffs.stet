@@ -1,15 +1,15 @@
 // The stuffs, such as water and cheese, that the game knows from the start. A lexicon learns
 // others.
-import ./english
+import ./prose
 
 // "No water can burn" isn't made plural.
-const uncounted_nouns = english.words("""
+const uncounted_nouns = prose.words("""
   advice air bread butter equipment furniture gold homework honey ice information knowledge luggage
   milk money mud music rain rice sand snow staff water
   """)
 
 // These stuffs have a plural that means the same. "Glass" and "iron" don't, so they aren't here.
-const other_stuffs = english.words("""
+const other_stuffs = prose.words("""
   bacon beef beer blood broccoli cake candy cereal chalk cheese chocolate clay clothing coal coffee
   cotton cream custard dirt dust electricity flour fog food fruit garbage garlic gas glue grass
   gravy hay ink jam jelly juice junk ketchup lava leather lemonade lettuce magic meat medicine metal
@@ -21,10 +21,10 @@ const other_stuffs = english.words("""
 pub const known = uncounted_nouns + other_stuffs
 
 // One of the cakes is "a cake", though one of the waters is just "water".
-pub const counted_stuffs = english.words("cake candy fruit pudding salad")
+pub const counted_stuffs = prose.words("cake candy fruit pudding salad")
 
 // An orange cat isn't an orange, so these are never taken for stuffs.
-const never_stuffs = english.words("human mortal orange round square")
+const never_stuffs = prose.words("human mortal orange round square")
 
 pub fn is_uncounted(noun: Str) -> Bool { uncounted_nouns.has(noun.lower_ascii()) }
 

@@ -1,11 +1,11 @@
 // Tells a verb's plain form from its past, by endings and by lists of the irregular verbs.
-import ./english
 import ./phrases
+import ./punctuation
 import ./verbs
 
 // Whether "do not" can go before the deed, as it can't before "wore hats" or "have eaten".
 pub fn can_follow_do_not(deed: [Text]) -> Bool {
-  words = deed.map(word => english.without_ending(word).lower_ascii())
+  words = deed.map(word => punctuation.without_ending(word).lower_ascii())
   at = phrases.after_adverbs(words, 0)
   verb = words.get(at) else return false
   if verbs.is_past(verb) or verbs.is_modal(verb) or verb is "are" | "were" { return false }

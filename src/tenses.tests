@@ -1,5 +1,6 @@
 // Checks the wording of a denial against a table of verbs, as a grammar book gives them.
 import ./games { Game }
+import ./prose
 
 // Each verb's plain form, past tense and participle.
 const principal_parts = """
@@ -50,7 +51,7 @@ fn expect_to_be_denied_with_do(deed: Str) {
 
 test "do not goes before a verb's plain form, and never before its past" {
   [plain, past, participle] =
-    english.words(each(principal_parts.split(',').list())) else panic("a verb has three parts")
+    prose.words(each(principal_parts.split(',').list())) else panic("a verb has three parts")
   for shape in ["_", "_ the vase", "often _ at night", "sing or _"] {
     expect_to_be_denied_with_do(shape.replace("_", plain))
     expect_to_be_denied_in_full(shape.replace("_", past))

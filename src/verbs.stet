@@ -1,7 +1,7 @@
 // The verbs that the game knows. Any verb will do after a plural, but in "no cat likes water" only
 // a list can say that "likes" is the verb and "water" isn't.
-import ./english
 import ./nouns
+import ./prose
 
 const modals = [
   "can", "could", "did", "may", "might", "must", "ought", "shall", "should", "will", "would",
@@ -15,7 +15,7 @@ const commonest = [
 
 // With an "s", these are hardly ever nouns. Any that could be belongs in the next list, or else
 // "all magic tricks fail" would be about magic.
-const only_verbs = english.words("""
+const only_verbs = prose.words("""
   admire admit adore agree allow amuse announce annoy appear argue arrive ask assume avoid bake
   bathe become beg begin behave believe belong bleat bleed borrow breathe bring build bury buy
   carry chew choose collect come complain contain crave croak declare deny deserve despise destroy
@@ -28,7 +28,7 @@ const only_verbs = english.words("""
   write yodel
   """)
 
-const also_nouns = english.words("""
+const also_nouns = prose.words("""
   attack bark bite blow boo bounce break burn burp buzz catch chase cheat cheer clap climb cluck
   cost count crawl cry cut dance dig dive draw dream drink drive end exercise fall fear feed fight
   find fit fizz flap float fly freeze frown gallop giggle grin growl grumble grunt hide hiss hit
@@ -40,12 +40,12 @@ const also_nouns = english.words("""
   """)
 
 // These can be nouns, or have a whole statement after them, as in "cats hope dogs are silly".
-const reporting_verbs = english.words("""
+const reporting_verbs = prose.words("""
   bet boast claim doubt dream fear guess hope shout suspect swear whisper wish wonder worry yell
   """)
 
 // The irregular past tenses that aren't participles too.
-const past_tenses = english.words("""
+const past_tenses = prose.words("""
   abode arose ate awoke bade began begat bit blew bore broke came chose clove dove drank drew drove
   fell flew forsook froze gave grew hid hove knew ran rang rode rose sang sank saw shook shrank slew
   smote spake spoke sprang stank stole strode strove swam swore threw throve took tore went woke
@@ -53,7 +53,7 @@ const past_tenses = english.words("""
   """)
 
 // As in "have eaten" and "ducks stuck in mud". Many are past tenses too.
-const irregular_participles = english.words("""
+const irregular_participles = prose.words("""
   arisen awoken beaten been begotten begun bent bereft besought bidden bitten bled blown born borne
   bought bound bred broken brought built burnt caught chosen clad cleft clung crept dealt done drawn
   dreamt driven drunk dug dwelt eaten fallen fed felt fled flown flung forgotten forsaken fought
@@ -66,19 +66,19 @@ const irregular_participles = english.words("""
   withstood woken won worn wound woven written wrought wrung
   """)
 
-const unchanging_participles = english.words("""
+const unchanging_participles = prose.words("""
   become bet burst cast come cost cut fit hit hurt let put quit read run set shut slit split spread
   thrust
   """)
 
 // These end in "ed", but are plain verbs or nouns.
-const false_participles = english.words("""
+const false_participles = prose.words("""
   biped breed embed exceed flatbed heed hotbed hundred moped proceed quadruped reed seaweed seed speed
   steed succeed watershed weed
   """)
 
 // As in "outgrown" and "misunderstood".
-const prefixes = english.words("be for fore mis misunder out over re un under up with")
+const prefixes = prose.words("be for fore mis misunder out over re un under up with")
 
 pub type Familiarity = unknown | also_noun | only_verb
 

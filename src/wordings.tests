@@ -2,10 +2,10 @@
 // typed, each statement about them means the same when it's printed and then typed back.
 import random
 import ./commands { Command }
-import ./english
 import ./grammar
 import ./lexicons { Lexicon }
 import ./logic { Form, Kind, Statement, forms_about_kinds }
+import ./prose
 import ./sentences { Sentence }
 
 // The sentence that the line whispers, asks about or retracts.
@@ -153,7 +153,7 @@ const openings = [
   "all", "all", "all the", "some", "no", "every", "not all", "there are", "there is a",
 ]
 
-const jumble = english.words("""
+const jumble = prose.words("""
   ducks ducks spies duck sheep water gloop gloops gloop M a A an the of things things that that who
   are are are is is not no some all can do don't fly flies eat galumph exist purple always and in
   like love when Éclairs U.S. why? "quack" [1] (big) ( ) :
@@ -196,7 +196,7 @@ test "a new kind's label can be typed back, for any noun, description or deed" {
   expect_label_to_read_back(lexicon, kind)
 }
 
-const awkward_words = english.words("""
+const awkward_words = prose.words("""
   ducks water waters tofus gloop gloops hot M a of in things things that who are not n't cannot can't
   isn't won’t isn'tn't cannotn't n'tn't U.S. why? "quack" [1] (big) ( ) ) : ,
   """)
@@ -257,7 +257,7 @@ test "whatever is printed about an individual can be typed back, for any kind" {
   lexicon.expect_individuals_to_read_back(kind)
 }
 
-const name_words = english.words("""
+const name_words = prose.words("""
   Dad Dad Dad DAD Aunt May Mr. Aristotle B Tell Ducks The Water Éowyn Dad's Dad. "Dad Dad,
   """)
 
@@ -288,7 +288,7 @@ test "so can what's printed about the individuals and kinds in any jumble of wor
   }
 }
 
-const clause_words = english.words("""
+const clause_words = prose.words("""
   birds birds bird penguins Pingu cheese rich divisible born wore eaten hit swim swims have has is are
   can not no no but but or or except other than apart from one such thing things that as a by to ( )
   """)

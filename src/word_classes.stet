@@ -1,8 +1,8 @@
-// Just enough English to tell that "a duck" is one of the "ducks", and to write a sentence.
-import unicode
+// Tells adjectives, adverbs and the small words that join phrases, by lists and endings.
+import ./prose
 
 // None of these is likely to be a noun too, as "orange" and "human" are.
-const adjectives = words("""
+const adjectives = prose.words("""
   able afraid alive ancient angry bad bald basic beautiful big black blue brave brown clever cold
   dead evil famous fat fierce fizzy fond friendly full funny good gray great green grey grumpy happy
   here honest hot huge hungry large lazy little long mad new nice odd old pink polar polite poor
@@ -24,9 +24,9 @@ pub fn is_comparative(word: Str) -> Bool {
 }
 
 const leading_adverbs =
-  words("almost also always ever hardly never perhaps rarely seldom sometimes usually")
+  prose.words("almost also always ever hardly never perhaps rarely seldom sometimes usually")
 
-const other_adverbs = words("""
+const other_adverbs = prose.words("""
   afterwards already anyway even indeed just maybe nevertheless now nowadays often oftentimes once
   quite rather really somehow soon still then thus today too very
   """)
@@ -38,7 +38,7 @@ pub fn is_common_adverb(word: Str) -> Bool {
 // Between two verbs, such an adverb goes with the second.
 pub fn precedes_its_verb(adverb: Str) -> Bool { leading_adverbs.has(adverb.lower_ascii()) }
 
-const not_adverbs = words("""
+const not_adverbs = prose.words("""
   ally anomaly assembly bully doily elderly family filly grizzly gully homily italy july lily
   monopoly orderly rally rely sully tally
   """)
@@ -53,7 +53,7 @@ pub fn looks_like_adverb(word: Str) -> Bool {
     and not not_adverb_endings.any(ending => word.ends_with(ending))
 }
 
-const prepositions = words("""
+const prepositions = prose.words("""
   about above across after against along among around as at before behind below beneath beside
   between beyond by during for from in including inside into near of on outside over than through to
   towards under unlike with within without worth
@@ -96,40 +96,3 @@ pub fn is_link(word: Str) -> Bool {
     or word.lower_ascii() is "of" | "in" | "on" | "at" | "to" | "by" | "for" | "from" | "with"
     or word.lower_ascii() is "without" | "under" | "than" | "and" | "or"
 }
-
-// The position of a phrase's main word, unless it has none, like "in Paris".
-pub fn head(phrase: [Text]) -> Size? {
-  Size.of((phrase.find_where(word => is_link(word)) else phrase.size) - 1)
-}
-
-pub fn words(text: Str) -> List<Text> { unicode.words(text).map(word => copy word) }
-
-const closing_marks = ascii_set(" .,;:!?\"")
-
-// The text without the marks at its end, or a statement's number such as "[3]".
-pub fn without_ending(text: Str) -> Str {
-  var rest = text
-  loop {
-    while rest.bytes.last() is some(last) and closing_marks.has(last) {
-      rest = rest[..rest.size - 1]
-    }
-
-    (before, some(word)) = rest.cut_last(' ') else return rest
-    if word.strip_prefix("[")?.strip_suffix("]")?.parse_digits(10) is none { return rest }
-    rest = before
-  }
-}
-
-pub fn capitalized(text: Str) -> Text {
-  (first, size) = text.bytes.decode_char(0) else return text
-  "{unicode.upper_char(first)}{text[size..]}"
-}
-
-// Joins the items as in "a, b and c".
-pub fn listed(items: [Text]) -> Text {
-  if items.size < 2 { return items.join("") }
-  "{items[..items.size - 1].join(", ")} and {items[items.size - 1]}"
-}
-
-expect listed(words("a b c")) == "a, b and c" and listed(words("a")) == "a"
-expect capitalized("éclairs exist") == "Éclairs exist"
