@@ -5,6 +5,7 @@ import ./nouns
 import ./phrases
 import ./puzzlements { Puzzlement }
 import ./stuffs
+import ./tenses
 import ./verbs
 import ./word_classes
 
@@ -32,7 +33,7 @@ pub fn split(words: [Text], number: Number) -> Split {
   if is_unclear or reports_a_statement(subject) { fail Puzzlement.unclear_verb }
   if may_describe_the_subject(words, verb_at) { fail Puzzlement.unclear_subject }
 
-  hides_its_number = verbs.is_modal(verb) or verbs.is_past(verb)
+  hides_its_number = verbs.is_modal(verb) or tenses.is_past(verb)
   is_singular = verbs.is_singular(verb) or (hides_its_number and is_one(subject, number))
 
   // "Every ducks swim" is clear enough, but "every cat reckons dogs swim" isn't about dogs.
@@ -171,14 +172,14 @@ fn may_run_on(words: [Text], verb_at: Size) -> Bool {
 // Whether the word that was taken for the verb needn't be one, and a known verb or a past tense
 // comes later, as in "ducks named Bob swim" and "ducks hit by cars died".
 fn may_describe_the_subject(words: [Text], verb_at: Size) -> Bool {
-  is_sure = verbs.is_known(words[verb_at]) or verbs.is_only_past(words[verb_at])
-  if is_sure and not phrases.may_be_passive(words, verb_at) { return false }
+  is_sure = verbs.is_known(words[verb_at]) or tenses.is_only_past(words[verb_at])
+  if is_sure and not tenses.may_be_passive(words, verb_at) { return false }
 
   var open_clauses = 0
   for at in verb_at + 1..words.size {
     word = words[at]
     if word_classes.opens_a_clause(word) { open_clauses += 1 }
-    if not verbs.is_known(word) and not verbs.is_past(word) { continue }
+    if not verbs.is_known(word) and not tenses.is_past(word) { continue }
 
     // Each clause has one verb of its own, as in "ducks gnaw things that cats eat".
     if open_clauses > 0 {

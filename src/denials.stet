@@ -3,6 +3,7 @@ import ./clauses
 import ./phrases
 import ./punctuation
 import ./puzzlements { Puzzlement }
+import ./tenses
 import ./verbs
 import ./word_classes
 
@@ -43,7 +44,7 @@ fn stands_alone(part: [Text], before: [Text], is_singular: Bool) -> Bool {
   if has_own_helper(part, verb) { return true }
 
   // "or went home", but not "rich or broke"
-  if verbs.is_only_past(first) and at + 1 < part.size and not has_clause { return true }
+  if tenses.is_only_past(first) and at + 1 < part.size and not has_clause { return true }
 
   // "are not rich or tell lies", but not "do not sing or dance" or "are not able to sing or dance"
   not is_singular
@@ -62,7 +63,7 @@ fn has_own_helper(part: [Text], first_verb: Str) -> Bool {
       ("are" | "does" | "has" | "is" | "was" | "were", _) => true
       (_, none) => false
       ("do", some(next)) => verbs.is_known(next)
-      ("have", some(next)) => verbs.is_participle(next)
+      ("have", some(next)) => tenses.is_participle(next)
       ("had", _) => first_verb != "have"
       ("never" | "not", _) => true
       else => verbs.is_modal(word) and (at == 0 or clauses.is_modal(part, at))

@@ -50,14 +50,6 @@ pub fn can_be_singular(phrase: [Text]) -> Bool {
 
 pub fn has_relative(phrase: [Text]) -> Bool { phrase.any(word => word_classes.is_relative(word)) }
 
-// As in "hit by cars", but not "cut of meat".
-pub fn may_be_passive(words: [Text], at: Size) -> Bool {
-  words.get(at + 1) is some(next)
-    and word_classes.is_preposition(next)
-    and next.lower_ascii() != "of"
-    and verbs.is_its_own_participle(words[at])
-}
-
 // A word in "-ly" that follows "in" or "the" is a name or an adjective.
 pub fn is_adverb(words: [Text], at: Size) -> Bool {
   if word_classes.is_common_adverb(words[at]) { return true }

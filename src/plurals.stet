@@ -5,6 +5,7 @@ import ./phrases
 import ./prose
 import ./puzzlements { Puzzlement }
 import ./stuffs
+import ./tenses
 import ./verbs
 import ./word_classes
 
@@ -92,9 +93,9 @@ fn may_follow_the_noun(phrase: [Text], at: Size) -> Bool {
   trailing_adjectives.has(word)
     or adjective_endings.any(ending => word.ends_with(ending))
     or (next == "to" and doubtful_endings.any(ending => word.ends_with(ending)))
-    or verbs.is_participle(word)
-    or phrases.may_be_passive(phrase, at)
-    or (verbs.has_a_stem(word, "ing") and next is not none | some("of" | "that" | "which" | "who"))
+    or tenses.is_participle(word)
+    or tenses.may_be_passive(phrase, at)
+    or (tenses.has_a_stem(word, "ing") and next is not none | some("of" | "that" | "which" | "who"))
 }
 
 // As in "cat or dog", "duck I know" and "duck named Bob".

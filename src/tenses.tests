@@ -1,6 +1,5 @@
 // Checks the wording of a denial against a table of verbs, as a grammar book gives them.
 import ./games { Game }
-import ./prose
 
 // Each verb's plain form, past tense and participle.
 const principal_parts = """
