@@ -22,7 +22,7 @@ pub data Split { subject_size: Size, verb_at: Size, is_singular: Bool }
 
 pub fn split(words: [Text], number: Number) -> Split {
   verb_at = find_copula(words) else choose_verb(words, number)
-  subject = words[..subject_size(words, verb_at)]
+  subject = words[..subject_end(words, verb_at)]
   verb = words[verb_at]
   is_unclear = if verbs.is_copula(verb) {
     has_own_verb(subject)
@@ -37,7 +37,7 @@ pub fn split(words: [Text], number: Number) -> Split {
   is_singular = verbs.is_singular(verb) or (hides_its_number and is_one(subject, number))
 
   // "Every ducks swim" is clear enough, but "every cat reckons dogs swim" isn't about dogs.
-  is_bare_plural = phrases.core(subject).size == 1 and phrases.is_plural(subject)
+  is_bare_plural = phrases.up_to_main_noun(subject).size == 1 and phrases.is_plural(subject)
   if number is :singular and not is_singular and not is_bare_plural { fail Puzzlement.unclear_verb }
   Split { subject_size: subject.size, verb_at, is_singular }
 }
@@ -46,8 +46,8 @@ pub fn split(words: [Text], number: Number) -> Split {
 fn is_one(subject: [Text], number: Number) -> Bool {
   if number is :plural | :members { return false }
   if number is :singular { return phrases.can_be_singular(subject) }
-  core = phrases.core(subject)
-  if is_uncounted(core) { return false }
+  core = phrases.up_to_main_noun(subject)
+  if stays_singular(core) { return false }
   if not phrases.is_plural(subject) { return true }
 
   // "Sheep that eats meat" shows its number only in its own verb.
@@ -57,20 +57,20 @@ fn is_one(subject: [Text], number: Number) -> Bool {
     and verbs.is_singular(verb)
 }
 
-// "Hot milk" is, but not "cat drinking milk" or "cat named Honey".
-fn is_uncounted(core: [Text]) -> Bool {
+// "Hot milk" does, but not "cat drinking milk" or "cat named Honey".
+fn stays_singular(core: [Text]) -> Bool {
   noun = core.last() else return false
-  stuffs.is_uncounted(noun)
+  stuffs.stays_singular(noun)
     and not core[1..].any(word => word.ends_with("ing") or word.ends_with("ed"))
 }
 
-// Adverbs before the verb go with it, unless the subject has a verb of its own that they suit, as
-// in "ducks that sing loudly eat bread".
-pub fn subject_size(words: [Text], verb_at: Size) -> Size {
+// Where the subject ends, given where the verb is. Adverbs before the verb go with it, unless
+// the subject has a verb of its own that they suit, as in "ducks that sing loudly eat bread".
+pub fn subject_end(words: [Text], verb_at: Size) -> Size {
   start = phrases.adverbs_start(words, verb_at)
   verb = words[verb_at]
   is_copula = verbs.is_copula(verb)
-  if not is_copula and nouns.looks_plural(words[start - 1]) { return start }
+  if not is_copula and nouns.is_spelled_like_a_plural(words[start - 1]) { return start }
   if not has_clause(words[..start], verb) { return start }
 
   first = words[start..verb_at].find_where(
@@ -83,9 +83,11 @@ pub fn subject_size(words: [Text], verb_at: Size) -> Size {
 // As in "ducks that sing", "cakes baked" and "things cats eat".
 fn has_clause(subject: [Text], verb: Str) -> Bool {
   if subject.size == 1 { return false }
-  from_noun = subject[phrases.core(subject).size - 1..]
+  from_noun = subject[phrases.up_to_main_noun(subject).size - 1..]
   phrases.has_relative(subject)
-    or from_noun.any(word => verbs.has_ending(word, "ing") or verbs.has_ending(word, "ed"))
+    or from_noun.any(
+      word => verbs.is_known_with_ending(word, "ing") or verbs.is_known_with_ending(word, "ed")
+    )
     or (verb.lower_ascii() == "are" and not phrases.is_plural(subject))
 }
 
@@ -94,9 +96,9 @@ pub fn has_own_verb(words: [Text]) -> Bool {
   for at in 1..words.size - 1 {
     word = words[at]
     next = words[at + 1]
-    if word_classes.is_relative(word) or word_classes.begins_clause(word) { break }
+    if word_classes.is_relative_or_subordinator(word) { break }
     if not verbs.is_known(word) or not could_be_verb(words, at) { continue }
-    if word_classes.begins_clause(next) or (is_modal(words, at) and verbs.is_known(next)) {
+    if word_classes.is_subordinator(next) or (is_modal(words, at) and verbs.is_known(next)) {
       return true
     }
 
@@ -106,8 +108,8 @@ pub fn has_own_verb(words: [Text]) -> Bool {
     if could_be_singular_verb(words, at) { return true }
 
     // It's the subject's own verb unless it has another, as in "names parents give children".
-    core = phrases.core(before_adverbs(words, at))
-    has_two_plurals = core.count(noun => nouns.is_plural(noun)) > 1
+    core = phrases.up_to_main_noun(before_adverbs(words, at))
+    has_two_plurals = core.count(noun => nouns.is_plural_if_a_noun(noun)) > 1
     if phrases.is_plural(core) and not has_two_plurals and not verbs.is_modal(word) { return true }
   }
 
@@ -119,7 +121,7 @@ pub fn reports_a_statement(words: [Text]) -> Bool {
   for at in 1..words.size - 1 {
     word = words[at]
     next = words[at + 1]
-    if word_classes.is_relative(word) or word_classes.begins_clause(word) { break }
+    if word_classes.is_relative_or_subordinator(word) { break }
     if not verbs.can_report(word) or not could_be_verb(words, at) { continue }
     if word_classes.is_preposition(next) { continue }  // "things cats dream about"
 
@@ -153,8 +155,8 @@ fn may_run_on(words: [Text], verb_at: Size) -> Bool {
     word = words[at].lower_ascii()
 
     // Any verb after such a word has its own clause, as in "ducks like to watch birds fly".
-    if word_classes.is_relative(word) or word_classes.begins_clause(word) { break }
-    if word == "to" or verbs.has_ending(word, "ing") { break }
+    if word_classes.is_relative_or_subordinator(word) { break }
+    if word == "to" or verbs.is_known_with_ending(word, "ing") { break }
     if not verbs.is_known(word) or verbs.is_singular(word) or not could_be_verb(words, at) {
       continue
     }
@@ -162,7 +164,10 @@ fn may_run_on(words: [Text], verb_at: Size) -> Bool {
     previous = words[phrases.adverbs_start(words, at) - 1]
     is_object = at == verb_at + 1 and verbs.can_follow_a_verb(word)  // "need help"
     if is_object and not verbs.can_follow_a_verb(previous) { continue }
-    if nouns.is_plural(previous) or (is_modal(words, at) and at + 1 < words.size) { return true }
+    if nouns.is_plural_if_a_noun(previous) or (is_modal(words, at) and at + 1 < words.size) {
+      return true
+    }
+
     if has_relative and not word_classes.is_adjective(previous) { return true }
   }
 
@@ -178,7 +183,7 @@ fn may_describe_the_subject(words: [Text], verb_at: Size) -> Bool {
   var open_clauses = 0
   for at in verb_at + 1..words.size {
     word = words[at]
-    if word_classes.opens_a_clause(word) { open_clauses += 1 }
+    if word_classes.opens_any_clause(word) { open_clauses += 1 }
     if not verbs.is_known(word) and not tenses.is_past(word) { continue }
 
     // Each clause has one verb of its own, as in "ducks gnaw things that cats eat".
@@ -266,8 +271,11 @@ fn find_plural_verb(words: [Text]) -> Size? {
     verb = words[verb_at]
     if nouns.has_added_s(verb) or verbs.is_singular(verb) { continue }
     previous = words[at - 1]
-    follows_plural = nouns.looks_plural(previous) and not verbs.is_auxiliary(previous)
-    if follows_plural and (verb_at > at or not nouns.looks_plural(verb)) { return verb_at }
+    follows_plural = nouns.is_spelled_like_a_plural(previous) and not verbs.is_auxiliary(previous)
+    if follows_plural and (verb_at > at or not nouns.is_spelled_like_a_plural(verb)) {
+      return verb_at
+    }
+
     if not verbs.is_known(word) or not phrases.is_plural(before_adverbs(words, at)) { continue }
 
     // As in "kings of France make cats sing".
@@ -297,7 +305,7 @@ fn find_singular_verb(words: [Text], number: Number) -> Size? {
   first = try known.first()
 
   // An unknown word may be the verb, as "stalks" is in "every cat stalks flies".
-  core_size = phrases.core(words).size
+  core_size = phrases.up_to_main_noun(words).size
   if places[0] < min(first, core_size) { return none }
   if verbs.familiarity(words[first]) is :only_verb { return first }
   if places[0] < first { return none }
@@ -345,7 +353,7 @@ fn likelier_verb(words: [Text], one: Size, many: Size, number: Number) -> Size? 
   is_adjacent = are_neighbors(words, min(one, many), max(one, many))
 
   if many < one {
-    subject = words[..subject_size(words, many)]
+    subject = words[..subject_end(words, many)]
     return match (singular, plural) {
       _ if number is :plural => many
       // "no cats have needs"
@@ -381,7 +389,7 @@ fn is_doubtful(words: [Text], verb_at: Size, number: Number) -> Bool {
   verb = words[verb_at]
   if verbs.is_modal(verb) { return false }
 
-  subject = words[..subject_size(words, verb_at)]
+  subject = words[..subject_end(words, verb_at)]
   may_be_in_subject = match verbs.familiarity(verb) {
     :unknown => phrases.can_be_singular(subject)
     :also_noun => not phrases.is_plural(subject)

@@ -58,7 +58,7 @@ fn stands_alone(part: [Text], before: [Text], is_singular: Bool) -> Bool {
 // Whether the part has an "is", a "can" or a "not", other than in a clause of its own.
 fn has_own_helper(part: [Text], first_verb: Str) -> Bool {
   for at, word in part {
-    if word_classes.opens_a_clause(word) { break }
+    if word_classes.opens_any_clause(word) { break }
     is_helper = match (word.lower_ascii(), part.get(at + 1)) {
       ("are" | "does" | "has" | "is" | "was" | "were", _) => true
       (_, none) => false

@@ -29,9 +29,9 @@ pub fn is_at_the_start(words: [Text], at: Size) -> Bool {
 pub fn follows_a_noun(words: [Text], at: Size) -> Bool {
   if not could_begin(words, at) { return false }
   not word_classes.is_conjunction(words[at])
-    or nouns.is_counted(words[at - 1])
+    or nouns.is_plural_and_a_noun(words[at - 1])
     or nouns.is_familiar_plural(nouns.plural(words[at - 1]))
-    or nouns.is_counted(words[at + 1])
+    or nouns.is_plural_and_a_noun(words[at + 1])
 }
 
 // "Nothing but fish" leaves the fish out of the nothing.
@@ -66,7 +66,7 @@ pub fn could_narrow_the_subject(said: [Text]) -> Bool {
 fn is_circumstance(words: [Text]) -> Bool {
   first = words.first() else return false
   (word_classes.is_preposition(first) and first.lower_ascii() != "for")
-    or word_classes.begins_clause(first)
+    or word_classes.is_subordinator(first)
 }
 
 // "But" mostly makes a contrast, as in "like dogs but not mice" and "small but fierce animals".
@@ -92,13 +92,13 @@ fn names_things(words: [Text]) -> Bool {
     or word_classes.is_common_adverb(first)
     or word_classes.is_pronoun(first)
     or first.lower_ascii() is "no" | "only"
-  not is_something_else and phrases.core(words).last() is some(last) and is_noun(last)
+  not is_something_else and phrases.up_to_main_noun(words).last() is some(last) and is_noun(last)
 }
 
 // Whether it's a plural, a stuff or a name.
 fn is_noun(word: Str) -> Bool {
   bare = punctuation.without_ending(word).trim_chars(ascii_set("()"))
-  nouns.is_counted(bare)
+  nouns.is_plural_and_a_noun(bare)
     or stuffs.known.has(bare)
     or (bare == prose.capitalized(bare) and bare != bare.upper_ascii())
 }

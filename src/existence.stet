@@ -64,7 +64,7 @@ fn existing_kind(words: [Text]) -> Text {
 fn is_only_subject(words: [Text]) -> Bool {
   last = words.last() else return false
   not leads_into_a_verb(last.lower_ascii())
-    and clauses.subject_size(words + ["exist"], words.size) == words.size
+    and clauses.subject_end(words + ["exist"], words.size) == words.size
     and not clauses.has_own_verb(words)
     and not clauses.reports_a_statement(words)
 }

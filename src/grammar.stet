@@ -30,5 +30,5 @@ fn parse_about_kinds(words: [Text]) -> Sentence {
 
 // Whether the text begins as "Dad is ..." does, with a name of one word.
 pub fn is_about_its_first_word(text: Str) -> Bool {
-  proper_names.subject_size(typing.words_of(text)) == 1
+  proper_names.size_before_a_verb(typing.words_of(text)) == 1
 }

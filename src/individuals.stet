@@ -12,7 +12,7 @@ import ./sentences { Sentence }
 
 // Returns none unless the words begin with a name. "Ghosts exist" doesn't.
 pub fn parse(words: [Text]) -> Sentence? {
-  size = try proper_names.subject_size(words)
+  size = try proper_names.size_before_a_verb(words)
   lower = words.map(word => word.lower_ascii())
   if existence.parse(words, lower) is not none { return none }
 

@@ -134,7 +134,8 @@ fn name_of(text: Str, is_subject: Bool) -> Name {
 }
 
 fn noun_or_description(phrase: [Text]) -> Name {
-  is_plural = phrases.head(phrase) is some(at) and nouns.looks_plural(phrase[at])
+  is_plural =
+    phrases.up_to_first_link(phrase).last() is some(word) and nouns.is_spelled_like_a_plural(word)
   if is_plural { :noun(phrase.join(" ")) } else { :description(phrase.join(" ")) }
 }
 
@@ -146,7 +147,7 @@ fn Name.as_predicate(self) -> Text {
 // And "people who sing" are "people that sing".
 fn Name.words(self) -> List<Text> {
   var words = prose.words(punctuation.without_ending(@as_predicate()))
-  at = phrases.core(words).size
+  at = phrases.up_to_main_noun(words).size
   if words.get(at) is some(next) and word_classes.is_relative(next) and phrases.is_plural(words) {
     words[at] = "that"
   }
@@ -159,7 +160,7 @@ fn Name.spelling(self) -> Text { @words().join(" ") }
 // Gives "water" and "hot water" for "hot water from Paris".
 fn Name.nouns(self) -> List<Text> {
   words = @words()
-  core = phrases.core(words)
+  core = phrases.up_to_main_noun(words)
   [core.last_items(1), core].map(noun => unicode.name_key(noun.join(" ")))
 }
 
@@ -270,7 +271,7 @@ fn Lexicon.in_singular(self, name: Name) -> Text? {
   words = prose.words(name.as_predicate())
   singular = if words is ["things", relative, _, ..] and word_classes.is_relative(relative) {
     try singulars.verb_phrase(words[2..])
-  } else if @is_uncounted_plural(name) {
+  } else if @has_a_bare_singular(name) {
     ["is"] + (try singulars.noun_phrase(words))
   } else if name is :noun(_) and not @is_stuff(name) and not shows_its_number(words) {
     return none  // "cherubim"
@@ -282,10 +283,10 @@ fn Lexicon.in_singular(self, name: Name) -> Text? {
 }
 
 // Whether it's like "hot waters", whose singular takes no "a".
-fn Lexicon.is_uncounted_plural(self, name: Name) -> Bool {
+fn Lexicon.has_a_bare_singular(self, name: Name) -> Bool {
   @needs_no_things(name)
     and not @is_stuff(name)
-    and not stuffs.counted_stuffs.any(stuff => name.nouns().has(nouns.plural(stuff)))
+    and not stuffs.with_an_article.any(stuff => name.nouns().has(nouns.plural(stuff)))
 }
 
 fn shows_its_number(words: [Text]) -> Bool {

@@ -114,7 +114,8 @@ pub fn plural(noun: Str) -> Text {
   "{noun}s"
 }
 
-pub fn looks_plural(word: Str) -> Bool {
+// Goes by the spelling alone, so "gas" and "always" pass, and "cattle" doesn't.
+pub fn is_spelled_like_a_plural(word: Str) -> Bool {
   lower = word.lower_ascii()
   (lower.ends_with("s") and not lower.ends_with("ss") and not lower.ends_with("us"))
     or lower.ends_with("men")
@@ -122,19 +123,40 @@ pub fn looks_plural(word: Str) -> Bool {
     or irregular_plurals.any((_, irregular) => irregular == lower)
 }
 
-// More exact than looks_plural, for a word that's known to be a noun.
-pub fn is_plural(noun: Str) -> Bool {
+// For a word that stands where a noun would. It knows that "cattle" is a plural and "gas" isn't,
+// but "always" still passes.
+pub fn is_plural_if_a_noun(noun: Str) -> Bool {
   lower = noun.cut_text("-in-").0.lower_ascii()
   hidden_plurals.has(lower)
     or hidden_plural_endings.any(ending => lower.ends_with(ending))
-    or (looks_plural(lower) and not hidden_singulars.has(lower) and not lower.ends_with("sis"))
+    or (is_spelled_like_a_plural(lower)
+      and not hidden_singulars.has(lower)
+      and not lower.ends_with("sis"))
+}
+
+// These look plural, but can be said of one just as they are.
+const false_plurals = prose.words("""
+  backwards bonkers chaos chinese downstairs dutch elfish english french hers his indoors irish
+  japanese news oafish ours outdoors overseas pumice raffish ramen selfish sideways standoffish swiss
+  this unselfish upstairs wolfish yours
+  """)
+
+// For any word. It leaves out those that only look like plural nouns, such as "French", "Dad's" and
+// "always", so whatever passes has to change before it's said of one.
+pub fn is_plural_and_a_noun(word: Str) -> Bool {
+  lower = punctuation.without_ending(word).lower_ascii().replace("’", "'")
+  is_plural_if_a_noun(lower)
+    and not false_plurals.has(lower)
+    and not lower.ends_with("'s")
+    and not word_classes.is_common_adverb(lower)
+    and not verbs.is_auxiliary(lower)
 }
 
 // Whether the word ends as both a plural noun and a singular verb do.
 pub fn has_added_s(word: Str) -> Bool {
   word.lower_ascii().ends_with("s")
-    and looks_plural(word)
-    and is_plural(word)
+    and is_spelled_like_a_plural(word)
+    and is_plural_if_a_noun(word)
     and not word_classes.is_common_adverb(word)
 }
 
@@ -194,29 +216,12 @@ const only_plurals = prose.words("""
   tights tongs trousers tweezers underpants
   """)
 
-// These look plural, but can be said of one just as they are.
-const false_plurals = prose.words("""
-  backwards bonkers chaos chinese downstairs dutch elfish english french hers his indoors irish
-  japanese news oafish ours outdoors overseas pumice raffish ramen selfish sideways standoffish swiss
-  this unselfish upstairs wolfish yours
-  """)
-
-// Whether the word is a plural noun that has to change before it's said of one.
-pub fn is_counted(word: Str) -> Bool {
-  lower = punctuation.without_ending(word).lower_ascii().replace("’", "'")
-  is_plural(lower)
-    and not false_plurals.has(lower)
-    and not lower.ends_with("'s")
-    and not word_classes.is_common_adverb(lower)
-    and not verbs.is_auxiliary(lower)
-}
-
 // A plural often hides its singular, as "spies" and "pies" show, and then there's no answer unless
 // the noun is in a list.
 pub fn singular(noun: Str) -> Text? {
   if noun.cut_text("-in-") is (first, some(rest)) { return "{try singular(first)}-in-{rest}" }
   lower = noun.lower_ascii()
-  if not is_counted(noun) or only_plurals.has(lower) { return none }
+  if not is_plural_and_a_noun(noun) or only_plurals.has(lower) { return none }
   if singulars.get(lower) is some(known) { return "{noun[..1]}{known[1..]}" }
   if unchanging_endings.any(ending => lower.ends_with(ending)) { return noun }
 

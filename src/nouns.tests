@@ -80,7 +80,7 @@ test "nouns have plurals, which look plural" {
     ("café", "cafés"),
     ("superhero", "superheroes"),
   )
-  expect plural(one) == many and looks_plural(many)
+  expect plural(one) == many and is_spelled_like_a_plural(many)
 }
 
-expect not looks_plural("pompous") and not looks_plural("hopeless")
+expect not is_spelled_like_a_plural("pompous") and not is_spelled_like_a_plural("hopeless")

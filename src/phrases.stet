@@ -7,11 +7,13 @@ import ./word_classes
 
 // Whether the word carries a phrase on past its noun, as "near" and "wearing" do.
 pub fn continues(word: Str) -> Bool {
-  word_classes.is_link(word) or word_classes.is_preposition(word) or verbs.has_ending(word, "ing")
+  word_classes.is_link(word)
+    or word_classes.is_preposition(word)
+    or verbs.is_known_with_ending(word, "ing")
 }
 
-// The phrase as far as its main noun. "And" doesn't end that, as in "black and white cats".
-pub fn core(phrase: [Text]) -> [Text] {
+// The core of a noun phrase, such as "black and white cats" in "black and white cats near Rome".
+pub fn up_to_main_noun(phrase: [Text]) -> [Text] {
   for at in 1..phrase.size {
     word = phrase[at]
     if exceptions.follows_a_noun(phrase, at) { return phrase[..at] }
@@ -22,15 +24,18 @@ pub fn core(phrase: [Text]) -> [Text] {
       return phrase[..at]
     }
 
-    if nouns.is_plural(phrase[at - 1]) and verbs.has_ending(word, "ing") { return phrase[..at] }
+    if nouns.is_plural_if_a_noun(phrase[at - 1]) and verbs.is_known_with_ending(word, "ing") {
+      return phrase[..at]
+    }
   }
 
   phrase
 }
 
-// The position of a phrase's main word, unless it has none, like "in Paris".
-pub fn head(phrase: [Text]) -> Size? {
-  Size.of((phrase.find_where(word => word_classes.is_link(word)) else phrase.size) - 1)
+// For words that may not be a noun phrase at all. Unlike up_to_main_noun, it stops at "and", goes
+// on past "near", and leaves nothing of "in boxes".
+pub fn up_to_first_link(phrase: [Text]) -> [Text] {
+  phrase[..phrase.find_where(word => word_classes.is_link(word)) else phrase.size]
 }
 
 // A letter that's a kind's whole name, as in "all S is P", is the same in both numbers.
@@ -39,13 +44,14 @@ pub fn is_letter(phrase: [Text]) -> Bool {
 }
 
 pub fn is_plural(phrase: [Text]) -> Bool {
-  is_letter(phrase) or (core(phrase).last() is some(noun) and nouns.is_plural(noun))
+  is_letter(phrase)
+    or (up_to_main_noun(phrase).last() is some(noun) and nouns.is_plural_if_a_noun(noun))
 }
 
 // "Sheep" is plural, but it can be singular too.
 pub fn can_be_singular(phrase: [Text]) -> Bool {
-  noun = core(phrase).last() else return false
-  is_letter(phrase) or not nouns.is_plural(noun) or nouns.plural(noun) == noun
+  noun = up_to_main_noun(phrase).last() else return false
+  is_letter(phrase) or not nouns.is_plural_if_a_noun(noun) or nouns.plural(noun) == noun
 }
 
 pub fn has_relative(phrase: [Text]) -> Bool { phrase.any(word => word_classes.is_relative(word)) }

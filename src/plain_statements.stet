@@ -71,7 +71,7 @@ fn keeps_its_not(verb: Str, quantity: Quantity) -> Bool {
 // can".
 fn shown_stuff(words: [Text], split: Split, number: Number) -> Text? {
   subject = words[..split.subject_size]
-  core = phrases.core(subject)
+  core = phrases.up_to_main_noun(subject)
   if phrases.is_letter(subject) or not stuffs.can_be_stuff(try core.last()) { return none }
 
   is_shown = if phrases.is_plural(subject) {

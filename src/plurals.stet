@@ -12,10 +12,10 @@ import ./word_classes
 // Gives "ducks that wear a hat" for "duck that wears a hat".
 pub fn noun_phrase(phrase: [Text]) -> List<Text> {
   if phrases.is_letter(phrase) { return phrase }
-  core = phrases.core(phrase)
+  core = phrases.up_to_main_noun(phrase)
   relative_at = phrase.find_where(word => word_classes.is_relative(word)) else phrase.size
   if not is_plain_noun(core, phrase.get(core.size))
-      or phrase[..relative_at].any(word => word_classes.begins_clause(word)) {
+      or phrase[..relative_at].any(word => word_classes.is_subordinator(word)) {
     fail Puzzlement.needs_plural
   }
 
@@ -47,17 +47,18 @@ fn is_plain_noun(core: [Text], next: Text?) -> Bool {
 
   // "duck Bob owns", "thing cats eat"
   if verbs.is_singular(noun) { return false }
-  if verbs.familiarity(noun) is :only_verb and nouns.is_plural(previous) { return false }
+  if verbs.familiarity(noun) is :only_verb and nouns.is_plural_if_a_noun(previous) { return false }
 
   // "duck living in Paris", but not "oil painting of a duck"
-  is_participle = verbs.has_ending(noun, "ed") or (verbs.has_ending(noun, "ing") and next != "of")
+  is_participle = verbs.is_known_with_ending(noun, "ed")
+    or (verbs.is_known_with_ending(noun, "ing") and next != "of")
   if is_participle and next is not none { return false }
 
   for at in 1..core.size {
     if breaks_a_name(core[at]) { return false }
 
     // "duck wearing lipstick", but not "wild dancing bear"
-    has_object = verbs.has_ending(core[at], "ing") and at < core.size - 1
+    has_object = verbs.is_known_with_ending(core[at], "ing") and at < core.size - 1
     if has_object and not word_classes.is_adjective(core[at - 1]) { return false }
   }
 
@@ -95,7 +96,8 @@ fn may_follow_the_noun(phrase: [Text], at: Size) -> Bool {
     or (next == "to" and doubtful_endings.any(ending => word.ends_with(ending)))
     or tenses.is_participle(word)
     or tenses.may_be_passive(phrase, at)
-    or (tenses.has_a_stem(word, "ing") and next is not none | some("of" | "that" | "which" | "who"))
+    or (tenses.has_a_syllable_before(word, "ing")
+      and next is not none | some("of" | "that" | "which" | "who"))
 }
 
 // As in "cat or dog", "duck I know" and "duck named Bob".

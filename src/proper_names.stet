@@ -19,12 +19,12 @@ const never_names = prose.words("""
   """)
 
 // How many of the first words are a name, if a verb that could be singular comes next.
-pub fn subject_size(words: [Text]) -> Size? {
+pub fn size_before_a_verb(words: [Text]) -> Size? {
   size = try name_size(words)
   verb_at = phrases.after_adverbs(words, size)
   verb = punctuation.without_ending(try words.get(verb_at))
   is_singular = if verbs.is_modal(verb) {
-    not is_surely_plural(words[..size])
+    not is_a_familiar_plural(words[..size])
   } else if verbs.is_singular(verb) {
     true
   } else {
@@ -63,7 +63,7 @@ fn cannot_begin_a_name(word: Str) -> Bool {
     or word_classes.is_pronoun(word)
     or word_classes.is_preposition(word)
     or word_classes.is_common_adverb(word)
-    or word_classes.begins_clause(word)
+    or word_classes.is_subordinator(word)
 }
 
 fn points_to_a_noun(word: Str) -> Bool {
@@ -71,7 +71,7 @@ fn points_to_a_noun(word: Str) -> Bool {
 }
 
 // "Socrates can swim" and "Penguins can swim" look alike, so only a familiar plural gives it away.
-fn is_surely_plural(name: [Text]) -> Bool {
+fn is_a_familiar_plural(name: [Text]) -> Bool {
   noun = if points_to_a_noun(name[0]) { name[1..] } else { name }
   noun is [word] and nouns.is_familiar_plural(word)
 }

@@ -123,7 +123,7 @@ fn later_names(words: [Text]) -> List<Size> {
     if not can_end_a_statement(previous) or titles.has(previous.lower_ascii()) { continue }
 
     // An unknown verb may well be a noun, as in "likes cakes and French cheeses".
-    size = proper_names.subject_size(words[at..]) else continue
+    size = proper_names.size_before_a_verb(words[at..]) else continue
     verb = punctuation.without_ending(words[phrases.after_adverbs(words, at + size)])
     if verbs.is_known(verb) or verb == "exists" { starts.push(at) }
   }
@@ -136,7 +136,7 @@ fn ends_amid_a_subject(words: [Text]) -> Bool {
   end = if word_classes.is_conjunction(words[words.size - 1]) { words.size - 1 } else { words.size }
   at = words[..end].find_last_where(word => not proper_names.is_name_word(word.trim_suffix(",")))
     else return false
-  at + 1 < end and word_classes.opens_a_clause(words[at])
+  at + 1 < end and word_classes.opens_any_clause(words[at])
 }
 
 // Whether a second statement could begin after the word.

@@ -82,9 +82,7 @@ fn sequel(before: [Text], after: [Text]) -> Sequel {
   }
 
   // "like cats that sing and dance"
-  if before.any(each => word_classes.is_relative(each) or word_classes.begins_clause(each)) {
-    return :unclear
-  }
+  if before.any(each => word_classes.is_relative_or_subordinator(each)) { return :unclear }
 
   if verbs.is_modal(word) or word.lower_ascii() is "are" | "were" { return :new_verb }
 
@@ -102,7 +100,7 @@ fn sequel(before: [Text], after: [Text]) -> Sequel {
 
 // Whether a word that isn't a known verb is surely something else.
 fn is_no_verb(word: Str) -> Bool {
-  nouns.is_counted(word)
+  nouns.is_plural_and_a_noun(word)
     or is_capitalized(word)
     or stuffs.known.has(word)
     or word_classes.is_adjective(word)
@@ -136,12 +134,12 @@ fn names_many(words: [Text]) -> Bool {
   first = phrase.first() else return false
   not word_classes.is_preposition(first)
     and first.lower_ascii() != "like"
-    and phrases.core(phrase).any(word => nouns.is_counted(word))
+    and phrases.up_to_main_noun(phrase).any(word => nouns.is_plural_and_a_noun(word))
 }
 
 // Gives "large duck that sings" for "large ducks that sing".
 pub fn noun_phrase(phrase: [Text]) -> List<Text>? {
-  core = phrases.core(phrase)
+  core = phrases.up_to_main_noun(phrase)
   noun = try nouns.singular(try core.last())
   modifiers = core[..core.size - 1]
   if modifiers.any(word => is_no_modifier(word)) { return none }
@@ -177,10 +175,11 @@ fn is_no_modifier(word: Str) -> Bool {
     or word_classes.is_determiner(word)
     or word_classes.is_conjunction(word)
     or word_classes.is_pronoun(word)
-    or word_classes.begins_clause(word)
-    or verbs.has_ending(word, "ing")
+    or word_classes.is_subordinator(word)
+    or verbs.is_known_with_ending(word, "ing")
     or word.replace("’", "'").ends_with("'s")
-    or (nouns.is_counted(word) and nouns.plural(word) != word)  // but "sports cars" will do
+    // but "sports cars" will do
+    or (nouns.is_plural_and_a_noun(word) and nouns.plural(word) != word)
 }
 
 // Whether "does not" can take the place of "do not". The verb needn't be known, as in "galumph".

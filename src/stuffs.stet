@@ -2,8 +2,8 @@
 // others.
 import ./prose
 
-// "No water can burn" isn't made plural.
-const uncounted_nouns = prose.words("""
+// These are hardly ever plural.
+const always_singular = prose.words("""
   advice air bread butter equipment furniture gold homework honey ice information knowledge luggage
   milk money mud music rain rice sand snow staff water
   """)
@@ -18,14 +18,15 @@ const other_stuffs = prose.words("""
   trash vinegar wax wheat wine wisdom wool yogurt
   """)
 
-pub const known = uncounted_nouns + other_stuffs
+pub const known = always_singular + other_stuffs
 
 // One of the cakes is "a cake", though one of the waters is just "water".
-pub const counted_stuffs = prose.words("cake candy fruit pudding salad")
+pub const with_an_article = prose.words("cake candy fruit pudding salad")
 
 // An orange cat isn't an orange, so these are never taken for stuffs.
 const never_stuffs = prose.words("human mortal orange round square")
 
-pub fn is_uncounted(noun: Str) -> Bool { uncounted_nouns.has(noun.lower_ascii()) }
+// "No water can burn" isn't made plural, though "no cheese can burn" is.
+pub fn stays_singular(noun: Str) -> Bool { always_singular.has(noun.lower_ascii()) }
 
 pub fn can_be_stuff(noun: Str) -> Bool { not never_stuffs.has(noun.lower_ascii()) }

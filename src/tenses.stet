@@ -44,7 +44,9 @@ const prefixes = prose.words("be for fore mis misunder out over re un under up w
 // Whether the word looks like "divided" or "eaten", whether or not its verb is a known one.
 pub fn is_participle(word: Str) -> Bool {
   lower = word.lower_ascii()
-  (has_a_stem(lower, "ed") and not verbs.is_known(lower) and not false_participles.has(lower))
+  (has_a_syllable_before(lower, "ed")
+      and not verbs.is_known(lower)
+      and not false_participles.has(lower))
     or is_among(irregular_participles, lower)
 }
 
@@ -60,8 +62,8 @@ pub fn is_its_own_participle(word: Str) -> Bool {
   is_among(unchanging_participles, word.lower_ascii())
 }
 
-// "Divided" has a stem before its ending, but "shed" and "king" don't.
-pub fn has_a_stem(word: Str, ending: Str) -> Bool {
+// "Divided" has one before its ending, but "shed" and "king" don't. The verb needn't be known.
+pub fn has_a_syllable_before(word: Str, ending: Str) -> Bool {
   word.strip_suffix(ending) is some(stem) and stem.find_in(ascii_set("aeiouy")) is not none
 }
 

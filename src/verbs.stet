@@ -123,7 +123,7 @@ pub fn takes_a_verb(word: Str) -> Bool {
 }
 
 // Whether the word is a known verb with that ending, as "swimming" is with "ing".
-pub fn has_ending(word: Str, ending: Str) -> Bool {
+pub fn is_known_with_ending(word: Str, ending: Str) -> Bool {
   lower = word.lower_ascii()
   stem = lower.strip_suffix(ending) else return false
   stem.size > 2

@@ -72,22 +72,26 @@ pub fn is_pronoun(word: Str) -> Bool {
   word == "I" or word.lower_ascii() is "you" | "he" | "she" | "it" | "we" | "they" | "itself"
 }
 
-pub fn begins_clause(word: Str) -> Bool {
+pub fn is_relative(word: Str) -> Bool { word.lower_ascii() is "that" | "who" | "which" }
+
+pub fn is_subordinator(word: Str) -> Bool {
   word.lower_ascii() is "because" | "if" | "unless" | "until" | "when" | "where" | "while" | "whose"
+}
+
+// Whether the word opens a clause that describes what came before it.
+pub fn is_relative_or_subordinator(word: Str) -> Bool { is_relative(word) or is_subordinator(word) }
+
+// This adds the clauses that can stand for a noun, as in "eat whatever Dad can cook".
+pub fn opens_any_clause(word: Str) -> Bool {
+  is_relative_or_subordinator(word) or word is "what" | "whatever" | "whom"
 }
 
 // Whether an earlier "not" may stop short of the word or change its sense, as in "cannot swim and
 // are sad" and "do not eat anything".
 pub fn escapes_a_not(word: Str) -> Bool {
-  begins_clause(word)
+  is_subordinator(word)
     or word.lower_ascii() is "and" | "but" | "any" | "anybody" | "anyone" | "anything"
     or word.lower_ascii() is "some" | "somebody" | "someone" | "something"
-}
-
-pub fn is_relative(word: Str) -> Bool { word.lower_ascii() is "that" | "who" | "which" }
-
-pub fn opens_a_clause(word: Str) -> Bool {
-  is_relative(word) or begins_clause(word) or word is "what" | "whatever" | "whom"
 }
 
 // Whether the word carries a phrase on past its noun, as in "cups of tea".
