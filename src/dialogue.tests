@@ -138,7 +138,11 @@ fn Player.pass(edit self) {
   }
 
   @follow_talk()
-  if @game.dinner.is_quiet() { _ = @read("Everything has been said.") } else { @read_next_pairs() }
+  if @game.dinner.has_no_business() {
+    _ = @read("Everything has been said.")
+  } else {
+    @read_next_pairs()
+  }
 }
 
 fn Player.read_next_pairs(edit self) {
@@ -150,7 +154,7 @@ fn Player.read_next_pairs(edit self) {
 // heard, a belief or a quarrel.
 fn would_talk_matter(before: Dinner) -> Bool {
   var after = before.snapshot()
-  while not after.is_quiet() { after.pass_forks() }
+  while not after.has_no_business() { after.pass_forks() }
   after.quarrels.open != before.quarrels.open
     or Diner.all.any(
       diner => after.mind(diner).premises != before.mind(diner).premises

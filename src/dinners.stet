@@ -95,11 +95,14 @@ fn Dinner.has_business(self, fork: Fork) -> Bool {
 }
 
 // Whether no two diners would even share a fork.
-pub fn Dinner.is_quiet(self) -> Bool { not Diner.all.any(opener => @has_business(Fork { opener })) }
+pub fn Dinner.has_no_business(self) -> Bool {
+  not Diner.all.any(opener => @has_business(Fork { opener }))
+}
 
-// Whether passing the forks would change nothing else. After a retraction or a merger, diners who
-// agree may start a quarrel or find nothing to add, so the talk is tried out on a copy.
-pub fn Dinner.is_talked_out(self) -> Bool {
+// Whether talking to the end would change nothing but whose turn it is. There may be business all
+// the same: after a retraction or a merger, diners who agree still share a fork, and then start a
+// quarrel or find nothing to add. To tell which, the talk is tried out on a copy.
+pub fn Dinner.would_only_move_forks(self) -> Bool {
   // No news is ever kept from a neighbor.
   claim if result {
     every diner: Diner { @mind(diner.next()).knows_all_of(@mind(diner)) }
@@ -109,9 +112,11 @@ pub fn Dinner.is_talked_out(self) -> Bool {
     return false
   }
 
-  if @is_quiet() { return true }
+  if @has_no_business() { return true }
+
+  // A snapshot has no minutes, so all that's in these was said in the rehearsal.
   var rehearsal = @snapshot()
-  while not rehearsal.is_quiet() {
+  while not rehearsal.has_no_business() {
     rehearsal.pass_forks()
     if rehearsal.minutes.events.any(event => event is not :shared_fork(_)) { return false }
   }
@@ -346,7 +351,7 @@ pub fn Dinner.merge(edit self, mergers: Mergers) {
 
 // The dinner as it stands, but without its minutes.
 pub fn Dinner.snapshot(self) -> Dinner {
-  claim stand_alike(result, self)
+  claim stand_alike(result, self) and result.minutes.events.is_empty()
 
   Dinner { minds: @minds, premises: @premises, round: @round, quarrels: @quarrels }
 }

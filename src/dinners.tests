@@ -7,7 +7,7 @@ import ./samples {
 }
 
 fn Dinner.finish(edit self) {
-  while not @is_quiet() { @pass_forks() }
+  while not @has_no_business() { @pass_forks() }
 }
 
 fn Dinner.announcements(self) -> List<(Diner, Statement)> {
@@ -28,7 +28,7 @@ test "a whisper travels only over shared forks" {
   dinner.pass_forks()
   expect dinner.believers(premise) == [:aristotle, :beauvoir, :confucius]
   dinner.pass_forks()
-  expect dinner.believers(premise) == Diner.all and dinner.is_quiet()
+  expect dinner.believers(premise) == Diner.all and dinner.has_no_business()
 }
 
 test "nobody reasons without a fork" {
@@ -305,7 +305,7 @@ fn audit(moves: [Move]) {
   }
 
   for _ in 0..5 { run.pass() }
-  expect run.dinner.is_quiet()
+  expect run.dinner.has_no_business()
   expect run.dinner.quarrels.open.is_empty() == meaning.are_consistent(run.standing)
 }
 

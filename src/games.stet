@@ -118,7 +118,7 @@ fn Game.obey(edit self, command: Command) -> List<Text> {
       :whisper(_, _) => has_more_minutes(self, old self) or can_go_back(self, :whisper, old self)
       :retract(_) => has_more_minutes(self, old self) or can_go_back(self, :retraction, old self)
       :pass => can_go_back(self, :pass, old self)
-      :dine if not (old @dinner).is_talked_out() => can_go_back(self, :dine, old self)
+      :dine if not (old @dinner).would_only_move_forks() => can_go_back(self, :dine, old self)
       :menu => has_more_minutes(self, old self) or can_go_back(self, :menu, old self)
       :undo => @last_move is none
       else => keeps_last_move(self, old self)
@@ -300,7 +300,7 @@ fn Game.pass(edit self) -> List<Text> {
   lines.push(
     if lines.is_empty() { "The forks move on. There is only the sound of chewing." } else { "" }
   )
-  lines.push(if @dinner.is_quiet() { "Everything has been said." } else { @next_pairs() })
+  lines.push(if @dinner.has_no_business() { "Everything has been said." } else { @next_pairs() })
   lines
 }
 
@@ -310,19 +310,19 @@ fn Game.next_pairs(self) -> Text {
 }
 
 fn Game.dine(edit self) -> List<Text> {
-  claim if (old @dinner).is_talked_out() {
+  claim if (old @dinner).would_only_move_forks() {
     identical(self, old self)
   } else {
     can_go_back(self, :dine, old self)
   }
 
-  if @dinner.is_talked_out() {
+  if @dinner.would_only_move_forks() {
     return ["Nobody has anything new to say. Whisper a premise."]
   }
 
   @begin_move(:dine)
   since = @dinner.minutes.events.size
-  while not @dinner.is_quiet() { @dinner.pass_forks() }
+  while not @dinner.has_no_business() { @dinner.pass_forks() }
   events = @dinner.minutes.events[since..]
   var lines = @narrator.narrate(events)
   lines.append(["", "Everything has been said."])
@@ -417,7 +417,7 @@ fn Game.why_not(self, asked: [Diner], statement: Statement) -> List<Text> {
     lines.push("Ask {believers[0].title}, or pass the forks.")
   } else if not @dinner.believers(statement.denial()).is_empty() {
     lines.push("On the contrary, it is held that {lexicon.say(statement.denial())}.")
-  } else if not @dinner.is_talked_out() {
+  } else if not @dinner.would_only_move_forks() {
     lines.push("The talk isn't over, though. Try: dine")
   } else if statement.generalized() is some(general) and not @dinner.believers(general).is_empty() {
     lines.push(
