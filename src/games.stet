@@ -1,17 +1,17 @@
 // An evening's play. It takes each line that the player types, and returns the lines to print.
 import random
-import ./arguments { Argument }
 import ./commands { Command, Missing, Reference, ReservedWord, Stranger, Unreadable }
 import ./dares { Dare }
 import ./dinners { Dinner }
+import ./explanations
 import ./grammar
 import ./logic { Statement }
 import ./menus { menus }
 import ./minds
-import ./minutes { Event }
 import ./narrators { Narrator, names, sharers }
 import ./prose { listed }
 import ./puzzlements { Puzzlement }
+import ./refusals { Refusal, too_obvious }
 import ./seating { Diner }
 import ./sentences { Sentence }
 
@@ -27,8 +27,6 @@ pub const welcome = """
     Confucius: no bishops can swim
     dine
   """
-
-const too_obvious = "That is too obvious even for a philosopher."
 
 pub type Game {
   pub readonly dinner: Dinner = Dinner(),
@@ -86,9 +84,6 @@ spec fn keeps_last_move(game: Game, earlier: Game) -> Bool {
 spec fn has_more_minutes(game: Game, earlier: Game) -> Bool {
   game.dinner.minutes.events.size > earlier.dinner.minutes.events.size
 }
-
-// A command that can't be carried out, and what to tell the player.
-type Refusal { reason: Text }
 
 pub fn Game.new(seed: Int) -> Game { Game { rng: random.new(seed) } }
 
@@ -295,7 +290,7 @@ fn Game.pass(edit self) -> List<Text> {
   since = @dinner.minutes.events.size
   @dinner.pass_forks()
   events = @dinner.minutes.events[since..]
-  @highlight = finest_discovery(events) else @highlight
+  @highlight = explanations.finest_discovery(events) else @highlight
   var lines = @narrator.narrate(events)
   lines.push(
     if lines.is_empty() { "The forks move on. There is only the sound of chewing." } else { "" }
@@ -327,21 +322,12 @@ fn Game.dine(edit self) -> List<Text> {
   var lines = @narrator.narrate(events)
   lines.append(["", "Everything has been said."])
 
-  if finest_discovery(events) is some(finest) {
+  if explanations.finest_discovery(events) is some(finest) {
     @highlight = finest
     lines.push("A toast! It is strictly proved that {@narrator.cite(finest)}.")
   }
 
   lines + @quarrel_reminders()
-}
-
-// The conclusion that took the most premises is likely to be the most outrageous, and all the
-// more if it's about somebody.
-fn finest_discovery(events: [Event]) -> Statement? {
-  minutes.discoveries(events)
-    .max_by(
-      argument => (argument.premises().size, argument.conclusion.is_about_an_individual())
-    )?.conclusion
 }
 
 fn Game.quarrel_reminders(edit self) -> List<Text> {
@@ -358,74 +344,14 @@ fn Game.look_up(edit self, reference: Reference) -> Statement {
   }
 }
 
-// With no diner named, whoever has the shortest proof gives it, and a real proof beats a whisper.
 fn Game.why(edit self, asked: Diner?, reference: Reference?) -> List<Text> {
-  statement = if reference is some(given) { @look_up(given) } else { @recent_discovery(asked) }
-  candidates = Diner.all.filter(diner => asked is none or asked == diner)
-  proofs = candidates.filter_map(
-    diner => @dinner.mind(diner).argument_for(statement).map(argument => (diner, argument))
-  )
-  (prover, best) = proofs.min_by(
-    ((_, argument)) => (argument.last_step is none, argument.lines().size)
-  ) else return @why_not(candidates, statement)
-
-  @narrator.demonstrate(prover, best, @dinner.premises)
-}
-
-fn Game.recent_discovery(self, asked: Diner?) -> Statement {
-  if asked is none
-      and @highlight is some(statement)
-      and not @dinner.believers(statement).is_empty() {
-    return statement
+  statement = if reference is some(given) {
+    @look_up(given)
+  } else {
+    explanations.recent_discovery(@dinner, @narrator.lexicon.mergers, asked, @highlight)
   }
 
-  latest = @latest_discovery(asked, _ => true) else fail Refusal {
-    reason: "There's no discovery to explain. Whisper some premises, and dine.",
-  }
-
-  if asked is not none { return latest.conclusion.merged(@narrator.lexicon.mergers) }
-
-  size = latest.premises().size
-  personal = @latest_discovery(
-    asked,
-    argument => argument.conclusion.is_about_an_individual() and argument.premises().size == size,
-  )
-  (personal else latest).conclusion.merged(@narrator.lexicon.mergers)
-}
-
-// The last such announcement that its speaker still believes.
-fn Game.latest_discovery(self, asked: Diner?, is_wanted: fn(Argument) -> Bool) -> Argument? {
-  for event in reverse @dinner.minutes.events {
-    :announced(speaker, argument) = event else continue
-    if not (asked is none or asked == speaker) or not is_wanted(argument) { continue }
-    if @dinner.mind(speaker).believes(argument.conclusion.merged(@narrator.lexicon.mergers)) {
-      return argument
-    }
-  }
-
-  none
-}
-
-fn Game.why_not(self, asked: [Diner], statement: Statement) -> List<Text> {
-  lexicon = @narrator.lexicon
-  if statement.is_truism() { return [too_obvious] }
-
-  who = if asked is [diner] { "{diner.title} has no" } else { "Nobody has a" }
-  var lines: List<Text> = ["{who} proof that {lexicon.say(statement)}."]
-  believers = @dinner.believers(statement)
-  if not believers.is_empty() {
-    lines.push("Ask {believers[0].title}, or pass the forks.")
-  } else if not @dinner.believers(statement.denial()).is_empty() {
-    lines.push("On the contrary, it is held that {lexicon.say(statement.denial())}.")
-  } else if not @dinner.would_only_move_forks() {
-    lines.push("The talk isn't over, though. Try: dine")
-  } else if statement.generalized() is some(general) and not @dinner.believers(general).is_empty() {
-    lines.push(
-      "It is held that {lexicon.say(general)}, but there may be no {lexicon.name(statement.subject)} at all."
-    )
-  }
-
-  lines
+  explanations.why(edit @narrator, @dinner, asked, statement)
 }
 
 fn Game.retract(edit self, reference: Reference) -> List<Text> {
@@ -438,7 +364,9 @@ fn Game.retract(edit self, reference: Reference) -> List<Text> {
   premise = @look_up(reference)
   if @dinner.premises.has(premise.key()) { @begin_move(:retraction) }
   shaken = @dinner.beliefs_resting_on(premise)
-  retraction = @dinner.retract(premise) catch _ { fail Refusal { reason: @not_a_premise(premise) } }
+  retraction = @dinner.retract(premise) catch _ {
+    fail Refusal { reason: explanations.why_not_a_premise(edit @narrator, @dinner, premise) }
+  }
 
   var lines: List<Text> = [
     "You tap your glass, and take back the premise that {@narrator.cite(premise)}.",
@@ -460,13 +388,6 @@ fn Game.retract(edit self, reference: Reference) -> List<Text> {
   }
 
   lines + @quarrel_reminders()
-}
-
-fn Game.not_a_premise(edit self, statement: Statement) -> Text {
-  proofs = Diner.all.filter_map(diner => @dinner.mind(diner).argument_for(statement))
-  argument =
-    proofs.first() else return "There's no premise that {@narrator.lexicon.say(statement)}."
-  "That's a conclusion, and only a premise can be retracted. It rests on {@narrator.numbers(argument.premises().keys())}."
 }
 
 fn Game.survey(edit self) -> List<Text> {

@@ -1,4 +1,5 @@
 import random
+import ./minutes
 
 // Types the lines, which are separated by semicolons, and returns the answer to the last.
 fn Game.play(edit self, script: Str) -> Text {
