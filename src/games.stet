@@ -11,7 +11,7 @@ import ./minds
 import ./narrators { Narrator, names, sharers }
 import ./prose { listed }
 import ./puzzlements { Puzzlement }
-import ./refusals { Refusal, too_obvious }
+import ./refusals { Refusal }
 import ./seating { Diner }
 import ./sentences { Sentence }
 
@@ -89,7 +89,7 @@ pub fn Game.new(seed: Int) -> Game { Game { rng: random.new(seed) } }
 
 pub fn Game.respond(edit self, line: [u8]) -> List<Text> {
   since = @dinner.minutes.events.size
-  was_spoiled = @is_dare_spoiled()
+  was_spoiled = @dare is some(dare) and dare.is_spoiled(@dinner)
   answer = @obey(commands.parse(line)) catch e {
     reason: Text = match e {
       Refusal(refusal) => refusal.reason
@@ -406,7 +406,7 @@ fn Game.survey(edit self) -> List<Text> {
   }
 
   lines.append(@quarrel_reminders())
-  if @dare is some(dare) { lines.push(@describe(dare)) }
+  if @dare is some(dare) { lines.push(dare.describe(@narrator.lexicon)) }
   lines + [@next_pairs()]
 }
 
@@ -434,63 +434,17 @@ fn Game.ask(edit self, diner: Diner) -> List<Text> {
 
 fn Game.set_dare(edit self, chosen: Diner?, sentence: Sentence?) -> List<Text> {
   diner = chosen else dares.pick_diner(edit @rng)
-  absurdity = @read(sentence else dares.pick_absurdity(edit @rng))
-  if absurdity.is_truism() { fail Refusal { reason: too_obvious } }
-  if @dinner.minutes.has_announced(diner, absurdity) {
-    fail Refusal {
-      reason: "{diner.title} has announced that {@narrator.cite(absurdity)}, and never repeats a discovery.",
-    }
-  }
-
-  if @dinner.mind(diner).believes(absurdity) {
-    fail Refusal {
-      reason: "{diner.title} already believes that {@narrator.cite(absurdity)}, so it would be no discovery.",
-    }
-  }
-
-  dare = Dare { diner, absurdity }
+  dare = Dare { diner, absurdity: @read(sentence else dares.pick_absurdity(edit @rng)) }
+  dare.check_winnable(edit @narrator, @dinner)
   @dare = dare
-  [
-    @describe(dare),
-    "Whisper the pieces to the others, so that they first meet at {diner.title}. Of two who share a fork, the one named second is the first to put things together.",
-    @next_pairs(),
-  ]
-}
-
-fn Game.describe(self, dare: Dare) -> Text {
-  "Your dare: make {dare.diner.title} announce that {@narrator.lexicon.say(dare.absurdity)}."
-}
-
-fn Game.is_dare_spoiled(self) -> Bool {
-  @dare is some(dare) and @dinner.mind(dare.diner).believes(dare.absurdity)
+  [dare.describe(@narrator.lexicon), dare.hint(), @next_pairs()]
 }
 
 // Reports whether the dare has been won or spoiled since that many events were in the minutes.
 fn Game.judge_dare(edit self, since: Size, was_spoiled: Bool) -> List<Text> {
   dare = @dare else return []
-  name = dare.diner.title
-  if dare.winning_argument(@dinner.minutes.events[since..]) is some(argument) {
-    @dare = none
-    @highlight = dare.absurdity
-    return [
-      "",
-      "DARE WON! {name} has announced that {@narrator.cite(dare.absurdity)}.",
-      "You receive {dare.prize(argument, @dinner.premises)}.",
-    ]
-  }
-
-  // A merger can turn the absurdity into something that could never be announced.
-  if dare.absurdity.is_truism() or @dinner.minutes.has_announced(dare.diner, dare.absurdity) {
-    @dare = none
-    return [
-      "",
-      "The dare is off. It's no news to {name} that {@narrator.lexicon.say(dare.absurdity)}.",
-    ]
-  }
-
-  if was_spoiled or not @is_dare_spoiled() { return [] }
-  [
-    "",
-    "Alas! {name} was simply told that {@narrator.cite(dare.absurdity)}, and won't announce hearsay. Retract a premise behind it, and try again.",
-  ]
+  outcome = dare.outcome(@dinner, since, was_spoiled) else return []
+  if outcome is :won(_) { @highlight = dare.absurdity }
+  if outcome is not :spoiled { @dare = none }
+  [""] + dare.report(edit @narrator, @dinner, outcome)
 }

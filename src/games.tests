@@ -189,7 +189,7 @@ test "hearsay spoils a dare until it's retracted" {
 test "a dare that can't be won is refused" {
   expect answer("{dry_ducks}; dare C: no ducks can swim").ends_with("never repeats a discovery.")
   expect answer("{dry_ducks}; dare B: no ducks can swim").ends_with("no discovery.")
-  expect answer("dare all ducks are ducks") == too_obvious
+  expect answer("dare all ducks are ducks") == refusals.too_obvious
 }
 
 test "the game's own dares can be typed back as they're printed" (seed: Int) {
