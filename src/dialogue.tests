@@ -52,13 +52,13 @@ fn Player.new() -> Player {
 }
 
 fn Player.enter(edit self, typed: Str) {
-  since = @game.dinner.minutes.events.size
+  since = @game.sitting.dinner.minutes.events.size
   @news.clear()
   for printed in @game.respond(typed) {
     if not printed.is_empty() { @unread.push_back(printouts.take_apart(printed)) }
   }
 
-  for event in @game.dinner.minutes.events[since..] { @unprinted.push_back(event) }
+  for event in @game.sitting.dinner.minutes.events[since..] { @unprinted.push_back(event) }
 }
 
 fn Player.before(self, move: Str) -> Recollection {
@@ -66,7 +66,7 @@ fn Player.before(self, move: Str) -> Recollection {
     move,
     hearers: @hearers,
     heard: @heard,
-    dinner: @game.dinner,
+    dinner: @game.sitting.dinner,
     was_gloop_a_stuff: @is_gloop_a_stuff,
   }
 }
@@ -138,7 +138,7 @@ fn Player.pass(edit self) {
   }
 
   @follow_talk()
-  if @game.dinner.has_no_business() {
+  if @game.sitting.dinner.has_no_business() {
     _ = @read("Everything has been said.")
   } else {
     @read_next_pairs()
@@ -147,7 +147,7 @@ fn Player.pass(edit self) {
 
 fn Player.read_next_pairs(edit self) {
   expect @read("Next to share forks: @; @.").diners
-    == @game.dinner.round.forks().flat_map(fork => [fork.opener, fork.replier()])
+    == @game.sitting.dinner.round.forks().flat_map(fork => [fork.opener, fork.replier()])
 }
 
 // Whether passing the forks for as long as anybody likes would change a premise that a diner has
@@ -167,7 +167,7 @@ fn Player.dine(edit self) {
   @enter("dine")
   if not would_talk_matter(before.dinner) {
     _ = @read("Nobody has anything new to say. Whisper a premise.")
-    expect @game.dinner.round == before.dinner.round
+    expect @game.sitting.dinner.round == before.dinner.round
     return
   }
 
@@ -181,7 +181,7 @@ fn Player.dine(edit self) {
     expect_finest(toast.statements()[0], discoveries)
   }
 
-  expect @game.dinner.quarrels.open.is_empty() == meaning.are_consistent(@hearers.keys())
+  expect @game.sitting.dinner.quarrels.open.is_empty() == meaning.are_consistent(@hearers.keys())
   @read_reminders()
 }
 
@@ -286,7 +286,7 @@ fn Player.read_quarrel(edit self) {
 }
 
 fn Player.read_reminders(edit self) {
-  for quarrel in copy @game.dinner.quarrels.open {
+  for quarrel in copy @game.sitting.dinner.quarrels.open {
     expect @read_verdict("A quarrel rages on. ", "") == quarrel.cause.blame
   }
 }
@@ -312,15 +312,15 @@ fn Player.refer_to(self, key: Statement, by_number: Bool) -> Text {
 
 fn Player.ask_why(edit self, asked: Diner?, key: Statement, by_number: Bool) {
   @enter("why {asked?.title else ""} {@refer_to(key, by_number)}")
-  believers = @game.dinner.believers(key).filter(diner => asked is none or asked == diner)
+  believers = @game.sitting.dinner.believers(key).filter(diner => asked is none or asked == diner)
   if believers.is_empty() {
     expect not @unread.any(
       line => line.shape.contains("tablecloth") or line.shape.contains("Q.E.D.")
     )
     is_open = not key.is_truism()
-      and [key, key.denial()].all(side => @game.dinner.believers(side).is_empty())
+      and [key, key.denial()].all(side => @game.sitting.dinner.believers(side).is_empty())
     expect @unread.any(line => line.shape.ends_with("Try: dine"))
-      == (is_open and would_talk_matter(@game.dinner))
+      == (is_open and would_talk_matter(@game.sitting.dinner))
     @unread.clear()
     return
   }
@@ -357,7 +357,7 @@ fn Player.read_proof(edit self, prover: Diner) -> Statement {
 }
 
 fn Player.retract(edit self, premise: Statement, by_number: Bool) {
-  before = copy @game.dinner
+  before = copy @game.sitting.dinner
   if @hearers.has(premise) { @last_move = @before("retraction") }
   @enter("retract {@refer_to(premise, by_number)}")
   if not @hearers.has(premise) {
@@ -380,7 +380,7 @@ fn Player.retract(edit self, premise: Statement, by_number: Bool) {
   @read_fates(before, premise)
   for quarrel in before.quarrels.open {
     cause = quarrel.cause.statement
-    if @game.dinner.quarrels.open.any(other => other.cause.statement == cause) { continue }
+    if @game.sitting.dinner.quarrels.open.any(other => other.cause.statement == cause) { continue }
     expect @read("  The quarrel over whether _ ends. Everyone claims to have won.").statements()
       == [cause]
   }
@@ -399,7 +399,7 @@ fn Player.read_fates(edit self, before: Dinner, premise: Statement) {
   expect fates.values().map(line => line.citations[0].number).is_sorted()
   for key in meaning.every_statement().filter(each => each == each.key()) {
     believed = before.believers(key)
-    believers = @game.dinner.believers(key)
+    believers = @game.sitting.dinner.believers(key)
     was_shaken = believed.any(diner => before.mind(diner).beliefs[key].premises().has(premise))
     if believed.is_empty() or (believers.is_empty() and key == premise) {
       expect not fates.has(key)
@@ -436,7 +436,7 @@ fn Player.undo(edit self) {
   @heard = last.heard
   @restate_premises()
 
-  dinner = @game.dinner
+  dinner = @game.sitting.dinner
   expect dinner.premises == @hearers and dinner.round == last.dinner.round
   expect @quarrelers(dinner) == @quarrelers(last.dinner)
   for diner in Diner.all {
@@ -465,7 +465,7 @@ fn Player.quarrelers(self, dinner: Dinner) -> Set<(Diner, Statement)> {
 
 fn Player.ask(edit self, diner: Diner) {
   @enter("ask {diner.title}")
-  beliefs = copy @game.dinner.mind(diner).beliefs
+  beliefs = copy @game.sitting.dinner.mind(diner).beliefs
   opening = if beliefs.is_empty() {
     "@ believes nothing, and is rather proud of it."
   } else {
@@ -489,7 +489,7 @@ fn Player.set_dare(edit self, diner: Diner, key: Statement) {
   @enter("dare {diner.title}: {in_words(key)}")
   is_possible = not key.is_truism()
     and not @announced.has((diner, key))
-    and not @game.dinner.mind(diner).believes(key)
+    and not @game.sitting.dinner.mind(diner).believes(key)
   expect @is_next("Your dare: make @ announce that") == is_possible
   if is_possible { @dare = Dare { diner, absurdity: key } }
   @unread.clear()
@@ -504,7 +504,7 @@ fn Player.read_dare_outcome(edit self) {
       @dare = none
     } else if @is_next("Alas!") {
       expect @next_line().statements() == [absurdity]
-      expect @game.dinner.mind(diner).believes(absurdity)
+      expect @game.sitting.dinner.mind(diner).believes(absurdity)
     }
 
     return
@@ -513,7 +513,7 @@ fn Player.read_dare_outcome(edit self) {
   @dare = none
   line = @read("DARE WON! @ has announced that _.")
   expect line.diners == [diner] and line.statements() == [absurdity]
-  premises = @game.dinner.mind(diner).beliefs[absurdity].premises()
+  premises = @game.sitting.dinner.mind(diner).beliefs[absurdity].premises()
   helpers = Set.of(premises.map(premise => @hearers[premise]))
   forks = ["a tin fork", "a bronze fork", "a silver fork", "THE GOLDEN FORK"]
   prize = if helpers.has(diner) { "a wooden spoon" } else { forks[helpers.size - 1] }
@@ -605,7 +605,7 @@ fn play(moves: [Move]) {
     expect player.unread.is_empty() and player.unprinted.is_empty()
   }
 
-  for key in player.game.dinner.mind(:aristotle).beliefs.keys() {
+  for key in player.game.sitting.dinner.mind(:aristotle).beliefs.keys() {
     player.ask_why(:aristotle, key, by_number: true)
   }
 }

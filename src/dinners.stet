@@ -36,6 +36,13 @@ pub fn Dinner.believers(self, statement: Statement) -> List<Diner> {
   Diner.all.filter(diner => @mind(diner).believes(statement))
 }
 
+// The table refuses a premise that already stands.
+pub fn Dinner.check_whisper(self, premise: Statement) {
+  claim fails == @premises.has(premise.key())
+
+  if @premises.get(premise.key()) is some(earlier) { fail AlreadyWhispered { hearer: earlier } }
+}
+
 pub fn Dinner.whisper(edit self, hearer: Diner, premise: Statement) {
   claim fails == (old @premises).has(premise.key())
   claim if fails { identical(self, old self) }
@@ -55,7 +62,7 @@ pub fn Dinner.whisper(edit self, hearer: Diner, premise: Statement) {
 
   claim identical(@minutes, old @minutes)
 
-  if @premises.get(premise.key()) is some(earlier) { fail AlreadyWhispered { hearer: earlier } }
+  @check_whisper(premise)
   @premises[premise.key()] = hearer
   @minds[Int(hearer)].hear(premise)
 }
@@ -295,6 +302,13 @@ pub data Retraction {
   ended_quarrels: List<Quarrel>,
 }
 
+// Only a premise that stands can be retracted.
+pub fn Dinner.check_retraction(self, premise: Statement) {
+  claim fails == not @premises.has(premise.key())
+
+  if not @premises.has(premise.key()) { fail NotAPremise {} }
+}
+
 // The whole table hears a retraction at once.
 pub fn Dinner.retract(edit self, premise: Statement) -> Retraction {
   claim fails == not (old @premises).has(premise.key())
@@ -305,7 +319,7 @@ pub fn Dinner.retract(edit self, premise: Statement) -> Retraction {
     }
   }
 
-  if not @premises.has(premise.key()) { fail NotAPremise {} }
+  @check_retraction(premise)
   var losses = Map<Statement, List<Diner>>()
   for seat, diner in Diner.all {
     invariant every i in 0..seat { minds.has_retracted((old @minds)[i], @minds[i], premise) }

@@ -229,13 +229,13 @@ test "any jumble of words gets an answer, and one that's refused whispers nothin
   for _ in 0..300 {
     var line: Text = starts[rng.below(starts.size)]
     for _ in 0..rng.below(6) { line.add(" {words[rng.below(words.size)]}") }
-    standing = game.dinner.premises.keys()
+    standing = game.sitting.dinner.premises.keys()
     said = game.respond(line)
     expect not said.is_empty()
 
     // No premise comes or goes unless the player is told so.
     before = Set.of(standing.map(premise => premise.merged(game.narrator.lexicon.mergers).key()))
-    after = Set.of(game.dinner.premises.keys())
+    after = Set.of(game.sitting.dinner.premises.keys())
     expect after.difference(before).size == if said[0].starts_with("You whisper") { 1 } else { 0 }
     expect before.difference(after).size == if said[0].starts_with("You tap") { 1 } else { 0 }
   }
@@ -244,7 +244,7 @@ test "any jumble of words gets an answer, and one that's refused whispers nothin
 test "every announcement is printed as its speaker's words" {
   var game = Game(seed: 0)
   lines = game.play("menu; all admirals can swim; dine").lines().map(line => copy line)
-  for event in game.dinner.minutes.events {
+  for event in game.sitting.dinner.minutes.events {
     :announced(speaker, argument) = event else continue
     citation = game.narrator.number(argument.conclusion)
     expect lines.any(
@@ -271,7 +271,7 @@ test "no duck and no ducks are one kind before can" {
 test "always is part of what cats do, and not of what they are" {
   var game = Game(seed: 0)
   _ = game.play("A: all cats always sleep; B: all tigers are cats; C: no robots sleep; dine")
-  discoveries = minutes.discoveries(game.dinner.minutes.events)
+  discoveries = minutes.discoveries(game.sitting.dinner.minutes.events)
     .map(argument => game.narrator.lexicon.say(argument.conclusion))
   expect Set.of(discoveries).keys() == ["all tigers always sleep"]
 }
@@ -286,7 +286,7 @@ test "no cat likes water is about cats" {
 
   var game = Game(seed: 0)
   expect not game.play("A: no cat likes water; B: all gardeners water; dine").contains("A toast")
-  expect minutes.discoveries(game.dinner.minutes.events).is_empty()
+  expect minutes.discoveries(game.sitting.dinner.minutes.events).is_empty()
 }
 
 test "what every dog has, all poodles have" {
@@ -440,13 +440,13 @@ test "gloop can turn out to be a stuff after it was taken for two kinds" {
 test "orange cats aren't oranges, and mortal men aren't mortals" {
   var game = Game(seed: 0)
   _ = game.play("Aristotle: every cat is orange; Beauvoir: no orange is furry; dine")
-  expect minutes.discoveries(game.dinner.minutes.events).is_empty()
+  expect minutes.discoveries(game.sitting.dinner.minutes.events).is_empty()
 
   game = Game(seed: 0)
   expect game.play("Aristotle: all men are mortal; Beauvoir: all mortals are sad")
     .ends_with("are different kinds.)")
   _ = game.play("dine")
-  expect minutes.discoveries(game.dinner.minutes.events).is_empty()
+  expect minutes.discoveries(game.sitting.dinner.minutes.events).is_empty()
 }
 
 test "what was said of gloop before it was a stuff keeps its number, its proof and its dare" {

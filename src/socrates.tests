@@ -25,7 +25,7 @@ fn Game.proves(edit self, statement: Str) -> Bool { @play("why {statement}").end
 fn Game.concludes_just(edit self, conclusions: Str) -> Bool {
   statements = conclusions.split(';').list()
   ["A", "B", "C", "D", "E"].all(
-    diner => @beliefs(diner).size == @dinner.premises.size + statements.size
+    diner => @beliefs(diner).size == @sitting.dinner.premises.size + statements.size
       and statements.all(statement => @play("why {diner} {statement}").contains(". (From ["))
   )
 }
@@ -101,7 +101,7 @@ test "a retraction spares what has another proof, and nobody announces the rest 
   expect game.proves("Dad is a bishop")
 
   _ = game.play("Dad is a duck; dine")
-  announced = game.dinner.minutes.events.filter_map(
+  announced = game.sitting.dinner.minutes.events.filter_map(
     event => if event is :announced(diner, argument) {
       (diner, argument.conclusion.key())
     } else {
@@ -151,7 +151,9 @@ const refused = """
 test "what isn't one statement about somebody is refused, and whispers nothing" {
   var game = Game(seed: 0)
   said = game.respond(each(refused.split_in(ascii_set(";\n")).map(line => copy line)))
-  expect said is [advice] and not advice.starts_with("You") and game.dinner.premises.is_empty()
+  expect said is [advice]
+    and not advice.starts_with("You")
+    and game.sitting.dinner.premises.is_empty()
   expect game.play("Ghosts exist")
     .starts_with("You whisper to Aristotle that there are Ghosts [1].")
 }
@@ -164,7 +166,7 @@ test "a statement about kinds and one about somebody are two statements" {
     "all ducks quack, Dad snores",
   )
   expect game.play(line) == Puzzlement.two_statements.advice
-  expect game.dinner.premises.is_empty()
+  expect game.sitting.dinner.premises.is_empty()
 }
 
 test "a kind that has a statement about somebody in it is echoed so that it can be typed back" {

@@ -16,7 +16,7 @@ fn after(script: Str) -> Game {
 }
 
 fn Game.belief_counts(self) -> List<Int> {
-  seating.Diner.all.map(diner => Int(@dinner.mind(diner).beliefs.size))
+  seating.Diner.all.map(diner => Int(@sitting.dinner.mind(diner).beliefs.size))
 }
 
 const first_pairs = "Next to share forks: Aristotle and Beauvoir; Confucius and Descartes."
@@ -104,7 +104,7 @@ test "a menu is one move, and is served again" {
   var game = Game(seed: 0)
   served = game.play("menu")
   expect game.play("undo") == "Your last menu is undone.\n{first_pairs}"
-  expect game.dinner.premises.is_empty() and game.belief_counts() == [0, 0, 0, 0, 0]
+  expect game.sitting.dinner.premises.is_empty() and game.belief_counts() == [0, 0, 0, 0, 0]
   expect game.play("undo") == nothing
   expect game.play("menu") == served
 }
@@ -116,7 +116,7 @@ test "a menu takes back only the premises that it whispered" {
 
   game = after("menu; menu; menu; menu")
   expect game.play("undo").starts_with("Your last menu is undone.")
-  expect game.dinner.premises.size == 15
+  expect game.sitting.dinner.premises.size == 15
 }
 
 test "a refused line isn't a move, and nor is a dine with nothing to say" {
