@@ -1,17 +1,6 @@
 import random
 import ./minutes
-
-// Types the lines, which are separated by semicolons, and returns the answer to the last.
-fn Game.play(edit self, script: Str) -> Text {
-  var answer = ""
-  for line in script.split(';') { answer = @respond(line).join("\n") }
-  answer
-}
-
-fn answer(script: Str) -> Text {
-  var game = Game(seed: 0)
-  game.play(script)
-}
+import ./playing { answer, dry_ducks, play, play_smoothly, smooth_transcript }
 
 test "a pass lets two pairs talk, and says who is next" {
   expect answer("all ducks are bishops; all bishops are spies; pass") == """
@@ -56,8 +45,6 @@ test "dining ends with a reminder of each quarrel" {
     .ends_with("A quarrel rages on. Premises [1] and [2] can't both be true. Retract one.")
 }
 
-const dry_ducks = "A: all ducks are bishops; C: no bishops can swim; dine"
-
 test "a proof can be asked for by number, in words or as the latest" {
   question = each(
     "why",
@@ -92,12 +79,12 @@ test "a diner can't prove what they haven't heard" {
 
 test "a retraction clears away what rested on it" {
   var game = Game(seed: 0)
-  expect game.play("{dry_ducks}; retract {each("1", "every duck is a bishop")}") == """
+  expect play(edit game, "{dry_ducks}; retract {each("1", "every duck is a bishop")}") == """
     You tap your glass, and take back the premise that all ducks are bishops [1].
       Cleared away: no ducks can swim [3].
     """
-  expect game.play("why 3").starts_with("Nobody has a proof")
-  expect game.play("retract 1") == "There's no premise that all ducks are bishops."
+  expect play(edit game, "why 3").starts_with("Nobody has a proof")
+  expect play(edit game, "retract 1") == "There's no premise that all ducks are bishops."
 }
 
 test "another proof saves a conclusion for those who have heard its premises" {
@@ -180,10 +167,11 @@ test "the golden fork can be won" {
 
 test "hearsay spoils a dare until it's retracted" {
   var game = Game(seed: 0)
-  spoiled = game.play("{dare_descartes}; A: all ducks are spies; B: all spies are teapots; dine")
+  spoiled =
+    play(edit game, "{dare_descartes}; A: all ducks are spies; B: all spies are teapots; dine")
   expect spoiled.contains("Alas!") and not spoiled.contains("DARE WON")
-  expect not game.play("table").contains("Alas!")
-  expect game.play("retract 2; D: all spies are teapots; dine").contains("DARE WON")
+  expect not play(edit game, "table").contains("Alas!")
+  expect play(edit game, "retract 2; D: all spies are teapots; dine").contains("DARE WON")
 }
 
 test "a dare that can't be won is refused" {
@@ -194,7 +182,7 @@ test "a dare that can't be won is refused" {
 
 test "the game's own dares can be typed back as they're printed" (seed: Int) {
   var game = Game(seed)
-  _ = game.play("dare")
+  _ = play(edit game, "dare")
   dare = game.dare else panic("no dare was set")
   printed = game.narrator.lexicon.say(dare.absurdity)
   expect game.narrator.read(grammar.parse(printed)) == dare.absurdity
@@ -207,10 +195,10 @@ test "each menu ends in its outrage" {
     "all grandmothers are wanted in Portugal",
     "no philosophers can think",
   ] {
-    expect game.play("menu; dine").contains("A toast! It is strictly proved that {outrage} [")
+    expect play(edit game, "menu; dine").contains("A toast! It is strictly proved that {outrage} [")
   }
 
-  expect game.play("menu").starts_with("You have already told Aristotle")
+  expect play(edit game, "menu").starts_with("You have already told Aristotle")
 }
 
 test "why by itself explains the toast" {
@@ -243,7 +231,7 @@ test "any jumble of words gets an answer, and one that's refused whispers nothin
 
 test "every announcement is printed as its speaker's words" {
   var game = Game(seed: 0)
-  lines = game.play("menu; all admirals can swim; dine").lines().map(line => copy line)
+  lines = play(edit game, "menu; all admirals can swim; dine").lines().map(line => copy line)
   for event in game.sitting.dinner.minutes.events {
     :announced(speaker, argument) = event else continue
     citation = game.narrator.number(argument.conclusion)
@@ -255,13 +243,13 @@ test "every announcement is printed as its speaker's words" {
 
 test "no duck and no ducks are one kind before can" {
   var game = Game(seed: 0)
-  expect game.play("A: no duck can swim") == """
+  expect play(edit game, "A: no duck can swim") == """
     You whisper to Aristotle that no ducks can swim [1].
     New to the table: (ducks) and (things that can swim).
     """
-  expect game.play("B: some ducks can swim")
+  expect play(edit game, "B: some ducks can swim")
     == "You whisper to Beauvoir that some ducks can swim [2]."
-  expect game.play("pass").contains("Premises [1] and [2] can't both be true.")
+  expect play(edit game, "pass").contains("Premises [1] and [2] can't both be true.")
   expect answer("A: not every duck can fly") == """
     You whisper to Aristotle that some ducks cannot fly [1].
     New to the table: (ducks) and (things that can fly).
@@ -270,7 +258,7 @@ test "no duck and no ducks are one kind before can" {
 
 test "always is part of what cats do, and not of what they are" {
   var game = Game(seed: 0)
-  _ = game.play("A: all cats always sleep; B: all tigers are cats; C: no robots sleep; dine")
+  _ = play(edit game, "A: all cats always sleep; B: all tigers are cats; C: no robots sleep; dine")
   discoveries = minutes.discoveries(game.sitting.dinner.minutes.events)
     .map(argument => game.narrator.lexicon.say(argument.conclusion))
   expect Set.of(discoveries).keys() == ["all tigers always sleep"]
@@ -285,31 +273,32 @@ test "no cat likes water is about cats" {
     .contains("Premises [1] and [2] can't both be true.")
 
   var game = Game(seed: 0)
-  expect not game.play("A: no cat likes water; B: all gardeners water; dine").contains("A toast")
+  expect not play(edit game, "A: no cat likes water; B: all gardeners water; dine")
+    .contains("A toast")
   expect minutes.discoveries(game.sitting.dinner.minutes.events).is_empty()
 }
 
 test "what every dog has, all poodles have" {
   var game = Game(seed: 0)
-  expect game.play("A: every dog has a tail") == """
+  expect play(edit game, "A: every dog has a tail") == """
     You whisper to Aristotle that all dogs have a tail [1].
     New to the table: (dogs) and (things that have a tail).
     """
-  expect game.play("B: all poodles are dogs; pass")
+  expect play(edit game, "B: all poodles are dogs; pass")
     .lines()
     .any(line => line.starts_with("  Beauvoir:") and line.contains("all poodles have a tail [3]"))
-  expect game.play("why every poodle has a tail")
+  expect play(edit game, "why every poodle has a tail")
     .contains("[3] All poodles have a tail. (From [1] and [2], by Barbara.)")
 }
 
 test "a singular is its plural in a whisper, a question, a dare and a retraction" {
   var game = Game(seed: 0)
-  expect game.play("A: all children like cheese; B: every child likes cheese")
+  expect play(edit game, "A: all children like cheese; B: every child likes cheese")
     == "You have already told Aristotle that all children like cheese [1]."
-  expect game.play("every child likes cheese?").contains("[1] All children like cheese.")
-  expect game.play("dare C: no child likes cheese")
+  expect play(edit game, "every child likes cheese?").contains("[1] All children like cheese.")
+  expect play(edit game, "dare C: no child likes cheese")
     .starts_with("Your dare: make Confucius announce that no children like cheese.")
-  expect game.play("retract every child likes cheese")
+  expect play(edit game, "retract every child likes cheese")
     == "You tap your glass, and take back the premise that all children like cheese [1]."
 }
 
@@ -326,8 +315,8 @@ test "a singular is whispered as its plural" {
 
 test "a refused sentence whispers nothing" {
   var game = Game(seed: 0)
-  expect game.play("no dog gnaws wood") == Puzzlement.unclear_verb.advice
-  expect game.play("no dogs gnaw wood") == """
+  expect play(edit game, "no dog gnaws wood") == Puzzlement.unclear_verb.advice
+  expect play(edit game, "no dogs gnaw wood") == """
     You whisper to Aristotle that no dogs gnaw wood [1].
     New to the table: (dogs) and (things that gnaw wood).
     """
@@ -352,42 +341,30 @@ test "what cats think isn't a kind of cat" {
 
 test "a conclusion is printed so that it can be asked about" {
   var game = Game(seed: 0)
-  expect game.play("all things that are in love are poets; all poets eat flies; dine")
+  expect play(edit game, "all things that are in love are poets; all poets eat flies; dine")
     .ends_with("proved that all things that are in love are things that eat flies [3].")
-  expect game.play("why all things that are in love are things that eat flies").ends_with("Q.E.D.")
-}
-
-// Plays the script, and checks that nothing in it is refused or remarked on. Returns all that's
-// said.
-fn Game.play_smoothly(edit self, script: Str) -> Text {
-  said = script.split(';').map(line => @play(line)).join("\n")
-  expect not Puzzlement.all.any(puzzlement => said.contains(puzzlement.advice))
-  expect not said.contains("different kinds")
-  said
-}
-
-fn transcript(script: Str) -> Text {
-  var game = Game(seed: 0)
-  game.play_smoothly(script)
+  expect play(edit game, "why all things that are in love are things that eat flies")
+    .ends_with("Q.E.D.")
 }
 
 test "a syllogism can be copied from the textbook" {
   var game = Game(seed: 0)
-  expect game.play_smoothly("Aristotle: all M is P; Beauvoir: all S is M; pass")
+  expect play_smoothly(edit game, "Aristotle: all M is P; Beauvoir: all S is M; pass")
     .lines()
     .any(line => line.starts_with("  Beauvoir:") and line.contains("all S are P [3]"))
-  expect game.play(each("why all S is P", "why all S are P"))
+  expect play(edit game, each("why all S is P", "why all S are P"))
     .contains("[3] All S are P. (From [1] and [2], by Barbara.)")
 }
 
 test "A is a letter like any other" {
-  expect transcript("Aristotle: no A is B; Beauvoir: some C is A; pass; why some C is not B")
+  expect smooth_transcript("Aristotle: no A is B; Beauvoir: some C is A; pass; why some C is not B")
     .contains("Some C are not B. (From [1] and [2], by Ferio.)")
 }
 
 test "letters start a quarrel, and are never made plural" {
-  said =
-    transcript("Aristotle: all P is M; Beauvoir: some S is not M; Confucius: every S is P; dine")
+  said = smooth_transcript(
+    "Aristotle: all P is M; Beauvoir: some S is not M; Confucius: every S is P; dine"
+  )
   expect said.contains("Premises [1], [2] and [3] can't all be true.")
   expect not prose.words(said).any(word => word is "ses" | "Ses" | "Ms" | "Ps")
 }
@@ -396,38 +373,41 @@ test "letters start a quarrel, and are never made plural" {
 fn after_both(first: Str, second: Str) -> Game {
   (earlier, later) = each((first, second), (second, first))
   var game = Game(seed: 0)
-  _ = game.play_smoothly("Aristotle: {earlier}; Beauvoir: {later}; pass")
+  _ = play_smoothly(edit game, "Aristotle: {earlier}; Beauvoir: {later}; pass")
   game
 }
 
 test "broccoli that is poison is dangerous, and so is broccoli that is gloop" {
   stuff = each("poison", "gloop")
   var game = after_both("all broccoli is {stuff}", "all {stuff} is dangerous")
-  expect game.play("why all broccoli is dangerous").contains("(From [1] and [2], by Barbara.)")
+  expect play(edit game, "why all broccoli is dangerous")
+    .contains("(From [1] and [2], by Barbara.)")
 }
 
 test "water is one kind, and so are waters" {
   var game = Game(seed: 0)
-  expect game.play_smoothly(
-    "Aristotle: all snow is water; Beauvoir: no water is dry; pass; why no snow is dry"
+  expect play_smoothly(
+    edit game,
+    "Aristotle: all snow is water; Beauvoir: no water is dry; pass; why no snow is dry",
   ).contains("[3] No snows are dry. (From [1] and [2], by Celarent.)")
-  expect game.play_smoothly("Confucius: some snow is dry; dine")
+  expect play_smoothly(edit game, "Confucius: some snow is dry; dine")
     .ends_with("Premises [1], [2] and [4] can't all be true. Retract one.")
 
-  retraction = game.play("retract no waters are dry")
+  retraction = play(edit game, "retract no waters are dry")
   expect retraction.contains("take back the premise that no waters are dry [2].")
   expect retraction.ends_with("Everyone claims to have won.")
 }
 
 test "cheese either can melt or cannot, and so can gloop" {
   stuff = each("cheese", "gloop")
-  expect transcript("Aristotle: all {stuff} can melt; Beauvoir: some {stuff} cannot melt; pass")
-    .contains("Premises [1] and [2] can't both be true.")
+  expect smooth_transcript(
+    "Aristotle: all {stuff} can melt; Beauvoir: some {stuff} cannot melt; pass"
+  ).contains("Premises [1] and [2] can't both be true.")
 }
 
 test "gloop either is tasty or is not" {
   var game = after_both("some gloop is not tasty", "all gloop is tasty")
-  expect game.play("table").contains("Premises [1] and [2] can't both be true.")
+  expect play(edit game, "table").contains("Premises [1] and [2] can't both be true.")
 }
 
 const two_gloops = "A: all snow is gloop; B: no gloop is dry; dine"
@@ -439,29 +419,30 @@ test "gloop can turn out to be a stuff after it was taken for two kinds" {
 
 test "orange cats aren't oranges, and mortal men aren't mortals" {
   var game = Game(seed: 0)
-  _ = game.play("Aristotle: every cat is orange; Beauvoir: no orange is furry; dine")
+  _ = play(edit game, "Aristotle: every cat is orange; Beauvoir: no orange is furry; dine")
   expect minutes.discoveries(game.sitting.dinner.minutes.events).is_empty()
 
   game = Game(seed: 0)
-  expect game.play("Aristotle: all men are mortal; Beauvoir: all mortals are sad")
+  expect play(edit game, "Aristotle: all men are mortal; Beauvoir: all mortals are sad")
     .ends_with("are different kinds.)")
-  _ = game.play("dine")
+  _ = play(edit game, "dine")
   expect minutes.discoveries(game.sitting.dinner.minutes.events).is_empty()
 }
 
 test "what was said of gloop before it was a stuff keeps its number, its proof and its dare" {
   var game = Game(seed: 0)
-  _ = game.play(
-    "no gloop is dry; all mud is snow; all snow is gloop; dine; dare D: all tar is gloop"
+  _ = play(
+    edit game,
+    "no gloop is dry; all mud is snow; all snow is gloop; dine; dare D: all tar is gloop",
   )
-  expect game.play("E: all gloop is green") == """
+  expect play(edit game, "E: all gloop is green") == """
     You whisper to Epicurus that all gloops are green [5].
     New to the table: (green things).
     """
-  expect game.play(each("why", "why 4", "why Confucius", "why all mud is gloop"))
+  expect play(edit game, each("why", "why 4", "why Confucius", "why all mud is gloop"))
     .contains("[4] All muds are gloops. (From [2] and [3], by Barbara.)")
-  expect game.play("D: all tar is snow; dine").contains("DARE WON")
-  expect game.play("retract 3").contains("Cleared away: all muds are gloops [4].")
+  expect play(edit game, "D: all tar is snow; dine").contains("DARE WON")
+  expect play(edit game, "retract 3").contains("Cleared away: all muds are gloops [4].")
 }
 
 test "a dare is called off if a merger shows that it can't be won" {
@@ -474,11 +455,13 @@ test "a dare is called off if a merger shows that it can't be won" {
 
 test "two premises that turn out to be one are retracted by either number" {
   var game = Game(seed: 0)
-  expect game.play(
-    "A: all snow is gloop; B: all snows are gloops; dine; C: all gloop is green; table"
+  expect play(
+    edit game,
+    "A: all snow is gloop; B: all snows are gloops; dine; C: all gloop is green; table",
   ).count("You whispered") == 2
-  expect game.play("retract {each(1, 2)}").contains("the premise that all snows are gloops [1].")
-  expect game.play("why {each(1, 2)}").starts_with("Nobody has a proof")
+  expect play(edit game, "retract {each(1, 2)}")
+    .contains("the premise that all snows are gloops [1].")
+  expect play(edit game, "why {each(1, 2)}").starts_with("Nobody has a proof")
 }
 
 test "a question, a retraction or a dare shows a stuff as a whisper does" {
@@ -512,16 +495,17 @@ test "ducks that needn't march aren't forbidden to" {
 }
 
 test "ducks that might swim also might not" {
-  expect not transcript("all ducks might swim; some ducks might not swim; dine").contains("quarrel")
+  expect not smooth_transcript("all ducks might swim; some ducks might not swim; dine")
+    .contains("quarrel")
 }
 
 test "a syllogism can be copied with its punctuation" {
-  expect transcript("All men are mortal,; All Greeks are men.; dine")
+  expect smooth_transcript("All men are mortal,; All Greeks are men.; dine")
     .ends_with("proved that all Greeks are mortal [3].")
 }
 
 test "a quotation's punctuation doesn't make a second kind" {
-  expect transcript(`all ducks say "quack"; all things that say "quack" are loud; dine`)
+  expect smooth_transcript(`all ducks say "quack"; all things that say "quack" are loud; dine`)
     .ends_with("proved that all ducks are loud [3].")
 }
 
@@ -530,7 +514,7 @@ test "a conclusion can be asked about with its number and punctuation" {
 }
 
 test "people who sing are people that sing" {
-  expect transcript("all poets are people who sing; all people that sing are spies; dine")
+  expect smooth_transcript("all poets are people who sing; all people that sing are spies; dine")
     .ends_with("proved that all poets are spies [3].")
   expect answer("all things which do not fly are sad; all things that do not fly are sad")
     .starts_with("You have already told")
@@ -547,8 +531,9 @@ test "if none of the ghosts exist, there are none" {
 
 test "to fly like a bird isn't to like birds" {
   expect answer("all things that fly like birds sing") == Puzzlement.unclear_verb.advice
-  expect transcript("all things that fly like birds are things that sing; all bats fly; dine")
-    .ends_with("Everything has been said.")
+  expect smooth_transcript(
+    "all things that fly like birds are things that sing; all bats fly; dine"
+  ).ends_with("Everything has been said.")
 }
 
 test "what cats hope isn't a kind of cat either" {
@@ -581,7 +566,7 @@ test "having no ducks doesn't save what was said of them all" {
 }
 
 test "the diners don't look inside a kind's name" {
-  expect not transcript("there are no ducks that are bishops; some ducks are bishops; dine")
+  expect not smooth_transcript("there are no ducks that are bishops; some ducks are bishops; dine")
     .contains("quarrel")
   expect answer("all things are cats; there are ducks; dine; why some ducks are cats")
     == "Nobody has a proof that some ducks are cats."
@@ -602,8 +587,8 @@ test "two diners may each announce the same discovery" {
 test "an echo is reworded if it would be typed back as another statement" {
   var game = Game(seed: 0)
   echo = "all (ducks) are (cannot swim)"
-  expect game.play(echo).starts_with("You whisper to Aristotle that {echo} [1].")
-  expect game.play(echo) == "You have already told Aristotle that {echo} [1]."
+  expect play(edit game, echo).starts_with("You whisper to Aristotle that {echo} [1].")
+  expect play(edit game, echo) == "You have already told Aristotle that {echo} [1]."
 }
 
 test "the toast and why prefer an individual, but only among equals" {
@@ -616,10 +601,13 @@ test "the toast and why prefer an individual, but only among equals" {
 
 test "why prefers an individual when the toast has been cleared away, too" {
   var game = Game(seed: 0)
-  _ = game.play("all men are mortal; Socrates is a man; dine; all ants are bees; all bees are cows")
-  _ = game.play("dine; retract all ants are bees")
-  expect game.play("why").contains("Socrates is mortal. (From")
-  expect game.play("why Aristotle").contains("There are mortal things. (From")
+  _ = play(
+    edit game,
+    "all men are mortal; Socrates is a man; dine; all ants are bees; all bees are cows",
+  )
+  _ = play(edit game, "dine; retract all ants are bees")
+  expect play(edit game, "why").contains("Socrates is mortal. (From")
+  expect play(edit game, "why Aristotle").contains("There are mortal things. (From")
 }
 
 test "asking why of a statement whose denial is held says so" {
@@ -645,7 +633,7 @@ test "table, help, dare and quit have other names" {
     ("exit", "quit"),
   )
   var game = Game(seed: 0)
-  expect game.play("A: all ducks are bishops; {other}")
+  expect play(edit game, "A: all ducks are bishops; {other}")
     == answer("A: all ducks are bishops; {usual}")
   expect game.is_over == (usual == "quit")
 }
@@ -657,10 +645,10 @@ test "a dare is refused if its diner was whispered the absurdity" {
 
 test "a bare retract and a control character get advice, and aren't moves" {
   var game = Game(seed: 0)
-  expect game.play("retract") == "Say which premise, by its number or in words."
-  expect game.play("all ducks \u{1} are bishops")
+  expect play(edit game, "retract") == "Say which premise, by its number or in words."
+  expect play(edit game, "all ducks \u{1} are bishops")
     == "Nobody at the table can pronounce that. Please use plain text."
-  expect game.play("undo") == "There's nothing to undo."
+  expect play(edit game, "undo") == "There's nothing to undo."
 }
 
 test "won't, shan't and each one of the are echoed in the game's own words" {

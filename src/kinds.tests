@@ -4,6 +4,7 @@ import ./games { Game }
 import ./grammar
 import ./lexicons { Lexicon }
 import ./logic { Form, Kind, Statement, forms_about_kinds }
+import ./playing { transcript }
 
 // The two kinds are given by their positions in a list of three names.
 type Premise { form: Form, subject: Size, predicate: Size }
@@ -36,23 +37,13 @@ fn both_ways(form: Form, a: Size, b: Size) -> List<Premise> {
 }
 
 // All that the game says as the three are dared, whispered, asked about and retracted.
-fn evening(typed: [Text]) -> Text {
-  var game = Game(seed: 0)
-  script: List<Text> = [
-    "dare B: {typed[2]}",
-    typed[0],
-    typed[1],
-    "dine",
-    "why {typed[2]}",
-    typed[2],
-    "dine",
-    "retract {typed[0]}",
-  ]
-  script.flat_map(line => game.respond(line)).join("\n")
+fn played_out(typed: [Text]) -> Text {
+  [major, minor, last] = typed else panic("a syllogism has three statements")
+  transcript("dare B: {last}; {major}; {minor}; dine; why {last}; {last}; dine; retract {major}")
 }
 
 fn about_ducks(premises: [Premise]) -> Text {
-  evening(premises.map(premise => premise.typed(["ducks", "bishops", "spoons"], with_are)))
+  played_out(premises.map(premise => premise.typed(["ducks", "bishops", "spoons"], with_are)))
 }
 
 fn renamed(said: Str, names: [Str]) -> Text {
@@ -63,7 +54,7 @@ test "a syllogism about letters goes just as the one about ducks does" {
   letters = each(["S", "M", "P"], ["A", "I", "Y"], ["x", "a", "é"])
   wordings = each(with_are, with_is, with_every)
   for premises in syllogisms() {
-    expect evening(premises.map(premise => premise.typed(letters, wordings)))
+    expect played_out(premises.map(premise => premise.typed(letters, wordings)))
       == renamed(about_ducks(premises), letters)
   }
 }
@@ -107,7 +98,7 @@ fn in_singular(said: Str, stuffs: [Str]) -> Text {
 test "a syllogism about stuffs goes just as the one about ducks does" {
   stuffs = each(["broccoli", "poison", "homework"], ["snow", "water", "cheese"])
   for premises in syllogisms() {
-    expect in_singular(evening(premises.map(premise => premise.typed(stuffs, with_is))), stuffs)
+    expect in_singular(played_out(premises.map(premise => premise.typed(stuffs, with_is))), stuffs)
       == renamed(about_ducks(premises), stuffs)
   }
 }

@@ -1,7 +1,7 @@
 // A "not" after a verb doesn't always deny it. This checks the game against what a speaker of
 // English means, since reading its own words back would hide a mistake that it makes both ways.
-import ./games { Game }
 import ./grammar
+import ./playing { transcript }
 import ./puzzlements { Puzzlement }
 
 // How what's said with "not" stands to what's said without it.
@@ -45,16 +45,11 @@ const pairs = [
 
 const sample_verbs = ["sing", "eat", "galumph"]
 
-fn evening(script: [Text]) -> Text {
-  var game = Game(seed: 0)
-  script.flat_map(line => game.respond(line)).join("\n")
-}
-
 test "a conclusion is worded with a plain \"not\" just if that denies what was said" {
   verb = each(sample_verbs)
   (plain, _, _) = each(pairs)
   deed = plain.replace("_", verb)
-  said = evening(["all (things that {deed}) are (spies)", "some ducks are not spies", "dine"])
+  said = transcript("all (things that {deed}) are (spies); some ducks are not spies; dine")
   denial = pairs.first_where(((other, _, relation)) => other == plain and relation is :denies)
   wording = denial?.1.replace("_", verb) else "are not things that {deed}"
   expect said.ends_with("It is strictly proved that some ducks {wording} [4].")
@@ -64,21 +59,16 @@ test "a \"not\" starts a quarrel just if both sides can't be true" {
   verb = each(sample_verbs)
   (plain, negated, relation) = each(pairs.filter(((_, _, relation)) => relation is not :unclear))
   whispers = ["all ducks {plain}", "some ducks {negated}"].map(line => line.replace("_", verb))
-  said = evening([whispers[0], whispers[1], "dine"])
+  said = transcript("{whispers[0]}; {whispers[1]}; dine")
   expect said.count("You whisper") == 2
   expect said.contains("A quarrel breaks out!") == (relation is not :allows)
 }
 
 test "a \"not\" isn't stretched over an \"or\" that has its own verb" {
-  said = evening(
+  said = transcript(
     each(
-      [
-        "Dad is not rich or is lying",
-        "all bishops are rich or are lying",
-        "Dad is a bishop",
-        "dine",
-      ],
-      ["some ducks cannot swim or cannot fly", "all ducks can swim or cannot fly", "dine", "table"],
+      "Dad is not rich or is lying; all bishops are rich or are lying; Dad is a bishop; dine",
+      "some ducks cannot swim or cannot fly; all ducks can swim or cannot fly; dine; table",
     )
   )
   expect not said.contains("quarrel")
@@ -86,7 +76,7 @@ test "a \"not\" isn't stretched over an \"or\" that has its own verb" {
 
 test "nor is a denial of both printed as if it were of the first alone" {
   line = "Dad is not one of the (things that are rich or are lying)"
-  expect evening([line]).starts_with("You whisper to Aristotle that {line} [1].")
+  expect transcript(line).starts_with("You whisper to Aristotle that {line} [1].")
 }
 
 test "an \"or\" with no verb of its own is still denied" {
@@ -94,7 +84,7 @@ test "an \"or\" with no verb of its own is still denied" {
     ("Dad is not rich or famous", "are rich or famous"),
     ("Dad cannot swim or fly", "can swim or fly"),
   )
-  said = evening([line, "Dad is one of the (things that {kind})", "dine"])
+  said = transcript("{line}; Dad is one of the (things that {kind}); dine")
   expect said.starts_with("You whisper to Aristotle that {line} [1].")
   expect said.contains("A quarrel breaks out!")
 }
@@ -171,7 +161,7 @@ test "a denial of two such parts together is printed in full" {
   for (_, do) in second_parts {
     if do == "had a cold" and plain.starts_with("have") { continue }
     for subject in ["Dad is not one of the", "some (ducks) are not"] {
-      echo = evening(["{subject} (things that {plain} or {do})"]).lines()[0]
+      echo = transcript("{subject} (things that {plain} or {do})").lines()[0]
 
       // Things that are spies are just spies.
       expect echo.contains("things that {plain} or ") or echo.contains("(spies or ")
@@ -202,17 +192,17 @@ test "a denial covers an \"or\" that shares its verb, or belongs to a clause" {
 
 test "the advice for such a \"not\" gives it to the first part alone" {
   advice = Puzzlement.not_before_or.advice
-  expect evening([
-    each("Dad is not rich or is lying", "some (ducks) are not (rich) or are (liars)"),
-  ]) == advice
+  expect transcript(
+    each("Dad is not rich or is lying", "some (ducks) are not (rich) or are (liars)")
+  ) == advice
   example = advice.split('"').list()[each(3, 5)]
-  expect evening([example]).ends_with("and (things that are not rich or are lying).")
+  expect transcript(example).ends_with("and (things that are not rich or are lying).")
   expect not is_read_as_a_denial(example)
 }
 
 test "there's no such thing as a ghost means that there are no ghosts" {
   line = each("there is no such thing as a ghost", "there are no such things as ghosts")
-  said = evening([line, "some ghosts are cats", "dine"])
+  said = transcript("{line}; some ghosts are cats; dine")
   expect said.starts_with("You whisper to Aristotle that there are no ghosts [1].")
   expect said.ends_with("Premises [1] and [2] can't both be true. Retract one.")
 }
@@ -220,18 +210,18 @@ test "there's no such thing as a ghost means that there are no ghosts" {
 test "to be no duck isn't to be of a kind called no duck" {
   (first, denial) =
     each(("Dad is a duck", "Dad is no duck"), ("all ducks are geese", "some ducks are no geese"))
-  said = evening([first, denial, "dine"])
+  said = transcript("{first}; {denial}; dine")
   expect said.count("You whisper") == 1 or said.contains("A quarrel breaks out!")
 }
 
 test "no one isn't about ones" {
-  said = evening([each("no one is perfect", "no one likes ducks")])
+  said = transcript(each("no one is perfect", "no one likes ducks"))
   expect said.contains("no people") and not said.contains("You whisper")
 }
 
 test "a no needn't begin a denial" {
-  expect evening(["no one-eyed cats are bishops"]).ends_with("(one-eyed cats) and (bishops).")
-  expect evening(["Dad is no taller than Mum"])
+  expect transcript("no one-eyed cats are bishops").ends_with("(one-eyed cats) and (bishops).")
+  expect transcript("Dad is no taller than Mum")
     .ends_with("Dad and (things that are no taller than Mum).")
 }
 
@@ -278,7 +268,7 @@ test "being no one of a kind quarrels with being one, or is refused" {
     ("some spies are {many}", "every spy is no {bare}"),
     ("some spies were {many}", "all spies were no {many}"),
   ] {
-    said = evening([affirmed, denied, "dine"])
+    said = transcript("{affirmed}; {denied}; dine")
     expect said.count("You whisper") == 1 or said.contains("A quarrel breaks out!")
   }
 }
@@ -314,7 +304,7 @@ test "whatever is said of no one is refused, with advice" {
     "in Paris snores",
   )
   for opening in ["no one", "No One", "why no one", "dare A: no one", "there is no one that"] {
-    expect evening(["{opening} {said}"]).contains("\"no people\"")
+    expect transcript("{opening} {said}").contains("\"no people\"")
   }
 }
 
@@ -335,27 +325,27 @@ test "a kind whose name looks like such a denial is printed in parentheses" {
     "no (one eyed cats) are (bishops)",
     "no (such things as ghosts) are (such things as ghosts)",
   )
-  expect evening([line]).starts_with("You whisper to Aristotle that {line} [1].")
+  expect transcript(line).starts_with("You whisper to Aristotle that {line} [1].")
 }
 
 test "the past isn't denied with do not" {
-  said = evening(["no Romans wore trousers", "some emperors are Romans", "dine"])
+  said = transcript("no Romans wore trousers; some emperors are Romans; dine")
   expect said.contains("proved that some emperors are not things that wore trousers [")
   expect not said.contains("do not wore")
 }
 
 test "nor with does not" {
-  expect evening(["no ducks broke the vase", "Dad is a duck", "dine"])
+  expect transcript("no ducks broke the vase; Dad is a duck; dine")
     .contains("Dad is not one of the (things that broke the vase) [")
-  expect evening(["Dad has not eaten"]).starts_with(
+  expect transcript("Dad has not eaten").starts_with(
     "You whisper to Aristotle that Dad is not one of the (things that have eaten) [1]."
   )
 }
 
 test "the present still is" {
-  expect evening(["no ducks wear hats", "some cats are ducks", "dine"])
+  expect transcript("no ducks wear hats; some cats are ducks; dine")
     .contains("proved that some cats do not wear hats [")
-  expect evening(["Dad does not have a hat"])
+  expect transcript("Dad does not have a hat")
     .starts_with("You whisper to Aristotle that Dad does not have a hat [1].")
 }
 
@@ -366,5 +356,5 @@ test "a line with a doubtful \"not\" and another fault gets the advice that its 
     ("all ducks are not rich or are liars", Puzzlement.all_not),
     ("all (ducks) are not (rich) or are (liars)", Puzzlement.not_before_or),
   )
-  expect evening([line]) == puzzlement.advice
+  expect transcript(line) == puzzlement.advice
 }

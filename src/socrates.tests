@@ -1,90 +1,83 @@
 // Plays whole evenings about individuals, as a player would.
 import ./games { Game }
+import ./playing { after, play }
 import ./puzzlements { Puzzlement }
-
-// Types the lines, which are separated by semicolons, and returns the answer to the last.
-fn Game.play(edit self, script: Str) -> Text {
-  var answer = ""
-  for line in script.split(';') { answer = @respond(line).join("\n") }
-  answer
-}
-
-fn after(script: Str) -> Game {
-  var game = Game(seed: 0)
-  _ = game.play(script)
-  game
-}
 
 fn Game.beliefs(edit self, diner: Str) -> List<Text> {
   @respond("ask {diner}")[1..].map(line => copy line.trim().cut_text(" [").0)
 }
 
-fn Game.proves(edit self, statement: Str) -> Bool { @play("why {statement}").ends_with("Q.E.D.") }
+fn Game.proves(edit self, statement: Str) -> Bool {
+  play(edit self, "why {statement}").ends_with("Q.E.D.")
+}
 
 // Whether every diner believes the premises and these conclusions, in either wording, and no more.
 fn Game.concludes_just(edit self, conclusions: Str) -> Bool {
   statements = conclusions.split(';').list()
   ["A", "B", "C", "D", "E"].all(
     diner => @beliefs(diner).size == @sitting.dinner.premises.size + statements.size
-      and statements.all(statement => @play("why {diner} {statement}").contains(". (From ["))
+      and statements.all(
+        statement => play(edit self, "why {diner} {statement}").contains(". (From [")
+      )
   )
 }
 
 test "Socrates is mortal" {
   var game = after("A: all men are mortal")
-  expect game.play("C: Socrates is a man") == """
+  expect play(edit game, "C: Socrates is a man") == """
     You whisper to Confucius that Socrates is a man [2].
     New to the table: Socrates.
     """
-  expect game.play("dine").contains("A toast! It is strictly proved that Socrates is mortal [")
+  expect play(edit game, "dine")
+    .contains("A toast! It is strictly proved that Socrates is mortal [")
   expect game.concludes_just(
     "Socrates is mortal; some men are mortal; there are men; there are mortal things"
   )
-  expect game.play(each("why", "Socrates is mortal?")) == """
+  expect play(edit game, each("why", "Socrates is mortal?")) == """
     Aristotle writes on the tablecloth:
       [2] Socrates is a man. (Whispered to Confucius.)
       [1] All men are mortal. (Whispered to Aristotle.)
       [4] Socrates is mortal. (From [1] and [2], by application.)
       Q.E.D.
     """
-  expect game.play("retract Socrates is a man").count("Cleared away") == 4
+  expect play(edit game, "retract Socrates is a man").count("Cleared away") == 4
   expect game.beliefs("A") == ["all men are mortal"]
 }
 
 test "one duck shows what some ducks do, and not what all do" {
   var game = Game(seed: 0)
-  expect game.play("A: Dad is a duck").ends_with("\nNew to the table: Dad and (ducks).")
-  _ = game.play("B: Dad snores; C: Dad can't swim; dine")
+  expect play(edit game, "A: Dad is a duck").ends_with("\nNew to the table: Dad and (ducks).")
+  _ = play(edit game, "B: Dad snores; C: Dad can't swim; dine")
   expect game.concludes_just(
     "there are ducks; there are things that snore; some ducks snore; some ducks cannot swim;"
       + "some things that snore cannot swim"
   )
-  expect game.play("why all ducks snore").starts_with("Nobody has a proof")
-  expect game.play("why there are things that can swim").starts_with("Nobody has a proof")
+  expect play(edit game, "why all ducks snore").starts_with("Nobody has a proof")
+  expect play(edit game, "why there are things that can swim").starts_with("Nobody has a proof")
 }
 
 test "one who cannot swim is no duck, but one who can needn't be a duck" {
   var game = after("A: all ducks can swim; B: Dad cannot swim; C: Aunt May can swim")
-  expect not game.play("dine").contains("quarrel")
+  expect not play(edit game, "dine").contains("quarrel")
   expect game.concludes_just("Dad is not a duck; there are things that can swim")
-  expect game.play("why Aunt May is a duck") == "Nobody has a proof that Aunt May is a duck."
-  expect game.play("why Dad is a duck").ends_with("it is held that Dad is not a duck.")
+  expect play(edit game, "why Aunt May is a duck") == "Nobody has a proof that Aunt May is a duck."
+  expect play(edit game, "why Dad is a duck").ends_with("it is held that Dad is not a duck.")
 }
 
 test "Dad can't both be and not be a duck, whatever Mum is" {
   var game = after("A: Dad is a duck; B: Mum is not a duck")
-  expect not game.play("dine").contains("quarrel")
-  talk = game.play("C: DAD isn't a duck; dine")
+  expect not play(edit game, "dine").contains("quarrel")
+  talk = play(edit game, "C: DAD isn't a duck; dine")
   expect talk.count("A quarrel breaks out!") == 1 and talk.count("A quarrel rages on.") == 1
   expect talk.ends_with("Premises [1] and [4] can't both be true. Retract one.")
-  expect game.play("retract 4")
+  expect play(edit game, "retract 4")
     .ends_with("The quarrel over whether Dad is a duck [1] ends. Everyone claims to have won.")
-  expect not game.play("dine; table").contains("quarrel")
+  expect not play(edit game, "dine; table").contains("quarrel")
 }
 
 test "having no unicorns quarrels with Dad's being one, but doesn't prove that he isn't" {
   var game = after("A: Dad is a unicorn; B: there are no unicorns")
-  expect game.play("dine").ends_with("Premises [1] and [2] can't both be true. Retract one.")
+  expect play(edit game, "dine").ends_with("Premises [1] and [2] can't both be true. Retract one.")
   game = after("A: Dad is a duck; B: there are no unicorns; dine")
   expect game.concludes_just("there are ducks")
 }
@@ -92,7 +85,7 @@ test "having no unicorns quarrels with Dad's being one, but doesn't prove that h
 test "a retraction spares what has another proof, and nobody announces the rest again" {
   var game =
     after("Dad is a duck; all ducks are bishops; Dad is a spy; all spies are bishops; dine")
-  expect game.play("Dad is one of the spies")
+  expect play(edit game, "Dad is one of the spies")
     == "You have already told Confucius that Dad is a spy [3]."
   cleared = game.respond("retract 1").filter_map(
     line => line.strip_prefix("  Cleared away: ").map(rest => copy rest.cut_text(" [").0)
@@ -100,7 +93,7 @@ test "a retraction spares what has another proof, and nobody announces the rest 
   expect cleared.sorted() == ["some ducks are bishops", "some ducks are spies", "there are ducks"]
   expect game.proves("Dad is a bishop")
 
-  _ = game.play("Dad is a duck; dine")
+  _ = play(edit game, "Dad is a duck; dine")
   announced = game.sitting.dinner.minutes.events.filter_map(
     event => if event is :announced(diner, argument) {
       (diner, argument.conclusion.key())
@@ -127,18 +120,20 @@ test "what's believed of Dad is in the singular, and can be asked about" {
 
 test "a dare can be about an individual" {
   var game = after("dare C: Dad is a teapot; A: Dad is a duck; D: all ducks are teapots")
-  expect game.play("dine").contains("You receive a bronze fork")
+  expect play(edit game, "dine").contains("You receive a bronze fork")
 }
 
 test "a diner can be talked about as well as talked to" {
   var game = Game(seed: 0)
-  expect game.play("Beauvoir is a duck").starts_with("You whisper to Aristotle that Beauvoir is a")
-  expect game.play("Epicurus all ducks quack").starts_with("You whisper to Epicurus that all ducks")
-  expect game.play("C: Aristotle is a duck")
+  expect play(edit game, "Beauvoir is a duck")
+    .starts_with("You whisper to Aristotle that Beauvoir is a")
+  expect play(edit game, "Epicurus all ducks quack")
+    .starts_with("You whisper to Epicurus that all ducks")
+  expect play(edit game, "C: Aristotle is a duck")
     .starts_with("You whisper to Confucius that Aristotle is")
-  _ = game.play("dine")
+  _ = play(edit game, "dine")
   expect game.proves("Beauvoir quacks")
-  written = game.play("why Descartes Aristotle quacks")
+  written = play(edit game, "why Descartes Aristotle quacks")
   expect written.starts_with("Descartes writes") and written.contains("] Aristotle quacks. (From")
 }
 
@@ -154,7 +149,7 @@ test "what isn't one statement about somebody is refused, and whispers nothing" 
   expect said is [advice]
     and not advice.starts_with("You")
     and game.sitting.dinner.premises.is_empty()
-  expect game.play("Ghosts exist")
+  expect play(edit game, "Ghosts exist")
     .starts_with("You whisper to Aristotle that there are Ghosts [1].")
 }
 
@@ -165,7 +160,7 @@ test "a statement about kinds and one about somebody are two statements" {
     "all men are mortal. Socrates is a man.",
     "all ducks quack, Dad snores",
   )
-  expect game.play(line) == Puzzlement.two_statements.advice
+  expect play(edit game, line) == Puzzlement.two_statements.advice
   expect game.sitting.dinner.premises.is_empty()
 }
 
@@ -174,13 +169,13 @@ test "a kind that has a statement about somebody in it is echoed so that it can 
   kind = each("(things that quack and Dad snores)", "( birds) and Dad is one of the (geese)")
   said = game.respond("all (ducks) are {kind}")
   echo = said[0].trim_prefix("You whisper to Aristotle that ")
-  expect game.play(echo) == "You have already told Aristotle that {echo}"
+  expect play(edit game, echo) == "You have already told Aristotle that {echo}"
 }
 
 test "what's said of Dad carries over when two kinds turn out to be one stuff" {
   var game = after("Dad is gloop; Dad is not a gloop; Mum is gloop; no gloop is dry")
-  expect not game.play("dine").contains("quarrel")
-  expect game.play("all gloop is green; dine")
+  expect not play(edit game, "dine").contains("quarrel")
+  expect play(edit game, "all gloop is green; dine")
     .ends_with("[1] and [2] can't both be true. Retract one.")
   expect game.proves("Mum is not dry")
 }
@@ -188,6 +183,7 @@ test "what's said of Dad carries over when two kinds turn out to be one stuff" {
 test "help shows a statement about an individual" {
   var game = Game(seed: 0)
   for example in ["Socrates is a man", "Aunt May cannot swim"] {
-    expect game.play("help").contains(example) and game.play(example).contains("that {example} [")
+    expect play(edit game, "help").contains(example)
+      and play(edit game, example).contains("that {example} [")
   }
 }
