@@ -1,7 +1,4 @@
-fn read(text: Str) -> Text {
-  Sentence { form, subject, predicate, .. } = parse(text)
-  "{subject} / {form.name} / {predicate}"
-}
+import ./reading { read }
 
 test "each form can be typed in several ways" {
   expect read(

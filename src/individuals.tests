@@ -1,10 +1,6 @@
 import ./commands
 import ./grammar
-
-fn read(text: Str) -> Text {
-  Sentence { form, subject, predicate, .. } = grammar.parse(text)
-  "{subject} / {form.name} / {predicate}"
-}
+import ./reading { read }
 
 const sample_names = "Dad|DAD|Aunt May|Mr. Smith|Socrates|Will|Éowyn|R2-D2|O'Brien|Francis Bacon|"
   + "The Queen|Malcolm X|J. R. Hartley|Dr. No|Emily"

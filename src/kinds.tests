@@ -3,8 +3,9 @@
 import ./games { Game }
 import ./grammar
 import ./lexicons { Lexicon }
-import ./logic { Form, Kind, Statement, forms_about_kinds }
+import ./logic { Form, Kind, forms_about_kinds }
 import ./playing { transcript }
+import ./reading { expect_to_read_back }
 
 // The two kinds are given by their positions in a list of three names.
 type Premise { form: Form, subject: Size, predicate: Size }
@@ -59,14 +60,6 @@ test "a syllogism about letters goes just as the one about ducks does" {
   }
 }
 
-// Whether the statement is the same in each of its forms, if it's printed and then typed back.
-fn Lexicon.reads_back(edit self, statement: Statement) -> Bool {
-  forms_about_kinds.all(form => {
-    said = Statement { ..statement, form }
-    @read(grammar.parse(@say(said))) == said
-  })
-}
-
 const predicates = [
   "ducks",
   "purple",
@@ -81,7 +74,7 @@ test "whatever is printed about a letter can be typed back" {
     var lexicon = Lexicon()
     statement = lexicon.read(grammar.parse("every {letter} is {predicate}"))
     expect lexicon.name(statement.subject) == "{letter}"
-    expect lexicon.reads_back(statement)
+    expect_to_read_back(lexicon, statement.subject, statement.predicate)
   }
 }
 
@@ -149,8 +142,8 @@ test "a stuff is one kind wherever it stands, and whatever is printed about it c
       expect lexicon.kind_at(second, one) == kind
       for predicate in predicates {
         other = lexicon.kind_at("all spies are _", predicate)
-        expect lexicon.reads_back(Statement(:all_are, kind, other))
-        expect lexicon.reads_back(Statement(:all_are, other, kind))
+        expect_to_read_back(lexicon, kind, other)
+        expect_to_read_back(lexicon, other, kind)
       }
 
       expect lexicon.kind_at("there are _", many) == kind

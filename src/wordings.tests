@@ -1,39 +1,12 @@
 // A conclusion can put any kind on either side. This checks that however two kinds were first
 // typed, each statement about them means the same when it's printed and then typed back.
 import random
-import ./commands { Command }
+import ./commands
 import ./grammar
 import ./lexicons { Lexicon }
-import ./logic { Form, Kind, Statement, forms_about_kinds }
+import ./logic { Form, Kind, Statement }
 import ./prose
-import ./sentences { Sentence }
-
-// The sentence that the line whispers, asks about or retracts.
-fn sentence_in(line: Str) -> Sentence? {
-  match commands.parse(line) catch _ { return none } {
-    :whisper(_, sentence) | :why(_, some(:sentence(sentence))) | :retract(:sentence(sentence)) =>
-      sentence
-    else => none
-  }
-}
-
-fn expect_to_read_back(lexicon: Lexicon, subject: Kind, predicate: Kind) {
-  for form in forms_about_kinds {
-    expect_statement_to_read_back(lexicon, Statement(form, subject, predicate))
-  }
-}
-
-fn expect_statement_to_read_back(lexicon: Lexicon, statement: Statement) {
-  said = lexicon.say(statement)
-  sentence = sentence_in(said) else panic("\"{said}\" is refused")
-  expect commands.parse(said) == Command.whisper(none, sentence)
-  expect sentence_in("why {said}") == sentence and sentence_in("retract {said}") == sentence
-
-  // Typing it mustn't merge any kinds either.
-  var reader = copy lexicon
-  expect (said, reader.read(sentence)) == (said, statement)
-  expect reader.mergers == lexicon.mergers
-}
+import ./reading { expect_statement_to_read_back, expect_to_read_back, sentence_in }
 
 const sample_nouns = [
   "ducks",
