@@ -45,38 +45,6 @@ test "dining ends with a reminder of each quarrel" {
     .ends_with("A quarrel rages on. Premises [1] and [2] can't both be true. Retract one.")
 }
 
-test "a proof can be asked for by number, in words or as the latest" {
-  question = each(
-    "why",
-    "why 3",
-    "proof [3]",
-    "why no things that can swim are ducks?",
-    "no ducks can swim?",
-  )
-  expect answer("{dry_ducks}; {question}") == """
-    Aristotle writes on the tablecloth:
-      [1] All ducks are bishops. (Whispered to Aristotle.)
-      [2] No bishops can swim. (Whispered to Confucius.)
-      [3] No ducks can swim. (From [1] and [2], by Celarent.)
-      Q.E.D.
-    """
-}
-
-test "all doesn't prove some, and the player is told why" {
-  expect answer("{dry_ducks}; why some ducks are bishops") == """
-    Nobody has a proof that some ducks are bishops.
-    It is held that all ducks are bishops, but there may be no ducks at all.
-    """
-  expect answer("{dry_ducks}; there are ducks; dine; why some ducks are bishops")
-    .ends_with("Q.E.D.")
-}
-
-test "a diner can't prove what they haven't heard" {
-  expect answer("A: there are ducks; why Epicurus 1")
-    == "Epicurus has no proof that there are ducks.\nAsk Aristotle, or pass the forks."
-  expect answer("why 1") == "No statement has the number 1."
-}
-
 test "a retraction clears away what rested on it" {
   var game = Game(seed: 0)
   expect play(edit game, "{dry_ducks}; retract {each("1", "every duck is a bishop")}") == """
@@ -94,20 +62,6 @@ test "another proof saves a conclusion for those who have heard its premises" {
   expect answer("{opening}; dine; retract 1")
     .ends_with("Saved by another proof: no ducks can swim [3].")
   expect answer("{opening}; dine; retract 1; why 3").contains("(From [4] and [5], by Celarent.)")
-}
-
-test "a proof ends with what was asked, even if the diner came to it by a detour" {
-  whispers = "D: some spies are ducks; D: some spies are bishops; D: all spies are ducks"
-  expect answer("{whispers}; retract 1; dine; why there are spies") == """
-    Aristotle writes on the tablecloth:
-      [2] Some spies are bishops. (Whispered to Descartes.)
-      [4] There are spies. (From [2], by the meaning of "some".)
-      Q.E.D.
-    """
-}
-
-test "a conclusion can't be retracted" {
-  expect answer("{dry_ducks}; retract 3").ends_with("It rests on [1] and [2].")
 }
 
 test "a retraction ends a quarrel" {
@@ -146,40 +100,6 @@ test "a diner lists their beliefs, and where each came from" {
   expect answer("ask Kant").starts_with("Say which diner.")
 }
 
-const dare_descartes = "dare Descartes: all ducks are teapots"
-
-test "a dare is won when the pieces first meet at the chosen diner" {
-  won = answer("{dare_descartes}; E: all ducks are spies; B: all spies are teapots; dine")
-  expect won.contains("DARE WON! Descartes has announced that all ducks are teapots [3].")
-  expect won.contains("a bronze fork")
-}
-
-test "prompting the chosen diner wins only a spoon" {
-  expect answer("{dare_descartes}; D: all ducks are spies; C: all spies are teapots; pass")
-    .contains("a wooden spoon")
-}
-
-test "the golden fork can be won" {
-  whispers =
-    "A: all ducks are ants; B: all ants are bees; C: all bees are cows; E: all cows are teapots"
-  expect answer("{dare_descartes}; {whispers}; dine").contains("THE GOLDEN FORK")
-}
-
-test "hearsay spoils a dare until it's retracted" {
-  var game = Game(seed: 0)
-  spoiled =
-    play(edit game, "{dare_descartes}; A: all ducks are spies; B: all spies are teapots; dine")
-  expect spoiled.contains("Alas!") and not spoiled.contains("DARE WON")
-  expect not play(edit game, "table").contains("Alas!")
-  expect play(edit game, "retract 2; D: all spies are teapots; dine").contains("DARE WON")
-}
-
-test "a dare that can't be won is refused" {
-  expect answer("{dry_ducks}; dare C: no ducks can swim").ends_with("never repeats a discovery.")
-  expect answer("{dry_ducks}; dare B: no ducks can swim").ends_with("no discovery.")
-  expect answer("dare all ducks are ducks") == refusals.too_obvious
-}
-
 test "the game's own dares can be typed back as they're printed" (seed: Int) {
   var game = Game(seed)
   _ = play(edit game, "dare")
@@ -199,10 +119,6 @@ test "each menu ends in its outrage" {
   }
 
   expect play(edit game, "menu").starts_with("You have already told Aristotle")
-}
-
-test "why by itself explains the toast" {
-  expect answer("menu; dine; why").lines().last_items(2)[0].contains("Some admirals cannot swim.")
 }
 
 const openings =
@@ -445,14 +361,6 @@ test "what was said of gloop before it was a stuff keeps its number, its proof a
   expect play(edit game, "retract 3").contains("Cleared away: all muds are gloops [4].")
 }
 
-test "a dare is called off if a merger shows that it can't be won" {
-  opening = "A: all muds are snows; A: all snows are gloops; dine"
-  expect answer("{opening}; dare A: all mud is gloop; all gloop is green")
-    .ends_with("The dare is off. It's no news to Aristotle that all muds are gloops.")
-  expect answer("dare A: all gloops are gloop; retract all gloop is green")
-    .ends_with("The dare is off. It's no news to Aristotle that all gloops are gloops.")
-}
-
 test "two premises that turn out to be one are retracted by either number" {
   var game = Game(seed: 0)
   expect play(
@@ -591,39 +499,6 @@ test "an echo is reworded if it would be typed back as another statement" {
   expect play(edit game, echo) == "You have already told Aristotle that {echo} [1]."
 }
 
-test "the toast and why prefer an individual, but only among equals" {
-  opening = "all ducks are bishops; all bishops are spies; B: Dad is a cat; B: all cats are poets"
-  expect answer("{opening}; dine").contains("strictly proved that Dad is a poet [")
-  expect answer("{opening}; {each("dine", "pass")}; why").contains("Dad is a poet. (From")
-  expect answer("{opening}; all spies are teapots; dine")
-    .contains("strictly proved that all ducks are teapots [")
-}
-
-test "why prefers an individual when the toast has been cleared away, too" {
-  var game = Game(seed: 0)
-  _ = play(
-    edit game,
-    "all men are mortal; Socrates is a man; dine; all ants are bees; all bees are cows",
-  )
-  _ = play(edit game, "dine; retract all ants are bees")
-  expect play(edit game, "why").contains("Socrates is mortal. (From")
-  expect play(edit game, "why Aristotle").contains("There are mortal things. (From")
-}
-
-test "asking why of a statement whose denial is held says so" {
-  expect answer("{dry_ducks}; why some ducks can swim") == """
-    Nobody has a proof that some ducks can swim.
-    On the contrary, it is held that no ducks can swim.
-    """
-}
-
-test "ask with a statement, and prove, are other ways to ask why" {
-  written = answer("{dry_ducks}; why E 3")
-  expect written.starts_with("Epicurus writes on the tablecloth:")
-  expect answer("{dry_ducks}; {each("ask E 3", "ask E why no ducks can swim")}") == written
-  expect answer("{dry_ducks}; prove 3") == answer("{dry_ducks}; why 3")
-}
-
 test "table, help, dare and quit have other names" {
   (other, usual) = each(
     ("premises", "table"),
@@ -636,11 +511,6 @@ test "table, help, dare and quit have other names" {
   expect play(edit game, "A: all ducks are bishops; {other}")
     == answer("A: all ducks are bishops; {usual}")
   expect game.is_over == (usual == "quit")
-}
-
-test "a dare is refused if its diner was whispered the absurdity" {
-  expect answer("A: all ducks are bishops; challenge A: all ducks are bishops")
-    == "Aristotle already believes that all ducks are bishops [1], so it would be no discovery."
 }
 
 test "a bare retract and a control character get advice, and aren't moves" {

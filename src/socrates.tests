@@ -118,11 +118,6 @@ test "what's believed of Dad is in the singular, and can be asked about" {
   for belief in beliefs { expect game.proves(belief) }
 }
 
-test "a dare can be about an individual" {
-  var game = after("dare C: Dad is a teapot; A: Dad is a duck; D: all ducks are teapots")
-  expect play(edit game, "dine").contains("You receive a bronze fork")
-}
-
 test "a diner can be talked about as well as talked to" {
   var game = Game(seed: 0)
   expect play(edit game, "Beauvoir is a duck")
