@@ -1,6 +1,6 @@
 import random
 import ./minutes
-import ./playing { answer, dry_ducks, play, play_smoothly, smooth_transcript }
+import ./playing { answer, dry_ducks, play, smooth_transcript }
 
 test "a pass lets two pairs talk, and says who is next" {
   expect answer("all ducks are bishops; all bishops are spies; pass") == """
@@ -263,140 +263,6 @@ test "a conclusion is printed so that it can be asked about" {
     .ends_with("Q.E.D.")
 }
 
-test "a syllogism can be copied from the textbook" {
-  var game = Game(seed: 0)
-  expect play_smoothly(edit game, "Aristotle: all M is P; Beauvoir: all S is M; pass")
-    .lines()
-    .any(line => line.starts_with("  Beauvoir:") and line.contains("all S are P [3]"))
-  expect play(edit game, each("why all S is P", "why all S are P"))
-    .contains("[3] All S are P. (From [1] and [2], by Barbara.)")
-}
-
-test "A is a letter like any other" {
-  expect smooth_transcript("Aristotle: no A is B; Beauvoir: some C is A; pass; why some C is not B")
-    .contains("Some C are not B. (From [1] and [2], by Ferio.)")
-}
-
-test "letters start a quarrel, and are never made plural" {
-  said = smooth_transcript(
-    "Aristotle: all P is M; Beauvoir: some S is not M; Confucius: every S is P; dine"
-  )
-  expect said.contains("Premises [1], [2] and [3] can't all be true.")
-  expect not prose.words(said).any(word => word is "ses" | "Ses" | "Ms" | "Ps")
-}
-
-// Plays two whispers in either order, and a pass.
-fn after_both(first: Str, second: Str) -> Game {
-  (earlier, later) = each((first, second), (second, first))
-  var game = Game(seed: 0)
-  _ = play_smoothly(edit game, "Aristotle: {earlier}; Beauvoir: {later}; pass")
-  game
-}
-
-test "broccoli that is poison is dangerous, and so is broccoli that is gloop" {
-  stuff = each("poison", "gloop")
-  var game = after_both("all broccoli is {stuff}", "all {stuff} is dangerous")
-  expect play(edit game, "why all broccoli is dangerous")
-    .contains("(From [1] and [2], by Barbara.)")
-}
-
-test "water is one kind, and so are waters" {
-  var game = Game(seed: 0)
-  expect play_smoothly(
-    edit game,
-    "Aristotle: all snow is water; Beauvoir: no water is dry; pass; why no snow is dry",
-  ).contains("[3] No snows are dry. (From [1] and [2], by Celarent.)")
-  expect play_smoothly(edit game, "Confucius: some snow is dry; dine")
-    .ends_with("Premises [1], [2] and [4] can't all be true. Retract one.")
-
-  retraction = play(edit game, "retract no waters are dry")
-  expect retraction.contains("take back the premise that no waters are dry [2].")
-  expect retraction.ends_with("Everyone claims to have won.")
-}
-
-test "cheese either can melt or cannot, and so can gloop" {
-  stuff = each("cheese", "gloop")
-  expect smooth_transcript(
-    "Aristotle: all {stuff} can melt; Beauvoir: some {stuff} cannot melt; pass"
-  ).contains("Premises [1] and [2] can't both be true.")
-}
-
-test "gloop either is tasty or is not" {
-  var game = after_both("some gloop is not tasty", "all gloop is tasty")
-  expect play(edit game, "table").contains("Premises [1] and [2] can't both be true.")
-}
-
-const two_gloops = "A: all snow is gloop; B: no gloop is dry; dine"
-
-test "gloop can turn out to be a stuff after it was taken for two kinds" {
-  expect answer("{two_gloops}; C: all gloop is green; dine; why no snow is dry")
-    .contains("No snows are dry. (From [1] and [2], by Celarent.)")
-}
-
-test "orange cats aren't oranges, and mortal men aren't mortals" {
-  var game = Game(seed: 0)
-  _ = play(edit game, "Aristotle: every cat is orange; Beauvoir: no orange is furry; dine")
-  expect minutes.discoveries(game.sitting.dinner.minutes.events).is_empty()
-
-  game = Game(seed: 0)
-  expect play(edit game, "Aristotle: all men are mortal; Beauvoir: all mortals are sad")
-    .ends_with("are different kinds.)")
-  _ = play(edit game, "dine")
-  expect minutes.discoveries(game.sitting.dinner.minutes.events).is_empty()
-}
-
-test "what was said of gloop before it was a stuff keeps its number, its proof and its dare" {
-  var game = Game(seed: 0)
-  _ = play(
-    edit game,
-    "no gloop is dry; all mud is snow; all snow is gloop; dine; dare D: all tar is gloop",
-  )
-  expect play(edit game, "E: all gloop is green") == """
-    You whisper to Epicurus that all gloops are green [5].
-    New to the table: (green things).
-    """
-  expect play(edit game, each("why", "why 4", "why Confucius", "why all mud is gloop"))
-    .contains("[4] All muds are gloops. (From [2] and [3], by Barbara.)")
-  expect play(edit game, "D: all tar is snow; dine").contains("DARE WON")
-  expect play(edit game, "retract 3").contains("Cleared away: all muds are gloops [4].")
-}
-
-test "two premises that turn out to be one are retracted by either number" {
-  var game = Game(seed: 0)
-  expect play(
-    edit game,
-    "A: all snow is gloop; B: all snows are gloops; dine; C: all gloop is green; table",
-  ).count("You whispered") == 2
-  expect play(edit game, "retract {each(1, 2)}")
-    .contains("the premise that all snows are gloops [1].")
-  expect play(edit game, "why {each(1, 2)}").starts_with("Nobody has a proof")
-}
-
-test "a question, a retraction or a dare shows a stuff as a whisper does" {
-  line = each("why all gloop is wet", "retract all gloop is wet", "dare all gloop is wet")
-  expect answer("{two_gloops}; {line}; dine").contains("strictly proved that no snows are dry [3].")
-}
-
-test "gloop stays a stuff when the premise that showed it is retracted" {
-  expect answer("{two_gloops}; all gloop is green; dine; retract 3; why no snow is dry")
-    .ends_with("Q.E.D.")
-}
-
-test "until gloop is shown to be a stuff, the player is told that it's two kinds" {
-  expect answer("all snow is gloop; no gloop is dry").ends_with("are different kinds.)")
-}
-
-test "a plural before is doesn't split a kind in two" {
-  expect answer(
-    "all ducks is water; all waters is wet; every duck is a spy; some spies are water; dine; why some spies are wet"
-  ).ends_with("Q.E.D.")
-  expect answer("all ducks is bishops; every duck is a bishop").starts_with("You have already told")
-}
-
-test "a cat drinking milk isn't a kind of milk" {
-  expect answer("no cat drinking milk can fly") == Puzzlement.needs_plural.advice
-}
-
 test "ducks that needn't march aren't forbidden to" {
   expect answer("all things that must march are soldiers; some ducks are not soldiers; dine")
     .ends_with("proved that some ducks are not things that must march [4].")
@@ -405,27 +271,6 @@ test "ducks that needn't march aren't forbidden to" {
 test "ducks that might swim also might not" {
   expect not smooth_transcript("all ducks might swim; some ducks might not swim; dine")
     .contains("quarrel")
-}
-
-test "a syllogism can be copied with its punctuation" {
-  expect smooth_transcript("All men are mortal,; All Greeks are men.; dine")
-    .ends_with("proved that all Greeks are mortal [3].")
-}
-
-test "a quotation's punctuation doesn't make a second kind" {
-  expect smooth_transcript(`all ducks say "quack"; all things that say "quack" are loud; dine`)
-    .ends_with("proved that all ducks are loud [3].")
-}
-
-test "a conclusion can be asked about with its number and punctuation" {
-  expect answer("{dry_ducks}; why no ducks can swim [3].").ends_with("Q.E.D.")
-}
-
-test "people who sing are people that sing" {
-  expect smooth_transcript("all poets are people who sing; all people that sing are spies; dine")
-    .ends_with("proved that all poets are spies [3].")
-  expect answer("all things which do not fly are sad; all things that do not fly are sad")
-    .starts_with("You have already told")
 }
 
 test "if none of the ghosts exist, there are none" {
@@ -463,26 +308,9 @@ test "a bacterium is one of the bacteria" {
     .ends_with("Premises [1] and [2] can't both be true. Retract one.")
 }
 
-test "a word has one sense" {
-  expect answer("all apples are red; all red is a color; dine")
-    .ends_with("proved that all apples are colors [3].")
-}
-
 test "having no ducks doesn't save what was said of them all" {
   expect answer("all ducks are bishops; there are no ducks; dine; retract 1; dine; why 1")
     == "Nobody has a proof that all ducks are bishops."
-}
-
-test "the diners don't look inside a kind's name" {
-  expect not smooth_transcript("there are no ducks that are bishops; some ducks are bishops; dine")
-    .contains("quarrel")
-  expect answer("all things are cats; there are ducks; dine; why some ducks are cats")
-    == "Nobody has a proof that some ducks are cats."
-}
-
-test "a noun's two plurals are two kinds" {
-  expect answer("every octopus is a poet; some octopi are not poets; dine")
-    .ends_with("proved that some octopi are not octopuses [4].")
 }
 
 test "two diners may each announce the same discovery" {

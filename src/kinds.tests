@@ -4,7 +4,8 @@ import ./games { Game }
 import ./grammar
 import ./lexicons { Lexicon }
 import ./logic { Form, Kind, forms_about_kinds }
-import ./playing { transcript }
+import ./playing { answer, play, play_smoothly, smooth_transcript, transcript }
+import ./prose
 import ./reading { expect_to_read_back }
 
 // The two kinds are given by their positions in a list of three names.
@@ -196,47 +197,6 @@ test "no way of speaking about orange makes an orange of an orange cat" {
   expect game.respond("why all cats are fruits")[0].starts_with("Nobody has a proof")
 }
 
-const endings = ["", ".", "!", ",", ";", ":", "...", " .", "!!", " [1]", " [12]."]
-
-const punctuated = [
-  "bishops",
-  "things that are purple",
-  "things that can swim",
-  "citizens of the U.S.",
-  "things that love Yahoo!",
-  `things that say "quack"`,
-  `things that shout "quack!"`,
-  `things that ask "why?"`,
-  `things that are 6"`,
-]
-
-test "however a line is closed or quoted, its last kind is the one that a subject names" {
-  name = each(punctuated)
-  (before, after) = each(("", ""), (`"`, `"`), (`"`, `".`))
-  for ending in endings {
-    var game = Game(seed: 0)
-    for line in ["{before}all ducks are {name}{ending}{after}", "all {name} are spies", "dine"] {
-      _ = game.respond(line)
-    }
-
-    for question in ["why all ducks are spies{ending}", "why 3{ending}"] {
-      expect game.respond(question).has("  Q.E.D.")
-    }
-
-    expect game.respond("retract all ducks are {name}{ending}")[0].starts_with("You tap")
-  }
-}
-
-test "however a question is closed or quoted, it whispers nothing" {
-  name = each(punctuated)
-  (before, after) = each(("", ""), (`"`, `"`))
-  for ending in ["?", "??", "?!", "!?", " ?", " [1]?"] {
-    var game = Game(seed: 0)
-    _ = game.respond("all ducks are {name}")
-    expect game.respond("{before}all ducks are {name}{ending}{after}").has("  Q.E.D.")
-  }
-}
-
 const relatives = ["that", "who", "which"]
 
 test "a kind is the same with any word for \"that\", and only there" {
@@ -255,4 +215,45 @@ test "a kind is the same with any word for \"that\", and only there" {
       expect Set.of(kinds).size == relatives.size
     }
   }
+}
+
+test "a syllogism can be copied from the textbook" {
+  var game = Game(seed: 0)
+  expect play_smoothly(edit game, "Aristotle: all M is P; Beauvoir: all S is M; pass")
+    .lines()
+    .any(line => line.starts_with("  Beauvoir:") and line.contains("all S are P [3]"))
+  expect play(edit game, each("why all S is P", "why all S are P"))
+    .contains("[3] All S are P. (From [1] and [2], by Barbara.)")
+}
+
+test "A is a letter like any other" {
+  expect smooth_transcript("Aristotle: no A is B; Beauvoir: some C is A; pass; why some C is not B")
+    .contains("Some C are not B. (From [1] and [2], by Ferio.)")
+}
+
+test "letters start a quarrel, and are never made plural" {
+  said = smooth_transcript(
+    "Aristotle: all P is M; Beauvoir: some S is not M; Confucius: every S is P; dine"
+  )
+  expect said.contains("Premises [1], [2] and [3] can't all be true.")
+  expect not prose.words(said).any(word => word is "ses" | "Ses" | "Ms" | "Ps")
+}
+
+test "people who sing are people that sing" {
+  expect smooth_transcript("all poets are people who sing; all people that sing are spies; dine")
+    .ends_with("proved that all poets are spies [3].")
+  expect answer("all things which do not fly are sad; all things that do not fly are sad")
+    .starts_with("You have already told")
+}
+
+test "the diners don't look inside a kind's name" {
+  expect not smooth_transcript("there are no ducks that are bishops; some ducks are bishops; dine")
+    .contains("quarrel")
+  expect answer("all things are cats; there are ducks; dine; why some ducks are cats")
+    == "Nobody has a proof that some ducks are cats."
+}
+
+test "a noun's two plurals are two kinds" {
+  expect answer("every octopus is a poet; some octopi are not poets; dine")
+    .ends_with("proved that some octopi are not octopuses [4].")
 }

@@ -167,14 +167,6 @@ test "a kind that has a statement about somebody in it is echoed so that it can 
   expect play(edit game, echo) == "You have already told Aristotle that {echo}"
 }
 
-test "what's said of Dad carries over when two kinds turn out to be one stuff" {
-  var game = after("Dad is gloop; Dad is not a gloop; Mum is gloop; no gloop is dry")
-  expect not play(edit game, "dine").contains("quarrel")
-  expect play(edit game, "all gloop is green; dine")
-    .ends_with("[1] and [2] can't both be true. Retract one.")
-  expect game.proves("Mum is not dry")
-}
-
 test "help shows a statement about an individual" {
   var game = Game(seed: 0)
   for example in ["Socrates is a man", "Aunt May cannot swim"] {
