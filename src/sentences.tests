@@ -1,44 +1,9 @@
 // Builds sentences from parts whose meaning is known, and checks that each is read as those parts.
 import ./grammar
 import ./nouns
+import ./parts { meaning, openings, subjects }
 import ./prose
 import ./stuffs
-
-// The words that begin a singular sentence, those that begin its plural, and their form.
-const openings = [
-  ("every", "all", Form.all_are),
-  ("each", "all the", Form.all_are),
-  ("no", "no", Form.none_are),
-  ("some", "some", Form.some_are),
-  ("not every", "not all", Form.some_are_not),
-]
-
-// Each is a singular and its plural.
-const subjects = [
-  ("duck", "ducks"),
-  ("spy", "spies"),
-  ("child", "children"),
-  ("grandchild", "grandchildren"),
-  ("woman", "women"),
-  ("sheep", "sheep"),
-  ("bison", "bison"),
-  ("emu", "emus"),
-  ("walrus", "walruses"),
-  ("rhinoceros", "rhinoceroses"),
-  ("crisis", "crises"),
-  ("butterfly", "butterflies"),
-  ("mother-in-law", "mothers-in-law"),
-  ("purple duck", "purple ducks"),
-  ("guide dog", "guide dogs"),
-  ("big family", "big families"),
-  ("duck in hats", "ducks in hats"),
-  ("duck near a pond", "ducks near a pond"),
-  ("king of Italy", "kings of Italy"),
-]
-
-fn meaning(form: Form, subject: Str, deed: Str) -> Sentence {
-  Sentence { form, subject, predicate: "things that {deed}" }
-}
 
 test "a subject is the same kind in either number before can, will and the like" {
   modal = each("can", "could", "may", "might", "must", "shall", "should", "will", "would")
@@ -325,11 +290,6 @@ test "a long list is read without trying each half of it as a statement" {
   expect grammar.parse("all ducks {deed}") == meaning(:all_are, "ducks", deed)
 }
 
-test "nor is all the rest of it looked through after each but" {
-  deed = "like {"odd but strange ".repeat(3000)}music loudly"
-  expect grammar.parse("all ducks {deed}") == meaning(:all_are, "ducks", deed)
-}
-
 test "a second all or no needn't begin a statement" {
   (subject, deed) = each(
     ("ducks", "eat bread and no fish"),
@@ -442,145 +402,6 @@ test "what follows a name is read or refused as it is after every duck" {
     expect grammar.parse("{name} {words}")
       == Sentence { ..of_ducks, form: :is_a, subject: name, singular: words }
   }
-}
-
-const exceptions = [
-  "but penguins",
-  "but Pingu",
-  "but the penguins",
-  "but not penguins",
-  "but emperor penguins",
-  "but those in cages",
-  "except penguins",
-  "except Pingu",
-  "except for penguins",
-  "excepting the penguin",
-  "excluding penguins",
-  "besides penguins",
-  "other than penguins",
-  "other than Pingu",
-  "apart from penguins",
-  "aside from Pingu",
-  "with the exception of penguins",
-  "(except penguins)",
-]
-
-// Each picks out just some of a kind, and is the same after a singular and a plural.
-const narrowings = [
-  "divisible by four",
-  "evenly divisible by four",
-  "equal to four",
-  "adjacent to France",
-  "allergic to nuts",
-  "capable of flight",
-  "guilty of theft",
-  "jealous of cats",
-  "fond of jam",
-  "able to sing",
-  "old enough to vote",
-  "taller than Bob",
-  "worth money",
-  "born in Paris",
-  "stuck in mud",
-  "hit by cars",
-  "bitten by dogs",
-  "divided by four",
-  "residing in Paris",
-  "named Bob",
-  "along the river",
-  "along rivers",
-  "unlike penguins",
-  "not in cages",
-  "afraid of cats that sing",
-]
-
-// Each is what's said of one, what's said of many, and the kind that it names.
-const predicates = [
-  ("can fly", "can fly", "things that can fly"),
-  ("swims", "swim", "things that swim"),
-  ("floats", "float", "things that float"),
-  ("likes bread", "like bread", "things that like bread"),
-  ("always eats worms", "always eat worms", "things that always eat worms"),
-  ("wore hats", "wore hats", "things that wore hats"),
-  ("invented hats", "invented hats", "things that invented hats"),
-  ("is purple", "are purple", "purple"),
-]
-
-test "the words after a subject's noun stay in its kind, or the sentence is refused" {
-  (opening, plural_opening, form) = each(openings)
-  (one, many) = each(("bird", "birds"), ("guide dog", "guide dogs"), ("big child", "big children"))
-  for narrowing in exceptions[..] + narrowings {
-    for (does, do, predicate) in predicates {
-      for text in [
-        "{opening} {one} {narrowing} {does}",
-        "{plural_opening} {many} {narrowing} {do}",
-      ] {
-        sentence = grammar.parse(text) catch _ { continue }
-        expect (text, sentence.form, sentence.subject, sentence.predicate)
-          == (text, form, "{many} {narrowing}", predicate)
-      }
-    }
-  }
-}
-
-test "so do the words after any other singular noun" {
-  narrowing = each(exceptions[..] + narrowings)
-  for opening in ["there is a", "Dad is a", "every spy is a"] {
-    sentence = grammar.parse("{opening} bird {narrowing}") catch _ { continue }
-    expect sentence.predicate == "birds {narrowing}"
-  }
-}
-
-test "a sentence whose exception comes last is never taken to be about the whole kind" {
-  (opening, plural_opening, _) = each(openings)
-  for exception in exceptions {
-    for (does, do, _) in predicates {
-      // After an object, "but not" contrasts it with another.
-      has_object = ["bread", "hats", "worms"].any(object => do.ends_with(object))
-      if has_object and exception.starts_with("but not") { continue }
-      for text in ["{opening} bird {does}", "{plural_opening} birds {do}"] {
-        for joint in [" ", ", "] { expect grammar.parse("{text}{joint}{exception}") fails _ }
-      }
-    }
-
-    expect grammar.parse("{plural_opening} (birds) are (fliers) {exception}") fails _
-  }
-}
-
-test "such words are part of a deed where they can't be about the subject" {
-  (_, opening, form) = each(openings)
-  for deed in [
-    "eat nothing but fish",
-    "eat everything except fish",
-    "trust no one other than Bob",
-    "swim except on Sundays",
-    "swim except when it snows",
-    "like dogs but not mice",
-    "like dogs but hate mice",
-    "have hats but no shoes",
-    "sing but badly",
-    "galumph like frogs",
-    "gnaw things that can swim",
-    "wanted help",
-    "took a long walk",
-    "tried to sing",
-    "invented painted hats",
-    "wore hats made of wood",
-    "saw birds fly",
-  ] {
-    expect grammar.parse("{opening} cats {deed}") == meaning(form, "cats", deed)
-    expect grammar.parse("{opening} cats are things that {deed}") == meaning(form, "cats", deed)
-  }
-
-  for predicate in ["poor but honest", "small but fierce animals", "poor but in boxes"] {
-    expect grammar.parse("{opening} cats are {predicate}")
-      == Sentence { form, subject: "cats", predicate }
-  }
-}
-
-test "an individual has no exceptions, so those words are part of the deed" {
-  expect grammar.parse("Dad likes all fruit except pears").predicate
-    == "things that like all fruit except pears"
 }
 
 test "a noun that ends as an adjective does is still made plural" {
