@@ -263,16 +263,6 @@ test "a conclusion is printed so that it can be asked about" {
     .ends_with("Q.E.D.")
 }
 
-test "ducks that needn't march aren't forbidden to" {
-  expect answer("all things that must march are soldiers; some ducks are not soldiers; dine")
-    .ends_with("proved that some ducks are not things that must march [4].")
-}
-
-test "ducks that might swim also might not" {
-  expect not smooth_transcript("all ducks might swim; some ducks might not swim; dine")
-    .contains("quarrel")
-}
-
 test "if none of the ghosts exist, there are none" {
   expect answer("there are ghosts; none of the ghosts exist; dine")
     .ends_with("Premises [1] and [2] can't both be true. Retract one.")

@@ -117,12 +117,6 @@ test "an adverb that ends the subject stays in it" {
   expect read("all {subject} are good") == "{subject} / all_are / good"
 }
 
-test "an adverb keeps its side of a negative" {
-  expect read("some cats do not always sleep") == "cats / some_are_not / things that always sleep"
-  expect read("some cats sometimes do not sleep")
-    == "cats / some_are / things that sometimes do not sleep"
-}
-
 test "a plural is read whatever its verb" {
   (subject, deed) = each(
     ("sports fans", "shout"),

@@ -1,5 +1,6 @@
 // Checks the wording of a denial against a table of verbs, as a grammar book gives them.
 import ./games { Game }
+import ./playing { transcript }
 
 // Each verb's plain form, past tense and participle.
 const principal_parts = """
@@ -83,4 +84,25 @@ test "it does go before a have that has an object" {
   expect_to_be_denied_with_do(
     "have {each("a hat", "a broken leg", "hats", "fun", "red hair", "to sing")}"
   )
+}
+
+test "the past isn't denied with do not" {
+  said = transcript("no Romans wore trousers; some emperors are Romans; dine")
+  expect said.contains("proved that some emperors are not things that wore trousers [")
+  expect not said.contains("do not wore")
+}
+
+test "nor with does not" {
+  expect transcript("no ducks broke the vase; Dad is a duck; dine")
+    .contains("Dad is not one of the (things that broke the vase) [")
+  expect transcript("Dad has not eaten").starts_with(
+    "You whisper to Aristotle that Dad is not one of the (things that have eaten) [1]."
+  )
+}
+
+test "the present still is" {
+  expect transcript("no ducks wear hats; some cats are ducks; dine")
+    .contains("proved that some cats do not wear hats [")
+  expect transcript("Dad does not have a hat")
+    .starts_with("You whisper to Aristotle that Dad does not have a hat [1].")
 }

@@ -1,8 +1,8 @@
 // A "not" after a verb doesn't always deny it. This checks the game against what a speaker of
 // English means, since reading its own words back would hide a mistake that it makes both ways.
 import ./grammar
-import ./playing { transcript }
-import ./puzzlements { Puzzlement }
+import ./playing { answer, smooth_transcript, transcript }
+import ./reading { read }
 
 // How what's said with "not" stands to what's said without it.
 type Relation =
@@ -328,27 +328,6 @@ test "a kind whose name looks like such a denial is printed in parentheses" {
   expect transcript(line).starts_with("You whisper to Aristotle that {line} [1].")
 }
 
-test "the past isn't denied with do not" {
-  said = transcript("no Romans wore trousers; some emperors are Romans; dine")
-  expect said.contains("proved that some emperors are not things that wore trousers [")
-  expect not said.contains("do not wore")
-}
-
-test "nor with does not" {
-  expect transcript("no ducks broke the vase; Dad is a duck; dine")
-    .contains("Dad is not one of the (things that broke the vase) [")
-  expect transcript("Dad has not eaten").starts_with(
-    "You whisper to Aristotle that Dad is not one of the (things that have eaten) [1]."
-  )
-}
-
-test "the present still is" {
-  expect transcript("no ducks wear hats; some cats are ducks; dine")
-    .contains("proved that some cats do not wear hats [")
-  expect transcript("Dad does not have a hat")
-    .starts_with("You whisper to Aristotle that Dad does not have a hat [1].")
-}
-
 test "a line with a doubtful \"not\" and another fault gets the advice that its reader checks first" {
   (line, puzzlement) = each(
     ("some ducks are not rich or are liars except penguins", Puzzlement.not_before_or),
@@ -357,4 +336,20 @@ test "a line with a doubtful \"not\" and another fault gets the advice that its 
     ("all (ducks) are not (rich) or are (liars)", Puzzlement.not_before_or),
   )
   expect transcript(line) == puzzlement.advice
+}
+
+test "ducks that needn't march aren't forbidden to" {
+  expect answer("all things that must march are soldiers; some ducks are not soldiers; dine")
+    .ends_with("proved that some ducks are not things that must march [4].")
+}
+
+test "ducks that might swim also might not" {
+  expect not smooth_transcript("all ducks might swim; some ducks might not swim; dine")
+    .contains("quarrel")
+}
+
+test "an adverb keeps its side of a negative" {
+  expect read("some cats do not always sleep") == "cats / some_are_not / things that always sleep"
+  expect read("some cats sometimes do not sleep")
+    == "cats / some_are / things that sometimes do not sleep"
 }
