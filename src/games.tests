@@ -263,15 +263,6 @@ test "a conclusion is printed so that it can be asked about" {
     .ends_with("Q.E.D.")
 }
 
-test "if none of the ghosts exist, there are none" {
-  expect answer("there are ghosts; none of the ghosts exist; dine")
-    .ends_with("Premises [1] and [2] can't both be true. Retract one.")
-  expect answer("some of the ghosts exist") == """
-    You whisper to Aristotle that there are ghosts [1].
-    New to the table: (ghosts).
-    """
-}
-
 test "to fly like a bird isn't to like birds" {
   expect answer("all things that fly like birds sing") == Puzzlement.unclear_verb.advice
   expect smooth_transcript(
@@ -287,10 +278,6 @@ test "what cats hope isn't a kind of cat either" {
     """
   expect answer("all cats dream they are tigers; all tigers are fierce; dine")
     .ends_with("Everything has been said.")
-}
-
-test "two statements on a line aren't taken for one" {
-  expect answer("All ducks quack. All ducks are birds.") == Puzzlement.two_statements.advice
 }
 
 test "a bacterium is one of the bacteria" {

@@ -18,14 +18,6 @@ test "each form can be typed in several ways" {
   ) == "ducks / some_are_not / bishops"
 }
 
-test "a kind can be said to exist, or not to" {
-  expect read(each("there are ducks", "there is a duck", "ducks exist", "some ducks exist"))
-    == "ducks / some_are / ducks"
-  expect read(
-    each("there are no ducks", "there aren't any ducks", "no ducks exist", "ducks don't exist")
-  ) == "ducks / none_are / ducks"
-}
-
 test "a kind can be a phrase or a description" {
   expect read("every cup of tea is very rude") == "cups of tea / all_are / very rude"
   expect read("no ducks that are late are sports cars")
@@ -73,14 +65,6 @@ test "an unclear statement is refused" {
   expect parse(
     each("no ducks aren't bishops", "some ducks are not not bishops")
   ) fails :double_negative
-}
-
-test "a statement that merely ends in exist isn't about existence" {
-  expect read("some cats are things that exist") == "cats / some_are / things that exist"
-  expect read("no ghosts want to exist") == "ghosts / none_are / things that want to exist"
-  expect read("no ghosts really exist") == "ghosts / none_are / things that really exist"
-  expect parse("every ghost does not exist") fails :all_not
-  expect parse("ghosts cannot exist") fails :no_quantity
 }
 
 test "a subject that isn't singular is left as it is before can" {

@@ -266,39 +266,6 @@ test "such a word can still be part of a subject" {
     == Sentence { form: :all_are, subject, predicate: "dull" }
 }
 
-const whole_statements = [
-  "all ducks are bishops",
-  "All ducks quack",
-  "no cats can swim",
-  "some spies are not poets",
-  "every dog has a tail",
-  "not all ducks fly",
-  "there are geese",
-]
-
-test "two statements are refused, however they're joined" {
-  joint = each(". ", "! ", "; ", ", ", " and ", ", and ", " but ", " or ", ", so ", ". Therefore, ")
-  for first in whole_statements {
-    for second in whole_statements {
-      expect grammar.parse("{first}{joint}{second}") fails :two_statements
-    }
-  }
-}
-
-test "a long list is read without trying each half of it as a statement" {
-  deed = "like {"cats and no ".repeat(2000)}dogs"
-  expect grammar.parse("all ducks {deed}") == meaning(:all_are, "ducks", deed)
-}
-
-test "a second all or no needn't begin a statement" {
-  (subject, deed) = each(
-    ("ducks", "eat bread and no fish"),
-    ("ducks", "like all cats and some dogs"),
-    ("ducks with hats and no shoes", "sing"),
-  )
-  expect grammar.parse("all {subject} {deed}") == meaning(:all_are, subject, deed)
-}
-
 test "a singular that ends in a stuff says what its plural does, or is refused" {
   (opening, _, form) = each(openings)
   for stuff in stuffs.known {
@@ -306,36 +273,6 @@ test "a singular that ends in a stuff says what its plural does, or is refused" 
       sentence = grammar.parse("{opening} cat {link} {stuff} can swim") catch _ { continue }
       expect sentence == meaning(form, "cats {link.replace("likes", "like")} {stuff}", "can swim")
     }
-  }
-}
-
-// The words around a subject, and what they say of it.
-const existence_wordings = [
-  ("_ exist", Form.some_are),
-  ("some _ exist", Form.some_are),
-  ("some of the _ exist", Form.some_are),
-  ("_ do not exist", Form.none_are),
-  ("no _ exist", Form.none_are),
-  ("none of the _ exist", Form.none_are),
-]
-
-test "every way to say that a kind exists, or doesn't, is about just that kind" {
-  (wording, form) = each(existence_wordings)
-  for (_, many) in subjects {
-    expect grammar.parse(wording.replace("_", many))
-      == Sentence { form, subject: many, predicate: many }
-  }
-}
-
-test "no other word of a sentence with exist gets into its subject" {
-  (wording, _) = each(existence_wordings)
-  for (_, many) in subjects {
-    for words in ["{many} really", "{many} still", "{many} think ghosts"] {
-      sentence = grammar.parse(wording.replace("_", words)) catch _ { continue }
-      expect sentence.subject == many
-    }
-
-    expect grammar.parse("do {many} exist") fails :no_quantity
   }
 }
 

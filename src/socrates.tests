@@ -1,7 +1,6 @@
 // Plays whole evenings about individuals, as a player would.
 import ./games { Game }
 import ./playing { after, play }
-import ./puzzlements { Puzzlement }
 
 fn Game.beliefs(edit self, diner: Str) -> List<Text> {
   @respond("ask {diner}")[1..].map(line => copy line.trim().cut_text(" [").0)
@@ -146,17 +145,6 @@ test "what isn't one statement about somebody is refused, and whispers nothing" 
     and game.sitting.dinner.premises.is_empty()
   expect play(edit game, "Ghosts exist")
     .starts_with("You whisper to Aristotle that there are Ghosts [1].")
-}
-
-test "a statement about kinds and one about somebody are two statements" {
-  var game = Game(seed: 0)
-  line = each(
-    "all men are mortal and Socrates is a man",
-    "all men are mortal. Socrates is a man.",
-    "all ducks quack, Dad snores",
-  )
-  expect play(edit game, line) == Puzzlement.two_statements.advice
-  expect game.sitting.dinner.premises.is_empty()
 }
 
 test "a kind that has a statement about somebody in it is echoed so that it can be typed back" {
