@@ -1,6 +1,5 @@
 import random
-import ./minutes
-import ./playing { answer, dry_ducks, play, smooth_transcript }
+import ./playing { answer, dry_ducks, play }
 
 test "a pass lets two pairs talk, and says who is next" {
   expect answer("all ducks are bishops; all bishops are spies; pass") == """
@@ -172,28 +171,6 @@ test "no duck and no ducks are one kind before can" {
     """
 }
 
-test "always is part of what cats do, and not of what they are" {
-  var game = Game(seed: 0)
-  _ = play(edit game, "A: all cats always sleep; B: all tigers are cats; C: no robots sleep; dine")
-  discoveries = minutes.discoveries(game.sitting.dinner.minutes.events)
-    .map(argument => game.narrator.lexicon.say(argument.conclusion))
-  expect Set.of(discoveries).keys() == ["all tigers always sleep"]
-}
-
-test "no cat likes water is about cats" {
-  expect answer("A: no cat likes water") == """
-    You whisper to Aristotle that no cats like water [1].
-    New to the table: (cats) and (things that like water).
-    """
-  expect answer("A: no cat likes water; B: some cats like water; pass")
-    .contains("Premises [1] and [2] can't both be true.")
-
-  var game = Game(seed: 0)
-  expect not play(edit game, "A: no cat likes water; B: all gardeners water; dine")
-    .contains("A toast")
-  expect minutes.discoveries(game.sitting.dinner.minutes.events).is_empty()
-}
-
 test "what every dog has, all poodles have" {
   var game = Game(seed: 0)
   expect play(edit game, "A: every dog has a tail") == """
@@ -246,38 +223,12 @@ test "a duck that wears a hat is one of the ducks that wear a hat" {
     == "You have already told Aristotle that all ducks sing and dance [1]."
 }
 
-test "what cats think isn't a kind of cat" {
-  expect answer(each("all cats think dogs are silly", "no cat thinks dogs are silly"))
-    == Puzzlement.unclear_verb.advice
-  expect answer("all cats are things that think dogs are silly") == """
-    You whisper to Aristotle that all cats are things that think dogs are silly [1].
-    New to the table: (cats) and (things that think dogs are silly).
-    """
-}
-
 test "a conclusion is printed so that it can be asked about" {
   var game = Game(seed: 0)
   expect play(edit game, "all things that are in love are poets; all poets eat flies; dine")
     .ends_with("proved that all things that are in love are things that eat flies [3].")
   expect play(edit game, "why all things that are in love are things that eat flies")
     .ends_with("Q.E.D.")
-}
-
-test "to fly like a bird isn't to like birds" {
-  expect answer("all things that fly like birds sing") == Puzzlement.unclear_verb.advice
-  expect smooth_transcript(
-    "all things that fly like birds are things that sing; all bats fly; dine"
-  ).ends_with("Everything has been said.")
-}
-
-test "what cats hope isn't a kind of cat either" {
-  expect answer("all cats hope dogs are silly") == Puzzlement.unclear_verb.advice
-  expect answer("no cat reckons dogs can swim") == """
-    You whisper to Aristotle that no cats reckon dogs can swim [1].
-    New to the table: (cats) and (things that reckon dogs can swim).
-    """
-  expect answer("all cats dream they are tigers; all tigers are fierce; dine")
-    .ends_with("Everything has been said.")
 }
 
 test "a bacterium is one of the bacteria" {

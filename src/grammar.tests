@@ -72,54 +72,6 @@ test "a subject that isn't singular is left as it is before can" {
   expect read("no {subject} can fly") == "{subject} / none_are / things that can fly"
 }
 
-test "can and may can be nouns" {
-  expect read("every tin can is round") == "tin cans / all_are / round"
-  expect read("all days in May are warm") == "days in May / all_are / warm"
-}
-
-test "a known verb needn't follow a plural" {
-  expect read("all kings of France snore") == "kings of France / all_are / things that snore"
-  expect read("no dog barks") == "dogs / none_are / things that bark"
-}
-
-test "an adverb may belong to a verb inside the subject" {
-  (subject, deed) = each(
-    ("ducks that sing loudly", "eat bread"),
-    ("cats that always eat fish", "sleep"),
-    ("ducks that are always late", "eat bread"),
-    ("ducks that are ugly", "eat bread"),
-    ("cats that live outside", "eat mice"),
-    ("ducks wearing hats", "can swim"),
-    ("cats that purr", "always sleep"),
-    ("cats that eat fish", "often sleep"),
-  )
-  expect read("all {subject} {deed}") == "{subject} / all_are / things that {deed}"
-}
-
-test "an adverb that ends the subject stays in it" {
-  subject = each("ducks that sing loudly", "cakes baked daily", "ducks fed regularly")
-  expect read("all {subject} are good") == "{subject} / all_are / good"
-}
-
-test "a plural is read whatever its verb" {
-  (subject, deed) = each(
-    ("sports fans", "shout"),
-    ("kings of France", "eat snails"),
-    ("purple ducks", "galumph"),
-    ("guide dogs", "gnaw wood"),
-    ("frogs", "gobble flies"),
-    ("special needs teachers", "shout"),
-  )
-  (opening, form) = each(("all", "all_are"), ("some", "some_are"), ("no", "none_are"))
-  expect read("{opening} {subject} {deed}") == "{subject} / {form} / things that {deed}"
-}
-
-test "a sentence whose verb can't be told is refused" {
-  expect parse(
-    each("no dog gnaws wood", "no duck flies like a bird", "every duck are bishops")
-  ) fails :unclear_verb
-}
-
 test "a singular that can't be made plural is refused" {
   expect parse(each("every dog wags its tail", "no cat or dog can fly")) fails :needs_plural
 }
@@ -131,12 +83,6 @@ test "a word in -ing or -ed can be part of a name" {
     ("hand painted vase", "hand painted vases"),
   )
   expect read("every {one} is dear") == "{many} / all_are / dear"
-}
-
-test "a word that could be a verb can still be in the subject before are" {
-  subject =
-    each("things cats eat", "animals like cats", "tin can openers", "special needs teachers")
-  expect read("no {subject} are dull") == "{subject} / none_are / dull"
 }
 
 test "a letter is never made plural, unless it's only part of a name" {

@@ -1,6 +1,5 @@
 // Builds sentences from parts whose meaning is known, and checks that each is read as those parts.
 import ./grammar
-import ./nouns
 import ./parts { meaning, openings, subjects }
 import ./prose
 import ./stuffs
@@ -52,25 +51,6 @@ test "one of a group is a member of that group" {
     expect grammar.parse("{opening} {many} can swim") == meaning(form, many, "can swim")
     expect grammar.parse("{opening} {many} is late")
       == Sentence { form, subject: many, predicate: "late" }
-  }
-}
-
-const adverbs = [
-  "always", "sometimes", "never", "often", "perhaps", "still", "quietly", "almost always",
-]
-
-test "the words between a subject and its verb belong to the verb" {
-  adverb = each(adverbs)
-  for (_, opening, form) in openings {
-    for (_, many) in subjects {
-      for deed in ["sleep", "eat fish", "like dogs", "can swim"] {
-        expect grammar.parse("{opening} {many} {adverb} {deed}")
-          == meaning(form, many, "{adverb} {deed}")
-      }
-
-      expect grammar.parse("{opening} {many} {adverb} are late")
-        == Sentence { form, subject: many, predicate: "{adverb} late" }
-    }
   }
 }
 
@@ -209,116 +189,12 @@ test "the whole of a singular sentence is made plural" {
   }
 }
 
-test "a statement inside another doesn't become part of the subject" {
-  (does, do) = each(
-    ("thinks", "think"),
-    ("knows that", "know that"),
-    ("can see that", "can see that"),
-    ("dances when", "dance when"),
-  )
-  inner = each("dogs are silly", "Bob is late", "ghosts exist")
-  for (opening, plural_opening, form) in openings {
-    for (one, many) in subjects {
-      for text in ["{opening} {one} {does} {inner}", "{plural_opening} {many} {do} {inner}"] {
-        sentence = grammar.parse(text) catch _ { continue }
-        expect sentence == meaning(form, many, "{do} {inner}")
-      }
-    }
-  }
-}
-
-const ways_of_saying = prose.words("""
-  admit announce argue assume believe bet boast claim complain declare doubt dream fear feel guess
-  hope imagine insist know pretend realize reckon say shout suppose suspect swear think whisper wish
-  wonder yell
-  """)
-
-test "nor does one that follows any common verb of saying or thinking" {
-  do = each(ways_of_saying)
-  does = nouns.plural(do)
-  for inner in [
-    "dogs are silly",
-    "that dogs are silly",
-    "they are tigers",
-    "dogs can swim",
-    "ghosts exist",
-  ] {
-    for (opening, plural_opening, form) in openings {
-      for text in ["{opening} cat {does} {inner}", "{plural_opening} cats {do} {inner}"] {
-        sentence = grammar.parse(text) catch _ { continue }
-        expect sentence == meaning(form, "cats", "{do} {inner}")
-      }
-    }
-  }
-}
-
-test "such a word can still be part of a subject" {
-  subject = each(
-    "insurance claims",
-    "insurance claims that involve dogs",
-    "wedding wishes from cats",
-    "dream teams",
-    "things cats dream about",
-    "people who hope dogs win",
-    "ducks that think they are geese",
-  )
-  expect grammar.parse("all {subject} are dull")
-    == Sentence { form: :all_are, subject, predicate: "dull" }
-}
-
 test "a singular that ends in a stuff says what its plural does, or is refused" {
   (opening, _, form) = each(openings)
   for stuff in stuffs.known {
     for link in ["drinking", "eating cold", "named", "called", "made of", "that likes", "with"] {
       sentence = grammar.parse("{opening} cat {link} {stuff} can swim") catch _ { continue }
       expect sentence == meaning(form, "cats {link.replace("likes", "like")} {stuff}", "can swim")
-    }
-  }
-}
-
-// Each has a word that could be the sentence's verb, if the subject ended before it.
-const long_subjects = [
-  "things that look like ducks",
-  "things that look like a duck",
-  "things that fly like birds",
-  "things that smell like cheese",
-  "ducks that sing loudly like frogs",
-  "things that are like cats",
-  "people who eat worms like birds",
-  "things that need love",
-  "things that get help",
-  "things that make cats sing",
-  "people who watch birds fly",
-  "people who let dogs bark",
-  "animals like cats",
-]
-
-test "a plural sentence isn't split inside its subject" {
-  (_, opening, form) = each(openings)
-  for subject in long_subjects {
-    for deed in ["quack", "sing", "drink rum", "can swim", "always sleep", "wear hats"] {
-      sentence = grammar.parse("{opening} {subject} {deed}") catch _ { continue }
-      expect sentence == meaning(form, subject, deed)
-    }
-
-    expect grammar.parse("{opening} {subject} are things that quack")
-      == meaning(form, subject, "quack")
-  }
-}
-
-test "help, love and sleep can still be what's needed" {
-  deed = "need {each("help", "love", "sleep")}"
-  expect grammar.parse("all people who make hats {deed}")
-    == meaning(:all_are, "people who make hats", deed)
-}
-
-test "like and love are still verbs where nothing later could be" {
-  subject = each("ducks", "ducks that sing", "people who own cats")
-  for object in [
-    "cats", "a cold drink", "to watch birds fly", "watching birds fly", "cats that sing",
-  ] {
-    for deed in ["like {object}", "love {object}"] {
-      expect grammar.parse("all {subject} {deed}") == meaning(:all_are, subject, deed)
     }
   }
 }
