@@ -156,56 +156,6 @@ test "every announcement is printed as its speaker's words" {
   }
 }
 
-test "no duck and no ducks are one kind before can" {
-  var game = Game(seed: 0)
-  expect play(edit game, "A: no duck can swim") == """
-    You whisper to Aristotle that no ducks can swim [1].
-    New to the table: (ducks) and (things that can swim).
-    """
-  expect play(edit game, "B: some ducks can swim")
-    == "You whisper to Beauvoir that some ducks can swim [2]."
-  expect play(edit game, "pass").contains("Premises [1] and [2] can't both be true.")
-  expect answer("A: not every duck can fly") == """
-    You whisper to Aristotle that some ducks cannot fly [1].
-    New to the table: (ducks) and (things that can fly).
-    """
-}
-
-test "what every dog has, all poodles have" {
-  var game = Game(seed: 0)
-  expect play(edit game, "A: every dog has a tail") == """
-    You whisper to Aristotle that all dogs have a tail [1].
-    New to the table: (dogs) and (things that have a tail).
-    """
-  expect play(edit game, "B: all poodles are dogs; pass")
-    .lines()
-    .any(line => line.starts_with("  Beauvoir:") and line.contains("all poodles have a tail [3]"))
-  expect play(edit game, "why every poodle has a tail")
-    .contains("[3] All poodles have a tail. (From [1] and [2], by Barbara.)")
-}
-
-test "a singular is its plural in a whisper, a question, a dare and a retraction" {
-  var game = Game(seed: 0)
-  expect play(edit game, "A: all children like cheese; B: every child likes cheese")
-    == "You have already told Aristotle that all children like cheese [1]."
-  expect play(edit game, "every child likes cheese?").contains("[1] All children like cheese.")
-  expect play(edit game, "dare C: no child likes cheese")
-    .starts_with("Your dare: make Confucius announce that no children like cheese.")
-  expect play(edit game, "retract every child likes cheese")
-    == "You tap your glass, and take back the premise that all children like cheese [1]."
-}
-
-test "a singular is whispered as its plural" {
-  expect answer("B: no sheep eats meat") == """
-    You whisper to Beauvoir that no sheep eat meat [1].
-    New to the table: (sheep) and (things that eat meat).
-    """
-  expect answer("C: every duck wears a hat") == """
-    You whisper to Confucius that all ducks wear a hat [1].
-    New to the table: (ducks) and (things that wear a hat).
-    """
-}
-
 test "a refused sentence whispers nothing" {
   var game = Game(seed: 0)
   expect play(edit game, "no dog gnaws wood") == Puzzlement.unclear_verb.advice
@@ -213,27 +163,6 @@ test "a refused sentence whispers nothing" {
     You whisper to Aristotle that no dogs gnaw wood [1].
     New to the table: (dogs) and (things that gnaw wood).
     """
-}
-
-test "a duck that wears a hat is one of the ducks that wear a hat" {
-  expect answer(
-    "every duck that wears a hat is a spy; some ducks that wear a hat are not spies; pass"
-  ).contains("Premises [1] and [2] can't both be true.")
-  expect answer("every duck sings and dances; all ducks sing and dance")
-    == "You have already told Aristotle that all ducks sing and dance [1]."
-}
-
-test "a conclusion is printed so that it can be asked about" {
-  var game = Game(seed: 0)
-  expect play(edit game, "all things that are in love are poets; all poets eat flies; dine")
-    .ends_with("proved that all things that are in love are things that eat flies [3].")
-  expect play(edit game, "why all things that are in love are things that eat flies")
-    .ends_with("Q.E.D.")
-}
-
-test "a bacterium is one of the bacteria" {
-  expect answer("every bacterium is small; some bacteria are not small; dine")
-    .ends_with("Premises [1] and [2] can't both be true. Retract one.")
 }
 
 test "having no ducks doesn't save what was said of them all" {
@@ -246,13 +175,6 @@ test "two diners may each announce the same discovery" {
     answer("all ducks are ants; all ants are spies; all ducks are bees; all bees are spies; pass")
   expect said.contains("We are condemned to conclude that all ducks are spies [5].")
   expect said.contains("I think, therefore all ducks are spies [5]!")
-}
-
-test "an echo is reworded if it would be typed back as another statement" {
-  var game = Game(seed: 0)
-  echo = "all (ducks) are (cannot swim)"
-  expect play(edit game, echo).starts_with("You whisper to Aristotle that {echo} [1].")
-  expect play(edit game, echo) == "You have already told Aristotle that {echo} [1]."
 }
 
 test "table, help, dare and quit have other names" {
@@ -275,15 +197,4 @@ test "a bare retract and a control character get advice, and aren't moves" {
   expect play(edit game, "all ducks \u{1} are bishops")
     == "Nobody at the table can pronounce that. Please use plain text."
   expect play(edit game, "undo") == "There's nothing to undo."
-}
-
-test "won't, shan't and each one of the are echoed in the game's own words" {
-  var game = Game(seed: 0)
-  for (typed, echo) in [
-    ("some ducks won't sing", "some ducks will not sing [1]"),
-    ("Dad shan't sing", "Dad is not one of the (things that shall sing) [2]"),
-    ("each one of the ducks is a bishop", "all ducks are bishops [3]"),
-  ] {
-    expect game.respond(typed)[0].ends_with(" that {echo}.")
-  }
 }

@@ -1,3 +1,4 @@
+import ./games { Game }
 import ./reading { read }
 
 test "each form can be typed in several ways" {
@@ -67,29 +68,13 @@ test "an unclear statement is refused" {
   ) fails :double_negative
 }
 
-test "a subject that isn't singular is left as it is before can" {
-  subject = each("sheep", "ducks", "cattle", "larvae", "water", "black and white cats")
-  expect read("no {subject} can fly") == "{subject} / none_are / things that can fly"
-}
-
-test "a singular that can't be made plural is refused" {
-  expect parse(each("every dog wags its tail", "no cat or dog can fly")) fails :needs_plural
-}
-
-test "a word in -ing or -ed can be part of a name" {
-  (one, many) = each(
-    ("wild dancing bear", "wild dancing bears"),
-    ("oil painting of a duck", "oil paintings of a duck"),
-    ("hand painted vase", "hand painted vases"),
-  )
-  expect read("every {one} is dear") == "{many} / all_are / dear"
-}
-
-test "a letter is never made plural, unless it's only part of a name" {
-  expect read(each("every S is an M", "every S are M", "all S are an M")) == "S / all_are / M"
-  expect read("no M can swim") == "M / none_are / things that can swim"
-  expect read("every S yodels") == "S / all_are / things that yodel"
-  expect read(each("there is an A", "there are A")) == "A / some_are / A"
-  expect read("every duck is A") == "ducks / all_are / A"
-  expect read("every B movie is a plan B") == "B movies / all_are / plan Bs"
+test "won't, shan't and each one of the are echoed in the game's own words" {
+  var game = Game(seed: 0)
+  for (typed, echo) in [
+    ("some ducks won't sing", "some ducks will not sing [1]"),
+    ("Dad shan't sing", "Dad is not one of the (things that shall sing) [2]"),
+    ("each one of the ducks is a bishop", "all ducks are bishops [3]"),
+  ] {
+    expect game.respond(typed)[0].ends_with(" that {echo}.")
+  }
 }

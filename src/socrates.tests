@@ -147,14 +147,6 @@ test "what isn't one statement about somebody is refused, and whispers nothing" 
     .starts_with("You whisper to Aristotle that there are Ghosts [1].")
 }
 
-test "a kind that has a statement about somebody in it is echoed so that it can be typed back" {
-  var game = Game(seed: 0)
-  kind = each("(things that quack and Dad snores)", "( birds) and Dad is one of the (geese)")
-  said = game.respond("all (ducks) are {kind}")
-  echo = said[0].trim_prefix("You whisper to Aristotle that ")
-  expect play(edit game, echo) == "You have already told Aristotle that {echo}"
-}
-
 test "help shows a statement about an individual" {
   var game = Game(seed: 0)
   for example in ["Socrates is a man", "Aunt May cannot swim"] {

@@ -2,9 +2,11 @@
 // typed, each statement about them means the same when it's printed and then typed back.
 import random
 import ./commands
+import ./games { Game }
 import ./grammar
 import ./lexicons { Lexicon }
 import ./logic { Form, Kind, Statement }
+import ./playing { play }
 import ./prose
 import ./reading { expect_statement_to_read_back, expect_to_read_back, sentence_in }
 
@@ -283,4 +285,27 @@ test "and in any jumble of exceptions, denials and past tenses" {
       expect_to_read_back(lexicon, statement.predicate, statement.subject)
     }
   }
+}
+
+test "a conclusion is printed so that it can be asked about" {
+  var game = Game(seed: 0)
+  expect play(edit game, "all things that are in love are poets; all poets eat flies; dine")
+    .ends_with("proved that all things that are in love are things that eat flies [3].")
+  expect play(edit game, "why all things that are in love are things that eat flies")
+    .ends_with("Q.E.D.")
+}
+
+test "an echo is reworded if it would be typed back as another statement" {
+  var game = Game(seed: 0)
+  echo = "all (ducks) are (cannot swim)"
+  expect play(edit game, echo).starts_with("You whisper to Aristotle that {echo} [1].")
+  expect play(edit game, echo) == "You have already told Aristotle that {echo} [1]."
+}
+
+test "a kind that has a statement about somebody in it is echoed so that it can be typed back" {
+  var game = Game(seed: 0)
+  kind = each("(things that quack and Dad snores)", "( birds) and Dad is one of the (geese)")
+  said = game.respond("all (ducks) are {kind}")
+  echo = said[0].trim_prefix("You whisper to Aristotle that ")
+  expect play(edit game, echo) == "You have already told Aristotle that {echo}"
 }

@@ -1,8 +1,12 @@
-// Builds sentences from parts whose meaning is known, and checks that each is read as those parts.
+// Checks that a singular says what its plural does, or is refused. Most of these tests build
+// sentences from parts whose meaning is known, and check that each is read as those parts.
+import ./games { Game }
 import ./grammar
+import ./logic { Form }
 import ./parts { meaning, openings, subjects }
-import ./prose
-import ./stuffs
+import ./playing { answer, play }
+import ./reading { read }
+import ./sentences { Sentence }
 
 test "a subject is the same kind in either number before can, will and the like" {
   modal = each("can", "could", "may", "might", "must", "shall", "should", "will", "would")
@@ -231,4 +235,94 @@ test "a noun that ends as an adjective does is still made plural" {
     ("dog breed", "dog breeds"),
   )
   expect grammar.parse("every {one} is dear").subject == many
+}
+
+test "a subject that isn't singular is left as it is before can" {
+  subject = each("sheep", "ducks", "cattle", "larvae", "water", "black and white cats")
+  expect read("no {subject} can fly") == "{subject} / none_are / things that can fly"
+}
+
+test "a singular that can't be made plural is refused" {
+  expect grammar.parse(each("every dog wags its tail", "no cat or dog can fly")) fails :needs_plural
+}
+
+test "a word in -ing or -ed can be part of a name" {
+  (one, many) = each(
+    ("wild dancing bear", "wild dancing bears"),
+    ("oil painting of a duck", "oil paintings of a duck"),
+    ("hand painted vase", "hand painted vases"),
+  )
+  expect read("every {one} is dear") == "{many} / all_are / dear"
+}
+
+test "a letter is never made plural, unless it's only part of a name" {
+  expect read(each("every S is an M", "every S are M", "all S are an M")) == "S / all_are / M"
+  expect read("no M can swim") == "M / none_are / things that can swim"
+  expect read("every S yodels") == "S / all_are / things that yodel"
+  expect read(each("there is an A", "there are A")) == "A / some_are / A"
+  expect read("every duck is A") == "ducks / all_are / A"
+  expect read("every B movie is a plan B") == "B movies / all_are / plan Bs"
+}
+
+test "no duck and no ducks are one kind before can" {
+  var game = Game(seed: 0)
+  expect play(edit game, "A: no duck can swim") == """
+    You whisper to Aristotle that no ducks can swim [1].
+    New to the table: (ducks) and (things that can swim).
+    """
+  expect play(edit game, "B: some ducks can swim")
+    == "You whisper to Beauvoir that some ducks can swim [2]."
+  expect play(edit game, "pass").contains("Premises [1] and [2] can't both be true.")
+  expect answer("A: not every duck can fly") == """
+    You whisper to Aristotle that some ducks cannot fly [1].
+    New to the table: (ducks) and (things that can fly).
+    """
+}
+
+test "what every dog has, all poodles have" {
+  var game = Game(seed: 0)
+  expect play(edit game, "A: every dog has a tail") == """
+    You whisper to Aristotle that all dogs have a tail [1].
+    New to the table: (dogs) and (things that have a tail).
+    """
+  expect play(edit game, "B: all poodles are dogs; pass")
+    .lines()
+    .any(line => line.starts_with("  Beauvoir:") and line.contains("all poodles have a tail [3]"))
+  expect play(edit game, "why every poodle has a tail")
+    .contains("[3] All poodles have a tail. (From [1] and [2], by Barbara.)")
+}
+
+test "a singular is its plural in a whisper, a question, a dare and a retraction" {
+  var game = Game(seed: 0)
+  expect play(edit game, "A: all children like cheese; B: every child likes cheese")
+    == "You have already told Aristotle that all children like cheese [1]."
+  expect play(edit game, "every child likes cheese?").contains("[1] All children like cheese.")
+  expect play(edit game, "dare C: no child likes cheese")
+    .starts_with("Your dare: make Confucius announce that no children like cheese.")
+  expect play(edit game, "retract every child likes cheese")
+    == "You tap your glass, and take back the premise that all children like cheese [1]."
+}
+
+test "a singular is whispered as its plural" {
+  expect answer("B: no sheep eats meat") == """
+    You whisper to Beauvoir that no sheep eat meat [1].
+    New to the table: (sheep) and (things that eat meat).
+    """
+  expect answer("C: every duck wears a hat") == """
+    You whisper to Confucius that all ducks wear a hat [1].
+    New to the table: (ducks) and (things that wear a hat).
+    """
+}
+
+test "a duck that wears a hat is one of the ducks that wear a hat" {
+  expect answer(
+    "every duck that wears a hat is a spy; some ducks that wear a hat are not spies; pass"
+  ).contains("Premises [1] and [2] can't both be true.")
+  expect answer("every duck sings and dances; all ducks sing and dance")
+    == "You have already told Aristotle that all ducks sing and dance [1]."
+}
+
+test "a bacterium is one of the bacteria" {
+  expect answer("every bacterium is small; some bacteria are not small; dine")
+    .ends_with("Premises [1] and [2] can't both be true. Retract one.")
 }

@@ -1,10 +1,9 @@
 // Plays evenings in which moves are taken back, as a player would.
 import ./games { Game }
 import ./playing { after, play }
-import ./seating
 
 fn Game.belief_counts(self) -> List<Int> {
-  seating.Diner.all.map(diner => Int(@sitting.dinner.mind(diner).beliefs.size))
+  Diner.all.map(diner => Int(@sitting.dinner.mind(diner).beliefs.size))
 }
 
 const first_pairs = "Next to share forks: Aristotle and Beauvoir; Confucius and Descartes."
