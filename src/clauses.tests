@@ -51,7 +51,7 @@ const ways_of_saying = prose.words("""
   wonder yell
   """)
 
-test "nor does one that follows any common verb of saying or thinking" {
+test "a statement after a common verb of saying or thinking doesn't become part of the subject" {
   do = each(ways_of_saying)
   does = nouns.plural(do)
   for inner in [
@@ -70,7 +70,7 @@ test "nor does one that follows any common verb of saying or thinking" {
   }
 }
 
-test "such a word can still be part of a subject" {
+test "a word of saying or thinking can be part of a subject" {
   subject = each(
     "insurance claims",
     "insurance claims that involve dogs",
@@ -114,13 +114,13 @@ test "a plural sentence isn't split inside its subject" {
   }
 }
 
-test "help, love and sleep can still be what's needed" {
+test "help, love and sleep can be the object of need" {
   deed = "need {each("help", "love", "sleep")}"
   expect grammar.parse("all people who make hats {deed}")
     == meaning(:all_are, "people who make hats", deed)
 }
 
-test "like and love are still verbs where nothing later could be" {
+test "like and love are verbs where nothing later could be" {
   subject = each("ducks", "ducks that sing", "people who own cats")
   for object in [
     "cats", "a cold drink", "to watch birds fly", "watching birds fly", "cats that sing",
@@ -215,7 +215,7 @@ test "what cats think isn't a kind of cat" {
     """
 }
 
-test "what cats hope isn't a kind of cat either" {
+test "what cats hope or dream isn't a kind of cat" {
   expect answer("all cats hope dogs are silly") == Puzzlement.unclear_verb.advice
   expect answer("no cat reckons dogs can swim") == """
     You whisper to Aristotle that no cats reckon dogs can swim [1].

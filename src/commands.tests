@@ -80,7 +80,7 @@ test "Undo can't begin a name" {
   expect parties("{command}Mr. Undo is rich").1 == "Mr. Undo"
 }
 
-test "any other command that stands alone can be a name" {
+test "a command such as Pass or Dine can be a name" {
   name = each("Pass", "Dine", "Menu", "Help", "Quit", "Table", "Look")
   expect parties("{name} is a duck") == (none, name)
 }

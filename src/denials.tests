@@ -74,7 +74,7 @@ test "a \"not\" isn't stretched over an \"or\" that has its own verb" {
   expect not said.contains("quarrel")
 }
 
-test "nor is a denial of both printed as if it were of the first alone" {
+test "a denial of both parts of an \"or\" isn't printed as a denial of the first" {
   line = "Dad is not one of the (things that are rich or are lying)"
   expect transcript(line).starts_with("You whisper to Aristotle that {line} [1].")
 }
@@ -146,7 +146,7 @@ test "no denial reaches past an \"or\" to a part with its own verb" {
   }
 }
 
-test "any known verb is its own, if it can't go with the first" {
+test "a known verb after an \"or\" stops a denial, if it can't go with the first verb" {
   (one, many, _) = each(first_parts)
   for (does, do) in [("tells lies", "tell lies"), ("has a hat", "have hats"), ("snores", "snore")] {
     expect not is_read_as_a_denial("Dad {one} or {does}")
@@ -156,7 +156,7 @@ test "any known verb is its own, if it can't go with the first" {
   }
 }
 
-test "a denial of two such parts together is printed in full" {
+test "a denial of two parts that each have a verb is printed in full" {
   (_, _, plain) = each(first_parts)
   for (_, do) in second_parts {
     if do == "had a cold" and plain.starts_with("have") { continue }
@@ -190,7 +190,7 @@ test "a denial covers an \"or\" that shares its verb, or belongs to a clause" {
   expect is_read_as_a_denial(line)
 }
 
-test "the advice for such a \"not\" gives it to the first part alone" {
+test "the advice for a \"not\" before an \"or\" gives it to the first part alone" {
   advice = Puzzlement.not_before_or.advice
   expect transcript(
     each("Dad is not rich or is lying", "some (ducks) are not (rich) or are (liars)")
@@ -319,7 +319,7 @@ test "a denial that's refused can't be joined to another statement" {
   expect grammar.parse("all cats are pets and {denial}") fails :two_statements
 }
 
-test "a kind whose name looks like such a denial is printed in parentheses" {
+test "a kind whose name looks like a denial with no is printed in parentheses" {
   line = each(
     "all (ducks) are (no geese)",
     "no (one eyed cats) are (bishops)",
@@ -328,7 +328,7 @@ test "a kind whose name looks like such a denial is printed in parentheses" {
   expect transcript(line).starts_with("You whisper to Aristotle that {line} [1].")
 }
 
-test "a line with a doubtful \"not\" and another fault gets the advice that its reader checks first" {
+test "a doubtful \"not\" beside another fault gets the advice that its reader checks first" {
   (line, puzzlement) = each(
     ("some ducks are not rich or are liars except penguins", Puzzlement.not_before_or),
     ("some (ducks) are not (rich) or are (liars) except (penguins)", Puzzlement.stray_exception),

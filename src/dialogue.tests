@@ -631,25 +631,25 @@ fn draw_move(edit rng: random.Rng, forms: [Form]) -> Move {
   }
 }
 
-test "it's still true in long games with many premises" {
+test "what's printed is true to the record in long games with many premises" {
   var rng = random.new(each(0..200))
   play(List.filled_by(60, _ => draw_move(edit rng, forms_about_kinds)))
 }
 
-test "it's still true when two kinds merge during such a game" {
+test "what's printed is true to the record when two kinds merge in a long game" {
   var rng = random.new(each(0..200))
   var moves = List.filled_by(60, _ => draw_move(edit rng, forms_about_kinds))
   moves.insert(rng.below(moves.size), :show_stuff)
   play(moves)
 }
 
-test "it's still true with individuals, whether or not two kinds merge" {
+test "what's printed of individuals is true to the record, whether or not two kinds merge" {
   var rng = random.new(each(0..200)), moves = List.filled_by(60, _ => draw_move(edit rng, Form.all))
   if rng.below(2) == 0 { moves.insert(rng.below(moves.size), :show_stuff) }
   play(moves)
 }
 
-test "it's still true when moves are undone, even across a merger" {
+test "what's printed is true to the record when moves are undone, even across a merger" {
   var rng = random.new(each(0..200)), moves = List.filled_by(60, _ => draw_move(edit rng, Form.all))
   for _ in 0..12 { moves.insert(rng.below(moves.size), :undo) }
 

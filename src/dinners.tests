@@ -327,19 +327,19 @@ fn long_dinner(edit rng: random.Rng, forms: [Form]) -> List<Move> {
   })
 }
 
-test "they also agree at long dinners with many premises" {
+test "beliefs, proofs and quarrels agree with the model at long dinners" {
   var rng = random.new(each(0..300))
   audit(long_dinner(edit rng, forms_about_kinds))
 }
 
-test "they still agree when two kinds merge during such a dinner" {
+test "beliefs, proofs and quarrels agree with the model when two kinds merge" {
   var rng = random.new(each(0..150)), moves = long_dinner(edit rng, forms_about_kinds)
   merger = Move.merge(rng.below(meaning.kind_count), rng.below(meaning.kind_count))
   moves.insert(rng.below(moves.size), merger)
   audit(moves)
 }
 
-test "they agree about individuals too, whether or not two kinds merge" {
+test "beliefs about individuals agree with the model, whether or not two kinds merge" {
   var rng = random.new(each(0..300)), moves = long_dinner(edit rng, Form.all)
   merger = Move.merge(rng.below(meaning.kind_count), rng.below(meaning.kind_count))
   if rng.below(2) == 0 { moves.insert(rng.below(moves.size), merger) }

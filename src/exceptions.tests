@@ -26,7 +26,7 @@ test "all birds but penguins isn't about penguins" {
   expect are_penguins_left_out("all birds {but} penguins can fly")
 }
 
-test "nor is it when the exception comes last" {
+test "all birds can fly but penguins proves nothing about penguins' flying" {
   but = each("but", "except", "other than", "apart from")
   expect are_penguins_left_out("all birds can fly {but} penguins")
 }
@@ -45,7 +45,7 @@ test "a number divisible by four isn't a divisible" {
   expect said.count("You whisper") == 1 or said.contains("A quarrel breaks out!")
 }
 
-test "a refusal whispers nothing, and its advice can be followed" {
+test "a refused exception or description whispers nothing, and its advice can be followed" {
   (line, puzzlement) = each(
     ("all cats eat all meat but pork", Puzzlement.stray_exception),
     ("all but penguins can fly", Puzzlement.stray_exception),
@@ -66,7 +66,7 @@ test "a kind with an exception is printed so that it can't be taken for the subj
     .contains("that no (fish) are (birds but penguins) [2].")
 }
 
-test "a statement that's refused for such words can't be joined to another" {
+test "a statement that's refused for an exception or a description can't be joined to another" {
   other = each("all cats purr", "all cats are pets", "Mum snores")
   refused = each(
     "all birds sing except penguins",
@@ -156,7 +156,7 @@ test "the words after a subject's noun stay in its kind, or the sentence is refu
   }
 }
 
-test "so do the words after any other singular noun" {
+test "the words after a singular noun that isn't the subject stay in its kind" {
   narrowing = each(sample_exceptions[..] + narrowings)
   for opening in ["there is a", "Dad is a", "every spy is a"] {
     sentence = grammar.parse("{opening} bird {narrowing}") catch _ { continue }
@@ -180,7 +180,7 @@ test "a sentence whose exception comes last is never taken to be about the whole
   }
 }
 
-test "such words are part of a deed where they can't be about the subject" {
+test "an exception or a description is part of a deed where it can't be about the subject" {
   (_, opening, form) = each(openings)
   for deed in [
     "eat nothing but fish",
@@ -211,12 +211,12 @@ test "such words are part of a deed where they can't be about the subject" {
   }
 }
 
-test "an individual has no exceptions, so those words are part of the deed" {
+test "an exception that's said of an individual is part of the deed" {
   expect grammar.parse("Dad likes all fruit except pears").predicate
     == "things that like all fruit except pears"
 }
 
-test "nor is all the rest of it looked through after each but" {
+test "a long list is read without looking through all the rest after each but" {
   deed = "like {"odd but strange ".repeat(3000)}music loudly"
   expect grammar.parse("all ducks {deed}") == meaning(:all_are, "ducks", deed)
 }

@@ -74,7 +74,7 @@ test "the toast and why prefer an individual, but only among equals" {
     .contains("strictly proved that all ducks are teapots [")
 }
 
-test "why prefers an individual when the toast has been cleared away, too" {
+test "why prefers an individual when the toast has been cleared away" {
   var game = Game(seed: 0)
   _ = play(
     edit game,

@@ -117,7 +117,7 @@ test "a singular that the game couldn't have worked out is said as it was typed"
   expect lexicon.said_of_dad(kind) == ("Dad is {typed}", "Dad is not {typed}")
 }
 
-test "so is a deed" {
+test "a deed that was typed after a name is said as it was typed" {
   var lexicon = Lexicon()
   statement = lexicon.parse("Dad likes peace and quiet")
   expect lexicon.say(statement) == "Dad likes peace and quiet"
@@ -130,7 +130,7 @@ test "a slip in a typed singular isn't repeated" {
   expect lexicon.said_of_dad(kind) == ("Dad is an owl", "Dad is not an owl")
 }
 
-test "nor is a roundabout one" {
+test "a roundabout singular, such as a purple thing, isn't repeated" {
   (typed, said) = each(("is a purple thing", "is purple"), ("is a thing that snores", "snores"))
   var lexicon = Lexicon()
   kind = lexicon.parse("Mum {typed}").predicate

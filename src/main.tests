@@ -1,7 +1,7 @@
 // These tests run the real main on a simulated machine.
 import server/scenarios { CommandResult, becomes_true, run_command, start_command }
 
-test "it answers each line until the player quits" with scenarios {
+test "the program answers each line until the player quits" with scenarios {
   scenarios.run(main, autostart: false, () => {
     stdout = "{games.welcome}\n\nYou whisper to Aristotle that there are ducks [1].\n"
       + "New to the table: (ducks).\n\n"
@@ -11,7 +11,7 @@ test "it answers each line until the player quits" with scenarios {
   })
 }
 
-test "on a terminal it prompts, and answers at once" with scenarios {
+test "on a terminal the program prompts, and answers at once" with scenarios {
   scenarios.run(main, autostart: false, () => {
     process = start_command("", has_terminal: true)
     expect becomes_true(1s, () => process.stdout().ends_with("> "))

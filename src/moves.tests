@@ -10,7 +10,7 @@ const first_pairs = "Next to share forks: Aristotle and Beauvoir; Confucius and 
 const nothing = "There's nothing to undo."
 const two_whispers = "A: all ducks are bishops; B: no bishops can swim"
 
-test "a slip is taken back, and it's the same diner's turn" {
+test "undo takes back a slip, and it's the same diner's turn" {
   var game = after("A: all ducks are bishps")
   expect play(edit game, each("undo", " UNDO ")) == "Your last whisper is undone.\n{first_pairs}"
   expect not play(edit game, "table").contains("You whispered")
@@ -31,7 +31,7 @@ test "a pass is taken back, though questions have come since" {
   expect play(edit game, "why").starts_with("There's no discovery to explain.")
 }
 
-test "what a retraction cleared away comes back, with its proofs" {
+test "undo brings back what a retraction cleared away, with its proofs" {
   var game = after("A: all men are mortal; C: Socrates is a man; dine; retract 1")
   expect play(edit game, "undo")
     .starts_with("Your last retraction is undone.\nNext to share forks: ")
@@ -46,7 +46,7 @@ test "what a retraction cleared away comes back, with its proofs" {
   expect play(edit game, "dine").starts_with("Nobody has anything new to say.")
 }
 
-test "the same quarrels are open as before the move" {
+test "after undo, the same quarrels are open as before the move" {
   opening = "A: Dad is a duck; B: Dad is not a duck; dine"
   var game = after("{opening}; retract 2; undo")
   expect play(edit game, "table")
@@ -75,7 +75,7 @@ test "a dare that was set since the move stays open, even if the undoing spoils 
     .contains("Your dare: make Confucius announce that no ducks can swim.")
 }
 
-test "it goes back one move only" {
+test "undo goes back one move only" {
   var game = Game(seed: 0)
   expect play(edit game, "undo") == nothing
   expect play(edit game, "{two_whispers}; undo; table; undo") == nothing
@@ -101,7 +101,7 @@ test "a menu is one move, and is served again" {
   expect play(edit game, "menu") == served
 }
 
-test "a menu takes back only the premises that it whispered" {
+test "undoing a menu takes back only the premises that it whispered" {
   var game = after("C: all ducks are bishops; menu; undo")
   expect game.belief_counts() == [0, 0, 1, 0, 0]
   expect play(edit game, "there are cats").starts_with("You whisper to Descartes")
@@ -143,7 +143,7 @@ test "a dine after a retraction is still a move if there's news to pass on" {
   expect play(edit game, "undo").starts_with("Your last dine is undone.")
 }
 
-test "and so is one that only starts a quarrel" {
+test "a dine that only starts a quarrel is a move" {
   var game = after("A: Dad is a gloop; B: Dad is not gloop; dine; why all gloop is green")
   expect play(edit game, "dine").contains("A quarrel breaks out!")
   expect play(edit game, "undo").starts_with("Your last dine is undone.")
@@ -161,7 +161,7 @@ test "a discovery that was undone isn't announced again" {
   expect not again.contains("A toast") and game.belief_counts() == [3, 3, 3, 3, 3]
 }
 
-test "a stuff stays one kind, whether the move showed it or a later question did" {
+test "a stuff stays one kind after undo, whether the move showed it or a later question did" {
   ending = each("C: all gloop is green", "retract 1; why all gloop is green")
   var game = after("A: all snow is gloop; B: no gloop is dry; dine; {ending}; undo")
   expect game.belief_counts() == [2, 2, 2, 2, 2]

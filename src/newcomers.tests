@@ -90,7 +90,7 @@ test "a dare, a question and a menu name no kinds, and only a menu makes them ol
   expect game.remarks("all admirals are eels") == ""
 }
 
-test "a menu still remarks on different kinds" {
+test "a menu remarks on different kinds" {
   var game = Game(seed: 0)
   _ = game.respond("all cats are bishop")
   expect game.respond("menu")[..2] == [

@@ -23,7 +23,7 @@ test "what isn't a name gets the usual advice" {
   expect grammar.parse("{subject} {each("is wet", "snores", "can swim")}") fails :no_quantity
 }
 
-test "so does a plural, unless nothing shows it to be one" {
+test "a capitalized plural isn't a name, unless nothing shows that it's a plural" {
   expect grammar.parse(
     each(
       "Ducks are bishops",

@@ -111,7 +111,7 @@ test "a name inside a statement about kinds needn't begin another" {
   expect read("all {subject} {said}") == "{subject} / all_are / things that {said}"
 }
 
-test "nor need one that follows Aunt May" {
+test "a name that follows Aunt May needn't begin a second statement" {
   expect read("every friend of Aunt May and Dad is a duck")
     == "friends of Aunt May and Dad / all_are / ducks"
 }

@@ -62,7 +62,7 @@ test "do not goes before a verb's plain form, and never before its past" {
   }
 }
 
-test "nor before any other word that isn't a plain form" {
+test "do not never goes before a word that isn't a verb's plain form" {
   expect_to_be_denied_in_full(
     each(
       "had hats",
@@ -80,7 +80,7 @@ test "nor before any other word that isn't a plain form" {
   )
 }
 
-test "it does go before a have that has an object" {
+test "do not goes before a have that has an object" {
   expect_to_be_denied_with_do(
     "have {each("a hat", "a broken leg", "hats", "fun", "red hair", "to sing")}"
   )
@@ -92,7 +92,7 @@ test "the past isn't denied with do not" {
   expect not said.contains("do not wore")
 }
 
-test "nor with does not" {
+test "an individual's past isn't denied with does not" {
   expect transcript("no ducks broke the vase; Dad is a duck; dine")
     .contains("Dad is not one of the (things that broke the vase) [")
   expect transcript("Dad has not eaten").starts_with(
@@ -100,7 +100,7 @@ test "nor with does not" {
   )
 }
 
-test "the present still is" {
+test "the present is denied with do not and does not" {
   expect transcript("no ducks wear hats; some cats are ducks; dine")
     .contains("proved that some cats do not wear hats [")
   expect transcript("Dad does not have a hat")

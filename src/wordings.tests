@@ -101,7 +101,7 @@ test "whatever is printed about two nouns, descriptions or deeds can be typed ba
   }
 }
 
-test "so can what's printed about a kind whose name could be taken for part of the sentence" {
+test "a statement can be typed back even if a kind's name looks like part of the sentence" {
   awkward = each(
     "there are things that think dogs are silly",
     "there are things that are happy when it is sunny",
@@ -139,7 +139,7 @@ fn draw_sentence(edit rng: random.Rng) -> Text {
   "{openings[rng.below(openings.size)]} {words.join(" ")}"
 }
 
-test "so can what's printed about the kinds in any jumble of words that's accepted" {
+test "what's printed about the kinds in a jumble of words can be typed back" {
   var rng = random.new(each(0..400)), lexicon = Lexicon(), kinds = List<Kind>()
   while kinds.size < 8 {
     sentence = sentence_in(draw_sentence(edit rng)) else continue
@@ -190,7 +190,7 @@ fn draw_awkward_line(edit rng: random.Rng) -> Text {
   }
 }
 
-test "so can the label of any kind in a jumble of words, with parentheses or without" {
+test "a kind's label can be typed back, for a jumble of words with parentheses or without" {
   var rng = random.new(each(0..400)), lexicon = Lexicon()
   for _ in 0..30 {
     statement = lexicon.read(sentence_in(draw_awkward_line(edit rng)) else continue)
@@ -200,7 +200,7 @@ test "so can the label of any kind in a jumble of words, with parentheses or wit
   }
 }
 
-test "and so can any statement about such kinds" {
+test "a statement can be typed back, for a jumble of words with parentheses or without" {
   var rng = random.new(each(0..400)), lexicon = Lexicon()
   for _ in 0..15 {
     statement = lexicon.read(sentence_in(draw_awkward_line(edit rng)) else continue)
@@ -248,7 +248,7 @@ fn draw_line_about_somebody(edit rng: random.Rng) -> Text {
   "A: {name} {after_names[rng.below(after_names.size)]} {rest}"
 }
 
-test "so can what's printed about the individuals and kinds in any jumble of words" {
+test "what's printed about the individuals in a jumble of words can be typed back" {
   var rng = random.new(each(0..400)), lexicon = Lexicon()
   for _ in 0..20 {
     line = if rng.below(3) == 0 {
@@ -268,7 +268,7 @@ const clause_words = prose.words("""
   can not no no but but or or except other than apart from one such thing things that as a by to ( )
   """)
 
-test "and in any jumble of exceptions, denials and past tenses" {
+test "what's printed about a jumble of exceptions, denials and past tenses can be typed back" {
   var rng = random.new(each(0..400)), lexicon = Lexicon()
   starts = [
     "all birds", "no", "some birds", "every bird", "there is no", "there are", "Dad", "Dad is",
